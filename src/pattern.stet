@@ -8,11 +8,10 @@ pub type Piece = letter(Char) | any_one | any_run
 pub type Pattern { pub readonly source: Text, pub readonly pieces: List<Piece> }
 
 // A file name that's been prepared once, to be matched with many patterns.
-pub type Spelling { written: List<Char>, folded: List<Char> } where written.size == folded.size
+pub type Spelling { pub readonly text: Text, folded: List<Char> }
 
 pub fn Spelling.of(name: Str) -> Spelling {
-  written = name.char_list()
-  Spelling { folded: written.map(c => unicode.fold_char(c)), written }
+  Spelling { text: name, folded: name.char_list().map(c => unicode.fold_char(c)) }
 }
 
 pub fn Pattern.of(source: Str) -> Pattern {
@@ -31,12 +30,13 @@ pub fn Pattern.matches(self, name: Spelling) -> Bool { @align(name.folded) is no
 // as little as it can, from left to right, and a run of `?` counts as one wildcard.
 pub fn Pattern.captures(self, name: Spelling) -> List<Text>? {
   starts = try @align(name.folded)
+  written = name.text.char_list()
   var captures = List<Text>()
   for at in 0..@pieces.size {
     if @pieces[at] is :letter(_) { continue }
     if @begins_wildcard(at) { captures.push("") }
     edit capture = captures[captures.size - 1]
-    for c in name.written[starts[at]..starts[at + 1]] { capture.push_char(c) }
+    for c in written[starts[at]..starts[at + 1]] { capture.push_char(c) }
   }
 
   captures
