@@ -1,0 +1,82 @@
+import ./samples { sample_file }
+
+const origin = Origin { folder: "conf", home: "/home/ann" }
+
+const every_keyword = """
+  # A comment.
+  watch ~/Downloads/
+  watch /mnt//scans # Another.
+  settle 2m
+
+  rule old bills
+    move ../My Papers/\{year}/\{1}/
+    rename \{2}.\{ext}
+    in ~/./Downloads
+    name bill-*-*.pdf | Bill #* *
+    begins %PDF-
+    begins-hex ff d8?? | 00
+    size > 1kB
+    size <= 2 MiB
+    age >= 2w
+  rule empty
+    size = 0
+    keep
+  """
+
+test "every keyword is read" {
+  book = parse(every_keyword, origin)
+  expect book.watched == ["/home/ann/Downloads", "/mnt/scans"] and book.settle_time == 2m
+  [bills, empty] = book.rules else panic("there are two rules")
+  expect bills.title == "old bills" and bills.line == 6 and bills.folders == ["/home/ann/Downloads"]
+  expect bills.patterns.map(pattern => pattern.source) == ["bill-*-*.pdf", "Bill #* *"]
+  expect bills.signatures.map(signature => signature.bytes)
+    == [['%', 'P', 'D', 'F', '-'], [0xff, 0xd8, none], [0]]
+  expect bills.size == Range { low: 1001, high: 2 << 20 } and bills.age == Range { low: 1_209_600 }
+  expect bills.place_for(sample_file("bill-gas-7.pdf"))?.text()
+    == "conf/../My Papers/2026/gas/7.pdf"
+  expect empty.size == Range { high: 0 } and empty.action is :keep
+}
+
+table WrongRule | lines: Str                   | line: Int | reason: Str {
+  no_action     | "name a"                     | 2         | "needs `move`"
+  unknown       | "keep\nnmae a"               | 4         | "but found nmae"
+  no_value      | "move"                       | 3         | "needs a value"
+  empty_choice  | "name a |"                   | 3         | "one side"
+  slash         | "name a/b"                   | 3         | "can't have a /"
+  not_watched   | "in b"                       | 3         | "names conf/b"
+  no_operator   | "size 5"                     | 3         | "expected <"
+  bad_size      | "size > -5"                  | 3         | "expected a size"
+  huge_size     | "size > 9223372036854775807" | 3         | "too large"
+  no_unit       | "age > 5"                    | 3         | "expected a time"
+  huge_age      | "age > 9223372036854775807w" | 3         | "too large"
+  odd_hex       | "begins-hex f ff"            | 3         | "pairs of hex"
+  two_moves     | "move a\nmove b"             | 4         | "at most one"
+  keep_and_move | "keep\nmove b"               | 4         | "either `keep`"
+  move_and_keep | "move b\nkeep"               | 4         | "either `keep`"
+  few_wildcards | "name *-* | *\nrename \{2}"  | 4         | "needs a wildcard 2"
+  rename_slash  | "rename a/b"                 | 3         | "can't be used as a name"
+  climbs        | "move \{year}/.."            | 3         | "can't be used as a name"
+  late_watch    | "watch b"                    | 3         | "before the first rule"
+  same_title    | "keep\nrule r\nkeep"         | 4         | "already a rule"
+}
+
+test "a mistake is reported with its line" {
+  wrong = each(WrongRule.all)
+  _ = parse("watch a\nrule r\n{wrong.lines}", origin) catch mistake {
+    expect mistake.line == wrong.line and mistake.reason.contains(wrong.reason)
+    return
+  }
+
+  panic("it was accepted")
+}
+
+test "a folder has to be watched, and ~ needs a home" {
+  expect parse("", origin) fails Mistake { line: 1, .. }
+  expect parse("\nwatch ~/a", Origin { folder: ".", home: none }) fails Mistake { line: 2, .. }
+}
+
+test "a damaged file is read or refused, and never panics" (position: u16, inserted: Char?) {
+  at = Int(position) % every_keyword.size
+  middle: Text = if inserted is some(c) { "{c}" } else { "" }
+  _ = parse(every_keyword[..at] + middle + every_keyword[at + 1..], origin) catch _ { return }
+}
