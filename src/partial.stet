@@ -1,0 +1,43 @@
+// Recognizes downloads that haven't finished, by their names.
+
+// What browsers and download tools add to the name of a file that they're still fetching, or of
+// the record that they keep beside it.
+pub const endings: List<Text> = [
+  ".part",
+  ".partial",
+  ".filepart",
+  ".crdownload",
+  ".opdownload",
+  ".download",
+  ".aria2",
+  ".ytdl",
+  ".!qB",
+  ".!ut",
+]
+
+pub fn is_unfinished(name: Str) -> Bool { finished_name(name) is not none }
+
+fn finished_name(name: Str) -> Str? {
+  dot = try name.find_last('.')
+  if endings.any(ending => name[dot..].equals_no_case_ascii(ending)) { name[..dot] } else { none }
+}
+
+// Returns the names that an unfinished download may end up with. Firefox and yt-dlp put a tag in
+// the middle, so that a.Xk3_9fQz.zip.part becomes a.zip.
+fn awaited_names(name: Str) -> List<Text> {
+  finished = finished_name(name) else return []
+  var awaited: List<Text> = [finished]
+  parts = finished.split('.').list()
+  for tag in 1..parts.size - 1 { awaited.push((parts[..tag] + parts[tag + 1..]).join(".")) }
+  awaited
+}
+
+// Given all the names in a folder, returns the companion of each name that has one.
+pub fn companions(listing: [Text]) -> Map<Text, Text> {
+  var found = Map<Text, Text>()
+  for name in listing {
+    for awaited in awaited_names(name) { found[awaited] = name }
+  }
+
+  found
+}
