@@ -1,0 +1,131 @@
+import ./samples { sample_file }
+
+// Judges the last of some rules. Each is written as its tests, with semicolons between them.
+fn last_verdict(tests: [Str]) -> Verdict {
+  var text = "watch a\nwatch b\n"
+  for at, lines in tests { text.add("rule {at}\n{lines.replace(";", "\n")}\nkeep\n") }
+  judge(rules_file.parse(text, rules_file.Origin { folder: ".", home: none }), tests.size - 1)
+}
+
+test "a wider rule beats a narrower one that comes after it" {
+  expect last_verdict(["name *.PDF", "name bill-*.pdf; age > 3d"]) == :beaten_by([0])
+  expect last_verdict(["begins %PDF", "begins %PDF-1.7"]) == :beaten_by([0])
+  expect last_verdict(["size >= 4", "begins %PDF"]) == :beaten_by([0])
+  expect last_verdict(["name bill-*.pdf", "name *.pdf"]) is :wins(_)
+}
+
+test "several rules may beat one between them" {
+  expect last_verdict(["name *.jpg", "name *.txt", "name *.png", "name *.png | *.jpg"])
+    == :beaten_by([0, 2])
+  expect last_verdict(["size < 1MB", "size >= 1MB", "name *.iso"]) == :beaten_by([0, 1])
+  expect last_verdict(["in a", "in b; age < 1d", "age >= 1d", ""]) == :beaten_by([0, 1, 2])
+  expect last_verdict(["name a", "name a?*", "name a*"]) == :beaten_by([0, 1])
+}
+
+test "a gap of one byte is enough to win" {
+  expect last_verdict(["size < 1MB", "size > 1MB", ""]) is :wins(File { size: 1_000_000, .. })
+}
+
+test "every first byte has to be taken before a signature is beaten" {
+  all = List.filled_by(256, n => n.hex(2))
+  expect last_verdict(["begins-hex {all.join("|")}", "size > 0"]) == :beaten_by([0])
+  expect last_verdict(["begins-hex {all[..255].join("|")}", "size > 0"]) is :wins(_)
+}
+
+test "a rule may contradict itself, or ask for files that are always left alone" {
+  tests = each("size > 5; size < 3", "begins abc; size < 3", "name *.part | .*", "age < 0s")
+  expect last_verdict([tests]) == :matches_nothing
+}
+
+// The rules below come from a world that's small enough for every file in it to be tried.
+type Symbol = a | b | one | run
+type Byte = zero | one | wild
+type Bound = u8 where it <= 2
+type Symbols = List<Symbol> where 1 <= it.size <= 3
+type Bytes = List<Byte> where 1 <= it.size <= 2
+
+data Sketch {
+  only_in_a: Bool,
+  name: Symbols?,
+  other_name: Symbols?,
+  opening: Bytes?,
+  least_size: Bound?,
+  greatest_size: Bound?,
+  is_old: Bool?,
+}
+
+fn Sketch.rule(self) -> Rule {
+  patterns = [@name, @other_name].filter_map(symbols => symbols).map(symbols => {
+    Pattern.of(symbols.map(symbol => ["a", "b", "?", "*"][Int(symbol)]).join(""))
+  })
+
+  var rule = Rule { title: "r", line: 1, patterns }
+  if @only_in_a { rule.folders.push("a") }
+  if @opening is some(bytes) {
+    rule.signatures.push(Signature {
+      bytes: bytes.map(b => if b is :wild { none } else { u8(Int(b)) }),
+    })
+  }
+
+  if @least_size is some(low) { rule.size.low = low }
+  if @greatest_size is some(high) { rule.size.high = high }
+  if @is_old is some(is_old) {
+    rule.age = if is_old { Range { low: 1 } } else { Range { high: 0 } }
+  }
+
+  rule
+}
+
+fn words(letters: [u8], longest: Int) -> List<List<u8>> {
+  if longest == 0 { return [[]] }
+  [List<u8>()]
+    + words(letters, longest - 1).flat_map(word => letters.map(letter => word + [letter]))
+}
+
+test "a rule is called beaten only if it wins no file, and otherwise its example is real" (
+  sketches: [Sketch; 4],
+) {
+  book = RuleBook { watched: ["a", "b"], rules: sketches.map(sketch => sketch.rule()) }
+  verdicts = List.filled_by(4, position => judge(book, position))
+  for position, verdict in verdicts {
+    if verdict is :wins(example) {
+      expect rules.winner(book.rules, example) == position and not example.name.text.is_empty()
+      expect example.opening.size <= example.size
+      expect example.opening.size >= min(example.size, rules.opening_size(book.rules[..=position]))
+    }
+  }
+
+  all_contents = words([0, 1, 2], 2) + [[0, 0, 0], [0, 1, 0], [1, 0, 0], [1, 1, 0], [2, 2, 2]]
+  for name in words("abc", 4)[1..] {
+    var file = sample_file(name.utf8_lossy())
+    for contents in all_contents {
+      for (folder, age) in [("a", 0), ("a", 1), ("b", 0), ("b", 1)] {
+        file = File { ..file, folder, age, size: contents.size, opening: contents }
+        for position, verdict in verdicts {
+          if not book.rules[position].matches(file) { continue }
+          expect verdict is not :matches_nothing
+          if verdict is :beaten_by(winners) {
+            expect winners.any(winner => winner < position and book.rules[winner].matches(file))
+          }
+        }
+      }
+    }
+  }
+}
+
+test "every pair of short patterns is judged exactly against a third" {
+  sources = words("a?*", 3)[1..].map(word => word.utf8_lossy())
+  names = words("ab", 7)[1..].map(word => Spelling.of(word.utf8_lossy()))
+  matched = sources.map(source => names.map(name => Pattern.of(source).matches(name)))
+  for own in 0..sources.size {
+    for first in 0..sources.size {
+      for second in first..sources.size by 3 {
+        can_win = List
+          .filled_by(names.size, at => at)
+          .any(at => matched[own][at] and not matched[first][at] and not matched[second][at])
+        verdict = last_verdict(["name {sources[first]} | {sources[second]}", "name {sources[own]}"])
+        expect (verdict is :wins(_)) == can_win
+      }
+    }
+  }
+}
