@@ -13,6 +13,8 @@ pub fn is_name(text: Str) -> Bool {
 
 pub fn is_too_long(name: Str) -> Bool { system.raw_name_bytes(name).size > max_bytes }
 
+pub fn is_hidden(name: Str) -> Bool { name.starts_with(".") }
+
 // Splits a name before its extension's dot. The second part is empty if there's no extension, and
 // includes the `.tar` of a compressed archive.
 pub fn split_extension(name: Str) -> (Str, Str) {
