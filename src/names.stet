@@ -34,6 +34,13 @@ pub fn numbered(name: Name, number: Int) -> Name {
   shortened(stem, mark + extension) else shortened(name, mark) else panic("a number fits in a name")
 }
 
+// Returns whether `name` is what `numbered` makes of `plain`, for some number above 1.
+pub fn is_numbered(name: Str, plain: Name) -> Bool {
+  name.split('(').any(part => {
+    part.cut(')').0.to_int() is some(number) and number > 1 and numbered(plain, number) == name
+  })
+}
+
 // Joins the two, with as much of `start` as fits. Returns none if none of it does.
 fn shortened(start: Str, end: Str) -> Text? {
   var kept = copy start

@@ -22,3 +22,8 @@ test "two numbers never give the same name" (name: Name, first: u16, gap: u8) {
   expect numbered(name, number) != numbered(name, number + gap + 1)
   expect not is_too_long(numbered(name, number + 1))
 }
+
+test "a numbered name is recognized" (name: Name, number: u16) {
+  expect is_numbered(numbered(name, Int(number) + 2), name) and not is_numbered(name, name)
+  expect not is_numbered(each("b (2).pdf", "a (02).pdf", "a (1).pdf", "a (2).txt"), "a.pdf")
+}

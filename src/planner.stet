@@ -1,0 +1,84 @@
+// Works out routes against the folders as they are, so that namesakes are numbered.
+import zone { Zone }
+import ./disk { Stamp }
+import ./names
+import ./pattern { Spelling }
+import ./route { Route }
+import ./rules { File, Folder, Place }
+import ./rules_file { RuleBook }
+
+// What's remembered during one pass over the folders.
+pub type Planner {
+  watched: Map<(Int, Int), Text> = Map(),  // by identity
+  // For each place that was asked for, the first number that isn't known to be taken.
+  next_number: Map<Text, Int> = Map(),
+  // Whether a place is taken, if a pretended move has changed that.
+  pretended: Map<Text, Bool> = Map(),
+}
+
+pub data WatchedTwice { first: Text, second: Text }
+
+pub fn Planner.new(book: RuleBook) -> Planner {
+  var planner = Planner {}
+  for base in book.watched {
+    // A folder that can't be reached is reported when it's listed.
+    identity = (disk.identity(Folder { base }) catch _ { none }) else continue
+    if planner.watched.get(identity) is some(first) { fail WatchedTwice { first, second: base } }
+    planner.watched[identity] = base
+  }
+
+  planner
+}
+
+// Gathers what the rules can ask about. A file that's dated in the future has an age of 0.
+pub fn describe(place: Place, stamp: Stamp, opening: [u8], now: Moment, local: Zone) -> File {
+  modified = stamp.modified.moment()
+  File {
+    folder: place.folder.text(),
+    name: Spelling.of(place.name),
+    size: stamp.size,
+    age: max((now - modified).seconds(), 0),
+    date: local.to_local(modified).date,
+    opening,
+  }
+}
+
+pub fn Planner.plan(edit self, book: RuleBook, file: File) -> Route {
+  own = Place { folder: Folder { base: file.folder }, name: file.name.text }
+  route.follow(book, file, wish => @land(wish, own))
+}
+
+// Has later plans take this move as made.
+pub fn Planner.pretend(edit self, from: Place, to: Place) {
+  @pretended[from.text()] = false
+  @pretended[to.text()] = true
+}
+
+// Returns the place that the file at `own` would get if it asked for `wish`.
+fn Planner.land(edit self, wish: Place, own: Place) -> Place {
+  folder = @respelled(wish.folder)
+  plain = Place { folder, name: wish.name }
+  if plain == own or not @is_taken(plain) { return plain }
+  if folder == own.folder and names.is_numbered(own.name, wish.name) { return own }
+
+  var number = @next_number.get(plain.text()) else 2
+  loop {
+    place = Place { folder, name: names.numbered(wish.name, number) }
+    if not @is_taken(place) {
+      @next_number[plain.text()] = number
+      return place
+    }
+
+    number += 1
+  }
+}
+
+fn Planner.respelled(self, folder: Folder) -> Folder {
+  identity = disk.identity(folder) else return folder
+  if @watched.get(identity) is some(base) { Folder { base } } else { folder }
+}
+
+// A name that a download is waiting for is taken too, since the download would replace the file.
+fn Planner.is_taken(self, place: Place) -> Bool {
+  @pretended.get(place.text()) else (disk.exists(place) or disk.find_companion(place) is not none)
+}
