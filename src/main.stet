@@ -5,14 +5,29 @@ import cli
 import io
 import settings
 import system
+import zone { UnknownZone }
+import ./explaining
+import ./planner { WatchedTwice }
 import ./rules_file { Mistake, Origin, RuleBook }
 import ./wording
 
 // Files downloads into their proper folders, by the rules in the file RULES.
 type Command =
-  | check(rules: cli.File)  // point out mistakes, and rules that can never win
+  | check(rules: cli.File)             // point out mistakes, and rules that can never win
+  | explain(rules: cli.File, Explain)  // say what would happen to each file, and move nothing
+
+data Explain {
+  why: Bool,  // also say why each earlier rule lost
+}
 
 Command is cli.Cli
+Explain is cli.Cli
+
+fn Command.rules_file(self) -> cli.File {
+  match self {
+    :check(file) | :explain(file, _) => file
+  }
+}
 
 fn load(file: cli.File) -> RuleBook {
   (before, name) = file.text().cut_last('/')
@@ -24,29 +39,58 @@ fn load(file: cli.File) -> RuleBook {
   rules_file.parse(io.read_text(file.path()), origin)
 }
 
+// A download chooses its own name, so control characters are escaped.
+fn print(line: Str) { Console.line(system.unquoted_line(line)) }
+
+fn at_line(file: cli.File, line: Int, text: Str) -> LogLine {
+  system.unquoted_line("{file.text()}:{line}: {text}")
+}
+
 fn check(file: cli.File, book: RuleBook) -> u8 {
   warnings = wording.beaten_warnings(book)
-  for warning in warnings {
-    Console.line(system.unquoted_line("{file.text()}:{warning.line}: {warning.text}"))
+  for warning in warnings { Console.line(at_line(file, warning.line, warning.text)) }
+  if not warnings.is_empty() { return 1 }
+  print("{book.rules.size.with_noun("rule", "rules")}, and no problems found")
+  0
+}
+
+fn explain(book: RuleBook, options: Explain) -> u8 {
+  var exit_code: u8 = 0
+  explaining.explain(book, zone.local(system.time_zone()), (path, outcome) => {
+    if outcome.is_problem() { exit_code = 1 }
+    print(wording.outcome_line(book.rules, path, outcome))
+    if options.why and outcome is :routed(file, _) {
+      for line in wording.losers(book.rules, file) { print(line) }
+    }
+  })
+
+  exit_code
+}
+
+fn perform(command: Command) -> u8 {
+  file = command.rules_file()
+  book = load(file)
+  if command is not :check(_) {
+    for warning in wording.beaten_warnings(book) {
+      Log.line(at_line(file, warning.line, warning.text))
+    }
   }
 
-  if not warnings.is_empty() { return 1 }
-  Console.print("{book.rules.size.with_noun("rule", "rules")}, and no problems found")
-  0
+  match command {
+    :check(_) => check(file, book)
+    :explain(_, options) => explain(book, options)
+  }
 }
 
 fn main() -> u8 {
   command = cli.read<Command>("filer") catch e { return cli.report(e) }
-  :check(file) = command
-  book = load(file) catch e {
-    return match e {
-      Mistake(mistake) => {
-        io.report(2, system.unquoted_line("{file.text()}:{mistake.line}: {mistake.reason}"))
-      }
-      io.Error(error) => io.report(2, "filer: {error}")
-      settings.Invalid(invalid) => settings.report(invalid)
-    }
+  perform(command) catch e {
+    io.report(2, match e {
+      Mistake(mistake) => at_line(command.rules_file(), mistake.line, mistake.reason)
+      WatchedTwice(twice) => "filer: {twice.first} and {twice.second} are the same folder"
+      UnknownZone(unknown) => "filer: {unknown}"
+      io.Error(error) => "filer: {error}"
+      settings.Invalid(invalid) => "filer: {invalid}"
+    })
   }
-
-  check(file, book)
 }

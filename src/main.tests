@@ -1,5 +1,5 @@
 // These tests run the real main on a simulated machine.
-import server/scenarios { CommandResult, run_command }
+import server/scenarios { CommandResult, main_host, run_command }
 
 // Plays a scene on a machine that has these files, and the rules in a file called rules.
 fn with_rules(rules: Str, files: [(Str, [u8])] = [], scene: fn()) {
@@ -49,5 +49,83 @@ test "a rules file that's wrong or missing stops the program" with scenarios {
     expect run_command("check x")
       == CommandResult { exit_code: 2, stderr: "filer: \"x\": no such file or folder\n" }
     expect run_command("").exit_code == 2
+  })
+}
+
+// Returns the path and contents of every file on the machine, but for the rules.
+fn all_files() -> List<(Text, Text)> {
+  files = main_host().edit_disk(disk => disk.files.map((path, bytes) => (path, bytes.utf8_lossy())))
+  files.filter(((path, _)) => path != "rules").sorted()
+}
+
+const household = """
+  watch in
+  rule bills
+    name bill-*-*.pdf
+    move docs/\{1}
+    rename \{year}-\{month} \{2}.pdf
+  rule pictures
+    begins GIF8
+    move ~/Pictures
+  rule installers
+    name *.iso
+    keep
+  """
+
+const downloads: List<(Text, Text)> = [
+  ("in/.hidden", "GIF8"),
+  ("in/album/a.gif", "GIF8"),
+  ("in/bill-gas-7.pdf", "seven"),
+  ("in/bill-gas-8.pdf", ""),
+  ("in/bill-gas-8.pdf.part", "eig"),
+  ("in/cat", "GIF89a"),
+  ("in/linux.iso", "boot"),
+  ("in/new\nline", "?"),
+  ("home/Pictures/cat", "an older cat"),
+]
+
+fn with_downloads(scene: fn()) {
+  with_rules(household, downloads.map(((path, text)) => (path[..], text.bytes[..])), scene)
+}
+
+test "explain says which rule wins each file, and changes nothing" with scenarios {
+  with_downloads(() => {
+    expect run_command("explain rules") == CommandResult {
+      stdout: lines([
+        `in/.hidden stays: it's hidden`,
+        `in/album stays: it isn't a regular file`,
+        `in/bill-gas-7.pdf -> docs/gas/2027-03 7.pdf (rule "bills")`,
+        `in/bill-gas-8.pdf stays: bill-gas-8.pdf.part is still downloading`,
+        `in/bill-gas-8.pdf.part stays: it's an unfinished download`,
+        `in/cat -> /here/home/Pictures/cat (2) (rule "pictures")`,
+        `in/linux.iso stays: rule "installers" keeps it`,
+        `in/new\x0aline stays: no rule matches`,
+      ]),
+    }
+
+    expect all_files() == downloads.sorted()
+  })
+}
+
+test "explain --why names the test that each earlier rule failed" with scenarios {
+  with_rules(household, [("in/linux.iso", "boot")], () => {
+    expect run_command("explain rules --why").stdout == lines([
+      `in/linux.iso stays: rule "installers" keeps it`,
+      "  not rule \"bills\": it fails `name`",
+      "  not rule \"pictures\": it fails `begins`",
+    ])
+  })
+}
+
+test "explain warns of beaten rules, and goes on past a missing folder" with scenarios {
+  with_rules("watch gone\nwatch in\nrule a\nmove in\nrule b\nkeep", [("in/x", "")], () => {
+    expect run_command("explain rules") == CommandResult {
+      exit_code: 1,
+      stdout: lines([
+        `gone failed: "gone": no such file or folder`,
+        `in/x stays: it's already where rule "a" puts it`,
+      ]),
+      stderr: lines([`rules:5: rule "b" never wins: it's always beaten by rule "a"`]),
+    }
   })
 }

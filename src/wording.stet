@@ -1,7 +1,9 @@
 // The sentences that the program prints.
 import ./beaten
-import ./rules { Rule }
+import ./route { Route }
+import ./rules { File, Rule }
 import ./rules_file { RuleBook }
+import ./survey { Hold, Outcome }
 
 // Something that's wrong with the rule that starts at `line`.
 pub data Warning { line: Int, text: Text }
@@ -19,6 +21,57 @@ pub fn beaten_warnings(book: RuleBook) -> List<Warning> {
   }
 
   warnings
+}
+
+pub fn outcome_line(all: [Rule], path: Str, outcome: Outcome) -> Text {
+  match outcome {
+    :held(hold) => "{path} stays: {hold_reason(hold)}"
+    :failed(error) => "{path} failed: {error}"
+    :routed(_, route) => if route.destination() is some(destination) {
+      steps = route.steps.map(step => title(all[step.rule]))
+      "{path} -> {destination.text()} ({steps.join(", then ")})"
+    } else {
+      "{path} stays: {stay_reason(all, path, route)}"
+    }
+  }
+}
+
+fn hold_reason(hold: Hold) -> Text {
+  match hold {
+    :not_a_file => "it isn't a regular file"
+    :hidden => "it's hidden"
+    :unfinished => "it's an unfinished download"
+    :companion(name) => "{name} is still downloading"
+    :being_written => "a program has it open for writing"
+    :settling => "it's still changing"
+  }
+}
+
+fn stay_reason(all: [Rule], path: Str, route: Route) -> Text {
+  movers = Set.of(route.steps.map(step => step.rule)).keys()
+  match route.end {
+    :no_rule => "no rule matches"
+    :kept(rule) => "{title(all[rule])} keeps it"
+    :in_place(rule) => "it's already where {title(all[rule])} puts it"
+    :back_and_forth => {
+      stops = route.steps.map(step => step.to.text()).join(" -> ")
+      "{titles(all, movers)} would move it back and forth: {path} -> {stops}"
+    }
+    :endless => "{titles(all, movers)} would keep renaming it"
+    :bad_name(rule, text) => "{title(all[rule])} gives \"{text}\", which can't be a name"
+    :out_of_sight => panic("a file that goes out of sight has a destination")
+  }
+}
+
+// Says which test the file failed in each rule before the one that won it.
+pub fn losers(all: [Rule], file: File) -> List<Text> {
+  var lines = List<Text>()
+  for rule in all {
+    test = rule.failed_test(file) else break
+    lines.push("  not {title(rule)}: it fails `{test.keyword}`")
+  }
+
+  lines
 }
 
 fn title(rule: Rule) -> Text { "rule \"{rule.title}\"" }

@@ -1,0 +1,44 @@
+// Says what would happen to each file once it has settled, and changes nothing.
+import zone { Zone }
+import ./disk { Stamp }
+import ./planner { Planner }
+import ./rules { Place }
+import ./rules_file { RuleBook }
+import ./survey { Outcome }
+
+// Calls `report` with the path and outcome of each entry, and of each folder that can't be listed.
+pub fn explain(book: RuleBook, local: Zone, report: fn(Str, Outcome)) {
+  var plans = Planner.new(book)
+  for folder in book.watched {
+    sightings = survey.look_in(folder) catch e {
+      report(folder, :failed(e))
+      continue
+    }
+
+    for sighting in sightings {
+      outcome: Outcome = match sighting.standing {
+        :held(hold) => :held(hold)
+        :candidate(stamp) => {
+          predict(book, local, edit plans, sighting.place, stamp) catch e { :failed(e) }
+        }
+      }
+
+      report(sighting.place.text(), outcome)
+    }
+  }
+}
+
+fn predict(
+  book: RuleBook,
+  local: Zone,
+  edit plans: Planner,
+  place: Place,
+  stamp: Stamp,
+) -> Outcome {
+  if disk.is_being_written(place) { return :held(:being_written) }
+  opening = disk.read_opening(place, rules.opening_size(book.rules))
+  file = planner.describe(place, stamp, opening, Clock.now(), local)
+  route = plans.plan(book, file)
+  if route.destination() is some(destination) { plans.pretend(place, destination) }
+  :routed(file, route)
+}

@@ -1,0 +1,40 @@
+// Sorts what's in the watched folders into the files that the rules may judge, and the rest.
+import io
+import ./disk { Stamp }
+import ./names
+import ./partial
+import ./route { Route }
+import ./rules { File, Folder, Place }
+
+// Why something stays where it is, whatever the rules say.
+pub type Hold = not_a_file | hidden | unfinished | companion(Text) | being_written | settling
+
+pub type Standing = candidate(Stamp) | held(Hold)
+
+pub data Sighting { place: Place, standing: Standing }
+
+// What became of a file, or would.
+pub type Outcome = held(Hold) | routed(File, Route) | failed(io.Error)
+
+pub fn Outcome.is_problem(self) -> Bool {
+  match self {
+    :held(_) => false
+    :routed(_, route) => route.end.is_problem()
+    :failed(_) => true
+  }
+}
+
+pub fn look_in(folder: Str) -> List<Sighting> {
+  entries = disk.list(Folder { base: folder })
+  companions = partial.companions(entries.map(entry => entry.place.name))
+  entries.map(entry => Sighting { place: entry.place, standing: standing(entry, companions) })
+}
+
+fn standing(entry: disk.Entry, companions: Map<Text, Text>) -> Standing {
+  name = entry.place.name
+  stamp = entry.stamp else return :held(:not_a_file)
+  if partial.is_unfinished(name) { return :held(:unfinished) }
+  if companions.get(name) is some(companion) { return :held(:companion(companion)) }
+  if names.is_hidden(name) { return :held(:hidden) }
+  :candidate(stamp)
+}
