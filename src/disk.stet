@@ -72,3 +72,56 @@ pub fn read_opening(place: Place, size: Int) -> List<u8> {
 
   opening
 }
+
+// How a file stands now, compared with when it was stamped.
+pub type Readiness = ready | gone | changed | being_written | companion(Text)
+
+pub fn readiness(place: Place, stamp: Stamp) -> Readiness {
+  if find_companion(place) is some(name) { return :companion(name) }
+  if is_being_written(place) { return :being_written }
+  found = file_details.metadata(path(place), follow: false) else return :gone
+  if stamp_of(found) == stamp { :ready } else { :changed }
+}
+
+// Moves a file if it's still ready, and returns what was found. Fails with :exists if the new name
+// is taken, and never replaces anything.
+pub fn move(from: Place, stamp: Stamp, to: Place) -> Readiness {
+  io.make_folders(folder_path(to.folder))
+  state = readiness(from, stamp)
+  if state is not :ready { return state }
+  io.rename_new(path(from), path(to)) catch io.Error { reason: :cross_device, .. } {
+    return move_to_other_disk(from, stamp, path(to))
+  }
+
+  :ready
+}
+
+// The copy is whole and durable before the original goes, so a crash can only leave both.
+fn move_to_other_disk(from: Place, stamp: Stamp, to: Path) -> Readiness {
+  original = path(from)
+  file_details.copy_new(original, to)
+
+  // A signal mustn't stop this halfway.
+  as_cleanup(() => {
+    state = readiness(from, stamp)
+    if state is not :ready {
+      // If the original has been taken away or replaced, the copy may be all that's left of it.
+      if not is_same_file(original, stamp) { return :ready }
+      io.remove(to)
+      return state
+    }
+
+    io.remove(original) catch e {
+      // Only these reasons show that the original is staying. Each retry would add another copy.
+      if e.reason is :denied | :read_only { io.remove(to) }
+      fail e
+    }
+
+    Readiness.ready
+  })
+}
+
+fn is_same_file(at: Path, stamp: Stamp) -> Bool {
+  io.stat_no_follow(at) is some(found)
+    and (found.device, found.inode) == (stamp.device, stamp.inode)
+}

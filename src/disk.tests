@@ -1,0 +1,65 @@
+import system { FakeDisk }
+import ./names { Name }
+
+const source = Place { folder: Folder { base: "in" }, name: "a" }
+
+// The folder usb is on another disk.
+fn two_disks() -> FakeDisk {
+  var disk = FakeDisk.new()
+  disk.files["in/a"] = copy "new".bytes
+  for folder in ["out", "usb"] { disk.files["{folder}/old"] = copy "old".bytes }
+  disk.mount("usb")
+  disk
+}
+
+with Fs, Disk, FileInfo, FileControl = two_disks()
+
+fn source_stamp() -> Stamp { list(source.folder)[0].stamp else panic("it's a file") }
+
+fn place(base: Str, name: Name, below: List<Name> = []) -> Place {
+  Place { folder: Folder { base, below }, name }
+}
+
+test "a move makes its folders and keeps the file's time, on either disk" {
+  file_details.set_times("in/a", FileTime.from_seconds(1000), FileTime.from_seconds(1000))
+  to = place(each("out", "usb"), "b", ["2026", "03"])
+  expect move(source, source_stamp(), to) == :ready
+  expect not exists(source) and io.read_text(path(to)) == "new"
+  expect io.stat(path(to))?.modified == FileTime.from_seconds(1000)
+}
+
+test "a move never replaces a file" {
+  to = place(each("out", "usb"), "old")
+  expect move(source, source_stamp(), to) fails io.Error { reason: :exists, .. }
+  expect exists(source) and io.read_text(path(to)) == "old"
+}
+
+test "a file that's no longer ready isn't moved" {
+  stamp = source_stamp()
+  to = place("out", "a")
+  io.save("in/a.aria2", "")
+  expect move(source, stamp, to) == :companion("a.aria2")
+  io.remove("in/a.aria2")
+  writer = io.open_to_write("in/a")
+  expect move(source, stamp, to) == :being_written
+  writer.add("er")
+  writer.close()
+  expect move(source, stamp, to) == :changed
+  io.remove("in/a")
+  expect move(source, stamp, to) == :gone and not exists(to)
+}
+
+test "a copy is taken back if the original has changed, or can't be removed" {
+  stamp = source_stamp()
+  file_details.append("in/a", "er", 0o644)
+  expect move_to_other_disk(source, stamp, "usb/a") == :changed
+  file_details.chmod("in", 0o555)
+  expect move(source, source_stamp(), place("usb", "a")) fails io.Error { reason: :denied, .. }
+  expect io.list_names("usb") == ["old"] and io.read_text("in/a") == "newer"
+}
+
+test "a link that's named by a download can't lead it out of the rule's folder" {
+  file_details.make_symlink("../usb", "out/link")
+  expect move(source, source_stamp(), place("out", "a", ["link"])) fails io.Error { .. }
+  expect exists(source) and io.list_names("usb") == ["old"]
+}
