@@ -50,6 +50,11 @@ pub fn identity(folder: Folder) -> (Int, Int)? {
 
 pub fn exists(place: Place) -> Bool { io.exists(path(place)) }
 
+// A failure to look doesn't show that it has.
+pub fn has_gone(place: Place) -> Bool {
+  not (exists(place) catch _ { true })
+}
+
 // Looks for a companion under the place's own name and each ending, without listing the folder.
 pub fn find_companion(place: Place) -> Text? {
   for ending in partial.endings {
@@ -98,6 +103,8 @@ pub fn move(from: Place, stamp: Stamp, to: Place) -> Readiness {
 
 // The copy is whole and durable before the original goes, so a crash can only leave both.
 fn move_to_other_disk(from: Place, stamp: Stamp, to: Path) -> Readiness {
+  // Two runs take turns, or each would make a copy.
+  _lock = io.lock("{folder_path(from.folder)}/")
   original = path(from)
   file_details.copy_new(original, to)
 

@@ -4,9 +4,11 @@
 import cli
 import io
 import settings
+import sockets
 import system
 import zone { UnknownZone }
 import ./explaining
+import ./filing { Filer }
 import ./planner { WatchedTwice }
 import ./rules_file { Mistake, Origin, RuleBook }
 import ./wording
@@ -15,6 +17,7 @@ import ./wording
 type Command =
   | check(rules: cli.File)             // point out mistakes, and rules that can never win
   | explain(rules: cli.File, Explain)  // say what would happen to each file, and move nothing
+  | run(rules: cli.File)               // file what's there now, once it has settled
 
 data Explain {
   why: Bool,  // also say why each earlier rule lost
@@ -25,7 +28,7 @@ Explain is cli.Cli
 
 fn Command.rules_file(self) -> cli.File {
   match self {
-    :check(file) | :explain(file, _) => file
+    :check(file) | :explain(file, _) | :run(file) => file
   }
 }
 
@@ -67,6 +70,23 @@ fn explain(book: RuleBook, options: Explain) -> u8 {
   exit_code
 }
 
+fn run(book: RuleBook) -> u8 {
+  var filer = Filer.new(book, zone.local(system.time_zone())), exit_code: u8 = 0
+  until_stopped(() => filer.run((path, outcome) => {
+    if outcome.is_problem() { exit_code = 1 }
+    if outcome.is_at_rest() or outcome is :held(:not_a_file | :hidden | :unfinished) { return }
+    print(wording.outcome_line(book.rules, path, outcome))
+  }))
+
+  exit_code
+}
+
+// A signal cancels the work, so that it stops between two files, and then ends the program.
+fn until_stopped<E>(work: fn() fails E) {
+  (_, received) = sockets.until_signal([:int, :term, :hup], 10s, work)
+  if received is some(signal) { Signals.exit_with_signal(signal) }
+}
+
 fn perform(command: Command) -> u8 {
   file = command.rules_file()
   book = load(file)
@@ -79,6 +99,7 @@ fn perform(command: Command) -> u8 {
   match command {
     :check(_) => check(file, book)
     :explain(_, options) => explain(book, options)
+    :run(_) => run(book)
   }
 }
 

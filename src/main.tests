@@ -1,5 +1,7 @@
 // These tests run the real main on a simulated machine.
-import server/scenarios { CommandResult, main_host, run_command }
+import server/scenarios {
+  CommandResult, main_host, move_clock, read_file, run_command, start_command, wait, write_file,
+}
 
 // Plays a scene on a machine that has these files, and the rules in a file called rules.
 fn with_rules(rules: Str, files: [(Str, [u8])] = [], scene: fn()) {
@@ -127,5 +129,75 @@ test "explain warns of beaten rules, and goes on past a missing folder" with sce
       ]),
       stderr: lines([`rules:5: rule "b" never wins: it's always beaten by rule "a"`]),
     }
+  })
+}
+
+test "run files what it can, and a second run has nothing left to move" with scenarios {
+  with_downloads(() => {
+    waiting = `in/bill-gas-8.pdf stays: bill-gas-8.pdf.part is still downloading`
+    expect run_command("run rules") == CommandResult {
+      stdout: lines([
+        `in/bill-gas-7.pdf -> docs/gas/2027-03 7.pdf (rule "bills")`,
+        waiting,
+        `in/cat -> /here/home/Pictures/cat (2) (rule "pictures")`,
+      ]),
+    }
+
+    var expected = downloads.filter(((path, _)) => path is not ("in/bill-gas-7.pdf" | "in/cat"))
+    expected.append([("docs/gas/2027-03 7.pdf", "seven"), ("home/Pictures/cat (2)", "GIF89a")])
+    expect all_files() == expected.sorted()
+    expect run_command("run rules") == CommandResult { stdout: lines([waiting]) }
+    expect all_files() == expected.sorted()
+  })
+}
+
+const file_everything = "watch in\nrule all\nmove out"
+
+test "run leaves a file that changes or arrives while it waits" with scenarios {
+  with_rules(file_everything, [("in/growing", "1"), ("in/still", "1")], () => {
+    filer = start_command("run rules")
+    wait(4s)
+    write_file("in/growing", "12")
+    write_file("in/late", "1")
+    expect filer.wait_for_exit(1m) == 0
+    expect all_files() == [("in/growing", "12"), ("in/late", "1"), ("out/still", "1")]
+    expect filer.stdout().contains("in/growing stays: it's still changing")
+  })
+}
+
+test "run reports rules that go back and forth, and leaves only that file" with scenarios {
+  rules = "watch a\nwatch b\nrule there\nin a\nmove b\nrule back\nname *.txt\nmove a"
+  with_rules(rules, [("a/x.txt", "x"), ("a/y.png", "y"), ("b/z", "z")], () => {
+    expect run_command("run rules") == CommandResult {
+      exit_code: 1,
+      stdout: lines([
+        `a/x.txt stays: rules "there" and "back" would move it back and forth: `
+          + "a/x.txt -> b/x.txt -> a/x.txt",
+        `a/y.png -> b/y.png (rule "there")`,
+      ]),
+    }
+
+    expect all_files() == [("a/x.txt", "x"), ("b/y.png", "y"), ("b/z", "z")]
+  })
+}
+
+test "a file is filed by its age, and one from the future is new" with scenarios {
+  with_rules("watch in\nrule old\nage >= 7d\nmove old\nrule new\nkeep", () => {
+    main_host().edit_disk(disk => disk.write_file("in/a", ""))  // This gives it today's date.
+    move_clock(-24h)
+    expect run_command("explain rules").stdout == lines([`in/a stays: rule "new" keeps it`])
+    move_clock(24h * 8 - 1m)
+    expect run_command("run rules") == CommandResult {}
+    move_clock(1m)
+    expect run_command("run rules").stdout == lines([`in/a -> old/a (rule "old")`])
+  })
+}
+
+test "a file that can't be moved is reported, and the rest are still filed" with scenarios {
+  rules = "watch in\nrule all\nname *-*\nmove out/\{1}"
+  with_rules(rules, [("in/a-1", "a"), ("in/b-1", "b"), ("out/a", "in the way")], () => {
+    result = run_command("run rules")
+    expect result.exit_code == 1 and result.stdout.starts_with("in/a-1 failed: ")
+    expect all_files() == [("in/a-1", "a"), ("out/a", "in the way"), ("out/b/b-1", "b")]
   })
 }

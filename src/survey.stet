@@ -24,6 +24,11 @@ pub fn Outcome.is_problem(self) -> Bool {
   }
 }
 
+// Returns whether the rules are content to leave the file where it is.
+pub fn Outcome.is_at_rest(self) -> Bool {
+  self is :routed(_, route) and route.steps.is_empty() and not route.end.is_problem()
+}
+
 pub fn look_in(folder: Str) -> List<Sighting> {
   entries = disk.list(Folder { base: folder })
   companions = partial.companions(entries.map(entry => entry.place.name))

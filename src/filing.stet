@@ -1,0 +1,87 @@
+// Files whatever has settled.
+import tasks
+import zone { Zone }
+import ./disk { Stamp }
+import ./planner { Planner }
+import ./rules { Place }
+import ./rules_file { RuleBook }
+import ./settling { Settling }
+import ./survey { Outcome, Sighting }
+
+// How many times to pick a name, if another program keeps taking it first.
+const max_attempts = 5
+
+pub type Filer { book: RuleBook, local: Zone, settling: Settling = Settling.new() }
+
+pub fn Filer.new(take book: RuleBook, take local: Zone) -> Filer { Filer { book, local } }
+
+// Waits for the files that are there now to settle, and files those that do.
+pub fn Filer.run(edit self, report: fn(Str, Outcome)) {
+  // A folder that still can't be listed is reported by the pass.
+  if @look((_, _) => {}).any(sighting => sighting.standing is :candidate(_)) {
+    if tasks.sleep(@book.settle_time) is not :woke { return }
+  }
+
+  @pass(report)
+}
+
+// Calls `report` with the path and outcome of each entry, and of each folder that can't be listed.
+pub fn Filer.pass(edit self, report: fn(Str, Outcome)) {
+  var plans = Planner.new(@book)
+  for sighting in @look(report) {
+    if not tasks.yield_now() { return }
+    if @handle(edit plans, sighting) is some(outcome) { report(sighting.place.text(), outcome) }
+  }
+}
+
+fn Filer.look(edit self, report: fn(Str, Outcome)) -> List<Sighting> {
+  var sightings = List<Sighting>(), stamps = Map<Text, Stamp>()
+  for folder in @book.watched {
+    sightings.append(survey.look_in(folder)) catch e { report(folder, :failed(e)) }
+  }
+
+  for sighting in sightings {
+    if sighting.standing is :candidate(stamp) { stamps[sighting.place.text()] = stamp }
+  }
+
+  @settling.observe(stamps, Clock.monotonic() + @book.settle_time)
+  sightings
+}
+
+// Returns none if there's nothing to tell, because the file has gone or the program is stopping.
+fn Filer.handle(edit self, edit plans: Planner, sighting: Sighting) -> Outcome? {
+  place = sighting.place
+  stamp = match sighting.standing {
+    :held(hold) => return :held(hold)
+    :candidate(stamp) => stamp
+  }
+
+  if not @settling.is_due(place.text(), Clock.monotonic()) { return :held(:settling) }
+  @file(edit plans, place, stamp) catch e {
+    has_gone = e.reason is :missing and disk.has_gone(place)
+    if has_gone or e.reason is :canceled { none } else { Outcome.failed(e) }
+  }
+}
+
+fn Filer.file(edit self, edit plans: Planner, place: Place, stamp: Stamp) -> Outcome? {
+  opening = disk.read_opening(place, rules.opening_size(@book.rules))
+  file = planner.describe(place, stamp, opening, Clock.now(), @local)
+  var attempts = 0
+  loop {
+    attempts += 1
+    route = plans.plan(@book, file)
+    destination = route.destination() else return :routed(file, route)
+    state = disk.move(place, stamp, destination) catch e {
+      if e.reason is :exists and attempts < max_attempts { continue }
+      fail e
+    }
+
+    return match state {
+      :ready => :routed(file, route)
+      :gone => none
+      :changed => :held(:settling)
+      :being_written => :held(:being_written)
+      :companion(name) => :held(:companion(name))
+    }
+  }
+}
