@@ -1,6 +1,8 @@
 // These tests run the real main on a simulated machine.
+import sim
 import server/scenarios {
-  CommandResult, main_host, move_clock, read_file, run_command, start_command, wait, write_file,
+  CommandResult, power_loss, main_host, move_clock, read_file, run_command, start_command, wait,
+  write_file,
 }
 
 // Plays a scene on a machine that has these files, and the rules in a file called rules.
@@ -199,5 +201,81 @@ test "a file that can't be moved is reported, and the rest are still filed" with
     result = run_command("run rules")
     expect result.exit_code == 1 and result.stdout.starts_with("in/a-1 failed: ")
     expect all_files() == [("in/a-1", "a"), ("out/a", "in the way"), ("out/b/b-1", "b")]
+  })
+}
+
+// Plays a scene in which in/a and in/b have to go to out/new, where there's already an a. With
+// `is_far`, out is on another disk.
+fn with_namesake(is_far: Bool, scene: fn()) {
+  files: List<(Str, [u8])> = [("in/a", "first"), ("in/b", "second"), ("out/new/a", "older")]
+  with_rules("watch in\nsettle 0s\nrule a\nname a\nmove out/new\nrule b\nmove out/b", files, () => {
+    if is_far { main_host().edit_disk(disk => disk.mount("out")) }
+    scene()
+  })
+}
+
+fn copies_of(contents: Str) -> List<Text> {
+  all_files().filter(((_, text)) => text == contents).map(((path, _)) => path)
+}
+
+fn expect_nothing_lost() {
+  expect copies_of("older") == ["out/new/a"]
+  expect not copies_of("first").is_empty() and not copies_of("second").is_empty()
+}
+
+test "whatever fails, no file is lost or overwritten, and the next run finishes" with scenarios {
+  is_far = each(false, true)
+  with_namesake(is_far, () => {
+    simulate(() => { _ = run_command("run rules") })
+    expect_nothing_lost()
+
+    // A move whose sync failed may be undone by a power cut, which leaves it for another run.
+    expect run_command("run rules").exit_code == 0
+    power_loss()
+    expect_nothing_lost()
+
+    expect run_command("run rules").exit_code == 0
+    power_loss()
+    expect_nothing_lost()
+    expect read_file("out/new/a (2)") == "first" and read_file("out/b/b") == "second"
+    expect not all_files().any(((path, _)) => path.starts_with("in/"))
+  })
+}
+
+test "two runs at once file each file once" with scenarios {
+  with_namesake(each(false, true), () => {
+    operation = each(1..=250)
+    (first, second) = sim.pause_at_file_operation(
+      operation,
+      5s,  // The second may wait for the first's lock. A far longer pause times out a copy.
+      () => run_command("run rules"),
+      _ => run_command("run rules"),
+    )
+
+    if operation == 250 { expect second is none }  // So no operation was left out.
+    expect first.exit_code == 0 and (second is none or second?.exit_code == 0)
+    expect all_files()
+      == [("out/b/b", "second"), ("out/new/a", "older"), ("out/new/a (2)", "first")]
+  })
+}
+
+test "a namesake that arrives at any moment isn't overwritten" with scenarios {
+  with_namesake(each(false, true), () => {
+    operation = each(1..=250)
+    (result, arrived) = sim.pause_at_file_operation(
+      operation,
+      1m,
+      () => run_command("run rules"),
+      _ => {
+        is_free = read_file("out/new/a (2)") is none
+        if is_free { write_file("out/new/a (2)", "newcomer") }
+        is_free
+      },
+    )
+
+    if operation == 250 { expect arrived is none }
+    expect result.exit_code == 0
+    expect copies_of("first") == [if arrived == true { "out/new/a (3)" } else { "out/new/a (2)" }]
+    if arrived == true { expect copies_of("newcomer") == ["out/new/a (2)"] }
   })
 }
