@@ -2,7 +2,7 @@
 import file_details
 import io
 import system { FileTime }
-import unix
+import unix { Watch, Watcher }
 import ./names
 import ./partial
 import ./rules { Folder, Place }
@@ -40,6 +40,13 @@ pub fn list(folder: Folder) -> List<Entry> {
   }
 
   entries
+}
+
+// Asks for notice of changes in a folder. One that can't be reached is reported when it's listed.
+pub fn watch(watcher: Watcher, folder: Folder) {
+  if Watch.add(watcher, folder_path(folder)) is :failed(reason) and reason is :too_many | :full {
+    fail io.Error { path: "inotify", reason }
+  }
 }
 
 // Returns a folder's device and inode, which are the same however it's spelled.

@@ -11,7 +11,10 @@ import ./survey { Outcome, Sighting }
 // How many times to pick a name, if another program keeps taking it first.
 const max_attempts = 5
 
-pub type Filer { book: RuleBook, local: Zone, settling: Settling = Settling.new() }
+// A failed move may have been a long copy, so it isn't tried again at once.
+const retry_delay = 5m
+
+pub type Filer { pub readonly book: RuleBook, local: Zone, settling: Settling = Settling.new() }
 
 pub fn Filer.new(take book: RuleBook, take local: Zone) -> Filer { Filer { book, local } }
 
@@ -33,6 +36,9 @@ pub fn Filer.pass(edit self, report: fn(Str, Outcome)) {
     if @handle(edit plans, sighting) is some(outcome) { report(sighting.place.text(), outcome) }
   }
 }
+
+// Returns the first time at which a file that was waiting at `after` can be filed.
+pub fn Filer.next_due(self, after: MonotonicTime) -> MonotonicTime? { @settling.next_due(after) }
 
 fn Filer.look(edit self, report: fn(Str, Outcome)) -> List<Sighting> {
   var sightings = List<Sighting>(), stamps = Map<Text, Stamp>()
@@ -59,7 +65,9 @@ fn Filer.handle(edit self, edit plans: Planner, sighting: Sighting) -> Outcome? 
   if not @settling.is_due(place.text(), Clock.monotonic()) { return :held(:settling) }
   @file(edit plans, place, stamp) catch e {
     has_gone = e.reason is :missing and disk.has_gone(place)
-    if has_gone or e.reason is :canceled { none } else { Outcome.failed(e) }
+    if has_gone or e.reason is :canceled { return none }
+    @settling.postpone(place.text(), Clock.monotonic() + retry_delay)
+    Outcome.failed(e)
   }
 }
 

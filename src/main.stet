@@ -11,6 +11,7 @@ import ./explaining
 import ./filing { Filer }
 import ./planner { WatchedTwice }
 import ./rules_file { Mistake, Origin, RuleBook }
+import ./watching
 import ./wording
 
 // Files downloads into their proper folders, by the rules in the file RULES.
@@ -18,6 +19,7 @@ type Command =
   | check(rules: cli.File)             // point out mistakes, and rules that can never win
   | explain(rules: cli.File, Explain)  // say what would happen to each file, and move nothing
   | run(rules: cli.File)               // file what's there now, once it has settled
+  | watch(rules: cli.File)             // keep filing until stopped
 
 data Explain {
   why: Bool,  // also say why each earlier rule lost
@@ -28,7 +30,7 @@ Explain is cli.Cli
 
 fn Command.rules_file(self) -> cli.File {
   match self {
-    :check(file) | :explain(file, _) | :run(file) => file
+    :check(file) | :explain(file, _) | :run(file) | :watch(file) => file
   }
 }
 
@@ -81,6 +83,12 @@ fn run(book: RuleBook) -> u8 {
   exit_code
 }
 
+fn watch(book: RuleBook) -> u8 {
+  var filer = Filer.new(book, zone.local(system.time_zone()))
+  until_stopped(() => watching.watch(edit filer, print))
+  0
+}
+
 // A signal cancels the work, so that it stops between two files, and then ends the program.
 fn until_stopped<E>(work: fn() fails E) {
   (_, received) = sockets.until_signal([:int, :term, :hup], 10s, work)
@@ -100,6 +108,7 @@ fn perform(command: Command) -> u8 {
     :check(_) => check(file, book)
     :explain(_, options) => explain(book, options)
     :run(_) => run(book)
+    :watch(_) => watch(book)
   }
 }
 

@@ -1,8 +1,8 @@
 // These tests run the real main on a simulated machine.
 import sim
 import server/scenarios {
-  CommandResult, power_loss, main_host, move_clock, read_file, run_command, start_command, wait,
-  write_file,
+  CommandResult, power_loss, main_host, move_clock, read_file, remove_file, run_command,
+  start_command, wait, write_file,
 }
 
 // Plays a scene on a machine that has these files, and the rules in a file called rules.
@@ -277,5 +277,75 @@ test "a namesake that arrives at any moment isn't overwritten" with scenarios {
     expect result.exit_code == 0
     expect copies_of("first") == [if arrived == true { "out/new/a (3)" } else { "out/new/a (2)" }]
     if arrived == true { expect copies_of("newcomer") == ["out/new/a (2)"] }
+  })
+}
+
+test "watch files a download once it's finished and has settled" with scenarios {
+  with_rules(file_everything, [("in/a.zip", ""), ("in/a.zip.part", "ha")], () => {
+    filer = start_command("watch rules")
+    wait(10m)
+    expect all_files() == [("in/a.zip", ""), ("in/a.zip.part", "ha")]
+
+    remove_file("in/a.zip.part")
+    for size in 1..=10 {
+      write_file("in/a.zip", "z".repeat(size))
+      wait(4s)
+      expect read_file("out/a.zip") is none
+    }
+
+    wait(3s)
+    expect all_files() == [("out/a.zip", "z".repeat(10))]
+    filer.signal(:term)
+    expect filer.wait_for_exit(1s) == 143
+    expect filer.stdout() == lines([`in/a.zip -> out/a.zip (rule "all")`])
+  })
+}
+
+test "watch files a file that grows old enough, with nothing else happening" with scenarios {
+  with_rules("watch in\nrule old\nage >= 1h\nmove out", [("in/a", "")], () => {
+    _ = start_command("watch rules")
+    wait(59m)
+    expect all_files() == [("in/a", "")]
+    wait(3m)
+    expect all_files() == [("out/a", "")]
+  })
+}
+
+test "watch reports a file that would go back and forth just once" with scenarios {
+  rules = "watch a\nwatch b\nrule there\nin a\nmove b\nrule back\nname x\nmove a"
+  with_rules(rules, [("a/x", ""), ("b/y", "")], () => {
+    filer = start_command("watch rules")
+    wait(20m)
+    expect filer.stdout() == lines([
+      `a/x stays: rules "there" and "back" would move it back and forth: a/x -> b/x -> a/x`,
+    ])
+    expect all_files() == [("a/x", ""), ("b/y", "")]
+  })
+}
+
+test "watch reports a failed move once, and tries it again later" with scenarios {
+  with_rules(file_everything, [("in/a", "a"), ("out", "in the way")], () => {
+    filer = start_command("watch rules")
+    wait(20m)
+    expect filer.stdout().lines().size == 1 and filer.stdout().starts_with("in/a failed: ")
+    remove_file("out")
+    wait(6m)
+    expect all_files() == [("out/a", "a")]
+  })
+}
+
+test "watch takes up a folder that appears later" with scenarios {
+  with_rules(file_everything, () => {
+    filer = start_command("watch rules")
+    wait(5m)
+    write_file("in/a", "a")
+    wait(70s)
+    write_file("in/b", "b")
+    wait(7s)
+    expect filer.stdout() == lines([
+      `in failed: "in": no such file or folder`,
+      `in/a -> out/a (rule "all")`,
+      `in/b -> out/b (rule "all")`,
+    ])
   })
 }

@@ -26,3 +26,12 @@ pub fn Settling.observe(edit self, stamps: Map<Text, Stamp>, due: MonotonicTime)
 pub fn Settling.is_due(self, path: Str, now: MonotonicTime) -> Bool {
   @waits.get(path) is some(wait) and wait.due <= now
 }
+
+// Makes a file wait until `due`, unless it changes first.
+pub fn Settling.postpone(edit self, path: Str, due: MonotonicTime) {
+  if edit @waits.get(path) is some(wait) { wait.due = due }
+}
+
+pub fn Settling.next_due(self, after: MonotonicTime) -> MonotonicTime? {
+  @waits.filter_map((_, wait) => if wait.due > after { wait.due } else { none }).min()
+}
