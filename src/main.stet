@@ -16,10 +16,10 @@ import ./wording
 
 // Files downloads into their proper folders, by the rules in the file RULES.
 type Command =
-  | check(rules: cli.File)             // point out mistakes, and rules that can never win
+  | check(rules: cli.File)  // point out mistakes, and rules that never win or go in circles
   | explain(rules: cli.File, Explain)  // say what would happen to each file, and move nothing
-  | run(rules: cli.File)               // file what's there now, once it has settled
-  | watch(rules: cli.File)             // keep filing until stopped
+  | run(rules: cli.File)  // file what's there now, once it has settled
+  | watch(rules: cli.File)  // keep filing until stopped
 
 data Explain {
   why: Bool,  // also say why each earlier rule lost
@@ -52,7 +52,7 @@ fn at_line(file: cli.File, line: Int, text: Str) -> LogLine {
 }
 
 fn check(file: cli.File, book: RuleBook) -> u8 {
-  warnings = wording.beaten_warnings(book)
+  warnings = wording.warnings(book)
   for warning in warnings { Console.line(at_line(file, warning.line, warning.text)) }
   if not warnings.is_empty() { return 1 }
   print("{book.rules.size.with_noun("rule", "rules")}, and no problems found")
@@ -99,9 +99,7 @@ fn perform(command: Command) -> u8 {
   file = command.rules_file()
   book = load(file)
   if command is not :check(_) {
-    for warning in wording.beaten_warnings(book) {
-      Log.line(at_line(file, warning.line, warning.text))
-    }
+    for warning in wording.warnings(book) { Log.line(at_line(file, warning.line, warning.text)) }
   }
 
   match command {

@@ -34,10 +34,25 @@ test "check points out the rules that never win" with scenarios {
       exit_code: 1,
       stdout: lines([
         `rules:8: rule "bills" never wins: it's always beaten by rules "small" and "large"`,
-        `rules:11: rule "halves" never wins: no file that can be filed passes all of its tests`,
+        `rules:11: rule "halves" never wins: no file that can be filed passes its tests`,
       ]),
     }
   })
+}
+
+test "check points out rules that go back and forth, once for each circle" with scenarios {
+  with_rules(
+    "watch a\nwatch b\nrule there\nin a\nname *.txt\nmove b\nrule back\nin b\nname *.txt\nmove a",
+    () => {
+      expect run_command("check rules") == CommandResult {
+        exit_code: 1,
+        stdout: lines([
+          `rules:3: a file such as a/z.txt would stay: rules "there" and "back" would move it `
+            + "back and forth: a/z.txt -> b/z.txt -> a/z.txt",
+        ]),
+      }
+    },
+  )
 }
 
 test "check passes good rules" with scenarios {
@@ -176,6 +191,10 @@ test "run reports rules that go back and forth, and leaves only that file" with 
         `a/x.txt stays: rules "there" and "back" would move it back and forth: `
           + "a/x.txt -> b/x.txt -> a/x.txt",
         `a/y.png -> b/y.png (rule "there")`,
+      ]),
+      stderr: lines([
+        `rules:6: a file such as b/z.txt would stay: rules "there" and "back" would move it `
+          + "back and forth: b/z.txt -> a/z.txt -> b/z.txt",
       ]),
     }
 

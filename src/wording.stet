@@ -1,6 +1,6 @@
 // The sentences that the program prints.
 import ./beaten
-import ./route { Route }
+import ./route { Route, follow }
 import ./rules { File, Rule }
 import ./rules_file { RuleBook }
 import ./survey { Hold, Outcome }
@@ -8,19 +8,30 @@ import ./survey { Hold, Outcome }
 // Something that's wrong with the rule that starts at `line`.
 pub data Warning { line: Int, text: Text }
 
-pub fn beaten_warnings(book: RuleBook) -> List<Warning> {
-  var warnings = List<Warning>()
+// Points out each rule that never wins, and each set of rules that's seen to go round in circles.
+// Only one made-up file is followed for each rule, so a real file may find a circle that this
+// misses.
+pub fn warnings(book: RuleBook) -> List<Warning> {
+  var found = List<Warning>(), circles = Set<List<Size>>()
   for position, rule in book.rules {
-    reason = match beaten.judge(book, position) {
-      :wins(_) => continue
-      :beaten_by(winners) => "it's always beaten by {titles(book.rules, winners)}"
-      :matches_nothing => "no file that can be filed passes all of its tests"
+    text = match beaten.judge(book, position) {
+      :beaten_by(winners) => {
+        "{title(rule)} never wins: it's always beaten by {titles(book.rules, winners)}"
+      }
+      :matches_nothing => "{title(rule)} never wins: no file that can be filed passes its tests"
+      :wins(example) => {
+        route = follow(book, example, place => place)
+        if route.end is not (:back_and_forth | :endless) or circles.has(movers(route)) { continue }
+        circles.add(movers(route))
+        path = rules.joined(example.folder, example.name.text)
+        "a file such as {path} would stay: {stay_reason(book.rules, path, route)}"
+      }
     }
 
-    warnings.push(Warning { line: rule.line, text: "{title(rule)} never wins: {reason}" })
+    found.push(Warning { line: rule.line, text })
   }
 
-  warnings
+  found
 }
 
 pub fn outcome_line(all: [Rule], path: Str, outcome: Outcome) -> Text {
@@ -48,20 +59,21 @@ fn hold_reason(hold: Hold) -> Text {
 }
 
 fn stay_reason(all: [Rule], path: Str, route: Route) -> Text {
-  movers = Set.of(route.steps.map(step => step.rule)).keys()
   match route.end {
     :no_rule => "no rule matches"
     :kept(rule) => "{title(all[rule])} keeps it"
     :in_place(rule) => "it's already where {title(all[rule])} puts it"
     :back_and_forth => {
       stops = route.steps.map(step => step.to.text()).join(" -> ")
-      "{titles(all, movers)} would move it back and forth: {path} -> {stops}"
+      "{titles(all, movers(route))} would move it back and forth: {path} -> {stops}"
     }
-    :endless => "{titles(all, movers)} would keep renaming it"
+    :endless => "{titles(all, movers(route))} would keep renaming it"
     :bad_name(rule, text) => "{title(all[rule])} gives \"{text}\", which can't be a name"
     :out_of_sight => panic("a file that goes out of sight has a destination")
   }
 }
+
+fn movers(route: Route) -> List<Size> { Set.of(route.steps.map(step => step.rule)).keys().sorted() }
 
 // Says which test the file failed in each rule before the one that won it.
 pub fn losers(all: [Rule], file: File) -> List<Text> {
