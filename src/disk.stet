@@ -89,6 +89,12 @@ pub fn read_opening(place: Place, size: Int) -> List<u8> {
 pub type Readiness = ready | gone | changed | being_written | companion(Text)
 
 pub fn readiness(place: Place, stamp: Stamp) -> Readiness {
+  claim if succeeds and result is :ready {
+    find_companion(place) returned none
+      and is_being_written(place) returned false
+      and stamp_of returned some(stamp)
+  }
+
   if find_companion(place) is some(name) { return :companion(name) }
   if is_being_written(place) { return :being_written }
   found = file_details.metadata(path(place), follow: false) else return :gone
@@ -98,6 +104,9 @@ pub fn readiness(place: Place, stamp: Stamp) -> Readiness {
 // Moves a file if it's still ready, and returns what was found. Fails with :exists if the new name
 // is taken, and never replaces anything.
 pub fn move(from: Place, stamp: Stamp, to: Place) -> Readiness {
+  // The file only leaves its place straight after it's been found ready.
+  claim before io.rename_new(_, _, _) { last readiness(from, stamp) returned :ready }
+
   io.make_folders(folder_path(to.folder))
   state = readiness(from, stamp)
   if state is not :ready { return state }
@@ -110,6 +119,10 @@ pub fn move(from: Place, stamp: Stamp, to: Place) -> Readiness {
 
 // The copy is whole and durable before the original goes, so a crash can only leave both.
 fn move_to_other_disk(from: Place, stamp: Stamp, to: Path) -> Readiness {
+  claim before io.remove(removed, _) {
+    identical(removed, to) or last readiness(from, stamp) returned :ready
+  }
+
   // Two runs take turns, or each would make a copy.
   _lock = io.lock("{folder_path(from.folder)}/")
   original = path(from)

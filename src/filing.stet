@@ -56,6 +56,9 @@ fn Filer.look(edit self, report: fn(Str, Outcome)) -> List<Sighting> {
 
 // Returns none if there's nothing to tell, because the file has gone or the program is stopping.
 fn Filer.handle(edit self, edit plans: Planner, sighting: Sighting) -> Outcome? {
+  claim if sighting.standing is :held(_) { disk.move never called }
+  claim before disk.move(_, _, _) { Settling.is_due returned true }
+
   place = sighting.place
   stamp = match sighting.standing {
     :held(hold) => return :held(hold)
@@ -72,6 +75,11 @@ fn Filer.handle(edit self, edit plans: Planner, sighting: Sighting) -> Outcome? 
 }
 
 fn Filer.file(edit self, edit plans: Planner, place: Place, stamp: Stamp) -> Outcome? {
+  // A file only goes to the end of a route that has no problem.
+  claim before disk.move(_, _, to) {
+    last Planner.plan returned route and not route.end.is_problem() and route.steps.last()?.to == to
+  }
+
   opening = disk.read_opening(place, rules.opening_size(@book.rules))
   file = planner.describe(place, stamp, opening, Clock.now(), @local)
   var attempts = 0

@@ -2,6 +2,7 @@
 //
 // Exits with 1 if it has reported a problem with a file or a rule, and with 2 if it couldn't start.
 import cli
+import file_details
 import io
 import settings
 import sockets
@@ -13,6 +14,22 @@ import ./planner { WatchedTwice }
 import ./rules_file { Mistake, Origin, RuleBook }
 import ./watching
 import ./wording
+
+// Nothing that could replace or rewrite a file is ever called.
+claim never uses files except [
+  files.read,
+  io.make_folders,
+  io.lock,
+  io.rename_new,
+  file_details.copy_new,
+  io.remove,
+]
+
+// All that's ever removed is a file that has been copied, or the copy that was just made.
+claim before io.remove(removed, _) {
+  last file_details.copy_new(original, duplicate, _) returned _
+    and (identical(removed, original) or identical(removed, duplicate))
+}
 
 // Files downloads into their proper folders, by the rules in the file RULES.
 type Command =
@@ -52,6 +69,8 @@ fn at_line(file: cli.File, line: Int, text: Str) -> LogLine {
 }
 
 fn check(file: cli.File, book: RuleBook) -> u8 {
+  claim never uses files
+
   warnings = wording.warnings(book)
   for warning in warnings { Console.line(at_line(file, warning.line, warning.text)) }
   if not warnings.is_empty() { return 1 }
@@ -60,6 +79,8 @@ fn check(file: cli.File, book: RuleBook) -> u8 {
 }
 
 fn explain(book: RuleBook, options: Explain) -> u8 {
+  claim never uses files except [files.read]
+
   var exit_code: u8 = 0
   explaining.explain(book, zone.local(system.time_zone()), (path, outcome) => {
     if outcome.is_problem() { exit_code = 1 }

@@ -11,6 +11,8 @@ pub type Pattern { pub readonly source: Text, pub readonly pieces: List<Piece> }
 pub type Spelling { pub readonly text: Text, folded: List<Char> }
 
 pub fn Spelling.of(name: Str) -> Spelling {
+  claim result.text == name
+
   Spelling { text: name, folded: name.char_list().map(c => unicode.fold_char(c)) }
 }
 

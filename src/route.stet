@@ -41,8 +41,26 @@ pub fn Route.destination(self) -> Place? {
 // `land` turns the place that a rule asks for into the one that the file would get: it numbers a
 // namesake, and spells a watched folder as its `watch` line does.
 pub fn follow<E>(book: RuleBook, file: File, land: fn(Place) -> Place fails E) -> Route {
+  // The route starts with this file, each step starts where the last one ended, and each is taken
+  // by the first rule that matches the file there.
+  claim if succeeds { is_chain(file, result.steps) }
+  claim if succeeds {
+    every step in result.steps { rules.winner(book.rules, step.file) == step.rule }
+  }
+
+  // A file that's moved never goes back to a folder that it has left, or to a place that it has
+  // had.
+  claim if succeeds and result.destination() is not none { never_goes_back(result.steps) }
+
+  // Rules are only blamed for going back and forth if they do.
+  claim if succeeds and result.end is :back_and_forth { not never_goes_back(result.steps) }
+
   var steps = List<Step>(), here = copy file
   while steps.size < max_steps {
+    invariant is_chain(file, steps) and never_goes_back(steps)
+    invariant if steps.is_empty() { here == file } else { is_at(here, steps[steps.size - 1].to) }
+    invariant every step in steps { rules.winner(book.rules, step.file) == step.rule }
+
     rule = rules.winner(book.rules, here) else return Route { steps, end: :no_rule }
     wish = book.rules[rule].place_for(here) catch BadName(bad) {
       is_growing = names.is_too_long(bad.text) and steps.any(step => step.rule == rule)
@@ -61,6 +79,26 @@ pub fn follow<E>(book: RuleBook, file: File, land: fn(Place) -> Place fails E) -
   }
 
   Route { steps, end: :endless }
+}
+
+spec fn is_at(file: File, place: Place) -> Bool {
+  file.folder == place.folder.text() and file.name.text == place.name
+}
+
+spec fn is_chain(file: File, steps: [Step]) -> Bool {
+  (steps.size == 0 or steps[0].file == file)
+    and every at in 1..steps.size { is_at(steps[at].file, steps[at - 1].to) }
+}
+
+spec fn never_goes_back(steps: [Step]) -> Bool {
+  every later in 0..steps.size {
+    every earlier in 0..later { not comes_back(steps[earlier].file, steps[later]) }
+  }
+}
+
+spec fn comes_back(earlier: File, step: Step) -> Bool {
+  is_at(earlier, step.to)
+    or (step.to.folder.text() == earlier.folder and step.file.folder != earlier.folder)
 }
 
 fn is_same_place(a: File, b: File) -> Bool { a.folder == b.folder and a.name.text == b.name.text }

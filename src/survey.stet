@@ -36,6 +36,10 @@ pub fn look_in(folder: Str) -> List<Sighting> {
 }
 
 fn standing(entry: disk.Entry, companions: Map<Text, Text>) -> Standing {
+  claim if partial.is_unfinished(entry.place.name) or companions.has(entry.place.name) {
+    result is :held(_)
+  }
+
   name = entry.place.name
   stamp = entry.stamp else return :held(:not_a_file)
   if partial.is_unfinished(name) { return :held(:unfinished) }

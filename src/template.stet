@@ -61,10 +61,6 @@ fn parse_field(field: Str, wildcard_count: Int) -> Part {
 }
 
 pub fn Template.fill(self, values: Values) -> Name {
-  claim if succeeds {
-    not result.has('/') and result != ".." and result != "." and result != ""
-  }
-
   (stem, extension) = names.split_extension(values.name)
   var text = ""
   for part in @parts {
