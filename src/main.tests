@@ -368,3 +368,65 @@ test "watch takes up a folder that appears later" with scenarios {
     ])
   })
 }
+
+// A small world for the model below, in which the folders a and b are watched.
+type Watched = a | b
+type Target = a | b | out | nowhere
+type Kind = pdf | gif
+data SmallRule { only_in: Watched?, named: Kind?, begins: Kind?, target: Target }
+data SmallFile { folder: Watched, named: Kind, begins: Kind, has_companion: Bool }
+
+fn SmallRule.text(self, title: Int) -> Text {
+  var text = "rule {title}\n"
+  if @only_in is some(folder) { text.add("in {folder.name}\n") }
+  if @named is some(kind) { text.add("name *.{kind.name}\n") }
+  if @begins is some(kind) { text.add("begins {kind.name}\n") }
+  text + if @target is :nowhere { "keep\n" } else { "move {@target.name}\n" }
+}
+
+// Moves the file a step at a time, as the spec says. Returns the folder that it ends up in, or none
+// if it would go back and forth.
+fn final_folder(small_rules: [SmallRule], file: SmallFile) -> Text? {
+  var folder = copy file.folder.name
+  if file.has_companion { return folder }
+  for _ in 0..10 {
+    first = small_rules.first_where(rule => {
+      (rule.only_in is none or rule.only_in?.name == folder)
+        and (rule.named is none or rule.named == file.named)
+        and (rule.begins is none or rule.begins == file.begins)
+    }) else return folder
+
+    if first.target is :nowhere or first.target.name == folder { return folder }
+    if first.target is :out { return "out" }
+    folder = first.target.name
+  }
+
+  none
+}
+
+test "a run leaves each file where a simple model does" (
+  small_rules: [SmallRule; 4],
+  small_files: [SmallFile; 4],
+) with scenarios {
+  var text = "watch a\nwatch b\n"
+  for at, rule in small_rules { text.add(rule.text(at)) }
+  with_rules(text, [("a/.keep", ""), ("b/.keep", "")], () => {
+    var expected = all_files(), circles = 0
+    for at, file in small_files {
+      name = "{at}.{file.named.name}"
+      write_file("{file.folder.name}/{name}", file.begins.name)
+      end = final_folder(small_rules, file)
+      if end is none { circles += 1 }
+      expected.push(("{end else file.folder.name}/{name}", file.begins.name))
+      if file.has_companion {
+        write_file("{file.folder.name}/{name}.part", "")
+        expected.push(("{file.folder.name}/{name}.part", ""))
+      }
+    }
+
+    result = run_command("run rules")
+    expect all_files() == expected.sorted()
+    expect result.stdout.count("back and forth") == circles
+    expect result.exit_code == if circles == 0 { 0 } else { 1 }
+  })
+}
