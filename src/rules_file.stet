@@ -47,6 +47,10 @@ fn significant_lines(text: Str) -> List<Line> {
   for index, whole in text.trim_prefix("\u{feff}").lines() {
     line = whole.cut_text(" # ").0.trim()
     if line.is_empty() or line.starts_with("#") { continue }
+    if line.has(0) {
+      fail Mistake { line: index + 1, reason: "a line can't have a NUL in it" }
+    }
+
     gap = line.find_in(ascii_set(" \t")) else line.size
     lines.push(Line { number: index + 1, keyword: line[..gap], value: line[gap..].trim() })
   }

@@ -43,6 +43,7 @@ table WrongRule | lines: Str                   | line: Int | reason: Str {
   no_value      | "move"                       | 3         | "needs a value"
   empty_choice  | "name a |"                   | 3         | "one side"
   slash         | "name a/b"                   | 3         | "can't have a /"
+  nul           | "name a\u{0}b"               | 3         | "NUL"
   not_watched   | "in b"                       | 3         | "names conf/b"
   no_operator   | "size 5"                     | 3         | "expected <"
   bad_size      | "size > -5"                  | 3         | "expected a size"
