@@ -19,3 +19,30 @@
 5. Whatever a download is called, it can't leave the folder that my rule names.
 6. A rule is only called beaten if there's no file that it could win.
 7. Asking for a check or an explanation changes nothing.
+
+## Other rules that a user would notice
+- Hidden files, folders, links and pipes are never moved, and subfolders aren't looked into. A rules
+  file that's in a watched folder is filed like any other file.
+- A companion holds its file for as long as it's there, however old it is.
+- Linux can only tell that a file is open for writing if it's the user's own and on a local disk. Any
+  other file just has to settle.
+- `run` waits for the settle time once. A file that changes or arrives meanwhile is left for the next
+  run. `run` and `watch` say nothing of a file that the rules leave where it is.
+- A namesake gets the first free number from 2, even if its contents are the same. A name that a
+  download is waiting for counts as taken, and one that has no room for its number is shortened.
+- A file that's already in its rule's folder under a number keeps that number while the plain name is
+  taken.
+- Each `*` takes as little as it can. `{ext}` has no dot, and includes the tar of tar.gz. For a file with
+  no extension, `.{ext}` gives nothing.
+- If a destination would have an empty name, `.`, `..` or more than 255 bytes, the file is reported and
+  stays. From a folder's first `{field}` on, a link isn't followed out of the folder before it.
+- A route of 1,000 steps, or one on which a rule keeps lengthening a name until it's too long, is
+  reported as endless.
+- `check` follows one made-up file for each rule and doesn't look at the folders, so only a real file
+  may show that rules go back and forth. The other commands print its warnings too, and carry on.
+- Dates are local, and a file that's dated in the future has an age of 0.
+- If any rule tests opening bytes, a file that can't be read is reported and stays.
+- A watched folder that's missing is reported, and the others are still filed. Two `watch` lines that
+  lead to one folder by different paths stop the program.
+- `watch` reads the rules once. It looks again at least every minute or so, reports each problem once,
+  and retries a failed move after five minutes.
