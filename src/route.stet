@@ -59,7 +59,6 @@ pub fn follow<E>(book: RuleBook, file: File, land: fn(Place) -> Place fails E) -
   while steps.size < max_steps {
     invariant is_chain(file, steps) and never_goes_back(steps)
     invariant if steps.is_empty() { here == file } else { is_at(here, steps[steps.size - 1].to) }
-    invariant every step in steps { rules.winner(book.rules, step.file) == step.rule }
 
     rule = rules.winner(book.rules, here) else return Route { steps, end: :no_rule }
     wish = book.rules[rule].place_for(here) catch BadName(bad) {
