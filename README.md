@@ -74,7 +74,7 @@ straight to where that ends. If the rules would bring it back, they're reported 
 - The program calls nothing that replaces or rewrites a file. All that it removes is a file that it has
   just copied to another disk, or that copy.
 - Each step of a file's route is taken by the first rule whose tests it passes. Reading the rules,
-  matching names and building destinations are only tested.
+  applying each test to a file and building destinations are only tested.
 - A file is only moved to the end of a route that never returns to a folder that it had left, or to a
   place that it had had, and a route is only called back and forth if it does return. Recognizing one
   folder under two spellings is only tested.

@@ -3,6 +3,7 @@ import tasks
 import zone { Zone }
 import ./disk { Stamp }
 import ./planner { Planner }
+import ./route { never_goes_back }
 import ./rules { Place }
 import ./rules_file { RuleBook }
 import ./settling { Settling }
@@ -77,7 +78,10 @@ fn Filer.handle(edit self, edit plans: Planner, sighting: Sighting) -> Outcome? 
 fn Filer.file(edit self, edit plans: Planner, place: Place, stamp: Stamp) -> Outcome? {
   // A file only goes to the end of a route that has no problem.
   claim before disk.move(_, _, to) {
-    last Planner.plan returned route and not route.end.is_problem() and route.steps.last()?.to == to
+    last Planner.plan returned route
+      and not route.end.is_problem()
+      and route.steps.last()?.to == to
+      and never_goes_back(route.steps)
   }
 
   opening = disk.read_opening(place, rules.opening_size(@book.rules))

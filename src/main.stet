@@ -8,6 +8,7 @@ import settings
 import sockets
 import system
 import zone { UnknownZone }
+import ./disk
 import ./explaining
 import ./filing { Filer }
 import ./planner { WatchedTwice }
@@ -24,6 +25,12 @@ claim never uses files except [
   file_details.copy_new,
   io.remove,
 ]
+
+// There's one way to move a file, so the claims along it cover every move.
+claim never uses io.rename_new except [disk.move]
+claim never uses io.remove except [disk.move]
+claim never uses disk.move except [Filer.file]
+claim never uses Filer.file except [Filer.handle]
 
 // All that's ever removed is a file that has been copied, or the copy that was just made.
 claim before io.remove(removed, _) {

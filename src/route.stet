@@ -89,7 +89,7 @@ spec fn is_chain(file: File, steps: [Step]) -> Bool {
     and every at in 1..steps.size { is_at(steps[at].file, steps[at - 1].to) }
 }
 
-spec fn never_goes_back(steps: [Step]) -> Bool {
+pub spec fn never_goes_back(steps: [Step]) -> Bool {
   every later in 0..steps.size {
     every earlier in 0..later { not comes_back(steps[earlier].file, steps[later]) }
   }
