@@ -62,8 +62,18 @@ pub fn has_gone(place: Place) -> Bool {
   not (exists(place) catch _ { true })
 }
 
-// Looks for a companion under the place's own name and each ending, without listing the folder.
+// Finds every companion that a listing shows, and then asks for the plainest ones by name, since a
+// folder may be unreadable, or on a disk that ignores case.
 pub fn find_companion(place: Place) -> Text? {
+  listing = io.list_names(folder_path(place.folder)) catch io.Error {
+    reason: :missing | :not_folder | :denied,
+    ..,
+  } {
+    []
+  }
+
+  if partial.companions(listing).get(place.name) is some(name) { return name }
+
   for ending in partial.endings {
     name = place.name + ending
     if not names.is_too_long(name) and exists(Place { ..place, name }) { return name }

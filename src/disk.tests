@@ -14,7 +14,11 @@ fn two_disks() -> FakeDisk {
 
 with Fs, Disk, FileInfo, FileControl = two_disks()
 
-fn source_stamp() -> Stamp { list(source.folder)[0].stamp else panic("it's a file") }
+fn stamp_at(at: Place) -> Stamp {
+  list(at.folder).first_where(entry => entry.place == at)?.stamp else panic("it's a file")
+}
+
+fn source_stamp() -> Stamp { stamp_at(source) }
 
 fn place(base: Str, name: Name, below: List<Name> = []) -> Place {
   Place { folder: Folder { base, below }, name }
@@ -47,6 +51,31 @@ test "a file that's no longer ready isn't moved" {
   expect move(source, stamp, to) == :changed
   io.remove("in/a")
   expect move(source, stamp, to) == :gone and not exists(to)
+}
+
+test "the last look knows every companion that the listing does" {
+  io.rename("in/a", "in/a.zip")
+  zip = place("in", "a.zip")
+  stamp = stamp_at(zip)
+  ending = each(partial.endings)
+  companion = each("a.zip", "a.Xk3.zip") + each(ending[..], ending.upper_ascii()[..])
+  io.save("in/{companion}", "")
+  expect move(zip, stamp, place(each("out", "usb"), "a.zip")) == :companion(companion)
+  expect exists(zip)
+}
+
+test "a companion is found on a disk that ignores case" {
+  Fs.ignores_case = true
+  io.save("in/A.part", "")
+  expect move(source, source_stamp(), place("out", "a")) == :companion("a.part")
+}
+
+test "a folder that can be written but not listed still takes files" {
+  io.save("out/b.part", "")
+  file_details.chmod("out", 0o333)
+  expect find_companion(place("out", "b")) == "b.part"
+  expect move(source, source_stamp(), place("out", "a")) == :ready
+  expect Fs.files.has("out/a") and not exists(source)
 }
 
 test "a copy is taken back if the original has changed, or can't be removed" {

@@ -299,6 +299,29 @@ test "a namesake that arrives at any moment isn't overwritten" with scenarios {
   })
 }
 
+test "a companion that appears while earlier files are moved still holds its file" with scenarios {
+  companion = each("z.zip.part", "z.Tag.zip.part", "z.zip.PART")
+  files: List<(Str, [u8])> = [("in/a", ""), ("in/b", ""), ("in/z.zip", "")]
+  with_rules(file_everything, files, () => {
+    operation = each(1..=150)
+    (result, was_early) = sim.pause_at_file_operation(
+      operation,
+      1m,
+      () => run_command("run rules"),
+      _ => {
+        write_file("in/{companion}", "")
+        read_file("in/b") is not none
+      },
+    )
+
+    if operation == 150 { expect was_early is none }
+    if was_early == true {
+      expect read_file("in/z.zip") == "" and read_file("out/z.zip") is none
+      expect result.stdout.contains("in/z.zip stays: {companion} is still downloading")
+    }
+  })
+}
+
 test "watch files a download once it's finished and has settled" with scenarios {
   with_rules(file_everything, [("in/a.zip", ""), ("in/a.zip.part", "ha")], () => {
     filer = start_command("watch rules")
