@@ -3,6 +3,7 @@ import file_details
 import io
 import system { FileTime }
 import unix { Watch, Watcher }
+import ./lookout { Lookout }
 import ./names
 import ./partial
 import ./rules { Folder, Place }
@@ -64,16 +65,8 @@ pub fn has_gone(place: Place) -> Bool {
 
 // Finds every companion that a listing shows, and then asks for the plainest ones by name, since a
 // folder may be unreadable, or on a disk that ignores case.
-pub fn find_companion(place: Place) -> Text? {
-  listing = io.list_names(folder_path(place.folder)) catch io.Error {
-    reason: :missing | :not_folder | :denied,
-    ..,
-  } {
-    []
-  }
-
-  if partial.companions(listing).get(place.name) is some(name) { return name }
-
+pub fn find_companion(edit lookout: Lookout, place: Place) -> Text? {
+  if lookout.companion(folder_path(place.folder), place.name) is some(name) { return name }
   for ending in partial.endings {
     name = place.name + ending
     if not names.is_too_long(name) and exists(Place { ..place, name }) { return name }
@@ -98,14 +91,14 @@ pub fn read_opening(place: Place, size: Int) -> List<u8> {
 // How a file stands now, compared with when it was stamped.
 pub type Readiness = ready | gone | changed | being_written | companion(Text)
 
-pub fn readiness(place: Place, stamp: Stamp) -> Readiness {
+pub fn readiness(edit lookout: Lookout, place: Place, stamp: Stamp) -> Readiness {
   claim if succeeds and result is :ready {
-    find_companion(place) returned none
+    find_companion(_, place) returned none
       and is_being_written(place) returned false
       and stamp_of returned some(stamp)
   }
 
-  if find_companion(place) is some(name) { return :companion(name) }
+  if find_companion(edit lookout, place) is some(name) { return :companion(name) }
   if is_being_written(place) { return :being_written }
   found = file_details.metadata(path(place), follow: false) else return :gone
   if stamp_of(found) == stamp { :ready } else { :changed }
@@ -113,24 +106,24 @@ pub fn readiness(place: Place, stamp: Stamp) -> Readiness {
 
 // Moves a file if it's still ready, and returns what was found. Fails with :exists if the new name
 // is taken, and never replaces anything.
-pub fn move(from: Place, stamp: Stamp, to: Place) -> Readiness {
+pub fn move(edit lookout: Lookout, from: Place, stamp: Stamp, to: Place) -> Readiness {
   // The file only leaves its place straight after it's been found ready.
-  claim before io.rename_new(_, _, _) { last readiness(from, stamp) returned :ready }
+  claim before io.rename_new(_, _, _) { last readiness(_, from, stamp) returned :ready }
 
   io.make_folders(folder_path(to.folder))
-  state = readiness(from, stamp)
+  state = readiness(edit lookout, from, stamp)
   if state is not :ready { return state }
   io.rename_new(path(from), path(to)) catch io.Error { reason: :cross_device, .. } {
-    return move_to_other_disk(from, stamp, path(to))
+    return move_to_other_disk(edit lookout, from, stamp, path(to))
   }
 
   :ready
 }
 
 // The copy is whole and durable before the original goes, so a crash can only leave both.
-fn move_to_other_disk(from: Place, stamp: Stamp, to: Path) -> Readiness {
+fn move_to_other_disk(edit lookout: Lookout, from: Place, stamp: Stamp, to: Path) -> Readiness {
   claim before io.remove(removed, _) {
-    identical(removed, to) or last readiness(from, stamp) returned :ready
+    identical(removed, to) or last readiness(_, from, stamp) returned :ready
   }
 
   // Two runs take turns, or each would make a copy.
@@ -140,7 +133,7 @@ fn move_to_other_disk(from: Place, stamp: Stamp, to: Path) -> Readiness {
 
   // A signal mustn't stop this halfway.
   as_cleanup(() => {
-    state = readiness(from, stamp)
+    state = readiness(edit lookout, from, stamp)
     if state is not :ready {
       // If the original has been taken away or replaced, the copy may be all that's left of it.
       if not is_same_file(original, stamp) { return :ready }

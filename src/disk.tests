@@ -1,4 +1,5 @@
-import system { FakeDisk }
+import system { Disks, FakeDisk }
+import unix { FakeWatch }
 import ./names { Name }
 
 const source = Place { folder: Folder { base: "in" }, name: "a" }
@@ -12,13 +13,18 @@ fn two_disks() -> FakeDisk {
   disk
 }
 
-with Fs, Disk, FileInfo, FileControl = two_disks()
+with Fs, Disk, Disks, FileInfo, FileControl = two_disks(), Watch = FakeWatch.new()
 
 fn stamp_at(at: Place) -> Stamp {
   list(at.folder).first_where(entry => entry.place == at)?.stamp else panic("it's a file")
 }
 
 fn source_stamp() -> Stamp { stamp_at(source) }
+
+fn try_move(from: Place, stamp: Stamp, to: Place) -> Readiness {
+  var lookout = Lookout.new()
+  move(edit lookout, from, stamp, to)
+}
 
 fn place(base: Str, name: Name, below: List<Name> = []) -> Place {
   Place { folder: Folder { base, below }, name }
@@ -27,14 +33,14 @@ fn place(base: Str, name: Name, below: List<Name> = []) -> Place {
 test "a move makes its folders and keeps the file's time, on either disk" {
   file_details.set_times("in/a", FileTime.from_seconds(1000), FileTime.from_seconds(1000))
   to = place(each("out", "usb"), "b", ["2026", "03"])
-  expect move(source, source_stamp(), to) == :ready
+  expect try_move(source, source_stamp(), to) == :ready
   expect not exists(source) and io.read_text(path(to)) == "new"
   expect io.stat(path(to))?.modified == FileTime.from_seconds(1000)
 }
 
 test "a move never replaces a file" {
   to = place(each("out", "usb"), "old")
-  expect move(source, source_stamp(), to) fails io.Error { reason: :exists, .. }
+  expect try_move(source, source_stamp(), to) fails io.Error { reason: :exists, .. }
   expect exists(source) and io.read_text(path(to)) == "old"
 }
 
@@ -42,15 +48,15 @@ test "a file that's no longer ready isn't moved" {
   stamp = source_stamp()
   to = place("out", "a")
   io.save("in/a.aria2", "")
-  expect move(source, stamp, to) == :companion("a.aria2")
+  expect try_move(source, stamp, to) == :companion("a.aria2")
   io.remove("in/a.aria2")
   writer = io.open_to_write("in/a")
-  expect move(source, stamp, to) == :being_written
+  expect try_move(source, stamp, to) == :being_written
   writer.add("er")
   writer.close()
-  expect move(source, stamp, to) == :changed
+  expect try_move(source, stamp, to) == :changed
   io.remove("in/a")
-  expect move(source, stamp, to) == :gone and not exists(to)
+  expect try_move(source, stamp, to) == :gone and not exists(to)
 }
 
 test "the last look knows every companion that the listing does" {
@@ -60,35 +66,37 @@ test "the last look knows every companion that the listing does" {
   ending = each(partial.endings)
   companion = each("a.zip", "a.Xk3.zip") + each(ending[..], ending.upper_ascii()[..])
   io.save("in/{companion}", "")
-  expect move(zip, stamp, place(each("out", "usb"), "a.zip")) == :companion(companion)
+  expect try_move(zip, stamp, place(each("out", "usb"), "a.zip")) == :companion(companion)
   expect exists(zip)
 }
 
 test "a companion is found on a disk that ignores case" {
   Fs.ignores_case = true
   io.save("in/A.part", "")
-  expect move(source, source_stamp(), place("out", "a")) == :companion("a.part")
+  expect try_move(source, source_stamp(), place("out", "a")) == :companion("a.part")
 }
 
 test "a folder that can be written but not listed still takes files" {
   io.save("out/b.part", "")
   file_details.chmod("out", 0o333)
-  expect find_companion(place("out", "b")) == "b.part"
-  expect move(source, source_stamp(), place("out", "a")) == :ready
+  var lookout = Lookout.new()
+  expect find_companion(edit lookout, place("out", "b")) == "b.part"
+  expect try_move(source, source_stamp(), place("out", "a")) == :ready
   expect Fs.files.has("out/a") and not exists(source)
 }
 
 test "a copy is taken back if the original has changed, or can't be removed" {
   stamp = source_stamp()
   file_details.append("in/a", "er", 0o644)
-  expect move_to_other_disk(source, stamp, "usb/a") == :changed
+  var lookout = Lookout.new()
+  expect move_to_other_disk(edit lookout, source, stamp, "usb/a") == :changed
   file_details.chmod("in", 0o555)
-  expect move(source, source_stamp(), place("usb", "a")) fails io.Error { reason: :denied, .. }
+  expect try_move(source, source_stamp(), place("usb", "a")) fails io.Error { reason: :denied, .. }
   expect io.list_names("usb") == ["old"] and io.read_text("in/a") == "newer"
 }
 
 test "a link that's named by a download can't lead it out of the rule's folder" {
   file_details.make_symlink("../usb", "out/link")
-  expect move(source, source_stamp(), place("out", "a", ["link"])) fails io.Error { .. }
+  expect try_move(source, source_stamp(), place("out", "a", ["link"])) fails io.Error { .. }
   expect exists(source) and io.list_names("usb") == ["old"]
 }

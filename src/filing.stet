@@ -58,7 +58,7 @@ fn Filer.look(edit self, report: fn(Str, Outcome)) -> List<Sighting> {
 // Returns none if there's nothing to tell, because the file has gone or the program is stopping.
 fn Filer.handle(edit self, edit plans: Planner, sighting: Sighting) -> Outcome? {
   claim if sighting.standing is :held(_) { disk.move never called }
-  claim before disk.move(_, _, _) { Settling.is_due returned true }
+  claim before disk.move(_, _, _, _) { Settling.is_due returned true }
 
   place = sighting.place
   stamp = match sighting.standing {
@@ -77,7 +77,7 @@ fn Filer.handle(edit self, edit plans: Planner, sighting: Sighting) -> Outcome? 
 
 fn Filer.file(edit self, edit plans: Planner, place: Place, stamp: Stamp) -> Outcome? {
   // A file only goes to the end of a route that has no problem.
-  claim before disk.move(_, _, to) {
+  claim before disk.move(_, _, _, to) {
     last Planner.plan returned route
       and not route.end.is_problem()
       and route.steps.last()?.to == to
@@ -91,7 +91,7 @@ fn Filer.file(edit self, edit plans: Planner, place: Place, stamp: Stamp) -> Out
     attempts += 1
     route = plans.plan(@book, file)
     destination = route.destination() else return :routed(file, route)
-    state = disk.move(place, stamp, destination) catch e {
+    state = disk.move(edit plans.lookout, place, stamp, destination) catch e {
       if e.reason is :exists and attempts < max_attempts { continue }
       fail e
     }

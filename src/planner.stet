@@ -1,6 +1,7 @@
 // Works out routes against the folders as they are, so that namesakes are numbered.
 import zone { Zone }
 import ./disk { Stamp }
+import ./lookout { Lookout }
 import ./names
 import ./pattern { Spelling }
 import ./route { Route }
@@ -9,6 +10,7 @@ import ./rules_file { RuleBook }
 
 // What's remembered during one pass over the folders.
 pub type Planner {
+  pub lookout: Lookout = Lookout.new(),
   watched: Map<(Int, Int), Text> = Map(),  // by identity
   // For each place that was asked for, the first number that isn't known to be taken.
   next_number: Map<Text, Int> = Map(),
@@ -79,6 +81,7 @@ fn Planner.respelled(self, folder: Folder) -> Folder {
 }
 
 // A name that a download is waiting for is taken too, since the download would replace the file.
-fn Planner.is_taken(self, place: Place) -> Bool {
-  @pretended.get(place.text()) else (disk.exists(place) or disk.find_companion(place) is not none)
+fn Planner.is_taken(edit self, place: Place) -> Bool {
+  if @pretended.get(place.text()) is some(is_taken) { return is_taken }
+  disk.exists(place) or disk.find_companion(edit @lookout, place) is not none
 }

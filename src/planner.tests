@@ -1,8 +1,9 @@
 import file_details
-import system { FakeDisk }
+import system { Disks, FakeDisk }
+import unix { FakeWatch }
 import ./samples { sample_file }
 
-with Fs, Disk, FileInfo, FileControl = FakeDisk.new()
+with Fs, Disk, Disks, FileInfo, FileControl = FakeDisk.new(), Watch = FakeWatch.new()
 
 fn book_with(paths: [Str], text: Str) -> RuleBook {
   for path in paths { Fs.files[path] = [] }

@@ -23,3 +23,24 @@ diff planned moved
 [ -z "$(ls in)" ]
 [ -e 'out/scan (2000).pdf' ]
 [ "$(cat out/* | sort -u | wc -l)" = 2000 ]
+
+# Companions that appear in the middle of a long run hold their files, and keep their names free.
+# The rule's long title fills the pipe, so the run can't end before it's been stopped.
+printf 'watch in\nsettle 0s\nrule %0500d\nmove out\n' 0 > rules
+(cd in && seq -f '%g.zip' 1000 2999 | xargs touch)
+mkfifo pipe
+"$PROGRAM" run rules > pipe &
+filer=$!
+trap 'kill -KILL "$filer" 2> /dev/null || true' EXIT
+exec 3< pipe
+read -r _ <&3
+kill -STOP "$filer"
+set -- $(ls in | head -n 6)
+touch "in/${4%.zip}.Tag.zip.part" "in/$5.PART" "out/${6%.zip}.Tag.zip.part"
+kill -CONT "$filer"
+cat <&3 > moved
+wait "$filer"
+trap - EXIT
+[ "$(LC_ALL=C ls in | xargs)" = "${4%.zip}.Tag.zip.part $4 $5 $5.PART" ]
+[ -e "out/${6%.zip} (2).zip" ]
+[ ! -e "out/$6" ]
