@@ -114,44 +114,56 @@ pub fn move(edit lookout: Lookout, from: Place, stamp: Stamp, to: Place) -> Read
   state = readiness(edit lookout, from, stamp)
   if state is not :ready { return state }
   io.rename_new(path(from), path(to)) catch io.Error { reason: :cross_device, .. } {
-    return move_to_other_disk(edit lookout, from, stamp, path(to))
+    return move_to_other_disk(edit lookout, from, stamp, to)
   }
 
   :ready
 }
 
 // The copy is whole and durable before the original goes, so a crash can only leave both.
-fn move_to_other_disk(edit lookout: Lookout, from: Place, stamp: Stamp, to: Path) -> Readiness {
-  claim before io.remove(removed, _) {
-    identical(removed, to) or last readiness(_, from, stamp) returned :ready
-  }
-
-  // Two runs take turns, or each would make a copy.
+fn move_to_other_disk(edit lookout: Lookout, from: Place, stamp: Stamp, to: Place) -> Readiness {
+  // Two runs take turns, or each would make a copy. Anything may have happened during that wait.
   _lock = io.lock("{folder_path(from.folder)}/")
-  original = path(from)
-  file_details.copy_new(original, to)
+  var opened: io.File? = file_details.open_regular_file(path(from))
+  state = readiness(edit lookout, from, stamp)
+  if state is not :ready { return state }
+  file_details.copy_new(path(from), path(to))
 
   // A signal mustn't stop this halfway.
   as_cleanup(() => {
-    state = readiness(edit lookout, from, stamp)
-    if state is not :ready {
-      // If the original has been taken away or replaced, the copy may be all that's left of it.
-      if not is_same_file(original, stamp) { return :ready }
-      io.remove(to)
-      return state
-    }
-
-    io.remove(original) catch e {
-      // Only these reasons show that the original is staying. Each retry would add another copy.
-      if e.reason is :denied | :read_only { io.remove(to) }
-      fail e
-    }
-
-    Readiness.ready
+    original = opened.take() else panic("a cleanup runs once")
+    remove_one_of_two(edit lookout, original, from, stamp, to)
   })
 }
 
-fn is_same_file(at: Path, stamp: Stamp) -> Bool {
-  io.stat_no_follow(at) is some(found)
-    and (found.device, found.inode) == (stamp.device, stamp.inode)
+// Removes the original if it's still ready, and otherwise takes back its copy at `to`.
+fn remove_one_of_two(
+  edit lookout: Lookout,
+  take original: io.File,
+  from: Place,
+  stamp: Stamp,
+  to: Place,
+) -> Readiness {
+  state = readiness(edit lookout, from, stamp)
+  if state is not :ready {
+    // If the original has been taken away or replaced, the copy may be all that's left of it.
+    if not is_still_at(original, from) { return :ready }
+    io.remove(path(to))
+    return state
+  }
+
+  // NFS would keep an open file under a hidden name.
+  _ = take original
+  io.remove(path(from)) catch e {
+    // Only these reasons show that the original is staying. Each retry would add another copy.
+    if e.reason is :denied | :read_only { io.remove(path(to)) }
+    fail e
+  }
+
+  :ready
+}
+
+// This takes an open file, since a new file often gets the inode of one that's removed and closed.
+fn is_still_at(file: io.File, place: Place) -> Bool {
+  io.stat_no_follow(path(place)) is some(found) and found.is_same_file(file.stat())
 }

@@ -85,14 +85,44 @@ test "a folder that can be written but not listed still takes files" {
   expect Fs.files.has("out/a") and not exists(source)
 }
 
-test "a copy is taken back if the original has changed, or can't be removed" {
+// Ends a move of the source to usb/a, once `meanwhile` has happened during its copy.
+fn end_copy(meanwhile: fn() fails io.Error) -> Readiness {
   stamp = source_stamp()
-  file_details.append("in/a", "er", 0o644)
+  original = io.open("in/a")
+  file_details.copy_new("in/a", "usb/a")
+  meanwhile()
   var lookout = Lookout.new()
-  expect move_to_other_disk(edit lookout, source, stamp, "usb/a") == :changed
+  remove_one_of_two(edit lookout, original, source, stamp, place("usb", "a"))
+}
+
+test "a copy is taken back if the original has changed, or can't be removed" {
+  expect end_copy(() => file_details.append("in/a", "er", 0o644)) == :changed
   file_details.chmod("in", 0o555)
   expect try_move(source, source_stamp(), place("usb", "a")) fails io.Error { reason: :denied, .. }
   expect io.list_names("usb") == ["old"] and io.read_text("in/a") == "newer"
+}
+
+test "a copy is taken back if the original has got a companion" {
+  expect end_copy(() => io.save("in/a.PART", "")) == :companion("a.PART")
+  expect io.list_names("usb") == ["old"] and io.read_text("in/a") == "new"
+}
+
+test "a copy is kept if another file has replaced the original, and so is that file" {
+  expect end_copy(() => io.save("in/a", "other")) == :ready
+  expect io.read_text("usb/a") == "new" and io.read_text("in/a") == "other"
+}
+
+test "a copy is kept if the original has gone" {
+  expect end_copy(() => io.remove("in/a")) == :ready
+  expect io.read_text("usb/a") == "new"
+}
+
+test "a file that took the original's place during the wait for the lock isn't copied" {
+  stamp = source_stamp()
+  io.save("in/a", "unsettled")
+  var lookout = Lookout.new()
+  expect move_to_other_disk(edit lookout, source, stamp, place("usb", "a")) == :changed
+  expect io.list_names("usb") == ["old"] and io.read_text("in/a") == "unsettled"
 }
 
 test "a link that's named by a download can't lead it out of the rule's folder" {

@@ -299,6 +299,26 @@ test "a namesake that arrives at any moment isn't overwritten" with scenarios {
   })
 }
 
+test "once a file has been copied, replacing the original at any moment doesn't lose it"
+    with scenarios {
+  with_namesake(true, () => {
+    operation = each(1..=250)
+    (_, was_copied) = sim.pause_at_file_operation(
+      operation,
+      1m,
+      () => run_command("run rules"),
+      _ => {
+        if read_file("in/a") is not none { remove_file("in/a") }
+        write_file("in/a", "newcomer")
+        read_file("out/new/a (2)") == "first"
+      },
+    )
+
+    if operation == 250 { expect was_copied is none }
+    if was_copied == true { expect copies_of("first") == ["out/new/a (2)"] }
+  })
+}
+
 test "a companion that appears while earlier files are moved still holds its file" with scenarios {
   companion = each("z.zip.part", "z.Tag.zip.part", "z.zip.PART")
   files: List<(Str, [u8])> = [("in/a", ""), ("in/b", ""), ("in/z.zip", "")]
