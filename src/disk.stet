@@ -32,6 +32,10 @@ fn stamp_of(found: unix.Metadata) -> Stamp? {
   Stamp { device, inode, size, modified, changed }
 }
 
+fn stamp_at(place: Place) -> Stamp? {
+  stamp_of(try file_details.metadata(path(place), follow: false))
+}
+
 pub fn list(folder: Folder) -> List<Entry> {
   var entries = List<Entry>()
   for name in io.list_names(folder_path(folder)) {
@@ -105,12 +109,13 @@ pub fn readiness(edit lookout: Lookout, place: Place, stamp: Stamp) -> Readiness
 }
 
 // Moves a file if it's still ready, and returns what was found. Fails with :exists if the new name
-// is taken, and never replaces anything.
+// is taken or a download is waiting for it, and never replaces anything.
 pub fn move(edit lookout: Lookout, from: Place, stamp: Stamp, to: Place) -> Readiness {
   // The file only leaves its place straight after it's been found ready.
   claim before io.rename_new(_, _, _) { last readiness(_, from, stamp) returned :ready }
 
   io.make_folders(folder_path(to.folder))
+  if find_companion(edit lookout, to) is not none { fail io.error(path(to), :exists) }
   state = readiness(edit lookout, from, stamp)
   if state is not :ready { return state }
   io.rename_new(path(from), path(to)) catch io.Error { reason: :cross_device, .. } {
@@ -136,7 +141,8 @@ fn move_to_other_disk(edit lookout: Lookout, from: Place, stamp: Stamp, to: Plac
   })
 }
 
-// Removes the original if it's still ready, and otherwise takes back its copy at `to`.
+// Removes the original if it's still ready, and no download has begun to wait for its copy's name.
+// Otherwise this takes back the copy.
 fn remove_one_of_two(
   edit lookout: Lookout,
   take original: io.File,
@@ -144,11 +150,14 @@ fn remove_one_of_two(
   stamp: Stamp,
   to: Place,
 ) -> Readiness {
+  duplicate = stamp_at(to)
+  is_awaited = find_companion(edit lookout, to) is not none
   state = readiness(edit lookout, from, stamp)
-  if state is not :ready {
+  if is_awaited or state is not :ready {
     // If the original has been taken away or replaced, the copy may be all that's left of it.
     if not is_still_at(original, from) { return :ready }
-    io.remove(path(to))
+    take_back(to, duplicate)
+    if state is :ready { fail io.error(path(to), :exists) }
     return state
   }
 
@@ -156,11 +165,16 @@ fn remove_one_of_two(
   _ = take original
   io.remove(path(from)) catch e {
     // Only these reasons show that the original is staying. Each retry would add another copy.
-    if e.reason is :denied | :read_only { io.remove(path(to)) }
+    if e.reason is :denied | :read_only { take_back(to, duplicate) }
     fail e
   }
 
   :ready
+}
+
+// Removes a copy, unless it has been changed or replaced since it was stamped.
+fn take_back(place: Place, stamp: Stamp?) {
+  if stamp is not none and stamp_at(place) == stamp { io.remove(path(place)) }
 }
 
 // This takes an open file, since a new file often gets the inode of one that's removed and closed.

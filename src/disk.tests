@@ -15,11 +15,7 @@ fn two_disks() -> FakeDisk {
 
 with Fs, Disk, Disks, FileInfo, FileControl = two_disks(), Watch = FakeWatch.new()
 
-fn stamp_at(at: Place) -> Stamp {
-  list(at.folder).first_where(entry => entry.place == at)?.stamp else panic("it's a file")
-}
-
-fn source_stamp() -> Stamp { stamp_at(source) }
+fn source_stamp() -> Stamp { list(source.folder)[0].stamp else panic("it's a file") }
 
 fn try_move(from: Place, stamp: Stamp, to: Place) -> Readiness {
   var lookout = Lookout.new()
@@ -44,6 +40,13 @@ test "a move never replaces a file" {
   expect exists(source) and io.read_text(path(to)) == "old"
 }
 
+test "a move doesn't take a name that a download is waiting for" {
+  to = place(each("out", "usb"), "b.zip")
+  io.save(path(Place { ..to, name: "b.Xk3.zip.part" }), "")
+  expect try_move(source, source_stamp(), to) fails io.Error { reason: :exists, .. }
+  expect exists(source) and not exists(to)
+}
+
 test "a file that's no longer ready isn't moved" {
   stamp = source_stamp()
   to = place("out", "a")
@@ -62,7 +65,7 @@ test "a file that's no longer ready isn't moved" {
 test "the last look knows every companion that the listing does" {
   io.rename("in/a", "in/a.zip")
   zip = place("in", "a.zip")
-  stamp = stamp_at(zip)
+  stamp = stamp_at(zip) else panic("it's a file")
   ending = each(partial.endings)
   companion = each("a.zip", "a.Xk3.zip") + each(ending[..], ending.upper_ascii()[..])
   io.save("in/{companion}", "")
@@ -105,6 +108,19 @@ test "a copy is taken back if the original has changed, or can't be removed" {
 test "a copy is taken back if the original has got a companion" {
   expect end_copy(() => io.save("in/a.PART", "")) == :companion("a.PART")
   expect io.list_names("usb") == ["old"] and io.read_text("in/a") == "new"
+}
+
+test "a copy is taken back if a download has begun to wait for its name" {
+  expect end_copy(() => io.save("usb/a.part", "")) fails io.Error { reason: :exists, .. }
+  expect io.list_names("usb") == ["a.part", "old"] and io.read_text("in/a") == "new"
+}
+
+test "a file that has replaced the copy isn't taken back" {
+  duplicate = place("usb", "old")
+  stamp = stamp_at(duplicate)
+  io.save("usb/old", "own")
+  take_back(duplicate, stamp)
+  expect io.read_text("usb/old") == "own"
 }
 
 test "a copy is kept if another file has replaced the original, and so is that file" {

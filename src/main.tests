@@ -261,17 +261,27 @@ test "whatever fails, no file is lost or overwritten, and the next run finishes"
   })
 }
 
+// More file operations than a run in any of these scenes makes.
+const max_operations = 320
+
+// Pauses a run before each of its file operations in turn, and calls `meanwhile`. Its result is
+// none if the run had ended by then.
+fn run_with_pause<R: Copy>(meanwhile: concurrent fn() -> R) -> (CommandResult, R?) {
+  operation = each(1..=max_operations)
+  (result, other) = sim.pause_at_file_operation(
+    operation,
+    5s,  // A second run may wait for the first's lock. A far longer pause times out a copy.
+    () => run_command("run rules"),
+    _ => meanwhile(),
+  )
+
+  if operation == max_operations { expect other is none }  // So no operation was left out.
+  (result, other)
+}
+
 test "two runs at once file each file once" with scenarios {
   with_namesake(each(false, true), () => {
-    operation = each(1..=250)
-    (first, second) = sim.pause_at_file_operation(
-      operation,
-      5s,  // The second may wait for the first's lock. A far longer pause times out a copy.
-      () => run_command("run rules"),
-      _ => run_command("run rules"),
-    )
-
-    if operation == 250 { expect second is none }  // So no operation was left out.
+    (first, second) = run_with_pause(() => run_command("run rules"))
     expect first.exit_code == 0 and (second is none or second?.exit_code == 0)
     expect all_files()
       == [("out/b/b", "second"), ("out/new/a", "older"), ("out/new/a (2)", "first")]
@@ -280,61 +290,51 @@ test "two runs at once file each file once" with scenarios {
 
 test "a namesake that arrives at any moment isn't overwritten" with scenarios {
   with_namesake(each(false, true), () => {
-    operation = each(1..=250)
-    (result, arrived) = sim.pause_at_file_operation(
-      operation,
-      1m,
-      () => run_command("run rules"),
-      _ => {
-        is_free = read_file("out/new/a (2)") is none
-        if is_free { write_file("out/new/a (2)", "newcomer") }
-        is_free
-      },
-    )
+    (result, arrived) = run_with_pause(() => {
+      is_free = read_file("out/new/a (2)") is none
+      if is_free { write_file("out/new/a (2)", "newcomer") }
+      is_free
+    })
 
-    if operation == 250 { expect arrived is none }
     expect result.exit_code == 0
     expect copies_of("first") == [if arrived == true { "out/new/a (3)" } else { "out/new/a (2)" }]
     if arrived == true { expect copies_of("newcomer") == ["out/new/a (2)"] }
   })
 }
 
-test "once a file has been copied, replacing the original at any moment doesn't lose it"
-    with scenarios {
+test "a file that's been copied isn't lost, whenever its original is replaced" with scenarios {
   with_namesake(true, () => {
-    operation = each(1..=250)
-    (_, was_copied) = sim.pause_at_file_operation(
-      operation,
-      1m,
-      () => run_command("run rules"),
-      _ => {
-        if read_file("in/a") is not none { remove_file("in/a") }
-        write_file("in/a", "newcomer")
-        read_file("out/new/a (2)") == "first"
-      },
-    )
+    (_, was_copied) = run_with_pause(() => {
+      if read_file("in/a") is not none { remove_file("in/a") }
+      write_file("in/a", "newcomer")
+      read_file("out/new/a (2)") == "first"
+    })
 
-    if operation == 250 { expect was_copied is none }
     if was_copied == true { expect copies_of("first") == ["out/new/a (2)"] }
+  })
+}
+
+test "a copy gives way to a download that begins at any moment before it lands" with scenarios {
+  with_namesake(true, () => {
+    (result, was_early) = run_with_pause(() => {
+      write_file("out/new/a (2).PART", "download")
+      read_file("out/new/a (2)") is none
+    })
+
+    expect result.exit_code == 0
+    if was_early == true { expect copies_of("first") == ["out/new/a (3)"] }
   })
 }
 
 test "a companion that appears while earlier files are moved still holds its file" with scenarios {
   companion = each("z.zip.part", "z.Tag.zip.part", "z.zip.PART")
-  files: List<(Str, [u8])> = [("in/a", ""), ("in/b", ""), ("in/z.zip", "")]
+  files: List<(Str, [u8])> = [("in/a", ""), ("in/z.zip", "")]
   with_rules(file_everything, files, () => {
-    operation = each(1..=150)
-    (result, was_early) = sim.pause_at_file_operation(
-      operation,
-      1m,
-      () => run_command("run rules"),
-      _ => {
-        write_file("in/{companion}", "")
-        read_file("in/b") is not none
-      },
-    )
+    (result, was_early) = run_with_pause(() => {
+      write_file("in/{companion}", "")
+      read_file("in/a") is not none
+    })
 
-    if operation == 150 { expect was_early is none }
     if was_early == true {
       expect read_file("in/z.zip") == "" and read_file("out/z.zip") is none
       expect result.stdout.contains("in/z.zip stays: {companion} is still downloading")
