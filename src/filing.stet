@@ -96,6 +96,7 @@ fn Filer.file(edit self, edit plans: Planner, place: Place, stamp: Stamp) -> Out
       fail e
     }
 
+    plans.vacate(place)
     return match state {
       :ready => :routed(file, route)
       :gone => none

@@ -4,6 +4,7 @@ import server/scenarios {
   CommandResult, power_loss, main_host, move_clock, read_file, remove_file, run_command,
   start_command, wait, write_file,
 }
+import ./model
 
 // Plays a scene on a machine that has these files, and the rules in a file called rules.
 fn with_rules(rules: Str, files: [(Str, [u8])] = [], scene: fn()) {
@@ -199,6 +200,18 @@ test "run reports rules that go back and forth, and leaves only that file" with 
     }
 
     expect all_files() == [("a/x.txt", "x"), ("b/y.png", "y"), ("b/z", "z")]
+  })
+}
+
+test "a namesake gets a number that an earlier move has freed" with scenarios {
+  rules = "watch in\nrule away\nbegins old\nmove out\nrule same\nname a | z\nrename m.txt"
+  with_rules(rules, [("in/a", ""), ("in/m.txt", ""), ("in/m (2).txt", "old"), ("in/z", "")], () => {
+    printed = run_command(each("explain rules", "run rules")).stdout.lines()
+    expect printed.filter(line => line.contains(" -> ")) == [
+      `in/a -> in/m (3).txt (rule "same")`,
+      `in/m (2).txt -> out/m (2).txt (rule "away")`,
+      `in/z -> in/m (2).txt (rule "same")`,
+    ]
   })
 }
 
@@ -472,4 +485,64 @@ test "a run leaves each file where a simple model does" (
     expect result.stdout.count("back and forth") == circles
     expect result.exit_code == if circles == 0 { 0 } else { 1 }
   })
+}
+
+// Checks what `explain` says, what `run` says, and where each file ends up.
+fn expect_model_run(model_rules: [model.Rule], take world: model.World) {
+  with_rules(model.rules_text(model_rules), [("a/.keep", ""), ("b/.keep", "")], () => {
+    for (_, companion) in world.awaited { write_file(companion, "") }
+    var expected = all_files()
+    for is_old in [true, false] {
+      for file in world.files.filter(file => file.is_old == is_old) {
+        main_host().edit_disk(disk => disk.write_file(file.place.text(), file.contents))
+      }
+
+      if is_old { move_clock(24h * 10 + 1s) }
+    }
+
+    (moves, circles) = world.run(model_rules)
+    for command in ["explain rules", "run rules"] {
+      result = run_command(command)
+      expect result.stdout.lines().filter(line => not line.contains(" stays: ")).join("\n")
+        == moves.join("\n")
+      expect result.stdout.count("back and forth") == circles
+      expect result.exit_code == if circles == 0 { 0 } else { 1 }
+    }
+
+    expected.append(world.files.map(file => (file.place.text(), file.contents)))
+    expect all_files() == expected.sorted()
+  })
+}
+
+test "so does a run with renames, namesakes, sizes, ages and every kind of companion" (
+  model_rules: [model.Rule; 4],
+  sketches: [model.Sketch; 10],
+  downloads_begun: [(model.Folder, model.Name, model.Companion); 2],
+) with scenarios {
+  var world = model.World {}
+  for sketch in sketches { world.add_file(sketch) }
+  for (folder, name, companion) in downloads_begun { world.add_download(folder, name, companion) }
+  expect_model_run(model_rules, world)
+}
+
+// Generated worlds seldom have the right files in one folder for a number to be freed and reused.
+test "and so does one in which any file leaves, and any two ask for one name" with scenarios {
+  var world = model.World {}
+  for name in model.Name.all {
+    world.add_file(model.Sketch { folder: :a, name, begins: :pdf, is_large: false, is_old: false })
+  }
+
+  named = [each(model.Name.all), each(model.Name.all), each(model.Name.all)]
+  expect_model_run(
+    [
+      model.Rule { condition: :named(named[0]), also: none, move: :out, rename: none },
+      model.Rule {
+        condition: :named(named[1]),
+        also: :named(named[2]),
+        move: none,
+        rename: :plain,
+      },
+    ],
+    world,
+  )
 }

@@ -14,6 +14,8 @@ pub type Planner {
   watched: Map<(Int, Int), Text> = Map(),  // by identity
   // For each place that was asked for, the first number that isn't known to be taken.
   next_number: Map<Text, Int> = Map(),
+  // For each numbered place that was found taken, the places that were asked for, and its number.
+  passed_over: Map<Text, List<(Text, Int)>> = Map(),
   // Whether a place is taken, if a pretended move has changed that.
   pretended: Map<Text, Bool> = Map(),
 }
@@ -50,8 +52,16 @@ pub fn Planner.plan(edit self, book: RuleBook, file: File) -> Route {
   route.follow(book, file, wish => @land(wish, own))
 }
 
+// Has later plans try this place again, since its file may have left.
+pub fn Planner.vacate(edit self, place: Place) {
+  for (plain, number) in @passed_over.swap_remove(place.text()) else [] {
+    @next_number[plain] = min(@next_number.get(plain) else 2, number)
+  }
+}
+
 // Has later plans take this move as made.
 pub fn Planner.pretend(edit self, from: Place, to: Place) {
+  @vacate(from)
   @pretended[from.text()] = false
   @pretended[to.text()] = true
 }
@@ -71,6 +81,7 @@ fn Planner.land(edit self, wish: Place, own: Place) -> Place {
       return place
     }
 
+    @passed_over.get_or_insert(place.text(), []).push_unique((plain.text(), number))
     number += 1
   }
 }
