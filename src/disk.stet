@@ -27,6 +27,12 @@ fn path(place: Place) -> Path {
 }
 
 fn stamp_of(found: unix.Metadata) -> Stamp? {
+  claim (result is none) == (found.kind is not :file)
+  claim if result is some(stamp) {
+    (stamp.device, stamp.inode, stamp.size) == (found.device, found.inode, found.size)
+      and (stamp.modified, stamp.changed) == (found.modified, found.changed)
+  }
+
   if found.kind is not :file { return none }
   unix.Metadata { device, inode, size, modified, changed, .. } = found
   Stamp { device, inode, size, modified, changed }

@@ -1,4 +1,5 @@
 import system { Disks, FakeDisk }
+import tasks
 import unix { FakeWatch }
 import ./names { Name }
 
@@ -60,6 +61,15 @@ test "a file that's no longer ready isn't moved" {
   expect try_move(source, stamp, to) == :changed
   io.remove("in/a")
   expect try_move(source, stamp, to) == :gone and not exists(to)
+}
+
+test "a write is seen even if it keeps the size and puts the time back" {
+  stamp = source_stamp()
+  _ = tasks.sleep(1s)
+  io.open_to_write("in/a").write_at(0, "N")
+  file_details.set_times("in/a", stamp.modified, stamp.modified)
+  expect source_stamp().size == stamp.size and source_stamp().modified == stamp.modified
+  expect try_move(source, stamp, place(each("out", "usb"), "a")) == :changed
 }
 
 test "the last look knows every companion that the listing does" {

@@ -42,6 +42,11 @@ pub fn Filer.pass(edit self, report: fn(Str, Outcome)) {
 pub fn Filer.next_due(self, after: MonotonicTime) -> MonotonicTime? { @settling.next_due(after) }
 
 fn Filer.look(edit self, report: fn(Str, Outcome)) -> List<Sighting> {
+  // A wait lasts for the whole settle time, from the time of this look.
+  claim before Settling.observe(_, _, due) {
+    last Clock.monotonic returned now and due == now + (old @book.settle_time)
+  }
+
   var sightings = List<Sighting>(), stamps = Map<Text, Stamp>()
   for folder in @book.watched {
     sightings.append(survey.look_in(folder)) catch e { report(folder, :failed(e)) }
@@ -58,7 +63,15 @@ fn Filer.look(edit self, report: fn(Str, Outcome)) -> List<Sighting> {
 // Returns none if there's nothing to tell, because the file has gone or the program is stopping.
 fn Filer.handle(edit self, edit plans: Planner, sighting: Sighting) -> Outcome? {
   claim if sighting.standing is :held(_) { disk.move never called }
-  claim before disk.move(_, _, _, _) { Settling.is_due returned true }
+
+  // The file that's moved is the one that was sighted, and it has settled with that very stamp.
+  claim before disk.move(_, from, stamp, _) {
+    from == sighting.place
+      and sighting.standing == :candidate(stamp)
+      and any Settling.is_due(_, path, settled, now) returned true {
+        path == from.text() and settled == stamp and Clock.monotonic returned now
+      }
+  }
 
   place = sighting.place
   stamp = match sighting.standing {
@@ -66,7 +79,7 @@ fn Filer.handle(edit self, edit plans: Planner, sighting: Sighting) -> Outcome? 
     :candidate(stamp) => stamp
   }
 
-  if not @settling.is_due(place.text(), Clock.monotonic()) { return :held(:settling) }
+  if not @settling.is_due(place.text(), stamp, Clock.monotonic()) { return :held(:settling) }
   @file(edit plans, place, stamp) catch e {
     has_gone = e.reason is :missing and disk.has_gone(place)
     if has_gone or e.reason is :canceled { return none }

@@ -376,6 +376,20 @@ test "watch files a download once it's finished and has settled" with scenarios 
   })
 }
 
+test "watch waits for a download that's written into a file of fixed size" with scenarios {
+  with_rules(file_everything, [("in/a", "0")], () => {
+    _ = start_command("watch rules")
+    for digit in 1..=9 {
+      wait(4s)
+      expect read_file("out/a") is none
+      write_file("in/a", "{digit}")
+    }
+
+    wait(7s)
+    expect all_files() == [("out/a", "9")]
+  })
+}
+
 test "watch files a file that grows old enough, with nothing else happening" with scenarios {
   with_rules("watch in\nrule old\nage >= 1h\nmove out", [("in/a", "")], () => {
     _ = start_command("watch rules")

@@ -11,6 +11,17 @@ pub fn Settling.new() -> Settling { Settling { waits: Map() } }
 // Takes note of all the files that are there now, by their paths, and forgets any others. A file
 // that's new or has changed is due at `due`.
 pub fn Settling.observe(edit self, stamps: Map<Text, Stamp>, due: MonotonicTime) {
+  // A file's wait only counts if nothing about it has changed, and then it isn't started again.
+  claim every path: Text, stamp: Stamp, now: MonotonicTime {
+    @is_due(path, stamp, now)
+      == (stamps.get(path) == stamp
+        and if (old @waits).get(path) is some(wait) and wait.stamp == stamp {
+          wait.due <= now
+        } else {
+          due <= now
+        })
+  }
+
   var waits = Map<Text, Wait>()
   for path, stamp in stamps {
     waits[path] = if @waits.get(path) is some(wait) and wait.stamp == stamp {
@@ -23,8 +34,11 @@ pub fn Settling.observe(edit self, stamps: Map<Text, Stamp>, due: MonotonicTime)
   @waits = waits
 }
 
-pub fn Settling.is_due(self, path: Str, now: MonotonicTime) -> Bool {
-  @waits.get(path) is some(wait) and wait.due <= now
+// Returns whether the file at `path` has had this stamp for long enough.
+pub fn Settling.is_due(self, path: Str, stamp: Stamp, now: MonotonicTime) -> Bool {
+  claim result == (@waits.get(path) is some(wait) and wait.stamp == stamp and wait.due <= now)
+
+  @waits.get(path) is some(wait) and wait.stamp == stamp and wait.due <= now
 }
 
 // Makes a file wait until `due`, unless it changes first.

@@ -63,6 +63,22 @@ code=0
 expect_words "$code $(ls outside) $(LC_ALL=C ls in)" '1 from-..-1 from-trap-1 link pipe'
 rm in/from-*
 
+# A file hasn't settled while its modification time keeps being put back. The long wait leaves
+# room for a slow machine to hold up the writer.
+printf 'watch fixed\nsettle 3s\nrule all\nmove out\n' > slow-rules
+mkdir fixed
+printf 0 > fixed/image
+touch -r rules fixed/image
+"$PROGRAM" run slow-rules > verdict &
+watcher=$!
+while kill -0 "$watcher" 2> /dev/null && [ ! -s verdict ]; do
+  touch -c -r rules fixed/image
+  sleep 0.1
+done
+wait "$watcher"
+watcher=
+expect_words "$(cat verdict)" "fixed/image stays: it's still changing"
+
 # The watcher leaves a stalled writer's file and a file with a companion, until they're finished.
 "$PROGRAM" watch rules > log &
 watcher=$!
