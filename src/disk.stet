@@ -76,6 +76,12 @@ pub fn has_gone(place: Place) -> Bool {
 // Finds every companion that a listing shows, and then asks for the plainest ones by name, since a
 // folder may be unreadable, or on a disk that ignores case.
 pub fn find_companion(edit lookout: Lookout, place: Place) -> Text? {
+  claim if succeeds and result is none {
+    any Lookout.companion(_, folder, name) returned none {
+      identical(folder, folder_path(place.folder)) and name == place.name
+    }
+  }
+
   if lookout.companion(folder_path(place.folder), place.name) is some(name) { return name }
   for ending in partial.endings {
     name = place.name + ending
@@ -86,7 +92,15 @@ pub fn find_companion(edit lookout: Lookout, place: Place) -> Text? {
 }
 
 // Linux can only tell for the user's own files on a local disk. Any other is left to settle.
-pub fn is_being_written(place: Place) -> Bool { io.is_open_for_writing(path(place)) == true }
+pub fn is_being_written(place: Place) -> Bool {
+  claim if succeeds {
+    last io.is_open_for_writing(asked) returned answer
+      and identical(asked, path(place))
+      and result == (answer == true)
+  }
+
+  io.is_open_for_writing(path(place)) == true
+}
 
 pub fn read_opening(place: Place, size: Int) -> List<u8> {
   var opening = List<u8>()
@@ -105,7 +119,9 @@ pub fn readiness(edit lookout: Lookout, place: Place, stamp: Stamp) -> Readiness
   claim if succeeds and result is :ready {
     find_companion(_, place) returned none
       and is_being_written(place) returned false
-      and stamp_of returned some(stamp)
+      and last file_details.metadata(asked, false) returned some(found)
+      and identical(asked, path(place))
+      and stamp_of(found) == stamp
   }
 
   if find_companion(edit lookout, place) is some(name) { return :companion(name) }
@@ -117,8 +133,32 @@ pub fn readiness(edit lookout: Lookout, place: Place, stamp: Stamp) -> Readiness
 // Moves a file if it's still ready, and returns what was found. Fails with :exists if the new name
 // is taken or a download is waiting for it, and never replaces anything.
 pub fn move(edit lookout: Lookout, from: Place, stamp: Stamp, to: Place) -> Readiness {
-  // The file only leaves its place straight after it's been found ready.
-  claim before io.rename_new(_, _, _) { last readiness(_, from, stamp) returned :ready }
+  // Only this file is renamed or copied, only to `to`, and only after a last look at both places.
+  claim before io.rename_new(source, target, is_durable) {
+    may_go(from, stamp, to) and is_move(source, target, from, to) and is_durable
+  }
+
+  claim before file_details.copy_new(source, target, is_durable) {
+    may_go(from, stamp, to) and is_move(source, target, from, to) and is_durable
+  }
+
+  // The original is only removed if it's still ready once it's been copied. The copy is only
+  // removed if the original is known to be staying.
+  claim before io.remove(removed, _) {
+    file_details.copy_new returned _
+      and ((identical(removed, path(from))
+          and after file_details.copy_new returned _ { may_go(from, stamp, to) })
+        or (identical(removed, path(to))
+          and after file_details.copy_new returned _ { is_staying(from) }))
+  }
+
+  // So no file loses both its original and its copy.
+  claim before io.remove(_, _) { io.remove never returned _ }
+
+  // A file is only said to have moved if it's been put in its new place.
+  claim if succeeds and result is :ready {
+    io.rename_new returned _ or file_details.copy_new returned _
+  }
 
   io.make_folders(folder_path(to.folder))
   if find_companion(edit lookout, to) is not none { fail io.error(path(to), :exists) }
@@ -129,6 +169,19 @@ pub fn move(edit lookout: Lookout, from: Place, stamp: Stamp, to: Place) -> Read
   }
 
   :ready
+}
+
+spec fn is_move(source: Path, target: Path, from: Place, to: Place) -> Bool {
+  identical(source, path(from)) and identical(target, path(to))
+}
+
+spec fn may_go(from: Place, stamp: Stamp, to: Place) -> Bool {
+  last readiness(_, from, stamp) returned :ready and last find_companion(_, to) returned none
+}
+
+spec fn is_staying(from: Place) -> Bool {
+  last is_still_at(_, from) returned true
+    or io.remove failed io.Error { reason: :denied | :read_only, .. }
 }
 
 // The copy is whole and durable before the original goes, so a crash can only leave both.
@@ -180,10 +233,19 @@ fn remove_one_of_two(
 
 // Removes a copy, unless it has been changed or replaced since it was stamped.
 fn take_back(place: Place, stamp: Stamp?) {
+  claim before io.remove(_, _) { stamp is not none and last stamp_at(place) returned stamp }
+
   if stamp is not none and stamp_at(place) == stamp { io.remove(path(place)) }
 }
 
 // This takes an open file, since a new file often gets the inode of one that's removed and closed.
 fn is_still_at(file: io.File, place: Place) -> Bool {
+  claim if succeeds and result {
+    last io.stat_no_follow(asked) returned some(found)
+      and identical(asked, path(place))
+      and last io.File.stat returned own
+      and (found.device, found.inode) == (own.device, own.inode)
+  }
+
   io.stat_no_follow(path(place)) is some(found) and found.is_same_file(file.stat())
 }

@@ -27,8 +27,7 @@ claim never uses files except [
 ]
 
 // There's one way to move a file, so the claims along it cover every move.
-claim never uses io.rename_new except [disk.move]
-claim never uses io.remove except [disk.move]
+claim never uses files except [files.read, disk.move]
 claim never uses disk.move except [Filer.file]
 claim never uses Filer.file except [Filer.handle]
 
@@ -124,6 +123,8 @@ fn until_stopped<E>(work: fn() fails E) {
 }
 
 fn perform(command: Command) -> u8 {
+  claim if command is :check(_) | :explain(_, _) { disk.move never called }
+
   file = command.rules_file()
   book = load(file)
   if command is not :check(_) {

@@ -36,8 +36,6 @@ pub fn Settling.observe(edit self, stamps: Map<Text, Stamp>, due: MonotonicTime)
 
 // Returns whether the file at `path` has had this stamp for long enough.
 pub fn Settling.is_due(self, path: Str, stamp: Stamp, now: MonotonicTime) -> Bool {
-  claim result == (@waits.get(path) is some(wait) and wait.stamp == stamp and wait.due <= now)
-
   @waits.get(path) is some(wait) and wait.stamp == stamp and wait.due <= now
 }
 
