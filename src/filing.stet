@@ -97,6 +97,15 @@ fn Filer.file(edit self, edit plans: Planner, place: Place, stamp: Stamp) -> Out
       and never_goes_back(route.steps)
   }
 
+  // That route was planned for this file, by the owner's rules.
+  claim before Planner.plan(_, book, file) {
+    book == (old @book)
+      and file.folder == place.folder.text()
+      and file.name.text == place.name
+      and file.size == stamp.size
+      and last disk.read_opening(place, rules.opening_size(book.rules)) returned file.opening
+  }
+
   opening = disk.read_opening(place, rules.opening_size(@book.rules))
   file = planner.describe(place, stamp, opening, Clock.now(), @local)
   var attempts = 0

@@ -36,6 +36,9 @@ pub fn Planner.new(book: RuleBook) -> Planner {
 
 // Gathers what the rules can ask about. A file that's dated in the future has an age of 0.
 pub fn describe(place: Place, stamp: Stamp, opening: [u8], now: Moment, local: Zone) -> File {
+  claim result.folder == place.folder.text() and result.name == Spelling.of(place.name)
+  claim result.size == stamp.size and result.opening == opening
+
   modified = stamp.modified.moment()
   File {
     folder: place.folder.text(),
@@ -48,6 +51,13 @@ pub fn describe(place: Place, stamp: Stamp, opening: [u8], now: Moment, local: Z
 }
 
 pub fn Planner.plan(edit self, book: RuleBook, file: File) -> Route {
+  // Each step goes to the landing that was found for its own wish.
+  claim if succeeds {
+    every step in result.steps {
+      any Planner.land(_, wish, _) returned to { wish == step.wish and to == step.to }
+    }
+  }
+
   own = Place { folder: Folder { base: file.folder }, name: file.name.text }
   route.follow(book, file, wish => @land(wish, own))
 }
@@ -68,6 +78,22 @@ pub fn Planner.pretend(edit self, from: Place, to: Place) {
 
 // Returns the place that the file at `own` would get if it asked for `wish`.
 fn Planner.land(edit self, wish: Place, own: Place) -> Place {
+  // That's in the folder that it asked for, under that name or the same with a number.
+  claim if succeeds {
+    last Planner.respelled(_, wish.folder) returned result.folder
+  }
+
+  claim if succeeds {
+    result.name == wish.name
+      or (result == own and names.is_numbered(own.name, wish.name))
+      or any names.numbered(plain, _) returned name { plain == wish.name and name == result.name }
+  }
+
+  // And unless the file is there already, it's been found free.
+  claim if succeeds {
+    result == own or last Planner.is_taken(_, result) returned false
+  }
+
   folder = @respelled(wish.folder)
   plain = Place { folder, name: wish.name }
   if plain == own or not @is_taken(plain) { return plain }

@@ -3,7 +3,7 @@
 import ./names
 import ./partial
 import ./pattern { Spelling }
-import ./rules { File, Place }
+import ./rules { File, Place, Rule }
 import ./rules_file { RuleBook }
 import ./template { BadName }
 
@@ -11,8 +11,8 @@ import ./template { BadName }
 // steps is taken to be endless.
 const max_steps = 1000
 
-// The rule at position `rule` sends `file` to `to`.
-pub data Step { file: File, rule: Size, to: Place }
+// The rule at position `rule` asks for `file` to go to `wish`, and it gets the place `to`.
+pub data Step { file: File, rule: Size, wish: Place, to: Place }
 
 pub data Route { steps: List<Step>, end: End }
 
@@ -48,30 +48,42 @@ pub fn follow<E>(book: RuleBook, file: File, land: fn(Place) -> Place fails E) -
     every step in result.steps { rules.winner(book.rules, step.file) == step.rule }
   }
 
+  // Each step's wish is the place that its rule asked for.
+  claim if succeeds {
+    every step in result.steps {
+      step.rule < book.rules.size
+        and any Rule.place_for(rule, asked_about) returned wish {
+          rule == book.rules[step.rule] and asked_about == step.file and wish == step.wish
+        }
+    }
+  }
+
+  // A route doesn't stop short. Wherever it ends, the reason that's given is true there, so rules
+  // are only blamed for going back and forth if they do.
+  claim if succeeds { ends_rightly(book, last_seen(file, result.steps), result) }
+
   // A file that's moved never goes back to a folder that it has left, or to a place that it has
   // had.
   claim if succeeds and result.destination() is not none { never_goes_back(result.steps) }
 
-  // Rules are only blamed for going back and forth if they do.
-  claim if succeeds and result.end is :back_and_forth { not never_goes_back(result.steps) }
-
   var steps = List<Step>(), here = copy file
   while steps.size < max_steps {
     invariant is_chain(file, steps) and never_goes_back(steps)
-    invariant if steps.is_empty() { here == file } else { is_at(here, steps[steps.size - 1].to) }
+    invariant here == last_seen(file, steps)
 
     rule = rules.winner(book.rules, here) else return Route { steps, end: :no_rule }
-    wish = book.rules[rule].place_for(here) catch BadName(bad) {
+    asked = book.rules[rule].place_for(here) catch BadName(bad) {
       is_growing = names.is_too_long(bad.text) and steps.any(step => step.rule == rule)
       return Route { steps, end: if is_growing { :endless } else { :bad_name(rule, bad.text) } }
     }
 
-    to = land(wish else return Route { steps, end: :kept(rule) })
+    wish = asked else return Route { steps, end: :kept(rule) }
+    to = land(wish)
     next = File { ..here, folder: to.folder.text(), name: Spelling.of(to.name) }
     if is_same_place(here, next) { return Route { steps, end: :in_place(rule) } }
 
     goes_back = steps.any(step => is_return(step.file, here, next))
-    steps.push(Step { file: here, rule, to })
+    steps.push(Step { file: here, rule, wish, to })
     if goes_back { return Route { steps, end: :back_and_forth } }
     if not is_in_sight(book, next) { return Route { steps, end: :out_of_sight } }
     here = next
@@ -84,9 +96,32 @@ spec fn is_at(file: File, place: Place) -> Bool {
   file.folder == place.folder.text() and file.name.text == place.name
 }
 
+// A step changes a file's folder and name, and nothing else that a rule can test.
+spec fn arrived(step: Step) -> File {
+  File { ..step.file, folder: step.to.folder.text(), name: Spelling.of(step.to.name) }
+}
+
+spec fn last_seen(file: File, steps: [Step]) -> File {
+  if steps.size == 0 { file } else { arrived(steps[steps.size - 1]) }
+}
+
 spec fn is_chain(file: File, steps: [Step]) -> Bool {
   (steps.size == 0 or steps[0].file == file)
-    and every at in 1..steps.size { is_at(steps[at].file, steps[at - 1].to) }
+    and every at in 1..steps.size { steps[at].file == arrived(steps[at - 1]) }
+}
+
+spec fn ends_rightly(book: RuleBook, file: File, route: Route) -> Bool {
+  winner = rules.winner(book.rules, file)
+  match route.end {
+    :no_rule => winner is none
+    :kept(rule) => winner == rule and book.rules[rule].action is :keep
+    :in_place(rule) | :bad_name(rule, _) => winner == rule and book.rules[rule].action is :move(_)
+    :out_of_sight => not book.watched.has(file.folder)
+      or names.is_hidden(file.name.text)
+      or partial.is_unfinished(file.name.text)
+    :back_and_forth => not never_goes_back(route.steps)
+    :endless => route.steps.size == max_steps or any step in route.steps { step.rule == winner }
+  }
 }
 
 pub spec fn never_goes_back(steps: [Step]) -> Bool {

@@ -111,6 +111,15 @@ pub proof fn later_rules_have_no_say(rules: [Rule], count: Size, file: File) {
 // Returns where a rule that matches the file asks for it to go, before any numbering, or none if
 // the rule keeps it.
 pub fn Rule.place_for(self, file: File) -> Place? {
+  claim if succeeds { (result is none) == (@action is :keep) }
+
+  // A download can only choose names below the rule's own folder, and none of them can lead out.
+  claim if succeeds and result is some(place) and @action is :move(destination) {
+    place.folder.base == (destination.folder?.base else file.folder)
+      and place.folder.below.size == (destination.folder?.below.size else 0)
+      and (destination.name is not none or place.name == file.name.text)
+  }
+
   :move(destination) = @action else return none
   captures = @patterns.filter_map(pattern => pattern.captures(file.name)).first() else []
   values = template.Values { name: file.name.text, captures, date: file.date }
@@ -128,6 +137,10 @@ pub fn Rule.place_for(self, file: File) -> Place? {
 
 // Returns how many of a file's first bytes the rules look at.
 pub fn opening_size(rules: [Rule]) -> Int {
+  claim every rule in rules {
+    every signature in rule.signatures { signature.bytes.size <= result }
+  }
+
   rules.flat_map(rule => rule.signatures.map(signature => signature.bytes.size)).max() else 0
 }
 
