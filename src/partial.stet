@@ -24,7 +24,7 @@ fn finished_name(name: Str) -> Str? {
 
 // Returns the names that an unfinished download may end up with. Firefox and yt-dlp put a tag in
 // the middle, so that a.Xk3_9fQz.zip.part becomes a.zip.
-fn awaited_names(name: Str) -> List<Text> {
+pub fn awaited_names(name: Str) -> List<Text> {
   finished = finished_name(name) else return []
   var awaited: List<Text> = [finished]
   parts = finished.split('.').list()
@@ -34,6 +34,10 @@ fn awaited_names(name: Str) -> List<Text> {
 
 // Given all the names in a folder, returns the companion of each name that has one.
 pub fn companions(listing: [Text]) -> Map<Text, Text> {
+  claim every name in listing {
+    every awaited in awaited_names(name) { result.has(awaited) }
+  }
+
   var found = Map<Text, Text>()
   for name in listing {
     for awaited in awaited_names(name) { found[awaited] = name }

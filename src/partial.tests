@@ -14,3 +14,28 @@ test "an ending only counts at the end" {
   name = each("part", "a.part.txt", "a.party", "counterpart")
   expect not is_unfinished(name) and companions([name]).is_empty()
 }
+
+// Returns whether `companion` is `name` and an ending, with at most one more part inside it.
+fn is_companion(companion: [Str], name: [Str]) -> Bool {
+  if companion.last() is not some("part" | "PART") { return false }
+  finished = companion[..companion.size - 1]
+  if finished == name { return true }
+  finished.size == name.size + 1 and List.filled_by(name.size - 1, at => at + 1).any(tag => {
+    finished[..tag] == name[..tag] and finished[tag + 1..] == name[tag..]
+  })
+}
+
+test "every short name is a companion of just the names that a slow model says" {
+  var all: List<List<Str>> = [[]]
+  for _ in 0..4 {
+    all = [List<Str>()]
+      + all.flat_map(parts => ["a", "", "part", "PART"].map(part => parts + [part]))
+  }
+
+  for companion in all[1..] {
+    found = companions([companion.join(".")])
+    for name in all[1..] {
+      expect found.has(name.join(".")) == is_companion(companion, name)
+    }
+  }
+}

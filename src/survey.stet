@@ -30,6 +30,17 @@ pub fn Outcome.is_at_rest(self) -> Bool {
 }
 
 pub fn look_in(folder: Str) -> List<Sighting> {
+  // No unfinished download is a candidate, and nor is a file that one beside it is waiting for.
+  claim if succeeds {
+    every sighting in result {
+      if sighting.standing is :candidate(_) {
+        not partial.is_unfinished(sighting.place.name) and every other in result {
+          not partial.awaited_names(other.place.name).has(sighting.place.name)
+        }
+      }
+    }
+  }
+
   entries = disk.list(Folder { base: folder })
   companions = partial.companions(entries.map(entry => entry.place.name))
   entries.map(entry => Sighting { place: entry.place, standing: standing(entry, companions) })
