@@ -106,6 +106,12 @@ fn Filer.file(edit self, edit plans: Planner, place: Place, stamp: Stamp) -> Out
       and last disk.read_opening(place, rules.opening_size(book.rules)) returned file.opening
   }
 
+  // A move is reported exactly when it's been made.
+  claim if succeeds {
+    (result is some(:routed(_, route)) and route.destination() is not none)
+      == disk.move returned :ready
+  }
+
   opening = disk.read_opening(place, rules.opening_size(@book.rules))
   file = planner.describe(place, stamp, opening, Clock.now(), @local)
   var attempts = 0

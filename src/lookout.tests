@@ -93,6 +93,16 @@ test "it's seen at once in a small folder, or if Linux says that notices were lo
   expect lookout.companion("a", "x") == "x.part"
 }
 
+test "a listing isn't trusted once its watch has ended, since another folder may have its inode" {
+  sim.set_max_delay(0ms)
+  var lookout = Lookout.new()
+  expect lookout.companion("a", "x") is none
+  Fs.files["a/x.part"] = []
+  id = lookout.kept.values()[0].watch else panic("it's watched")
+  Watch.emit(id, :watch_ended, true, 0, "")
+  expect lookout.companion("a", "x") == "x.part"
+}
+
 test "a folder that can't be watched is listed again whenever its time has changed" {
   Fs.max_watches = 0
   var lookout = Lookout.new()

@@ -236,6 +236,24 @@ test "a file that can't be moved is reported, and the rest are still filed" with
   })
 }
 
+test "a destination that's missing is a failure, and isn't taken for a file that's gone"
+    with scenarios {
+  with_rules("watch in\nrule all\nmove nowhere/../out", [("in/a", "a")], () => {
+    result = run_command("run rules")
+    expect result.exit_code == 1 and result.stdout.starts_with("in/a failed: ")
+    expect all_files() == [("in/a", "a")]
+  })
+}
+
+test "paths start at the rules file's folder, which may be watched too" with scenarios {
+  rules = "watch .\nrule text\nname *.txt\nmove out"
+  with_rules(rules, [("a.txt", ""), ("conf/b.txt", ""), ("conf/rules", rules.bytes)], () => {
+    expect run_command("run conf/rules").stdout
+      == lines([`conf/b.txt -> conf/out/b.txt (rule "text")`])
+    expect run_command("run rules").stdout == lines([`a.txt -> out/a.txt (rule "text")`])
+  })
+}
+
 // Plays a scene in which in/a and in/b have to go to out/new, where there's already an a. With
 // `is_far`, out is on another disk.
 fn with_namesake(is_far: Bool, scene: fn()) {
@@ -419,6 +437,18 @@ test "watch reports a failed move once, and tries it again later" with scenarios
     expect filer.stdout().lines().size == 1 and filer.stdout().starts_with("in/a failed: ")
     remove_file("out")
     wait(6m)
+    expect all_files() == [("out/a", "a")]
+  })
+}
+
+test "watch waits five minutes before it tries a failed move again" with scenarios {
+  with_rules(file_everything, [("in/a", "a"), ("out", "in the way")], () => {
+    _ = start_command("watch rules")
+    wait(10s)
+    remove_file("out")
+    wait(4m + 50s)
+    expect all_files() == [("in/a", "a")]
+    wait(10s)
     expect all_files() == [("out/a", "a")]
   })
 }

@@ -79,6 +79,13 @@ wait "$watcher"
 watcher=
 expect_words "$(cat verdict)" "fixed/image stays: it's still changing"
 
+# Both explain and run say so if a file is open for writing.
+exec 3> fixed/image
+for command in explain run; do
+  expect_words "$("$PROGRAM" "$command" slow-rules)" 'fixed/image stays: a program has it open for writing'
+done
+exec 3>&-
+
 # The watcher leaves a stalled writer's file and a file with a companion, until they're finished.
 "$PROGRAM" watch rules > log &
 watcher=$!
