@@ -9,8 +9,8 @@ import tasks
 import unix { Change, Watch, Watcher }
 import ./partial
 
-// Listing this many names takes about as long as a sync.
-const max_names_listed_each_time = 200
+// Listing this many names costs little beside the other calls that are made for a file.
+const max_names_listed_each_time = 50
 
 // No notice comes of what another machine does on a network disk, and this program's own moves can
 // hide it. So a listing also expires, though not so soon that renewing it takes much of the time.
