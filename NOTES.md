@@ -29,7 +29,11 @@
 - `run` waits for the settle time once. A file that changes or arrives meanwhile is left for the next
   run. `run` and `watch` say nothing of a file that the rules leave where it is.
 - A namesake gets the first free number from 2, even if its contents are the same. A name that a
-  download is waiting for counts as taken, and one that has no room for its number is shortened.
+  download is waiting for counts as taken, and one that has no room for its number is shortened. A
+  number that another program frees may be passed over until the next run, or `watch`'s next look.
+- A file that's being copied to another disk takes the next number if a download begins to wait for its
+  name meanwhile. If the original is removed or replaced meanwhile, the copy stays and counts as filed.
+- A folder that can be written but not listed still takes files.
 - A file that's already in its rule's folder under a number keeps that number while the plain name is
   taken.
 - Each `*` takes as little as it can. `{ext}` has no dot, and includes the tar of tar.gz. For a file with

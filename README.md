@@ -71,25 +71,47 @@ waits for `a.zip.part` or `a.TAG.zip.part`. So does a file that a program has op
 straight to where that ends. If the rules would bring it back, they're reported and it isn't moved.
 
 ## What's proved
-- The program calls nothing that replaces or rewrites a file. All that it removes is a file that it has
-  just copied to another disk, or that copy.
-- Each step of a file's route is taken by the first rule whose tests it passes. Reading the rules,
-  applying each test to a file and building destinations are only tested.
-- A file is only moved to the end of a route that never returns to a folder that it had left, or to a
-  place that it had had, and a route is only called back and forth if it does return. Recognizing one
-  folder under two spellings is only tested.
-- A file isn't moved if its name was judged unfinished or a companion was found for it, and it's only
-  moved after a last look has found no companion, no writer and no change. Finding those, and timing
-  the wait, are only tested.
+- **Nothing is overwritten.** The program calls nothing that replaces or rewrites a file. All that it
+  removes is a file that it has just copied to another disk, or that copy, and never both. The copy is
+  only removed if the original was seen to be still there, or its removal was refused.
+- **The first rule decides.** Each step of a file's route is taken by the first rule whose tests it
+  passes, and goes to the place that this rule asks for, under that name or with a number. A route is
+  only said to end at no rule, or at one that keeps the file, if that's so. Reading the rules, applying
+  each test, working out ages and dates, filling in `{fields}` and choosing the number are only tested.
+- **Nothing goes back and forth.** A file is only moved to the end of its own route, which never
+  returns to a folder that it had left or to a place that it had had. A route is only called back and
+  forth if it does return. Recognizing one folder under two spellings is only tested.
+- **Unfinished downloads stay.** A file isn't moved if its name was judged unfinished, or if a download
+  in the same listing was judged to be waiting for it. Judging those names is only tested.
+- **Files settle first.** A file is only moved with the inode, size and times for which it was found
+  due. Each wait is set to the whole settle time, and starts again if any of those is seen to change.
+  That every pass takes note of each file is only tested.
+- **There's a last look.** The file that's renamed, copied or removed is the one in which that look
+  found no change, and for which it found no writer and no companion, at its old name or its new one.
+  After a copy it looks again. That a look finds every companion is only tested.
 - `check` and `explain` write nothing.
 
+The proofs are about the calls that the program makes, and trust Linux and Stet's library to carry them
+out.
+
 ## What's only tested, or checked as it runs
-- That files do get filed is tested against a simple model, and on a real disk.
-- That no file is lost is tested with kills, power cuts, failing disks and two runs at once.
+- That files do get filed, and under the first free number, is tested against two simple models, and on
+  a real disk. One has renames, namesakes, sizes, ages and companions, and checks `explain` too.
+- That no file is lost is tested with kills, power cuts, failing disks, two runs at once, and with
+  namesakes and downloads that arrive between any two file operations.
 - That a rule is called beaten exactly when it can't win is tested against every file of small worlds.
 - That a name can't lead out of its rule's folder is checked on every move.
 
+## Limits
+The last look and the move are separate calls, so what happens in the instant between them isn't seen.
+
 A move to another disk is a copy and then a removal. A crash between them leaves both, and the next run
 files the original again under a number. A write that begins in the instant between the last look and
-that removal would be lost. Such a copy keeps the file's times and its mode, less the umask, but not
-its extended attributes.
+that removal would be lost, and so would a file that takes the original's name just then. Such a copy
+keeps the file's times and its mode, less the umask, but not its extended attributes.
+
+In a folder of more than 50 names, the last look relies on Linux's notices of change. Where there are
+none, as for another machine's writes to a network disk, a new companion with a tag or an ending in
+another case can go unseen for a second, or for ten times as long as the folder takes to list. In a
+folder that can't be listed, such a companion isn't seen at all. A plain `a.zip.part` is always asked
+for by name.
