@@ -81,8 +81,9 @@ straight to where that ends. If the rules would bring it back, they're reported 
 - **Nothing goes back and forth.** A file is only moved to the end of its own route, which never
   returns to a folder that it had left or to a place that it had had. A route is only called back and
   forth if it does return. Recognizing one folder under two spellings is only tested.
-- **Unfinished downloads stay.** A file isn't moved if its name was judged unfinished, or if a download
-  in the same listing was judged to be waiting for it. Judging those names is only tested.
+- **Unfinished downloads stay.** A listing holds each file whose name is judged unfinished, or that a
+  download in it is judged to be waiting for, and a file that's held isn't moved. Judging those names,
+  and handing the listing on, are only tested.
 - **Files settle first.** A file is only moved with the inode, size and times for which it was found
   due. Each wait is set to the whole settle time, and starts again if any of those is seen to change.
   That every pass takes note of each file is only tested.

@@ -51,6 +51,9 @@ pub fn describe(place: Place, stamp: Stamp, opening: [u8], now: Moment, local: Z
 }
 
 pub fn Planner.plan(edit self, book: RuleBook, file: File) -> Route {
+  // The plan is this file's route, so all that's claimed of a route holds for it.
+  claim if succeeds { last route.follow(book, file, _) returned result }
+
   // Each step goes to the landing that was found for its own wish.
   claim if succeeds {
     every step in result.steps {
