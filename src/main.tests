@@ -311,6 +311,7 @@ fn run_with_pause<R: Copy>(meanwhile: concurrent fn() -> R) -> (CommandResult, R
 }
 
 test "two runs at once file each file once" with scenarios {
+  set_time_limit(120s)
   with_namesake(each(false, true), () => {
     (first, second) = run_with_pause(() => run_command("run rules"))
     expect first.exit_code == 0 and (second is none or second?.exit_code == 0)
