@@ -1,4 +1,5 @@
 // Whole runs on a fake disk, for the scenes that need links, modes or open files.
+import file_details
 import io
 import system { Disks, FakeDisk }
 import unix { FakeWatch }
@@ -29,4 +30,59 @@ test "a file doesn't go back and forth through a watched folder that isn't there
         + "in/a -> /here/desk/a -> in/a",
     ]
   expect io.exists("in/a")
+}
+
+const spellings_of_tray: List<Text> = [
+  "desk/tray",
+  "/here/desk/tray",
+  "in/../desk/tray",
+  "links/top/desk/tray",
+  "links/desk/tray",
+  "links/tray",
+  "links/chain",
+]
+
+fn make_links() {
+  io.make_folders("links")
+  file_details.make_symlink("..", "links/top")
+  file_details.make_symlink("../desk", "links/desk")
+  file_details.make_symlink("/here/desk/tray/", "links/tray")
+  file_details.make_symlink("./tray", "links/chain")
+}
+
+test "a watched folder is told from others however it's spelled, and whenever it's made" {
+  make_links()
+  io.make_folders(each("in", "desk", "desk/tray"))
+  for name in ["b", "c", "d"] { Fs.files["in/{name}"] = [] }
+  if each(false, true) { Fs.files["in/a"] = [] }  // Its move makes the folder during the pass.
+  watched = each(spellings_of_tray)
+  _ = run_lines("""
+    watch in
+    watch {watched}
+    rule back
+      in {watched}
+      move in
+    rule below it
+      name a
+      move desk/tray/below
+    rule there
+      name b
+      move {each(spellings_of_tray)}
+    rule beside it
+      name c
+      move desk/other
+    rule its namesake
+      name d
+      move other/tray
+    """)
+  expect io.list_names("in") == ["b"]
+}
+
+test "so is one that a field names" {
+  make_links()
+  io.make_folders(each("in", "desk", "desk/tray"))
+  Fs.files["in/tray"] = []
+  watch = "watch in\nwatch {each(spellings_of_tray)}"
+  _ = run_lines("{watch}\nrule there\nin in\nmove desk/\{name}\nrule back\nmove in")
+  expect io.list_names("in") == ["tray"]
 }

@@ -374,6 +374,14 @@ test "a companion that appears while earlier files are moved still holds its fil
   })
 }
 
+test "a file doesn't go back and forth through a folder that's made at any moment" with scenarios {
+  rules = "watch in\nwatch /here/desk\nsettle 0s\nrule there\nin in\nmove desk\nrule back\nmove in"
+  with_rules(rules, [("in/a", "a")], () => {
+    _ = run_with_pause(() => write_file("desk/.keep", ""))
+    expect copies_of("a") == ["in/a"]
+  })
+}
+
 test "watch files a download once it's finished and has settled" with scenarios {
   with_rules(file_everything, [("in/a.zip", ""), ("in/a.zip.part", "ha")], () => {
     filer = start_command("watch rules")
