@@ -46,7 +46,8 @@
   may show that rules go back and forth. The other commands print its warnings too, and carry on.
 - Dates are local, and a file that's dated in the future has an age of 0.
 - If any rule tests opening bytes, a file that can't be read is reported and stays.
-- A watched folder that's missing is reported, and the others are still filed. Two `watch` lines that
-  lead to one folder by different paths stop the program.
+- A watched folder that's missing is reported, and the others are still filed. A file that would land
+  in it is still judged there. Two `watch` lines that lead to one folder by different paths stop the
+  program, even if it's missing.
 - `watch` reads the rules once. It looks again at least every minute or so, reports each problem once,
   and retries a failed move after five minutes.

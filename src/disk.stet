@@ -60,10 +60,26 @@ pub fn watch(watcher: Watcher, folder: Folder) {
   }
 }
 
-// Returns a folder's device and inode, which are the same however it's spelled.
-pub fn identity(folder: Folder) -> (Int, Int)? {
-  found = try io.stat(folder_path(folder))
-  (found.device, found.inode)
+// What tells one folder from another, however they're spelled. For a folder that isn't there yet,
+// it's the nearest one that is, and the names that are `missing` below that.
+pub data Identity { device: Int, inode: Int, missing: List<Text> = [] }
+
+pub fn identity(folder: Folder) -> Identity {
+  if io.stat(folder_path(folder)) is some(found) {
+    return Identity { device: found.device, inode: found.inode }
+  }
+
+  (above, name) = folder.parent_and_name() else fail io.error(folder_path(folder), :missing)
+  if folder.below.is_empty() and io.stat_no_follow(folder_path(folder))?.kind is some(:link) {
+    // This ends, since `stat` fails for links that go round in a circle.
+    target = system.decode_file_name(file_details.link_target(folder_path(folder)))
+    base = if target.starts_with("/") { target } else { rules.joined(above.base, target) }
+    return identity(Folder { base })
+  }
+
+  var nearest = identity(above)
+  if name is not ("" | ".") { nearest.missing.push(name) }
+  nearest
 }
 
 pub fn exists(place: Place) -> Bool { io.exists(path(place)) }
@@ -132,7 +148,16 @@ pub fn readiness(edit lookout: Lookout, place: Place, stamp: Stamp) -> Readiness
 
 // Moves a file if it's still ready, and returns what was found. Fails with :exists if the new name
 // is taken or a download is waiting for it, and never replaces anything.
-pub fn move(edit lookout: Lookout, from: Place, stamp: Stamp, to: Place) -> Readiness {
+//
+// `made` is the new place's folder as its rule spells it. A `watch` line may spell it by a link,
+// which leads nowhere until that's been made.
+pub fn move(
+  edit lookout: Lookout,
+  from: Place,
+  stamp: Stamp,
+  to: Place,
+  made: Folder,
+) -> Readiness {
   // Only this file is renamed or copied, only to `to`, and only after a last look at both places.
   claim before io.rename_new(source, target, is_durable) {
     may_go(from, stamp, to) and is_move(source, target, from, to) and is_durable
@@ -160,7 +185,7 @@ pub fn move(edit lookout: Lookout, from: Place, stamp: Stamp, to: Place) -> Read
     io.rename_new returned _ or file_details.copy_new returned _
   }
 
-  io.make_folders(folder_path(to.folder))
+  io.make_folders(folder_path(made))
   if find_companion(edit lookout, to) is not none { fail io.error(path(to), :exists) }
   state = readiness(edit lookout, from, stamp)
   if state is not :ready { return state }

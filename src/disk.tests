@@ -20,7 +20,7 @@ fn source_stamp() -> Stamp { list(source.folder)[0].stamp else panic("it's a fil
 
 fn try_move(from: Place, stamp: Stamp, to: Place) -> Readiness {
   var lookout = Lookout.new()
-  move(edit lookout, from, stamp, to)
+  move(edit lookout, from, stamp, to, to.folder)
 }
 
 fn place(base: Str, name: Name, below: List<Name> = []) -> Place {

@@ -65,7 +65,7 @@ fn Filer.handle(edit self, edit plans: Planner, sighting: Sighting) -> Outcome? 
   claim if sighting.standing is :held(_) { disk.move never called }
 
   // The file that's moved is the one that was sighted, and it has settled with that very stamp.
-  claim before disk.move(_, from, stamp, _) {
+  claim before disk.move(_, from, stamp, _, _) {
     from == sighting.place
       and sighting.standing == :candidate(stamp)
       and any Settling.is_due(_, path, settled, now) returned true {
@@ -90,7 +90,7 @@ fn Filer.handle(edit self, edit plans: Planner, sighting: Sighting) -> Outcome? 
 
 fn Filer.file(edit self, edit plans: Planner, place: Place, stamp: Stamp) -> Outcome? {
   // A file only goes to the end of a route that has no problem.
-  claim before disk.move(_, _, _, to) {
+  claim before disk.move(_, _, _, to, _) {
     last Planner.plan returned route
       and not route.end.is_problem()
       and route.steps.last()?.to == to
@@ -119,7 +119,9 @@ fn Filer.file(edit self, edit plans: Planner, place: Place, stamp: Stamp) -> Out
     attempts += 1
     route = plans.plan(@book, file)
     destination = route.destination() else return :routed(file, route)
-    state = disk.move(edit plans.lookout, place, stamp, destination) catch e {
+    entry = route.steps.first_where(step => step.to.folder == destination.folder)
+      else panic("some step leads to the destination")
+    state = disk.move(edit plans.lookout, place, stamp, destination, entry.wish.folder) catch e {
       if e.reason is :exists and attempts < max_attempts { continue }
       fail e
     }

@@ -86,3 +86,10 @@ test "so is one that a field names" {
   _ = run_lines("{watch}\nrule there\nin in\nmove desk/\{name}\nrule back\nmove in")
   expect io.list_names("in") == ["tray"]
 }
+
+test "a watched folder that isn't there yet is made for a file that stays in it" {
+  make_links()
+  Fs.files["in/a"] = []
+  _ = run_lines("watch in\nwatch {each(spellings_of_tray)}\nrule there\nin in\nmove desk/tray")
+  expect io.exists("desk/tray/a")
+}

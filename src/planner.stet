@@ -1,6 +1,6 @@
 // Works out routes against the folders as they are, so that namesakes are numbered.
 import zone { Zone }
-import ./disk { Stamp }
+import ./disk { Identity, Stamp }
 import ./lookout { Lookout }
 import ./names
 import ./pattern { Spelling }
@@ -11,7 +11,7 @@ import ./rules_file { RuleBook }
 // What's remembered during one pass over the folders.
 pub type Planner {
   pub lookout: Lookout = Lookout.new(),
-  watched: Map<(Int, Int), Text> = Map(),  // by identity
+  watched: List<Text>,
   // For each place that was asked for, the first number that isn't known to be taken.
   next_number: Map<Text, Int> = Map(),
   // For each numbered place that was found taken, the places that were asked for, and its number.
@@ -23,15 +23,19 @@ pub type Planner {
 pub data WatchedTwice { first: Text, second: Text }
 
 pub fn Planner.new(book: RuleBook) -> Planner {
-  var planner = Planner {}
+  var seen = Map<Identity, Text>()
   for base in book.watched {
-    // A folder that can't be reached is reported when it's listed.
-    identity = (disk.identity(Folder { base }) catch _ { none }) else continue
-    if planner.watched.get(identity) is some(first) { fail WatchedTwice { first, second: base } }
-    planner.watched[identity] = base
+    identity = watched_identity(base) else continue
+    if seen.get(identity) is some(first) { fail WatchedTwice { first, second: base } }
+    seen[identity] = base
   }
 
-  planner
+  Planner { watched: book.watched }
+}
+
+// A folder that can't be reached is reported when it's listed.
+fn watched_identity(base: Str) -> Identity? {
+  some(disk.identity(Folder { base })) catch _ { none }
 }
 
 // Gathers what the rules can ask about. A file that's dated in the future has an age of 0.
@@ -115,9 +119,19 @@ fn Planner.land(edit self, wish: Place, own: Place) -> Place {
   }
 }
 
+// Spells a watched folder as its `watch` line does.
 fn Planner.respelled(self, folder: Folder) -> Folder {
-  identity = disk.identity(folder) else return folder
-  if @watched.get(identity) is some(base) { Folder { base } } else { folder }
+  loop {
+    identity = disk.identity(folder)
+    for base in @watched {
+      if watched_identity(base) == identity { return Folder { base } }
+    }
+
+    // Making a folder changes its identity, and that may have happened between those looks.
+    if identity.missing.is_empty() or disk.identity(folder).missing == identity.missing {
+      return folder
+    }
+  }
 }
 
 // A name that a download is waiting for is taken too, since the download would replace the file.

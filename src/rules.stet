@@ -150,6 +150,15 @@ pub fn Folder.text(self) -> Text {
   path
 }
 
+// Splits off the last name as it's spelled. Returns none if there's no more to split.
+pub fn Folder.parent_and_name(self) -> (Folder, Text)? {
+  var parent = copy self
+  if parent.below.pop() is some(name) { return (parent, name) }
+  if @base is "." | "/" { return none }
+  (before, some(name)) = @base.cut_last('/') else return (Folder { base: "." }, @base)
+  (Folder { base: if before.is_empty() { "/" } else { before } }, name)
+}
+
 pub fn Place.text(self) -> Text { joined(@folder.text(), @name) }
 
 pub fn joined(folder: Str, name: Str) -> Text {
