@@ -93,3 +93,14 @@ test "a watched folder that isn't there yet is made for a file that stays in it"
   _ = run_lines("watch in\nwatch {each(spellings_of_tray)}\nrule there\nin in\nmove desk/tray")
   expect io.exists("desk/tray/a")
 }
+
+fn add_unreadable(name: Str) {
+  Fs.files["in/{name}"] = copy "%PDF".bytes
+  file_details.chmod("in/{name}", 0o200)
+}
+
+test "a later rule's `begins` has no say over a file that can't be read" {
+  add_unreadable("a.iso")
+  expect run_lines("watch in\nrule images\nname *.iso\nmove out\nrule papers\nbegins %PDF\nkeep")
+    == [`in/a.iso -> out/a.iso (rule "images")`]
+}
