@@ -3,6 +3,7 @@ import file_details
 import io
 import system { Disks, FakeDisk }
 import unix { FakeWatch }
+import ./explaining
 import ./wording
 
 with Fs, Disk, Disks, FileInfo, FileControl = FakeDisk.new(), Watch = FakeWatch.new()
@@ -11,14 +12,23 @@ fn book_of(text: Str) -> RuleBook {
   rules_file.parse("settle 0s\n{text}", rules_file.Origin { folder: ".", home: none })
 }
 
-// Runs these rules, and returns the line for each entry of the folder `in`.
+// Runs these rules, and returns the line for each entry of the folder `in`. `explain` has to have
+// said the same.
 fn run_lines(text: Str) -> List<Text> {
   book = book_of(text)
-  var filer = Filer.new(book, Zone.new_utc()), lines = List<Text>()
-  filer.run((path, outcome) => {
-    if path.starts_with("in/") { lines.push(wording.outcome_line(book.rules, path, outcome)) }
+  var explained = List<Text>(), lines = List<Text>()
+  explaining.explain(book, Zone.new_utc(), (path, outcome) => {
+    if path.cut_last('/').0 == "in" {
+      explained.push(wording.outcome_line(book.rules, path, outcome))
+    }
   })
 
+  var filer = Filer.new(book, Zone.new_utc())
+  filer.run((path, outcome) => {
+    if path.cut_last('/').0 == "in" { lines.push(wording.outcome_line(book.rules, path, outcome)) }
+  })
+
+  expect lines == explained
   lines
 }
 
@@ -103,4 +113,33 @@ test "a later rule's `begins` has no say over a file that can't be read" {
   add_unreadable("a.iso")
   expect run_lines("watch in\nrule images\nname *.iso\nmove out\nrule papers\nbegins %PDF\nkeep")
     == [`in/a.iso -> out/a.iso (rule "images")`]
+}
+
+// Each test is left out, or is one that the file would pass or fail.
+data Sketch { has_name: Bool?, has_opening: Bool? }
+
+test "a file that can't be read stays just if its opening bytes could decide" (
+  sketches: [Sketch; 3],
+  goes_by_desk: Bool,
+) {
+  add_unreadable("a")
+  var text = "watch in\nwatch desk\n"
+  if goes_by_desk { text.add("rule by desk\nin in\nmove desk\n") }
+  for at, sketch in sketches {
+    text.add("rule {at}\nmove out{at}\n")
+    if sketch.has_name is some(passes) {
+      text.add(if passes { "name a\n" } else { "name b\n" })
+    }
+
+    if sketch.has_opening is some(passes) {
+      text.add(if passes { "begins %PDF\n" } else { "begins GIF8\n" })
+    }
+  }
+
+  lines = run_lines(text)
+  match sketches.find_where(sketch => sketch.has_name != false) {
+    none => expect Fs.files.keys() == [if goes_by_desk { "desk/a" } else { "in/a" }]
+    some(at) if sketches[at].has_opening is none => expect Fs.files.keys() == ["out{at}/a"]
+    some(_) => expect Fs.files.keys() == ["in/a"] and lines != ["in/a stays: no rule matches"]
+  }
 }
