@@ -45,7 +45,8 @@
 - `check` follows one made-up file for each rule and doesn't look at the folders, so only a real file
   may show that rules go back and forth. The other commands print its warnings too, and carry on.
 - Dates are local, and a file that's dated in the future has an age of 0.
-- If any rule tests opening bytes, a file that can't be read is reported and stays.
+- A file that the user may not read is reported and stays if a rule that could win it tests its opening
+  bytes, or if it would have to be copied to another disk.
 - A watched folder that's missing is reported, and the others are still filed. A file that would land
   in it is still judged there. Two `watch` lines that lead to one folder by different paths stop the
   program, even if it's missing.

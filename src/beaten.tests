@@ -90,8 +90,9 @@ test "a rule is called beaten only if it wins no file, and otherwise its example
   for position, verdict in verdicts {
     if verdict is :wins(example) {
       expect rules.winner(book.rules, example) == position and not example.name.text.is_empty()
-      expect example.opening.size <= example.size
-      expect example.opening.size >= min(example.size, rules.opening_size(book.rules[..=position]))
+      opening = example.opening else panic("an example can be read")
+      expect opening.size <= example.size
+      expect opening.size >= min(example.size, rules.opening_size(book.rules[..=position]))
     }
   }
 

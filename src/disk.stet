@@ -118,10 +118,14 @@ pub fn is_being_written(place: Place) -> Bool {
   io.is_open_for_writing(path(place)) == true
 }
 
-pub fn read_opening(place: Place, size: Int) -> List<u8> {
+// Returns none if the user may not read the file.
+pub fn read_opening(place: Place, size: Int) -> List<u8>? {
   var opening = List<u8>()
   if size > 0 {
-    file = file_details.open_regular_file(path(place))
+    file = file_details.open_regular_file(path(place)) catch io.Error { reason: :denied, .. } {
+      return none
+    }
+
     file.read_with(max_bytes: size, chunk => opening.extend(chunk))
   }
 

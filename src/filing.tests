@@ -140,6 +140,9 @@ test "a file that can't be read stays just if its opening bytes could decide" (
   match sketches.find_where(sketch => sketch.has_name != false) {
     none => expect Fs.files.keys() == [if goes_by_desk { "desk/a" } else { "in/a" }]
     some(at) if sketches[at].has_opening is none => expect Fs.files.keys() == ["out{at}/a"]
-    some(_) => expect Fs.files.keys() == ["in/a"] and lines != ["in/a stays: no rule matches"]
+    some(at) => {
+      expect Fs.files.keys() == ["in/a"]
+      expect lines == ["in/a stays: it can't be read, and rule \"{at}\" tests its opening bytes"]
+    }
   }
 }

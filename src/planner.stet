@@ -39,7 +39,7 @@ fn watched_identity(base: Str) -> Identity? {
 }
 
 // Gathers what the rules can ask about. A file that's dated in the future has an age of 0.
-pub fn describe(place: Place, stamp: Stamp, opening: [u8], now: Moment, local: Zone) -> File {
+pub fn describe(place: Place, stamp: Stamp, opening: List<u8>?, now: Moment, local: Zone) -> File {
   claim result.folder == place.folder.text() and result.name == Spelling.of(place.name)
   claim result.size == stamp.size and result.opening == opening
 

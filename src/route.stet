@@ -25,11 +25,12 @@ pub type End =
   | back_and_forth
   | endless
   | bad_name(Size, Text)
+  | unreadable(Size)
 
 pub fn End.is_problem(self) -> Bool {
   match self {
     :no_rule | :kept(_) | :in_place(_) | :out_of_sight => false
-    :back_and_forth | :endless | :bad_name(_, _) => true
+    :back_and_forth | :endless | :bad_name(_, _) | :unreadable(_) => true
   }
 }
 
@@ -45,7 +46,10 @@ pub fn follow<E>(book: RuleBook, file: File, land: fn(Place) -> Place fails E) -
   // by the first rule that matches the file there.
   claim if succeeds { is_chain(file, result.steps) }
   claim if succeeds {
-    every step in result.steps { rules.winner(book.rules, step.file) == step.rule }
+    every step in result.steps {
+      rules.winner(book.rules, step.file) == step.rule
+        and not book.rules[step.rule].is_blind_to(step.file)
+    }
   }
 
   // Each step's wish is the place that its rule asked for.
@@ -72,6 +76,7 @@ pub fn follow<E>(book: RuleBook, file: File, land: fn(Place) -> Place fails E) -
     invariant here == last_seen(file, steps)
 
     rule = rules.winner(book.rules, here) else return Route { steps, end: :no_rule }
+    if book.rules[rule].is_blind_to(here) { return Route { steps, end: :unreadable(rule) } }
     asked = book.rules[rule].place_for(here) catch BadName(bad) {
       is_growing = names.is_too_long(bad.text) and steps.any(step => step.rule == rule)
       return Route { steps, end: if is_growing { :endless } else { :bad_name(rule, bad.text) } }
@@ -116,6 +121,7 @@ spec fn ends_rightly(book: RuleBook, file: File, route: Route) -> Bool {
     :no_rule => winner is none
     :kept(rule) => winner == rule and book.rules[rule].action is :keep
     :in_place(rule) | :bad_name(rule, _) => winner == rule and book.rules[rule].action is :move(_)
+    :unreadable(rule) => winner == rule and book.rules[rule].is_blind_to(file)
     :out_of_sight => not book.watched.has(file.folder)
       or names.is_hidden(file.name.text)
       or partial.is_unfinished(file.name.text)

@@ -11,7 +11,7 @@ pub data File {
   size: Int,
   age: Int,  // in seconds
   date: time.Date,
-  opening: List<u8>,  // as many of its first bytes as any rule looks at
+  opening: List<u8>?,  // as many of its first bytes as any rule looks at, if it can be read
 }
 
 // An empty list of folders, patterns or signatures allows any.
@@ -71,8 +71,11 @@ pub fn Rule.passes(self, test: Test, file: File) -> Bool {
     :name => @patterns.is_empty() or @patterns.any(pattern => pattern.matches(file.name))
     :size => @size.has(file.size)
     :age => @age.has(file.age)
-    :opening =>
-      @signatures.is_empty() or @signatures.any(signature => signature.matches(file.opening))
+    :opening => {
+      // A file that can't be read might pass, so a later rule mustn't get it.
+      opening = file.opening else return true
+      @signatures.is_empty() or @signatures.any(signature => signature.matches(opening))
+    }
   }
 }
 
@@ -90,6 +93,11 @@ pub fn Rule.failed_test(self, file: File) -> Test? {
 
 pub fn Rule.matches(self, file: File) -> Bool { @failed_test(file) is none }
 
+// Returns whether the rule tests opening bytes that can't be read.
+pub fn Rule.is_blind_to(self, file: File) -> Bool {
+  file.opening is none and not @signatures.is_empty()
+}
+
 // Returns the position of the rule that decides where the file goes.
 pub fn winner(rules: [Rule], file: File) -> Size? {
   claim (result is none) == every rule in rules { not rule.matches(file) }
@@ -106,6 +114,13 @@ pub fn winner(rules: [Rule], file: File) -> Size? {
 pub proof fn later_rules_have_no_say(rules: [Rule], count: Size, file: File) {
   require count <= rules.size
   claim if winner(rules[..count], file) is some(at) { winner(rules, file) == at }
+}
+
+// Unless its winner is blind to it, a file that can't be read has that winner whatever is in it.
+pub proof fn unread_bytes_have_no_say(rules: [Rule], file: File, opening: List<u8>) {
+  require file.opening is none
+  require if winner(rules, file) is some(at) { not rules[at].is_blind_to(file) }
+  claim winner(rules, File { ..file, opening }) == winner(rules, file)
 }
 
 // Returns where a rule that matches the file asks for it to go, before any numbering, or none if

@@ -69,6 +69,7 @@ fn stay_reason(all: [Rule], path: Str, route: Route) -> Text {
     }
     :endless => "{titles(all, movers(route))} would keep renaming it"
     :bad_name(rule, text) => "{title(all[rule])} gives \"{text}\", which can't be a name"
+    :unreadable(rule) => "it can't be read, and {title(all[rule])} tests its opening bytes"
     :out_of_sight => panic("a file that goes out of sight has a destination")
   }
 }
