@@ -146,3 +146,9 @@ test "a file that can't be read stays just if its opening bytes could decide" (
     }
   }
 }
+
+test "a download with no extension waits for its tagged companion" {
+  for name in ["kubectl", "kubectl.Xk3_9fQz.part"] { Fs.files["in/{name}"] = [] }
+  expect run_lines("watch in\nrule all\nmove out")[0]
+    == "in/kubectl stays: kubectl.Xk3_9fQz.part is still downloading"
+}
