@@ -81,9 +81,9 @@ pub fn World.add_download(edit self, folder: Folder, name: Name, companion: Comp
     (
       place,
       match companion {
-        :tagged if not extension.is_empty() => "{folder.name}/{stem}.Xk3{extension}.part"
+        :tagged => "{folder.name}/{stem}.Xk3_9fQz{extension}.part"
         :upper => "{place.text()}.CRDOWNLOAD"
-        else => "{place.text()}.part"
+        :plain => "{place.text()}.part"
       },
     )
   )

@@ -12,6 +12,14 @@ test "a companion may have a tag in the middle of its name" {
   expect not found.has("src.zip") and not found.has("talk.f137") and not found.has("f137.mp4")
 }
 
+// Firefox puts eight characters of URL-safe base64 after a name's first part.
+test "a tagged download holds its file, whatever that's called" (name: Text, drawn: [u8; 8]) {
+  digits = "ABCDEFGHIJKLMNOPQRSTUVWXYZabcdefghijklmnopqrstuvwxyz0123456789-_"
+  tag = drawn.map(byte => digits[byte % 64]).utf8_lossy()
+  dot = name.find_or_end('.')
+  expect companions(["{name[..dot]}.{tag}{name[dot..]}.part"]).has(name)
+}
+
 test "an ending only counts at the end" {
   name = each("part", "a.part.txt", "a.party", "counterpart")
   expect not is_unfinished(name) and companions([name]).is_empty()
