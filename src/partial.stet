@@ -29,7 +29,13 @@ pub fn awaited_names(name: Str) -> List<Text> {
   var awaited: List<Text> = [finished]
   parts = finished.split('.').list()
   for tag in 1..parts.size - 1 { awaited.push((parts[..tag] + parts[tag + 1..]).join(".")) }
+  if parts.size == 2 and is_firefox_tag(parts[1]) { awaited.push(parts[0]) }
   awaited
+}
+
+// If a name has no extension, its tag comes last, and only its shape tells it from one.
+fn is_firefox_tag(part: Str) -> Bool {
+  part.size == 8 and part.bytes.all(c => c.is_letter() or c.is_digit() or c is '-' | '_')
 }
 
 // Given all the names in a folder, returns the companion of each name that has one.

@@ -10,6 +10,7 @@ test "a companion may have a tag in the middle of its name" {
   found = companions(["src.Xk3_9fQz.tar.gz.part", "talk.f137.mp4.part"])
   expect found.has("src.tar.gz") and found.has("talk.mp4")
   expect not found.has("src.zip") and not found.has("talk.f137") and not found.has("f137.mp4")
+  expect not companions(["a.zip.part", "a.1 (copy).part"]).has("a")
 }
 
 // Firefox puts eight characters of URL-safe base64 after a name's first part.
