@@ -152,3 +152,10 @@ test "a download with no extension waits for its tagged companion" {
   expect run_lines("watch in\nrule all\nmove out")[0]
     == "in/kubectl stays: kubectl.Xk3_9fQz.part is still downloading"
 }
+
+test "an entry that can't be examined is reported, and the rest are still filed" {
+  for name in ["a", "mount"] { Fs.files["in/{name}"] = [] }
+  Fs.denied = ["in/mount"]
+  expect run_lines("watch in\nrule all\nmove out")
+    == [`in/a -> out/a (rule "all")`, `in/mount failed: "in/mount": access is denied`]
+}
