@@ -159,3 +159,16 @@ test "an entry that can't be examined is reported, and the rest are still filed"
   expect run_lines("watch in\nrule all\nmove out")
     == [`in/a -> out/a (rule "all")`, `in/mount failed: "in/mount": access is denied`]
 }
+
+test "whichever entries can't be examined, each other one fares the same" (is_denied: [Bool; 6]) {
+  names = [".hidden", "a", "b", "b.part", "c.part", "z"]
+  for name in names { Fs.files["in/{name}"] = [] }
+  var expected = List<Text>()
+  for at, name in names {
+    if is_denied[at] { Fs.denied.push("in/{name}") }
+    expected.push(if name is "a" | "z" and not is_denied[at] { "out/{name}" } else { "in/{name}" })
+  }
+
+  expect run_lines("watch in\nrule all\nmove out").size == names.size
+  expect Fs.files.keys().sorted() == expected.sorted()
+}
