@@ -47,6 +47,8 @@
 - Dates are local, and a file that's dated in the future has an age of 0.
 - A file that the user may not read is reported and stays if a rule that could win it tests its opening
   bytes, or if it would have to be copied to another disk.
+- An entry that can't be examined, such as a dead mount, is reported unless its name keeps it there
+  anyway. The rest of its folder is still filed.
 - A watched folder that's missing is reported, and the others are still filed. A file that would land
   in it is still judged there. Two `watch` lines that lead to one folder by different paths stop the
   program, even if it's missing.

@@ -12,8 +12,9 @@ import ./rules { Folder, Place }
 // modification time back.
 pub data Stamp { device: Int, inode: Int, size: Int, modified: FileTime, changed: FileTime }
 
-// `stamp` is none for anything but a regular file.
-pub data Entry { place: Place, stamp: Stamp? }
+pub type Kind = file(Stamp) | not_a_file | unknown(io.Error)
+
+pub data Entry { place: Place, kind: Kind }
 
 // The owner's part of a path may follow any link. The rest can't leave that folder, even by a link.
 fn folder_path(folder: Folder) -> Path {
@@ -42,12 +43,17 @@ fn stamp_at(place: Place) -> Stamp? {
   stamp_of(try file_details.metadata(path(place), follow: false))
 }
 
+// Returns none if nothing is there.
+fn kind_at(place: Place) -> Kind? {
+  found = file_details.metadata(path(place), follow: false) catch e { return :unknown(e) }
+  if stamp_of(try found) is some(stamp) { :file(stamp) } else { :not_a_file }
+}
+
 pub fn list(folder: Folder) -> List<Entry> {
   var entries = List<Entry>()
   for name in io.list_names(folder_path(folder)) {
     place = Place { folder, name }
-    found = file_details.metadata(path(place), follow: false) else continue
-    entries.push(Entry { place, stamp: stamp_of(found) })
+    if kind_at(place) is some(kind) { entries.push(Entry { place, kind }) }
   }
 
   entries

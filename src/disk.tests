@@ -16,7 +16,7 @@ fn two_disks() -> FakeDisk {
 
 with Fs, Disk, Disks, FileInfo, FileControl = two_disks(), Watch = FakeWatch.new()
 
-fn source_stamp() -> Stamp { list(source.folder)[0].stamp else panic("it's a file") }
+fn source_stamp() -> Stamp { stamp_at(source) else panic("it's a file") }
 
 fn try_move(from: Place, stamp: Stamp, to: Place) -> Readiness {
   var lookout = Lookout.new()

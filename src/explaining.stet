@@ -18,6 +18,7 @@ pub fn explain(book: RuleBook, local: Zone, report: fn(Str, Outcome)) {
     for sighting in sightings {
       outcome: Outcome = match sighting.standing {
         :held(hold) => :held(hold)
+        :failed(error) => :failed(error)
         :candidate(stamp) => {
           predict(book, local, edit plans, sighting.place, stamp) catch e { :failed(e) }
         }

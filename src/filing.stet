@@ -76,6 +76,7 @@ fn Filer.handle(edit self, edit plans: Planner, sighting: Sighting) -> Outcome? 
   place = sighting.place
   stamp = match sighting.standing {
     :held(hold) => return :held(hold)
+    :failed(error) => return :failed(error)
     :candidate(stamp) => stamp
   }
 

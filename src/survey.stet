@@ -9,7 +9,7 @@ import ./rules { File, Folder, Place }
 // Why something stays where it is, whatever the rules say.
 pub type Hold = not_a_file | hidden | unfinished | companion(Text) | being_written | settling
 
-pub type Standing = candidate(Stamp) | held(Hold)
+pub type Standing = candidate(Stamp) | held(Hold) | failed(io.Error)
 
 pub data Sighting { place: Place, standing: Standing }
 
@@ -52,9 +52,12 @@ fn standing(entry: disk.Entry, companions: Map<Text, Text>) -> Standing {
   }
 
   name = entry.place.name
-  stamp = entry.stamp else return :held(:not_a_file)
-  if partial.is_unfinished(name) { return :held(:unfinished) }
-  if companions.get(name) is some(companion) { return :held(:companion(companion)) }
-  if names.is_hidden(name) { return :held(:hidden) }
-  :candidate(stamp)
+  match entry.kind {
+    :not_a_file => :held(:not_a_file)
+    _ if partial.is_unfinished(name) => :held(:unfinished)
+    _ if companions.get(name) is some(companion) => :held(:companion(companion))
+    _ if names.is_hidden(name) => :held(:hidden)
+    :unknown(error) => :failed(error)
+    :file(stamp) => :candidate(stamp)
+  }
 }
