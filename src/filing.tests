@@ -172,3 +172,19 @@ test "whichever entries can't be examined, each other one fares the same" (is_de
   expect run_lines("watch in\nrule all\nmove out").size == names.size
   expect Fs.files.keys().sorted() == expected.sorted()
 }
+
+test "no folder is made for a file that's still being written" {
+  io.make_folders("in")
+  writer = io.open_to_write("in/film")
+  _ = run_lines("watch in\nrule small\nsize < 1kB\nmove scraps")
+  writer.close()
+  expect not io.exists("scraps")
+}
+
+test "nor are the rules blamed for where it would go at its present size" {
+  io.make_folders("in")
+  writer = io.open_to_write("in/film")
+  expect run_lines("watch in\nrule small\nsize < 1kB\nmove scraps/\{ext}")
+    == ["in/film stays: a program has it open for writing"]
+  writer.close()
+}
