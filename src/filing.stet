@@ -107,6 +107,12 @@ fn Filer.file(edit self, edit plans: Planner, place: Place, stamp: Stamp) -> Out
       and last disk.read_opening(place, rules.opening_size(book.rules)) returned file.opening
   }
 
+  // While a file has a writer, nothing is done about it, and the rules aren't blamed for it.
+  claim before disk.move(_, from, _, _, _) { last disk.is_being_written(from) returned false }
+  claim if succeeds and result is some(:routed(_, route)) and route.end.is_problem() {
+    last disk.is_being_written(place) returned false
+  }
+
   // A move is reported exactly when it's been made.
   claim if succeeds {
     (result is some(:routed(_, route)) and route.destination() is not none)
