@@ -125,6 +125,8 @@ fn Filer.file(edit self, edit plans: Planner, place: Place, stamp: Stamp) -> Out
   loop {
     attempts += 1
     route = plans.plan(@book, file)
+    if route.is_at_rest() { return :routed(file, route) }
+    if disk.is_being_written(place) { return :held(:being_written) }
     destination = route.destination() else return :routed(file, route)
     entry = route.steps.first_where(step => step.to.folder == destination.folder)
       else panic("some step leads to the destination")

@@ -34,6 +34,9 @@ pub fn End.is_problem(self) -> Bool {
   }
 }
 
+// Returns whether the rules are content to leave the file where it is.
+pub fn Route.is_at_rest(self) -> Bool { @steps.is_empty() and not @end.is_problem() }
+
 // Returns where the file should be moved to, or none if it should stay.
 pub fn Route.destination(self) -> Place? {
   if @end.is_problem() { none } else { @steps.last()?.to }

@@ -24,10 +24,7 @@ pub fn Outcome.is_problem(self) -> Bool {
   }
 }
 
-// Returns whether the rules are content to leave the file where it is.
-pub fn Outcome.is_at_rest(self) -> Bool {
-  self is :routed(_, route) and route.steps.is_empty() and not route.end.is_problem()
-}
+pub fn Outcome.is_at_rest(self) -> Bool { self is :routed(_, route) and route.is_at_rest() }
 
 pub fn look_in(folder: Str) -> List<Sighting> {
   // No unfinished download is a candidate, and nor is a file that one beside it is waiting for.
