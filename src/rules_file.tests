@@ -81,3 +81,8 @@ test "a damaged file is read or refused, and never panics" (position: u16, inser
   middle: Text = if inserted is some(c) { "{c}" } else { "" }
   _ = parse(every_keyword[..at] + middle + every_keyword[at + 1..], origin) catch _ { return }
 }
+
+test "a comment may follow a tab" {
+  book = parse("watch in\nrule images\nname *.iso\t# too large to move\nkeep", origin)
+  expect book.rules[0].matches(sample_file("a.iso", "conf/in"))
+}
