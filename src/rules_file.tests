@@ -86,3 +86,21 @@ test "a comment may follow a tab" {
   book = parse("watch in\nrule images\nname *.iso\t# too large to move\nkeep", origin)
   expect book.rules[0].matches(sample_file("a.iso", "conf/in"))
 }
+
+test "blanks and comments around any line change nothing" {
+  blanks = [" ", "\t", " \t", "\t "]
+  (before, after) = (each(blanks), each(blanks))
+  ending = each("", "#{after}", "#{after}a | b # c")
+  padded = every_keyword.lines().map(line => {
+    (keyword, value) = line.trim().cut(' ')
+    "{before}{keyword}{after}{value else ""}{before}{ending}"
+  })
+
+  expect parse(padded.join(each("\n", "\r\n")), origin) == parse(every_keyword, origin)
+}
+
+test "any other # is part of its value" {
+  value = each("a#b", "a #b", "a\t#b", "a# b", "a #", "#")
+  book = parse("watch in\nrule r\nname {value}\nkeep", origin)
+  expect book.rules[0].patterns[0].source == value
+}
