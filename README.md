@@ -39,7 +39,8 @@ The exit code is 1 if a file couldn't be filed or `check` found something, and 2
 ## Rules
 The first rule that matches a file alone decides where it goes. A file has to pass all of a rule's
 tests, so a rule with none matches everything. Values take no quotes. A comment is a line that begins
-with `#`, or the rest of a line after ` # `. A relative path starts at the rules file's folder.
+with `#`, or the rest of a line after a `#` with a space or a tab on each side. A relative path starts at
+the rules file's folder.
 
 | Line | Meaning |
 |-|-|

@@ -45,7 +45,7 @@ pub fn parse(text: Str, origin: Origin) -> RuleBook {
 fn significant_lines(text: Str) -> List<Line> {
   var lines = List<Line>()
   for index, whole in text.trim_prefix("\u{feff}").lines() {
-    line = whole.cut_text(" # ").0.trim()
+    line = without_comment(whole).trim()
     if line.is_empty() or line.starts_with("#") { continue }
     if line.has(0) {
       fail Mistake { line: index + 1, reason: "a line can't have a NUL in it" }
@@ -56,6 +56,10 @@ fn significant_lines(text: Str) -> List<Line> {
   }
 
   lines
+}
+
+fn without_comment(line: Str) -> Str {
+  line[..line.replace("\t", " ").find_bytes(" # ") else line.size]
 }
 
 // Returns the lines that come before the first rule, and then the lines of each rule.
