@@ -24,6 +24,30 @@ diff planned moved
 [ -e 'out/scan (2000).pdf' ]
 [ "$(cat out/* | sort -u | wc -l)" = 2000 ]
 
+# Every command checks the rules first, so that has to be quick for long patterns and signatures.
+repeat() { printf "%$2s" '' | tr ' ' "$1"; }
+cat > rules <<END
+watch in
+rule dated
+  name *????-??-??* | *_????????_??????.* | ????????-????-????-????-????????????.*
+  keep
+rule videos
+  name *-???????????.mp4 | * [???????????].*
+  keep
+rule hashed
+  name *-$(repeat '?' 32).*
+  keep
+rule seven fields
+  name *-*-*-*-*-*-*.*
+  keep
+END
+timeout 8 "$PROGRAM" check rules > warnings
+{
+  printf 'watch in\nrule disc images\nbegins-hex %s 4344303031\nkeep\n' "$(repeat '?' 65538)"
+  for n in $(seq 50); do printf 'rule %s\nname *.%s\nkeep\n' "$n" "$n"; done
+} > rules
+timeout 8 "$PROGRAM" check rules > warnings
+
 # Companions that appear in the middle of a long run hold their files, and keep their names free.
 # The rule's long title fills the pipe, so the run can't end before it's been stopped.
 printf 'watch in\nsettle 0s\nrule %0500d\nmove out\n' 0 > rules
