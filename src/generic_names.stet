@@ -7,6 +7,10 @@
 import unicode
 import ./pattern { Pattern, Piece }
 
+// The names that rivals can tell apart may multiply with each `*`. This many take a fraction of a
+// second to make.
+const max_names = 50_000
+
 // The pieces of all the rivals, with none after each rival's last.
 type Rivals { pieces: List<Piece?> }
 
@@ -16,6 +20,8 @@ type Starts = Map<List<Int>, Text>
 // Returns names that match `pattern`. For any other name that does, one of these matches no rival
 // that the other doesn't.
 pub fn generic_names(pattern: Pattern, rival_patterns: [Pattern]) -> List<Text> {
+  claim result.size <= max_names
+
   var rivals = Rivals { pieces: [] }, positions = List<Int>()
   for rival in rival_patterns { rivals.reach(rivals.add(rival), edit positions) }
 
