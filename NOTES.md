@@ -44,6 +44,8 @@
   reported as endless.
 - `check` follows one made-up file for each rule and doesn't look at the folders, so only a real file
   may show that rules go back and forth. The other commands print its warnings too, and carry on.
+- If it would take more than 50,000 made-up names to tell whether a rule can win, `check` warns that
+  it can't tell. The rule is still applied.
 - Dates are local, and a file that's dated in the future has an age of 0.
 - A file that the user may not read is reported and stays if a rule that could win it tests its opening
   bytes, or if it would have to be copied to another disk.

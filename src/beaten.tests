@@ -37,6 +37,18 @@ test "a rule may contradict itself, or ask for files that are always left alone"
   expect last_verdict([tests]) == :matches_nothing
 }
 
+test "a long pattern that takes none of a rule's files doesn't hold up its verdict" {
+  hashed = "name *-{"?".repeat(each(16, 32, 64))}{each("", "*", ".*", ".pdf")}"
+  fields = "name {"*-".repeat(each(1..=8))}*.pdf"
+  expect last_verdict([hashed, fields]) is :wins(_)
+  expect last_verdict([hashed, "name *.pdf", fields]) is :beaten_by(_)
+}
+
+test "a rule with too many names to try isn't called beaten" {
+  hashed = "*-{"?".repeat(64)}.*"
+  expect last_verdict(["name {hashed}", "name *-*-*-*-*-*-{hashed}"]) == :undecided
+}
+
 // The rules below come from a world that's small enough for every file in it to be tried.
 type Symbol = a | b | one | run
 type Byte = zero | one | wild
@@ -88,6 +100,7 @@ test "a rule is called beaten only if it wins no file, and otherwise its example
   book = RuleBook { watched: ["a", "b"], rules: sketches.map(sketch => sketch.rule()) }
   verdicts = List.filled_by(4, position => judge(book, position))
   for position, verdict in verdicts {
+    expect verdict is not :undecided
     if verdict is :wins(example) {
       expect rules.winner(book.rules, example) == position and not example.name.text.is_empty()
       opening = example.opening else panic("an example can be read")

@@ -11,6 +11,8 @@ import ./pattern { Pattern, Piece }
 // second to make.
 const max_names = 50_000
 
+pub data TooManyNames {}
+
 // The pieces of all the rivals, with none after each rival's last.
 type Rivals { pieces: List<Piece?> }
 
@@ -20,7 +22,7 @@ type Starts = Map<List<Int>, Text>
 // Returns names that match `pattern`. For any other name that does, one of these matches no rival
 // that the other doesn't.
 pub fn generic_names(pattern: Pattern, rival_patterns: [Pattern]) -> List<Text> {
-  claim result.size <= max_names
+  claim if succeeds { result.size <= max_names }
 
   var rivals = Rivals { pieces: [] }, positions = List<Int>()
   for rival in rival_patterns { rivals.reach(rivals.add(rival), edit positions) }
@@ -33,6 +35,8 @@ pub fn generic_names(pattern: Pattern, rival_patterns: [Pattern]) -> List<Text> 
       :any_one => rivals.extended(starts, filler)
       :any_run => rivals.extended_by_run(starts, filler)
     }
+
+    if starts.size > max_names { fail TooManyNames {} }
   }
 
   starts.values()
@@ -87,9 +91,10 @@ fn Rivals.extended(self, starts: Starts, c: Char) -> Starts {
   longer
 }
 
+// Stops early if there are too many.
 fn Rivals.extended_by_run(self, starts: Starts, filler: Char) -> Starts {
   var all = copy starts, newest = copy starts
-  while not newest.is_empty() {
+  while not newest.is_empty() and all.size <= max_names {
     newest = @extended(newest, filler)
     newest.retain((positions, _) => not all.has(positions))
     for positions, start in newest { all[positions] = start }

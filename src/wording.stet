@@ -19,6 +19,7 @@ pub fn warnings(book: RuleBook) -> List<Warning> {
         "{title(rule)} never wins: it's always beaten by {titles(book.rules, winners)}"
       }
       :matches_nothing => "{title(rule)} never wins: no file that can be filed passes its tests"
+      :undecided => "{title(rule)} may never win: its name patterns are too intricate to tell"
       :wins(example) => {
         route = follow(book, example, place => place)
         if route.end is not (:back_and_forth | :endless) or circles.has(movers(route)) { continue }
