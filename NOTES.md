@@ -1,12 +1,21 @@
 # Notes
 
 ## Open questions
+- **Is one instant's risk acceptable in a move to another disk?** Linux can't remove a file only if it's
+  unchanged. So a file that takes the original's name between the last look and its removal is lost, and
+  so is a write that begins then. This is an exception to rule 1. The alternative is to rename the
+  original to a hidden name and check it there, but a crash would then hide a file until the next run.
 - **What is "back and forth"?** The spec names one folder, but a file can only come back if the place
   that it goes to is looked at too. So a rules file may watch several folders. A file goes back and
   forth if the rules would return it to a folder that it had left, or to a name that it had had, or
   would never stop renaming it.
 - **What is a "partial-download companion"?** The spec lists none, so README.md lists the endings that
-  the usual browsers and download tools use. They can't be changed in the rules file.
+  the usual browsers and download tools use. They can't be changed in the rules file. Finished pieces
+  of a larger download, such as `a.mp4.part-Frag3` or `a.f137.mp4`, are filed once they've settled,
+  unless a rule keeps them.
+- **Should `age = 1d` last all day?** Ages are compared in seconds, so it's true for one second.
+- **Should `watch` go on without inotify?** It stops if it can't get a watch, though it could look
+  every minute instead.
 - **Which date and age?** Both come from the time the file was last modified. A tool that keeps the
   server's date, as wget does, makes a new download look old.
 
@@ -23,6 +32,7 @@
 ## Other rules that a user would notice
 - Hidden files, folders, links and pipes are never moved, and subfolders aren't looked into. A rules
   file that's in a watched folder is filed like any other file.
+- Moving a file counts as a change to its other hard links, so each of those waits for a later `run`.
 - A companion holds its file for as long as it's there, however old it is.
 - Linux can only tell that a file is open for writing if it's the user's own and on a local disk. Any
   other file just has to settle.

@@ -35,6 +35,7 @@ of rules, such as `~/filer.rules`:
 | `filer watch ~/filer.rules` | Keeps doing that until it's stopped |
 
 The exit code is 1 if a file couldn't be filed or `check` found something, and 2 if it couldn't start.
+If its output can't be written, it goes on filing and exits with 101, but a closed pipe ends it.
 
 ## Rules
 The first rule that matches a file alone decides where it goes. A file has to pass all of a rule's
@@ -73,9 +74,10 @@ waits for `a.zip.part` or `a.TAG.zip.part`, and `a` for `a.TAG.part` if the tag 
 straight to where that ends. If the rules would bring it back, they're reported and it isn't moved.
 
 ## What's proved
-- **Nothing is overwritten.** The program calls nothing that replaces or rewrites a file. All that it
-  removes is a file that it has just copied to another disk, or that copy, and never both. The copy is
-  only removed if the original was seen to be still there, or its removal was refused.
+- **Nothing is overwritten.** The program calls nothing that's meant to replace or rewrite a file. The
+  only name that it removes is one that it has just copied to another disk, or that copy's, and never
+  both. The copy is only removed if the original was seen to be still there, or its removal was refused.
+  This doesn't rule out every loss: see Limits.
 - **The first rule decides.** Each step of a file's route is taken by the first rule whose tests it
   passes, and goes to the place that this rule asks for, under that name or with a number. A route is
   only said to end at no rule, or at one that keeps the file, if that's so. Reading the rules, applying
@@ -101,7 +103,7 @@ out.
 - That files do get filed, and under the first free number, is tested against two simple models, and on
   a real disk. One has renames, namesakes, sizes, ages and companions, and checks `explain` too.
 - That no file is lost is tested with kills, power cuts, failing disks, two runs at once, and with
-  namesakes and downloads that arrive between any two file operations.
+  namesakes and downloads that arrive at the destination between any two file operations.
 - That a rule is called beaten exactly when it can't win is tested against every file of small worlds.
 - That a name can't lead out of its rule's folder is checked on every move.
 
@@ -111,7 +113,12 @@ The last look and the move are separate calls, so what happens in the instant be
 A move to another disk is a copy and then a removal. A crash between them leaves both, and the next run
 files the original again under a number. A write that begins in the instant between the last look and
 that removal would be lost, and so would a file that takes the original's name just then. Such a copy
-keeps the file's times and its mode, less the umask, but not its extended attributes.
+keeps the file's times and its mode, less the umask, but not its extended attributes, and it belongs to
+whoever runs filer. It takes a lock on the watched folder, so don't run filer under `flock` on that folder.
+
+On a disk that has neither hard links nor a rename that refuses to replace, a namesake that arrives in the
+instant before a move could be replaced. On one that ignores case, a watched folder that isn't there yet
+is only recognized in the case that its `watch` line has.
 
 In a folder of more than 50 names, the last look relies on Linux's notices of change. Where there are
 none, as for another machine's writes to a network disk, a new companion with a tag or an ending in
