@@ -93,7 +93,7 @@ fn Filer.file(edit self, edit plans: Planner, place: Place, stamp: Stamp) -> Out
   // A file only goes to the end of a route that has no problem.
   claim before disk.move(_, _, _, to, _) {
     last Planner.plan returned route
-      and not route.end.is_problem()
+      and route.end is (:no_rule | :kept(_) | :in_place(_) | :out_of_sight)
       and route.steps.last()?.to == to
       and never_goes_back(route.steps)
   }

@@ -65,6 +65,12 @@ pub fn Planner.plan(edit self, book: RuleBook, file: File) -> Route {
     }
   }
 
+  // A route only ends "in place" if its last landing is where the file is by then. So a circle
+  // can't be cut short and passed off as a route that ends.
+  claim if succeeds and result.end is :in_place(_) {
+    last Planner.land returned to and route.is_at(route.last_seen(file, result.steps), to)
+  }
+
   own = Place { folder: Folder { base: file.folder }, name: file.name.text }
   route.follow(book, file, wish => @land(wish, own))
 }

@@ -100,7 +100,7 @@ pub fn follow<E>(book: RuleBook, file: File, land: fn(Place) -> Place fails E) -
   Route { steps, end: :endless }
 }
 
-spec fn is_at(file: File, place: Place) -> Bool {
+pub spec fn is_at(file: File, place: Place) -> Bool {
   file.folder == place.folder.text() and file.name.text == place.name
 }
 
@@ -109,7 +109,7 @@ spec fn arrived(step: Step) -> File {
   File { ..step.file, folder: step.to.folder.text(), name: Spelling.of(step.to.name) }
 }
 
-spec fn last_seen(file: File, steps: [Step]) -> File {
+pub spec fn last_seen(file: File, steps: [Step]) -> File {
   if steps.size == 0 { file } else { arrived(steps[steps.size - 1]) }
 }
 
