@@ -188,3 +188,10 @@ test "nor are the rules blamed for where it would go at its present size" {
     == ["in/film stays: a program has it open for writing"]
   writer.close()
 }
+
+test "on a disk that ignores case, a file isn't its own namesake" {
+  Fs.ignores_case = true
+  Fs.files["in/IMG.JPG"] = []
+  expect run_lines("watch in\nrule lower\nname *.jpg\nrename \{stem}.jpg")
+    == [`in/IMG.JPG stays: it's already where rule "lower" puts it`]
+}
