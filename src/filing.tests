@@ -195,3 +195,51 @@ test "on a disk that ignores case, a file isn't its own namesake" {
   expect run_lines("watch in\nrule lower\nname *.jpg\nrename \{stem}.jpg")
     == [`in/IMG.JPG stays: it's already where rule "lower" puts it`]
 }
+
+// Runs the rules on a new folder with just this file in it, and returns where the file ends up.
+fn path_after_run(name: Str, text: Str) -> Text {
+  for folder in ["in", "desk"] {
+    io.remove_tree("./{folder}")
+    io.make_folders("./{folder}")
+  }
+
+  io.save("in/{name}", "")
+  _ = run_lines("watch in\nwatch desk\n{text}")
+  Fs.files.keys().join(" and ")
+}
+
+type Spelled = lower | upper | mixed
+type Stem = ab | cd
+data Renaming { from: Stem, to: Stem, spelled: Spelled, goes_to_desk: Bool }
+
+fn Spelled.name_for(self, stem: Stem) -> Text {
+  match self {
+    :lower => "{stem.name}.x"
+    :upper => "{stem.name.upper_ascii()}.X"
+    :mixed => "{stem.name}.X"
+  }
+}
+
+test "on a disk that ignores case, the case of a name has no say in where a file ends up" (
+  spelled: Spelled,
+  renamings: [Renaming; 3],
+) {
+  Fs.ignores_case = true
+  var text = ""
+  for at, rule in renamings {
+    text.add("rule {at}\nname {rule.from.name}.x\nrename {rule.spelled.name_for(rule.to)}\n")
+    if rule.goes_to_desk { text.add("move desk\n") }
+  }
+
+  expect path_after_run(spelled.name_for(:ab), text).lower_ascii()
+    == path_after_run("ab.x", text.lower_ascii())
+}
+
+test "on any other disk, a name in another case is another name, even for a hard link" {
+  io.make_folders("in")
+  io.save("in/A", "")
+  is_linked = each(false, true)
+  if is_linked { file_details.make_hard_link("in/A", "in/a") }
+  _ = run_lines("watch in\nrule lower\nrename a")
+  expect io.list_names("in") == if is_linked { ["a", "a (2)"] } else { ["a"] }
+}
