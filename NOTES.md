@@ -46,6 +46,7 @@
 - A folder that can be written but not listed still takes files.
 - A file that's already in its rule's folder under a number keeps that number while the plain name is
   taken.
+- On a disk that ignores case, a `rename` that would only change a name's case leaves it as it is.
 - Each `*` takes as little as it can. `{ext}` has no dot, and includes the tar of tar.gz. For a file with
   no extension, `.{ext}` gives nothing.
 - If a destination would have an empty name, `.`, `..` or more than 255 bytes, the file is reported and

@@ -2,6 +2,7 @@
 import file_details
 import io
 import system { FileTime }
+import unicode
 import unix { Watch, Watcher }
 import ./lookout { Lookout }
 import ./names
@@ -89,6 +90,17 @@ pub fn identity(folder: Folder) -> Identity {
 }
 
 pub fn exists(place: Place) -> Bool { io.exists(path(place)) }
+
+// Returns whether these are one name in two cases, on a disk that ignores case.
+pub fn is_same_name(a: Place, b: Place) -> Bool {
+  if a.folder != b.folder or unicode.fold_simple(a.name) != unicode.fold_simple(b.name) {
+    return false
+  }
+
+  first = file_details.metadata(path(a), follow: false) else return false
+  second = file_details.metadata(path(b), follow: false) else return false
+  first.is_same_file(second) and first.links == 1
+}
 
 // A failure to look doesn't show that it has.
 pub fn has_gone(place: Place) -> Bool {

@@ -91,15 +91,18 @@ pub fn Planner.pretend(edit self, from: Place, to: Place) {
 
 // Returns the place that the file at `own` would get if it asked for `wish`.
 fn Planner.land(edit self, wish: Place, own: Place) -> Place {
-  // That's in the folder that it asked for, under that name or the same with a number.
+  // That's in the folder that it asked for, under that name or the same with a number. A disk may
+  // take the file's own name for one of those.
   claim if succeeds {
     last Planner.respelled(_, wish.folder) returned result.folder
   }
 
   claim if succeeds {
-    result.name == wish.name
+    is_made_from(result.name, wish.name)
       or (result == own and names.is_numbered(own.name, wish.name))
-      or any names.numbered(plain, _) returned name { plain == wish.name and name == result.name }
+      or any disk.is_same_name(other, same) returned true {
+        result == own and same == own and is_made_from(other.name, wish.name)
+      }
   }
 
   // And unless the file is there already, it's been found free.
@@ -111,6 +114,7 @@ fn Planner.land(edit self, wish: Place, own: Place) -> Place {
   plain = Place { folder, name: wish.name }
   if plain == own or not @is_taken(plain) { return plain }
   if folder == own.folder and names.is_numbered(own.name, wish.name) { return own }
+  if disk.is_same_name(plain, own) { return own }
 
   var number = @next_number.get(plain.text()) else 2
   loop {
@@ -120,9 +124,14 @@ fn Planner.land(edit self, wish: Place, own: Place) -> Place {
       return place
     }
 
+    if disk.is_same_name(place, own) { return own }
     @passed_over.get_or_insert(place.text(), []).push_unique((plain.text(), number))
     number += 1
   }
+}
+
+spec fn is_made_from(name: Str, wished: Str) -> Bool {
+  name == wished or any names.numbered(plain, _) returned made { plain == wished and made == name }
 }
 
 // Spells a watched folder as its `watch` line does.

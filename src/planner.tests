@@ -56,3 +56,9 @@ test "a watched folder is recognized behind a link" {
   expect route_in(book, "a").end is :back_and_forth
   expect Planner.new(book_with([], "watch in\nwatch link")) fails WatchedTwice { .. }
 }
+
+test "on a disk that ignores case, a file keeps its number in any case" {
+  Fs.ignores_case = true
+  book = book_with(["in/a", "in/A (2)"], "watch in\nrule r\nrename a")
+  expect route_in(book, "A (2)") == Route { steps: [], end: :in_place(0) }
+}
