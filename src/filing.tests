@@ -243,3 +243,15 @@ test "on any other disk, a name in another case is another name, even for a hard
   _ = run_lines("watch in\nrule lower\nrename a")
   expect io.list_names("in") == if is_linked { ["a", "a (2)"] } else { ["a"] }
 }
+
+test "`explain` numbers namesakes that reach one folder by two spellings" {
+  for name in ["a", "b"] { Fs.files["in/{name}"] = [] }
+  expect run_lines("watch in\nrule a\nname a\nmove out\nrule b\nmove /here/out\nrename a")
+    == [`in/a -> out/a (rule "a")`, `in/b -> /here/out/a (2) (rule "b")`]
+}
+
+test "and a file whose name an earlier move has given to a folder" {
+  for name in ["a.pdf", "pdf"] { Fs.files["in/{name}"] = [] }
+  expect run_lines("watch in\nrule kinds\nname *.*\nmove out/\{ext}\nrule rest\nmove out")
+    == [`in/a.pdf -> out/pdf/a.pdf (rule "kinds")`, `in/pdf -> out/pdf (2) (rule "rest")`]
+}
