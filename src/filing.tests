@@ -255,3 +255,19 @@ test "and a file whose name an earlier move has given to a folder" {
   expect run_lines("watch in\nrule kinds\nname *.*\nmove out/\{ext}\nrule rest\nmove out")
     == [`in/a.pdf -> out/pdf/a.pdf (rule "kinds")`, `in/pdf -> out/pdf (2) (rule "rest")`]
 }
+
+test "`explain` foresees a name being taken by a file or a folder, however they're spelled" {
+  make_links()
+  io.make_folders(each("in", "desk", "desk/tray"))
+  for name in ["a", "b"] { Fs.files["in/{name}"] = [] }
+  first = each(
+    "move desk/tray\nrename x",
+    "move desk/tray/x",
+    "move desk/tray/x/y",
+    "move desk/tray/\{name}\nrename x",
+  )
+
+  second = "move {each(spellings_of_tray)}\nrename {each("x", "y", "a")}"
+  lines = run_lines("watch in\nrule first\nname a\n{first}\nrule second\n{second}")
+  expect lines.all(line => line.contains(" -> ")) and io.list_names("in").is_empty()
+}
