@@ -43,6 +43,8 @@
   number that another program frees may be passed over until the next run, or `watch`'s next look.
 - A file that's being copied to another disk takes the next number if a download begins to wait for its
   name meanwhile. If the original is removed or replaced meanwhile, the copy stays and counts as filed.
+- `explain` doesn't try a move, so it can't foresee that one will fail, as when a file is in a folder's
+  way. Nor does it foresee that a disk will take two new names in different cases for namesakes.
 - A folder that can be written but not listed still takes files.
 - A file that's already in its rule's folder under a number keeps that number while the plain name is
   taken.

@@ -16,8 +16,8 @@ pub type Planner {
   next_number: Map<Text, Int> = Map(),
   // For each numbered place that was found taken, the places that were asked for, and its number.
   passed_over: Map<Text, List<(Text, Int)>> = Map(),
-  // Whether a place is taken, if a pretended move has changed that.
-  pretended: Map<Text, Bool> = Map(),
+  // Whether a name is taken, if a pretended move has changed that.
+  pretended: Map<Identity, Bool> = Map(),
 }
 
 pub data WatchedTwice { first: Text, second: Text }
@@ -85,8 +85,21 @@ pub fn Planner.vacate(edit self, place: Place) {
 // Has later plans take this move as made.
 pub fn Planner.pretend(edit self, from: Place, to: Place) {
   @vacate(from)
-  @pretended[from.text()] = false
-  @pretended[to.text()] = true
+  @pretended[name_identity(from)] = false
+
+  // Each folder that would be made takes a name too.
+  var made = name_identity(to)
+  while not made.missing.is_empty() {
+    @pretended[made] = true
+    _ = made.missing.pop()
+  }
+}
+
+// Tells a name from any other, however its folder is spelled.
+fn name_identity(place: Place) -> Identity {
+  var identity = disk.identity(place.folder)
+  identity.missing.push(place.name)
+  identity
 }
 
 // Returns the place that the file at `own` would get if it asked for `wish`.
@@ -151,6 +164,9 @@ fn Planner.respelled(self, folder: Folder) -> Folder {
 
 // A name that a download is waiting for is taken too, since the download would replace the file.
 fn Planner.is_taken(edit self, place: Place) -> Bool {
-  if @pretended.get(place.text()) is some(is_taken) { return is_taken }
+  if not @pretended.is_empty() and @pretended.get(name_identity(place)) is some(is_taken) {
+    return is_taken
+  }
+
   disk.exists(place) or disk.find_companion(edit @lookout, place) is not none
 }
