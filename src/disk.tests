@@ -156,3 +156,14 @@ test "a link that's named by a download can't lead it out of the rule's folder" 
   expect try_move(source, source_stamp(), place("out", "a", ["link"])) fails io.Error { .. }
   expect exists(source) and io.list_names("usb") == ["old"]
 }
+
+test "running out of watches isn't blamed on the disk" {
+  :ok(watcher) = Watch.open() else panic("the fake has room")
+  Watch.add.answer_next(:failed(each(:full, :too_many)))  // Linux answers ENOSPC.
+  watch(watcher, source.folder) catch e {
+    expect "{e}" == "Linux has no inotify watches left (see fs.inotify.max_user_watches)"
+    return
+  }
+
+  panic("it went unnoticed")
+}
