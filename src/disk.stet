@@ -60,10 +60,18 @@ pub fn list(folder: Folder) -> List<Entry> {
   entries
 }
 
+pub data NoWatchesLeft {}
+
+NoWatchesLeft is Shown {
+  fn text(self) -> LogLine {
+    "Linux has no inotify watches left (see fs.inotify.max_user_watches)"
+  }
+}
+
 // Asks for notice of changes in a folder. One that can't be reached is reported when it's listed.
 pub fn watch(watcher: Watcher, folder: Folder) {
   if Watch.add(watcher, folder_path(folder)) is :failed(reason) and reason is :too_many | :full {
-    fail io.Error { path: "inotify", reason }
+    fail NoWatchesLeft {}
   }
 }
 

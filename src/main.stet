@@ -8,7 +8,7 @@ import settings
 import sockets
 import system
 import zone { UnknownZone }
-import ./disk
+import ./disk { NoWatchesLeft }
 import ./explaining
 import ./filing { Filer }
 import ./planner { WatchedTwice }
@@ -145,6 +145,7 @@ fn main() -> u8 {
     io.report(2, match e {
       Mistake(mistake) => at_line(command.rules_file(), mistake.line, mistake.reason)
       WatchedTwice(twice) => "filer: {twice.first} and {twice.second} are the same folder"
+      NoWatchesLeft(refusal) => "filer: {refusal}"
       UnknownZone(unknown) => "filer: {unknown}"
       io.Error(error) => "filer: {error}"
       settings.Invalid(invalid) => "filer: {invalid}"
