@@ -13,6 +13,7 @@ import ./explaining
 import ./filing { Filer }
 import ./planner { WatchedTwice }
 import ./rules_file { Mistake, Origin, RuleBook }
+import ./settling { Settling }
 import ./watching
 import ./wording
 
@@ -30,6 +31,9 @@ claim never uses files except [
 claim never uses files except [files.read, disk.move]
 claim never uses disk.move except [Filer.file]
 claim never uses Filer.file except [Filer.handle]
+
+// Only a look at the folders starts a wait, so the claim there covers every wait.
+claim never uses Settling.observe except [Filer.look]
 
 // All that's ever removed is a file that has been copied, or the copy that was just made.
 claim before io.remove(removed, _) {

@@ -39,9 +39,14 @@ pub fn Settling.is_due(self, path: Str, stamp: Stamp, now: MonotonicTime) -> Boo
   @waits.get(path) is some(wait) and wait.stamp == stamp and wait.due <= now
 }
 
-// Makes a file wait until `due`, unless it changes first.
+// Makes a file wait at least until `due`, unless it changes first.
 pub fn Settling.postpone(edit self, path: Str, due: MonotonicTime) {
-  if edit @waits.get(path) is some(wait) { wait.due = due }
+  // This never cuts a wait short.
+  claim every other: Text, stamp: Stamp, now: MonotonicTime {
+    if @is_due(other, stamp, now) { (old self).is_due(other, stamp, now) }
+  }
+
+  if edit @waits.get(path) is some(wait) { wait.due = max(wait.due, due) }
 }
 
 pub fn Settling.next_due(self, after: MonotonicTime) -> MonotonicTime? {
