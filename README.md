@@ -84,7 +84,8 @@ straight to where that ends. If the rules would bring it back, they're reported 
   each test, working out ages and dates, filling in `{fields}` and choosing the number are only tested.
 - **Nothing goes back and forth.** A file is only moved to the end of its own route, which never
   returns to a folder that it had left or to a place that it had had. A route is only called back and
-  forth if it does return. Recognizing one folder under two spellings is only tested.
+  forth if it does return. Recognizing one folder, or one name, under two spellings is only tested, and
+  so is reporting the rules.
 - **Unfinished downloads stay.** A listing holds each file whose name is judged unfinished, or that a
   download in it is judged to be waiting for, and a file that's held isn't moved. Judging those names,
   and handing the listing on, are only tested.
@@ -111,10 +112,14 @@ out.
 The last look and the move are separate calls, so what happens in the instant between them isn't seen.
 
 A move to another disk is a copy and then a removal. A crash between them leaves both, and the next run
-files the original again under a number. A write that begins in the instant between the last look and
-that removal would be lost, and so would a file that takes the original's name just then. Such a copy
-keeps the file's times and its mode, less the umask, but not its extended attributes, and it belongs to
-whoever runs filer. It takes a lock on the watched folder, so don't run filer under `flock` on that folder.
+files the original again under a number. A crash during the copy leaves a hidden file that ends in
+`.saving~` at the destination, until that name is next copied there. A write that begins in the instant
+between the last look and that removal would be lost, and so would a file that takes the original's name
+just then.
+
+Such a copy keeps the file's times and its mode, less the umask, but not its extended attributes or its
+holes, and it belongs to whoever runs filer. It takes a lock on the watched folder, so don't run filer
+under `flock` on that folder.
 
 On a disk that has neither hard links nor a rename that refuses to replace, a namesake that arrives in the
 instant before a move could be replaced. On one that ignores case, a watched folder that isn't there yet
