@@ -7,7 +7,7 @@
   original to a hidden name and check it there, but a crash would then hide a file until the next run.
 - **Should a move to another disk keep extended attributes?** They're dropped, and with them any tags,
   or a browser's note of where the file came from. Keeping them means letting filer write to a file
-  after it has been made, which it's now proved never to do. And a disk such as FAT can't hold them.
+  after it has been made, which it never does today. And a disk such as FAT can't hold them.
 - **Should `check` find every circle?** It follows one made-up file for each rule. So it passes rules that
   send `bill*` one way and `*.pdf` back, though `explain`, `run` and `watch` report a real `bill.pdf`
   and leave it. The alternative is to try each combination of rules, which could be slow.
