@@ -1,33 +1,7 @@
 # Notes
 
 ## Open questions
-- **Is one instant's risk acceptable in a move to another disk?** Linux can't remove a file only if it's
-  unchanged. So a file that takes the original's name between the last look and its removal is lost, and
-  so is a write that begins then. This is an exception to rule 1. The alternative is to rename the
-  original to a hidden name and check it there, but a crash would then hide a file until the next run.
-- **Should a move to another disk keep extended attributes?** They're dropped, and with them any tags,
-  or a browser's note of where the file came from. Keeping them means letting filer write to a file
-  after it has been made, which it never does today. And a disk such as FAT can't hold them.
-- **Should `check` find every circle?** It follows one made-up file for each rule. So it passes rules that
-  send `bill*` one way and `*.pdf` back, though `explain`, `run` and `watch` report a real `bill.pdf`
-  and leave it. The alternative is to try each combination of rules, which could be slow.
-- **What is "back and forth"?** The spec names one folder, but a file can only come back if the place
-  that it goes to is looked at too. So a rules file may watch several folders. A file goes back and
-  forth if the rules would return it to a folder that it had left, or to a name that it had had, or
-  would never stop renaming it.
-- **What is a "partial-download companion"?** The spec lists none, so README.md lists the endings that
-  the usual browsers and download tools use. They can't be changed in the rules file. Finished pieces
-  of a larger download, such as `a.mp4.part-Frag3` or `a.f137.mp4`, are filed once they've settled,
-  unless a rule keeps them. Should axel's `.st`, lftp's `.lftp-pget-status` and Chrome's `.crswap` count
-  too? A paused download of theirs is filed. Finished files can end in `.st`, and would never be filed.
-- **Should `age = 1d` last all day?** Ages are compared in seconds, so it's true for one second.
-- **Should `watch` go on without inotify?** It stops if it can't get a watch, though it could look
-  every minute instead. `run` does go on, but lists a large folder again after each move, so 5,000 files
-  take about five times as long. The alternative is to let a new companion go unseen for a second.
-- **Should `watch` notice an edit of the rules?** It keeps the old ones until it's started again. Reading
-  them again could apply a half-finished edit to every file.
-- **Which date and age?** Both come from the time the file was last modified. A tool that keeps the
-  server's date, as wget does, makes a new download look old.
+None.
 
 ## Rules that must always hold
 1. No file of mine is ever lost or overwritten, whatever fails. A namesake gets a number.
@@ -44,6 +18,8 @@
   file that's in a watched folder is filed like any other file.
 - Moving a file counts as a change to its other hard links, so each of those waits for a later `run`.
 - A companion holds its file for as long as it's there, however old it is.
+- The list of endings is fixed. Finished pieces of a larger download, such as `a.mp4.part-Frag3` or
+  `a.f137.mp4`, are ordinary files.
 - Linux can only tell that a file is open for writing if it's the user's own and on a local disk. Any
   other file just has to settle.
 - `run` waits for the settle time once. A file that changes or arrives meanwhile is left for the next
@@ -63,13 +39,17 @@
   no extension, `.{ext}` gives nothing.
 - If a destination would have an empty name, `.`, `..` or more than 255 bytes, the file is reported and
   stays. From a folder's first `{field}` on, a link isn't followed out of the folder before it.
+- A file goes back and forth if the rules would return it to a folder that it had left, or to a name
+  that it had had, or would never stop renaming it.
 - A route of 1,000 steps, or one on which a rule keeps lengthening a name until it's too long, is
   reported as endless.
 - `check` follows one made-up file for each rule and doesn't look at the folders, so only a real file
-  may show that rules go back and forth. The other commands print its warnings too, and carry on.
+  may show that rules go back and forth. The other commands report that file and leave it. They print
+  `check`'s warnings too, and carry on.
 - If it would take more than 50,000 made-up names to tell whether a rule can win, `check` warns that
   it can't tell. The rule is still applied.
-- Dates are local, and a file that's dated in the future has an age of 0.
+- Ages are compared in seconds, so `age = 1d` is true for one second. Dates are local, and a file that's
+  dated in the future has an age of 0.
 - A file that the user may not read is reported and stays if the first rule whose other tests it passes
   tests its opening bytes, or if it would have to be copied to another disk.
 - An entry that can't be examined, such as a dead mount, is reported unless its name keeps it there
@@ -79,3 +59,4 @@
   program, even if it's missing.
 - `watch` reads the rules once. It looks again at least every minute or so, reports each problem once,
   and retries a failed move after five minutes.
+- `watch` stops if it can't use inotify. `run` goes on without it, but is slower in a large folder.
