@@ -1,4 +1,6 @@
 // These tests run the real main on a simulated machine.
+import file_details
+import io
 import sim
 import server/scenarios {
   CommandResult, power_loss, main_host, move_clock, read_file, remove_file, run_command,
@@ -343,6 +345,59 @@ test "a file that's been copied isn't lost, whenever its original is replaced" w
     })
 
     if was_copied == true { expect copies_of("first") == ["out/new/a (2)"] }
+  })
+}
+
+// Does what another program might do to a file.
+fn meddle(deed: Str) -> u8 {
+  path: Path = "in/a.txt"
+  {
+    match deed {
+      "replace" => io.save(path, "second")
+      "append" => file_details.append(path, "+line", 0o644)
+      else => panic("there's no such deed")
+    }
+  } catch _ {
+    return 1
+  }
+
+  0
+}
+
+// Plays a scene in which in/a.txt has to go to out, which is on another disk.
+fn with_far_move(scene: fn()) {
+  rules = "watch in\nsettle 0s\nrule all\nmove out"
+  files: List<(Str, [u8])> = [("rules", rules), ("in/a.txt", "first")]
+  scenarios.run(main, autostart: false, files: files, other_programs: meddle, () => {
+    main_host().edit_disk(disk => {
+      disk.folders["out"] = true
+      disk.mount("out")
+    })
+
+    scene()
+  })
+}
+
+// Files what's left, and returns the contents of the files, none of which may be hidden.
+fn contents_once_filed() -> List<Text> {
+  expect run_command("run rules").exit_code == 0
+  expect all_files().all(((path, _)) => path.starts_with("out/a"))
+  all_files().map(((_, text)) => text).sorted()
+}
+
+test "a file that takes the original's name at any moment is filed in its turn" with scenarios {
+  with_far_move(() => {
+    (_, replaced) = run_with_pause(() => main_host().run_command("", program: "replace"))
+    if replaced is not none { expect contents_once_filed().has("second") }
+  })
+}
+
+test "a line that's appended to the original's name at any moment is kept" with scenarios {
+  with_far_move(() => {
+    (_, appended) = run_with_pause(() => main_host().run_command("", program: "append"))
+    if appended is not none {
+      expect contents_once_filed() is ["first+line"] | ["+line", "first"]
+    }
   })
 }
 
