@@ -41,6 +41,12 @@ claim before io.remove(removed, _) {
     and (identical(removed, original) or identical(removed, duplicate))
 }
 
+// Another program can use a name between any two calls, so no look makes a known name safe to
+// remove. A file is only removed under a name that this program has just given it.
+claim before io.remove(removed, _) {
+  last io.rename(_, aside, _) returned _ and identical(removed, aside)
+}
+
 // Files downloads into their proper folders, by the rules in the file RULES.
 type Command =
   | check(rules: cli.File)  // point out mistakes, and rules that never win or go in circles

@@ -2,6 +2,7 @@
 import file_details
 import io
 import sim
+import tasks
 import server/scenarios {
   CommandResult, power_loss, main_host, move_clock, read_file, remove_file, run_command,
   start_command, wait, write_file,
@@ -348,27 +349,61 @@ test "a file that's been copied isn't lost, whenever its original is replaced" w
   })
 }
 
-// Does what another program might do to a file.
-fn meddle(deed: Str) -> u8 {
-  path: Path = "in/a.txt"
-  {
-    match deed {
-      "replace" => io.save(path, "second")
-      "append" => file_details.append(path, "+line", 0o644)
-      else => panic("there's no such deed")
-    }
-  } catch _ {
-    return 1
-  }
+// What another program might do with a name.
+type Deed =
+  | replace
+  | append
+  | retouch      // write in place, and keep the size and the time
+  | append_late  // open it at once, and write once filer has ended
+  | put_folder
+
+// This is the program called "DEED FOLDER". It exits with 0 if it did that to the folder's a.txt.
+fn meddler(program: Str) -> u8 {
+  (word, some(folder)) = program.cut(' ') else panic("it names a folder")
+  deed = Deed.from_name(word) else panic("it names a deed")
+  meddle(deed, "./{folder}/a.txt") catch _ { return 1 }
 
   0
+}
+
+fn meddle(deed: Deed, path: Path) {
+  match deed {
+    :replace => io.save(path, "second")
+    :append => file_details.append(path, "+line", 0o644)
+    :retouch => {
+      before = io.stat(path) else fail io.error(path, :missing)
+      io.open_to_write(path).write_at(0, "F")
+      file_details.set_times(path, before.modified, before.modified)
+    }
+    :append_late => {
+      file = io.open_to_write(path)
+      _ = tasks.sleep(1m)
+      file.add("+line")
+    }
+    :put_folder => {
+      io.remove(path)
+      io.make_folders(path)
+      io.save("{path}/inner", "second")
+    }
+  }
+}
+
+// Has a deed done before each of a run's file operations in turn. Returns whether it was done.
+fn run_with_deed(deed: Deed, folder: Str) -> Bool {
+  (_, other) = run_with_pause(() => {
+    started = start_command("", program: "{deed.name} {folder}")
+    wait(1s)
+    started
+  })
+
+  other is some(started) and started.wait_for_exit(2m) == 0
 }
 
 // Plays a scene in which in/a.txt has to go to out, which is on another disk.
 fn with_far_move(scene: fn()) {
   rules = "watch in\nsettle 0s\nrule all\nmove out"
   files: List<(Str, [u8])> = [("rules", rules), ("in/a.txt", "first")]
-  scenarios.run(main, autostart: false, files: files, other_programs: meddle, () => {
+  scenarios.run(main, autostart: false, files: files, other_programs: meddler, () => {
     main_host().edit_disk(disk => {
       disk.folders["out"] = true
       disk.mount("out")
@@ -387,17 +422,48 @@ fn contents_once_filed() -> List<Text> {
 
 test "a file that takes the original's name at any moment is filed in its turn" with scenarios {
   with_far_move(() => {
-    (_, replaced) = run_with_pause(() => main_host().run_command("", program: "replace"))
-    if replaced is not none { expect contents_once_filed().has("second") }
+    if run_with_deed(:replace, "in") { expect contents_once_filed().has("second") }
   })
 }
 
 test "a line that's appended to the original's name at any moment is kept" with scenarios {
   with_far_move(() => {
-    (_, appended) = run_with_pause(() => main_host().run_command("", program: "append"))
-    if appended is not none {
+    if run_with_deed(each(Deed.append, :append_late), "in") {
       expect contents_once_filed() is ["first+line"] | ["+line", "first"]
     }
+  })
+}
+
+test "so is a write that keeps the original's size and time" with scenarios {
+  with_far_move(() => {
+    if run_with_deed(:retouch, "in") { expect contents_once_filed() == ["First"] }
+  })
+}
+
+test "a folder that takes the original's name at any moment stays there" with scenarios {
+  with_far_move(() => {
+    if run_with_deed(:put_folder, "in") { expect copies_of("second") == ["in/a.txt/inner"] }
+  })
+}
+
+test "taking a copy back loses nothing, whatever is done with its name, and when" with scenarios {
+  set_time_limit(120s)
+  deed = each(Deed.all)
+  with_far_move(() => {
+    main_host().edit_disk(disk => {
+      with Fs, Disk, FileInfo, FileControl = edit disk { file_details.chmod("in", 0o555) }
+    })
+
+    if not run_with_deed(deed, "out") { return }
+    written = match deed {
+      :replace | :put_folder => "second"
+      :append | :append_late => "+line"
+      :retouch => "First"
+    }
+
+    expect read_file("in/a.txt") == "first"
+    expect all_files()
+      .any(((path, text)) => path.starts_with("out/a.txt") and text.ends_with(written))
   })
 }
 
