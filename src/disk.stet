@@ -4,6 +4,7 @@ import io
 import system { FileTime }
 import unicode
 import unix { Watch, Watcher }
+import ./hiding
 import ./lookout { Lookout }
 import ./names
 import ./partial
@@ -303,4 +304,61 @@ fn is_still_at(file: io.File, place: Place) -> Bool {
   }
 
   io.stat_no_follow(path(place)) is some(found) and found.is_same_file(file.stat())
+}
+
+// Brings back into sight whatever a move that was cut off has left at this entry of a watched
+// folder.
+pub fn bring_back(entry: Place) {
+  // It leaves the owner's own hidden files alone, and can't replace or remove a file.
+  claim if hiding.unmarked(entry.name) is none {
+    io.rename_new never called and io.remove_folder_if_empty never called
+  }
+
+  claim never uses files except [files.read, io.lock, io.rename_new, io.remove_folder_if_empty]
+
+  name = hiding.unmarked(entry.name) else return
+
+  // A move that's still under way holds this lock.
+  _lock = io.lock("{folder_path(entry.folder)}/")
+  found = io.stat_no_follow(path(entry)) else return
+  if not name.is_empty() { return restore(entry, Place { ..entry, name }) }
+  if found.kind is not :folder { return }
+  for inner in list(entry.folder.subfolder(entry.name)) {
+    if not names.is_hidden(inner.place.name) {
+      restore(inner.place, Place { ..entry, name: inner.place.name })
+    }
+  }
+
+  _ = io.remove_folder_if_empty(path(entry))
+}
+
+// A download that has begun to wait for the name since the crash would replace the file.
+fn restore(hidden: Place, home: Place) {
+  var lookout = Lookout.new()
+  if find_companion(edit lookout, home) is none {
+    _ = put_back(hidden, home)
+  } else {
+    _ = put_beside(hidden, home)
+  }
+}
+
+// Gives a file its name again, or a number if that's been taken. Returns where it is now.
+fn put_back(aside: Place, home: Place) -> Place {
+  io.rename_new(path(aside), path(home)) catch io.Error { reason: :exists, .. } {
+    return put_beside(aside, home)
+  }
+
+  home
+}
+
+// Gives a file the name of `home` with the first free number, and returns that place.
+fn put_beside(aside: Place, home: Place) -> Place {
+  var lookout = Lookout.new(), number = 1
+  loop {
+    number += 1
+    place = Place { ..home, name: names.numbered(home.name, number) }
+    if find_companion(edit lookout, place) is not none { continue }
+    io.rename_new(path(aside), path(place)) catch io.Error { reason: :exists, .. } { continue }
+    return place
+  }
 }

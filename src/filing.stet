@@ -2,6 +2,7 @@
 import tasks
 import zone { Zone }
 import ./disk { Stamp }
+import ./hiding
 import ./planner { Planner }
 import ./route { never_goes_back }
 import ./rules { Place }
@@ -49,7 +50,7 @@ fn Filer.look(edit self, report: fn(Str, Outcome)) -> List<Sighting> {
 
   var sightings = List<Sighting>(), stamps = Map<Text, Stamp>()
   for folder in @book.watched {
-    sightings.append(survey.look_in(folder)) catch e { report(folder, :failed(e)) }
+    sightings.append(recover_and_look_in(folder, report)) catch e { report(folder, :failed(e)) }
   }
 
   for sighting in sightings {
@@ -58,6 +59,18 @@ fn Filer.look(edit self, report: fn(Str, Outcome)) -> List<Sighting> {
 
   @settling.observe(stamps, Clock.monotonic() + @book.settle_time)
   sightings
+}
+
+// Lists a folder, once it has brought back any file that a crash left hidden there.
+fn recover_and_look_in(folder: Str, report: fn(Str, Outcome)) -> List<Sighting> {
+  sightings = survey.look_in(folder)
+  left = sightings.filter(sighting => hiding.unmarked(sighting.place.name) is not none)
+  if left.is_empty() { return sightings }
+  for sighting in left {
+    disk.bring_back(sighting.place) catch e { report(sighting.place.text(), :failed(e)) }
+  }
+
+  survey.look_in(folder)
 }
 
 // Returns none if there's nothing to tell, because the file has gone or the program is stopping.

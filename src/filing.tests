@@ -173,6 +173,15 @@ test "whichever entries can't be examined, each other one fares the same" (is_de
   expect Fs.files.keys().sorted() == expected.sorted()
 }
 
+test "a hidden original that can't be brought back is reported, and the rest are still filed" {
+  for name in [".filer-moving-0123456789abcdef-a", "b"] { Fs.files["in/{name}"] = [] }
+  Fs.denied = ["in/.filer-moving-0123456789abcdef-a"]
+  var filer = Filer.new(book_of("watch in\nrule all\nmove out"), Zone.new_utc())
+  var problems = List<Text>()
+  filer.run((path, outcome) => if outcome.is_problem() { problems.push(path) })
+  expect problems == Fs.denied and io.exists("out/b")
+}
+
 test "no folder is made for a file that's still being written" {
   io.make_folders("in")
   writer = io.open_to_write("in/film")

@@ -25,10 +25,12 @@ claim never uses files except [
   io.rename_new,
   file_details.copy_new,
   io.remove,
+  io.remove_folder_if_empty,
 ]
 
-// There's one way to move a file, so the claims along it cover every move.
-claim never uses files except [files.read, disk.move]
+// There's one way to move a file, so the claims along it cover every move. All else that's done is
+// to bring back a file that a move had hidden.
+claim never uses files except [files.read, disk.move, disk.bring_back]
 claim never uses disk.move except [Filer.file]
 claim never uses Filer.file except [Filer.handle]
 
@@ -133,7 +135,9 @@ fn until_stopped<E>(work: fn() fails E) {
 }
 
 fn perform(command: Command) -> u8 {
-  claim if command is :check(_) | :explain(_, _) { disk.move never called }
+  claim if command is :check(_) | :explain(_, _) {
+    disk.move never called and disk.bring_back never called
+  }
 
   file = command.rules_file()
   book = load(file)

@@ -467,6 +467,37 @@ test "taking a copy back loses nothing, whatever is done with its name, and when
   })
 }
 
+const mark = ".filer-moving-0123456789abcdef-"
+
+test "run and watch bring back what a crash left hidden, and file it" with scenarios {
+  long = "x".repeat(255)
+  own = [("in/.filer-moving-notes", "own"), ("in/.filer-moving/a", "own"), ("in/.own", "own")]
+  with_rules(file_everything, own.map(((path, text)) => (path, text.bytes[..])), () => {
+    var expected = all_files() + [("out/a.txt", "short"), ("out/{long}", "long")]
+    write_file("in/{mark}a.txt", "short")
+    write_file("in/{mark}/{long}", "long")
+    before = all_files()
+    for command in ["check rules", "explain rules"] { expect run_command(command).exit_code == 0 }
+    expect all_files() == before
+
+    filer = start_command(each("run rules", "watch rules"))
+    wait(10s)
+    expect filer.stdout()
+      == lines([`in/a.txt -> out/a.txt (rule "all")`, "in/{long} -> out/{long} (rule \"all\")"])
+    expect all_files() == expected.sorted()
+    expect not main_host().edit_disk(disk => disk.is_folder("in/{mark}"))
+  })
+}
+
+test "a file that's brought back gets a number if its name is taken or awaited" with scenarios {
+  rival = each("in/a.txt", "in/a.txt.part")
+  with_rules("watch in\nrule all\nkeep", [(rival, "second"), ("in/a (2).txt.part", "")], () => {
+    write_file("in/{mark}a.txt", "first")
+    expect run_command("run rules") == CommandResult {}
+    expect copies_of("first") == ["in/a (3).txt"] and copies_of("second") == [rival]
+  })
+}
+
 test "a copy gives way to a download that begins at any moment before it lands" with scenarios {
   with_namesake(true, () => {
     (result, was_early) = run_with_pause(() => {

@@ -174,6 +174,8 @@ pub fn Folder.parent_and_name(self) -> (Folder, Text)? {
   (Folder { base: if before.is_empty() { "/" } else { before } }, name)
 }
 
+pub fn Folder.subfolder(self, name: Name) -> Folder { Folder { ..self, below: @below + [name] } }
+
 pub fn Place.text(self) -> Text { joined(@folder.text(), @name) }
 
 pub fn joined(folder: Str, name: Str) -> Text {
