@@ -4,7 +4,8 @@
 None.
 
 ## Rules that must always hold
-1. No file of mine is ever lost or overwritten, whatever fails. A namesake gets a number.
+1. No file of mine is ever lost or overwritten, whatever fails, even one that arrives or is written to
+   during a move to another disk. A namesake gets a number.
 2. The first rule that matches a file alone decides where it goes.
 3. An unfinished download stays put, and so does a file with a partial-download companion, or one that
    hasn't settled.
@@ -12,6 +13,8 @@ None.
 5. Whatever a download is called, it can't leave the folder that my rule names.
 6. A rule is only called beaten if there's no file that it could win.
 7. Asking for a check or an explanation changes nothing.
+8. After a crash, the next `run` or `watch` leaves no file of mine under a hidden name that filer gave it.
+   My own hidden files are never touched.
 
 ## Other rules that a user would notice
 - Hidden files, folders, links and pipes are never moved, and subfolders aren't looked into. A rules
@@ -29,6 +32,10 @@ None.
   number that another program frees may be passed over until the next run, or `watch`'s next look.
 - A file that's being copied to another disk takes the next number if a download begins to wait for its
   name meanwhile. If the original is removed or replaced meanwhile, the copy stays and counts as filed.
+  If it's written to, it stays as "still changing", and its copy is taken back.
+- A hidden original is brought back without a word, and then settles like any other file. It gets a
+  number if a download has begun to wait for its name since the crash. Until then, `explain` only says
+  that it's hidden. One that can't be brought back is reported.
 - `explain` doesn't try a move, so it can't foresee that one will fail, as when a file is in a folder's
   way. Nor does it foresee that a disk will take two new names in different cases for namesakes.
 - A folder that can be written but not listed still takes files.

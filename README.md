@@ -73,11 +73,23 @@ waits for `a.zip.part` or `a.TAG.zip.part`, and `a` for `a.TAG.part` if the tag 
 **Back and forth.** A file that would land in a watched folder is judged again there, and is moved
 straight to where that ends. If the rules would bring it back, they're reported and it isn't moved.
 
+**Another disk.** A file is copied there first. The original then gets a hidden name, such as
+`.filer-moving-000f9ea893099dd8-a.txt`, and is only removed if it's still the file that was copied. A long
+name goes in a hidden folder instead. A file that was written to, or that took the original's name, is
+put back and filed in its turn, with a number if the name has been taken again. After a crash, the next
+`run` or `watch` of that folder brings back whatever has such a name.
+
 ## What's proved
-- **Nothing is overwritten.** The program calls nothing that's meant to replace or rewrite a file. The
-  only name that it removes is one that it has just copied to another disk, or that copy's, and never
-  both. The copy is only removed if the original was seen to be still there, or its removal was refused.
-  This doesn't rule out every loss: see Limits.
+- **Nothing is overwritten.** The program calls nothing that's meant to rewrite a file. Its one rename
+  that could replace a file is to a name that it has just found free.
+- **Only a spare file is removed.** That's a file that has just been copied to another disk, or its copy,
+  and never both. It's only removed under a name that the program has just given it, once it's been found
+  there with no writer and with the same inode, size and modification time. The original also has to have
+  the checksum that was taken when it was opened. The copy is only removed if the file at the original's
+  name, or where that was put back, was then seen to be still there. Putting files back, and telling that
+  a copy holds nothing else, are only tested. This doesn't rule out every loss: see Limits.
+- **Bringing back is harmless.** It can't replace or remove a file, and does nothing to an entry whose name
+  isn't judged to be one of filer's. Judging those names is only tested.
 - **The first rule decides.** Each step of a file's route is taken by the first rule whose tests it
   passes, and goes to the place that this rule asks for, under that name or with a number. A route is
   only said to end at no rule, or at one that keeps the file, if that's so. Reading the rules, applying
@@ -92,9 +104,9 @@ straight to where that ends. If the rules would bring it back, they're reported 
 - **Files settle first.** A file is only moved with the inode, size and times for which it was found
   due. Each wait is set to the whole settle time, and starts again if any of those is seen to change.
   That every pass takes note of each file is only tested.
-- **There's a last look.** The file that's renamed, copied or removed is the one in which that look
-  found no change, and for which it found no writer and no companion, at its old name or its new one.
-  After a copy it looks again. That a look finds every companion is only tested.
+- **There's a last look.** A file is only moved or copied after a look that found no change in it, no
+  writer, and no companion at its old name or its new one. After a copy it looks again, before it hides
+  the original. That a look finds every companion is only tested.
 - `check` and `explain` write nothing.
 
 The proofs are about the calls that the program makes, and trust Linux and Stet's library to carry them
@@ -105,25 +117,38 @@ out.
   a real disk. One has renames, namesakes, sizes, ages and companions, and checks `explain` too.
 - That no file is lost is tested with kills, power cuts, failing disks, two runs at once, and with
   namesakes and downloads that arrive at the destination between any two file operations.
+- In a move to another disk, the original and its copy are replaced, appended to, rewritten and held open
+  before each file operation. The run is also killed, signaled and cut off from power before each, and the
+  next one has to leave no original hidden.
 - That a rule is called beaten exactly when it can't win is tested against every file of small worlds.
 - That a name can't lead out of its rule's folder is checked on every move.
 
 ## Limits
-The last look and the move are separate calls, so what happens in the instant between them isn't seen.
+The last look and the move are separate calls, so a writer or a companion that comes in the instant
+between them doesn't stop the move. For another disk, a writer does.
 
 A move to another disk is a copy and then a removal. A crash between them leaves both, and the next run
 files the original again under a number. A crash during the copy leaves a hidden file that ends in
-`.saving~` at the destination, until that name is next copied there. A write that begins in the instant
-between the last look and that removal would be lost, and so would a file that takes the original's name
-just then.
+`.saving~` at the destination, until that name is next copied there. A copy that has to be taken back gets
+a very large number first, which a crash can leave it with. It stays as a duplicate if it matches neither
+what the original held nor what it holds now.
 
-Such a copy keeps the file's times and its mode, less the umask, but not its extended attributes or its
+The original is read twice more for its checksum, and is hidden during the second reading, which takes a
+while for a large file. A signal waits five seconds for that, and then leaves both the original and its
+copy in sight.
+
+A write can still be lost if it comes after that reading, from a program that Linux didn't show as a writer.
+That's one that already had another user's file open, or a file on a network disk, or whose call to open
+the file was under way from before it was hidden until after filer asked.
+
+A copy keeps the file's times and its mode, less the umask, but not its extended attributes or its
 holes, and it belongs to whoever runs filer. It takes a lock on the watched folder, so don't run filer
 under `flock` on that folder.
 
-On a disk that has neither hard links nor a rename that refuses to replace, a namesake that arrives in the
-instant before a move could be replaced. On one that ignores case, a watched folder that isn't there yet
-is only recognized in the case that its `watch` line has.
+Some disks, such as NFS, have no rename that refuses to replace. A move within one is a link and then a
+removal, and a file that takes the old name between the two is lost. If it has no hard links either, a
+namesake that arrives in the instant before a move could be replaced. On a disk that ignores case, a
+watched folder that isn't there yet is only recognized in the case that its `watch` line has.
 
 In a folder of more than 50 names, the last look relies on Linux's notices of change. Where there are
 none, as for another machine's writes to a network disk, a new companion with a tag or an ending in

@@ -2,8 +2,10 @@
 import file_details
 import io
 import system { FileTime }
+import tasks
 import unicode
 import unix { Watch, Watcher }
+import xxh
 import ./hiding
 import ./lookout { Lookout }
 import ./names
@@ -190,22 +192,34 @@ pub fn move(
   made: Folder,
 ) -> Readiness {
   // Only this file is renamed or copied, only to `to`, and only after a last look at both places.
+  // The one other rename of this kind puts back what has been set aside.
   claim before io.rename_new(source, target, is_durable) {
-    may_go(from, stamp, to) and is_move(source, target, from, to) and is_durable
+    is_durable
+      and ((may_go(from, stamp, to) and is_move(source, target, from, to))
+        or any set_aside(_, aside, _) returned _ { identical(source, path(aside)) }
+        or any set_aside(_, aside, _) failed { identical(source, path(aside)) })
   }
 
   claim before file_details.copy_new(source, target, is_durable) {
     may_go(from, stamp, to) and is_move(source, target, from, to) and is_durable
   }
 
-  // The original is only removed if it's still ready once it's been copied. The copy is only
-  // removed if the original is known to be staying.
-  claim before io.remove(removed, _) {
+  // The original is only set aside if it's still ready once it's been copied.
+  claim before set_aside(place, _, _) {
     file_details.copy_new returned _
-      and ((identical(removed, path(from))
-          and after file_details.copy_new returned _ { may_go(from, stamp, to) })
-        or (identical(removed, path(to))
-          and after file_details.copy_new returned _ { is_staying(from) }))
+      and (place == to
+        or (place == from and after file_details.copy_new returned _ { may_go(from, stamp, to) }))
+  }
+
+  // It's only removed if it was then found intact, with the checksum that it had before the copy.
+  // The copy is only removed if it was found intact too, and the original is known to be staying.
+  claim before io.remove(removed, _) {
+    last set_aside(place, aside, expected) returned some(sum)
+      and identical(removed, path(aside))
+      and last io.rename(_, renamed, _) returned _
+      and identical(removed, renamed)
+      and ((place == from and expected == stamp and was_read_as(from, sum))
+        or (place == to and is_staying(from, to)))
   }
 
   // So no file loses both its original and its copy.
@@ -235,16 +249,26 @@ spec fn may_go(from: Place, stamp: Stamp, to: Place) -> Bool {
   last readiness(_, from, stamp) returned :ready and last find_companion(_, to) returned none
 }
 
-spec fn is_staying(from: Place) -> Bool {
-  last is_still_at(_, from) returned true
-    or io.remove failed io.Error { reason: :denied | :read_only, .. }
+spec fn was_read_as(place: Place, sum: u64) -> Bool {
+  any open_original(opened) returned original { opened == place and original.checksum == sum }
 }
+
+// It has been seen at its own name, or at the one that it was put back under, since its copy was
+// set aside.
+spec fn is_staying(from: Place, to: Place) -> Bool {
+  last is_still_at(_, home) returned true
+    and (home == from or undo_set_aside(from) returned home)
+    and after set_aside(place, _, _) returned _ { place != to or is_still_at returned true }
+}
+
+// A file that's being moved to another disk, and the checksum of what it held before the copy.
+type Original { file: io.File, checksum: u64 }
 
 // The copy is whole and durable before the original goes, so a crash can only leave both.
 fn move_to_other_disk(edit lookout: Lookout, from: Place, stamp: Stamp, to: Place) -> Readiness {
   // Two runs take turns, or each would make a copy. Anything may have happened during that wait.
   _lock = io.lock("{folder_path(from.folder)}/")
-  var opened: io.File? = file_details.open_regular_file(path(from))
+  var opened: Original? = open_original(from)
   state = readiness(edit lookout, from, stamp)
   if state is not :ready { return state }
   file_details.copy_new(path(from), path(to))
@@ -256,42 +280,149 @@ fn move_to_other_disk(edit lookout: Lookout, from: Place, stamp: Stamp, to: Plac
   })
 }
 
+fn open_original(place: Place) -> Original {
+  file = file_details.open_regular_file(path(place))
+  Original { checksum: checksum(file), file }
+}
+
+fn checksum(file: io.File) -> u64 {
+  var hash = xxh.Xxh64.new()
+  file.read_with(chunk => hash.add(chunk))
+  hash.digest()
+}
+
 // Removes the original if it's still ready, and no download has begun to wait for its copy's name.
 // Otherwise this takes back the copy.
 fn remove_one_of_two(
   edit lookout: Lookout,
-  take original: io.File,
+  take original: Original,
   from: Place,
   stamp: Stamp,
   to: Place,
 ) -> Readiness {
   duplicate = stamp_at(to)
   is_awaited = find_companion(edit lookout, to) is not none
-  state = readiness(edit lookout, from, stamp)
-  if is_awaited or state is not :ready {
-    // If the original has been taken away or replaced, the copy may be all that's left of it.
-    if not is_still_at(original, from) { return :ready }
-    take_back(to, duplicate)
-    if state is :ready { fail io.error(path(to), :exists) }
-    return state
+  var state = readiness(edit lookout, from, stamp), home = copy from
+  if state is :ready and not is_awaited {
+    hidden = hiding.place_for(from, random_tag())
+    found = set_aside(from, hidden, stamp) catch e {
+      // Each retry would add another copy.
+      _ = take_back(to, duplicate, original, undo_set_aside(from, hidden))
+      fail e
+    }
+
+    if found == original.checksum {
+      _ = take original  // NFS would keep an open file under a hidden name of its own.
+      remove_set_aside(from, hidden)
+      return :ready
+    }
+
+    home = undo_set_aside(from, hidden)
+    state = :changed
   }
 
-  // NFS would keep an open file under a hidden name.
-  _ = take original
-  io.remove(path(from)) catch e {
-    // Only these reasons show that the original is staying. Each retry would add another copy.
-    if e.reason is :denied | :read_only { take_back(to, duplicate) }
+  // If the original has been taken away or replaced, the copy may be all that's left of it.
+  if not take_back(to, duplicate, original, home) and not is_still_at(original.file, home) {
+    return :ready
+  }
+
+  if state is :ready { fail io.error(path(to), :exists) }
+  state
+}
+
+// Removes a copy if it's untouched, and was made of the file that's at `home`. Returns whether it
+// did. The stamp alone can't show that, since another file may have got there before it was taken.
+fn take_back(place: Place, stamp: Stamp?, original: Original, home: Place) -> Bool {
+  claim before set_aside(_, _, _) { stamp is not none and stamp_at(place) returned stamp }
+
+  duplicate = stamp else return false
+  if stamp_at(place) != duplicate or stamp_at(home) is none { return false }
+  copied = intact_checksum(place, duplicate) else return false
+  if copied == original.checksum {
+    return remove_copy(place, duplicate, copied, original.file, home)
+  }
+
+  // The original may have been changed or replaced just before the copy began.
+  later = file_details.open_regular_file(path(home))
+  checksum(later) == copied and remove_copy(place, duplicate, copied, later, home)
+}
+
+// Removes a copy that has this checksum, so long as `source` stays at `home`.
+fn remove_copy(place: Place, stamp: Stamp, copied: u64, source: io.File, home: Place) -> Bool {
+  if not is_still_at(source, home) { return false }
+
+  // No later run looks for hidden files here, so a crash has to leave it in sight.
+  aside = Place { ..place, name: names.numbered(place.name, 2 + random_tag()) }
+  is_spare = (set_aside(place, aside, stamp) == copied and is_still_at(source, home)) catch e {
+    _ = undo_set_aside(place, aside)
     fail e
   }
 
-  :ready
+  if is_spare { remove_set_aside(place, aside) } else { _ = undo_set_aside(place, aside) }
+  is_spare
 }
 
-// Removes a copy, unless it has been changed or replaced since it was stamped.
-fn take_back(place: Place, stamp: Stamp?) {
-  claim before io.remove(_, _) { stamp is not none and last stamp_at(place) returned stamp }
+// No other program will use a name that has this in it.
+fn random_tag() -> Size { Random.below(1 << 52) }
 
-  if stamp is not none and stamp_at(place) == stamp { io.remove(path(place)) }
+// Linux can't remove a file only if it's unchanged. So this moves whatever is at `place` to where
+// no other program will reach it, and returns its checksum if it's the file that was stamped.
+fn set_aside(place: Place, aside: Place, stamp: Stamp) -> u64? {
+  claim before io.rename(source, target, _) { is_move(source, target, place, aside) }
+  claim if succeeds and result is not none {
+    io.rename returned _
+      and after io.rename returned _ { intact_checksum(aside, stamp) returned result }
+  }
+
+  if aside.folder != place.folder { io.make_folders(folder_path(aside.folder)) }
+  if exists(aside) { fail io.error(path(aside), :exists) }
+
+  // On NFS, `rename_new` makes a link and then removes the old name, whoever has it by then.
+  io.rename(path(place), path(aside), durable: false) catch io.Error { reason: :missing, .. } {
+    return none
+  }
+
+  intact_checksum(aside, stamp)
+}
+
+// Returns none unless this is the file that was stamped, and nothing is writing to it. A rename
+// changes `changed`, so only the checksum shows a write that put the modification time back.
+fn intact_checksum(place: Place, stamp: Stamp) -> u64? {
+  claim if succeeds and result is some(sum) {
+    is_being_written(place) returned false
+      and last checksum returned sum
+      and last stamp_at(place) returned some(found)
+      and (found.device, found.inode) == (stamp.device, stamp.inode)
+      and (found.size, found.modified) == (stamp.size, stamp.modified)
+  }
+
+  now = try stamp_at(place)
+  if Stamp { ..now, changed: stamp.changed } != stamp or is_being_written(place) { return none }
+  sum = checksum(file_details.open_regular_file(path(place)))
+  if stamp_at(place) == now { sum } else { none }
+}
+
+fn remove_set_aside(place: Place, aside: Place) {
+  io.remove(path(aside)) catch e {
+    _ = undo_set_aside(place, aside)
+    fail e
+  }
+
+  remove_hiding_folder(place, aside)
+}
+
+// Returns where the file is now, if there was one. Reading a large file can use up a cleanup's
+// time, so this has its own.
+fn undo_set_aside(place: Place, aside: Place) -> Place {
+  tasks.uncanceled(forever, () => {
+    home = if exists(aside) { put_back(aside, place) } else { place }
+    remove_hiding_folder(place, aside)
+    home
+  })
+}
+
+fn remove_hiding_folder(place: Place, aside: Place) {
+  if aside.folder != place.folder { _ = io.remove_folder_if_empty(folder_path(aside.folder)) }
 }
 
 // This takes an open file, since a new file often gets the inode of one that's removed and closed.

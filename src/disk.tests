@@ -101,7 +101,7 @@ test "a folder that can be written but not listed still takes files" {
 // Ends a move of the source to usb/a, once `meanwhile` has happened during its copy.
 fn end_copy(meanwhile: fn() fails io.Error) -> Readiness {
   stamp = source_stamp()
-  original = io.open("in/a")
+  original = open_original(source)
   file_details.copy_new("in/a", "usb/a")
   meanwhile()
   var lookout = Lookout.new()
@@ -129,8 +129,28 @@ test "a file that has replaced the copy isn't taken back" {
   duplicate = place("usb", "old")
   stamp = stamp_at(duplicate)
   io.save("usb/old", "own")
-  take_back(duplicate, stamp)
+  expect not take_back(duplicate, stamp, open_original(source), source)
   expect io.read_text("usb/old") == "own"
+}
+
+test "nor is one that got there before the copy was stamped" {
+  expect end_copy(() => {
+    io.save("usb/a", "own")
+    file_details.append("in/a", "er", 0o644)
+  }) == :changed
+
+  expect io.read_text("usb/a") == "own" and io.read_text("in/a") == "newer"
+}
+
+test "a file with the longest name moves to another disk, or comes back if it has to stay" {
+  long = place("in", "x".repeat(255))
+  io.rename("in/a", path(long))
+  stamp = stamp_at(long) else panic("it's a file")
+  hidden = hiding.place_for(long, 7)
+  expect set_aside(long, hidden, stamp) is not none and not exists(long)
+  expect undo_set_aside(long, hidden) == long and io.list_names("in") == [long.name]
+  expect try_move(long, stamp_at(long) else panic("it's back"), place("usb", "a")) == :ready
+  expect io.list_names("in").is_empty() and io.read_text("usb/a") == "new"
 }
 
 test "a copy is kept if another file has replaced the original, and so is that file" {

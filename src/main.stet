@@ -17,11 +17,12 @@ import ./settling { Settling }
 import ./watching
 import ./wording
 
-// Nothing that could replace or rewrite a file is ever called.
+// Nothing that could rewrite a file is ever called, and only `io.rename` could replace one.
 claim never uses files except [
   files.read,
   io.make_folders,
   io.lock,
+  io.rename,
   io.rename_new,
   file_details.copy_new,
   io.remove,
@@ -33,14 +34,18 @@ claim never uses files except [
 claim never uses files except [files.read, disk.move, disk.bring_back]
 claim never uses disk.move except [Filer.file]
 claim never uses Filer.file except [Filer.handle]
+claim never uses io.rename except [disk.set_aside]
 
 // Only a look at the folders starts a wait, so the claim there covers every wait.
 claim never uses Settling.observe except [Filer.look]
 
-// All that's ever removed is a file that has been copied, or the copy that was just made.
-claim before io.remove(removed, _) {
+// All that's ever set aside is a file that has been copied, or the copy that was just made. Its new
+// name has been found free.
+claim before io.rename(source, target, _) {
   last file_details.copy_new(original, duplicate, _) returned _
-    and (identical(removed, original) or identical(removed, duplicate))
+    and (identical(source, original) or identical(source, duplicate))
+    and last io.exists(asked) returned false
+    and identical(asked, target)
 }
 
 // Another program can use a name between any two calls, so no look makes a known name safe to

@@ -4,8 +4,8 @@ import io
 import sim
 import tasks
 import server/scenarios {
-  CommandResult, power_loss, main_host, move_clock, read_file, remove_file, run_command,
-  start_command, wait, write_file,
+  CommandResult, kill, power_loss, main_host, move_clock, read_file, remove_file, run_command,
+  set_disk_fault, start_command, wait, write_file,
 }
 import ./model
 
@@ -399,10 +399,11 @@ fn run_with_deed(deed: Deed, folder: Str) -> Bool {
   other is some(started) and started.wait_for_exit(2m) == 0
 }
 
-// Plays a scene in which in/a.txt has to go to out, which is on another disk.
-fn with_far_move(scene: fn()) {
+// Plays a scene in which a file has to go from in to out, which is on another disk.
+fn with_far_move(name: Str = "a.txt", scene: fn()) {
   rules = "watch in\nsettle 0s\nrule all\nmove out"
-  files: List<(Str, [u8])> = [("rules", rules), ("in/a.txt", "first")]
+  path = "in/{name}"
+  files: List<(Str, [u8])> = [("rules", rules), (path, "first")]
   scenarios.run(main, autostart: false, files: files, other_programs: meddler, () => {
     main_host().edit_disk(disk => {
       disk.folders["out"] = true
@@ -422,7 +423,11 @@ fn contents_once_filed() -> List<Text> {
 
 test "a file that takes the original's name at any moment is filed in its turn" with scenarios {
   with_far_move(() => {
-    if run_with_deed(:replace, "in") { expect contents_once_filed().has("second") }
+    is_like_nfs = each(false, true)
+    main_host().edit_disk(disk => { disk.supports_new_renames = not is_like_nfs })
+    if run_with_deed(:replace, "in") {
+      expect contents_once_filed() is ["second"] | ["first", "second"]
+    }
   })
 }
 
@@ -464,6 +469,76 @@ test "taking a copy back loses nothing, whatever is done with its name, and when
     expect read_file("in/a.txt") == "first"
     expect all_files()
       .any(((path, text)) => path.starts_with("out/a.txt") and text.ends_with(written))
+  })
+}
+
+// Appends to the original before each of a run's file operations in turn. Returns whether the run
+// went on to hide it, in which case a slow disk is holding the run up there.
+fn has_hidden_a_changed_original() -> Bool {
+  _ = start_command("run rules")
+  _ = sim.pause_at_file_operation(
+    each(1..=max_operations),
+    5s,
+    () => wait(1s),
+    _ => {
+      expect main_host().run_command("", program: "append in").exit_code == 0
+      set_disk_fault(:slow(3s), optional: true)
+    },
+  )
+
+  wait(1s)
+  set_disk_fault(:ok)
+  copies_of("first+line").any(path => path.starts_with("in/."))
+}
+
+test "an original that has to stay gets a number if its name has been taken" with scenarios {
+  with_far_move(() => if has_hidden_a_changed_original() {
+    write_file("in/a.txt", "second")
+    wait(1m)
+    expect all_files() == [("in/a (2).txt", "first+line"), ("in/a.txt", "second")]
+  })
+}
+
+test "a write isn't lost if filer is killed while it has the file hidden" with scenarios {
+  with_far_move(() => if has_hidden_a_changed_original() {
+    kill()
+    expect contents_once_filed() == ["first", "first+line"]
+  })
+}
+
+type Ending = killed | power_cut | signaled
+
+test "however a move is cut off, the next run leaves nothing hidden" with scenarios {
+  set_time_limit(120s)
+  name = each("a.txt", "x".repeat(250)[..])
+  ending = each(Ending.all)
+  with_far_move(name, () => {
+    filer = start_command("run rules")
+    _ = sim.pause_at_file_operation(
+      each(1..=max_operations),
+      5s,
+      () => wait(1s),
+      caller => {
+        match ending {
+          :killed => sim.kill(caller)
+          :power_cut => power_loss()
+          :signaled => filer.signal(:term)
+        }
+      },
+    )
+
+    wait(1m)
+    if ending is :signaled {
+      expect all_files() is [_] and not all_files()[0].0.contains("/.")
+    }
+
+    expect run_command("run rules").exit_code == 0
+    expect read_file("out/{name}") == "first"
+    expect all_files().all(((path, text)) => {
+      path.ends_with(".saving~") or (text == "first" and path.starts_with("out/{name[..1]}"))
+    })
+
+    expect not main_host().edit_disk(disk => disk.folders.any((path, _) => path.starts_with("in/")))
   })
 }
 
