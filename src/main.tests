@@ -174,6 +174,87 @@ test "run files what it can, and a second run has nothing left to move" with sce
 
 const file_everything = "watch in\nrule all\nmove out"
 
+// Plays a scene in which one rule moves everything from D to O, and these files are there.
+fn with_paths(paths: [Str], scene: fn()) {
+  files = paths.map(path => (path, path.bytes[..]))
+  with_rules("watch D\nsettle 0s\nrule all\nmove O", files, scene)
+}
+
+test "a paused download of lftp's stays, and so does its record" with scenarios {
+  with_paths(["D/b.zip", "D/b.zip.lftp-pget-status", "D/done.txt"], () => {
+    expect run_command("run rules") == CommandResult {
+      stdout: lines([
+        "D/b.zip stays: b.zip.lftp-pget-status is still downloading",
+        `D/done.txt -> O/done.txt (rule "all")`,
+      ]),
+    }
+  })
+}
+
+test "so does one of Chrome's, in either case, with its file or without" with scenarios {
+  with_paths(["D/c.txt", "D/c.txt.crswap", "D/lone.txt.CRSWAP"], () => {
+    expect run_command("explain rules") == CommandResult {
+      stdout: lines([
+        "D/c.txt stays: c.txt.crswap is still downloading",
+        "D/c.txt.crswap stays: it's an unfinished download",
+        "D/lone.txt.CRSWAP stays: it's an unfinished download",
+      ]),
+    }
+  })
+}
+
+test "so does one of axel's, while a .st file that's alone is filed" with scenarios {
+  with_paths(["D/a.iso", "D/a.iso.st", "D/b.iso", "D/b.iso.ST", "D/game.st"], () => {
+    a = "D/a.iso stays: a.iso.st is still downloading"
+    b = "D/b.iso stays: b.iso.ST is still downloading"
+    game = `D/game.st -> O/game.st (rule "all")`
+    expect run_command("explain rules") == CommandResult {
+      stdout: lines([
+        a,
+        "D/a.iso.st stays: it's an unfinished download",
+        b,
+        "D/b.iso.ST stays: it's an unfinished download",
+        game,
+      ]),
+    }
+
+    expect run_command("run rules") == CommandResult { stdout: lines([a, b, game]) }
+  })
+}
+
+test "a .st file takes no tag, and isn't a folder's companion" with scenarios {
+  with_paths(["D/a.iso", "D/a.v2.iso.st", "D/demo/readme.txt", "D/demo.st"], () => {
+    expect run_command("run rules") == CommandResult {
+      stdout: lines([
+        `D/a.iso -> O/a.iso (rule "all")`,
+        `D/a.v2.iso.st -> O/a.v2.iso.st (rule "all")`,
+        `D/demo.st -> O/demo.st (rule "all")`,
+      ]),
+    }
+  })
+}
+
+test "a .crswap file takes its file's name, and a .st file doesn't" with scenarios {
+  with_paths(["D/game", "D/n.txt", "O/game.st", "O/n.txt.crswap"], () => {
+    if each(false, true) { main_host().edit_disk(disk => disk.mount("O")) }
+    expect run_command("run rules") == CommandResult {
+      stdout: lines([`D/game -> O/game (rule "all")`, `D/n.txt -> O/n (2).txt (rule "all")`]),
+    }
+  })
+}
+
+test "a rule can win a .st file, but never a .crswap file" with scenarios {
+  rules = "watch D\nsettle 0s\nrule swap\nname *.crswap\nmove O\nrule disks\nname *.st\nmove O"
+  with_rules(rules, () => {
+    expect run_command("check rules") == CommandResult {
+      exit_code: 1,
+      stdout: lines([
+        `rules:3: rule "swap" never wins: no file that can be filed passes its tests`,
+      ]),
+    }
+  })
+}
+
 test "run leaves a file that changes or arrives while it waits" with scenarios {
   with_rules(file_everything, [("in/growing", "1"), ("in/still", "1")], () => {
     filer = start_command("run rules")
