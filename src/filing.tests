@@ -153,6 +153,70 @@ test "a download with no extension waits for its tagged companion" {
     == "in/kubectl stays: kubectl.Xk3_9fQz.part is still downloading"
 }
 
+type Presence = absent | file | folder | link
+
+const kin: List<Text> = [
+  "a", "A", "a.st", "a.sT", "a.st.st", "a.v2.st", "a.crswap", "a.crswap.st",
+  "a.st.LFTP-PGET-STATUS",
+]
+
+// Says from the owner's words whether a regular file has to stay, given what's beside it.
+fn is_of_a_download(name: Str, there: Map<Text, Presence>) -> Bool {
+  always = [".crswap", ".lftp-pget-status"]
+  if always.any(ending => name.lower_ascii().ends_with(ending)) { return true }
+  there.any((other, presence) => {
+    ending_there = other.strip_prefix(name)?.lower_ascii() else ""
+    ending_here = name.strip_prefix(other)?.lower_ascii() else ""
+    ending_there is ".st" | ".crswap" | ".lftp-pget-status"
+      or (ending_here == ".st" and presence is :file)
+  })
+}
+
+test "whatever is in a folder, just the files of unfinished downloads stay" (
+  presences: [Presence; 9],
+  is_far: Bool,
+) {
+  for folder in ["in", "out"] { io.make_folders("./{folder}") }
+  if is_far { Fs.mount("out") }
+  var there = Map<Text, Presence>()
+  for at, name in kin {
+    match presences[at] {
+      :absent => continue
+      :file => io.save("in/{name}", "")
+      :folder => io.make_folders("in/{name}")
+      :link => file_details.make_symlink("a", "in/{name}")
+    }
+
+    there[name] = presences[at]
+  }
+
+  _ = run_lines("watch in\nrule all\nmove out")
+  for name, presence in there {
+    stays = presence is not :file or is_of_a_download(name, there)
+    expect io.exists("in/{name}") == stays and io.exists("out/{name}") == not stays
+  }
+}
+
+test "a file stays if an earlier move has made it one of a .st pair" {
+  (new_name, name) = each(("z", "z.st"), ("z.St", "z"))
+  for file in ["a", name] { Fs.files["in/{file}"] = [] }
+  _ = run_lines("watch in\nrule first\nname a\nrename {new_name}\nrule z\nname {name}\nmove out")
+  expect io.exists("in/{name}") and io.exists("in/{new_name}")
+}
+
+test "a folder that an earlier move makes doesn't hold a .st file" {
+  for name in ["a", "z.st"] { Fs.files["in/{name}"] = [] }
+  _ = run_lines("watch in\nrule first\nname a\nmove in/z\nrule rest\nmove out")
+  expect io.exists("out/z.st")
+}
+
+test "a .st file pairs with just its exact name, even on a disk that ignores case" {
+  Fs.ignores_case = true
+  for name in ["a", "A.st"] { Fs.files["in/{name}"] = [] }
+  _ = run_lines("watch in\nrule all\nmove out")
+  expect io.list_names("in").is_empty()
+}
+
 test "an entry that can't be examined is reported, and the rest are still filed" {
   for name in ["a", "mount"] { Fs.files["in/{name}"] = [] }
   Fs.denied = ["in/mount"]

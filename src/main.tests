@@ -667,7 +667,7 @@ test "a copy gives way to a download that begins at any moment before it lands" 
 }
 
 test "a companion that appears while earlier files are moved still holds its file" with scenarios {
-  companion = each("z.zip.part", "z.Tag.zip.part", "z.zip.PART")
+  companion = each("z.zip.part", "z.Tag.zip.part", "z.zip.PART", "z.zip.sT")
   files: List<(Str, [u8])> = [("in/a", ""), ("in/z.zip", "")]
   with_rules(file_everything, files, () => {
     (result, was_early) = run_with_pause(() => {
@@ -678,6 +678,19 @@ test "a companion that appears while earlier files are moved still holds its fil
     if was_early == true {
       expect read_file("in/z.zip") == "" and read_file("out/z.zip") is none
       expect result.stdout.contains("in/z.zip stays: {companion} is still downloading")
+    }
+  })
+}
+
+test "so does a file that appears beside its .st file" with scenarios {
+  with_rules(file_everything, [("in/a", ""), ("in/z.st", "")], () => {
+    (_, was_early) = run_with_pause(() => {
+      write_file("in/z", "")
+      read_file("in/a") is not none
+    })
+
+    if was_early == true {
+      expect all_files() == [("in/z", ""), ("in/z.st", ""), ("out/a", "")]
     }
   })
 }
