@@ -66,9 +66,9 @@ was modified, and `{1}`, `{2}` and so on for what each wildcard in `name` matche
 as one wildcard.
 
 **Unfinished downloads.** A name that ends in .part, .partial, .filepart, .crdownload, .opdownload,
-.download, .aria2, .ytdl, .!qB or .!ut stays put, and so does the file that it's a companion of: `a.zip`
-waits for `a.zip.part` or `a.TAG.zip.part`, and `a` for `a.TAG.part` if the tag is eight letters, digits,
-`-` or `_`. So does a file that a program has open for writing.
+.download, .aria2, .ytdl, .!qB, .!ut, .lftp-pget-status or .crswap stays put, and so does the file that
+it's a companion of: `a.zip` waits for `a.zip.part` or `a.TAG.zip.part`, and `a` for `a.TAG.part` if the
+tag is eight letters, digits, `-` or `_`. So does a file that a program has open for writing.
 
 **Back and forth.** A file that would land in a watched folder is judged again there, and is moved
 straight to where that ends. If the rules would bring it back, they're reported and it isn't moved.

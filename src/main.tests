@@ -377,7 +377,7 @@ test "whatever fails, no file is lost or overwritten, and the next run finishes"
 }
 
 // More file operations than a run in any of these scenes makes.
-const max_operations = 320
+const max_operations = 400
 
 // Pauses a run before each of its file operations in turn, and calls `meanwhile`. Its result is
 // none if the run had ended by then.

@@ -13,6 +13,8 @@ pub const endings: List<Text> = [
   ".ytdl",
   ".!qB",
   ".!ut",
+  ".lftp-pget-status",
+  ".crswap",
 ]
 
 pub fn is_unfinished(name: Str) -> Bool { finished_name(name) is not none }

@@ -1,5 +1,6 @@
 test "each ending marks a download as unfinished, and as the companion of its file" {
   listed = ".part .partial .filepart .crdownload .opdownload .download .aria2 .ytdl .!qB .!ut"
+    + " .lftp-pget-status .crswap"
   expect endings.join(" ") == listed  // as README.md has them
   name = "a.zip" + each(endings)
   expect is_unfinished(name) and is_unfinished(name.upper_ascii())
