@@ -21,6 +21,10 @@ None.
   file that's in a watched folder is filed like any other file.
 - Moving a file counts as a change to its other hard links, so each of those waits for a later `run`.
 - A companion holds its file for as long as it's there, however old it is.
+- A .st name takes no tag, and never makes another name count as taken. So a move may put `demo` and
+  `demo.st` side by side, and in a watched folder both then stay. A file that only passes through that
+  folder on its route isn't held there. A folder or a link named `demo.st` holds `demo` too, and a `demo`
+  that can't be examined holds `demo.st`.
 - The list of endings is fixed. Finished pieces of a larger download, such as `a.mp4.part-Frag3` or
   `a.f137.mp4`, are ordinary files.
 - Linux can only tell that a file is open for writing if it's the user's own and on a local disk. Any

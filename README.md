@@ -70,6 +70,10 @@ as one wildcard.
 it's a companion of: `a.zip` waits for `a.zip.part` or `a.TAG.zip.part`, and `a` for `a.TAG.part` if the
 tag is eight letters, digits, `-` or `_`. So does a file that a program has open for writing.
 
+A name that ends in .st, as axel's records do, is an unfinished download only while a regular file with
+exactly the rest of its name is beside it. Then both stay, so two finished files named `demo` and
+`demo.st` both stay too. Otherwise it's an ordinary file. An ending may be in either case.
+
 **Back and forth.** A file that would land in a watched folder is judged again there, and is moved
 straight to where that ends. If the rules would bring it back, they're reported and it isn't moved.
 
@@ -99,8 +103,8 @@ put back and filed in its turn, with a number if the name has been taken again. 
   forth if it does return. Recognizing one folder, or one name, under two spellings is only tested, and
   so is reporting the rules.
 - **Unfinished downloads stay.** A listing holds each file whose name is judged unfinished, or that a
-  download in it is judged to be waiting for, and a file that's held isn't moved. Judging those names,
-  and handing the listing on, are only tested.
+  download in it is judged to be waiting for, and both of a regular file and its .st. A file that's held
+  isn't moved. Judging those names, and handing the listing on, are only tested.
 - **Files settle first.** A file is only moved with the inode, size and times for which it was found
   due. Each wait is set to the whole settle time, and starts again if any of those is seen to change.
   That every pass takes note of each file is only tested.

@@ -136,6 +136,29 @@ pub fn find_companion(edit lookout: Lookout, place: Place) -> Text? {
   none
 }
 
+// Returns axel's record of the file at `place`. This holds a file, but doesn't take a name.
+fn find_record(place: Place) -> Text? {
+  for ending in partial.record_endings {
+    name = place.name + ending
+    if not names.is_too_long(name) and is_listed(Place { ..place, name }) { return name }
+  }
+
+  none
+}
+
+// Returns whether this is axel's record of a regular file beside it.
+fn is_record(place: Place) -> Bool {
+  name = partial.recorded_name(place.name) else return false
+  if not names.is_name(name) { return false }
+  recorded = Place { ..place, name }
+  stamp_at(recorded) is not none and is_listed(recorded)
+}
+
+// Returns whether there's exactly this name, even on a disk that ignores case.
+fn is_listed(place: Place) -> Bool {
+  exists(place) and io.list_names(folder_path(place.folder)).has(place.name)
+}
+
 // Linux can only tell for the user's own files on a local disk. Any other is left to settle.
 pub fn is_being_written(place: Place) -> Bool {
   claim if succeeds {
@@ -162,18 +185,22 @@ pub fn read_opening(place: Place, size: Int) -> List<u8>? {
 }
 
 // How a file stands now, compared with when it was stamped.
-pub type Readiness = ready | gone | changed | being_written | companion(Text)
+pub type Readiness = ready | gone | changed | being_written | unfinished | companion(Text)
 
 pub fn readiness(edit lookout: Lookout, place: Place, stamp: Stamp) -> Readiness {
   claim if succeeds and result is :ready {
-    find_companion(_, place) returned none
+    is_record(place) returned false
+      and find_companion(_, place) returned none
+      and find_record(place) returned none
       and is_being_written(place) returned false
       and last file_details.metadata(asked, false) returned some(found)
       and identical(asked, path(place))
       and stamp_of(found) == stamp
   }
 
+  if is_record(place) { return :unfinished }
   if find_companion(edit lookout, place) is some(name) { return :companion(name) }
+  if find_record(place) is some(name) { return :companion(name) }
   if is_being_written(place) { return :being_written }
   found = file_details.metadata(path(place), follow: false) else return :gone
   if stamp_of(found) == stamp { :ready } else { :changed }
@@ -370,7 +397,8 @@ fn random_tag() -> Size { Random.below(1 << 52) }
 fn set_aside(place: Place, aside: Place, stamp: Stamp) -> u64? {
   claim before io.rename(source, target, _) { is_move(source, target, place, aside) }
   claim if succeeds and result is not none {
-    io.rename returned _
+    last io.rename(_, renamed, _) returned _
+      and identical(renamed, path(aside))
       and after io.rename returned _ { intact_checksum(aside, stamp) returned result }
   }
 

@@ -40,6 +40,10 @@ fn predict(
   opening = disk.read_opening(place, rules.opening_size(book.rules))
   file = planner.describe(place, stamp, opening, Clock.now(), local)
   route = plans.plan(book, file)
-  if route.destination() is some(destination) { plans.pretend(place, destination) }
+  if route.destination() is some(destination) {
+    if plans.pretended_hold(place) is some(hold) { return :held(hold) }
+    plans.pretend(place, destination)
+  }
+
   :routed(file, route)
 }

@@ -154,6 +154,7 @@ fn Filer.file(edit self, edit plans: Planner, place: Place, stamp: Stamp) -> Out
       :gone => none
       :changed => :held(:settling)
       :being_written => :held(:being_written)
+      :unfinished => :held(:unfinished)
       :companion(name) => :held(:companion(name))
     }
   }

@@ -3,10 +3,12 @@ import zone { Zone }
 import ./disk { Identity, Stamp }
 import ./lookout { Lookout }
 import ./names
+import ./partial
 import ./pattern { Spelling }
 import ./route { Route }
 import ./rules { File, Folder, Place }
 import ./rules_file { RuleBook }
+import ./survey { Hold }
 
 // What's remembered during one pass over the folders.
 pub type Planner {
@@ -18,6 +20,8 @@ pub type Planner {
   passed_over: Map<Text, List<(Text, Int)>> = Map(),
   // Whether a name is taken, if a pretended move has changed that.
   pretended: Map<Identity, Bool> = Map(),
+  // The names that pretended moves have given to files.
+  arrivals: Set<Identity> = Set(),
 }
 
 pub data WatchedTwice { first: Text, second: Text }
@@ -87,19 +91,38 @@ pub fn Planner.pretend(edit self, from: Place, to: Place) {
   @vacate(from)
   @pretended[name_identity(from)] = false
 
-  // Each folder that would be made takes a name too.
   var made = name_identity(to)
+  @arrivals.add(made)
+
+  // Each folder that would be made takes a name too.
   while not made.missing.is_empty() {
     @pretended[made] = true
     _ = made.missing.pop()
   }
 }
 
+// Returns why a file would be held, if a pretended move has made it one of a file and axel's
+// record.
+pub fn Planner.pretended_hold(self, place: Place) -> Hold? {
+  if @arrivals.is_empty() { return none }
+  folder = disk.identity(place.folder)
+  if partial.recorded_name(place.name) is some(name) and @arrivals.has(below(folder, name)) {
+    return :unfinished
+  }
+
+  for ending in partial.record_endings {
+    name = place.name + ending
+    if @pretended.get(below(folder, name)) == true { return :companion(name) }
+  }
+
+  none
+}
+
 // Tells a name from any other, however its folder is spelled.
-fn name_identity(place: Place) -> Identity {
-  var identity = disk.identity(place.folder)
-  identity.missing.push(place.name)
-  identity
+fn name_identity(place: Place) -> Identity { below(disk.identity(place.folder), place.name) }
+
+fn below(folder: Identity, name: Text) -> Identity {
+  Identity { ..folder, missing: folder.missing + [name] }
 }
 
 // Returns the place that the file at `own` would get if it asked for `wish`.

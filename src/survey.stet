@@ -38,21 +38,65 @@ pub fn look_in(folder: Str) -> List<Sighting> {
     }
   }
 
+  // Nor is either one of a regular file and axel's record of it.
+  claim if succeeds {
+    every sighting in result {
+      if sighting.standing is :candidate(_) {
+        every other in result {
+          partial.recorded_name(other.place.name) != sighting.place.name
+            and (partial.recorded_name(sighting.place.name) != other.place.name
+              or other.standing is :held(:not_a_file))
+        }
+      }
+    }
+  }
+
   entries = disk.list(Folder { base: folder })
-  companions = partial.companions(entries.map(entry => entry.place.name))
-  entries.map(entry => Sighting { place: entry.place, standing: standing(entry, companions) })
+  listing = entries.map(entry => entry.place.name)
+  beside = Neighbors {
+    companions: partial.companions(listing),
+    records: partial.records(listing),
+    files: file_names(entries),
+  }
+
+  entries.map(entry => Sighting { place: entry.place, standing: standing(entry, beside) })
 }
 
-fn standing(entry: disk.Entry, companions: Map<Text, Text>) -> Standing {
-  claim if partial.is_unfinished(entry.place.name) or companions.has(entry.place.name) {
+// What the rest of a folder says about each of its names.
+type Neighbors { companions: Map<Text, Text>, records: Map<Text, Text>, files: Set<Text> }
+
+// An entry that can't be examined may be a regular file, so it counts as one.
+fn file_names(entries: [disk.Entry]) -> Set<Text> {
+  claim every entry in entries { entry.kind is :not_a_file or result.has(entry.place.name) }
+
+  var files = Set<Text>()
+  for entry in entries {
+    if entry.kind is not :not_a_file { files.add(entry.place.name) }
+  }
+
+  files
+}
+
+fn Neighbors.is_unfinished(self, name: Str) -> Bool {
+  partial.is_unfinished(name)
+    or (partial.recorded_name(name) is some(recorded) and @files.has(recorded))
+}
+
+fn standing(entry: disk.Entry, beside: Neighbors) -> Standing {
+  claim if beside.is_unfinished(entry.place.name)
+      or beside.companions.has(entry.place.name)
+      or beside.records.has(entry.place.name) {
     result is :held(_)
   }
+
+  claim if entry.kind is :not_a_file { result is :held(:not_a_file) }
 
   name = entry.place.name
   match entry.kind {
     :not_a_file => :held(:not_a_file)
-    _ if partial.is_unfinished(name) => :held(:unfinished)
-    _ if companions.get(name) is some(companion) => :held(:companion(companion))
+    _ if beside.is_unfinished(name) => :held(:unfinished)
+    _ if beside.companions.get(name) is some(companion) => :held(:companion(companion))
+    _ if beside.records.get(name) is some(record) => :held(:companion(record))
     _ if names.is_hidden(name) => :held(:hidden)
     :unknown(error) => :failed(error)
     :file(stamp) => :candidate(stamp)

@@ -63,6 +63,16 @@ code=0
 expect_words "$code $(ls outside) $(LC_ALL=C ls in)" '1 from-..-1 from-trap-1 link pipe'
 rm in/from-*
 
+# What a crash left hidden is brought back and filed, and paused downloads stay.
+mkdir paused
+printf 'watch paused\nsettle 0s\nrule all\nmove %s/all\n' "$far" > paused-rules
+echo first > paused/.filer-moving-0123456789abcdef-a.txt
+echo second > paused/a.txt
+(cd paused && touch .own a.iso a.iso.st b.zip b.zip.lftp-pget-status c.txt c.txt.crswap game.st)
+"$PROGRAM" run paused-rules > moved
+expect_words "$(cat "$far/all/a (2).txt" "$far/all/a.txt" "$far/all/game.st")" 'first second'
+expect_words "$(LC_ALL=C ls -A paused)" '.own a.iso a.iso.st b.zip b.zip.lftp-pget-status c.txt c.txt.crswap'
+
 # A file hasn't settled while its modification time keeps being put back. The long wait leaves
 # room for a slow machine to hold up the writer.
 printf 'watch fixed\nsettle 3s\nrule all\nmove out\n' > slow-rules
