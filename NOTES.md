@@ -36,7 +36,7 @@ None.
   number that another program frees may be passed over until the next run, or `watch`'s next look.
 - A file that's being copied to another disk takes the next number if a download begins to wait for its
   name meanwhile. If the original is removed or replaced meanwhile, the copy stays and counts as filed.
-  If it's written to, it stays as "still changing", and its copy is taken back.
+  If it's written to or can't be removed, it stays, and its copy is taken back.
 - A hidden original is brought back without a word, and then settles like any other file. It gets a
   number if a download has begun to wait for its name since the crash. Until then, `explain` only says
   that it's hidden. One that can't be brought back is reported.
@@ -69,5 +69,5 @@ None.
   in it is still judged there. Two `watch` lines that lead to one folder by different paths stop the
   program, even if it's missing.
 - `watch` reads the rules once. It looks again at least every minute or so, reports each problem once,
-  and retries a failed move after five minutes.
+  and retries a failed move after five minutes, or once the file has settled again if it had to be put back.
 - `watch` stops if it can't use inotify. `run` goes on without it, but is slower in a large folder.

@@ -333,14 +333,20 @@ fn remove_one_of_two(
   if state is :ready and not is_awaited {
     hidden = hiding.place_for(from, random_tag())
     found = set_aside(from, hidden, stamp) catch e {
-      // Each retry would add another copy.
+      // If the copy stayed after a failure, each retry would add another.
       _ = take_back(to, duplicate, original, undo_set_aside(from, hidden))
       fail e
     }
 
     if found == original.checksum {
       _ = take original  // NFS would keep an open file under a hidden name of its own.
-      remove_set_aside(from, hidden)
+      io.remove(path(hidden)) catch e {
+        home = undo_set_aside(from, hidden)
+        if stamp_at(home) is not none { _ = take_back(to, duplicate, open_original(home), home) }
+        fail e
+      }
+
+      remove_hiding_folder(from, hidden)
       return :ready
     }
 
@@ -380,13 +386,17 @@ fn remove_copy(place: Place, stamp: Stamp, copied: u64, source: io.File, home: P
 
   // No later run looks for hidden files here, so a crash has to leave it in sight.
   aside = Place { ..place, name: names.numbered(place.name, 2 + random_tag()) }
-  is_spare = (set_aside(place, aside, stamp) == copied and is_still_at(source, home)) catch e {
+  is_removed = {
+    is_spare = set_aside(place, aside, stamp) == copied and is_still_at(source, home)
+    if is_spare { io.remove(path(aside)) }
+    is_spare
+  } catch e {
     _ = undo_set_aside(place, aside)
     fail e
   }
 
-  if is_spare { remove_set_aside(place, aside) } else { _ = undo_set_aside(place, aside) }
-  is_spare
+  if not is_removed { _ = undo_set_aside(place, aside) }
+  is_removed
 }
 
 // No other program will use a name that has this in it.
@@ -395,7 +405,12 @@ fn random_tag() -> Size { Random.below(1 << 52) }
 // Linux can't remove a file only if it's unchanged. So this moves whatever is at `place` to where
 // no other program will reach it, and returns its checksum if it's the file that was stamped.
 fn set_aside(place: Place, aside: Place, stamp: Stamp) -> u64? {
-  claim before io.rename(source, target, _) { is_move(source, target, place, aside) }
+  claim before io.rename(source, target, _) {
+    is_move(source, target, place, aside)
+      and last io.exists(asked) returned false
+      and identical(asked, target)
+  }
+
   claim if succeeds and result is not none {
     last io.rename(_, renamed, _) returned _
       and identical(renamed, path(aside))
@@ -428,15 +443,6 @@ fn intact_checksum(place: Place, stamp: Stamp) -> u64? {
   if Stamp { ..now, changed: stamp.changed } != stamp or is_being_written(place) { return none }
   sum = checksum(file_details.open_regular_file(path(place)))
   if stamp_at(place) == now { sum } else { none }
-}
-
-fn remove_set_aside(place: Place, aside: Place) {
-  io.remove(path(aside)) catch e {
-    _ = undo_set_aside(place, aside)
-    fail e
-  }
-
-  remove_hiding_folder(place, aside)
 }
 
 // Returns where the file is now, if there was one. Reading a large file can use up a cleanup's

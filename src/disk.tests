@@ -115,6 +115,15 @@ test "a copy is taken back if the original has changed, or can't be removed" {
   expect io.list_names("usb") == ["old"] and io.read_text("in/a") == "newer"
 }
 
+test "so is it if the original can be hidden, but not removed" {
+  expect end_copy(() => Fs.remove.answer_next(:failed(:denied))) fails io.Error {
+    reason: :denied,
+    ..,
+  }
+
+  expect io.list_names("usb") == ["old"] and io.list_names("in") == ["a"]
+}
+
 test "a copy is taken back if the original has got a companion" {
   expect end_copy(() => io.save("in/a.PART", "")) == :companion("a.PART")
   expect io.list_names("usb") == ["old"] and io.read_text("in/a") == "new"
