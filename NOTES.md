@@ -1,7 +1,9 @@
 # Notes
 
 ## Open questions
-None.
+- **Is one instant's risk acceptable in a move within an NFS disk?** It has no rename that refuses to
+  replace, so a file that takes the old name just then is lost (README.md, Limits). That's an exception to
+  rule 1. Hiding the file first would close it, but would slow every move on every disk.
 
 ## Rules that must always hold
 1. No file of mine is ever lost or overwritten, whatever fails, even one that arrives or is written to
@@ -69,5 +71,5 @@ None.
   in it is still judged there. Two `watch` lines that lead to one folder by different paths stop the
   program, even if it's missing.
 - `watch` reads the rules once. It looks again at least every minute or so, reports each problem once,
-  and retries a failed move after five minutes, or once the file has settled again if it had to be put back.
+  and retries a failed move after five minutes. A file that was hidden and put back only settles again.
 - `watch` stops if it can't use inotify. `run` goes on without it, but is slower in a large folder.

@@ -128,8 +128,8 @@ out.
 - That a name can't lead out of its rule's folder is checked on every move.
 
 ## Limits
-The last look and the move are separate calls, so a writer or a companion that comes in the instant
-between them doesn't stop the move. For another disk, a writer does.
+The last look and the move are separate calls, so a companion that comes in the instant between them
+doesn't stop the move. Nor does a write, within one disk, where it goes along with the file.
 
 A move to another disk is a copy and then a removal. A crash between them leaves both, and the next run
 files the original again under a number. A crash during the copy leaves a hidden file that ends in
@@ -138,12 +138,12 @@ a very large number first, which a crash can leave it with. It stays as a duplic
 what the original held nor what it holds now.
 
 The original is read twice more for its checksum, and is hidden during the second reading, which takes a
-while for a large file. A signal waits five seconds for that, and then leaves both the original and its
-copy in sight.
+while for a large file. After a signal, filer gives that five seconds, and then leaves both the original
+and its copy in sight.
 
-A write can still be lost if it comes after that reading, from a program that Linux didn't show as a writer.
-That's one that already had another user's file open, or a file on a network disk, or whose call to open
-the file was under way from before it was hidden until after filer asked.
+A write can still be lost if it comes after that reading, from a program that Linux didn't show as a
+writer. Linux shows none for another user's file or on a network disk. Nor does it show a program that's
+stalled inside its call to open the file, from before the file is hidden until filer has asked.
 
 A copy keeps the file's times and its mode, less the umask, but not its extended attributes or its
 holes, and it belongs to whoever runs filer. It takes a lock on the watched folder, so don't run filer
