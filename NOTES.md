@@ -1,22 +1,27 @@
 # Notes
 
 ## Open questions
-- **Is one instant's risk acceptable in a move within an NFS disk?** It has no rename that refuses to
-  replace, so a file that takes the old name just then is lost (README.md, Limits). That's an exception to
-  rule 1. Hiding the file first would close it, but would slow every move on every disk.
+- **Should `undo` follow a file that came back under a number?** Say move 1 took it from D to E, and move 2
+  from E to O. If undoing 2 finds its name in E taken, the file gets a number, and undoing 1 then says that
+  `E/a.txt has changed`. For now a move's file is only looked for where that move put it.
 
 ## Rules that must always hold
 1. No file of mine is ever lost or overwritten, whatever fails, even one that arrives or is written to
-   during a move to another disk. A namesake gets a number.
+   during a move to another disk. A namesake gets a number. I accept one instant's risk in a move within
+   an NFS disk (README.md, Limits).
 2. The first rule that matches a file alone decides where it goes.
 3. An unfinished download stays put, and so does a file with a partial-download companion, or one that
    hasn't settled.
 4. A file that the rules would move back and forth isn't moved, and I'm told which rules they are.
 5. Whatever a download is called, it can't leave the folder that my rule names.
 6. A rule is only called beaten if there's no file that it could win.
-7. Asking for a check or an explanation changes nothing.
+7. Asking for a check, an explanation or the history changes nothing.
 8. After a crash, the next `run` or `watch` leaves no file of mine under a hidden name that filer gave it.
-   My own hidden files are never touched.
+   The next `undo` also brings back what a crash in an undo left hidden. My own hidden files are never
+   touched.
+9. Every move that filer makes is on record, even if it's killed or the power fails just then.
+10. Undo moves only a file that filer filed, and never loses or overwrites one.
+11. No rule moves an undone file until I release or change it, even with `watch` running, or after a crash.
 
 ## Other rules that a user would notice
 - Hidden files, folders, links and pipes are never moved, and subfolders aren't looked into. A rules
@@ -73,3 +78,19 @@
 - `watch` reads the rules once. It looks again at least every minute or so, reports each problem once,
   and retries a failed move after five minutes. A file that was hidden and put back only settles again.
 - `watch` stops if it can't use inotify. `run` goes on without it, but is slower in a large folder.
+- The record is made by the first move. An empty `.NAME.moves` counts as filer's. A link or a folder of
+  that name doesn't, and nor does a record that's damaged before its last entry. One that can't be read
+  stops a command too, and `watch` stops if its record is replaced by something else.
+- Each rules file has its own record, so a hold doesn't bind the rules in another file.
+- `history`, `undo` and `release` work without the rules file, but exit with 2 if the record is missing too.
+- A move that fails, or that the last look calls off, takes no number. One that a crash cut off keeps it.
+- Moves on one record take turns, so `undo` and `release` wait for a copy that's under way. `history` and
+  `explain` wait a second at most, and `history` may then list that move.
+- A range that runs backward is malformed, and a number that's given twice counts once.
+- `undo` doesn't wait for a file to settle. A folder or a link at the file's name counts as a change. A file
+  goes back even if its rule gave it a hidden name, or the ending of an unfinished download.
+- If another disk rounds a copy's modification time down, by less than two seconds, the file counts as
+  filed with that time.
+- An undo that a crash cut off counts as made if the file, or a whole copy, has reached its old folder.
+- A hold applies again if its file is put back as it was, unless filer has moved that file meanwhile.
+  `release` ends such a hold too, but only prints those whose files are there.
