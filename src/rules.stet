@@ -36,7 +36,9 @@ pub type Action = keep | move(Destination)
 
 // A file keeps its folder or its name if that's left out.
 pub data Destination { folder: FolderTemplate? = none, name: Template? = none }
-pub data FolderTemplate { base: Text, below: List<Template> }
+
+// `portable` is `base` as it's spelled from the rules file's own folder.
+pub data FolderTemplate { base: Text, portable: Text, below: List<Template> }
 
 // The owner wrote `base`, while the names below it may come from a download.
 pub data Folder { base: Text, below: List<Name> = [] }
@@ -139,7 +141,7 @@ pub fn Rule.place_for(self, file: File) -> Place? {
   captures = @patterns.filter_map(pattern => pattern.captures(file.name)).first() else []
   values = template.Values { name: file.name.text, captures, date: file.date }
   folder = match destination.folder {
-    some(FolderTemplate { base, below }) => Folder {
+    some(FolderTemplate { base, below, .. }) => Folder {
       base,
       below: below.map(part => part.fill(values)),
     }

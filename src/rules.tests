@@ -32,7 +32,7 @@ test "a file has to pass every test" {
 
 test "a destination is filled from the first pattern that matches" {
   destination = Destination {
-    folder: FolderTemplate { base: "docs", below: [Template.parse(`{year}`, 1)] },
+    folder: FolderTemplate { base: "docs", portable: "docs", below: [Template.parse(`{year}`, 1)] },
     name: Template.parse(`{1}.{ext}`, 1),
   }
 

@@ -3,10 +3,16 @@ import codec
 import settings
 import ./names
 import ./pattern { Pattern }
-import ./rules { Destination, FolderTemplate, Range, Rule, Signature }
+import ./rules { Destination, Folder, FolderTemplate, Place, Range, Rule, Signature }
 import ./template { InvalidTemplate, Template }
 
-pub data RuleBook { watched: List<Text> = [], settle_time: Duration = 5s, rules: List<Rule> = [] }
+pub data RuleBook {
+  watched: List<Text> = [],
+  // Each watched folder as it's spelled from the rules file's own folder.
+  portable_watched: Map<Text, Text> = Map(),
+  settle_time: Duration = 5s,
+  rules: List<Rule> = [],
+}
 
 // Where paths start: `folder` for a relative one, and `home` for one that begins with ~.
 pub data Origin { folder: Text, home: Text? }
@@ -39,6 +45,27 @@ pub fn parse(text: Str, origin: Origin) -> RuleBook {
   }
 
   book
+}
+
+// Spells a place so that it means the same whatever the current folder is. It's in a watched
+// folder, or else where the rule at position `rule` has sent a file.
+pub fn RuleBook.portable(self, place: Place, rule: Size) -> Place {
+  claim result.name == place.name and result.folder.below == place.folder.below
+
+  if place.folder.below.is_empty() and @portable_watched.get(place.folder.base) is some(base) {
+    return Place { ..place, folder: Folder { base } }
+  }
+
+  :move(Destination { folder: some(folder), .. }) =
+    @rules[rule].action else panic("only a `move` leads out of the watched folders")
+  Place { ..place, folder: Folder { ..place.folder, base: folder.portable } }
+}
+
+// Spells a portable place as `parse` would, for a rules file that's in `folder`.
+pub fn located(folder: Str, place: Place) -> Place {
+  claim result.name == place.name and result.folder.below == place.folder.below
+
+  Place { ..place, folder: Folder { ..place.folder, base: path_from(folder, place.folder.base) } }
 }
 
 // A comment is a line that begins with #, or the rest of a line after a # that stands alone.
@@ -75,7 +102,11 @@ fn split_at_rules(lines: [Line]) -> List<List<Line>> {
 
 fn RuleBook.set(edit self, line: Line, origin: Origin) {
   match line.keyword {
-    "watch" => @watched.push_unique(origin.resolve(line.needed_value()))
+    "watch" => {
+      folder = origin.resolve(line.needed_value())
+      @watched.push_unique(folder)
+      @portable_watched[folder] = origin.portable(line.value)
+    }
     "settle" => @settle_time = Duration.from_seconds(parse_seconds(line.needed_value()))
     else => fail Invalid { reason: "expected watch, settle or rule, but found {line.keyword}" }
   }
@@ -172,6 +203,7 @@ fn parse_folder(source: Str, wildcards: Int, origin: Origin) -> FolderTemplate {
   parts = source[base_size..].split('/').filter(part => not part.is_empty())
   FolderTemplate {
     base: origin.resolve(source[..base_size]),
+    portable: origin.portable(source[..base_size]),
     below: parts.map(part => parse_name(part, wildcards)),
   }
 }
@@ -184,15 +216,16 @@ fn parse_name(source: Str, wildcards: Int) -> Template {
 // Spells a folder in one way, so that `in ~/Desktop/` refers to `watch ~/Desktop`.
 fn Origin.resolve(self, path: Str) -> Text {
   (first, rest) = path.cut('/')
-  whole: Text = if first == "~" {
-    home = @home else fail Invalid { reason: "~ can't be used, since HOME isn't set" }
-    "{home}/{rest else ""}"
-  } else if path.starts_with("/") {
-    path
-  } else {
-    "{@folder}/{path}"
-  }
+  if first != "~" { return path_from(@folder, path) }
+  home = @home else fail Invalid { reason: "~ can't be used, since HOME isn't set" }
+  path_from(".", "{home}/{rest else ""}")
+}
 
+fn Origin.portable(self, path: Str) -> Text { Origin { ..self, folder: "." }.resolve(path) }
+
+// Returns a path that starts at `folder`, unless it's absolute, in its one spelling.
+fn path_from(folder: Str, path: Str) -> Text {
+  whole: Text = if path.starts_with("/") { path } else { "{folder}/{path}" }
   inner = whole.split('/').filter(part => part != "" and part != ".").join("/")
   if whole.starts_with("/") { "/{inner}" } else if inner.is_empty() { "." } else { inner }
 }

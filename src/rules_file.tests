@@ -104,3 +104,23 @@ test "any other # is part of its value" {
   book = parse("watch in\nrule r\nname {value}\nkeep", origin)
   expect book.rules[0].patterns[0].source == value
 }
+
+// Returns where the one rule takes a file from the one watched folder.
+fn ends_of_move(book: RuleBook) -> List<Place> {
+  to = book.rules[0].place_for(sample_file("a.txt", book.watched[0])) else panic("it moves")
+  [Place { folder: Folder { base: book.watched[0] }, name: "a.txt" }, to]
+}
+
+test "a portable place is spelled as the rules would spell it from any other folder" {
+  watched = each("in", ".", "./~", "../in/", "~/in", "/home/ann/in")
+  action = each("move out", `move in/{ext}`, `move {ext}`, "move ~", "move /", "rename b")
+  text = "watch {watched}\nrule all\n{action}"
+  then = parse(text, Origin { ..origin, folder: each(".", "conf/", "/home/ann/") })
+  folder = each(".", "../", "/", "/home/ann/")
+  ends = ends_of_move(then)
+  var expected = ends_of_move(parse(text, Origin { ..origin, folder }))
+
+  // A run spells a watched folder as its `watch` line does.
+  if ends[1].folder == ends[0].folder { expected[1].folder = expected[0].folder }
+  expect ends.map(place => located(folder, then.portable(place, 0))) == expected
+}
