@@ -1,0 +1,70 @@
+// What the record of moves holds, and what it adds up to. Nothing here touches the disk.
+//
+// Places here are portable (see `RuleBook.portable`).
+import json { Json }
+import system { FileTime }
+import xxh
+import ./rules { Place }
+
+// What a file is known by once it's been moved. An inode wouldn't survive a copy or a remount.
+pub data Likeness { size: Int, modified: FileTime }
+
+// The moves of one `run`, or of one look by `watch`, have the same `batch`.
+pub data Move {
+  batch: Int,
+  time: Moment,
+  from: Place,
+  to: Place,
+  titles: List<Text>,
+  likeness: Likeness,
+}
+
+// An entry is written before what it tells of is done.
+pub type Entry = filing(Move)
+
+pub Entry is Json { is_saved = true }
+
+// Move number 1 is the first of `moves`.
+pub type History { pub readonly moves: List<Move> = [] }
+
+pub fn History.new() -> History { History {} }
+
+pub fn History.add(edit self, take entry: Entry) {
+  match take entry {
+    :filing(move) => @moves.push(move)
+  }
+}
+
+// A record is this line, and then a line for each entry: a checksum, a space and the entry's JSON.
+pub const header = "filer's record of moves, version 1\n"
+const checksum_digits = 16
+
+pub fn Entry.line(self) -> Text {
+  text = json.encode(self)
+  "{xxh.xxh64(text).hex(checksum_digits)} {text}\n"
+}
+
+// Returns the JSON of a line that was written whole.
+fn checked(line: [u8]) -> [u8]? {
+  (digits, rest) = line.cut(' ')
+  text = try rest
+  if digits == xxh.xxh64(text).hex(checksum_digits).bytes { text } else { none }
+}
+
+pub data Unrecognized {}
+
+// Adds the entries in these lines, and returns how many bytes they take. A crash can leave part of
+// a last entry, which doesn't count. Damage anywhere else could hide a move, so that's a failure.
+pub fn History.read(edit self, lines: [u8]) -> Size {
+  var end: Size = 0
+  while lines[end..].find('\n') is some(size) and checked(lines[end..end + size]) is some(text) {
+    @add(json.decode_saved<Entry>(text) catch _ { fail Unrecognized {} })
+    end += size + 1
+  }
+
+  if lines[end..].cut('\n').1 is some(later) {
+    if later.split('\n').any(line => checked(line) is not none) { fail Unrecognized {} }
+  }
+
+  end
+}
