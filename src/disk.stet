@@ -27,7 +27,7 @@ fn folder_path(folder: Folder) -> Path {
   base.inside(folder.below.join("/")) else panic("names stay inside their folder")
 }
 
-fn path(place: Place) -> Path {
+pub fn path(place: Place) -> Path {
   folder_path(place.folder).inside(place.name) else panic("a name stays inside its folder")
 }
 
@@ -43,7 +43,7 @@ fn stamp_of(found: unix.Metadata) -> Stamp? {
   Stamp { device, inode, size, modified, changed }
 }
 
-fn stamp_at(place: Place) -> Stamp? {
+pub fn stamp_at(place: Place) -> Stamp? {
   stamp_of(try file_details.metadata(path(place), follow: false))
 }
 

@@ -1,16 +1,4 @@
-import ./names { Name }
-import ./rules { Folder }
-
-fn move_of(name: Name, batch: Int = 0) -> Move {
-  Move {
-    batch,
-    time: Moment.epoch(),
-    from: Place { folder: Folder { base: "in" }, name },
-    to: Place { folder: Folder { base: "out", below: [name] }, name },
-    titles: ["all"],
-    likeness: Likeness { size: 1, modified: FileTime.from_seconds(-1, 5) },
-  }
-}
+import ./samples { sample_move }
 
 fn lines_of(moves: [Move]) -> List<u8> {
   moves.map(move => Entry.filing(move).line()).join("").into_bytes()
@@ -18,24 +6,25 @@ fn lines_of(moves: [Move]) -> List<u8> {
 
 test "a move reads back, whatever bytes its names have" (bytes: List<u8>) {
   name = system.decode_file_name("a\n\"".bytes + bytes.filter(byte => byte is not (0 | '/')))
-  lines = lines_of([move_of(name), move_of("b")])
+  lines = lines_of([sample_move(name), sample_move("b")])
   var history = History.new()
-  expect history.read(lines) == lines.size and history.moves == [move_of(name), move_of("b")]
+  expect history.read(lines) == lines.size
+    and history.moves == [sample_move(name), sample_move("b")]
 }
 
 test "a last entry that's cut short or garbled doesn't count" {
-  first = lines_of([move_of("a")])
-  var last = lines_of([move_of("b")])
+  first = lines_of([sample_move("a")])
+  var last = lines_of([sample_move("b")])
   at = each(0..last.size)
   if each(false, true) { last.truncate(at) } else { last[at] = 0 }
   var history = History.new()
-  expect history.read(first + last) == first.size and history.moves == [move_of("a")]
+  expect history.read(first + last) == first.size and history.moves == [sample_move("a")]
 }
 
 test "damage before the last entry is noticed" {
-  var first = lines_of([move_of("a")]), history = History.new()
+  var first = lines_of([sample_move("a")]), history = History.new()
   first[each(0..first.size)] ^= 1
-  expect history.read(first + lines_of([move_of("b"), move_of("c")])) fails Unrecognized {}
+  expect history.read(first + lines_of([sample_move("b"), sample_move("c")])) fails Unrecognized {}
 }
 
 test "so is a whole entry that this version doesn't know" {

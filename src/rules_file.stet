@@ -224,7 +224,7 @@ fn Origin.resolve(self, path: Str) -> Text {
 fn Origin.portable(self, path: Str) -> Text { Origin { ..self, folder: "." }.resolve(path) }
 
 // Returns a path that starts at `folder`, unless it's absolute, in its one spelling.
-fn path_from(folder: Str, path: Str) -> Text {
+pub fn path_from(folder: Str, path: Str) -> Text {
   whole: Text = if path.starts_with("/") { path } else { "{folder}/{path}" }
   inner = whole.split('/').filter(part => part != "" and part != ".").join("/")
   if whole.starts_with("/") { "/{inner}" } else if inner.is_empty() { "." } else { inner }

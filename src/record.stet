@@ -1,0 +1,118 @@
+// The file beside the rules in which moves are recorded. Any number of commands may share it.
+import io
+import tasks
+import ./disk
+import ./history { Entry, History, Unrecognized }
+import ./rules { Folder, Place }
+import ./rules_file
+
+// A move holds the record's lock for as long as its copy takes, and a reader needn't wait for that.
+const reader_wait = 1s
+
+// `history` has the entries up to `end`, the last of which is `last_line`.
+pub type Record {
+  place: Place,
+  pub readonly history: History = History.new(),
+  end: Size = 0,
+  last_line: List<u8> = [],
+  bookmark: io.Bookmark? = none,
+}
+
+pub data NotARecord { path: Text }
+
+// Reads the record of the rules file that's called `name` in `folder`, and changes nothing.
+pub fn Record.open(folder: Str, name: Str) -> Record {
+  base = rules_file.path_from(".", folder)
+  var record = Record { place: Place { folder: Folder { base }, name: ".{name}.moves" } }
+  record.catch_up()
+  record
+}
+
+// Spells a place in the history as a run would from the current folder.
+pub fn Record.located(self, place: Place) -> Place { rules_file.located(@place.folder.base, place) }
+
+pub fn Record.exists(self) -> Bool {
+  found = io.stat_no_follow(disk.path(@place)) else return false
+  if found.kind is not :file { fail NotARecord { path: @place.text() } }
+  true
+}
+
+// Reads what has been added since the last time.
+pub fn Record.catch_up(edit self) {
+  if not @exists() { return @forget() }
+  file = io.open(disk.path(@place))
+  file.lock(reader_wait, shared: true) catch io.Error { reason: :busy, .. } {}
+  @read_on(file)
+}
+
+fn Record.forget(edit self) { (@history, @end, @last_line) = (History.new(), 0, []) }
+
+fn Record.read_on(edit self, file: io.File) {
+  // That entry may have been withdrawn, or the whole record replaced.
+  if file.read_exact(@end - @last_line.size, @last_line.size) != @last_line { @forget() }
+  if @end == 0 and not @read_header(file) { return }
+
+  var lines = List<u8>()
+  file.read_with(at: @end, chunk => lines.extend(chunk))
+  size = @history.read(lines) catch Unrecognized(_) {
+    @forget()
+    fail NotARecord { path: @place.text() }
+  }
+
+  if size == 0 { return }
+  start = lines[..size - 1].find_last('\n').map(at => at + 1) else 0
+  (@end, @last_line) = (@end + size, lines[start..size])
+}
+
+// Returns false if the record has been emptied, or cut within its header.
+fn Record.read_header(edit self, file: io.File) -> Bool {
+  header = history.header.bytes
+  var opening = List<u8>()
+  file.read_with(max_bytes: header.size, chunk => opening.extend(chunk))
+  if opening == header {
+    (@end, @last_line) = (header.size, header)
+    return true
+  }
+
+  if not header.starts_with(opening) { fail NotARecord { path: @place.text() } }
+  false
+}
+
+// The right to add to the record. Other commands wait until it's dropped, so an entry that's last
+// when a turn begins was left by a command that has finished with it, or has died.
+pub type Turn { log: io.Appender, last_start: Size }
+
+// Waits for a turn, and brings the history up to date. What's written in the turn is read later,
+// like anyone else's entries.
+pub fn Record.take_turn(edit self) -> Turn {
+  // A header that a power cut had garbled would pass for someone else's file.
+  if not @exists() {
+    io.save_new(disk.path(@place), history.header) catch io.Error { reason: :exists, .. } {}
+  }
+
+  var log = io.open_appender(disk.path(@place), @bookmark.take())
+  @read_on(log.file)
+  if log.size > @end { log.cut_to(@end) }
+  if @end == 0 { log.add(history.header) }
+
+  // A command may have been killed before its sync. Only the last entry may ever be in doubt.
+  if log.change is not :same { log.sync() }
+  Turn { last_start: log.size, log }
+}
+
+// Ending a turn this way makes the next one quicker.
+pub fn Record.end_turn(edit self, take turn: Turn) { @bookmark = (take turn.log).into_bookmark() }
+
+pub fn Turn.write(edit self, entry: Entry) {
+  @last_start = @log.size
+  @log.add(entry.line())
+  @log.sync()
+}
+
+// Takes back the last entry that was written, because what it tells of wasn't done.
+pub fn Turn.withdraw(edit self) {
+  tasks.uncanceled(forever, () => {
+    @log.cut_to(@last_start)
+    @log.sync()
+  })
+}
