@@ -268,6 +268,14 @@ pub fn move(
   :ready
 }
 
+// A move can fail when it's all but done, as when the disk can't sync it. This returns false if
+// the file is seen at its old place, or nothing is at its new one.
+pub fn may_have_moved(from: Place, stamp: Stamp, to: Place) -> Bool {
+  still = stamp_at(from) catch _ { none }
+  if still is some(found) and Stamp { ..found, changed: stamp.changed } == stamp { return false }
+  not has_gone(to)
+}
+
 spec fn is_move(source: Path, target: Path, from: Place, to: Place) -> Bool {
   identical(source, path(from)) and identical(target, path(to))
 }
@@ -400,7 +408,7 @@ fn remove_copy(place: Place, stamp: Stamp, copied: u64, source: io.File, home: P
 }
 
 // No other program will use a name that has this in it.
-fn random_tag() -> Size { Random.below(1 << 52) }
+pub fn random_tag() -> Size { Random.below(1 << 52) }
 
 // Linux can't remove a file only if it's unchanged. So this moves whatever is at `place` to where
 // no other program will reach it, and returns its checksum if it's the file that was stamped.

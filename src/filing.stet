@@ -1,10 +1,13 @@
 // Files whatever has settled.
+import io
 import tasks
 import zone { Zone }
-import ./disk { Stamp }
+import ./disk { Readiness, Stamp }
 import ./hiding
+import ./history { Likeness, Move }
 import ./planner { Planner }
-import ./route { never_goes_back }
+import ./record { Record }
+import ./route { Route, never_goes_back }
 import ./rules { Place }
 import ./rules_file { RuleBook }
 import ./settling { Settling }
@@ -16,9 +19,17 @@ const max_attempts = 5
 // A failed move may have been a long copy, so it isn't tried again at once.
 const retry_delay = 5m
 
-pub type Filer { pub readonly book: RuleBook, local: Zone, settling: Settling = Settling.new() }
+pub type Filer {
+  pub readonly book: RuleBook,
+  local: Zone,
+  record: Record,
+  batch: Int = 0,  // tells this pass's moves from all others on record
+  settling: Settling = Settling.new(),
+}
 
-pub fn Filer.new(take book: RuleBook, take local: Zone) -> Filer { Filer { book, local } }
+pub fn Filer.new(take book: RuleBook, take local: Zone, take record: Record) -> Filer {
+  Filer { book, local, record }
+}
 
 // Waits for the files that are there now to settle, and files those that do.
 pub fn Filer.run(edit self, report: fn(Str, Outcome)) {
@@ -33,6 +44,7 @@ pub fn Filer.run(edit self, report: fn(Str, Outcome)) {
 // Calls `report` with the path and outcome of each entry, and of each folder that can't be listed.
 pub fn Filer.pass(edit self, report: fn(Str, Outcome)) {
   var plans = Planner.new(@book)
+  @batch = disk.random_tag()
   for sighting in @look(report) {
     if not tasks.yield_now() { return }
     if @handle(edit plans, sighting) is some(outcome) { report(sighting.place.text(), outcome) }
@@ -94,7 +106,7 @@ fn Filer.handle(edit self, edit plans: Planner, sighting: Sighting) -> Outcome? 
   }
 
   if not @settling.is_due(place.text(), stamp, Clock.monotonic()) { return :held(:settling) }
-  @file(edit plans, place, stamp) catch e {
+  @file(edit plans, place, stamp) catch io.Error(e) {
     has_gone = e.reason is :missing and disk.has_gone(place)
     if has_gone or e.reason is :canceled { return none }
     @settling.postpone(place.text(), Clock.monotonic() + retry_delay)
@@ -141,9 +153,7 @@ fn Filer.file(edit self, edit plans: Planner, place: Place, stamp: Stamp) -> Out
     if route.is_at_rest() { return :routed(file, route) }
     if disk.is_being_written(place) { return :held(:being_written) }
     destination = route.destination() else return :routed(file, route)
-    entry = route.steps.first_where(step => step.to.folder == destination.folder)
-      else panic("some step leads to the destination")
-    state = disk.move(edit plans.lookout, place, stamp, destination, entry.wish.folder) catch e {
+    state = @move_on_record(edit plans, place, stamp, destination, route) catch io.Error(e) {
       if e.reason is :exists and attempts < max_attempts { continue }
       fail e
     }
@@ -158,4 +168,36 @@ fn Filer.file(edit self, edit plans: Planner, place: Place, stamp: Stamp) -> Out
       :companion(name) => :held(:companion(name))
     }
   }
+}
+
+// The move is written down first, so that no crash can keep it off the record.
+fn Filer.move_on_record(
+  edit self,
+  edit plans: Planner,
+  from: Place,
+  stamp: Stamp,
+  to: Place,
+  route: Route,
+) -> Readiness {
+  entry = route.steps.first_where(step => step.to.folder == to.folder)
+    else panic("some step leads to the destination")
+  last_rule = route.steps[route.steps.size - 1].rule
+  var turn = @record.take_turn()
+  move = Move {
+    batch: @batch,
+    time: Clock.now(),
+    from: @book.portable(from, last_rule),
+    to: @book.portable(to, last_rule),
+    titles: route.steps.map(step => @book.rules[step.rule].title),
+    likeness: Likeness.of(stamp),
+  }
+
+  @record.write(edit turn, :filing(move))
+  state = disk.move(edit plans.lookout, from, stamp, to, entry.wish.folder) catch e {
+    if e.reason is :exists or not disk.may_have_moved(from, stamp, to) { turn.withdraw() }
+    fail e
+  }
+
+  if state is not :ready { turn.withdraw() }
+  state
 }

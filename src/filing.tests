@@ -12,6 +12,8 @@ fn book_of(text: Str) -> RuleBook {
   rules_file.parse("settle 0s\n{text}", rules_file.Origin { folder: ".", home: none })
 }
 
+fn file_paths() -> List<Text> { Fs.files.keys().filter(path => path != ".rules.moves") }
+
 // Runs these rules, and returns the line for each entry of the folder `in`. `explain` has to have
 // said the same.
 fn run_lines(text: Str) -> List<Text> {
@@ -23,7 +25,7 @@ fn run_lines(text: Str) -> List<Text> {
     }
   })
 
-  var filer = Filer.new(book, Zone.new_utc())
+  var filer = Filer.new(book, Zone.new_utc(), Record.open(".", "rules"))
   filer.run((path, outcome) => {
     if path.cut_last('/').0 == "in" { lines.push(wording.outcome_line(book.rules, path, outcome)) }
   })
@@ -138,10 +140,10 @@ test "a file that can't be read stays just if its opening bytes could decide" (
 
   lines = run_lines(text)
   match sketches.find_where(sketch => sketch.has_name != false) {
-    none => expect Fs.files.keys() == [if goes_by_desk { "desk/a" } else { "in/a" }]
-    some(at) if sketches[at].has_opening is none => expect Fs.files.keys() == ["out{at}/a"]
+    none => expect file_paths() == [if goes_by_desk { "desk/a" } else { "in/a" }]
+    some(at) if sketches[at].has_opening is none => expect file_paths() == ["out{at}/a"]
     some(at) => {
-      expect Fs.files.keys() == ["in/a"]
+      expect file_paths() == ["in/a"]
       expect lines == ["in/a stays: it can't be read, and rule \"{at}\" tests its opening bytes"]
     }
   }
@@ -234,13 +236,14 @@ test "whichever entries can't be examined, each other one fares the same" (is_de
   }
 
   expect run_lines("watch in\nrule all\nmove out").size == names.size
-  expect Fs.files.keys().sorted() == expected.sorted()
+  expect file_paths().sorted() == expected.sorted()
 }
 
 test "a hidden original that can't be brought back is reported, and the rest are still filed" {
   for name in [".filer-moving-0123456789abcdef-a", "b"] { Fs.files["in/{name}"] = [] }
   Fs.denied = ["in/.filer-moving-0123456789abcdef-a"]
-  var filer = Filer.new(book_of("watch in\nrule all\nmove out"), Zone.new_utc())
+  var filer =
+    Filer.new(book_of("watch in\nrule all\nmove out"), Zone.new_utc(), Record.open(".", "rules"))
   var problems = List<Text>()
   filer.run((path, outcome) => if outcome.is_problem() { problems.push(path) })
   expect problems == Fs.denied and io.exists("out/b")
@@ -278,7 +281,7 @@ fn path_after_run(name: Str, text: Str) -> Text {
 
   io.save("in/{name}", "")
   _ = run_lines("watch in\nwatch desk\n{text}")
-  Fs.files.keys().join(" and ")
+  file_paths().join(" and ")
 }
 
 type Spelled = lower | upper | mixed

@@ -4,10 +4,15 @@
 import json { Json }
 import system { FileTime }
 import xxh
+import ./disk { Stamp }
 import ./rules { Place }
 
 // What a file is known by once it's been moved. An inode wouldn't survive a copy or a remount.
 pub data Likeness { size: Int, modified: FileTime }
+
+pub fn Likeness.of(stamp: Stamp) -> Likeness {
+  Likeness { size: stamp.size, modified: stamp.modified }
+}
 
 // The moves of one `run`, or of one look by `watch`, have the same `batch`.
 pub data Move {

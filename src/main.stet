@@ -12,14 +12,20 @@ import ./disk { NoWatchesLeft }
 import ./explaining
 import ./filing { Filer }
 import ./planner { WatchedTwice }
+import ./record { NotARecord, Record }
 import ./rules_file { Mistake, Origin, RuleBook }
 import ./settling { Settling }
 import ./watching
 import ./wording
 
-// Nothing that could rewrite a file is ever called, and only `io.rename` could replace one.
+// Nothing that could rewrite a file is ever called, but for the record's own calls, and only
+// `io.rename` could replace one.
 claim never uses files except [
   files.read,
+  io.File.lock,
+  Record.take_turn,
+  Record.write,
+  record.Turn.withdraw,
   io.make_folders,
   io.lock,
   io.rename,
@@ -30,8 +36,17 @@ claim never uses files except [
 ]
 
 // There's one way to move a file, so the claims along it cover every move. All else that's done is
-// to bring back a file that a move had hidden.
-claim never uses files except [files.read, disk.move, disk.bring_back]
+// to keep the record, and to bring back a file that a move had hidden.
+claim never uses files except [
+  files.read,
+  disk.move,
+  disk.bring_back,
+  io.File.lock,
+  Record.take_turn,
+  Record.write,
+  record.Turn.withdraw,
+]
+
 claim never uses disk.move except [Filer.file]
 claim never uses Filer.file except [Filer.handle]
 claim never uses io.rename except [disk.set_aside]
@@ -60,28 +75,54 @@ type Command =
   | explain(rules: cli.File, Explain)  // say what would happen to each file, and move nothing
   | run(rules: cli.File)  // file what's there now, once it has settled
   | watch(rules: cli.File)  // keep filing until stopped
+  | history(rules: cli.File, Listing)  // list the moves that have been made
 
 data Explain {
   why: Bool,  // also say why each earlier rule lost
 }
 
+data Listing {
+  when: Bool,  // also say when each move was made
+}
+
 Command is cli.Cli
+Listing is cli.Cli
 Explain is cli.Cli
 
 fn Command.rules_file(self) -> cli.File {
   match self {
     :check(file) | :explain(file, _) | :run(file) | :watch(file) => file
+    :history(file, _) => file
   }
 }
 
+fn folder_and_name(file: cli.File) -> (Text, Text) {
+  (before, some(name)) = file.text().cut_last('/') else return (".", file.text())
+  ("{before}/", name)
+}
+
 fn load(file: cli.File) -> RuleBook {
-  (before, name) = file.text().cut_last('/')
   origin = Origin {
-    folder: if name is none { "." } else { "{before}/" },
+    folder: folder_and_name(file).0,
     home: settings.text("HOME").map(home => "{home}"),
   }
 
   rules_file.parse(io.read_text(file.path()), origin)
+}
+
+fn load_and_warn(file: cli.File) -> RuleBook {
+  book = load(file)
+  for warning in wording.warnings(book) { Log.line(at_line(file, warning.line, warning.text)) }
+  book
+}
+
+// The rules file needn't be there, since a bad rule may have filed it. But if there's no record
+// either, its name is probably mistyped.
+fn open_record(file: cli.File) -> Record {
+  (folder, name) = folder_and_name(file)
+  opened = Record.open(folder, name)
+  if not opened.exists() and not io.exists(file.path()) { fail io.error(file.path(), :missing) }
+  opened
 }
 
 // A download chooses its own name, so control characters are escaped.
@@ -116,8 +157,8 @@ fn explain(book: RuleBook, options: Explain) -> u8 {
   exit_code
 }
 
-fn run(book: RuleBook) -> u8 {
-  var filer = Filer.new(book, zone.local(system.time_zone())), exit_code: u8 = 0
+fn run(book: RuleBook, take moves: Record) -> u8 {
+  var filer = Filer.new(book, zone.local(system.time_zone()), moves), exit_code: u8 = 0
   until_stopped(() => filer.run((path, outcome) => {
     if outcome.is_problem() { exit_code = 1 }
     if outcome.is_at_rest() or outcome is :held(:not_a_file | :hidden | :unfinished) { return }
@@ -127,9 +168,21 @@ fn run(book: RuleBook) -> u8 {
   exit_code
 }
 
-fn watch(book: RuleBook) -> u8 {
-  var filer = Filer.new(book, zone.local(system.time_zone()))
+fn watch(book: RuleBook, take moves: Record) -> u8 {
+  var filer = Filer.new(book, zone.local(system.time_zone()), moves)
   until_stopped(() => watching.watch(edit filer, print))
+  0
+}
+
+fn history(moves: Record, options: Listing) -> u8 {
+  claim never uses files except [files.read]
+
+  local = if options.when { some(zone.local(system.time_zone())) } else { none }
+  for at, move in moves.history.moves {
+    time = if local is some(here) { here.format(" %Y-%m-%d %H:%M", move.time) } else { "" }
+    print("{at + 1}{time} {wording.recorded_line(moves, move)}")
+  }
+
   0
 }
 
@@ -145,16 +198,14 @@ fn perform(command: Command) -> u8 {
   }
 
   file = command.rules_file()
-  book = load(file)
-  if command is not :check(_) {
-    for warning in wording.warnings(book) { Log.line(at_line(file, warning.line, warning.text)) }
-  }
-
+  if command is :check(_) { return check(file, load(file)) }
+  moves = open_record(file)
   match command {
-    :check(_) => check(file, book)
-    :explain(_, options) => explain(book, options)
-    :run(_) => run(book)
-    :watch(_) => watch(book)
+    :check(_) => panic("it's been done")
+    :explain(_, options) => explain(load_and_warn(file), options)
+    :run(_) => run(load_and_warn(file), moves)
+    :watch(_) => watch(load_and_warn(file), moves)
+    :history(_, options) => history(moves, options)
   }
 }
 
@@ -164,6 +215,7 @@ fn main() -> u8 {
     io.report(2, match e {
       Mistake(mistake) => at_line(command.rules_file(), mistake.line, mistake.reason)
       WatchedTwice(twice) => "filer: {twice.first} and {twice.second} are the same folder"
+      NotARecord(other) => "filer: {other.path} isn't filer's record of moves, or is damaged"
       NoWatchesLeft(refusal) => "filer: {refusal}"
       UnknownZone(unknown) => "filer: {unknown}"
       io.Error(error) => "filer: {error}"

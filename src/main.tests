@@ -75,10 +75,10 @@ test "a rules file that's wrong or missing stops the program" with scenarios {
   })
 }
 
-// Returns the path and contents of every file on the machine, but for the rules.
+// Returns the path and contents of every file on the machine, but for the rules and their record.
 fn all_files() -> List<(Text, Text)> {
   files = main_host().edit_disk(disk => disk.files.map((path, bytes) => (path, bytes.utf8_lossy())))
-  files.filter(((path, _)) => path != "rules").sorted()
+  files.filter(((path, _)) => path is not ("rules" | ".rules.moves")).sorted()
 }
 
 const household = """
@@ -362,6 +362,7 @@ test "whatever fails, no file is lost or overwritten, and the next run finishes"
   with_namesake(is_far, () => {
     simulate(() => { _ = run_command("run rules") })
     expect_nothing_lost()
+    expect_all_on_record()
 
     // A move whose sync failed may be undone by a power cut, which leaves it for another run.
     expect run_command("run rules").exit_code == 0
@@ -371,13 +372,14 @@ test "whatever fails, no file is lost or overwritten, and the next run finishes"
     expect run_command("run rules").exit_code == 0
     power_loss()
     expect_nothing_lost()
+    expect_all_on_record()
     expect read_file("out/new/a (2)") == "first" and read_file("out/b/b") == "second"
     expect not all_files().any(((path, _)) => path.starts_with("in/"))
   })
 }
 
 // More file operations than a run in any of these scenes makes.
-const max_operations = 400
+const max_operations = 520
 
 // Pauses a run before each of its file operations in turn, and calls `meanwhile`. Its result is
 // none if the run had ended by then.
@@ -401,6 +403,7 @@ test "two runs at once file each file once" with scenarios {
     expect first.exit_code == 0 and (second is none or second?.exit_code == 0)
     expect all_files()
       == [("out/b/b", "second"), ("out/new/a", "older"), ("out/new/a (2)", "first")]
+    expect history_lines() == [`1 in/a -> out/new/a (2) (rule "a")`, `2 in/b -> out/b/b (rule "b")`]
   })
 }
 
@@ -594,21 +597,7 @@ test "however a move is cut off, the next run leaves nothing hidden" with scenar
   name = each("a.txt", "x".repeat(250)[..])
   ending = each(Ending.all)
   with_far_move(name, () => {
-    filer = start_command("run rules")
-    _ = sim.pause_at_file_operation(
-      each(1..=max_operations),
-      5s,
-      () => wait(1s),
-      caller => {
-        match ending {
-          :killed => sim.kill(caller)
-          :power_cut => power_loss()
-          :signaled => filer.signal(:term)
-        }
-      },
-    )
-
-    wait(1m)
+    cut_off("run rules", ending)
     if ending is :signaled {
       expect all_files() is [_] and not all_files()[0].0.contains("/.")
     }
@@ -883,6 +872,7 @@ fn expect_model_run(model_rules: [model.Rule], take world: model.World) {
       expect result.exit_code == if circles == 0 { 0 } else { 1 }
     }
 
+    expect history_lines() == numbered_moves(moves.join("\n"))
     expected.append(world.files.map(file => (file.place.text(), file.contents)))
     expect all_files() == expected.sorted()
   })
@@ -919,4 +909,170 @@ test "and so does one in which any file leaves, and any two ask for one name" wi
     ],
     world,
   )
+}
+
+fn history_lines() -> List<Text> {
+  result = run_command("history rules")
+  expect result.exit_code == 0 and result.stderr.is_empty()
+  result.stdout.lines().map(line => copy line)
+}
+
+test "moves are numbered across runs, and a route of several steps is one move" with scenarios {
+  rules = "watch a\nwatch b\nrule on\nin a\nmove b\nrule off\nmove out\nrename x"
+  with_rules(rules, [("a/1", ""), ("b/2", "")], () => {
+    expect history_lines().is_empty() and read_file(".rules.moves") is none
+    _ = run_command("run rules")
+    write_file("b/new\nline", "")
+    _ = start_command("watch rules")
+    wait(10s)
+    before = read_file(".rules.moves")
+    expect history_lines() == [
+      `1 a/1 -> out/x (rule "on", then rule "off")`,
+      `2 b/2 -> out/x (2) (rule "off")`,
+      `3 b/new\x0aline -> out/x (3) (rule "off")`,
+    ]
+    expect read_file(".rules.moves") == before
+  })
+}
+
+test "history --when gives the local time of each move" with scenarios {
+  with_paths(["D/a"], () => {
+    move_clock(5m)
+    _ = run_command("run rules")
+    move_clock(24h)
+    expect run_command("TZ=UTC-2 history rules --when").stdout
+      == lines([`1 2027-03-01 11:05 D/a -> O/a (rule "all")`])
+  })
+}
+
+test "history shows paths as run would from here, whatever the rules file says" with scenarios {
+  with_rules("", [("conf/rules", "watch in\nrule all\nmove ~/out"), ("conf/in/a", "")], () => {
+    _ = run_command("run {each("conf/rules", "/here/conf/rules")}")
+    if each(false, true) { remove_file("conf/rules") } else { write_file("conf/rules", "half") }
+    for folder in ["conf", "/here/conf", "home/../conf"] {
+      expect run_command("history {folder}/rules").stdout
+        == lines(["1 {folder}/in/a -> /here/home/out/a (rule \"all\")"])
+    }
+
+    expect run_command("history x")
+      == CommandResult { exit_code: 2, stderr: "filer: \"x\": no such file or folder\n" }
+  })
+}
+
+const not_a_record = "filer: .rules.moves isn't filer's record of moves, or is damaged\n"
+
+test "a record that isn't filer's stops every command but check" with scenarios {
+  with_paths(["D/a.txt"], () => {
+    write_file(".rules.moves", "my own notes on chess\n")
+    command = each("run", "watch", "explain", "history")
+    expect run_command("{command} rules") == CommandResult { exit_code: 2, stderr: not_a_record }
+    expect run_command("check rules").exit_code == 0
+    expect read_file(".rules.moves") == "my own notes on chess\n"
+    expect all_files() == [("D/a.txt", "D/a.txt")]
+  })
+}
+
+test "it stops watch if it comes later" with scenarios {
+  with_paths(["D/a"], () => {
+    filer = start_command("watch rules")
+    wait(10s)
+    write_file(".rules.moves", "my own notes on chess\n")
+    write_file("D/b", "")
+    expect filer.wait_for_exit(2m) == 2
+    expect read_file(".rules.moves") == "my own notes on chess\n" and read_file("D/b") == ""
+  })
+}
+
+fn set_mode(path: Path, mode: Int) {
+  main_host().edit_disk(disk => {
+    with Fs, Disk, FileInfo, FileControl = edit disk { file_details.chmod(path, mode) }
+  })
+}
+
+test "a file whose move can't be recorded is reported, and stays" with scenarios {
+  with_paths(["D/a"], () => {
+    _ = run_command("run rules")
+    write_file("D/b", "b")
+    if each(false, true) {
+      set_mode(".rules.moves", 0o444)
+    } else {
+      main_host().edit_disk(disk => { disk.free_bytes = 20 })
+    }
+
+    result = run_command("run rules")
+    expect result.exit_code == 1 and result.stdout.starts_with("D/b failed: ")
+    expect result.stdout.contains(".rules.moves")
+    expect copies_of("b") == ["D/b"] and history_lines().size == 1
+  })
+}
+
+test "a move that fails takes no number" with scenarios {
+  rules = "watch in\nrule all\nname *-*\nmove out/\{1}"
+  with_rules(rules, [("in/a-1", "a"), ("in/b-1", "b"), ("out/a", "in the way")], () => {
+    _ = run_command("run rules")
+    expect history_lines() == [`1 in/b-1 -> out/b/b-1 (rule "all")`]
+  })
+}
+
+// Returns the moves that a run printed, as the history should list them.
+fn numbered_moves(printed: Str) -> List<Text> {
+  var moves = List<Text>()
+  for line in printed.lines() {
+    if line.contains(" -> ") { moves.push("{moves.size + 1} {line}") }
+  }
+
+  moves
+}
+
+test "nor does one that's called off at any moment" with scenarios {
+  rival = each("in/a.txt.part", "out/a.txt.part")
+  with_far_move(() => {
+    (result, _) = run_with_pause(() => write_file(rival, ""))
+    expect history_lines() == numbered_moves(result.stdout)
+  })
+}
+
+// Each file that has left its folder has to be on record as going to where it is.
+fn expect_all_on_record() {
+  listed = history_lines()
+  for (from, contents) in [("in/a", "first"), ("in/b", "second")] {
+    copies = copies_of(contents)
+    expect copies.any(path => {
+      path.starts_with("in/") or listed.any(line => line.contains(" {from} -> {path} (rule"))
+    })
+  }
+}
+
+// Cuts a command off before each of its file operations in turn.
+fn cut_off(command: Str, ending: Ending) {
+  filer = start_command(command)
+  operation = each(1..=max_operations)
+  (_, other) = sim.pause_at_file_operation(
+    operation,
+    5s,
+    () => wait(1s),
+    caller => {
+      match ending {
+        :killed => sim.kill(caller)
+        :power_cut => power_loss()
+        :signaled => filer.signal(:term)
+      }
+    },
+  )
+
+  if operation == max_operations { expect other is none }
+  wait(1m)
+}
+
+test "however a run is cut off, each move is on record, and at most one more" with scenarios {
+  set_time_limit(120s)
+  ending = each(Ending.all)
+  with_namesake(each(false, true), () => {
+    cut_off("run rules", ending)
+    made = ["out/new/a (2)", "out/b/b"].count(path => read_file(path) is not none)
+    listed = history_lines()
+    both: List<Text> = [`1 in/a -> out/new/a (2) (rule "a")`, `2 in/b -> out/b/b (rule "b")`]
+    expect listed == both.first_items(listed.size)
+    expect made <= listed.size <= made + if ending is :signaled { 0 } else { 1 }
+  })
 }

@@ -15,7 +15,7 @@ pub type Record {
   pub readonly history: History = History.new(),
   end: Size = 0,
   last_line: List<u8> = [],
-  bookmark: io.Bookmark? = none,
+  last_written: Text = "",  // the last line that this command has written and synced
 }
 
 pub data NotARecord { path: Text }
@@ -90,23 +90,22 @@ pub fn Record.take_turn(edit self) -> Turn {
     io.save_new(disk.path(@place), history.header) catch io.Error { reason: :exists, .. } {}
   }
 
-  var log = io.open_appender(disk.path(@place), @bookmark.take())
+  var log = io.open_appender(disk.path(@place))
   @read_on(log.file)
   if log.size > @end { log.cut_to(@end) }
   if @end == 0 { log.add(history.header) }
 
   // A command may have been killed before its sync. Only the last entry may ever be in doubt.
-  if log.change is not :same { log.sync() }
+  if @last_line != @last_written.bytes { log.sync() }
   Turn { last_start: log.size, log }
 }
 
-// Ending a turn this way makes the next one quicker.
-pub fn Record.end_turn(edit self, take turn: Turn) { @bookmark = (take turn.log).into_bookmark() }
-
-pub fn Turn.write(edit self, entry: Entry) {
-  @last_start = @log.size
-  @log.add(entry.line())
-  @log.sync()
+pub fn Record.write(edit self, edit turn: Turn, entry: Entry) {
+  line = entry.line()
+  turn.last_start = turn.log.size
+  turn.log.add(line)
+  turn.log.sync()
+  @last_written = line
 }
 
 // Takes back the last entry that was written, because what it tells of wasn't done.

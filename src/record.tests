@@ -6,8 +6,7 @@ with Fs, Disk, Disks, FileInfo, FileControl = FakeDisk.new()
 
 fn Record.file(edit self, name: Str) {
   var turn = @take_turn()
-  turn.write(:filing(sample_move(name)))
-  @end_turn(turn)
+  @write(edit turn, :filing(sample_move(name)))
 }
 
 fn Record.names(edit self) -> List<Text> {
@@ -35,10 +34,10 @@ test "a reader that has seen a move under way forgets it if it's withdrawn" {
   var writer = opened(), reader = opened()
   writer.file("a")
   var turn = writer.take_turn()
-  turn.write(:filing(sample_move("b")))
+  writer.write(edit turn, :filing(sample_move("b")))
   expect reader.names() == ["a", "b"]
   turn.withdraw()
-  writer.end_turn(turn)
+  _ = take turn
   writer.file("c")
   expect reader.names() == ["a", "c"] and writer.names() == ["a", "c"]
 }

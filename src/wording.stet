@@ -1,5 +1,7 @@
 // The sentences that the program prints.
 import ./beaten
+import ./history { Move }
+import ./record { Record }
 import ./route { Route, follow }
 import ./rules { File, Rule }
 import ./rules_file { RuleBook }
@@ -40,12 +42,19 @@ pub fn outcome_line(all: [Rule], path: Str, outcome: Outcome) -> Text {
     :held(hold) => "{path} stays: {hold_reason(hold)}"
     :failed(error) => "{path} failed: {error}"
     :routed(_, route) => if route.destination() is some(destination) {
-      steps = route.steps.map(step => title(all[step.rule]))
-      "{path} -> {destination.text()} ({steps.join(", then ")})"
+      move_line(path, destination.text(), route.steps.map(step => all[step.rule].title))
     } else {
       "{path} stays: {stay_reason(all, path, route)}"
     }
   }
+}
+
+pub fn recorded_line(record: Record, move: Move) -> Text {
+  move_line(record.located(move.from).text(), record.located(move.to).text(), move.titles)
+}
+
+fn move_line(from: Str, to: Str, rule_titles: [Text]) -> Text {
+  "{from} -> {to} ({rule_titles.map(text => "rule \"{text}\"").join(", then ")})"
 }
 
 fn hold_reason(hold: Hold) -> Text {
