@@ -14,7 +14,7 @@ import ./settling { Settling }
 import ./survey { Outcome, Sighting }
 
 // How many times to pick a name, if another program keeps taking it first.
-const max_attempts = 5
+pub const max_attempts = 5
 
 // A failed move may have been a long copy, so it isn't tried again at once.
 const retry_delay = 5m

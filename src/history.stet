@@ -24,20 +24,57 @@ pub data Move {
   likeness: Likeness,
 }
 
-// An entry is written before what it tells of is done.
-pub type Entry = filing(Move)
+// The file of this move goes to `back`.
+pub data Undo { number: Int, back: Place }
+
+// `filing` and `undoing` are written before the file is moved.
+pub type Entry = filing(Move) | undoing(Undo) | undone(Int)
 
 pub Entry is Json { is_saved = true }
 
 // Move number 1 is the first of `moves`.
-pub type History { pub readonly moves: List<Move> = [] }
+pub type History { pub readonly moves: List<Move> = [], pub readonly undone: Set<Int> = Set() }
 
 pub fn History.new() -> History { History {} }
 
 pub fn History.add(edit self, take entry: Entry) {
   match take entry {
     :filing(move) => @moves.push(move)
+    :undoing(undo) => if not @has(undo.number) { fail Unrecognized {} }
+    :undone(number) => _ = @undone.add(number)
   }
+}
+
+fn History.has(self, number: Int) -> Bool { 1 <= number <= @moves.size }
+
+// Returns the numbers of the newest move and the rest of its batch, oldest first. Another command's
+// moves may be among them.
+pub fn History.newest_batch(self) -> List<Int> {
+  newest = @moves.last() else return []
+  var numbers = List<Int>()
+  for at, move in @moves {
+    if move.batch == newest.batch { numbers.push(at + 1) }
+  }
+
+  numbers
+}
+
+pub type BadChoice = malformed(Text) | unrecorded(Text)
+
+// Returns the numbers that words such as `4` and `7-9` choose, oldest first.
+pub fn History.chosen(self, words: [Text]) -> List<Int> {
+  var numbers = Set<Int>()
+  for word in words {
+    (start, end) = word.cut('-')
+    (some(low), some(high)) = (start.parse_digits(10), (end else start).parse_digits(10))
+      else fail BadChoice.malformed(word)
+    if low > high { fail BadChoice.malformed(word) }
+    if not @has(low) { fail BadChoice.unrecorded(start) }
+    if not @has(high) { fail BadChoice.unrecorded(end else start) }
+    for number in low..=high { numbers.add(number) }
+  }
+
+  numbers.keys().sorted()
 }
 
 // A record is this line, and then a line for each entry: a checksum, a space and the entry's JSON.

@@ -32,3 +32,24 @@ test "so is a whole entry that this version doesn't know" {
   var history = History.new()
   expect history.read("{xxh.xxh64(text).hex(16)} {text}\n") fails Unrecognized {}
 }
+
+fn history_of(batches: [Int]) -> History {
+  var history = History.new()
+  for batch in batches { history.add(:filing(sample_move("a", batch))) }
+  history
+}
+
+expect history_of([]).newest_batch().is_empty()
+expect history_of([5, 7, 6, 7]).newest_batch() == [2, 4]
+expect history_of([0; 9]).chosen(["7-9", "4", "8", "2-2"]) == [2, 4, 7, 8, 9]
+
+test "a word that isn't a number or a range is named" {
+  word =
+    each("", "x", "-1", "1-", "+1", "2-1", "1-2-3", "1.0", "1,2", " 1", "1-99999999999999999999")
+  expect history_of([0; 3]).chosen(["1", word]) fails BadChoice.malformed(word)
+}
+
+test "so is a number that isn't on record" {
+  (word, number) = each(("0", "0"), ("4", "4"), ("0-2", "0"), ("2-999999999999", "999999999999"))
+  expect history_of([0; 3]).chosen(["1", word]) fails BadChoice.unrecorded(number)
+}

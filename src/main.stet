@@ -11,10 +11,12 @@ import zone { UnknownZone }
 import ./disk { NoWatchesLeft }
 import ./explaining
 import ./filing { Filer }
+import ./history { BadChoice }
 import ./planner { WatchedTwice }
 import ./record { NotARecord, Record }
 import ./rules_file { Mistake, Origin, RuleBook }
 import ./settling { Settling }
+import ./undoing
 import ./watching
 import ./wording
 
@@ -35,8 +37,8 @@ claim never uses files except [
   io.remove_folder_if_empty,
 ]
 
-// There's one way to move a file, so the claims along it cover every move. All else that's done is
-// to keep the record, and to bring back a file that a move had hidden.
+// A file is only moved to file it or to undo that, so the claims there cover every move. All else
+// that's done is to keep the record, and to bring back a file that a move had hidden.
 claim never uses files except [
   files.read,
   disk.move,
@@ -47,7 +49,7 @@ claim never uses files except [
   record.Turn.withdraw,
 ]
 
-claim never uses disk.move except [Filer.file]
+claim never uses disk.move except [Filer.file, undoing.undo_move]
 claim never uses Filer.file except [Filer.handle]
 claim never uses io.rename except [disk.set_aside]
 
@@ -76,6 +78,8 @@ type Command =
   | run(rules: cli.File)  // file what's there now, once it has settled
   | watch(rules: cli.File)  // keep filing until stopped
   | history(rules: cli.File, Listing)  // list the moves that have been made
+  // take back moves, as in 4 7-9, or else the last run's
+  | undo(rules: cli.File, moves: List<Text>)
 
 data Explain {
   why: Bool,  // also say why each earlier rule lost
@@ -92,7 +96,7 @@ Explain is cli.Cli
 fn Command.rules_file(self) -> cli.File {
   match self {
     :check(file) | :explain(file, _) | :run(file) | :watch(file) => file
-    :history(file, _) => file
+    :history(file, _) | :undo(file, _) => file
   }
 }
 
@@ -174,16 +178,36 @@ fn watch(book: RuleBook, take moves: Record) -> u8 {
   0
 }
 
-fn history(moves: Record, options: Listing) -> u8 {
+fn list_moves(moves: Record, options: Listing) -> u8 {
   claim never uses files except [files.read]
 
   local = if options.when { some(zone.local(system.time_zone())) } else { none }
   for at, move in moves.history.moves {
     time = if local is some(here) { here.format(" %Y-%m-%d %H:%M", move.time) } else { "" }
-    print("{at + 1}{time} {wording.recorded_line(moves, move)}")
+    ending = if moves.history.undone.has(at + 1) { ", undone" } else { "" }
+    print("{at + 1}{time} {wording.recorded_line(moves, move)}{ending}")
   }
 
   0
+}
+
+fn undo(take moves: Record, words: [Text]) -> u8 {
+  moves.catch_up(forever)
+  numbers = if words.is_empty() {
+    moves.history.newest_batch()
+  } else {
+    moves.history.chosen(words)
+  }
+
+  var exit_code: u8 = 0, has_any = false
+  until_stopped(() => undoing.undo(edit moves, numbers, (number, path, verdict) => {
+    has_any = true
+    if verdict is not :went_to(_) { exit_code = 1 }
+    print(wording.undo_line(number, path, verdict))
+  }))
+
+  if not has_any { print("nothing to undo") }
+  exit_code
 }
 
 // A signal cancels the work, so that it stops between two files, and then ends the program.
@@ -205,7 +229,8 @@ fn perform(command: Command) -> u8 {
     :explain(_, options) => explain(load_and_warn(file), options)
     :run(_) => run(load_and_warn(file), moves)
     :watch(_) => watch(load_and_warn(file), moves)
-    :history(_, options) => history(moves, options)
+    :history(_, options) => list_moves(moves, options)
+    :undo(_, words) => undo(moves, words)
   }
 }
 
@@ -216,6 +241,8 @@ fn main() -> u8 {
       Mistake(mistake) => at_line(command.rules_file(), mistake.line, mistake.reason)
       WatchedTwice(twice) => "filer: {twice.first} and {twice.second} are the same folder"
       NotARecord(other) => "filer: {other.path} isn't filer's record of moves, or is damaged"
+      BadChoice(:malformed(word)) => "filer: {word} isn't a number, or a range such as 7-9"
+      BadChoice(:unrecorded(number)) => "filer: move {number} isn't on record"
       NoWatchesLeft(refusal) => "filer: {refusal}"
       UnknownZone(unknown) => "filer: {unknown}"
       io.Error(error) => "filer: {error}"

@@ -964,7 +964,7 @@ const not_a_record = "filer: .rules.moves isn't filer's record of moves, or is d
 test "a record that isn't filer's stops every command but check" with scenarios {
   with_paths(["D/a.txt"], () => {
     write_file(".rules.moves", "my own notes on chess\n")
-    command = each("run", "watch", "explain", "history")
+    command = each("run", "watch", "explain", "history", "undo")
     expect run_command("{command} rules") == CommandResult { exit_code: 2, stderr: not_a_record }
     expect run_command("check rules").exit_code == 0
     expect read_file(".rules.moves") == "my own notes on chess\n"
@@ -1074,5 +1074,116 @@ test "however a run is cut off, each move is on record, and at most one more" wi
     both: List<Text> = [`1 in/a -> out/new/a (2) (rule "a")`, `2 in/b -> out/b/b (rule "b")`]
     expect listed == both.first_items(listed.size)
     expect made <= listed.size <= made + if ending is :signaled { 0 } else { 1 }
+  })
+}
+
+// Plays a scene in which these files have been filed from D to O.
+fn with_filed(paths: [Str], scene: fn()) {
+  with_paths(paths, () => {
+    expect run_command("run rules").exit_code == 0
+    scene()
+  })
+}
+
+test "undo takes back the newest run, and then has nothing left" with scenarios {
+  with_paths(["D/a"], () => {
+    expect run_command("undo rules") == CommandResult { stdout: "nothing to undo\n" }
+    expect read_file(".rules.moves") is none
+    if each(false, true) { _ = start_command("watch rules") } else { _ = run_command("run rules") }
+    wait(10s)
+    for name in ["b", "c"] { write_file("D/{name}", name) }
+    wait(10s)
+    _ = run_command("run rules")
+    kill()
+    expect run_command("undo rules")
+      == CommandResult { stdout: lines(["O/c -> D/c (undo 3)", "O/b -> D/b (undo 2)"]) }
+    expect run_command("undo rules {each("", "2-3")}").stdout == "nothing to undo\n"
+    expect all_files() == [("D/b", "b"), ("D/c", "c"), ("O/a", "D/a")]
+  })
+}
+
+test "a wrong number is named before anything changes" with scenarios {
+  with_filed(["D/a"], () => {
+    word = each("99", "0", "1-99", "x", "-1", "2-1")
+    result = run_command("undo rules 1 {word}")
+    expect result.exit_code == 2 and result.stdout.is_empty()
+    expect result.stderr.contains(word.trim_prefix("1-")) and all_files() == [("O/a", "D/a")]
+  })
+}
+
+test "a file goes straight back, to a folder that's made again, without the rules" with scenarios {
+  rules =
+    "watch a\nwatch b\nrule on\nin a\nmove b\nrule off\nmove out/\{ext}\nrename {each("x", ".x")}"
+  with_rules("", [("conf/rules", rules), ("conf/a/1.txt", "one")], () => {
+    if each(false, true) {
+      main_host().edit_disk(disk => {
+        disk.folders["conf/out"] = true
+        disk.mount("conf/out")
+      })
+    }
+
+    _ = run_command("run /here/conf/rules")
+    remove_file("conf/rules")
+    main_host().edit_disk(disk => { _ = disk.folders.swap_remove("conf/a") })
+    expect not main_host().edit_disk(disk => disk.is_folder("conf/a"))
+    expect run_command("undo conf/rules").stdout.ends_with("x -> conf/a/1.txt (undo 1)\n")
+    expect copies_of("one") == ["conf/a/1.txt"]
+    expect main_host().edit_disk(disk => disk.is_folder("conf/out/txt"))
+  })
+}
+
+test "it gets a number if its old name is taken or waited for" with scenarios {
+  with_filed(["D/a.txt"], () => {
+    write_file(each("D/a.txt", "D/a.txt.part", "D/a.Tag.txt.part", "D/a.txt/inner"), "rival")
+    write_file("D/a (2).txt.crdownload", "")
+    expect run_command("undo rules").stdout == lines(["O/a.txt -> D/a (3).txt (undo 1)"])
+    expect copies_of("rival").size == 1
+  })
+}
+
+test "a file that has changed, gone or got a companion stays, and can be tried again"
+    with scenarios {
+  with_filed(["D/a", "D/b", "D/c", "D/d", "D/e", "D/f"], () => {
+    wait(1s)
+    write_file("O/f", "D/f")
+    remove_file("O/e")
+    remove_file("O/d")
+    write_file("O/d/inner", "")
+    write_file("O/c.part", "")
+    write_file("O/b.st", "")
+    expect run_command("undo rules") == CommandResult {
+      exit_code: 1,
+      stdout: lines([
+        "move 6 isn't undone: O/f has changed",
+        "move 5 isn't undone: O/e has gone",
+        "move 4 isn't undone: O/d has changed",
+        "O/c stays: c.part is still downloading",
+        "O/b stays: b.st is still downloading",
+        "O/a -> D/a (undo 1)",
+      ]),
+    }
+
+    remove_file("O/c.part")
+    expect run_command("undo rules 1 3") == CommandResult { stdout: "O/c -> D/c (undo 3)\n" }
+    expect history_lines().map(line => line.ends_with(", undone"))
+      == [true, false, true, false, false, false]
+  })
+}
+
+test "so does one that has a writer, or that can't be moved" with scenarios {
+  with_far_move(() => {
+    _ = run_command("run rules")
+    set_mode("in", 0o555)
+    result = run_command("undo rules")
+    expect result.exit_code == 1 and result.stdout.starts_with("out/a.txt failed: ")
+    set_mode("in", 0o755)
+    _ = start_command("", program: "append_late out")
+    wait(1s)
+    expect run_command("undo rules") == CommandResult {
+      exit_code: 1,
+      stdout: "out/a.txt stays: a program has it open for writing\n",
+    }
+
+    expect history_lines() == [`1 in/a.txt -> out/a.txt (rule "all")`]
   })
 }

@@ -37,6 +37,9 @@ pub fn Planner.new(book: RuleBook) -> Planner {
   Planner { watched: book.watched }
 }
 
+// This one only finds free names.
+pub fn Planner.without_rules() -> Planner { Planner { watched: [] } }
+
 // A folder that can't be reached is reported when it's listed.
 fn watched_identity(base: Str) -> Identity? {
   some(disk.identity(Folder { base })) catch _ { none }
@@ -151,16 +154,25 @@ fn Planner.land(edit self, wish: Place, own: Place) -> Place {
   if plain == own or not @is_taken(plain) { return plain }
   if folder == own.folder and names.is_numbered(own.name, wish.name) { return own }
   if disk.is_same_name(plain, own) { return own }
+  @numbered_place(plain, own)
+}
 
+// Returns `wish` if it's free, or else the first free place with a number.
+pub fn Planner.free_place(edit self, wish: Place) -> Place {
+  if @is_taken(wish) { @numbered_place(wish, none) } else { wish }
+}
+
+// Returns the first place with a number that's free, or that's the file's `own`.
+fn Planner.numbered_place(edit self, plain: Place, own: Place?) -> Place {
   var number = @next_number.get(plain.text()) else 2
   loop {
-    place = Place { folder, name: names.numbered(wish.name, number) }
+    place = Place { ..plain, name: names.numbered(plain.name, number) }
     if not @is_taken(place) {
       @next_number[plain.text()] = number
       return place
     }
 
-    if disk.is_same_name(place, own) { return own }
+    if own is some(current) and disk.is_same_name(place, current) { return current }
     @passed_over.get_or_insert(place.text(), []).push_unique((plain.text(), number))
     number += 1
   }

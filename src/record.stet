@@ -1,5 +1,6 @@
 // The file beside the rules in which moves are recorded. Any number of commands may share it.
 import io
+import system { FsError }
 import tasks
 import ./disk
 import ./history { Entry, History, Unrecognized }
@@ -15,7 +16,7 @@ pub type Record {
   pub readonly history: History = History.new(),
   end: Size = 0,
   last_line: List<u8> = [],
-  last_written: Text = "",  // the last line that this command has written and synced
+  last_synced: List<u8> = [],  // the last line that this command knows to be on the disk
 }
 
 pub data NotARecord { path: Text }
@@ -31,17 +32,20 @@ pub fn Record.open(folder: Str, name: Str) -> Record {
 // Spells a place in the history as a run would from the current folder.
 pub fn Record.located(self, place: Place) -> Place { rules_file.located(@place.folder.base, place) }
 
+pub fn Record.error(self, reason: FsError) -> io.Error { io.error(disk.path(@place), reason) }
+
 pub fn Record.exists(self) -> Bool {
   found = io.stat_no_follow(disk.path(@place)) else return false
   if found.kind is not :file { fail NotARecord { path: @place.text() } }
   true
 }
 
-// Reads what has been added since the last time.
-pub fn Record.catch_up(edit self) {
+// Reads what has been added since the last time. If a move is still under way after `wait`, that's
+// read too, though it may yet be withdrawn.
+pub fn Record.catch_up(edit self, wait: Duration = reader_wait) {
   if not @exists() { return @forget() }
   file = io.open(disk.path(@place))
-  file.lock(reader_wait, shared: true) catch io.Error { reason: :busy, .. } {}
+  file.lock(wait, shared: true) catch io.Error { reason: :busy, .. } {}
   @read_on(file)
 }
 
@@ -96,7 +100,11 @@ pub fn Record.take_turn(edit self) -> Turn {
   if @end == 0 { log.add(history.header) }
 
   // A command may have been killed before its sync. Only the last entry may ever be in doubt.
-  if @last_line != @last_written.bytes { log.sync() }
+  if @last_line != @last_synced {
+    log.sync()
+    @last_synced = @last_line
+  }
+
   Turn { last_start: log.size, log }
 }
 
@@ -105,7 +113,7 @@ pub fn Record.write(edit self, edit turn: Turn, entry: Entry) {
   turn.last_start = turn.log.size
   turn.log.add(line)
   turn.log.sync()
-  @last_written = line
+  @last_synced = line.into_bytes()
 }
 
 // Takes back the last entry that was written, because what it tells of wasn't done.

@@ -6,6 +6,7 @@ import ./route { Route, follow }
 import ./rules { File, Rule }
 import ./rules_file { RuleBook }
 import ./survey { Hold, Outcome }
+import ./undoing { Verdict }
 
 // Something that's wrong with the rule that starts at `line`.
 pub data Warning { line: Int, text: Text }
@@ -46,6 +47,16 @@ pub fn outcome_line(all: [Rule], path: Str, outcome: Outcome) -> Text {
     } else {
       "{path} stays: {stay_reason(all, path, route)}"
     }
+  }
+}
+
+pub fn undo_line(number: Int, path: Str, verdict: Verdict) -> Text {
+  match verdict {
+    :went_to(back) => "{path} -> {back.text()} (undo {number})"
+    :changed => "move {number} isn't undone: {path} has changed"
+    :gone => "move {number} isn't undone: {path} has gone"
+    :held(hold) => outcome_line([], path, :held(hold))
+    :failed(error) => outcome_line([], path, :failed(error))
   }
 }
 
