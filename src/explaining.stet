@@ -2,12 +2,13 @@
 import zone { Zone }
 import ./disk { Stamp }
 import ./planner { Planner }
+import ./record { Record }
 import ./rules { Place }
 import ./rules_file { RuleBook }
 import ./survey { Outcome }
 
 // Calls `report` with the path and outcome of each entry, and of each folder that can't be listed.
-pub fn explain(book: RuleBook, local: Zone, report: fn(Str, Outcome)) {
+pub fn explain(book: RuleBook, local: Zone, record: Record, report: fn(Str, Outcome)) {
   var plans = Planner.new(book)
   for folder in book.watched {
     sightings = survey.look_in(folder) catch e {
@@ -20,7 +21,7 @@ pub fn explain(book: RuleBook, local: Zone, report: fn(Str, Outcome)) {
         :held(hold) => :held(hold)
         :failed(error) => :failed(error)
         :candidate(stamp) => {
-          predict(book, local, edit plans, sighting.place, stamp) catch e { :failed(e) }
+          predict(book, local, record, edit plans, sighting.place, stamp) catch e { :failed(e) }
         }
       }
 
@@ -32,10 +33,12 @@ pub fn explain(book: RuleBook, local: Zone, report: fn(Str, Outcome)) {
 fn predict(
   book: RuleBook,
   local: Zone,
+  record: Record,
   edit plans: Planner,
   place: Place,
   stamp: Stamp,
 ) -> Outcome {
+  if record.hold_on(place, stamp) is some(number) { return :held(:undone(number)) }
   if disk.is_being_written(place) { return :held(:being_written) }
   opening = disk.read_opening(place, rules.opening_size(book.rules))
   file = planner.describe(place, stamp, opening, Clock.now(), local)

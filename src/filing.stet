@@ -6,7 +6,7 @@ import ./disk { Readiness, Stamp }
 import ./hiding
 import ./history { Likeness, Move }
 import ./planner { Planner }
-import ./record { Record }
+import ./record { Record, Turn }
 import ./route { Route, never_goes_back }
 import ./rules { Place }
 import ./rules_file { RuleBook }
@@ -65,6 +65,11 @@ fn Filer.look(edit self, report: fn(Str, Outcome)) -> List<Sighting> {
     sightings.append(recover_and_look_in(folder, report)) catch e { report(folder, :failed(e)) }
   }
 
+  // An undo is recorded before its file arrives, so this knows of any that were just listed.
+  @record.catch_up() catch io.Error(e) {
+    if e.reason is not :canceled { report(@record.text(), :failed(e)) }
+  }
+
   for sighting in sightings {
     if sighting.standing is :candidate(stamp) { stamps[sighting.place.text()] = stamp }
   }
@@ -105,6 +110,8 @@ fn Filer.handle(edit self, edit plans: Planner, sighting: Sighting) -> Outcome? 
     :candidate(stamp) => stamp
   }
 
+  undone = @record.hold_on(place, stamp) catch e { return :failed(e) }
+  if undone is some(number) { return :held(:undone(number)) }
   if not @settling.is_due(place.text(), stamp, Clock.monotonic()) { return :held(:settling) }
   @file(edit plans, place, stamp) catch io.Error(e) {
     has_gone = e.reason is :missing and disk.has_gone(place)
@@ -153,7 +160,11 @@ fn Filer.file(edit self, edit plans: Planner, place: Place, stamp: Stamp) -> Out
     if route.is_at_rest() { return :routed(file, route) }
     if disk.is_being_written(place) { return :held(:being_written) }
     destination = route.destination() else return :routed(file, route)
-    state = @move_on_record(edit plans, place, stamp, destination, route) catch io.Error(e) {
+
+    // No undo can come between this look at the holds and the move.
+    var turn = @record.take_turn()
+    if @record.hold_on(place, stamp) is some(number) { return :held(:undone(number)) }
+    state = @move_on_record(edit turn, edit plans, place, stamp, destination, route) catch e {
       if e.reason is :exists and attempts < max_attempts { continue }
       fail e
     }
@@ -173,6 +184,7 @@ fn Filer.file(edit self, edit plans: Planner, place: Place, stamp: Stamp) -> Out
 // The move is written down first, so that no crash can keep it off the record.
 fn Filer.move_on_record(
   edit self,
+  edit turn: Turn,
   edit plans: Planner,
   from: Place,
   stamp: Stamp,
@@ -182,7 +194,6 @@ fn Filer.move_on_record(
   entry = route.steps.first_where(step => step.to.folder == to.folder)
     else panic("some step leads to the destination")
   last_rule = route.steps[route.steps.size - 1].rule
-  var turn = @record.take_turn()
   move = Move {
     batch: @batch,
     time: Clock.now(),
@@ -192,6 +203,7 @@ fn Filer.move_on_record(
     likeness: Likeness.of(stamp),
   }
 
+  @record.end_lapsed_holds(edit turn, to, move.likeness)
   @record.write(edit turn, :filing(move))
   state = disk.move(edit plans.lookout, from, stamp, to, entry.wish.folder) catch e {
     if e.reason is :exists or not disk.may_have_moved(from, stamp, to) { turn.withdraw() }

@@ -19,7 +19,7 @@ fn file_paths() -> List<Text> { Fs.files.keys().filter(path => path != ".rules.m
 fn run_lines(text: Str) -> List<Text> {
   book = book_of(text)
   var explained = List<Text>(), lines = List<Text>()
-  explaining.explain(book, Zone.new_utc(), (path, outcome) => {
+  explaining.explain(book, Zone.new_utc(), Record.open(".", "rules"), (path, outcome) => {
     if path.cut_last('/').0 == "in" {
       explained.push(wording.outcome_line(book.rules, path, outcome))
     }

@@ -24,25 +24,44 @@ pub data Move {
   likeness: Likeness,
 }
 
-// The file of this move goes to `back`.
+// The file of this move goes to `back`, and is held there.
 pub data Undo { number: Int, back: Place }
 
 // `filing` and `undoing` are written before the file is moved.
-pub type Entry = filing(Move) | undoing(Undo) | undone(Int)
+pub type Entry = filing(Move) | undoing(Undo) | undone(Int) | released(List<Undo>)
 
 pub Entry is Json { is_saved = true }
 
 // Move number 1 is the first of `moves`.
-pub type History { pub readonly moves: List<Move> = [], pub readonly undone: Set<Int> = Set() }
+pub type History {
+  pub readonly moves: List<Move> = [],
+  pub readonly undone: Set<Int> = Set(),
+  // The undos that haven't been released, by the names that they gave. Their files may have gone.
+  holds: Map<Text, List<Undo>> = Map(),
+}
 
 pub fn History.new() -> History { History {} }
 
 pub fn History.add(edit self, take entry: Entry) {
   match take entry {
     :filing(move) => @moves.push(move)
-    :undoing(undo) => if not @has(undo.number) { fail Unrecognized {} }
+    :undoing(undo) => {
+      if not @has(undo.number) { fail Unrecognized {} }
+      @holds.get_or_insert(undo.back.name, []).push(undo)
+    }
     :undone(number) => _ = @undone.add(number)
+    :released(undos) => for undo in undos { @end_hold(undo) }
   }
+}
+
+fn History.end_hold(edit self, undo: Undo) {
+  if edit @holds.get(undo.back.name) is some(named) { named.retain(other => other != undo) }
+}
+
+// Returns the holds on a file with this name and likeness, in any folder.
+pub fn History.holds_on(self, name: Str, likeness: Likeness) -> List<Undo> {
+  named = @holds.get(name) else return []
+  named.filter(undo => @moves[undo.number - 1].likeness == likeness)
 }
 
 fn History.has(self, number: Int) -> Bool { 1 <= number <= @moves.size }

@@ -146,11 +146,11 @@ fn check(file: cli.File, book: RuleBook) -> u8 {
   0
 }
 
-fn explain(book: RuleBook, options: Explain) -> u8 {
+fn explain(book: RuleBook, moves: Record, options: Explain) -> u8 {
   claim never uses files except [files.read]
 
   var exit_code: u8 = 0
-  explaining.explain(book, zone.local(system.time_zone()), (path, outcome) => {
+  explaining.explain(book, zone.local(system.time_zone()), moves, (path, outcome) => {
     if outcome.is_problem() { exit_code = 1 }
     print(wording.outcome_line(book.rules, path, outcome))
     if options.why and outcome is :routed(file, _) {
@@ -226,7 +226,7 @@ fn perform(command: Command) -> u8 {
   moves = open_record(file)
   match command {
     :check(_) => panic("it's been done")
-    :explain(_, options) => explain(load_and_warn(file), options)
+    :explain(_, options) => explain(load_and_warn(file), moves, options)
     :run(_) => run(load_and_warn(file), moves)
     :watch(_) => watch(load_and_warn(file), moves)
     :history(_, options) => list_moves(moves, options)

@@ -12,7 +12,14 @@ import ./model
 // Plays a scene on a machine that has these files, and the rules in a file called rules.
 fn with_rules(rules: Str, files: [(Str, [u8])] = [], scene: fn()) {
   all_files = [("rules", rules.bytes[..])] + files
-  scenarios.run(main, autostart: false, settings: ["HOME=/here/home"], files: all_files, scene)
+  scenarios.run(
+    main,
+    autostart: false,
+    settings: ["HOME=/here/home"],
+    files: all_files,
+    other_programs: mover,
+    scene,
+  )
 }
 
 fn lines(texts: [Str]) -> Text { texts.map(text => "{text}\n").join("") }
@@ -383,12 +390,15 @@ const max_operations = 520
 
 // Pauses a run before each of its file operations in turn, and calls `meanwhile`. Its result is
 // none if the run had ended by then.
-fn run_with_pause<R: Copy>(meanwhile: concurrent fn() -> R) -> (CommandResult, R?) {
+fn run_with_pause<R: Copy>(
+  meanwhile: concurrent fn() -> R,
+  command: Str = "run rules",
+) -> (CommandResult, R?) {
   operation = each(1..=max_operations)
   (result, other) = sim.pause_at_file_operation(
     operation,
     5s,  // A second run may wait for the first's lock. A far longer pause times out a copy.
-    () => run_command("run rules"),
+    () => run_command(command),
     _ => meanwhile(),
   )
 
@@ -1185,5 +1195,111 @@ test "so does one that has a writer, or that can't be moved" with scenarios {
     }
 
     expect history_lines() == [`1 in/a.txt -> out/a.txt (rule "all")`]
+  })
+}
+
+const a_is_held = "D/a stays: move 1 was undone\n"
+
+test "an undone file is held, however the rules change or spell its folder" with scenarios {
+  with_filed(["D/a"], () => {
+    _ = run_command("undo rules")
+    for command in ["explain rules --why", "run rules"] {
+      expect run_command(command) == CommandResult { stdout: a_is_held }
+    }
+
+    write_file("rules", "watch /here/O/../D\nrule all\n{each("keep", "rename b", `move {ext}`)}")
+    expect run_command("run rules") == CommandResult { stdout: "/here/O/../{a_is_held}" }
+  })
+}
+
+test "it's filed again once it changes, and so is another file of that name" with scenarios {
+  with_filed(["D/a"], () => {
+    _ = run_command("undo rules")
+    wait(1s)
+    write_file("D/a", each("D/a", "longer"))
+    expect run_command("run rules").stdout == lines([`D/a -> O/a (rule "all")`])
+    expect history_lines() == [`1 D/a -> O/a (rule "all"), undone`, `2 D/a -> O/a (rule "all")`]
+  })
+}
+
+test "a hold doesn't bind its file's twin in another folder" with scenarios {
+  with_rules("watch D\nwatch E\nrule all\nmove O", [("D/a", ""), ("E/a", "")], () => {
+    write_file("rules", "watch D\nrule all\nmove O")
+    _ = run_command("run rules")
+    _ = run_command("undo rules")
+    write_file("rules", "watch D\nwatch E\nrule all\nmove O")
+    expect run_command("run rules").stdout == a_is_held + lines([`E/a -> O/a (rule "all")`])
+  })
+}
+
+test "an earlier move's undoing takes a held file further back, and ends that hold" with scenarios {
+  with_filed(["D/a"], () => {
+    write_file("rules", "watch O\nrule all\nmove P")
+    _ = run_command("run rules")
+    expect run_command("undo rules").stdout == "P/a -> O/a (undo 2)\n"
+    expect run_command("run rules").stdout == "O/a stays: move 2 was undone\n"
+    expect run_command("undo rules 1").stdout == "O/a -> D/a (undo 1)\n"
+    rename("D/a", "O/a")
+    expect run_command("run rules").stdout == lines([`O/a -> P/a (rule "all")`])
+  })
+}
+
+// This is the program called "FROM TO", with which the owner moves a file.
+fn mover(program: Str) -> u8 {
+  here: Path = "."
+  [from, to] = program.split(' ').filter_map(word => here.inside(word)) else panic("it names two")
+  io.rename_new(from, to) catch _ { return 1 }
+
+  0
+}
+
+fn rename(from: Str, to: Str) {
+  expect run_command("", program: "{from} {to}").exit_code == 0
+}
+
+test "a file that its owner has renamed isn't held when a rule gives it that name" with scenarios {
+  with_filed(["D/a"], () => {
+    _ = run_command("undo rules")
+    rename("D/a", "D/b")
+    write_file("rules", "watch D\nrule all\nrename a")
+    expect run_command("run rules").stdout == lines([`D/b -> D/a (rule "all")`])
+    expect run_command("run rules") == CommandResult {}
+  })
+}
+
+test "watch leaves an undone file, and says nothing, whenever the undo comes" with scenarios {
+  set_time_limit(120s)
+  with_far_move(() => {
+    filer = start_command("watch rules")
+    (_, undone) = sim.pause_at_file_operation(
+      each(1..=max_operations),
+      5s,
+      () => wait(3s),
+      _ => run_command("undo rules"),
+    )
+
+    wait(10s)
+    printed = (undone?.stdout else "") + run_command("undo rules").stdout
+    expect printed.count("out/a.txt -> in/a.txt (undo 1)") == 1
+    wait(2m)
+    expect all_files() == [("in/a.txt", "first")]
+    expect filer.stdout() == lines([`in/a.txt -> out/a.txt (rule "all")`])
+  })
+}
+
+// Pauses an undo before each of its file operations in turn, and calls `meanwhile`.
+fn undo_with_pause<R: Copy>(meanwhile: concurrent fn() -> R) -> (CommandResult, R?) {
+  expect run_command("run rules").exit_code == 0
+  run_with_pause(meanwhile, "undo rules")
+}
+
+test "nor does a run or a second undo take it, at any moment of the undo" with scenarios {
+  set_time_limit(120s)
+  other = each("run rules", "undo rules")
+  with_far_move(() => {
+    (first, second) = undo_with_pause(() => run_command(other))
+    expect first.exit_code == 0 and (second is none or second?.exit_code == 0)
+    expect (first.stdout + (second?.stdout else "")).count(" -> ") == 1
+    expect all_files() == [("in/a.txt", "first")]
   })
 }

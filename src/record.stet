@@ -2,8 +2,8 @@
 import io
 import system { FsError }
 import tasks
-import ./disk
-import ./history { Entry, History, Unrecognized }
+import ./disk { Stamp }
+import ./history { Entry, History, Likeness, Undo, Unrecognized }
 import ./rules { Folder, Place }
 import ./rules_file
 
@@ -32,11 +32,31 @@ pub fn Record.open(folder: Str, name: Str) -> Record {
 // Spells a place in the history as a run would from the current folder.
 pub fn Record.located(self, place: Place) -> Place { rules_file.located(@place.folder.base, place) }
 
+// Returns the number of the move whose undoing holds the file that's at `place`.
+pub fn Record.hold_on(self, place: Place, stamp: Stamp) -> Int? {
+  @holds_at(place, Likeness.of(stamp)).last()?.number
+}
+
+// The rules may have come to spell the folder in another way.
+fn Record.holds_at(self, place: Place, likeness: Likeness) -> List<Undo> {
+  var found = List<Undo>()
+  for undo in @history.holds_on(place.name, likeness) {
+    folder = @located(undo.back).folder
+    if folder == place.folder or disk.identity(folder) == disk.identity(place.folder) {
+      found.push(undo)
+    }
+  }
+
+  found
+}
+
+pub fn Record.text(self) -> Text { @place.text() }
+
 pub fn Record.error(self, reason: FsError) -> io.Error { io.error(disk.path(@place), reason) }
 
 pub fn Record.exists(self) -> Bool {
   found = io.stat_no_follow(disk.path(@place)) else return false
-  if found.kind is not :file { fail NotARecord { path: @place.text() } }
+  if found.kind is not :file { fail NotARecord { path: @text() } }
   true
 }
 
@@ -60,7 +80,7 @@ fn Record.read_on(edit self, file: io.File) {
   file.read_with(at: @end, chunk => lines.extend(chunk))
   size = @history.read(lines) catch Unrecognized(_) {
     @forget()
-    fail NotARecord { path: @place.text() }
+    fail NotARecord { path: @text() }
   }
 
   if size == 0 { return }
@@ -78,7 +98,7 @@ fn Record.read_header(edit self, file: io.File) -> Bool {
     return true
   }
 
-  if not header.starts_with(opening) { fail NotARecord { path: @place.text() } }
+  if not header.starts_with(opening) { fail NotARecord { path: @text() } }
   false
 }
 
@@ -122,4 +142,11 @@ pub fn Turn.withdraw(edit self) {
     @log.cut_to(@last_start)
     @log.sync()
   })
+}
+
+// Ends the holds on such a file at `place`, if nothing is there. They would otherwise catch the
+// file when a later move put it there.
+pub fn Record.end_lapsed_holds(edit self, edit turn: Turn, place: Place, likeness: Likeness) {
+  lapsed = @holds_at(place, likeness)
+  if not lapsed.is_empty() and not disk.exists(place) { @write(edit turn, :released(lapsed)) }
 }

@@ -7,7 +7,14 @@ import ./route { Route }
 import ./rules { File, Folder, Place }
 
 // Why something stays where it is, whatever the rules say.
-pub type Hold = not_a_file | hidden | unfinished | companion(Text) | being_written | settling
+pub type Hold =
+  | not_a_file
+  | hidden
+  | unfinished
+  | companion(Text)
+  | being_written
+  | settling
+  | undone(Int)  // the move with this number was undone
 
 pub type Standing = candidate(Stamp) | held(Hold) | failed(io.Error)
 

@@ -44,6 +44,7 @@ pub fn undo_move(edit record: Record, edit plans: Planner, number: Int, move: Mo
     // `disk.move` looks again, but by then it has made the folder.
     if refusal(disk.readiness(edit plans.lookout, from, stamp)) is some(verdict) { return verdict }
     to = plans.free_place(record.located(move.from))
+    record.end_lapsed_holds(edit turn, to, move.likeness)
     record.write(edit turn, :undoing(Undo { number, back: Place { ..move.from, name: to.name } }))
     state = disk.move(edit plans.lookout, from, stamp, to, to.folder) catch e {
       if e.reason is :exists {
@@ -61,6 +62,7 @@ pub fn undo_move(edit record: Record, edit plans: Planner, number: Int, move: Mo
 
     plans.vacate(from)
     record.write(edit turn, :undone(number))
+    record.end_lapsed_holds(edit turn, from, move.likeness)
     return :went_to(to)
   }
 }
