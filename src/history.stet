@@ -64,6 +64,11 @@ pub fn History.holds_on(self, name: Str, likeness: Likeness) -> List<Undo> {
   named.filter(undo => @moves[undo.number - 1].likeness == likeness)
 }
 
+// Returns every hold, with the oldest move's first.
+pub fn History.all_holds(self) -> List<Undo> {
+  @holds.values().flat_map(named => named).sorted_by(undo => undo.number)
+}
+
 fn History.has(self, number: Int) -> Bool { 1 <= number <= @moves.size }
 
 // Returns the numbers of the newest move and the rest of its batch, oldest first. Another command's

@@ -78,8 +78,8 @@ type Command =
   | run(rules: cli.File)  // file what's there now, once it has settled
   | watch(rules: cli.File)  // keep filing until stopped
   | history(rules: cli.File, Listing)  // list the moves that have been made
-  // take back moves, as in 4 7-9, or else the last run's
-  | undo(rules: cli.File, moves: List<Text>)
+  | undo(rules: cli.File, moves: List<Text>)  // take back the newest run, or moves such as 4 7-9
+  | release(rules: cli.File, moves: List<Text>)  // let the rules file undone files again
 
 data Explain {
   why: Bool,  // also say why each earlier rule lost
@@ -96,7 +96,7 @@ Explain is cli.Cli
 fn Command.rules_file(self) -> cli.File {
   match self {
     :check(file) | :explain(file, _) | :run(file) | :watch(file) => file
-    :history(file, _) | :undo(file, _) => file
+    :history(file, _) | :undo(file, _) | :release(file, _) => file
   }
 }
 
@@ -210,6 +210,15 @@ fn undo(take moves: Record, words: [Text]) -> u8 {
   exit_code
 }
 
+fn release(take moves: Record, words: [Text]) -> u8 {
+  moves.catch_up(forever)
+  numbers = if words.is_empty() { none } else { some(Set.of(moves.history.chosen(words))) }
+  places = undoing.release(edit moves, numbers)
+  for place in places { print("{place.text()} is released") }
+  if places.is_empty() { print("nothing to release") }
+  0
+}
+
 // A signal cancels the work, so that it stops between two files, and then ends the program.
 fn until_stopped<E>(work: fn() fails E) {
   (_, received) = sockets.until_signal([:int, :term, :hup], 10s, work)
@@ -231,6 +240,7 @@ fn perform(command: Command) -> u8 {
     :watch(_) => watch(load_and_warn(file), moves)
     :history(_, options) => list_moves(moves, options)
     :undo(_, words) => undo(moves, words)
+    :release(_, words) => release(moves, words)
   }
 }
 

@@ -974,7 +974,7 @@ const not_a_record = "filer: .rules.moves isn't filer's record of moves, or is d
 test "a record that isn't filer's stops every command but check" with scenarios {
   with_paths(["D/a.txt"], () => {
     write_file(".rules.moves", "my own notes on chess\n")
-    command = each("run", "watch", "explain", "history", "undo")
+    command = each("run", "watch", "explain", "history", "undo", "release")
     expect run_command("{command} rules") == CommandResult { exit_code: 2, stderr: not_a_record }
     expect run_command("check rules").exit_code == 0
     expect read_file(".rules.moves") == "my own notes on chess\n"
@@ -1115,7 +1115,7 @@ test "undo takes back the newest run, and then has nothing left" with scenarios 
 test "a wrong number is named before anything changes" with scenarios {
   with_filed(["D/a"], () => {
     word = each("99", "0", "1-99", "x", "-1", "2-1")
-    result = run_command("undo rules 1 {word}")
+    result = run_command("{each("undo", "release")} rules 1 {word}")
     expect result.exit_code == 2 and result.stdout.is_empty()
     expect result.stderr.contains(word.trim_prefix("1-")) and all_files() == [("O/a", "D/a")]
   })
@@ -1301,5 +1301,104 @@ test "nor does a run or a second undo take it, at any moment of the undo" with s
     expect first.exit_code == 0 and (second is none or second?.exit_code == 0)
     expect (first.stdout + (second?.stdout else "")).count(" -> ") == 1
     expect all_files() == [("in/a.txt", "first")]
+  })
+}
+
+test "release ends holds, oldest move first, and moves nothing" with scenarios {
+  with_filed(["D/a", "D/b", "D/c", "D/d"], () => {
+    nothing = CommandResult { stdout: "nothing to release\n" }
+    expect run_command("release rules") == nothing
+    _ = run_command("undo rules")
+    expect run_command("release rules 2 9").exit_code == 2
+    expect run_command("release rules 3") == CommandResult { stdout: "D/c is released\n" }
+    expect run_command("release rules 3") == nothing
+    rename("D/d", "D/.d")
+    expect run_command("release rules").stdout == lines(["D/a is released", "D/b is released"])
+    rename("D/.d", "D/d")
+    expect all_files().all(((path, text)) => path == text)
+    expect run_command("run rules").stdout.count(" -> ") == 4
+    expect history_lines().map(line => line.ends_with(", undone"))
+      == List.filled_by(8, at => at < 4)
+  })
+}
+
+test "watch files a file once it's released" with scenarios {
+  with_filed(["D/a"], () => {
+    _ = run_command("undo rules")
+    filer = start_command("watch rules")
+    wait(10m)
+    expect run_command("release rules").stdout == "D/a is released\n"
+    wait(70s)
+    expect filer.stdout() == lines([`D/a -> O/a (rule "all")`])
+    expect run_command("undo rules").stdout == "O/a -> D/a (undo 2)\n"
+  })
+}
+
+test "a bad rule is undone, mended and run again" with scenarios {
+  rules = "watch D\nrule invoices\nname invoice-*-*.pdf\nmove Bills/\{1}\nrename \{2}.pdf\n"
+    + "rule rest\nmove O"
+  files: List<(Str, [u8])> = [
+    ("D/a.txt", "a\n"),
+    ("D/b.txt", "b\n"),
+    ("D/c.txt", "c\n"),
+    ("D/invoice-acme-7.pdf", "%PDF-\n"),
+    ("O/a.txt", "an older a\n"),
+  ]
+
+  with_rules(rules, files, () => {
+    first_moves: List<Text> = [
+      `D/a.txt -> O/a (2).txt (rule "rest")`,
+      `D/b.txt -> O/b.txt (rule "rest")`,
+      `D/c.txt -> O/c.txt (rule "rest")`,
+      `D/invoice-acme-7.pdf -> Bills/acme/7.pdf (rule "invoices")`,
+    ]
+    expect run_command("run rules") == CommandResult { stdout: first_moves.join("\n") + "\n" }
+
+    write_file("D/b.txt", "a new b\n")
+    write_file("O/c.txt", "c, edited since\n")
+    expect run_command("undo rules") == CommandResult {
+      exit_code: 1,
+      stdout: lines([
+        "Bills/acme/7.pdf -> D/invoice-acme-7.pdf (undo 4)",
+        "move 3 isn't undone: O/c.txt has changed",
+        "O/b.txt -> D/b (2).txt (undo 2)",
+        "O/a (2).txt -> D/a.txt (undo 1)",
+      ]),
+    }
+
+    expect run_command("run rules") == CommandResult {
+      stdout: lines([
+        "D/a.txt stays: move 1 was undone",
+        "D/b (2).txt stays: move 2 was undone",
+        `D/b.txt -> O/b.txt (rule "rest")`,
+        "D/invoice-acme-7.pdf stays: move 4 was undone",
+      ]),
+    }
+
+    expect run_command("undo rules 5 99")
+      == CommandResult { exit_code: 2, stderr: "filer: move 99 isn't on record\n" }
+    expect run_command("release rules 2-4") == CommandResult {
+      stdout: lines(["D/b (2).txt is released", "D/invoice-acme-7.pdf is released"]),
+    }
+
+    write_file("rules", "watch D\nrule all\nmove P")
+    expect run_command("run rules") == CommandResult {
+      stdout: lines([
+        "D/a.txt stays: move 1 was undone",
+        `D/b (2).txt -> P/b (2).txt (rule "all")`,
+        `D/invoice-acme-7.pdf -> P/invoice-acme-7.pdf (rule "all")`,
+      ]),
+    }
+
+    write_file("rules", "half an edit\n")
+    expect history_lines() == [
+      "1 {first_moves[0]}, undone",
+      "2 {first_moves[1]}, undone",
+      "3 {first_moves[2]}",
+      "4 {first_moves[3]}, undone",
+      `5 D/b.txt -> O/b.txt (rule "rest")`,
+      `6 D/b (2).txt -> P/b (2).txt (rule "all")`,
+      `7 D/invoice-acme-7.pdf -> P/invoice-acme-7.pdf (rule "all")`,
+    ]
   })
 }

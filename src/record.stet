@@ -37,6 +37,12 @@ pub fn Record.hold_on(self, place: Place, stamp: Stamp) -> Int? {
   @holds_at(place, Likeness.of(stamp)).last()?.number
 }
 
+// Returns whether the file that an undo was for is at the place that it was to go back to.
+pub fn Record.is_back(self, undo: Undo) -> Bool {
+  stamp = disk.stamp_at(@located(undo.back)) else return false
+  Likeness.of(stamp) == @history.moves[undo.number - 1].likeness
+}
+
 // The rules may have come to spell the folder in another way.
 fn Record.holds_at(self, place: Place, likeness: Likeness) -> List<Undo> {
   var found = List<Undo>()

@@ -67,6 +67,24 @@ pub fn undo_move(edit record: Record, edit plans: Planner, number: Int, move: Mo
   }
 }
 
+// Ends the holds of these moves, or of all if that's none. Returns the places of the files that
+// were being held.
+pub fn release(edit record: Record, numbers: Set<Int>?) -> List<Place> {
+  claim never uses disk.move
+
+  if chosen_holds(record, numbers).is_empty() { return [] }
+  var turn = record.take_turn()
+  holds = chosen_holds(record, numbers)
+  record.write(edit turn, :released(holds))
+
+  // A file that can't be examined may well be there.
+  holds.filter(undo => record.is_back(undo) catch _ { true }).map(undo => record.located(undo.back))
+}
+
+fn chosen_holds(record: Record, numbers: Set<Int>?) -> List<Undo> {
+  record.history.all_holds().filter(undo => numbers?.has(undo.number) != false)
+}
+
 fn refusal(state: Readiness) -> Verdict? {
   match state {
     :ready => none
