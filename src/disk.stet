@@ -210,13 +210,15 @@ pub fn readiness(edit lookout: Lookout, place: Place, stamp: Stamp) -> Readiness
 // is taken or a download is waiting for it, and never replaces anything.
 //
 // `made` is the new place's folder as its rule spells it. A `watch` line may spell it by a link,
-// which leads nowhere until that's been made.
+// which leads nowhere until that's been made. `tag` is for the file's hidden name, if it has to be
+// copied to another disk.
 pub fn move(
   edit lookout: Lookout,
   from: Place,
   stamp: Stamp,
   to: Place,
   made: Folder,
+  tag: Size,
 ) -> Readiness {
   // Only this file is renamed or copied, only to `to`, and only after a last look at both places.
   // The one other rename of this kind puts back what has been set aside.
@@ -262,7 +264,7 @@ pub fn move(
   state = readiness(edit lookout, from, stamp)
   if state is not :ready { return state }
   io.rename_new(path(from), path(to)) catch io.Error { reason: :cross_device, .. } {
-    return move_to_other_disk(edit lookout, from, stamp, to)
+    return move_to_other_disk(edit lookout, from, stamp, to, tag)
   }
 
   :ready
@@ -300,7 +302,13 @@ spec fn is_staying(from: Place, to: Place) -> Bool {
 type Original { file: io.File, checksum: u64 }
 
 // The copy is whole and durable before the original goes, so a crash can only leave both.
-fn move_to_other_disk(edit lookout: Lookout, from: Place, stamp: Stamp, to: Place) -> Readiness {
+fn move_to_other_disk(
+  edit lookout: Lookout,
+  from: Place,
+  stamp: Stamp,
+  to: Place,
+  tag: Size,
+) -> Readiness {
   // Two runs take turns, or each would make a copy. Anything may have happened during that wait.
   _lock = io.lock("{folder_path(from.folder)}/")
   var opened: Original? = open_original(from)
@@ -311,7 +319,7 @@ fn move_to_other_disk(edit lookout: Lookout, from: Place, stamp: Stamp, to: Plac
   // A signal mustn't stop this halfway.
   as_cleanup(() => {
     original = opened.take() else panic("a cleanup runs once")
-    remove_one_of_two(edit lookout, original, from, stamp, to)
+    remove_one_of_two(edit lookout, original, from, stamp, to, tag)
   })
 }
 
@@ -334,12 +342,13 @@ fn remove_one_of_two(
   from: Place,
   stamp: Stamp,
   to: Place,
+  tag: Size,
 ) -> Readiness {
   duplicate = stamp_at(to)
   is_awaited = find_companion(edit lookout, to) is not none
   var state = readiness(edit lookout, from, stamp), home = copy from
   if state is :ready and not is_awaited {
-    hidden = hiding.place_for(from, random_tag())
+    hidden = hiding.place_for(from, tag)
     found = set_aside(from, hidden, stamp) catch e {
       // If the copy stayed after a failure, each retry would add another.
       _ = take_back(to, duplicate, original, undo_set_aside(from, hidden))
@@ -503,6 +512,25 @@ pub fn bring_back(entry: Place) {
   }
 
   _ = io.remove_folder_if_empty(path(entry))
+}
+
+// Brings back the file of `home`, if a move that was cut off has left it hidden under this tag.
+// That needs no listing, and works for a file whose own name is hidden.
+pub fn bring_back_to(home: Place, tag: Size) {
+  claim before io.rename_new(source, _, _) { identical(source, path(hiding.place_for(home, tag))) }
+  claim never uses files except [files.read, io.lock, io.rename_new, io.remove_folder_if_empty]
+
+  hidden = hiding.place_for(home, tag)
+  entry = if hidden.folder == home.folder { path(hidden) } else { folder_path(hidden.folder) }
+  if not io.exists(entry) { return }
+  _lock = io.lock("{folder_path(home.folder)}/")
+  if exists(hidden) { restore(hidden, home) }
+  remove_hiding_folder(home, hidden)
+}
+
+// Makes it durable that this name has come or gone, unless its folder is missing.
+pub fn sync_name(place: Place) {
+  io.sync_parent(path(place)) catch io.Error { reason: :missing | :not_folder, .. } {}
 }
 
 // A download that has begun to wait for the name since the crash would replace the file.

@@ -20,7 +20,7 @@ fn source_stamp() -> Stamp { stamp_at(source) else panic("it's a file") }
 
 fn try_move(from: Place, stamp: Stamp, to: Place) -> Readiness {
   var lookout = Lookout.new()
-  move(edit lookout, from, stamp, to, to.folder)
+  move(edit lookout, from, stamp, to, to.folder, random_tag())
 }
 
 fn place(base: Str, name: Name, below: List<Name> = []) -> Place {
@@ -105,7 +105,7 @@ fn end_copy(meanwhile: fn() fails io.Error) -> Readiness {
   file_details.copy_new("in/a", "usb/a")
   meanwhile()
   var lookout = Lookout.new()
-  remove_one_of_two(edit lookout, original, source, stamp, place("usb", "a"))
+  remove_one_of_two(edit lookout, original, source, stamp, place("usb", "a"), 7)
 }
 
 test "a copy is taken back if the original has changed, or can't be removed" {
@@ -176,7 +176,7 @@ test "a file that took the original's place during the wait for the lock isn't c
   stamp = source_stamp()
   io.save("in/a", "unsettled")
   var lookout = Lookout.new()
-  expect move_to_other_disk(edit lookout, source, stamp, place("usb", "a")) == :changed
+  expect move_to_other_disk(edit lookout, source, stamp, place("usb", "a"), 7) == :changed
   expect io.list_names("usb") == ["old"] and io.read_text("in/a") == "unsettled"
 }
 

@@ -5,16 +5,14 @@ import zone { Zone }
 import ./disk { Readiness, Stamp }
 import ./hiding
 import ./history { Likeness, Move }
-import ./planner { Planner }
+import ./planner { Planner, max_attempts }
 import ./record { Record, Turn }
 import ./route { Route, never_goes_back }
 import ./rules { Place }
 import ./rules_file { RuleBook }
 import ./settling { Settling }
 import ./survey { Outcome, Sighting }
-
-// How many times to pick a name, if another program keeps taking it first.
-pub const max_attempts = 5
+import ./undoing
 
 // A failed move may have been a long copy, so it isn't tried again at once.
 const retry_delay = 5m
@@ -69,6 +67,8 @@ fn Filer.look(edit self, report: fn(Str, Outcome)) -> List<Sighting> {
   @record.catch_up() catch io.Error(e) {
     if e.reason is not :canceled { report(@record.text(), :failed(e)) }
   }
+
+  undoing.recover(edit @record, report)
 
   for sighting in sightings {
     if sighting.standing is :candidate(stamp) { stamps[sighting.place.text()] = stamp }
@@ -205,7 +205,8 @@ fn Filer.move_on_record(
 
   @record.end_lapsed_holds(edit turn, to, move.likeness)
   @record.write(edit turn, :filing(move))
-  state = disk.move(edit plans.lookout, from, stamp, to, entry.wish.folder) catch e {
+  tag = disk.random_tag()
+  state = disk.move(edit plans.lookout, from, stamp, to, entry.wish.folder, tag) catch e {
     if e.reason is :exists or not disk.may_have_moved(from, stamp, to) { turn.withdraw() }
     fail e
   }

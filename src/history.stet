@@ -24,11 +24,15 @@ pub data Move {
   likeness: Likeness,
 }
 
-// The file of this move goes to `back`, and is held there.
-pub data Undo { number: Int, back: Place }
+// The file of this move goes to `back`, and is held there. If that's on another disk, the file
+// hides under `tag` once it's been copied.
+pub data Undo { number: Int, back: Place, tag: Size }
 
 // `filing` and `undoing` are written before the file is moved.
-pub type Entry = filing(Move) | undoing(Undo) | undone(Int) | released(List<Undo>)
+pub type Entry = filing(Move) | undoing(Undo) | ended(tag: Size, Ending) | released(List<Undo>)
+
+// How an undo ended. If it was cut off, a later command says what it found.
+pub type Ending = done | found_back | found_unmoved
 
 pub Entry is Json { is_saved = true }
 
@@ -36,6 +40,11 @@ pub Entry is Json { is_saved = true }
 pub type History {
   pub readonly moves: List<Move> = [],
   pub readonly undone: Set<Int> = Set(),
+  // The undos that haven't ended, by their tags.
+  pub readonly begun: Map<Size, Undo> = Map(),
+  // Those that were found back. Their other disk may have been away, with a file still hidden on
+  // it.
+  pub readonly cut_off: List<Undo> = [],
   // The undos that haven't been released, by the names that they gave. Their files may have gone.
   holds: Map<Text, List<Undo>> = Map(),
 }
@@ -48,8 +57,14 @@ pub fn History.add(edit self, take entry: Entry) {
     :undoing(undo) => {
       if not @has(undo.number) { fail Unrecognized {} }
       @holds.get_or_insert(undo.back.name, []).push(undo)
+      @begun[undo.tag] = undo
     }
-    :undone(number) => _ = @undone.add(number)
+    :ended(tag, ending) => {
+      undo = @begun.swap_remove(tag) else fail Unrecognized {}
+      if ending is :found_unmoved { return @end_hold(undo) }
+      @undone.add(undo.number)
+      if ending is :found_back { @cut_off.push(undo) }
+    }
     :released(undos) => for undo in undos { @end_hold(undo) }
   }
 }

@@ -25,6 +25,7 @@ import ./wording
 claim never uses files except [
   files.read,
   io.File.lock,
+  io.sync_parent,
   Record.take_turn,
   Record.write,
   record.Turn.withdraw,
@@ -43,7 +44,9 @@ claim never uses files except [
   files.read,
   disk.move,
   disk.bring_back,
+  disk.bring_back_to,
   io.File.lock,
+  io.sync_parent,
   Record.take_turn,
   Record.write,
   record.Turn.withdraw,
@@ -184,7 +187,7 @@ fn list_moves(moves: Record, options: Listing) -> u8 {
   local = if options.when { some(zone.local(system.time_zone())) } else { none }
   for at, move in moves.history.moves {
     time = if local is some(here) { here.format(" %Y-%m-%d %H:%M", move.time) } else { "" }
-    ending = if moves.history.undone.has(at + 1) { ", undone" } else { "" }
+    ending = if moves.is_undone(at + 1) { ", undone" } else { "" }
     print("{at + 1}{time} {wording.recorded_line(moves, move)}{ending}")
   }
 
@@ -200,11 +203,18 @@ fn undo(take moves: Record, words: [Text]) -> u8 {
   }
 
   var exit_code: u8 = 0, has_any = false
-  until_stopped(() => undoing.undo(edit moves, numbers, (number, path, verdict) => {
-    has_any = true
-    if verdict is not :went_to(_) { exit_code = 1 }
-    print(wording.undo_line(number, path, verdict))
-  }))
+  until_stopped(() => {
+    undoing.recover(edit moves, (path, outcome) => {
+      exit_code = 1
+      print(wording.outcome_line([], path, outcome))
+    })
+
+    undoing.undo(edit moves, numbers, (number, path, verdict) => {
+      has_any = true
+      if verdict is not :went_to(_) { exit_code = 1 }
+      print(wording.undo_line(number, path, verdict))
+    })
+  })
 
   if not has_any { print("nothing to undo") }
   exit_code

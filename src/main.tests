@@ -454,7 +454,7 @@ type Deed =
 // This is the program called "DEED FOLDER". It exits with 0 if it did that to the folder's a.txt.
 fn meddler(program: Str) -> u8 {
   (word, some(folder)) = program.cut(' ') else panic("it names a folder")
-  deed = Deed.from_name(word) else panic("it names a deed")
+  deed = Deed.from_name(word) else return mover(program)
   meddle(deed, "./{folder}/a.txt") catch _ { return 1 }
 
   0
@@ -1054,9 +1054,9 @@ fn expect_all_on_record() {
 }
 
 // Cuts a command off before each of its file operations in turn.
-fn cut_off(command: Str, ending: Ending) {
+fn cut_off(command: Str, ending: Ending, most: Int = max_operations) {
   filer = start_command(command)
-  operation = each(1..=max_operations)
+  operation = each(1..=most)
   (_, other) = sim.pause_at_file_operation(
     operation,
     5s,
@@ -1070,7 +1070,7 @@ fn cut_off(command: Str, ending: Ending) {
     },
   )
 
-  if operation == max_operations { expect other is none }
+  if operation == most { expect other is none }
   wait(1m)
 }
 
@@ -1288,9 +1288,12 @@ test "watch leaves an undone file, and says nothing, whenever the undo comes" wi
 }
 
 // Pauses an undo before each of its file operations in turn, and calls `meanwhile`.
-fn undo_with_pause<R: Copy>(meanwhile: concurrent fn() -> R) -> (CommandResult, R?) {
+fn undo_with_pause<R: Copy>(
+  meanwhile: concurrent fn() -> R,
+  command: Str = "undo rules",
+) -> (CommandResult, R?) {
   expect run_command("run rules").exit_code == 0
-  run_with_pause(meanwhile, "undo rules")
+  run_with_pause(meanwhile, command)
 }
 
 test "nor does a run or a second undo take it, at any moment of the undo" with scenarios {
@@ -1400,5 +1403,106 @@ test "a bad rule is undone, mended and run again" with scenarios {
       `6 D/b (2).txt -> P/b (2).txt (rule "all")`,
       `7 D/invoice-acme-7.pdf -> P/invoice-acme-7.pdf (rule "all")`,
     ]
+  })
+}
+
+test "however an undo is cut off, nothing stays hidden, and no rule takes the file" with scenarios {
+  set_time_limit(120s)
+  (name, filed_name) = each(("a", "a"), ("a", ".a"), ("x".repeat(250)[..], "x".repeat(250)[..]))
+  ending = each(Ending.all)
+  with_far_move(name, () => {
+    write_file("rules", "watch in\nsettle 0s\nrule all\nmove out\nrename {filed_name}")
+    expect run_command("run rules").exit_code == 0
+    cut_off("undo rules", ending, max_undo_operations)
+    is_back = read_file("in/{name}") is not none
+    expect history_lines().map(line => line.ends_with(", undone")) == [is_back]
+
+    held = "in/{name} stays: move 1 was undone\n"
+    expect run_command("run rules") == CommandResult { stdout: if is_back { held } else { "" } }
+    expect not all_files().any(((path, _)) => path.contains(".filer-moving"))
+    expect not main_host()
+      .edit_disk(disk => disk.folders.any((path, _) => path.starts_with("out/")))
+
+    expect run_command("undo rules").exit_code == 0
+    expect run_command("run rules") == CommandResult { stdout: held }
+    expect all_files().all(((path, text)) => {
+      text == "first" and (path == "in/{name}" or (is_back and path == "out/{filed_name}"))
+    })
+  })
+}
+
+const max_undo_operations = 320
+
+// Kills an undo before each of its file operations in turn, and plays the scene if that has left
+// the file hidden.
+fn with_hidden_by_undo(scene: fn()) {
+  with_far_move(() => {
+    _ = run_command("run rules")
+    cut_off("undo rules", :killed, max_undo_operations)
+    if copies_of("first").any(path => path.starts_with("out/.")) { scene() }
+  })
+}
+
+test "undo and watch bring it back too, even if its disk was away at first" with scenarios {
+  set_time_limit(120s)
+  with_hidden_by_undo(() => {
+    hidden = copies_of("first")[1]
+    if each(false, true) {
+      rename(hidden, "out/away")
+      _ = run_command("run rules")
+      rename("out/away", hidden)
+    }
+
+    _ = start_command(each("undo rules", "watch rules"))
+    wait(10s)
+    expect all_files() == [("in/a.txt", "first"), ("out/a.txt", "first")]
+  })
+}
+
+test "its hold lasts even if its own disk was away, and it stays undone once released"
+    with scenarios {
+  set_time_limit(120s)
+  with_filed(["D/a"], () => {
+    cut_off("undo rules", :killed, max_undo_operations)
+    if read_file("D/a") is none { return }
+    rename("D", "away")
+    _ = run_command("run rules")
+    rename("away", "D")
+    if each(false, true) { expect run_command("run rules").stdout == a_is_held }
+    expect run_command("release rules").stdout == "D/a is released\n"
+    _ = run_command("run rules")
+    expect history_lines() == [`1 D/a -> O/a (rule "all"), undone`, `2 D/a -> O/a (rule "all")`]
+  })
+}
+
+test "whatever fails in an undo, nothing is lost or filed again, and the next one finishes"
+    with scenarios {
+  with_namesake(each(false, true), () => {
+    expect run_command("run rules").exit_code == 0
+    write_file("in/a.part", "")
+    simulate(() => { _ = run_command("undo rules") })
+    expect_nothing_lost()
+    expect run_command("run rules").stdout.count(" -> ") == 0
+    expect run_command("undo rules").exit_code == 0
+    expect read_file("in/a (2)") == "first" and read_file("in/b") == "second"
+    power_loss()
+    expect_nothing_lost()
+    expect run_command("run rules").stdout.count(" -> ") == 0
+    expect not all_files().any(((path, _)) => path.contains(".filer-moving"))
+  })
+}
+
+test "a file that takes the old name at any moment of an undo isn't overwritten" with scenarios {
+  set_time_limit(120s)
+  with_namesake(each(false, true), () => {
+    (result, arrived) = undo_with_pause(() => {
+      is_free = read_file("in/a") is none
+      if is_free { write_file("in/a", "newcomer") }
+      is_free
+    }, "undo rules 1")
+
+    expect result.exit_code == 0
+    expect copies_of("first") == [if arrived == true { "in/a (2)" } else { "in/a" }]
+    if arrived == true { expect copies_of("newcomer") == ["in/a"] }
   })
 }

@@ -10,6 +10,9 @@ import ./rules { File, Folder, Place }
 import ./rules_file { RuleBook }
 import ./survey { Hold }
 
+// How many times to pick a name, if another program keeps taking it first.
+pub const max_attempts = 5
+
 // What's remembered during one pass over the folders.
 pub type Planner {
   pub lookout: Lookout = Lookout.new(),

@@ -3,7 +3,7 @@ import io
 import system { FsError }
 import tasks
 import ./disk { Stamp }
-import ./history { Entry, History, Likeness, Undo, Unrecognized }
+import ./history { Ending, Entry, History, Likeness, Undo, Unrecognized }
 import ./rules { Folder, Place }
 import ./rules_file
 
@@ -38,9 +38,27 @@ pub fn Record.hold_on(self, place: Place, stamp: Stamp) -> Int? {
 }
 
 // Returns whether the file that an undo was for is at the place that it was to go back to.
-pub fn Record.is_back(self, undo: Undo) -> Bool {
-  stamp = disk.stamp_at(@located(undo.back)) else return false
-  Likeness.of(stamp) == @history.moves[undo.number - 1].likeness
+pub fn Record.is_back(self, undo: Undo) -> Bool { @is_at(undo.number, undo.back) }
+
+fn Record.is_at(self, number: Int, place: Place) -> Bool {
+  stamp = disk.stamp_at(@located(place)) else return false
+  Likeness.of(stamp) == @history.moves[number - 1].likeness
+}
+
+// Works out how far an undo got, if it has no ending on record. Returns none if its file isn't seen
+// at either place, as when a disk is away. Its hold lasts meanwhile.
+pub fn Record.found_ending(self, undo: Undo) -> Ending? {
+  {
+    if @is_back(undo) { return :found_back }
+    if @is_at(undo.number, @history.moves[undo.number - 1].to) { return :found_unmoved }
+  } catch _ {}
+
+  none
+}
+
+pub fn Record.is_undone(self, number: Int) -> Bool {
+  @history.undone.has(number)
+    or @history.begun.any((_, undo) => undo.number == number and @found_ending(undo) == :found_back)
 }
 
 // The rules may have come to spell the folder in another way.

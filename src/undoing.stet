@@ -2,12 +2,11 @@
 import io
 import tasks
 import ./disk { Readiness }
-import ./filing { max_attempts }
 import ./history { Likeness, Move, Undo }
-import ./planner { Planner }
+import ./planner { Planner, max_attempts }
 import ./record { Record }
 import ./rules { Place }
-import ./survey { Hold }
+import ./survey { Hold, Outcome }
 
 // What became of the file of a move that was to be undone.
 pub type Verdict = went_to(Place) | changed | gone | held(Hold) | failed(io.Error)
@@ -16,7 +15,7 @@ pub type Verdict = went_to(Place) | changed | gone | held(Hold) | failed(io.Erro
 // `report` with each one's number, the path that it had taken its file to, and what happened.
 pub fn undo(edit record: Record, numbers: [Int], report: fn(Int, Str, Verdict)) {
   var plans = Planner.without_rules()
-  left = numbers.filter(number => not record.history.undone.has(number))
+  left = numbers.filter(number => not record.is_undone(number))
   moves = left.map(number => record.history.moves[number - 1])
   for at, number in reverse left {
     if not tasks.yield_now() { return }
@@ -37,7 +36,7 @@ pub fn undo_move(edit record: Record, edit plans: Planner, number: Int, move: Mo
     attempts += 1
     var turn = record.take_turn()
     if record.history.moves.get(number - 1) != move { fail record.error(:changed) }
-    if record.history.undone.has(number) { return none }
+    if record.is_undone(number) { return none }
     stamp = disk.stamp_at(from) else return if disk.exists(from) { :changed } else { :gone }
     if Likeness.of(stamp) != move.likeness { return :changed }
 
@@ -45,8 +44,11 @@ pub fn undo_move(edit record: Record, edit plans: Planner, number: Int, move: Mo
     if refusal(disk.readiness(edit plans.lookout, from, stamp)) is some(verdict) { return verdict }
     to = plans.free_place(record.located(move.from))
     record.end_lapsed_holds(edit turn, to, move.likeness)
-    record.write(edit turn, :undoing(Undo { number, back: Place { ..move.from, name: to.name } }))
-    state = disk.move(edit plans.lookout, from, stamp, to, to.folder) catch e {
+    tag = disk.random_tag()
+    back = Place { ..move.from, name: to.name }
+    record.write(edit turn, :undoing(Undo { number, back, tag }))
+    state = disk.move(edit plans.lookout, from, stamp, to, to.folder, tag) catch e {
+      // Any other failure may have left a copy or a hidden file, so it's treated as a crash.
       if e.reason is :exists {
         turn.withdraw()
         if attempts < max_attempts { continue }
@@ -61,9 +63,44 @@ pub fn undo_move(edit record: Record, edit plans: Planner, number: Int, move: Mo
     }
 
     plans.vacate(from)
-    record.write(edit turn, :undone(number))
-    record.end_lapsed_holds(edit turn, from, move.likeness)
+
+    // The file is back and held even if this fails, and `recover` will find that out.
+    {
+      record.write(edit turn, :ended(tag, :done))
+      record.end_lapsed_holds(edit turn, from, move.likeness)
+    } catch _ {}
+
     return :went_to(to)
+  }
+}
+
+// Brings back whatever an undo that was cut off has left hidden, and records how far it got. Calls
+// `report` with each failure.
+pub fn recover(edit record: Record, report: fn(Str, Outcome)) {
+  claim never uses disk.move
+
+  for undo in record.history.cut_off + record.history.begun.values() {
+    move = record.history.moves.get(undo.number - 1) else return  // The record has been replaced.
+    home = record.located(move.to)
+    {
+      disk.bring_back_to(home, undo.tag)
+      record_ending(edit record, undo)
+    } catch io.Error(e) {
+      if e.reason is not :canceled { report(home.text(), :failed(e)) }
+    }
+  }
+}
+
+fn record_ending(edit record: Record, undo: Undo) {
+  if not record.history.begun.has(undo.tag) or record.found_ending(undo) is none { return }
+
+  // It may only be under way, in which case this waits for it.
+  var turn = record.take_turn()
+  if record.history.begun.has(undo.tag) and record.found_ending(undo) is some(ending) {
+    // Its rename may not have reached the disk, and a power cut mustn't make this untrue.
+    disk.sync_name(record.located(undo.back))
+    disk.sync_name(record.located(record.history.moves[undo.number - 1].to))
+    record.write(edit turn, :ended(undo.tag, ending))
   }
 }
 
