@@ -211,6 +211,17 @@ fn Filer.move_on_record(
     fail e
   }
 
-  if state is not :ready { turn.withdraw() }
-  state
+  if state is not :ready {
+    turn.withdraw()
+    return state
+  }
+
+  // The move is made and on record even if this fails.
+  {
+    if disk.stamp_at(to) is some(found) and history.is_rounded(stamp, found) {
+      @record.write(edit turn, :rounded(found.modified))
+    }
+  } catch _ {}
+
+  :ready
 }

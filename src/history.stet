@@ -14,6 +14,15 @@ pub fn Likeness.of(stamp: Stamp) -> Likeness {
   Likeness { size: stamp.size, modified: stamp.modified }
 }
 
+// Returns whether a copy differs from its original only as a coarser disk would make it. FAT is the
+// coarsest, and keeps even seconds.
+pub fn is_rounded(original: Stamp, duplicate: Stamp) -> Bool {
+  duplicate.device != original.device
+    and duplicate.size == original.size
+    and duplicate.modified < original.modified
+    and duplicate.modified.seconds >= original.modified.seconds.floor_div(2) * 2
+}
+
 // The moves of one `run`, or of one look by `watch`, have the same `batch`.
 pub data Move {
   batch: Int,
@@ -29,7 +38,12 @@ pub data Move {
 pub data Undo { number: Int, back: Place, tag: Size }
 
 // `filing` and `undoing` are written before the file is moved.
-pub type Entry = filing(Move) | undoing(Undo) | ended(tag: Size, Ending) | released(List<Undo>)
+pub type Entry =
+  | filing(Move)
+  | rounded(FileTime)  // the time that the newest move's disk gave its file
+  | undoing(Undo)
+  | ended(tag: Size, Ending)
+  | released(List<Undo>)
 
 // How an undo ended. If it was cut off, a later command says what it found.
 pub type Ending = done | found_back | found_unmoved
@@ -54,6 +68,10 @@ pub fn History.new() -> History { History {} }
 pub fn History.add(edit self, take entry: Entry) {
   match take entry {
     :filing(move) => @moves.push(move)
+    :rounded(modified) => {
+      edit newest = @moves.last() else fail Unrecognized {}
+      newest.likeness.modified = modified
+    }
     :undoing(undo) => {
       if not @has(undo.number) { fail Unrecognized {} }
       @holds.get_or_insert(undo.back.name, []).push(undo)

@@ -2,6 +2,7 @@
 import file_details
 import io
 import sim
+import system { FileTime }
 import tasks
 import server/scenarios {
   CommandResult, kill, power_loss, main_host, move_clock, read_file, remove_file, run_command,
@@ -1504,5 +1505,31 @@ test "a file that takes the old name at any moment of an undo isn't overwritten"
     expect result.exit_code == 0
     expect copies_of("first") == [if arrived == true { "in/a (2)" } else { "in/a" }]
     if arrived == true { expect copies_of("newcomer") == ["in/a"] }
+  })
+}
+
+fn set_modified(path: Path, time: FileTime) {
+  main_host().edit_disk(disk => {
+    with Fs, Disk, FileInfo, FileControl = edit disk { file_details.set_times(path, time, time) }
+  })
+}
+
+test "a file goes back from a disk that has rounded its time, but not if it's changed"
+    with scenarios {
+  (seconds, is_rounded) = each((1000, true), (999, false), (1002, false))
+  with_far_move(() => {
+    set_modified("in/a.txt", FileTime.from_seconds(1001, 500))
+
+    // The fake disk keeps nanoseconds, so this rounds the copy while the original is hidden.
+    (_, was_hidden) = run_with_pause(() => {
+      is_hidden = copies_of("first").any(path => path.starts_with("in/."))
+      if is_hidden { set_modified("out/a.txt", FileTime.from_seconds(seconds)) }
+      is_hidden
+    })
+
+    if was_hidden != true { return }
+    expect run_command("undo rules").exit_code == if is_rounded { 0 } else { 1 }
+    expect run_command("run rules").stdout
+      == if is_rounded { "in/a.txt stays: move 1 was undone\n" } else { "" }
   })
 }
