@@ -9,6 +9,7 @@ import server/scenarios {
   set_disk_fault, start_command, wait, write_file,
 }
 import ./model
+import ./undo_model
 
 // Plays a scene on a machine that has these files, and the rules in a file called rules.
 fn with_rules(rules: Str, files: [(Str, [u8])] = [], scene: fn()) {
@@ -1531,5 +1532,39 @@ test "a file goes back from a disk that has rounded its time, but not if it's ch
     expect run_command("undo rules").exit_code == if is_rounded { 0 } else { 1 }
     expect run_command("run rules").stdout
       == if is_rounded { "in/a.txt stays: move 1 was undone\n" } else { "" }
+  })
+}
+
+// Returns none for a step that isn't a command.
+fn result_of_step(step: undo_model.Step, size: Int) -> CommandResult? {
+  match step {
+    :write(folder, name) => write_file("{folder.name}/{name.name}", "x".repeat(size))
+    :remove(folder, name) => remove_file("{folder.name}/{name.name}")
+    :run(folder) => {
+      write_file("rules", "watch {folder.name}\nrule all\nmove {folder.other().name}")
+      return run_command("run rules")
+    }
+    :undo(number) => return run_command("undo rules {number.map(it => "{it}") else ""}")
+    :release(number) => return run_command("release rules {number.map(it => "{it}") else ""}")
+  }
+
+  none
+}
+
+test "any runs, undos, releases and edits end as in a simple model" (steps: [undo_model.Step; 14])
+    with scenarios {
+  with_rules("", [("d/.keep", ""), ("e/.keep", "")], () => {
+    var world = undo_model.World {}, expected = all_files()
+    opening: List<undo_model.Step> = [:write(:d, :a), :write(:d, :b), :run(:d)]
+    for step in opening + steps[..] {
+      (exit_code, printed) = world.play(step)
+      if result_of_step(step, world.steps) is some(result) {
+        expect result.exit_code == exit_code
+        expect result.stdout == printed.map(line => "{line}\n").join("")
+      }
+    }
+
+    expected.append(world.files.map(file => (file.path(), "x".repeat(file.size))))
+    expect all_files() == expected.sorted() and history_lines() == world.history()
   })
 }
