@@ -270,12 +270,11 @@ pub fn move(
   :ready
 }
 
-// A move can fail when it's all but done, as when the disk can't sync it. This returns false if
-// the file is seen at its old place, or nothing is at its new one.
-pub fn may_have_moved(from: Place, stamp: Stamp, to: Place) -> Bool {
-  still = stamp_at(from) catch _ { none }
-  if still is some(found) and Stamp { ..found, changed: stamp.changed } == stamp { return false }
-  not has_gone(to)
+// Returns whether the file is seen to be at its old place. A move can fail when it's all but done,
+// as when the disk can't sync it.
+pub fn is_unmoved(place: Place, stamp: Stamp) -> Bool {
+  still = stamp_at(place) catch _ { none }
+  still is some(found) and Stamp { ..found, changed: stamp.changed } == stamp
 }
 
 spec fn is_move(source: Path, target: Path, from: Place, to: Place) -> Bool {

@@ -207,7 +207,7 @@ fn Filer.move_on_record(
   @record.write(edit turn, :filing(move))
   tag = disk.random_tag()
   state = disk.move(edit plans.lookout, from, stamp, to, entry.wish.folder, tag) catch e {
-    if e.reason is :exists or not disk.may_have_moved(from, stamp, to) { turn.withdraw() }
+    if e.reason is :exists or disk.is_unmoved(from, stamp) or disk.has_gone(to) { turn.withdraw() }
     fail e
   }
 

@@ -52,7 +52,7 @@ claim never uses files except [
   record.Turn.withdraw,
 ]
 
-claim never uses disk.move except [Filer.file, undoing.undo_move]
+claim never uses disk.move except [Filer.file, undoing.move_back]
 claim never uses Filer.file except [Filer.handle]
 claim never uses io.rename except [disk.set_aside]
 

@@ -1185,10 +1185,13 @@ test "a file that has changed, gone or got a companion stays, and can be tried a
 test "so does one that has a writer, or that can't be moved" with scenarios {
   with_far_move(() => {
     _ = run_command("run rules")
-    set_mode("in", 0o555)
+    before = read_file(".rules.moves")
+    folder: Path = if each(false, true) { "in" } else { "out" }
+    set_mode(folder, 0o555)
     result = run_command("undo rules")
     expect result.exit_code == 1 and result.stdout.starts_with("out/a.txt failed: ")
-    set_mode("in", 0o755)
+    expect read_file(".rules.moves") == before and all_files() == [("out/a.txt", "first")]
+    set_mode(folder, 0o755)
     _ = start_command("", program: "append_late out")
     wait(1s)
     expect run_command("undo rules") == CommandResult {

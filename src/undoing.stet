@@ -16,7 +16,7 @@ pub type Verdict = went_to(Place) | changed | gone | held(Hold) | failed(io.Erro
 pub fn undo(edit record: Record, numbers: [Int], report: fn(Int, Str, Verdict)) {
   var plans = Planner.without_rules()
   left = numbers.filter(number => not record.is_undone(number))
-  moves = left.map(number => record.history.moves[number - 1])
+  moves = left.map(number => record.history.moves.get(number - 1) else fail record.error(:changed))
   for at, number in reverse left {
     if not tasks.yield_now() { return }
     result = undo_move(edit record, edit plans, number, moves[at]) catch io.Error(e) {
@@ -29,49 +29,55 @@ pub fn undo(edit record: Record, numbers: [Int], report: fn(Int, Str, Verdict)) 
 }
 
 // Returns none if another command has undone it meanwhile.
-pub fn undo_move(edit record: Record, edit plans: Planner, number: Int, move: Move) -> Verdict? {
-  from = record.located(move.to)
+fn undo_move(edit record: Record, edit plans: Planner, number: Int, move: Move) -> Verdict? {
   var attempts = 0
   loop {
     attempts += 1
-    var turn = record.take_turn()
-    if record.history.moves.get(number - 1) != move { fail record.error(:changed) }
-    if record.is_undone(number) { return none }
-    stamp = disk.stamp_at(from) else return if disk.exists(from) { :changed } else { :gone }
-    if Likeness.of(stamp) != move.likeness { return :changed }
-
-    // `disk.move` looks again, but by then it has made the folder.
-    if refusal(disk.readiness(edit plans.lookout, from, stamp)) is some(verdict) { return verdict }
-    to = plans.free_place(record.located(move.from))
-    record.end_lapsed_holds(edit turn, to, move.likeness)
-    tag = disk.random_tag()
-    back = Place { ..move.from, name: to.name }
-    record.write(edit turn, :undoing(Undo { number, back, tag }))
-    state = disk.move(edit plans.lookout, from, stamp, to, to.folder, tag) catch e {
-      // Any other failure may have left a copy or a hidden file, so it's treated as a crash.
-      if e.reason is :exists {
-        turn.withdraw()
-        if attempts < max_attempts { continue }
-      }
-
+    return move_back(edit record, edit plans, number, move) catch io.Error(e) {
+      if e.reason is :exists and attempts < max_attempts { continue }
       fail e
     }
+  }
+}
 
-    if refusal(state) is some(verdict) {
+fn move_back(edit record: Record, edit plans: Planner, number: Int, move: Move) -> Verdict? {
+  var turn = record.take_turn()
+  if record.history.moves.get(number - 1) != move { fail record.error(:changed) }
+  if record.is_undone(number) { return none }
+  from = record.located(move.to)
+  stamp = disk.stamp_at(from) else return if disk.exists(from) { :changed } else { :gone }
+  if Likeness.of(stamp) != move.likeness { return :changed }
+
+  // `disk.move` looks again, but by then it has made the folder.
+  if refusal(disk.readiness(edit plans.lookout, from, stamp)) is some(verdict) { return verdict }
+  to = plans.free_place(record.located(move.from))
+  back = Place { ..move.from, name: to.name }
+  tag = disk.random_tag()
+  record.end_lapsed_holds(edit turn, to, move.likeness)
+  record.write(edit turn, :undoing(Undo { number, back, tag }))
+  state = disk.move(edit plans.lookout, from, stamp, to, to.folder, tag) catch e {
+    // A failure that may have left a copy or a hidden file is treated as a crash.
+    if e.reason is :exists or (disk.is_unmoved(from, stamp) and disk.has_gone(to)) {
       turn.withdraw()
-      return verdict
     }
 
-    plans.vacate(from)
-
-    // The file is back and held even if this fails, and `recover` will find that out.
-    {
-      record.write(edit turn, :ended(tag, :done))
-      record.end_lapsed_holds(edit turn, from, move.likeness)
-    } catch _ {}
-
-    return :went_to(to)
+    fail e
   }
+
+  if refusal(state) is some(verdict) {
+    turn.withdraw()
+    return verdict
+  }
+
+  plans.vacate(from)
+
+  // The file is back and held even if this fails, and `recover` will find that out.
+  {
+    record.write(edit turn, :ended(tag, :done))
+    record.end_lapsed_holds(edit turn, from, move.likeness)
+  } catch _ {}
+
+  :went_to(to)
 }
 
 // Brings back whatever an undo that was cut off has left hidden, and records how far it got. Calls
