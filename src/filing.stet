@@ -145,6 +145,12 @@ fn Filer.file(edit self, edit plans: Planner, place: Place, stamp: Stamp) -> Out
     last disk.is_being_written(place) returned false
   }
 
+  // A file is only moved if no hold was found on it once this command had its turn at the record.
+  claim before disk.move(_, from, moved, _, _) {
+    Record.take_turn returned _
+      and after Record.take_turn returned _ { last Record.hold_on(_, from, moved) returned none }
+  }
+
   // A move is reported exactly when it's been made.
   claim if succeeds {
     (result is some(:routed(_, route)) and route.destination() is not none)
@@ -191,6 +197,23 @@ fn Filer.move_on_record(
   to: Place,
   route: Route,
 ) -> Readiness {
+  claim before disk.move(_, source, moved, target, _) {
+    Turn.withdraw never called
+      and last Record.write(_, _, written) returned _
+      and written is :filing(move)
+      and (move.from.name, move.to.name) == (source.name, target.name)
+      and (move.likeness.size, move.likeness.modified) == (moved.size, moved.modified)
+  }
+
+  // It's only taken off the record if it wasn't made.
+  claim before Turn.withdraw(_) {
+    disk.move never returned :ready
+      and (disk.move returned _
+        or disk.move failed io.Error { reason: :exists, .. }
+        or disk.is_unmoved(from, stamp) returned true
+        or disk.has_gone(to) returned true)
+  }
+
   entry = route.steps.first_where(step => step.to.folder == to.folder)
     else panic("some step leads to the destination")
   last_rule = route.steps[route.steps.size - 1].rule

@@ -66,6 +66,21 @@ pub type History {
 pub fn History.new() -> History { History {} }
 
 pub fn History.add(edit self, take entry: Entry) {
+  // No move is dropped or renumbered, and none stops being undone.
+  claim @moves.size == (old @moves).size + if entry is :filing(_) { 1 } else { 0 }
+  claim every at, move in old @moves { (@moves[at].from, @moves[at].to) == (move.from, move.to) }
+  claim every number in old @undone { @undone.has(number) }
+
+  // A hold begins with its undo. It only ends if it's released, or its file is found not to have
+  // left.
+  claim if succeeds and entry is :undoing(undo) { @is_holding(undo) }
+  claim every undo: Undo {
+    if (old self).is_holding(undo) and not @is_holding(undo) {
+      (entry is :released(undos) and undos.has(undo))
+        or (entry is :ended(tag, :found_unmoved) and (old @begun).get(tag) == undo)
+    }
+  }
+
   match take entry {
     :filing(move) => @moves.push(move)
     :rounded(modified) => {
@@ -85,6 +100,10 @@ pub fn History.add(edit self, take entry: Entry) {
     }
     :released(undos) => for undo in undos { @end_hold(undo) }
   }
+}
+
+spec fn History.is_holding(self, undo: Undo) -> Bool {
+  @holds.get(undo.back.name) is some(named) and named.has(undo)
 }
 
 fn History.end_hold(edit self, undo: Undo) {

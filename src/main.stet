@@ -236,8 +236,13 @@ fn until_stopped<E>(work: fn() fails E) {
 }
 
 fn perform(command: Command) -> u8 {
-  claim if command is :check(_) | :explain(_, _) {
-    disk.move never called and disk.bring_back never called
+  claim if command is :check(_) | :explain(_, _) | :history(_, _) | :release(_, _) {
+    disk.move never called and disk.bring_back never called and disk.bring_back_to never called
+  }
+
+  // The record can't be changed without a turn.
+  claim if command is :check(_) | :explain(_, _) | :history(_, _) {
+    Record.take_turn never called and disk.sync_name never called
   }
 
   file = command.rules_file()

@@ -133,6 +133,12 @@ pub type Turn { log: io.Appender, last_start: Size }
 // Waits for a turn, and brings the history up to date. What's written in the turn is read later,
 // like anyone else's entries.
 pub fn Record.take_turn(edit self) -> Turn {
+  // No other file is opened to write, and this one isn't changed until it's been read as a record.
+  claim before io.open_appender(opened, _, _, _) { identical(opened, disk.path(old @place)) }
+  claim before io.Appender.cut_to(_, _) { Record.read_on returned _ }
+  claim if succeeds { Record.read_on returned _ }
+  claim before io.Appender.add(_, _) { Record.read_on returned _ }
+
   // A header that a power cut had garbled would pass for someone else's file.
   if not @exists() {
     io.save_new(disk.path(@place), history.header) catch io.Error { reason: :exists, .. } {}
@@ -153,6 +159,13 @@ pub fn Record.take_turn(edit self) -> Turn {
 }
 
 pub fn Record.write(edit self, edit turn: Turn, entry: Entry) {
+  // The entry is on the disk by the time that this returns.
+  claim if succeeds {
+    last io.Appender.add(_, added) returned _
+      and added == entry.line().bytes
+      and after io.Appender.add returned _ { io.Appender.sync returned _ }
+  }
+
   line = entry.line()
   turn.last_start = turn.log.size
   turn.log.add(line)

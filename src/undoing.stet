@@ -4,7 +4,7 @@ import tasks
 import ./disk { Readiness }
 import ./history { Likeness, Move, Undo }
 import ./planner { Planner, max_attempts }
-import ./record { Record }
+import ./record { Record, Turn }
 import ./rules { Place }
 import ./survey { Hold, Outcome }
 
@@ -41,6 +41,32 @@ fn undo_move(edit record: Record, edit plans: Planner, number: Int, move: Move) 
 }
 
 fn move_back(edit record: Record, edit plans: Planner, number: Int, move: Move) -> Verdict? {
+  // The file that's moved is a regular one at the place where a recorded move put a file, with that
+  // file's size and modification time. It goes to the folder that the move took it from.
+  claim before disk.move(_, from, stamp, to, _) {
+    any Record.is_undone(read, asked) returned false {
+      asked == number
+        and read.history.moves.get(number - 1) == move
+        and from == read.located(move.to)
+        and to.folder == read.located(move.from).folder
+    }
+      and disk.stamp_at(from) returned stamp
+      and (stamp.size, stamp.modified) == (move.likeness.size, move.likeness.modified)
+  }
+
+  // Its hold is on record before it leaves, and isn't withdrawn if it has gone back.
+  claim before disk.move(_, _, _, to, _, tag) {
+    Turn.withdraw never called
+      and last Record.write(_, _, written) returned _
+      and written is :undoing(undo)
+      and undo == Undo { number, back: Place { ..move.from, name: to.name }, tag }
+  }
+
+  claim before Turn.withdraw(_) { disk.move never returned :ready }
+
+  // It's said to have gone back exactly when it has.
+  claim if succeeds { (result is some(:went_to(_))) == disk.move returned :ready }
+
   var turn = record.take_turn()
   if record.history.moves.get(number - 1) != move { fail record.error(:changed) }
   if record.is_undone(number) { return none }
