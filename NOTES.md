@@ -79,7 +79,7 @@
   and retries a failed move after five minutes. A file that was hidden and put back only settles again.
 - `watch` stops if it can't use inotify. `run` goes on without it, but is slower in a large folder.
 - The record is made by the first move. An empty `.NAME.moves` counts as filer's. A link or a folder of
-  that name doesn't, and nor does a record that's damaged before its last entry. One that can't be read
+  that name doesn't, and nor does a record that has whole entries after some damage. One that can't be read
   stops a command too, and `watch` stops if its record is replaced by something else.
 - Each rules file has its own record, so a hold doesn't bind the rules in another file.
 - `history`, `undo` and `release` work without the rules file, but exit with 2 if the record is missing too.

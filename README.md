@@ -2,7 +2,7 @@
 
 Files your downloads into their proper folders, by ordered rules about names, sizes, ages and opening
 bytes. It waits for each file to settle, leaves unfinished downloads alone, and numbers namesakes, as
-in `a (2).pdf`. It runs on Linux.
+in `a (2).pdf`. It remembers every move, so you can take one back. It runs on Linux.
 
 Build it with `stet build`, and copy tmp/main to a folder on your PATH as `filer`. Then write a file
 of rules, such as `~/filer.rules`:
@@ -33,8 +33,12 @@ of rules, such as `~/filer.rules`:
 | `filer explain ~/filer.rules` | Says which rule wins each file and where it would go, and moves nothing. `--why` adds the test that each earlier rule failed |
 | `filer run ~/filer.rules` | Files what's there now, once it has settled, and prints each move with its rule |
 | `filer watch ~/filer.rules` | Keeps doing that until it's stopped |
+| `filer history ~/filer.rules` | Lists every move with its number, oldest first. `--when` adds the local time |
+| `filer undo ~/filer.rules [MOVES]` | Takes back moves such as `4 7-9`, or else those of the newest `run` or look by `watch` |
+| `filer release ~/filer.rules [MOVES]` | Lets the rules file those moves' undone files again, or else all of them |
 
-The exit code is 1 if a file couldn't be filed or `check` found something, and 2 if it couldn't start.
+The exit code is 1 if a file couldn't be filed or taken back, or `check` found something, and 2 if it
+couldn't start.
 If its output can't be written, it goes on filing and exits with 101, but a closed pipe ends it.
 
 ## Rules
@@ -83,35 +87,79 @@ name goes in a hidden folder instead. A file that was written to, or that took t
 put back and filed in its turn, with a number if the name has been taken again. After a crash, the next
 `run` or `watch` of that folder brings back whatever has such a name.
 
+## Recovering from a bad rule
+Say that a rule has scattered and renamed your downloads. You can leave `watch` running, and be in any
+folder.
+
+    $ filer history ~/filer.rules
+    1 /home/ann/Downloads/a.txt -> /home/ann/Junk/x.txt (rule "oops")
+    2 /home/ann/Downloads/b.txt -> /home/ann/Junk/x (2).txt (rule "oops")
+    $ filer undo ~/filer.rules 1-2
+    /home/ann/Junk/x (2).txt -> /home/ann/Downloads/b.txt (undo 2)
+    /home/ann/Junk/x.txt -> /home/ann/Downloads/a.txt (undo 1)
+
+The files are now held where they are. Mend the rule, and restart `watch` if it's running, since it only
+reads the rules once. Then let the files go:
+
+    $ filer release ~/filer.rules
+    /home/ann/Downloads/a.txt is released
+    /home/ann/Downloads/b.txt is released
+    $ filer run ~/filer.rules
+
+**The record** of the rules file NAME is `.NAME.moves`, beside it. A file whose move can't be recorded
+is reported as failed, and stays. If that name has something else, every command but `check` leaves it
+alone and exits with 2. `history`, `undo` and `release` work whatever the rules file now says.
+
+**Undo** takes the newest move first. Each file goes straight to its old folder under its old name, with
+a number if that's taken or waited for. A file stays, and is reported, if its size or modification time
+has changed, or if it has a companion or a writer. You can try it again later.
+
+**A hold** lasts while the file's name, size and modification time stay the same, whatever the rules
+say. `run` and `explain` print `stays: move 1 was undone`, and `watch` says nothing. Undoing an earlier
+move can still take the file further back.
+
 ## What's proved
-- **Nothing is overwritten.** The program calls nothing that's meant to rewrite a file. Its one rename
-  that could replace a file is to a name that it has just found free.
+- **Nothing is overwritten.** The program calls nothing that's meant to rewrite a file, but for its
+  record, which it reads before it changes. Its one rename that could replace a file is to a name that it
+  has just found free. Telling its record from someone else's file is only tested.
 - **Only a spare file is removed.** That's a file that has just been copied to another disk, or its copy,
   and never both. It's only removed under a name that the program has just given it, once it's been found
   there with no writer and with the same inode, size and modification time. The original also has to have
   the checksum that was taken when it was opened. The copy is only removed if the file at the original's
   name, or where that was put back, was then seen to be still there. Putting files back, and telling that
   a copy holds nothing else, are only tested. This doesn't rule out every loss: see Limits.
-- **Bringing back is harmless.** It can't replace or remove a file, and does nothing to an entry whose name
-  isn't judged to be one of filer's. Judging those names is only tested.
+- **Bringing back is harmless.** It can't replace or remove a file, and moves no entry unless its name
+  is judged to be one of filer's, or is the hidden name of an undo on record. Judging and making those
+  names are only tested.
 - **The first rule decides.** Each step of a file's route is taken by the first rule whose tests it
   passes, and goes to the place that this rule asks for, under that name or with a number. A route is
   only said to end at no rule, or at one that keeps the file, if that's so. Reading the rules, applying
   each test, working out ages and dates, filling in `{fields}` and choosing the number are only tested.
-- **Nothing goes back and forth.** A file is only moved to the end of its own route, which never
+- **Nothing goes back and forth.** A file is only filed at the end of its own route, which never
   returns to a folder that it had left or to a place that it had had. A route is only called back and
   forth if it does return. Recognizing one folder, or one name, under two spellings is only tested, and
   so is reporting the rules.
 - **Unfinished downloads stay.** A listing holds each file whose name is judged unfinished, or that a
   download in it is judged to be waiting for, and both of a regular file and its .st. A file that's held
-  isn't moved. Judging those names, and handing the listing on, are only tested.
-- **Files settle first.** A file is only moved with the inode, size and times for which it was found
+  isn't filed. Judging those names, and handing the listing on, are only tested.
+- **Files settle first.** A file is only filed with the inode, size and times for which it was found
   due. Each wait is set to the whole settle time, and starts again if any of those is seen to change.
   That every pass takes note of each file is only tested.
 - **There's a last look.** A file is only moved or copied after a look that found no change in it, no
   writer, and no companion at its old name or its new one. After a copy it looks again, before it hides
   the original. That a look finds every companion is only tested.
-- `check` and `explain` write nothing.
+- **A move is recorded first.** A file is only filed once an entry with its old and new names, its size and
+  its time has been written and synced. That's only withdrawn if the move was called off, or failed and
+  found the new name taken, the file still in place or nothing at the new name. Spelling the entry's
+  folders, and reading the record back, are only tested.
+- **Undo moves only what was filed.** That's a regular file at the place where a move on record put one,
+  with the size and time that are on record, and the move isn't undone yet. It goes to the folder that the
+  move took it from, and all that's proved above of overwriting, removing and the last look covers it.
+  Choosing the moves, and the name that it gets, are only tested.
+- **An undone file is held.** Its hold is written and synced before it leaves, and isn't withdrawn if the
+  move succeeds. A file is only filed if no hold was found on it after the record was locked and read.
+  Finding its hold, and telling when a hold has lapsed or how far a crashed undo got, are only tested.
+- `check`, `explain` and `history` write nothing, and `release` moves nothing.
 
 The proofs are about the calls that the program makes, and trust Linux and Stet's library to carry them
 out.
@@ -124,6 +172,10 @@ out.
 - In a move to another disk, the original and its copy are replaced, appended to, rewritten and held open
   before each file operation. The run is also killed, signaled and cut off from power before each, and the
   next one has to leave no original hidden.
+- `run` and `undo` are killed, signaled and cut off from power before each file operation, within a disk
+  or between two. Each move has to be on record, and no undone file may be hidden or filed afterward.
+  An undo also meets `watch`, a `run` or a second undo at each operation.
+- Runs, undos, releases and edits in any order are tested against a simple model.
 - That a rule is called beaten exactly when it can't win is tested against every file of small worlds.
 - That a name can't lead out of its rule's folder is checked on every move.
 
@@ -149,10 +201,21 @@ A copy keeps the file's times and its mode, less the umask, but not its extended
 holes, and it belongs to whoever runs filer. It takes a lock on the watched folder, so don't run filer
 under `flock` on that folder.
 
+After a crash, `history` may list the move that was under way, though it wasn't made. A crash in an undo
+between disks can leave both the file that's back, which is held, and the one that was filed, or a
+`.saving~` file as above. The record only grows, by about 300 bytes a move, and each move waits for it to
+be synced. Removing it forgets every move and ends every hold. Damage to its last entry looks like a
+crash, so that entry is dropped.
+
+Undo knows a file by its place, size and modification time, so it takes a file that matches in all three
+for the one that was filed. A disk that rounds times, such as FAT, is allowed for. But if a crash comes just
+after a copy there, or the file is then taken further back, undo says that it has changed.
+
 Some disks, such as NFS, have no rename that refuses to replace. A move within one is a link and then a
-removal, and a file that takes the old name between the two is lost. If it has no hard links either, a
-namesake that arrives in the instant before a move could be replaced. On a disk that ignores case, a
-watched folder that isn't there yet is only recognized in the case that its `watch` line has.
+removal, and a file that takes the old name between the two is lost. That instant's risk is accepted,
+since closing it would slow every move. If it has no hard links either, a namesake that arrives in the
+instant before a move could be replaced. On a disk that ignores case, a watched folder that isn't there
+yet is only recognized in the case that its `watch` line has.
 
 In a folder of more than 50 names, the last look relies on Linux's notices of change. Where there are
 none, as for another machine's writes to a network disk, a new companion with a tag or an ending in
