@@ -52,7 +52,8 @@ claim never uses files except [
   record.Turn.withdraw,
 ]
 
-claim never uses disk.move except [Filer.file, undoing.move_back]
+claim never uses disk.move except [Filer.move_on_record, undoing.move_back]
+claim never uses Filer.move_on_record except [Filer.file]
 claim never uses Filer.file except [Filer.handle]
 claim never uses io.rename except [disk.set_aside]
 
