@@ -138,6 +138,14 @@ pub fn Record.take_turn(edit self) -> Turn {
   claim before io.Appender.cut_to(_, _) { Record.read_on returned _ }
   claim if succeeds { Record.read_on returned _ }
   claim before io.Appender.add(_, _) { Record.read_on returned _ }
+  claim never uses files except [
+    files.read,
+    io.save_new,
+    io.open_appender,
+    io.Appender.cut_to,
+    io.Appender.add,
+    io.Appender.sync,
+  ]
 
   // A header that a power cut had garbled would pass for someone else's file.
   if not @exists() {
@@ -166,6 +174,8 @@ pub fn Record.write(edit self, edit turn: Turn, entry: Entry) {
       and after io.Appender.add returned _ { io.Appender.sync returned _ }
   }
 
+  claim never uses files except [io.Appender.add, io.Appender.sync]
+
   line = entry.line()
   turn.last_start = turn.log.size
   turn.log.add(line)
@@ -175,6 +185,8 @@ pub fn Record.write(edit self, edit turn: Turn, entry: Entry) {
 
 // Takes back the last entry that was written, because what it tells of wasn't done.
 pub fn Turn.withdraw(edit self) {
+  claim never uses files except [io.Appender.cut_to, io.Appender.sync]
+
   tasks.uncanceled(forever, () => {
     @log.cut_to(@last_start)
     @log.sync()
