@@ -1,9 +1,7 @@
 # Notes
 
 ## Open questions
-- **Should `undo` follow a file that came back under a number?** Say move 1 took it from D to E, and move 2
-  from E to O. If undoing 2 finds its name in E taken, the file gets a number, and undoing 1 then says that
-  `E/a.txt has changed`. For now a move's file is only looked for where that move put it.
+None.
 
 ## Rules that must always hold
 1. No file of mine is ever lost or overwritten, whatever fails, even one that arrives or is written to
@@ -22,6 +20,8 @@
 9. Every move that filer makes is on record, even if it's killed or the power fails just then.
 10. Undo moves only a file that filer filed, and never loses or overwrites one.
 11. No rule moves an undone file until I release or change it, even with `watch` running, or after a crash.
+12. No rule ever wins a file whose name one of its `except` patterns matches.
+13. A rules file with no `except` line files everything as it did before there was one.
 
 ## Other rules that a user would notice
 - Hidden files, folders, links and pipes are never moved, and subfolders aren't looked into. A rules
@@ -64,8 +64,10 @@
 - `check` follows one made-up file for each rule and doesn't look at the folders, so only a real file
   may show that rules go back and forth. The other commands report that file and leave it. They print
   `check`'s warnings too, and carry on.
+- `check` heeds `except`. A rule isn't beaten if it can win a name that the earlier ones leave out, and it
+  never wins if its own `except` leaves out all of its names.
 - If it would take more than 50,000 made-up names to tell whether a rule can win, `check` warns that
-  it can't tell. The rule is still applied.
+  it can't tell. The rule is still applied. Names that are made to fit earlier rules' `except` count too.
 - Ages are compared in seconds, so `age = 1d` is true for one second. Dates are local, and a file that's
   dated in the future has an age of 0.
 - A file that the user may not read is reported and stays if the first rule whose other tests it passes

@@ -207,6 +207,10 @@ between disks can leave both the file that's back, which is held, and the one th
 be synced. Removing it forgets every move and ends every hold. Damage to its last entry looks like a
 crash, so that entry is dropped.
 
+Undo only looks where that move put the file. Say that move 1 took it from D to E, and move 2 from E to O.
+If undoing 2 finds its name in E taken, the file gets a number, and undoing 1 then says that
+`E/a.txt has changed`.
+
 Undo knows a file by its place, size and modification time, so it takes a file that matches in all three
 for the one that was filed. A disk that rounds times, such as FAT, is allowed for. But if a crash comes just
 after a copy there, or the file is then taken further back, undo says that it has changed.
