@@ -54,6 +54,7 @@ the rules file's folder.
 | `rule TITLE` | Begins a rule |
 | `in FOLDER` | The file is in this watched folder |
 | `name *.pdf` | `*` is any text and `?` is one character. Case is ignored |
+| `except draft-*` | Its name matches none of these patterns, which are written as for `name` |
 | `size >= 10MB` | Compare by `<`, `<=`, `=`, `>=` or `>`. Units are kB, MB, GB, KiB, MiB and so on |
 | `age < 2w` | The time since it was modified, in s, m, h, d or w |
 | `begins %PDF-` | Its first bytes are this text |
@@ -62,12 +63,21 @@ the rules file's folder.
 | `rename NAME` | Give it this name, with or without `move` |
 | `keep` | Leave it where it is |
 
-`name`, `begins` and `begins-hex` take several choices with `|` between them. Repeating one of those
-lines, or `in`, adds choices too, while repeating `size` or `age` narrows the range.
+`name`, `except`, `begins` and `begins-hex` take several choices with `|` between them. Repeating one of
+those lines, or `in`, adds choices too, while repeating `size` or `age` narrows the range.
 
 `move` and `rename` can use `{name}`, `{stem}`, `{ext}`, the `{year}`, `{month}` and `{day}` that the file
 was modified, and `{1}`, `{2}` and so on for what each wildcard in `name` matched. A run of `?` counts
 as one wildcard.
+
+**Leaving names out.** A file that fails `except` goes on to the later rules, as after any failed test. A
+rule needs no `name` to have one, and its wildcards have no bearing on `{1}` and `{2}`. A file that's judged
+again in a watched folder is tested by the name that it would have there, so this renames each just once:
+
+    rule date the screenshots
+      name *.png
+      except ????-??-?? * | logo*
+      rename {year}-{month}-{day} {name}
 
 **Unfinished downloads.** A name that ends in .part, .partial, .filepart, .crdownload, .opdownload,
 .download, .aria2, .ytdl, .!qB, .!ut, .lftp-pget-status or .crswap stays put, and so does the file that

@@ -183,11 +183,13 @@ test "run files what it can, and a second run has nothing left to move" with sce
 
 const file_everything = "watch in\nrule all\nmove out"
 
-// Plays a scene in which one rule moves everything from D to O, and these files are there.
-fn with_paths(paths: [Str], scene: fn()) {
-  files = paths.map(path => (path, path.bytes[..]))
-  with_rules("watch D\nsettle 0s\nrule all\nmove O", files, scene)
+// Plays a scene in which these rules watch D, and these files are there.
+fn with_rules_for_d(rules: Str, paths: [Str], scene: fn()) {
+  with_rules("watch D\nsettle 0s\n{rules}", paths.map(path => (path, path.bytes[..])), scene)
 }
+
+// Plays a scene in which one rule moves everything from D to O, and these files are there.
+fn with_paths(paths: [Str], scene: fn()) { with_rules_for_d("rule all\nmove O", paths, scene) }
 
 test "a paused download of lftp's stays, and so does its record" with scenarios {
   with_paths(["D/b.zip", "D/b.zip.lftp-pget-status", "D/done.txt"], () => {
@@ -261,6 +263,115 @@ test "a rule can win a .st file, but never a .crswap file" with scenarios {
         `rules:3: rule "swap" never wins: no file that can be filed passes its tests`,
       ]),
     }
+  })
+}
+
+test "a file that a rule leaves out goes on to the later rules" with scenarios {
+  rules =
+    "rule papers\nname *.pdf\nexcept *statement* | draft-?.pdf\nmove Papers\n" + "rule rest\nmove O"
+  names = ["Bank-STATEMENT.pdf", "a.pdf", "draft-1.pdf", "draft-12.pdf", "statement.txt"]
+  paths = names.map(name => "D/{name}")
+  with_rules_for_d(rules, paths.map(path => path[..]), () => {
+    explained: List<Str> = [
+      `D/Bank-STATEMENT.pdf -> O/Bank-STATEMENT.pdf (rule "rest")`,
+      "  not rule \"papers\": it fails `except`",
+      `D/a.pdf -> Papers/a.pdf (rule "papers")`,
+      `D/draft-1.pdf -> O/draft-1.pdf (rule "rest")`,
+      "  not rule \"papers\": it fails `except`",
+      `D/draft-12.pdf -> Papers/draft-12.pdf (rule "papers")`,
+      `D/statement.txt -> O/statement.txt (rule "rest")`,
+      "  not rule \"papers\": it fails `name`",
+    ]
+    expect run_command("explain rules --why") == CommandResult { stdout: lines(explained) }
+    expect run_command("run rules")
+      == CommandResult { stdout: lines(explained.filter(line => line.starts_with("D/"))) }
+  })
+}
+
+test "`except` needs no `name`, may be repeated anywhere, and comes before `size`" with scenarios {
+  rules = "watch D\nsettle 0s\nrule large\nsize > 3\nexcept *.iso\nmove O\nexcept *.img"
+  files: List<(Str, [u8])> = [
+    ("D/a.iso", "x"),
+    ("D/b.img", "large"),
+    ("D/c.txt", "large"),
+    ("D/d.txt", "x"),
+  ]
+
+  with_rules(rules, files, () => {
+    expect run_command("explain rules --why") == CommandResult {
+      stdout: lines([
+        "D/a.iso stays: no rule matches",
+        "  not rule \"large\": it fails `except`",
+        "D/b.img stays: no rule matches",
+        "  not rule \"large\": it fails `except`",
+        `D/c.txt -> O/c.txt (rule "large")`,
+        "D/d.txt stays: no rule matches",
+        "  not rule \"large\": it fails `size`",
+      ]),
+    }
+  })
+}
+
+test "a rule that leaves out the names that it gives renames each file once" with scenarios {
+  rules = "rule mark\nname *.png\nexcept seen-*\nrename seen-\{name}"
+  with_rules_for_d(rules, ["D/a.png", "D/b.png", "D/seen-a.png"], () => {
+    expect run_command("run rules") == CommandResult {
+      stdout: lines([
+        `D/a.png -> D/seen-a (2).png (rule "mark")`,
+        `D/b.png -> D/seen-b.png (rule "mark")`,
+      ]),
+    }
+
+    expect run_command("run rules") == CommandResult {}
+  })
+}
+
+test "so does one that dates screenshots" with scenarios {
+  rules = """
+    rule date the screenshots
+      name *.png
+      except ????-??-?? * | logo*
+      rename \{year}-\{month}-\{day} \{name}
+    """
+  with_rules_for_d(rules, ["D/2020-01-02 old.png", "D/Logo.png", "D/shot.png"], () => {
+    expect run_command("run rules") == CommandResult {
+      stdout: lines([`D/shot.png -> D/2027-03-01 shot.png (rule "date the screenshots")`]),
+    }
+
+    expect run_command("run rules") == CommandResult {}
+  })
+}
+
+test "a file that's judged again is left out by the number that it would have" with scenarios {
+  rules = "watch E\nrule first\nin D\nmove E\nrule second\nexcept * (?)\nmove O"
+  with_rules_for_d(rules, ["D/a", "D/c", "E/a/in the way"], () => {
+    expect run_command("run rules") == CommandResult {
+      stdout: lines([
+        `D/a -> E/a (2) (rule "first")`,
+        `D/c -> O/c (rule "first", then rule "second")`,
+      ]),
+    }
+  })
+}
+
+test "wildcards in `except` don't count toward a field's number, or limit it" with scenarios {
+  rules = "rule invoices\nexcept *-test-* | invoice-acme-0.pdf\nname invoice-*-*.pdf\n"
+    + "move Bills/\{1}\nrename \{2}.pdf"
+  paths = ["D/invoice-acme-0.pdf", "D/invoice-acme-7.pdf", "D/invoice-test-8.pdf"]
+  with_rules_for_d(rules, paths, () => {
+    expect run_command("run rules") == CommandResult {
+      stdout: lines([`D/invoice-acme-7.pdf -> Bills/acme/7.pdf (rule "invoices")`]),
+    }
+  })
+}
+
+test "a field that only `except` could fill is a mistake, and so is a / in it" with scenarios {
+  (rules, message) = each(
+    ("except draft-*\nmove O/\{1}", "rules:5: \{1} needs a wildcard 1 in each `name` pattern"),
+    ("except Old/*\nmove O", "rules:4: a name can't have a / in it"),
+  )
+  with_rules_for_d("rule rest\n{rules}", ["D/a.txt"], () => {
+    expect run_command("run rules") == CommandResult { exit_code: 2, stderr: lines([message]) }
   })
 }
 

@@ -50,3 +50,9 @@ test "a name that can't be made stops the whole move" {
   route = route_of("x..", ["in a; move b", "name x*; move out/\{1}"])
   expect route.end == :bad_name(1, "..") and route.destination() is none
 }
+
+test "an exception is tested by the name that the file has at each step" {
+  expect route_of("x", ["except old-*; rename old-\{name}"]).stops() == ["a/old-x"]
+  expect route_of("x", ["except x; move out", "rename y"]).stops() == ["a/y", "out/y"]
+  expect route_of("x", ["name x; rename y", "except y; move out"]).stops() == ["a/y"]
+}

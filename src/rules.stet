@@ -20,6 +20,7 @@ pub data Rule {
   line: Int,
   folders: List<Text> = [],
   patterns: List<Pattern> = [],
+  exceptions: List<Pattern> = [],  // the names that it leaves out
   size: Range = Range {},
   age: Range = Range {},
   signatures: List<Signature> = [],
@@ -47,6 +48,7 @@ pub data Place { folder: Folder, name: Name }
 pub table Test | keyword: Str {
   folder       | "in"
   name         | "name"
+  exception    | "except"
   size         | "size"
   age          | "age"
   opening      | "begins"
@@ -71,6 +73,7 @@ pub fn Rule.passes(self, test: Test, file: File) -> Bool {
   match test {
     :folder => @folders.is_empty() or @folders.has(file.folder)
     :name => @patterns.is_empty() or @patterns.any(pattern => pattern.matches(file.name))
+    :exception => not @exceptions.any(pattern => pattern.matches(file.name))
     :size => @size.has(file.size)
     :age => @age.has(file.age)
     :opening => {

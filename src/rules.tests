@@ -30,6 +30,28 @@ test "a file has to pass every test" {
   expect rule.failed_test(sample_file("a", contents: each("xy", "xyy"))) == :opening
 }
 
+test "exceptions are tried straight after the name, and a later rule gets what they leave out" {
+  rule = Rule {
+    ..any_file,
+    folders: ["in"],
+    patterns: [Pattern.of("a*")],
+    exceptions: [Pattern.of("*.iso"), Pattern.of("?é")],
+    size: Range { high: 0 },
+  }
+
+  expect rule.failed_test(sample_file("a.iso", "desk")) == :folder
+  expect rule.failed_test(sample_file("b.iso")) == :name
+  expect rule.failed_test(sample_file(each("a.ISO", "aÉ"), contents: "x")) == :exception
+  expect rule.failed_test(sample_file("a.iso.txt", contents: "x")) == :size
+  expect winner([rule, any_file], sample_file("a.iso")) == 1
+  expect winner([rule, any_file], sample_file("a.txt")) == 0
+}
+
+test "a file that can't be read is still left out by its name" {
+  rule = Rule { ..any_file, exceptions: [Pattern.of("a")], signatures: [Signature { bytes: [0] }] }
+  expect winner([rule, any_file], File { ..sample_file("a"), opening: none }) == 1
+}
+
 test "a destination is filled from the first pattern that matches" {
   destination = Destination {
     folder: FolderTemplate { base: "docs", portable: "docs", below: [Template.parse(`{year}`, 1)] },

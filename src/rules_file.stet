@@ -152,10 +152,8 @@ fn add_test(edit rule: Rule, line: Line, watched: [Text], origin: Origin) {
       if not watched.has(folder) { fail Invalid { reason: "no `watch` line names {folder}" } }
       rule.folders.push(folder)
     }
-    "name" => for choice in line.choices() {
-      if choice.has('/') { fail Invalid { reason: "a name can't have a / in it" } }
-      rule.patterns.push(Pattern.of(choice))
-    }
+    "name" => rule.patterns.append(line.patterns())
+    "except" => rule.exceptions.append(line.patterns())
     "begins" => for choice in line.choices() {
       rule.signatures.push(Signature { bytes: choice.bytes.map(byte => some(byte)) })
     }
@@ -164,8 +162,8 @@ fn add_test(edit rule: Rule, line: Line, watched: [Text], origin: Origin) {
     "age" => narrow(edit rule.age, line.value, parse_seconds)
     "watch" | "settle" => fail Invalid { reason: "`{line.keyword}` goes before the first rule" }
     else => fail Invalid {
-      reason: "expected in, name, size, age, begins, begins-hex, move, rename or keep, but found "
-        + line.keyword,
+      reason: "expected in, name, except, size, age, begins, begins-hex, move, rename or keep, "
+        + "but found {line.keyword}",
     }
   }
 }
@@ -298,4 +296,11 @@ fn Line.choices(self) -> List<Str> {
   }
 
   choices
+}
+
+fn Line.patterns(self) -> List<Pattern> {
+  @choices().map(choice => {
+    if choice.has('/') { fail Invalid { reason: "a name can't have a / in it" } }
+    Pattern.of(choice)
+  })
 }

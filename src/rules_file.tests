@@ -11,6 +11,7 @@ const every_keyword = """
   rule old bills
     move ../My Papers/\{year}/\{1}/
     rename \{2}.\{ext}
+    except *-draft.* | old
     in ~/./Downloads
     name bill-*-*.pdf | Bill #* *
     begins %PDF-
@@ -18,6 +19,7 @@ const every_keyword = """
     size > 1kB
     size <= 2 MiB
     age >= 2w
+    except bill-?-*
   rule empty
     size = 0
     keep
@@ -29,6 +31,7 @@ test "every keyword is read" {
   [bills, empty] = book.rules else panic("there are two rules")
   expect bills.title == "old bills" and bills.line == 6 and bills.folders == ["/home/ann/Downloads"]
   expect bills.patterns.map(pattern => pattern.source) == ["bill-*-*.pdf", "Bill #* *"]
+  expect bills.exceptions.map(pattern => pattern.source) == ["*-draft.*", "old", "bill-?-*"]
   expect bills.signatures.map(signature => signature.bytes)
     == [['%', 'P', 'D', 'F', '-'], [0xff, 0xd8, none], [0]]
   expect bills.size == Range { low: 1001, high: 2 << 20 } and bills.age == Range { low: 1_209_600 }
@@ -69,6 +72,24 @@ test "a mistake is reported with its line" {
   }
 
   panic("it was accepted")
+}
+
+fn mistake_in(lines: Str) -> Mistake {
+  _ = parse("watch a\nrule r\n{lines}\nkeep", origin) catch mistake { return mistake }
+  panic("it was accepted")
+}
+
+test "a mistake in `except` is reported as it is for `name`" {
+  value = each("", "a |", "| a", "a || b", "a | b/c")
+  for_name = mistake_in("name {value}")
+  expect mistake_in("except {value}")
+    == Mistake { line: 3, reason: for_name.reason.replace("`name`", "`except`") }
+}
+
+test "the message for an unknown line lists `except`" {
+  expect mistake_in("exept a").reason
+    == "expected in, name, except, size, age, begins, "
+      + "begins-hex, move, rename or keep, but found exept"
 }
 
 test "a folder has to be watched, and ~ needs a home" {
