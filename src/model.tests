@@ -22,6 +22,8 @@ pub data Sketch { folder: Folder, name: Name, begins: Kind, is_large: Bool, is_o
 pub type Condition =
   | named(Name)
   | text_file
+  | except_named(Name)
+  | except_numbered
   | only_in(Watched)
   | begins(Kind)
   | large(Bool)
@@ -35,6 +37,8 @@ fn Condition.line(self) -> Text {
   match self {
     :named(name) => "name {name.text}"
     :text_file => "name *.TXT"
+    :except_named(name) => "except {name.text.upper_ascii()}"
+    :except_numbered => "except * (*) | * (*).*"
     :only_in(folder) => "in {folder.name}"
     :begins(kind) => "begins {kind.name}"
     :large(is_large) => if is_large { "size > 4" } else { "size <= 4" }
@@ -166,6 +170,8 @@ fn Condition.holds(self, file: File) -> Bool {
   match self {
     :named(name) => file.place.name == name.text
     :text_file => file.place.name.ends_with(".txt")
+    :except_named(name) => file.place.name != name.text
+    :except_numbered => not file.place.name.has('(')
     :only_in(folder) => file.place.folder == folder.name
     :begins(kind) => file.contents.starts_with(kind.name)
     :large(is_large) => file.contents.ends_with("+") == is_large
