@@ -54,8 +54,9 @@ fn best_names(rule: Rule, heeded: [Pattern]) -> List<Text> {
   unseen = (["", ".*"] + partial.endings.map(ending => "*{ending}")).map(text => Pattern.of(text))
   rivals = unseen + heeded
   patterns: List<Pattern> = if rule.patterns.is_empty() { [Pattern.of("*")] } else { rule.patterns }
+  var made = 0
   patterns
-    .flat_map(pattern => generic_names(pattern, rivals))
+    .flat_map(pattern => generic_names(pattern, [], rivals, edit made))
     .filter(name => not unseen.any(pattern => pattern.matches(Spelling.of(name))))
 }
 

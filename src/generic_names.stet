@@ -4,41 +4,57 @@
 // the pattern and misses certain rivals, it still misses them once the pattern's wildcards are
 // filled with that character. That leaves only the length of each `*` to choose, and lengths that
 // leave every rival in the same position are as good as each other.
+//
+// A name may have to match other patterns too. Then the same goes for each character that all of
+// them take by a wildcard, and the others are letters that one of them asks for.
 import unicode
 import ./pattern { Pattern, Piece }
 
 // The names that rivals can tell apart may multiply with each `*`. This many take a fraction of a
 // second to make.
-const max_names = 50_000
+pub const max_names = 50_000
 
 pub data TooManyNames {}
 
-// The pieces of all the rivals, with none after each rival's last.
+// The pieces of all the rivals and the needed patterns, with none after each one's last.
 type Rivals { pieces: List<Piece?> }
 
-// The start of a name for each set of positions that the rivals can be in after reading it.
-type Starts = Map<List<Int>, Text>
+// Where the start of a name leads: every position that the rivals can be in, and one position that
+// has been chosen in each needed pattern.
+data Progress { rivals: List<Int>, needed: List<Int> }
 
-// Returns names that match `pattern`. For any other name that does, one of these matches no rival
-// that the other doesn't.
-pub fn generic_names(pattern: Pattern, rival_patterns: [Pattern]) -> List<Text> {
+// One start of a name for each place that it can lead to.
+type Starts = Map<Progress, Text>
+
+// Returns names that match `pattern` and all of `needed`. For any other name that does, one of
+// these matches no rival that the other doesn't. `made` counts the names that were begun on the
+// way.
+pub fn generic_names(
+  pattern: Pattern,
+  needed: [Pattern],
+  rival_patterns: [Pattern],
+  edit made: Int,
+) -> List<Text> {
   claim if succeeds { result.size <= max_names }
 
-  var rivals = Rivals { pieces: [] }, positions = List<Int>()
-  for rival in rival_patterns { rivals.reach(rivals.add(rival), edit positions) }
+  var rivals = Rivals { pieces: [] }, first = Progress { rivals: [], needed: [] }
+  for rival in rival_patterns { rivals.reach(rivals.add(rival), edit first.rivals) }
+  for other in needed { first.needed.push(rivals.add(other)) }
 
   filler = unused_char(pattern, rivals)
-  var starts: Starts = Map.of_pairs([(positions, "")])
+  var starts: Starts = Map.of_pairs([(first, "")])
   for piece in pattern.pieces {
     starts = match piece {
-      :letter(letter) => rivals.extended(starts, letter)
-      :any_one => rivals.extended(starts, filler)
+      :letter(letter) => rivals.extended(starts, letter, filler)
+      :any_one => rivals.extended(starts, none, filler)
       :any_run => rivals.extended_by_run(starts, filler)
     }
 
     if starts.size > max_names { fail TooManyNames {} }
+    made += starts.size
   }
 
+  starts.retain((progress, _) => progress.needed.all(at => rivals.can_end(at)))
   starts.values()
 }
 
@@ -85,9 +101,45 @@ fn Rivals.after(self, positions: [Int], c: Char) -> List<Int> {
   next
 }
 
-fn Rivals.extended(self, starts: Starts, c: Char) -> Starts {
+fn Rivals.can_end(self, position: Int) -> Bool {
+  var reached = List<Int>()
+  @reach(position, edit reached)
+  reached.any(at => @pieces[at] is none)
+}
+
+// Returns each way for all the needed patterns to take one more character: the letter that it has
+// to be, if any, and their positions after it.
+fn Rivals.ways_on(self, needed: [Int], letter: Char?) -> List<(Char?, List<Int>)> {
+  var ways: List<(Char?, List<Int>)> = [(letter, [])]
+  for position in needed {
+    var reached = List<Int>()
+    @reach(position, edit reached)
+    ways = ways.flat_map(((asked, before)) => reached.filter_map(at => {
+      match try @pieces[at] {
+        :any_run => (asked, before + [at])
+        :any_one => (asked, before + [at + 1])
+        :letter(c) if asked is none or asked == c => (some(c), before + [at + 1])
+        :letter(_) => none
+      }
+    }))
+  }
+
+  ways
+}
+
+// Adds `letter` to each start, or any character that's worth trying if it's none.
+fn Rivals.extended(self, starts: Starts, letter: Char?, filler: Char) -> Starts {
   var longer: Starts = Map()
-  for positions, start in starts { _ = longer.get_or_insert(@after(positions, c), "{start}{c}") }
+  for progress, start in starts {
+    for (asked, needed) in @ways_on(progress.needed, letter) {
+      c = asked else filler
+      _ = longer.get_or_insert(
+        Progress { rivals: @after(progress.rivals, c), needed },
+        "{start}{c}",
+      )
+    }
+  }
+
   longer
 }
 
@@ -95,9 +147,9 @@ fn Rivals.extended(self, starts: Starts, c: Char) -> Starts {
 fn Rivals.extended_by_run(self, starts: Starts, filler: Char) -> Starts {
   var all = copy starts, newest = copy starts
   while not newest.is_empty() and all.size <= max_names {
-    newest = @extended(newest, filler)
-    newest.retain((positions, _) => not all.has(positions))
-    for positions, start in newest { all[positions] = start }
+    newest = @extended(newest, none, filler)
+    newest.retain((progress, _) => not all.has(progress))
+    for progress, start in newest { all[progress] = start }
   }
 
   all
