@@ -186,7 +186,8 @@ out.
   or between two. Each move has to be on record, and no undone file may be hidden or filed afterward.
   An undo also meets `watch`, a `run` or a second undo at each operation.
 - Runs, undos, releases and edits in any order are tested against a simple model.
-- That a rule is called beaten exactly when it can't win is tested against every file of small worlds.
+- That a rule is called beaten exactly when it can't win is tested against every file of small worlds,
+  with `except` and without.
 - That a name can't lead out of its rule's folder is checked on every move.
 
 ## Limits

@@ -4,9 +4,13 @@
 // who wins them. If the rule wins none of those, it can't win any file.
 //
 // The names to try can multiply with each pattern that they have to dodge. So a pattern is only
-// heeded once it has taken one of the files, and the search ends when no new one has.
+// heeded once it has taken one of the files, and the search ends when no new one has. The rule's
+// own exceptions are dodged in the same way.
+//
+// A name can also get past an earlier rule by matching one of that rule's exceptions. So each
+// exception of a rule that has taken a file is a lead, whose names are searched in their turn.
 import time
-import ./generic_names { TooManyNames, generic_names }
+import ./generic_names { TooManyNames, generic_names, max_names }
 import ./partial
 import ./pattern { Pattern, Spelling }
 import ./rules { File, Range, Rule, Signature }
@@ -18,46 +22,102 @@ pub type Verdict =
   | matches_nothing
   | undecided  // there are too many names to try
 
+// The names that match one of a rule's own patterns, and all of some exceptions of earlier rules.
+data Lead { own: Pattern, needed: List<Pattern> = [] }
+
+// What has been found out about one rule so far.
+data Search {
+  winners: Set<Size> = Set(),
+  leads: List<Lead> = [],  // still to be followed, from the last one back
+  known_leads: Set<(Text, List<Text>)> = Set(),
+  names_made: Int = 0,
+}
+
 pub fn judge(book: RuleBook, position: Size) -> Verdict {
+  rule = book.rules[position]
+  openings = best_openings(rule, book.rules[..position])
+  patterns: List<Pattern> = if rule.patterns.is_empty() { [Pattern.of("*")] } else { rule.patterns }
+  var search = Search {}, leads = patterns.map(own => Lead { own })
+  loop {
+    found = search.find_example(book, position, leads, openings) catch TooManyNames(_) {
+      return :undecided
+    }
+
+    if found is some(example) { return :wins(example) }
+    leads = [search.leads.pop() else break]
+    if search.names_made > max_names { return :undecided }
+  }
+
+  if search.winners.is_empty() { return :matches_nothing }
+  :beaten_by(search.winners.keys().sorted())
+}
+
+// Returns a file that the rule wins, or else notes who takes these leads' files and what they leave
+// out.
+fn Search.find_example(
+  edit self,
+  book: RuleBook,
+  position: Size,
+  leads: [Lead],
+  openings: [List<u8>],
+) -> File? {
   rule = book.rules[position]
   earlier = book.rules[..position]
   folders = if rule.folders.is_empty() { book.watched } else { rule.folders }
-  openings = best_openings(rule, earlier)
   var heeded = List<Pattern>()
   loop {
     count_before = heeded.size
-    names = best_names(rule, heeded) catch TooManyNames(_) { return :undecided }
-    var winners = Set<Size>()
-    for name in names {
-      for folder in folders {
-        for file in best_files(rule, earlier, blank_file(folder, name), openings) {
-          winner = rules.winner(earlier, file) else return :wins(file)
-          winners.add(winner)
-          taker = earlier[winner].patterns.first_where(pattern => pattern.matches(file.name))
-          if taker is some(pattern) { heeded.push_unique(pattern) }
+    names = leads.map(lead => best_names(lead, heeded, edit @names_made))
+    var takings = Set<(Size, Size)>()  // the positions of a lead, and of a rule that took its file
+    for lead_at, lead_names in names {
+      for name in lead_names {
+        heed(edit heeded, rule.exceptions, name)
+        for folder in folders {
+          for file in best_files(rule, earlier, blank_file(folder, name), openings) {
+            winner = rules.winner(earlier, file) else return file
+            takings.add((lead_at, winner))
+            heed(edit heeded, earlier[winner].patterns, name)
+          }
         }
       }
     }
 
-    if winners.is_empty() { return :matches_nothing }
-    if heeded.size == count_before { return :beaten_by(winners.keys().sorted()) }
+    if heeded.size > count_before { continue }
+    for (lead_at, winner) in takings {
+      @winners.add(winner)
+      for exception in earlier[winner].exceptions { @add_lead(leads[lead_at], exception) }
+    }
+
+    return none
   }
 }
 
-fn blank_file(folder: Str, name: Str) -> File {
-  date = time.date(Moment.epoch())
-  File { folder, name: Spelling.of(name), size: 0, age: 0, date, opening: [] }
+// Needing the same exceptions in another order gives the same names.
+fn Search.add_lead(edit self, from: Lead, exception: Pattern) {
+  needed = from.needed + [exception]
+  key = (from.own.source, needed.map(pattern => pattern.source).sorted())
+  if @known_leads.has(key) { return }
+  @known_leads.add(key)
+  @leads.push(Lead { ..from, needed })
 }
 
-fn best_names(rule: Rule, heeded: [Pattern]) -> List<Text> {
+fn heed(edit heeded: List<Pattern>, patterns: [Pattern], name: Spelling) {
+  if patterns.first_where(pattern => pattern.matches(name)) is some(taker) {
+    heeded.push_unique(taker)
+  }
+}
+
+fn blank_file(folder: Str, name: Spelling) -> File {
+  date = time.date(Moment.epoch())
+  File { folder, name, size: 0, age: 0, date, opening: [] }
+}
+
+fn best_names(lead: Lead, heeded: [Pattern], edit made: Int) -> List<Spelling> {
   // No rule sees an empty, hidden or unfinished name, so those are rivals too.
   unseen = (["", ".*"] + partial.endings.map(ending => "*{ending}")).map(text => Pattern.of(text))
-  rivals = unseen + heeded
-  patterns: List<Pattern> = if rule.patterns.is_empty() { [Pattern.of("*")] } else { rule.patterns }
-  var made = 0
-  patterns
-    .flat_map(pattern => generic_names(pattern, [], rivals, edit made))
-    .filter(name => not unseen.any(pattern => pattern.matches(Spelling.of(name))))
+  generic_names(lead.own, lead.needed, unseen + heeded, edit made)
+    .map(name => Spelling.of(name))
+    .filter(name => not unseen.any(pattern => pattern.matches(name)))
 }
 
 // Returns the rule's signatures, filled out to the length that any of these rules looks at.
@@ -105,7 +165,10 @@ fn best_bytes(start: [u8], rivals: [Signature]) -> List<u8> {
 
 // Gives the blank file each opening, size and age that's worth trying, and that the rule matches.
 fn best_files(rule: Rule, earlier: [Rule], blank: File, openings: [List<u8>]) -> List<File> {
-  rivals = earlier.filter(rival => rival.passes(:folder, blank) and rival.passes(:name, blank))
+  rivals = earlier.filter(rival => {
+    rival.passes(:folder, blank) and rival.passes(:name, blank) and rival.passes(:exception, blank)
+  })
+
   shortest = rule.signatures.map(signature => signature.bytes.size)
   sizes = Set.of(escapes(rule.size, rivals.map(rival => rival.size)) + shortest)
   ages = Set.of(escapes(rule.age, rivals.map(rival => rival.age)))

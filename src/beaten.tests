@@ -49,6 +49,47 @@ test "a rule with too many names to try isn't called beaten" {
   expect last_verdict(["name {hashed}", "name *-*-*-*-*-*-{hashed}"]) == :undecided
 }
 
+test "a rule may win just the names that earlier ones leave out" {
+  papers = "name *.pdf; except *statement*"
+  later = each("name *.pdf", "name *statement*.pdf", "name bank-*.pdf")
+  expect last_verdict([papers, later]) is :wins(_)
+  expect last_verdict([papers, "except *.iso | bank*", "name *.pdf"]) is :wins(_)
+  expect last_verdict([papers, "name *statement*; size > 0", "name *.pdf"]) is :wins(_)
+  expect last_verdict(["except a*", "except *b", "except ???", ""]) is :wins(_)
+}
+
+test "but not if it can't have those names, or another rule takes them" {
+  papers = "name *.pdf; except *statement*"
+  expect last_verdict([papers, each(papers, "name ????.pdf")]) == :beaten_by([0])
+  expect last_verdict([papers, "name *STATE*", "name *.pdf"]) == :beaten_by([0, 1])
+  expect last_verdict(["except *.iso", "except *.img", ""]) == :beaten_by([0, 1])
+  expect last_verdict(["except *.part | .*", ""]) == :beaten_by([0])
+}
+
+test "a rule's own exceptions may leave it some names, or none" {
+  expect last_verdict(["except x* | ? | ??"]) is :wins(_)
+  expect last_verdict([each("except *", "name *.pdf; except *.P?F", "except ? | ??*")])
+    == :matches_nothing
+  expect last_verdict(["name a?*", "name a*; except a"]) == :beaten_by([0])
+}
+
+// Returns an `except` line with twenty words that no other `tag` has.
+fn many_exceptions(tag: Int) -> Text {
+  "except {List.filled_by(20, n => "*word{tag}-{n}x*").join(" | ")}"
+}
+
+test "long lists of exceptions don't hold up a verdict" {
+  papers = List.filled_by(4, tag => "name *.pdf; {many_exceptions(tag)}")
+  expect last_verdict([papers[0], papers[1], papers[2], papers[3], "name *.pdf"]) is :wins(_)
+  expect last_verdict([papers[0], "name *.pdf", "name *.pdf"]) == :beaten_by([0, 1])
+}
+
+test "a rule with too many exceptions to try isn't called beaten" {
+  papers = List.filled_by(4, tag => "name *.pdf; {many_exceptions(tag)}")
+  expect last_verdict([papers[0], papers[1], papers[2], papers[3], "name *word0*", "name *.pdf"])
+    == :undecided
+}
+
 // The rules below come from a world that's small enough for every file in it to be tried.
 type Symbol = a | b | one | run
 type Byte = zero | one | wild
@@ -66,12 +107,14 @@ data Sketch {
   is_old: Bool?,
 }
 
-fn Sketch.rule(self) -> Rule {
-  patterns = [@name, @other_name].filter_map(symbols => symbols).map(symbols => {
+fn patterns_of(choices: [Symbols?]) -> List<Pattern> {
+  choices.filter_map(symbols => symbols).map(symbols => {
     Pattern.of(symbols.map(symbol => ["a", "b", "?", "*"][Int(symbol)]).join(""))
   })
+}
 
-  var rule = Rule { title: "r", line: 1, patterns }
+fn Sketch.rule(self) -> Rule {
+  var rule = Rule { title: "r", line: 1, patterns: patterns_of([@name, @other_name]) }
   if @only_in_a { rule.folders.push("a") }
   if @opening is some(bytes) {
     rule.signatures.push(Signature {
@@ -97,8 +140,18 @@ fn words(letters: [u8], longest: Int) -> List<List<u8>> {
 test "a rule is called beaten only if it wins no file, and otherwise its example is real" (
   sketches: [Sketch; 4],
 ) {
-  book = RuleBook { watched: ["a", "b"], rules: sketches.map(sketch => sketch.rule()) }
-  verdicts = List.filled_by(4, position => judge(book, position))
+  expect_right_verdicts(sketches.map(sketch => sketch.rule()))
+}
+
+test "the same goes for rules that have exceptions too" (sketches: [(Sketch, Symbols?); 4]) {
+  expect_right_verdicts(sketches.map(((sketch, exception)) => {
+    Rule { ..sketch.rule(), exceptions: patterns_of([exception]) }
+  }))
+}
+
+fn expect_right_verdicts(all: [Rule]) {
+  book = RuleBook { watched: ["a", "b"], rules: all }
+  verdicts = List.filled_by(all.size, position => judge(book, position))
   for position, verdict in verdicts {
     expect verdict is not :undecided
     if verdict is :wins(example) {
@@ -140,6 +193,30 @@ test "every pair of short patterns is judged exactly against a third" {
         verdict = last_verdict(["name {sources[first]} | {sources[second]}", "name {sources[own]}"])
         expect (verdict is :wins(_)) == can_win
       }
+    }
+  }
+}
+
+// Here only names matter, and every rule has an exception, so that a win may need several at once.
+test "rules with exceptions are judged exactly" (sketches: [(Symbols?, Symbols, Symbols?); 4]) {
+  all = sketches.map(((name, exception, other)) => Rule {
+    title: "r",
+    line: 1,
+    patterns: patterns_of([name]),
+    exceptions: patterns_of([exception, other]),
+  })
+
+  book = RuleBook { watched: ["a"], rules: all }
+  files = words("abc", 6)[1..].map(name => sample_file(name.utf8_lossy()))
+  for position, rule in all {
+    matched = files.filter(file => rule.matches(file))
+    match judge(book, position) {
+      :wins(example) => expect rules.winner(all, example) == position
+      :beaten_by(named) => {
+        expect matched.all(file => named.any(at => at < position and all[at].matches(file)))
+      }
+      :matches_nothing => expect matched.is_empty()
+      :undecided => panic("there are few names")
     }
   }
 }

@@ -116,6 +116,7 @@ fn Rivals.ways_on(self, needed: [Int], letter: Char?) -> List<(Char?, List<Int>)
     @reach(position, edit reached)
     ways = ways.flat_map(((asked, before)) => reached.filter_map(at => {
       match try @pieces[at] {
+        :any_run if @pieces[at + 1] is some(:any_run) => none  // the last of them can take it all
         :any_run => (asked, before + [at])
         :any_one => (asked, before + [at + 1])
         :letter(c) if asked is none or asked == c => (some(c), before + [at + 1])

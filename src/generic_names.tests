@@ -32,9 +32,15 @@ test "a long needed pattern gives few names, even if it's a rival too" {
   expect 1 <= names_for("*.pdf", [hashed], needed: [hashed]).size < 100
 }
 
+test "so do needed patterns with stars side by side" {
+  needed = ["a", "b", "c", "d"].map(letter => "{"*".repeat(20)}{letter}{"*".repeat(20)}")
+  expect 1 <= names_for("*", [], needed.map(source => source[..])).size < 100
+}
+
 test "if any name fits two short patterns and misses a third, one that's made up does" {
   sources: List<Str> = [
-    "*", "a*", "*a", "*b*", "?", "??*", "a?", "*ab*", "b*a", "*?b", "*a*a*", "ab",
+    "*", "a*", "*a", "*b*", "?", "??*", "a?", "*ab*", "b*a", "*?b", "*a*a*",
+    "**b", "ab",
   ]
   var all_names: List<Text> = [""]
   for at in 0..364 {

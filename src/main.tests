@@ -68,6 +68,35 @@ test "check points out rules that go back and forth, once for each circle" with 
   )
 }
 
+test "check knows which names a rule leaves out" with scenarios {
+  rules = """
+    watch in
+    rule papers
+      name *.pdf
+      except *statement*
+      move Papers
+    rule statements
+      name *.pdf
+      move Bank
+    rule late
+      name bank*.pdf
+      keep
+    rule none
+      name *.iso
+      except *o
+      keep
+    """
+  with_rules(rules, () => {
+    expect run_command("check rules") == CommandResult {
+      exit_code: 1,
+      stdout: lines([
+        `rules:9: rule "late" never wins: it's always beaten by rules "papers" and "statements"`,
+        `rules:12: rule "none" never wins: no file that can be filed passes its tests`,
+      ]),
+    }
+  })
+}
+
 test "check passes good rules" with scenarios {
   with_rules("watch ~/in\nrule all\nkeep", () => {
     expect run_command("check rules") == CommandResult { stdout: "1 rule, and no problems found\n" }

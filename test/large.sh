@@ -48,6 +48,21 @@ timeout 8 "$PROGRAM" check rules > warnings
 } > rules
 timeout 8 "$PROGRAM" check rules > warnings
 
+# The same goes for a long list of exceptions, and 300 rules that each have some.
+{
+  printf 'watch in\nsettle 0s\nrule papers\nname *.pdf\nmove papers\n'
+  seq -f 'except *statement-%g-*' 1000
+  for n in $(seq 298); do
+    printf 'rule %s\nname *.%s\nexcept *draft* | ????-??-?? * | *-%s.*\nkeep\n' "$n" "$n" "$(repeat '?' 32)"
+  done
+  printf 'rule statements\nname *.pdf\nmove statements\n'
+} > rules
+timeout 8 "$PROGRAM" check rules > warnings
+(cd in && seq -f 'statement-%g-.pdf' 2000 | xargs touch)
+"$PROGRAM" run rules > moved
+[ "$(ls papers | wc -l) $(ls statements | wc -l)" = '1000 1000' ]
+[ -e statements/statement-1000-.pdf ]
+
 # Companions that appear in the middle of a long run hold their files, and keep their names free.
 # The rule's long title fills the pipe, so the run can't end before it's been stopped.
 printf 'watch in\nsettle 0s\nrule %0500d\nmove out\n' 0 > rules
