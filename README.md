@@ -145,6 +145,10 @@ move can still take the file further back.
   passes, and goes to the place that this rule asks for, under that name or with a number. A route is
   only said to end at no rule, or at one that keeps the file, if that's so. Reading the rules, applying
   each test, working out ages and dates, filling in `{fields}` and choosing the number are only tested.
+- **A name that's left out is never won.** No rule wins a file if one of its `except` patterns is found to
+  match the name that the file has at that step of its route. Any other file matches the rule exactly if
+  it passes the other tests. Reading the patterns, matching one with a name, and that they have no bearing on
+  `{1}` and `{2}` are only tested.
 - **Nothing goes back and forth.** A file is only filed at the end of its own route, which never
   returns to a folder that it had left or to a place that it had had. A route is only called back and
   forth if it does return. Recognizing one folder, or one name, under two spellings is only tested, and

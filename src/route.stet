@@ -55,6 +55,13 @@ pub fn follow<E>(book: RuleBook, file: File, land: fn(Place) -> Place fails E) -
     }
   }
 
+  // No rule moves a file whose name it leaves out, going by the name that it has at that step.
+  claim if succeeds {
+    every step in result.steps {
+      every pattern in book.rules[step.rule].exceptions { not pattern.matches(step.file.name) }
+    }
+  }
+
   // Each step's wish is the place that its rule asked for.
   claim if succeeds {
     every step in result.steps {

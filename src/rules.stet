@@ -89,6 +89,17 @@ pub fn Rule.failed_test(self, file: File) -> Test? {
   claim (result is none) == every test: Test { @passes(test, file) }
   claim if result is some(test) { not @passes(test, file) }
 
+  // Exceptions only cost a rule the names that they match, so a rule with none is decided by its
+  // other five tests.
+  claim if every pattern in @exceptions { not pattern.matches(file.name) } {
+    (result is none)
+      == (@passes(:folder, file)
+        and @passes(:name, file)
+        and @passes(:size, file)
+        and @passes(:age, file)
+        and @passes(:opening, file))
+  }
+
   for test in Test.all {
     if not @passes(test, file) { return test }
   }
@@ -110,6 +121,11 @@ pub fn winner(rules: [Rule], file: File) -> Size? {
     at < rules.size
       and rules[at].matches(file)
       and every earlier in 0..at { not rules[earlier].matches(file) }
+  }
+
+  // No rule wins a file whose name it leaves out.
+  claim if result is some(at) {
+    every pattern in rules[at].exceptions { not pattern.matches(file.name) }
   }
 
   rules.find_where(rule => rule.matches(file))
