@@ -129,54 +129,57 @@ say. `run` and `explain` print `stays: move 1 was undone`, and `watch` says noth
 move can still take the file further back.
 
 ## What's proved
-- **Nothing is overwritten.** The program calls nothing that's meant to rewrite a file, but for its
-  record, which it reads before it changes. Its one rename that could replace a file is to a name that it
-  has just found free. Telling its record from someone else's file is only tested.
+The proofs are about the calls that the program makes, and trust Linux and Stet's library to carry them
+out. They don't rule out every loss: see Limits. "No writer" means that Linux showed no program writing
+to the file, and it shows none for another user's file or on a network disk.
+
+- **Nothing is overwritten.** The program calls nothing that's meant to rewrite a file, except for its
+  record, which it reads first. Its one rename that could replace a file is to a name that it has just
+  found free. Telling its record from someone else's file is only tested.
 - **Only a spare file is removed.** That's a file that has just been copied to another disk, or its copy,
-  and never both. It's only removed under a name that the program has just given it, once it's been found
-  there with no writer and with the same inode, size and modification time. The original also has to have
-  the checksum that was taken when it was opened. The copy is only removed if the file at the original's
-  name, or where that was put back, was then seen to be still there. Putting files back, and telling that
-  a copy holds nothing else, are only tested. This doesn't rule out every loss: see Limits.
-- **Bringing back is harmless.** It can't replace or remove a file, and moves no entry unless its name
-  is judged to be one of filer's, or is the hidden name of an undo on record. Judging and making those
-  names are only tested.
-- **The first rule decides.** Each step of a file's route is taken by the first rule whose tests it
-  passes, and goes to the place that this rule asks for, under that name or with a number. A route is
-  only said to end at no rule, or at one that keeps the file, if that's so. Reading the rules, applying
-  each test, working out ages and dates, filling in `{fields}` and choosing the number are only tested.
-- **A name that's left out is never won.** No rule wins a file if one of its `except` patterns is found to
-  match the name that the file has at that step of its route. Any other file matches the rule exactly if
-  it passes the other tests. Reading the patterns, matching one with a name, and that they have no bearing on
-  `{1}` and `{2}` are only tested.
-- **Nothing goes back and forth.** A file is only filed at the end of its own route, which never
-  returns to a folder that it had left or to a place that it had had. A route is only called back and
-  forth if it does return. Recognizing one folder, or one name, under two spellings is only tested, and
-  so is reporting the rules.
-- **Unfinished downloads stay.** A listing holds each file whose name is judged unfinished, or that a
-  download in it is judged to be waiting for, and both of a regular file and its .st. A file that's held
-  isn't filed. Judging those names, and handing the listing on, are only tested.
-- **Files settle first.** A file is only filed with the inode, size and times for which it was found
-  due. Each wait is set to the whole settle time, and starts again if any of those is seen to change.
-  That every pass takes note of each file is only tested.
-- **There's a last look.** A file is only moved or copied after a look that found no change in it, no
-  writer, and no companion at its old name or its new one. After a copy it looks again, before it hides
-  the original. That a look finds every companion is only tested.
+  and never both. It's first given a new name, and has to be found there with no writer and with the same
+  inode, size and modification time. An original also has to have the checksum that it had when it was
+  opened. A copy is only removed once the original, or a file that has taken its name, is seen to be still
+  there. Putting files back, and telling that a copy holds nothing else, are only tested.
+- **Bringing back a hidden file is harmless.** It can't replace or remove a file. Picking the files to
+  bring back, so that your own hidden files are left alone, is only tested.
+- **The first rule decides.** A file's route is the steps that the rules take it through. Each step is
+  taken by the first rule whose tests the file passes, and goes where that rule asks, under that name or
+  with a number. If a route is said to end because no rule matches, or one keeps the file, that's true.
+  Reading the rules, applying each test, working out ages and dates, filling in `{fields}` and choosing the
+  number are only tested.
+- **`except` is obeyed.** No rule wins a file if one of its `except` patterns matches the name that the
+  file has at that step. For any other file, the rule's other tests alone decide. Reading and matching the
+  patterns, and that they have no bearing on `{1}` and `{2}`, are only tested.
+- **No route goes back and forth.** A file is only filed at the end of its own route, which never returns
+  to a folder that it had left, or to the same name in the same folder. A route is only called back and
+  forth if it does return. Recognizing one folder or name under two spellings, naming the rules at fault,
+  and that later runs leave the file at rest are only tested. So are `check`'s warnings, which come from
+  made-up files.
+- **Unfinished downloads stay.** When a folder is listed, each unfinished download is marked to stay, and
+  so is the file that it's a companion of, and both of a regular file and its .st. A marked file isn't
+  filed. Recognizing those names, and passing the marks on to the code that files, are only tested.
+- **Files settle first.** A file is only filed once its wait is over, with the inode, size and times that
+  it had during that wait. Each wait is the whole settle time, and starts again if any of those is seen to
+  change. That each look at a folder takes note of every file is only tested.
+- **There's a last look.** A file is only filed after a look that found no change in it, no writer, and no
+  companion at its old name or its new one. After a copy it looks again, before it hides the original.
+  That a look finds every companion is only tested.
 - **A move is recorded first.** A file is only filed once an entry with its old and new names, its size and
-  its time has been written and synced. That's only withdrawn if the move was called off, or failed and
-  found the new name taken, the file still in place or nothing at the new name. Spelling the entry's
-  folders, and reading the record back, are only tested.
-- **Undo moves only what was filed.** That's a regular file at the place where a move on record put one,
-  with the size and time that are on record, and the move isn't undone yet. It goes to the folder that the
-  move took it from, and all that's proved above of overwriting, removing and the last look covers it.
-  Choosing the moves, and the name that it gets, are only tested.
+  its time has been written and synced. Filer only withdraws that entry if the move was called off, or
+  failed and found the new name taken, the file still in place or nothing at the new name. That entries
+  then stay in the record is only tested: no proof says how much is cut when one is withdrawn, or when a
+  half-written one is cleared away. So are reading the record back, and the folders that an entry names.
+- **Undo only moves a file that matches the record.** That's a regular file at the place where a move put
+  one, with the size and time that are on record. Another file that matches in all three would pass. It
+  goes to the folder that the move took it from, and all that's proved above of overwriting, removing and
+  the last look covers it. Choosing the moves, telling which are undone already, and the name that the
+  file gets are only tested.
 - **An undone file is held.** Its hold is written and synced before it leaves, and isn't withdrawn if the
   move succeeds. A file is only filed if no hold was found on it after the record was locked and read.
-  Finding its hold, and telling when a hold has lapsed or how far a crashed undo got, are only tested.
+  Finding its hold, and that the hold lasts until you release or change the file, even after a crash, are
+  only tested.
 - `check`, `explain` and `history` write nothing, and `release` moves nothing.
-
-The proofs are about the calls that the program makes, and trust Linux and Stet's library to carry them
-out.
 
 ## What's only tested, or checked as it runs
 - That files do get filed, and under the first free number, is tested against two simple models, and on
