@@ -89,3 +89,81 @@ I saw each of these. Most are named in README.md or NOTES.md, and may be just wh
 
 Not tried: NFS, FAT, disks that ignore case or are full, real power cuts, and files that the user may
 not read or doesn't own.
+
+## 2027-01-07, a second look at the same code (e735023)
+Three more bugs, and the first can cost a file. The code hasn't changed, so the three above are still open.
+
+### Bugs, worst first
+**1. A large file that was just downloaded is moved a second or more after its last look.** What happens
+in that time goes unseen. D and Big are on one disk, `settle` has its default, and I delayed no call.
+
+    watch D
+    rule large
+      size > 100MB
+      move Big
+
+    head -c 2G /dev/zero > D/a.iso
+    filer run rules &
+    until [ -d Big ]; do sleep 0.01; done; sleep 0.3
+
+Then do one of these, while `a.iso` is still in D. Each time, filer prints
+`D/a.iso -> Big/a.iso (rule "large")` and no warning.
+
+| Then | The right answer | What happened |
+|-|-|-|
+| `echo other > Big/a.iso.part` | The file gets a number, since a download is waiting for its name (NOTES.md) | It took that name. When the download finished, by `mv Big/a.iso.part Big/a.iso`, the 2 GB file was lost |
+| `echo small > new; mv new D/a.iso` | The new file stays. It hasn't settled, and no rule matches it (rules 2 and 3) | Its 6 bytes were filed by `size > 100MB`. `undo` then refused: `Big/a.iso has changed` |
+| `touch D/a.iso.aria2` | The file stays with its companion (rule 3) | It was filed, and the companion was left behind |
+
+README.md's Limits accept a companion or a write in "the instant" between the look and the move, and say
+nothing of a file that's replaced. On this fast disk, that instant was 0.3 s for 500 MB and 1.2 s for 2 GB.
+After `sync D/a.iso` it was 1 ms, so expect a slow disk to make it longer.
+
+**2. Renaming a watched folder ends its holds.** The rules are `watch D`, `settle 0s`, `rule all` and
+`move O`, and there's one file, `D/a`.
+
+    filer run rules; filer undo rules
+    mv D D2; sed -i 's/watch D/watch D2/' rules
+    filer run rules
+
+The file should stay, since it was neither released nor changed (NOTES.md, rule 11). README.md says that a
+hold "lasts while the file's name, size and modification time stay the same, whatever the rules say".
+The last `run` prints `D2/a -> O/a` and exits with 0. If a hold is meant to go by its path, both should say so.
+
+**3. One rules file is accepted or refused, by how its path is typed.** This is `~/filer.rules`:
+
+    watch ~/Downloads
+    watch ~/Desktop
+    rule papers
+      in Downloads
+      move Papers
+
+A relative path starts at the rules file's folder, so `in` names a watched folder. `filer check ~/filer.rules`
+finds no problem, and `filer run ~/filer.rules` files by it. But in the home folder, `filer check filer.rules`
+and `filer run filer.rules` print ``filer.rules:5: no `watch` line names Downloads`` and exit with 2. It's
+the same with `watch Downloads` and `in ~/Downloads`. And if two rules go back and forth by `move Desktop`
+and `move Downloads`, `check` only reports them when it's given the full path.
+
+### For the owner to decide
+- **Some moves to another disk can't be undone.** A folder there that can be written but not listed takes
+  the file, and `undo` then fails with "access is denied". If the disk ignores the time that it's given,
+  `undo` says that an untouched file "has changed". I saw that one by faking the call.
+- **`except *résumé*` doesn't leave out `résumé.pdf`** if the name's accents are separate characters, as they
+  can be in a file from a Mac. The two look the same, and the file is filed.
+- **A shell's habits pass `check` and mean something else.** `move $HOME/x`, `move ~ann/x` and
+  `move "My Docs"` file into new folders with just those names. `name *.{jpg,png}`, `name [ab]*` and
+  `name *.jpg, *.png` draw no warning either, though only `*`, `?` and `|` are special.
+
+### What else I tried, and found sound
+- `explain` against a separate model in Python, for 34,000 random rules files and 1.5 million files:
+  patterns, `except`, every field, opening bytes, sizes, ages, and dates from 1901 to 2242 in 597 time zones.
+  No rule that won a file was said never to win.
+- Permissions, without the power to override them: unreadable and other users' files, read-only, write-only
+  and sticky folders, and a read-only record, within a disk and between two. Nothing was lost or duplicated.
+- Disks that are full, or have no locks, syncs, hard links or rename that refuses to replace, all by faking
+  those calls. A limit on file size, only 40 open files, closed output, and another program's leases.
+- Rules files in oddly named folders, with CRLF or in Latin-1, and odd amounts, times and move numbers.
+- 100,000 files: `run` and `undo` took under a minute each, and `release` under a second, in at most 140 MB.
+  `watch` filed 1,000 arrivals in about 80 s and stayed under 5 MB. It doesn't wake itself when it's idle.
+
+Still not tried: real NFS, FAT or case-ignoring disks, and real power cuts.
