@@ -1711,3 +1711,26 @@ test "any runs, undos, releases and edits end as in a simple model" (steps: [und
     expect all_files() == expected.sorted() and history_lines() == world.history()
   })
 }
+
+test "what happens while a slow disk syncs a file is heeded" with scenarios {
+  (newcomer, end) = each(
+    ("Big/a.iso.part", some("Big/a (2).iso")),
+    ("D/a.iso", none),
+    ("D/a.iso.aria2", some("D/a.iso")),
+  )
+
+  with_rules(
+    "watch D\nsettle 0s\nrule large\nsize > 6\nmove Big",
+    [("D/a.iso", "an image")],
+    () => {
+      set_disk_fault(:slow(2s))
+      filer = start_command("run rules")
+      while not main_host().edit_disk(disk => disk.is_folder("Big")) { wait(100ms) }
+      wait(3s)  // The new folder has been synced by then.
+      expect copies_of("an image") == ["D/a.iso"]
+      main_host().edit_disk(disk => disk.write_file(newcomer, "small\n"))
+      expect filer.wait_for_exit(5m) == 0
+      expect copies_of("small\n") == [newcomer] and copies_of("an image").first() == end
+    },
+  )
+}
