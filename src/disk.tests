@@ -1,3 +1,4 @@
+import sim
 import system { Disks, FakeDisk }
 import tasks
 import unix { FakeWatch }
@@ -195,4 +196,65 @@ test "running out of watches isn't blamed on the disk" {
   }
 
   panic("it went unnoticed")
+}
+
+// What other programs do with a move's two names, all at one moment.
+type AtOldName = nothing | replaces | resumes_in_place | begins_download
+type AtNewName = nothing | begins_download | finishes_download | removes_file
+
+fn paths_of(contents: Str) -> List<Text> {
+  // A file that's been removed but is still open is in no folder.
+  Fs.files.keys().filter(at => at.has('/') and Fs.files[at] == contents.bytes)
+}
+
+// Reading and syncing are what take longer for a large file, and other tasks only run during those.
+const max_waits = 60
+
+test "whatever is done while a move waits for the disk is heeded, until the original has gone" {
+  sim.set_max_delay(1us)
+  (at_old, at_new) = (each(AtOldName.all), each(AtNewName.all))
+  from = place("in", each("a", "x".repeat(200)[..]))
+  to = place(each("out", "usb"), "b")
+  rival = Place { ..to, name: "unconfirmed" }
+  io.save(path(rival), "rival")
+  io.rename("in/a", path(from))
+  stamp = stamp_at(from) else panic("it's a file")
+  waits = each(0..=max_waits)
+  (was_in_sight, state) = tasks.all(
+    () => {
+      for _ in 0..waits { _ = tasks.sleep(1us) }
+      original = try paths_of("new").first_where(at => at.starts_with("in/"))
+      match at_old {
+        :nothing => {}
+        :replaces => io.save(path(from), "small", durable: false)
+        :resumes_in_place => Fs.write_file("{from.text()}.aria2", "")
+        :begins_download => Fs.write_file("{from.text()}.part", "")
+      }
+
+      match at_new {
+        :nothing => {}
+        :begins_download => Fs.write_file("{to.text()}.part", "")
+        :finishes_download => io.rename(path(rival), path(to), durable: false)
+        :removes_file => io.remove(path(to), durable: false)
+      }
+
+      some(original == from.text())
+    },
+    () => some(try_move(from, stamp, to)) catch _ { none },
+  )
+
+  if waits == max_waits { expect was_in_sight is none }  // So no wait was left out.
+  in_sight = was_in_sight else return
+  ends = paths_of("new")
+  if at_old is :replaces { expect paths_of("small") == [from.text()] }
+  if at_new is :finishes_download { expect paths_of("rival") == [to.text()] }
+  if at_new is :begins_download { expect not ends.has(to.text()) }
+  if at_old is :resumes_in_place or (at_old is :begins_download and in_sight) {
+    expect ends == [from.text()]
+  }
+
+  // A download that found the old name free would replace a file that was put back there.
+  if at_old is :begins_download and not in_sight { expect not ends.has(from.text()) }
+  if at_old is :replaces and in_sight { return }
+  expect ends is [end] and not end.contains("/.") and (state == :ready) == (end == to.text())
 }

@@ -75,6 +75,20 @@ claim before io.remove(removed, _) {
   last io.rename(_, aside, _) returned _ and identical(removed, aside)
 }
 
+// A file is renamed an instant after a look for downloads. Nothing that waits for the disk comes
+// between the two, and a durable rename would begin by syncing the file.
+claim before io.rename_new(_, _, is_durable) {
+  not is_durable
+    and disk.find_companion returned _
+    and after io.sync returned _ { disk.find_companion returned _ }
+    and after io.sync_parent returned _ { disk.find_companion returned _ }
+    and after io.make_folders returned _ { disk.find_companion returned _ }
+    and after io.lock returned _ { disk.find_companion returned _ }
+    and after file_details.copy_new returned _ { disk.find_companion returned _ }
+    and after disk.checksum returned _ { disk.find_companion returned _ }
+    and after Record.write returned _ { disk.find_companion returned _ }
+}
+
 // Files downloads into their proper folders, by the rules in the file RULES.
 type Command =
   | check(rules: cli.File)  // point out mistakes, and rules that never win or go in circles
