@@ -22,6 +22,8 @@ None.
 11. No rule moves an undone file until I release or change it, even with `watch` running, or after a crash.
 12. No rule ever wins a file whose name one of its `except` patterns matches.
 13. A rules file with no `except` line files everything as it did before there was one.
+14. What happens to a file or its new name before the last instant of a move is heeded, whatever its size,
+    in `undo` and between disks too.
 
 ## Other rules that a user would notice
 - Hidden files, folders, links and pipes are never moved, and subfolders aren't looked into. A rules
@@ -43,7 +45,11 @@ None.
   number that another program frees may be passed over until the next run, or `watch`'s next look.
 - A file that's being copied to another disk takes the next number if a download begins to wait for its
   name meanwhile. If the original is removed or replaced meanwhile, the copy stays and counts as filed.
-  If it's written to or can't be removed, it stays, and its copy is taken back.
+  If it's written to or can't be removed, it stays, and its copy is taken back. If the copy is removed or
+  replaced before the original has gone, it's made again.
+- While an original is hidden, a new .aria2, .lftp-pget-status or .st companion brings it back. Any other
+  companion, or one whose file has taken the name, is a new download's that found the name free. That would
+  replace the file (rule 1), so the move goes on. An original that has to come back then gets a number.
 - A hidden original is brought back without a word, and then settles like any other file. It gets a
   number if a download has begun to wait for its name since the crash. Until then, `explain` only says
   that it's hidden. One that can't be brought back is reported.

@@ -163,8 +163,10 @@ to the file, and it shows none for another user's file or on a network disk.
   it had during that wait. Each wait is the whole settle time, and starts again if any of those is seen to
   change. That each look at a folder takes note of every file is only tested.
 - **There's a last look.** A file is only filed after a look that found no change in it, no writer, and no
-  companion at its old name or its new one. After a copy it looks again, before it hides the original.
-  That a look finds every companion is only tested.
+  companion at its old name or its new one. Filer doesn't sync, copy, take a checksum or wait for a lock
+  between a look and a rename. After a copy it looks again, before it hides the original, and once more
+  after it has read that, before it removes it. That a look finds every companion, and tells the copy from
+  a file that has replaced it, is only tested.
 - **A move is recorded first.** A file is only filed once an entry with its old and new names, its size and
   its time has been written and synced. Filer only withdraws that entry if the move was called off, or
   failed and found the new name taken, the file still in place or nothing at the new name. That entries
@@ -186,6 +188,7 @@ to the file, and it shows none for another user's file or on a network disk.
   a real disk. One has renames, namesakes, sizes, ages and companions, and checks `explain` too.
 - That no file is lost is tested with kills, power cuts, failing disks, two runs at once, and with
   namesakes and downloads that arrive at the destination between any two file operations.
+- While a move reads or syncs, within a disk or between two, each of its names is taken or waited for.
 - In a move to another disk, the original and its copy are replaced, appended to, rewritten and held open
   before each file operation. The run is also killed, signaled and cut off from power before each, and the
   next one has to leave no original hidden.
@@ -199,13 +202,16 @@ to the file, and it shows none for another user's file or on a network disk.
 
 ## Limits
 The last look and the move are separate calls, so a companion that comes in the instant between them
-doesn't stop the move. Nor does a write, within one disk, where it goes along with the file.
+doesn't stop the move. Nor does a write or a replacement, within one disk, which is then moved too. That
+instant is no longer for a large or a new file.
 
 A move to another disk is a copy and then a removal. A crash between them leaves both, and the next run
 files the original again under a number. A crash during the copy leaves a hidden file that ends in
 `.saving~` at the destination, until that name is next copied there. A copy that has to be taken back gets
 a very large number first, which a crash can leave it with. It stays as a duplicate if it matches neither
-what the original held nor what it holds now.
+what the original held nor what it holds now. A copy has its name before the look that may take it back.
+If you remove or replace the original during the copy, and a download begins to wait for that name too, the
+copy stays under a number, and isn't on record.
 
 The original is read twice more for its checksum, and is hidden during the second reading, which takes a
 while for a large file. After a signal, filer gives that five seconds, and then leaves both the original

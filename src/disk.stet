@@ -221,13 +221,19 @@ pub fn move(
   tag: Size,
 ) -> Readiness {
   // Only this file is renamed or copied, only to `to`, and only after a last look at both places.
-  // The one other rename of this kind puts back what has been set aside.
-  claim before io.rename_new(source, target, is_durable) {
-    is_durable
-      and ((may_go(from, stamp, to) and is_move(source, target, from, to))
-        or any set_aside(_, aside, _) returned _ { identical(source, path(aside)) }
-        or any set_aside(_, aside, _) failed { identical(source, path(aside)) })
+  // The other renames of this kind put back what has been set aside, or number the copy.
+  claim before io.rename_new(source, target, _) {
+    (is_move(source, target, from, to)
+        and after io.sync returned _ { may_go(from, stamp, to) }
+        and may_go(from, stamp, to))
+      or (file_details.copy_new returned _
+        and (identical(source, path(to)) or identical(source, path(hiding.place_for(from, tag)))))
+      or any set_aside(_, aside, _) returned _ { identical(source, path(aside)) }
+      or any set_aside(_, aside, _) failed { identical(source, path(aside)) }
   }
+
+  // A power cut can't empty a file that's been renamed.
+  claim before rename_at_once(source, _) { sync_contents(source) returned _ }
 
   claim before file_details.copy_new(source, target, is_durable) {
     may_go(from, stamp, to) and is_move(source, target, from, to) and is_durable
@@ -237,7 +243,9 @@ pub fn move(
   claim before set_aside(place, _, _) {
     file_details.copy_new returned _
       and (place == to
-        or (place == from and after file_details.copy_new returned _ { may_go(from, stamp, to) }))
+        or (place == from
+          and after file_details.copy_new returned _ { may_go(from, stamp, to) }
+          and after io.make_folders returned _ { may_go(from, stamp, to) }))
   }
 
   // It's only removed if it was then found intact, with the checksum that it had before the copy.
@@ -251,6 +259,17 @@ pub fn move(
         or (place == to and is_staying(from, to)))
   }
 
+  // The original only goes if, since it was last read, its copy has been seen in place, and nothing
+  // has been found to hold the one or to wait for the other's name.
+  claim before io.remove(_, _) {
+    last set_aside(place, _, _) returned _
+      and (place == to or after checksum returned _ {
+        companion_of_hidden(_, from) returned none
+          and find_companion(_, to) returned none
+          and is_in_place(to, _) returned true
+      })
+  }
+
   // So no file loses both its original and its copy.
   claim before io.remove(_, _) { io.remove never returned _ }
 
@@ -260,14 +279,37 @@ pub fn move(
   }
 
   io.make_folders(folder_path(made))
+  sync_contents(from)
   if find_companion(edit lookout, to) is not none { fail io.error(path(to), :exists) }
   state = readiness(edit lookout, from, stamp)
   if state is not :ready { return state }
-  io.rename_new(path(from), path(to)) catch io.Error { reason: :cross_device, .. } {
+  rename_at_once(from, to) catch io.Error { reason: :cross_device, .. } {
     return move_to_other_disk(edit lookout, from, stamp, to, tag)
   }
 
   :ready
+}
+
+// This takes seconds for a large file that's new, so it comes before the last look. A file that the
+// user may not open is moved all the same.
+fn sync_contents(place: Place) {
+  if stamp_at(place) is none { return }
+  io.sync(path(place)) catch io.Error { reason: :denied, .. } {}
+}
+
+// Renames a file whose contents have been synced, and only then waits for the disk.
+fn rename_at_once(from: Place, to: Place) {
+  claim if succeeds {
+    after io.rename_new returned _ {
+      sync_name(to) returned _ and (from.folder == to.folder or sync_name(from) returned _)
+    }
+  }
+
+  io.rename_new(path(from), path(to), durable: false)
+  tasks.uncanceled(forever, () => {
+    sync_name(to)
+    if from.folder != to.folder { sync_name(from) }
+  })
 }
 
 // Returns whether the file is seen to be at its old place. A move can fail when it's all but done,
@@ -333,8 +375,8 @@ fn checksum(file: io.File) -> u64 {
   hash.digest()
 }
 
-// Removes the original if it's still ready, and no download has begun to wait for its copy's name.
-// Otherwise this takes back the copy.
+// Removes the original if it's still ready, and its copy has a name that no download is waiting
+// for. Otherwise this takes back the copy.
 fn remove_one_of_two(
   edit lookout: Lookout,
   take original: Original,
@@ -344,39 +386,89 @@ fn remove_one_of_two(
   tag: Size,
 ) -> Readiness {
   duplicate = stamp_at(to)
-  is_awaited = find_companion(edit lookout, to) is not none
-  var state = readiness(edit lookout, from, stamp), home = copy from
-  if state is :ready and not is_awaited {
-    hidden = hiding.place_for(from, tag)
-    found = set_aside(from, hidden, stamp) catch e {
-      // If the copy stayed after a failure, each retry would add another.
-      _ = take_back(to, duplicate, original, undo_set_aside(from, hidden))
+  own_copy = if is_copy(to, duplicate, stamp, original.checksum) { duplicate } else { none }
+  hidden = hiding.place_for(from, tag)
+  state = hide_if_spare(edit lookout, original, from, stamp, hidden, to, own_copy) catch e {
+    // If the copy stayed after a failure, each retry would add another.
+    _ = take_back(to, duplicate, original, undo_set_aside(from, hidden))
+    fail e
+  }
+
+  if state is some(:ready) {
+    _ = take original  // NFS would keep an open file under a hidden name of its own.
+    io.remove(path(hidden)) catch e {
+      home = undo_set_aside(from, hidden)
+      if stamp_at(home) is not none { _ = take_back(to, duplicate, open_original(home), home) }
       fail e
     }
 
-    if found == original.checksum {
-      _ = take original  // NFS would keep an open file under a hidden name of its own.
-      io.remove(path(hidden)) catch e {
-        home = undo_set_aside(from, hidden)
-        if stamp_at(home) is not none { _ = take_back(to, duplicate, open_original(home), home) }
-        fail e
-      }
-
-      remove_hiding_folder(from, hidden)
-      return :ready
-    }
-
-    home = undo_set_aside(from, hidden)
-    state = :changed
-  }
-
-  // If the original has been taken away or replaced, the copy may be all that's left of it.
-  if not take_back(to, duplicate, original, home) and not is_still_at(original.file, home) {
+    remove_hiding_folder(from, hidden)
     return :ready
   }
 
-  if state is :ready { fail io.error(path(to), :exists) }
-  state
+  // If the original has been taken away or replaced, the copy may be all that's left of it.
+  home = undo_set_aside(from, hidden)
+  if not take_back(to, duplicate, original, home) and not is_still_at(original.file, home) {
+    if find_companion(edit lookout, to) is none { return :ready }
+    if is_in_place(to, own_copy) { _ = put_back(to, to) }
+  }
+
+  state else fail io.error(path(to), :exists)
+}
+
+// Returns :ready if the original is now at `hidden`, and can be removed. Returns none if another
+// program has taken its copy's name, or is waiting for it.
+fn hide_if_spare(
+  edit lookout: Lookout,
+  original: Original,
+  from: Place,
+  stamp: Stamp,
+  hidden: Place,
+  to: Place,
+  own_copy: Stamp?,
+) -> Readiness? {
+  if hidden.folder != from.folder { io.make_folders(folder_path(hidden.folder)) }
+  is_awaited = find_companion(edit lookout, to) is not none
+  state = readiness(edit lookout, from, stamp)
+  if state is not :ready { return state }
+  if is_awaited or own_copy is none { return none }
+  if set_aside(from, hidden, stamp) != original.checksum { return :changed }
+
+  // That reading takes a while for a large file.
+  if companion_of_hidden(edit lookout, from) is some(name) { return :companion(name) }
+  if find_companion(edit lookout, to) is none and is_in_place(to, own_copy) { :ready } else { none }
+}
+
+// Returns whether a copy differs from its original only as a coarser disk would make it. FAT is the
+// coarsest, and keeps even seconds.
+pub fn is_rounded(original: Stamp, duplicate: Stamp) -> Bool {
+  duplicate.device != original.device
+    and duplicate.size == original.size
+    and duplicate.modified < original.modified
+    and duplicate.modified.seconds >= original.modified.seconds.floor_div(2) * 2
+}
+
+// Returns whether the file that was `found` is a copy of the one that was stamped, and not a
+// download that has replaced it already. It's only read if its disk didn't keep the time.
+fn is_copy(place: Place, found: Stamp?, stamp: Stamp, sum: u64) -> Bool {
+  duplicate = found else return false
+  duplicate.size == stamp.size
+    and (duplicate.modified == stamp.modified
+      or is_rounded(stamp, duplicate)
+      or intact_checksum(place, duplicate) == sum)
+}
+
+fn is_in_place(place: Place, own_copy: Stamp?) -> Bool {
+  (some(expected), some(found)) = (own_copy, stamp_at(place)) else return false
+  (found.device, found.inode, found.size) == (expected.device, expected.inode, expected.size)
+}
+
+// Returns the companion that holds a hidden original. Any other belongs to a new download that has
+// found the name free, and would replace the file if it were put back.
+fn companion_of_hidden(edit lookout: Lookout, home: Place) -> Text? {
+  if exists(home) { return none }
+  name = find_companion(edit lookout, home) else return find_record(home)
+  if partial.is_for_file_in_place(name) { name } else { none }
 }
 
 // Removes a copy if it's untouched, and was made of the file that's at `home`. Returns whether it
@@ -433,7 +525,6 @@ fn set_aside(place: Place, aside: Place, stamp: Stamp) -> u64? {
       and after io.rename returned _ { intact_checksum(aside, stamp) returned result }
   }
 
-  if aside.folder != place.folder { io.make_folders(folder_path(aside.folder)) }
   if exists(aside) { fail io.error(path(aside), :exists) }
 
   // On NFS, `rename_new` makes a link and then removes the old name, whoever has it by then.
@@ -465,7 +556,7 @@ fn intact_checksum(place: Place, stamp: Stamp) -> u64? {
 // time, so this has its own.
 fn undo_set_aside(place: Place, aside: Place) -> Place {
   tasks.uncanceled(forever, () => {
-    home = if exists(aside) { put_back(aside, place) } else { place }
+    home = if exists(aside) { put_back(aside, place, is_resumable: true) } else { place }
     remove_hiding_folder(place, aside)
     home
   })
@@ -495,18 +586,29 @@ pub fn bring_back(entry: Place) {
     io.rename_new never called and io.remove_folder_if_empty never called
   }
 
-  claim never uses files except [files.read, io.lock, io.rename_new, io.remove_folder_if_empty]
+  claim never uses files except [
+    files.read,
+    io.lock,
+    io.sync,
+    io.sync_parent,
+    io.rename_new,
+    io.remove_folder_if_empty,
+  ]
 
   name = hiding.unmarked(entry.name) else return
 
   // A move that's still under way holds this lock.
   _lock = io.lock("{folder_path(entry.folder)}/")
   found = io.stat_no_follow(path(entry)) else return
-  if not name.is_empty() { return restore(entry, Place { ..entry, name }) }
+  if not name.is_empty() {
+    _ = put_back(entry, Place { ..entry, name })
+    return
+  }
+
   if found.kind is not :folder { return }
   for inner in list(entry.folder.subfolder(entry.name)) {
     if not names.is_hidden(inner.place.name) {
-      restore(inner.place, Place { ..entry, name: inner.place.name })
+      _ = put_back(inner.place, Place { ..entry, name: inner.place.name })
     }
   }
 
@@ -517,13 +619,20 @@ pub fn bring_back(entry: Place) {
 // That needs no listing, and works for a file whose own name is hidden.
 pub fn bring_back_to(home: Place, tag: Size) {
   claim before io.rename_new(source, _, _) { identical(source, path(hiding.place_for(home, tag))) }
-  claim never uses files except [files.read, io.lock, io.rename_new, io.remove_folder_if_empty]
+  claim never uses files except [
+    files.read,
+    io.lock,
+    io.sync,
+    io.sync_parent,
+    io.rename_new,
+    io.remove_folder_if_empty,
+  ]
 
   hidden = hiding.place_for(home, tag)
   entry = if hidden.folder == home.folder { path(hidden) } else { folder_path(hidden.folder) }
   if not io.exists(entry) { return }
   _lock = io.lock("{folder_path(home.folder)}/")
-  if exists(hidden) { restore(hidden, home) }
+  if exists(hidden) { _ = put_back(hidden, home) }
   remove_hiding_folder(home, hidden)
 }
 
@@ -532,33 +641,20 @@ pub fn sync_name(place: Place) {
   io.sync_parent(path(place)) catch io.Error { reason: :missing | :not_folder, .. } {}
 }
 
-// A download that has begun to wait for the name since the crash would replace the file.
-fn restore(hidden: Place, home: Place) {
-  var lookout = Lookout.new()
-  if find_companion(edit lookout, home) is none {
-    _ = put_back(hidden, home)
-  } else {
-    _ = put_beside(hidden, home)
-  }
-}
-
-// Gives a file its name again, or a number if that's been taken. Returns where it is now.
-fn put_back(aside: Place, home: Place) -> Place {
-  io.rename_new(path(aside), path(home)) catch io.Error { reason: :exists, .. } {
-    return put_beside(aside, home)
-  }
-
-  home
-}
-
-// Gives a file the name of `home` with the first free number, and returns that place.
-fn put_beside(aside: Place, home: Place) -> Place {
-  var lookout = Lookout.new(), number = 1
+// Gives a file the name of `home`, and returns where it is now. It gets the first free number if
+// that name is taken, or a download has begun to wait for it and would replace the file. A download
+// that's written in place may have it back if it `is_resumable`.
+fn put_back(aside: Place, home: Place, is_resumable: Bool = false) -> Place {
+  sync_contents(aside)
+  var lookout = Lookout.new(), number = 0
   loop {
     number += 1
     place = Place { ..home, name: names.numbered(home.name, number) }
-    if find_companion(edit lookout, place) is not none { continue }
-    io.rename_new(path(aside), path(place)) catch io.Error { reason: :exists, .. } { continue }
+    if find_companion(edit lookout, place) is some(name) {
+      if not (is_resumable and number == 1 and partial.is_for_file_in_place(name)) { continue }
+    }
+
+    rename_at_once(aside, place) catch io.Error { reason: :exists, .. } { continue }
     return place
   }
 }

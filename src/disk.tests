@@ -157,6 +157,7 @@ test "a file with the longest name moves to another disk, or comes back if it ha
   io.rename("in/a", path(long))
   stamp = stamp_at(long) else panic("it's a file")
   hidden = hiding.place_for(long, 7)
+  io.make_folders(folder_path(hidden.folder))
   expect set_aside(long, hidden, stamp) is not none and not exists(long)
   expect undo_set_aside(long, hidden) == long and io.list_names("in") == [long.name]
   expect try_move(long, stamp_at(long) else panic("it's back"), place("usb", "a")) == :ready
@@ -207,7 +208,12 @@ fn paths_of(contents: Str) -> List<Text> {
   Fs.files.keys().filter(at => at.has('/') and Fs.files[at] == contents.bytes)
 }
 
-// Reading and syncing are what take longer for a large file, and other tasks only run during those.
+// These are what take longer for a large file.
+fn is_reading_or_syncing() -> Bool {
+  Disk.read_at_yielding.calls.any(call => call.result is none)
+    or Disk.sync_yielding.calls.any(call => call.result is none)
+}
+
 const max_waits = 60
 
 test "whatever is done while a move waits for the disk is heeded, until the original has gone" {
@@ -217,16 +223,21 @@ test "whatever is done while a move waits for the disk is heeded, until the orig
   to = place(each("out", "usb"), "b")
   rival = Place { ..to, name: "unconfirmed" }
   io.save(path(rival), "rival")
+  io.save("in/small", "small")
   io.rename("in/a", path(from))
   stamp = stamp_at(from) else panic("it's a file")
   waits = each(0..=max_waits)
   (was_in_sight, state) = tasks.all(
     () => {
       for _ in 0..waits { _ = tasks.sleep(1us) }
+
+      // So no wait was left out.
+      if waits == max_waits { expect paths_of("new") == [to.text()] }
       original = try paths_of("new").first_where(at => at.starts_with("in/"))
+      if not is_reading_or_syncing() { return none }
       match at_old {
         :nothing => {}
-        :replaces => io.save(path(from), "small", durable: false)
+        :replaces => io.rename("in/small", path(from), durable: false)
         :resumes_in_place => Fs.write_file("{from.text()}.aria2", "")
         :begins_download => Fs.write_file("{from.text()}.part", "")
       }
@@ -243,7 +254,6 @@ test "whatever is done while a move waits for the disk is heeded, until the orig
     () => some(try_move(from, stamp, to)) catch _ { none },
   )
 
-  if waits == max_waits { expect was_in_sight is none }  // So no wait was left out.
   in_sight = was_in_sight else return
   ends = paths_of("new")
   if at_old is :replaces { expect paths_of("small") == [from.text()] }
@@ -254,7 +264,10 @@ test "whatever is done while a move waits for the disk is heeded, until the orig
   }
 
   // A download that found the old name free would replace a file that was put back there.
-  if at_old is :begins_download and not in_sight { expect not ends.has(from.text()) }
+  if at_old is :begins_download | :replaces and not in_sight {
+    expect not ends.has(from.text()) and (state == :ready) == (at_new is :nothing)
+  }
+
   if at_old is :replaces and in_sight { return }
   expect ends is [end] and not end.contains("/.") and (state == :ready) == (end == to.text())
 }

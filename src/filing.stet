@@ -241,7 +241,7 @@ fn Filer.move_on_record(
 
   // The move is made and on record even if this fails.
   {
-    if disk.stamp_at(to) is some(found) and history.is_rounded(stamp, found) {
+    if disk.stamp_at(to) is some(found) and disk.is_rounded(stamp, found) {
       @record.write(edit turn, :rounded(found.modified))
     }
   } catch _ {}

@@ -14,15 +14,6 @@ pub fn Likeness.of(stamp: Stamp) -> Likeness {
   Likeness { size: stamp.size, modified: stamp.modified }
 }
 
-// Returns whether a copy differs from its original only as a coarser disk would make it. FAT is the
-// coarsest, and keeps even seconds.
-pub fn is_rounded(original: Stamp, duplicate: Stamp) -> Bool {
-  duplicate.device != original.device
-    and duplicate.size == original.size
-    and duplicate.modified < original.modified
-    and duplicate.modified.seconds >= original.modified.seconds.floor_div(2) * 2
-}
-
 // The moves of one `run`, or of one look by `watch`, have the same `batch`.
 pub data Move {
   batch: Int,

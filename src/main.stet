@@ -25,6 +25,7 @@ import ./wording
 claim never uses files except [
   files.read,
   io.File.lock,
+  io.sync,
   io.sync_parent,
   Record.take_turn,
   Record.write,

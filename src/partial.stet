@@ -19,6 +19,12 @@ pub const endings: List<Text> = [
 
 pub fn is_unfinished(name: Str) -> Bool { finished_name(name) is not none }
 
+// Returns whether this companion's download is written under its final name. Any other is renamed
+// to that when it's finished.
+pub fn is_for_file_in_place(companion: Str) -> Bool {
+  [".aria2", ".lftp-pget-status"].any(ending => companion.lower_ascii().ends_with(ending))
+}
+
 fn finished_name(name: Str) -> Str? {
   dot = try name.find_last('.')
   if endings.any(ending => name[dot..].equals_no_case_ascii(ending)) { name[..dot] } else { none }
