@@ -39,7 +39,8 @@ None.
 - Linux can only tell that a file is open for writing if it's the user's own and on a local disk. Any
   other file just has to settle.
 - `run` waits for the settle time once. A file that changes or arrives meanwhile is left for the next
-  run. `run` and `watch` say nothing of a file that the rules leave where it is.
+  run. It only waits once more for an original that was hidden and put back because its new name was
+  taken. `run` and `watch` say nothing of a file that the rules leave where it is.
 - A namesake gets the first free number from 2, even if its contents are the same. A name that a
   download is waiting for counts as taken, and one that has no room for its number is shortened. A
   number that another program frees may be passed over until the next run, or `watch`'s next look.

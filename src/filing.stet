@@ -31,19 +31,39 @@ pub fn Filer.new(take book: RuleBook, take local: Zone, take record: Record) -> 
 
 // Waits for the files that are there now to settle, and files those that do.
 pub fn Filer.run(edit self, report: fn(Str, Outcome)) {
-  // A folder that still can't be listed is reported by the pass.
-  if @look((_, _) => {}).any(sighting => sighting.standing is :candidate(_)) {
-    if tasks.sleep(@book.settle_time) is not :woke { return }
-  }
+  if not @wait_to_settle() { return }
+  var put_back = Set<Text>()
+  @pass((path, outcome) => {
+    if outcome is :held(:put_back) { put_back.add(path) } else { report(path, outcome) }
+  })
 
-  @pass(report)
+  if put_back.is_empty() or not @wait_to_settle() { return }
+  sightings = @look((_, _) => {}).filter(sighting => put_back.has(sighting.place.text()))
+  var plans = Planner.new(@book)
+  @handle_all(edit plans, sightings, report)
+}
+
+// Returns false if the program is stopping. A folder that can't be listed is left to a pass.
+fn Filer.wait_to_settle(edit self) -> Bool {
+  not @look((_, _) => {}).any(sighting => sighting.standing is :candidate(_))
+    or tasks.sleep(@book.settle_time) is :woke
 }
 
 // Calls `report` with the path and outcome of each entry, and of each folder that can't be listed.
 pub fn Filer.pass(edit self, report: fn(Str, Outcome)) {
   var plans = Planner.new(@book)
   @batch = disk.random_tag()
-  for sighting in @look(report) {
+  sightings = @look(report)
+  @handle_all(edit plans, sightings, report)
+}
+
+fn Filer.handle_all(
+  edit self,
+  edit plans: Planner,
+  sightings: [Sighting],
+  report: fn(Str, Outcome),
+) {
+  for sighting in sightings {
     if not tasks.yield_now() { return }
     if @handle(edit plans, sighting) is some(outcome) { report(sighting.place.text(), outcome) }
   }
@@ -179,6 +199,7 @@ fn Filer.file(edit self, edit plans: Planner, place: Place, stamp: Stamp) -> Out
     return match state {
       :ready => :routed(file, route)
       :gone => none
+      :changed if attempts > 1 and disk.is_unmoved(place, stamp) => :held(:put_back)
       :changed => :held(:settling)
       :being_written => :held(:being_written)
       :unfinished => :held(:unfinished)

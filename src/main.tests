@@ -807,6 +807,22 @@ test "a copy gives way to a download that begins at any moment before it lands" 
   })
 }
 
+test "so does one that has landed, while its original is still being read" with scenarios {
+  with_far_move(() => {
+    (result, was_hidden) = run_with_pause(() => {
+      is_hidden = copies_of("first").any(path => path.starts_with("in/."))
+      if is_hidden { write_file("out/a.txt.part", "download") }
+      is_hidden
+    })
+
+    // It keeps its name if the last look was over by then.
+    if was_hidden != true or copies_of("first") == ["out/a.txt"] { return }
+    expect result == CommandResult { stdout: lines([`in/a.txt -> out/a (2).txt (rule "all")`]) }
+    expect copies_of("first") == ["out/a (2).txt"]
+    expect run_command("undo rules").stdout == "out/a (2).txt -> in/a.txt (undo 1)\n"
+  })
+}
+
 test "a companion that appears while earlier files are moved still holds its file" with scenarios {
   companion = each("z.zip.part", "z.Tag.zip.part", "z.zip.PART", "z.zip.sT")
   files: List<(Str, [u8])> = [("in/a", ""), ("in/z.zip", "")]

@@ -14,6 +14,7 @@ pub type Hold =
   | companion(Text)
   | being_written
   | settling
+  | put_back     // its new name was taken while it was hidden, and it has to settle again
   | undone(Int)  // the move with this number was undone
 
 pub type Standing = candidate(Stamp) | held(Hold) | failed(io.Error)

@@ -76,6 +76,7 @@ fn hold_reason(hold: Hold) -> Text {
     :companion(name) => "{name} is still downloading"
     :being_written => "a program has it open for writing"
     :settling => "it's still changing"
+    :put_back => "another program took its new name"
     :undone(number) => "move {number} was undone"
   }
 }
