@@ -1750,3 +1750,33 @@ test "what happens while a slow disk syncs a file is heeded" with scenarios {
     },
   )
 }
+
+fn make_link(target: Path, at: Path) {
+  main_host().edit_disk(disk => {
+    with Fs, Disk, FileInfo, FileControl = edit disk { file_details.make_symlink(target, at) }
+  })
+}
+
+// Plays a scene in which link leads to dotfiles/rules, which moves everything from D to O.
+fn with_linked_rules(scene: fn()) {
+  files: List<(Str, [u8])> = [
+    ("dotfiles/rules", "watch ~/D\nsettle 0s\nrule all\nmove ~/O"),
+    ("home/D/a", "a"),
+  ]
+
+  with_rules("", files, () => {
+    make_link("dotfiles/rules", "link")
+    scene()
+  })
+}
+
+test "a link to the rules file shares its history and its holds" with scenarios {
+  with_linked_rules(() => {
+    moved = `/here/home/D/a -> /here/home/O/a (rule "all")`
+    expect run_command("run dotfiles/rules").stdout == lines([moved])
+    expect run_command("history link").stdout == "1 {moved}\n"
+    expect run_command("undo {each("link", "dotfiles/rules")}").stdout
+      == "/here/home/O/a -> /here/home/D/a (undo 1)\n"
+    expect run_command("run link").stdout == "/here/home/{a_is_held}"
+  })
+}
