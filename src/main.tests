@@ -1780,3 +1780,61 @@ test "a link to the rules file shares its history and its holds" with scenarios 
     expect run_command("run link").stdout == "/here/home/{a_is_held}"
   })
 }
+
+// Ways to reach conf/deep/rules, and the real folder in which its relative paths then start.
+table Way     | typed: Str         | start: Str {
+  direct      | "conf/deep/rules"  | "conf/deep"
+  beside      | "conf/deep/same"   | "conf/deep"
+  above       | "link"             | "."
+  below       | "conf/deep/sub/up" | "conf/deep/sub"
+  chained     | "/here/side/chain" | "side"
+  full        | "side/full"        | "side"
+  by_a_folder | "shortcut/up"      | "conf/deep/sub"
+}
+
+fn make_ways() {
+  for way in Way.all { write_file(rules_file.path_from(way.start, "D/.keep"), "") }
+  make_link("rules", "conf/deep/same")
+  make_link("conf/deep/rules", "link")
+  make_link("../rules", "conf/deep/sub/up")
+  make_link("../shortcut/up", "side/chain")
+  make_link("/here/conf/deep/rules", "side/full")
+  make_link("conf/deep/sub", "shortcut")
+}
+
+// Returns the file that a printed path leads to.
+fn real_path(printed: Str) -> Text {
+  main_host().edit_disk(disk => {
+    with Fs, Disk, FileInfo, FileControl = edit disk { io.real_path(system.any_path(printed)) }
+  })
+}
+
+test "by whichever paths the rules are reached, undo finds the file, and it stays held"
+    with scenarios {
+  (first, second) = (each(Way.all), each(Way.all))
+  rules = "watch D\nsettle 0s\nrule all\nmove O/\{name}"
+  with_rules("", [("conf/deep/rules", rules)], () => {
+    make_ways()
+    (from, to) = (rules_file.path_from(first.start, "D"), rules_file.path_from(first.start, "O/a"))
+    write_file("{from}/a", "a")
+    printed = run_command("run {first.typed}").stdout
+    expect copies_of("a") == ["{to}/a"]
+      and run_command("history {first.typed}").stdout == "1 {printed}"
+    if each(false, true) { remove_file("conf/deep/rules") }
+    listed = run_command("history {second.typed}").stdout
+    [_, source, _, target, ..] = listed.split(' ').list() else panic("no move is listed")
+    expect real_path(source.trim_suffix("/a")) == real_path(from)
+    expect real_path(target) == real_path("{to}/a")
+
+    expect run_command("undo {second.typed}").exit_code == 0 and copies_of("a") == ["{from}/a"]
+    write_file("conf/deep/rules", rules.replace("watch D", "watch {each("D", "/here/{from}")}"))
+    for way in Way.all {
+      expect not run_command("run {way.typed}").stdout.contains(" -> ")
+    }
+
+    expect run_command("release {second.typed}").stdout.ends_with("D/a is released\n")
+    expect run_command("run {first.typed}").stdout.count(" -> ") == 1
+    expect all_files().filter(((path, _)) => path.ends_with(".moves")).map(((path, _)) => path)
+      == ["conf/deep/.rules.moves"]
+  })
+}
