@@ -20,6 +20,7 @@ None.
 9. Every move that filer makes is on record, even if it's killed or the power fails just then.
 10. Undo moves only a file that filer filed, and never loses or overwrites one.
 11. No rule moves an undone file until I release or change it, even with `watch` running, or after a crash.
+    It stays held by whichever path I reach its record.
 12. No rule ever wins a file whose name one of its `except` patterns matches.
 13. A rules file with no `except` line files everything as it did before there was one.
 14. What happens to a file or its new name before the last instant of a move is heeded, whatever its size,
@@ -91,7 +92,12 @@ None.
   that name doesn't, and nor does a record that has whole entries after some damage. One that can't be read
   stops a command too, and `watch` stops if its record is replaced by something else.
 - Each rules file has its own record, so a hold doesn't bind the rules in another file.
-- `history`, `undo` and `release` work without the rules file, but exit with 2 if the record is missing too.
+- In a chain of links, only the one that's typed can keep a record of its own. Anything that has that record's
+  name beside it counts, and stops the command if it isn't filer's. A link to a pipe isn't followed.
+- The record has relative paths from its own folder. So they survive moving it together with the folders
+  that they name, but not moving it alone.
+- `history`, `undo` and `release` work without the rules file, even by a link that leads nowhere, but exit
+  with 2 if the record is missing too.
 - A move that fails, or that the last look calls off, takes no number. One that a crash cut off keeps it.
 - Moves on one record take turns, so `undo` and `release` wait for a copy that's under way. `history` and
   `explain` wait a second at most, and `history` may then list that move.

@@ -120,6 +120,12 @@ reads the rules once. Then let the files go:
 is reported as failed, and stays. If that name has something else, every command but `check` leaves it
 alone and exits with 2. `history`, `undo` and `release` work whatever the rules file now says.
 
+**A symbolic link** to the rules shares their history and holds. Its record is the one beside the file that
+the links finally lead to, and is named after that file, even if it has gone. But a link that already has
+a record beside it, even an empty one, keeps using that. Relative paths in the rules start at the folder of
+the path that you type, which is the link's. By either path, `history` and `undo` go by where the files
+really went. A copy or a hard link is another rules file, with a record of its own.
+
 **Undo** takes the newest move first. Each file goes straight to its old folder under its old name, with
 a number if that's taken or waited for. A file stays, and is reported, if its size or modification time
 has changed, or if it has a companion or a writer. You can try it again later.
@@ -195,6 +201,8 @@ to the file, and it shows none for another user's file or on a network disk.
 - `run` and `undo` are killed, signaled and cut off from power before each file operation, within a disk
   or between two. Each move has to be on record, and no undone file may be hidden or filed afterward.
   An undo also meets `watch`, a `run` or a second undo at each operation.
+- A move by one path to the rules is listed, undone, held and released by another, for each pair of
+  several kinds of link.
 - Runs, undos, releases and edits in any order are tested against a simple model.
 - That a rule is called beaten exactly when it can't win is tested against every file of small worlds,
   with `except` and without.

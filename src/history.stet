@@ -1,6 +1,6 @@
 // What the record of moves holds, and what it adds up to. Nothing here touches the disk.
 //
-// Places here are portable (see `RuleBook.portable`).
+// A relative place here starts at the record's folder (see `Record.spelled`).
 import json { Json }
 import system { FileTime }
 import xxh

@@ -144,7 +144,7 @@ fn load_and_warn(file: cli.File) -> RuleBook {
 fn open_record(file: cli.File) -> Record {
   (folder, name) = folder_and_name(file)
   opened = Record.open(folder, name)
-  if not opened.exists() and not io.exists(file.path()) { fail io.error(file.path(), :missing) }
+  if not opened.exists() and io.stat(file.path()) is none { fail io.error(file.path(), :missing) }
   opened
 }
 

@@ -1838,3 +1838,33 @@ test "by whichever paths the rules are reached, undo finds the file, and it stay
       == ["conf/deep/.rules.moves"]
   })
 }
+
+test "a link that has a record keeps using it, even an empty one, but no other link does"
+    with scenarios {
+  with_linked_rules(() => {
+    write_file(".link.moves", "")
+    make_link("link", "outer")
+    expect run_command("run link").exit_code == 0 and read_file("dotfiles/.rules.moves") is none
+    expect run_command("history link").stdout.starts_with("1 ")
+    for other in ["dotfiles/rules", "outer"] {
+      expect run_command("history {other}") == CommandResult {}
+    }
+  })
+}
+
+test "whichever record a link would use, it has to be filer's" with scenarios {
+  with_linked_rules(() => {
+    record = each(".link.moves", "dotfiles/.rules.moves")
+    write_file(record, "my own notes on chess\n")
+    expect run_command("run link")
+      == CommandResult { exit_code: 2, stderr: not_a_record.replace(".rules.moves", record) }
+  })
+}
+
+test "a link that leads to no rules and no record stops the program" with scenarios {
+  with_linked_rules(() => {
+    target: Path = each("dotfiles/gone", "gone/rules", "other")
+    make_link(target, "other")
+    expect run_command("{each("history", "undo", "release", "run")} other").exit_code == 2
+  })
+}

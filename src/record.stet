@@ -4,6 +4,7 @@ import system { FsError }
 import tasks
 import ./disk { Stamp }
 import ./history { Ending, Entry, History, Likeness, Undo, Unrecognized }
+import ./names
 import ./rules { Folder, Place }
 import ./rules_file
 
@@ -13,6 +14,8 @@ const reader_wait = 1s
 // `history` has the entries up to `end`, the last of which is `last_line`.
 pub type Record {
   place: Place,
+  start: Text,         // the folder where the rules' relative paths start, which may be a link's
+  way_to_start: Text,  // the same, from the record's own folder
   pub readonly history: History = History.new(),
   end: Size = 0,
   last_line: List<u8> = [],
@@ -21,16 +24,39 @@ pub type Record {
 
 pub data NotARecord { path: Text }
 
-// Reads the record of the rules file that's called `name` in `folder`, and changes nothing.
+// Reads the record of the rules file that's called `name` in `folder`, and changes nothing. A link
+// shares the record of the file that it leads to, unless it has one already.
 pub fn Record.open(folder: Str, name: Str) -> Record {
-  base = rules_file.path_from(".", folder)
-  var record = Record { place: Place { folder: Folder { base }, name: ".{name}.moves" } }
+  start = rules_file.path_from(".", folder)
+  var place = place_beside(start, name)
+  if names.is_too_long(place.name) or not disk.exists(place) {
+    (real_folder, real_name) = disk.follow_links(start, name)
+    place = place_beside(real_folder, real_name)
+  }
+
+  way_to_start = disk.way_between(place.folder.base, start)
+  var record = Record { place, start, way_to_start }
   record.catch_up()
   record
 }
 
+fn place_beside(folder: Str, name: Str) -> Place {
+  Place { folder: Folder { base: folder }, name: ".{name}.moves" }
+}
+
+// Spells a portable place for the history, where it has to mean the same by any link.
+pub fn Record.spelled(self, place: Place) -> Place {
+  claim result.name == place.name
+
+  rules_file.located(@way_to_start, place)
+}
+
 // Spells a place in the history as a run would from the current folder.
-pub fn Record.located(self, place: Place) -> Place { rules_file.located(@place.folder.base, place) }
+pub fn Record.located(self, place: Place) -> Place {
+  base = rules_file.path_below(@way_to_start, place.folder.base)
+    else return rules_file.located(@place.folder.base, place)
+  rules_file.located(@start, Place { ..place, folder: Folder { ..place.folder, base } })
+}
 
 // Returns the number of the move whose undoing holds the file that's at `place`.
 pub fn Record.hold_on(self, place: Place, stamp: Stamp) -> Int? {

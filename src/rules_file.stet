@@ -228,6 +228,13 @@ pub fn path_from(folder: Str, path: Str) -> Text {
   if whole.starts_with("/") { "/{inner}" } else if inner.is_empty() { "." } else { inner }
 }
 
+// Returns what `path_from` would have added to `folder` to give `path`.
+pub fn path_below(folder: Str, path: Str) -> Text? {
+  if path == folder { return "." }
+  if folder == "." { return path }
+  copy (try path.strip_prefix(rules.joined(folder, "")))
+}
+
 // Applies a comparison such as `>= 10MB`.
 fn narrow(edit range: Range, comparison: Str, parse_amount: fn(Str) -> Int fails Invalid) {
   operator = comparison[..comparison.skip(0, ascii_set("<=>"))]

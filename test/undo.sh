@@ -52,6 +52,19 @@ printf 'watch .\nsettle 0s\nrule all\nmove out\n' > self/rules
 "$PROGRAM" run self/rules > /dev/null
 expect_words "$("$PROGRAM" undo self/rules)" 'self/out/rules -> self/rules (undo 1)'
 
+# A link shares the record, wherever the two are moved together. A hard link doesn't, and nor does a pipe.
+mkdir -p "tree/$odd" tree/home/in
+printf 'watch in\nsettle 0s\nrule all\nmove out\n' > "tree/$odd/rules"
+ln -s "../$odd/rules" tree/home/link
+ln "tree/$odd/rules" tree/home/twin
+touch tree/home/in/a
+"$PROGRAM" run tree/home/link > /dev/null
+mv tree moved
+expect_words "$("$PROGRAM" history moved/home/twin)" ''
+(cd "moved/$odd" && expect_words "$("$PROGRAM" undo rules)" '../home/out/a -> ../home/in/a (undo 1)')
+expect_words "$("$PROGRAM" run moved/home/link)" 'moved/home/in/a stays: move 1 was undone'
+expect_words "$(echo "watch $PWD/moved/home/in" | "$PROGRAM" explain /dev/stdin | cut -d : -f 2)" 'no rule matches'
+
 # A thousand files that were all given one name get their own names back.
 mkdir many many/in
 cd many
