@@ -243,6 +243,39 @@ test "so does one of Chrome's, in either case, with its file or without" with sc
   })
 }
 
+test "and one whose swap file has a number" with scenarios {
+  with_paths(["D/c.txt", "D/c.txt.1", "D/c.txt.1.crswap", "D/d", "D/d.12.CRSWAP"], () => {
+    expect run_command("explain rules") == CommandResult {
+      stdout: lines([
+        "D/c.txt stays: c.txt.1.crswap is still downloading",
+        "D/c.txt.1 stays: c.txt.1.crswap is still downloading",
+        "D/c.txt.1.crswap stays: it's an unfinished download",
+        "D/d stays: d.12.CRSWAP is still downloading",
+        "D/d.12.CRSWAP stays: it's an unfinished download",
+      ]),
+    }
+  })
+}
+
+test "only digits before .crswap are a number, and they take a name too" with scenarios {
+  files: List<Str> = ["D/e.txt", "D/f.txt", "D/g.txt", "D/h.txt"]
+  beside: List<Str> = ["D/e.txt.1x.crswap", "D/f.txt..crswap", "D/g.txt.1.part", "O/h.txt.2.crswap"]
+  with_paths(files + beside, () => {
+    expect run_command("run rules") == CommandResult {
+      stdout: lines([
+        `D/e.txt -> O/e.txt (rule "all")`,
+        `D/f.txt -> O/f.txt (rule "all")`,
+        `D/g.txt -> O/g.txt (rule "all")`,
+        `D/h.txt -> O/h (2).txt (rule "all")`,
+      ]),
+    }
+
+    write_file("D/h.txt.3.crswap", "half")
+    expect run_command("undo rules 4")
+      == CommandResult { stdout: "O/h (2).txt -> D/h (2).txt (undo 4)\n" }
+  })
+}
+
 test "so does one of axel's, while a .st file that's alone is filed" with scenarios {
   with_paths(["D/a.iso", "D/a.iso.st", "D/b.iso", "D/b.iso.ST", "D/game.st"], () => {
     a = "D/a.iso stays: a.iso.st is still downloading"
