@@ -14,7 +14,7 @@ pub table Name | text: Str {
   last         | "z.pdf"
 }
 
-pub type Companion = plain | tagged | upper
+pub type Companion = plain | tagged | upper | numbered
 
 // A small file has 4 bytes, and an old one is 10 days old.
 pub data Sketch { folder: Folder, name: Name, begins: Kind, is_large: Bool, is_old: Bool }
@@ -87,6 +87,7 @@ pub fn World.add_download(edit self, folder: Folder, name: Name, companion: Comp
       match companion {
         :tagged => "{folder.name}/{stem}.Xk3_9fQz{extension}.part"
         :upper => "{place.text()}.CRDOWNLOAD"
+        :numbered => "{place.text()}.10.crswap"
         :plain => "{place.text()}.part"
       },
     )

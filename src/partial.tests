@@ -22,26 +22,39 @@ test "a tagged download holds its file, whatever that's called" (name: Text, dra
   expect companions(["{name[..dot]}.{tag}{name[dot..]}.part"]).has(name)
 }
 
+test "a numbered swap file holds its file, whatever that's called" (name: Text, number: u64) {
+  digits = "{number}".repeat(each(1, 3))
+  swap = "{name}.{digits}.{each("crswap", "CRSWAP")}"
+  expect companions([swap]).has(name) and companions([swap]).has("{name}.{digits}")
+  expect not companions(["{name}.x.{each("+", "-", " ", "\u{661}")}{digits}.crswap"])
+    .has("{name}.x")
+}
+
 test "an ending only counts at the end" {
   name = each("part", "a.part.txt", "a.party", "counterpart")
   expect not is_unfinished(name) and companions([name]).is_empty()
 }
 
-// Returns whether `companion` is `name` and an ending, with at most one more part inside it.
+// Returns whether `companion` is `name` and an ending, with at most one more part inside it. That
+// part may come last if it's a swap file's number.
 fn is_companion(companion: [Str], name: [Str]) -> Bool {
-  if companion.last() is not some("part" | "PART") { return false }
+  if companion.last() is not some("part" | "PART" | "crswap" | "CrSwap") { return false }
   finished = companion[..companion.size - 1]
   if finished == name { return true }
+  is_swap = companion.last() is some("crswap" | "CrSwap")
+  if is_swap and ["0", "19"].any(number => finished == name + [number]) { return true }
   finished.size == name.size + 1 and List.filled_by(name.size - 1, at => at + 1).any(tag => {
     finished[..tag] == name[..tag] and finished[tag + 1..] == name[tag..]
   })
 }
 
 test "every short name is a companion of just the names that a slow model says" {
+  words: List<Str> =
+    each(["a", "", "part", "PART"], ["a", "0", "part", "crswap"], ["", "19", "1x", "CrSwap"])
+
   var all: List<List<Str>> = [[]]
   for _ in 0..4 {
-    all = [List<Str>()]
-      + all.flat_map(parts => ["a", "", "part", "PART"].map(part => parts + [part]))
+    all = [List<Str>()] + all.flat_map(parts => words.map(part => parts + [part]))
   }
 
   for companion in all[1..] {
