@@ -82,7 +82,8 @@ again in a watched folder is tested by the name that it would have there, so thi
 **Unfinished downloads.** A name that ends in .part, .partial, .filepart, .crdownload, .opdownload,
 .download, .aria2, .ytdl, .!qB, .!ut, .lftp-pget-status or .crswap stays put, and so does the file that
 it's a companion of: `a.zip` waits for `a.zip.part` or `a.TAG.zip.part`, and `a` for `a.TAG.part` if the
-tag is eight letters, digits, `-` or `_`. So does a file that a program has open for writing.
+tag is eight letters, digits, `-` or `_`. `a.txt` also waits for `a.txt.1.crswap`, with any digits from 0
+to 9 for its number. A file that a program has open for writing stays too.
 
 A name that ends in .st, as axel's records do, is an unfinished download only while a regular file with
 exactly the rest of its name is beside it. Then both stay, so two finished files named `demo` and
@@ -254,7 +255,7 @@ instant before a move could be replaced. On a disk that ignores case, a watched 
 yet is only recognized in the case that its `watch` line has.
 
 In a folder of more than 50 names, the last look relies on Linux's notices of change. Where there are
-none, as for another machine's writes to a network disk, a new companion with a tag or an ending in
-another case can go unseen for a second, or for ten times as long as the folder takes to list. In a
-folder that can't be listed, such a companion isn't seen at all. A plain `a.zip.part` is always asked
-for by name.
+none, as for another machine's writes to a network disk, a new companion with a tag, a number or an
+ending in another case can go unseen for a second, or for ten times as long as the folder takes to list.
+In a folder that can't be listed, such a companion isn't seen at all. A plain `a.zip.part` is always
+asked for by name.

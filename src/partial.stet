@@ -31,15 +31,22 @@ fn finished_name(name: Str) -> Str? {
 }
 
 // Returns the names that an unfinished download may end up with. Firefox and yt-dlp put a tag in
-// the middle, so that a.Xk3_9fQz.zip.part becomes a.zip.
+// the middle, so that a.Xk3_9fQz.zip.part becomes a.zip. Chrome numbers a swap file whose name is
+// taken, so that a.txt.1.crswap becomes a.txt.
 pub fn awaited_names(name: Str) -> List<Text> {
   finished = finished_name(name) else return []
   var awaited: List<Text> = [finished]
   parts = finished.split('.').list()
   for tag in 1..parts.size - 1 { awaited.push((parts[..tag] + parts[tag + 1..]).join(".")) }
   if parts.size == 2 and is_firefox_tag(parts[1]) { awaited.push(parts[0]) }
+  if finished.cut_last('.') is (saved, some(last)) and is_number(last) {
+    if name[finished.size..].equals_no_case_ascii(".crswap") { awaited.push(saved) }
+  }
+
   awaited
 }
+
+fn is_number(part: Str) -> Bool { not part.is_empty() and part.bytes.all(c => c.is_digit()) }
 
 // If a name has no extension, its tag comes last, and only its shape tells it from one.
 fn is_firefox_tag(part: Str) -> Bool {
