@@ -1901,3 +1901,32 @@ test "a link that leads to no rules and no record stops the program" with scenar
     expect run_command("{each("history", "undo", "release", "run")} other").exit_code == 2
   })
 }
+
+// Runs a command on the file called rules, from the home folder.
+fn run_at_home(command: Str) -> CommandResult { run_command("HOME=/here {command} rules") }
+
+test "a relative path and one from ~ name the same watched folder" with scenarios {
+  (watched, tested) = each(("~/Downloads", "Downloads"), ("Downloads", "~/Downloads"))
+  with_rules(
+    "watch {watched}\nrule papers\nin {tested}\nmove Papers",
+    [("Downloads/a", "a")],
+    () => {
+      expect run_at_home("check") == CommandResult { stdout: "1 rule, and no problems found\n" }
+      expect run_at_home("run").exit_code == 0 and copies_of("a") == ["Papers/a"]
+    },
+  )
+}
+
+test "so check sees a file go back and forth between them" with scenarios {
+  rules = "watch ~/Downloads\nwatch ~/Desktop\nrule there\nin ~/Downloads\nmove Desktop\n"
+    + "rule back\nmove Downloads"
+  with_rules(rules, () => {
+    expect run_at_home("check") == CommandResult {
+      exit_code: 1,
+      stdout: lines([
+        `rules:3: a file such as /here/Downloads/x would stay: rules "there" and "back" would move `
+          + "it back and forth: /here/Downloads/x -> /here/Desktop/x -> /here/Downloads/x",
+      ]),
+    }
+  })
+}
