@@ -1930,3 +1930,56 @@ test "so check sees a file go back and forth between them" with scenarios {
     }
   })
 }
+
+// Ways to write a folder that's beside the rules, in /here/home. alias is a link to that.
+table Start | prefix: Str {
+  relative  | ""
+  home      | "~/"
+  full      | "/here/home/"
+  aliased   | "/here/alias/"
+}
+
+const typed_folders: List<Text> = [
+  "/here/alias/",
+  "/here/home/",
+  "../here/home/",
+  "home/A/../",
+  "alias/",
+  "home/",
+]
+
+fn without_folders(result: CommandResult) -> (Int, Text) {
+  var printed = result.stdout + result.stderr
+  for folder in ["../here/home/"] + typed_folders.map(folder => folder[..]) {
+    printed = printed.replace(folder, "")
+  }
+
+  (result.exit_code, printed)
+}
+
+test "how the rules file's path is typed changes only how paths are printed" (
+  starts: [Start; 6],
+  is_watched_again: Bool,
+  is_home_aliased: Bool,
+) with scenarios {
+  [a, b, again, tested, there, back] = starts.map(start => start.prefix) else panic("there are six")
+  rules = "watch {a}A\nwatch {b}B\n{if is_watched_again { "watch {again}A\n" } else { "" }}"
+    + "rule there\nin {tested}A\nname *.B\nmove {there}\{ext}\nrule back\nmove {back}A"
+  home = if is_home_aliased { "/here/alias" } else { "/here/home" }
+  with_rules("", [("home/rules", rules), ("home/A/x.B", ""), ("home/B/y", "")], () => {
+    make_link("home", "alias")
+    for command in ["check", "explain"] {
+      results = typed_folders.map(folder => {
+        without_folders(run_command("HOME={home} {command} {folder}rules"))
+      })
+
+      expect results.all(result => result == results[0])
+
+      // With just one way to write it in full, the rules are as good as if they had none.
+      is_plain = starts.all(start => start is :relative | :home)
+      if is_plain {
+        expect results[0].0 == 1 and results[0].1.contains("A/x.B -> B/x.B -> A/x.B")
+      }
+    }
+  })
+}
