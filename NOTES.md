@@ -25,6 +25,7 @@ None.
 13. A rules file with no `except` line files everything as it did before there was one.
 14. What happens to a file or its new name before the last instant of a move is heeded, whatever its size,
     in `undo` and between disks too.
+15. Typing the rules file's path in full, or from any folder, changes only how paths are printed.
 
 ## Other rules that a user would notice
 - Hidden files, folders, links and pipes are never moved, and subfolders aren't looked into. A rules
@@ -69,7 +70,7 @@ None.
   that it had had, or would never stop renaming it.
 - A route of 1,000 steps, or one on which a rule keeps lengthening a name until it's too long, is
   reported as endless.
-- `check` follows one made-up file for each rule and doesn't look at the folders, so only a real file
+- `check` follows one made-up file for each rule and doesn't look in the folders, so only a real file
   may show that rules go back and forth. The other commands report that file and leave it. They print
   `check`'s warnings too, and carry on.
 - `check` heeds `except`. A rule isn't beaten if it can win a name that the earlier ones leave out, and it
@@ -85,6 +86,9 @@ None.
 - A watched folder that's missing is reported, and the others are still filed. A file that would land
   in it is still judged there. Two `watch` lines that lead to one folder by different paths stop the
   program, even if it's missing.
+- A relative path is the same as a full one that leads to the rules file's folder and then goes on alike,
+  as `Downloads` and `~/Downloads` do in the home folder. Two such `watch` lines count as one, and the folder
+  is printed as the first spells it. `in` and `check` see through no other link or `..`.
 - `watch` reads the rules once. It looks again at least every minute or so, reports each problem once,
   and retries a failed move after five minutes. A file that was hidden and put back only settles again.
 - `watch` stops if it can't use inotify. `run` goes on without it, but is slower in a large folder.

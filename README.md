@@ -45,7 +45,7 @@ If its output can't be written, it goes on filing and exits with 101, but a clos
 The first rule that matches a file alone decides where it goes. A file has to pass all of a rule's
 tests, so a rule with none matches everything. Values take no quotes. A comment is a line that begins
 with `#`, or the rest of a line after a `#` with a space or a tab on each side. A relative path starts at
-the rules file's folder.
+the rules file's folder, however you type that file's path.
 
 | Line | Meaning |
 |-|-|
@@ -204,6 +204,7 @@ to the file, and it shows none for another user's file or on a network disk.
   An undo also meets `watch`, a `run` or a second undo at each operation.
 - A move by one path to the rules is listed, undone, held and released by another, for each pair of
   several kinds of link.
+- `check` and `explain` are tested to say the same however the rules file's path is typed.
 - Runs, undos, releases and edits in any order are tested against a simple model.
 - That a rule is called beaten exactly when it can't win is tested against every file of small worlds,
   with `except` and without.

@@ -101,6 +101,11 @@ pub fn identity(folder: Folder) -> Identity {
   nearest
 }
 
+// A folder that can't be reached isn't taken for any other.
+pub fn is_same_folder(a: Str, b: Str) -> Bool {
+  io.is_same_file(system.any_path(a), system.any_path(b)) catch _ { false }
+}
+
 // Returns the folder and the name of the file that this one finally leads to, which may have gone.
 // A link to anything but a file, such as /dev/stdin to a pipe, isn't followed.
 pub fn follow_links(folder: Str, name: Str) -> (Text, Text) {

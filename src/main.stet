@@ -18,7 +18,7 @@ import ./rules_file { Mistake, Origin, RuleBook }
 import ./settling { Settling }
 import ./undoing
 import ./watching
-import ./wording
+import ./wording { Warning }
 
 // Nothing that could rewrite a file is ever called, but for the record's own calls, and only
 // `io.rename` could replace one.
@@ -124,18 +124,19 @@ fn folder_and_name(file: cli.File) -> (Text, Text) {
   ("{before}/", name)
 }
 
-fn load(file: cli.File) -> RuleBook {
-  origin = Origin {
-    folder: folder_and_name(file).0,
-    home: settings.text("HOME").map(home => "{home}"),
-  }
-
-  rules_file.parse(io.read_text(file.path()), origin)
+fn load(file: cli.File) -> (RuleBook, List<Warning>) {
+  folder = folder_and_name(file).0
+  home = settings.text("HOME").map(setting => "{setting}")
+  text = io.read_text(file.path())
+  aliases = rules_file.full_folders(text, home).filter(full => disk.is_same_folder(full, folder))
+  book = rules_file.parse(text, Origin { folder, home, aliases })
+  portable = rules_file.parse(text, Origin { folder: ".", home, aliases })
+  (book, wording.warnings(portable, folder))
 }
 
 fn load_and_warn(file: cli.File) -> RuleBook {
-  book = load(file)
-  for warning in wording.warnings(book) { Log.line(at_line(file, warning.line, warning.text)) }
+  (book, warnings) = load(file)
+  for warning in warnings { Log.line(at_line(file, warning.line, warning.text)) }
   book
 }
 
@@ -155,10 +156,9 @@ fn at_line(file: cli.File, line: Int, text: Str) -> LogLine {
   system.unquoted_line("{file.text()}:{line}: {text}")
 }
 
-fn check(file: cli.File, book: RuleBook) -> u8 {
+fn check(file: cli.File, book: RuleBook, warnings: [Warning]) -> u8 {
   claim never uses files
 
-  warnings = wording.warnings(book)
   for warning in warnings { Console.line(at_line(file, warning.line, warning.text)) }
   if not warnings.is_empty() { return 1 }
   print("{book.rules.size.with_noun("rule", "rules")}, and no problems found")
@@ -262,7 +262,11 @@ fn perform(command: Command) -> u8 {
   }
 
   file = command.rules_file()
-  if command is :check(_) { return check(file, load(file)) }
+  if command is :check(_) {
+    (book, warnings) = load(file)
+    return check(file, book, warnings)
+  }
+
   moves = open_record(file)
   match command {
     :check(_) => panic("it's been done")

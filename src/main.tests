@@ -1943,7 +1943,7 @@ const typed_folders: List<Text> = [
   "/here/alias/",
   "/here/home/",
   "../here/home/",
-  "home/A/../",
+  "home/a/../",
   "alias/",
   "home/",
 ]
@@ -1963,10 +1963,10 @@ test "how the rules file's path is typed changes only how paths are printed" (
   is_home_aliased: Bool,
 ) with scenarios {
   [a, b, again, tested, there, back] = starts.map(start => start.prefix) else panic("there are six")
-  rules = "watch {a}A\nwatch {b}B\n{if is_watched_again { "watch {again}A\n" } else { "" }}"
-    + "rule there\nin {tested}A\nname *.B\nmove {there}\{ext}\nrule back\nmove {back}A"
+  rules = "watch {a}a\nwatch {b}b\n{if is_watched_again { "watch {again}a\n" } else { "" }}"
+    + "rule there\nin {tested}a\nname *.b\nmove {there}\{ext}\nrule back\nmove {back}a"
   home = if is_home_aliased { "/here/alias" } else { "/here/home" }
-  with_rules("", [("home/rules", rules), ("home/A/x.B", ""), ("home/B/y", "")], () => {
+  with_rules("", [("home/rules", rules), ("home/a/x.b", ""), ("home/b/y", "")], () => {
     make_link("home", "alias")
     for command in ["check", "explain"] {
       results = typed_folders.map(folder => {
@@ -1978,7 +1978,7 @@ test "how the rules file's path is typed changes only how paths are printed" (
       // With just one way to write it in full, the rules are as good as if they had none.
       is_plain = starts.all(start => start is :relative | :home)
       if is_plain {
-        expect results[0].0 == 1 and results[0].1.contains("A/x.B -> B/x.B -> A/x.B")
+        expect results[0].0 == 1 and results[0].1.contains("would move it back and forth")
       }
     }
   })

@@ -10,12 +10,14 @@ pub data RuleBook {
   watched: List<Text> = [],
   // Each watched folder as it's spelled from the rules file's own folder.
   portable_watched: Map<Text, Text> = Map(),
+  aliases: List<Text> = [],  // as in Origin
   settle_time: Duration = 5s,
   rules: List<Rule> = [],
 }
 
-// Where paths start: `folder` for a relative one, and `home` for one that begins with ~.
-pub data Origin { folder: Text, home: Text? }
+// Where paths start: `folder` for a relative one, and `home` for one that begins with ~. `aliases`
+// are those of `full_folders` that lead to `folder`.
+pub data Origin { folder: Text, home: Text?, aliases: List<Text> = [] }
 
 pub data Mistake { line: Int, reason: Text }
 
@@ -25,7 +27,7 @@ data Invalid { reason: Text }
 type Line { number: Int, keyword: Str, value: Str }
 
 pub fn parse(text: Str, origin: Origin) -> RuleBook {
-  var book = RuleBook {}
+  var book = RuleBook { aliases: origin.aliases }
   sections = split_at_rules(significant_lines(text))
   for line in sections[0] {
     book.set(line, origin) catch Invalid(e) { fail Mistake { line: line.number, reason: e.reason } }
@@ -36,7 +38,7 @@ pub fn parse(text: Str, origin: Origin) -> RuleBook {
   }
 
   for section in sections[1..] {
-    rule = parse_rule(section, book.watched, origin)
+    rule = parse_rule(section, book, origin)
     if book.rules.any(earlier => earlier.title == rule.title) {
       fail Mistake { line: rule.line, reason: "there's already a rule called {rule.title}" }
     }
@@ -45,6 +47,38 @@ pub fn parse(text: Str, origin: Origin) -> RuleBook {
   }
 
   book
+}
+
+// Returns every folder that the rules' full paths name or pass through. Returns nothing if there's
+// no relative path to compare them with, so that no folder is looked at needlessly.
+pub fn full_folders(text: Str, home: Text?) -> List<Text> {
+  origin = Origin { folder: ".", home }
+  paths = significant_lines(text)
+    .filter(line => line.keyword is "watch" | "in" | "move")
+    .filter_map(line => some(origin.resolve(line.value)) catch _ { none })
+  if paths.all(path => path.starts_with("/")) { return [] }
+
+  var folders = Set<Text>()
+  for path in paths.filter(path => path.starts_with("/")) {
+    var above: Folder? = Folder { base: path }
+    while above is some(folder) {
+      folders.add(folder.base)
+      above = folder.parent_and_name()?.0
+    }
+  }
+
+  folders.keys()
+}
+
+// Returns the watched folder that a portable path names. A relative path and a full one name the
+// same folder if some way to type the rules file's own path would spell them alike.
+pub fn RuleBook.watched_as(self, path: Str) -> Text? {
+  for folder, portable in @portable_watched {
+    is_alike = @aliases.any(alias => path_from(alias, portable) == path_from(alias, path))
+    if portable == path or is_alike { return folder }
+  }
+
+  none
 }
 
 // Spells a place so that it means the same whatever the current folder is. It's in a watched
@@ -104,15 +138,17 @@ fn RuleBook.set(edit self, line: Line, origin: Origin) {
   match line.keyword {
     "watch" => {
       folder = origin.resolve(line.needed_value())
-      @watched.push_unique(folder)
-      @portable_watched[folder] = origin.portable(line.value)
+      portable = origin.portable(line.value)
+      if @watched_as(portable) is not none { return }
+      @watched.push(folder)
+      @portable_watched[folder] = portable
     }
     "settle" => @settle_time = Duration.from_seconds(parse_seconds(line.needed_value()))
     else => fail Invalid { reason: "expected watch, settle or rule, but found {line.keyword}" }
   }
 }
 
-fn parse_rule(lines: [Line], watched: [Text], origin: Origin) -> Rule {
+fn parse_rule(lines: [Line], book: RuleBook, origin: Origin) -> Rule {
   var rule = Rule { title: lines[0].value, line: lines[0].number }
   if rule.title.is_empty() {
     fail Mistake { line: rule.line, reason: "`rule` needs a title" }
@@ -126,7 +162,7 @@ fn parse_rule(lines: [Line], watched: [Text], origin: Origin) -> Rule {
         add_action(edit rule, line, has_action, origin)
         has_action = true
       } else {
-        add_test(edit rule, line, watched, origin)
+        add_test(edit rule, line, book, origin)
       }
     } catch e {
       reason = match e {
@@ -145,12 +181,13 @@ fn parse_rule(lines: [Line], watched: [Text], origin: Origin) -> Rule {
   rule
 }
 
-fn add_test(edit rule: Rule, line: Line, watched: [Text], origin: Origin) {
+fn add_test(edit rule: Rule, line: Line, book: RuleBook, origin: Origin) {
   match line.keyword {
     "in" => {
       folder = origin.resolve(line.needed_value())
-      if not watched.has(folder) { fail Invalid { reason: "no `watch` line names {folder}" } }
-      rule.folders.push(folder)
+      watched = book.watched_as(origin.portable(line.value))
+        else fail Invalid { reason: "no `watch` line names {folder}" }
+      rule.folders.push(watched)
     }
     "name" => rule.patterns.append(line.patterns())
     "except" => rule.exceptions.append(line.patterns())

@@ -2,8 +2,8 @@
 import ./beaten
 import ./history { Move }
 import ./record { Record }
-import ./route { Route, follow }
-import ./rules { File, Rule }
+import ./route { Route, Step, follow }
+import ./rules { File, Folder, Place, Rule }
 import ./rules_file { RuleBook }
 import ./survey { Hold, Outcome }
 import ./undoing { Verdict }
@@ -14,7 +14,9 @@ pub data Warning { line: Int, text: Text }
 // Points out each rule that never wins, and each set of rules that's seen to go round in circles.
 // Only one made-up file is followed for each rule, so a real file may find a circle that this
 // misses.
-pub fn warnings(book: RuleBook) -> List<Warning> {
+//
+// `book` is read as from the rules file's own folder, so `folder` only affects what's printed.
+pub fn warnings(book: RuleBook, folder: Str) -> List<Warning> {
   var found = List<Warning>(), circles = Set<List<Size>>()
   for position, rule in book.rules {
     text = match beaten.judge(book, position) {
@@ -24,11 +26,12 @@ pub fn warnings(book: RuleBook) -> List<Warning> {
       :matches_nothing => "{title(rule)} never wins: no file that can be filed passes its tests"
       :undecided => "{title(rule)} may never win: its name patterns are too intricate to tell"
       :wins(example) => {
-        route = follow(book, example, place => place)
+        route = follow(book, example, wish => respelled(book, wish))
         if route.end is not (:back_and_forth | :endless) or circles.has(movers(route)) { continue }
         circles.add(movers(route))
-        path = rules.joined(example.folder, example.name.text)
-        "a file such as {path} would stay: {stay_reason(book.rules, path, route)}"
+        path = rules.joined(rules_file.path_from(folder, example.folder), example.name.text)
+        steps = route.steps.map(step => Step { ..step, to: rules_file.located(folder, step.to) })
+        "a file such as {path} would stay: {stay_reason(book.rules, path, Route { ..route, steps })}"
       }
     }
 
@@ -36,6 +39,12 @@ pub fn warnings(book: RuleBook) -> List<Warning> {
   }
 
   found
+}
+
+// Spells a watched folder as its `watch` line does.
+fn respelled(book: RuleBook, wish: Place) -> Place {
+  base = book.watched_as(wish.folder.text()) else return wish
+  Place { ..wish, folder: Folder { base } }
 }
 
 pub fn outcome_line(all: [Rule], path: Str, outcome: Outcome) -> Text {
