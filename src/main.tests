@@ -1983,3 +1983,42 @@ test "how the rules file's path is typed changes only how paths are printed" (
     }
   })
 }
+
+fn dating_rule(tests: Str) -> Text {
+  "rule shots\nname *.png\n{tests}\nrename \{year}-\{month}-\{day} \{name}"
+}
+
+test "check passes a rule that leaves out the dates that it gives" with scenarios {
+  with_rules_for_d(
+    dating_rule("except 20??-??-?? *\n{each("", "age < 1w", "age > 30d")}"),
+    [],
+    () => {
+      expect run_command("check rules")
+        == CommandResult { stdout: "1 rule, and no problems found\n" }
+    },
+  )
+}
+
+test "but not one that only leaves out the last century's" with scenarios {
+  with_rules_for_d(dating_rule("except 19??-??-?? *"), [], () => {
+    expect run_command("check rules") == CommandResult {
+      exit_code: 1,
+      stdout: lines([
+        `rules:3: a file such as D/x.png would stay: rule "shots" would keep renaming it`,
+      ]),
+    }
+  })
+}
+
+test "a real file that would keep being renamed is reported, and stays" with scenarios {
+  with_rules_for_d(dating_rule("except 20??-??-?? *"), ["D/new.png", "D/old.png"], () => {
+    set_modified("D/old.png", FileTime.from_seconds(0))
+    expect run_command("run rules") == CommandResult {
+      exit_code: 1,
+      stdout: lines([
+        `D/new.png -> D/2027-03-01 new.png (rule "shots")`,
+        `D/old.png stays: rule "shots" would keep renaming it`,
+      ]),
+    }
+  })
+}
