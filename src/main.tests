@@ -2022,3 +2022,20 @@ test "a real file that would keep being renamed is reported, and stays" with sce
     }
   })
 }
+
+test "check warns of endless renaming just if the newest file that the rule can win would stay"
+    with scenarios {
+  left_out = each("19??-*", "20??-*", "2027-03-01 *", "2027-02-*", "2027-01-30 *")
+  (tests, days) = each(("", 0), ("age < 1w", 0), ("age >= 30d", 30), ("age >= 10000d", 10_000))
+
+  // An earlier rule may take all of the newer files, or just the empty ones.
+  (earlier, least_days) = each(("size < 0", 0), ("age < 20d", 20), ("age < 20d\nsize = 0", 0))
+  zone = each("UTC", "UTC+11")  // It's still February there.
+  rules = "rule earlier\nname *.png\n{earlier}\nkeep\n{dating_rule("except {left_out}\n{tests}")}"
+  with_rules_for_d(rules, ["D/x.png"], () => {
+    modified = Clock.now() - 24h * max(days, least_days)
+    set_modified("D/x.png", FileTime.of(modified))
+    is_stuck = run_command("TZ={zone} explain rules").stdout.contains("keep renaming")
+    expect run_command("TZ={zone} check rules").stdout.contains("keep renaming") == is_stuck
+  })
+}
