@@ -73,6 +73,8 @@ None.
 - `check` follows one made-up file for each rule and doesn't look in the folders, so only a real file
   may show that rules go back and forth. The other commands report that file and leave it. They print
   `check`'s warnings too, and carry on.
+- If earlier rules take all of a rule's newest files, its made-up file is the newest that they leave. Its
+  date is local, or in UTC if the time zone is unknown.
 - `check` heeds `except`. A rule isn't beaten if it can win a name that the earlier ones leave out, and it
   never wins if its own `except` leaves out all of its names.
 - If it would take more than 50,000 made-up names to tell whether a rule can win, `check` warns that

@@ -91,6 +91,9 @@ exactly the rest of its name is beside it. Then both stay, so two finished files
 
 **Back and forth.** A file that would land in a watched folder is judged again there, and is moved
 straight to where that ends. If the rules would bring it back, they're reported and it isn't moved.
+To warn of that, or of a rule that would keep renaming a file, `check` judges by a made-up file that's as
+new as the rule's `age` allows: today's, if it has none. An older file may still get stuck, and is then
+reported, and stays.
 
 **Another disk.** A file is copied there first. The original then gets a hidden name, such as
 `.filer-moving-000f9ea893099dd8-a.txt`, and is only removed if it's still the file that was copied. A long

@@ -52,6 +52,15 @@ pub fn judge(book: RuleBook, position: Size) -> Verdict {
   :beaten_by(search.winners.keys().sorted())
 }
 
+// Given a file that a rule wins, returns the newest one that it's found to win.
+pub fn newest_example(book: RuleBook, position: Size, example: File) -> File {
+  if example.age == book.rules[position].age.low { return example }
+  var narrowed = copy book
+  narrowed.rules[position].age.high = example.age - 1
+  :wins(newer) = judge(narrowed, position) else return example
+  newest_example(book, position, newer)
+}
+
 // Returns a file that the rule wins, or else notes who takes these leads' files and what they leave
 // out.
 fn Search.find_example(
@@ -107,6 +116,7 @@ fn heed(edit heeded: List<Pattern>, patterns: [Pattern], name: Spelling) {
   }
 }
 
+// No rule tests a file's date, so any will do here.
 fn blank_file(folder: Str, name: Spelling) -> File {
   date = time.date(Moment.epoch())
   File { folder, name, size: 0, age: 0, date, opening: [] }

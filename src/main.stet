@@ -7,7 +7,7 @@ import io
 import settings
 import sockets
 import system
-import zone { UnknownZone }
+import zone { UnknownZone, Zone }
 import ./disk { NoWatchesLeft }
 import ./explaining
 import ./filing { Filer }
@@ -131,7 +131,10 @@ fn load(file: cli.File) -> (RuleBook, List<Warning>) {
   aliases = rules_file.full_folders(text, home).filter(full => disk.is_same_folder(full, folder))
   book = rules_file.parse(text, Origin { folder, home, aliases })
   portable = rules_file.parse(text, Origin { folder: ".", home, aliases })
-  (book, wording.warnings(portable, folder))
+
+  // `check` works without a time zone, and the commands that need one report it.
+  local = zone.local(system.time_zone()) catch UnknownZone(_) { Zone.new_utc() }
+  (book, wording.warnings(portable, folder, Clock.now(), local))
 }
 
 fn load_and_warn(file: cli.File) -> RuleBook {

@@ -2039,3 +2039,10 @@ test "check warns of endless renaming just if the newest file that the rule can 
     expect run_command("TZ={zone} check rules").stdout.contains("keep renaming") == is_stuck
   })
 }
+
+test "check needs no time zone, and takes any age" with scenarios {
+  with_rules_for_d(dating_rule("except *-* *\n{each("", "age >= {Int.max_value()}s")}"), [], () => {
+    expect run_command("TZ={each("UTC", "Nowhere/Land")} check rules")
+      == CommandResult { stdout: "1 rule, and no problems found\n" }
+  })
+}

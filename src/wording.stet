@@ -1,4 +1,5 @@
 // The sentences that the program prints.
+import zone { Zone }
 import ./beaten
 import ./history { Move }
 import ./record { Record }
@@ -12,11 +13,11 @@ import ./undoing { Verdict }
 pub data Warning { line: Int, text: Text }
 
 // Points out each rule that never wins, and each set of rules that's seen to go round in circles.
-// Only one made-up file is followed for each rule, so a real file may find a circle that this
-// misses.
+// Only one made-up file is followed for each rule, and it's as new as that rule allows. So a real
+// file may find a circle that this misses.
 //
 // `book` is read as from the rules file's own folder, so `folder` only affects what's printed.
-pub fn warnings(book: RuleBook, folder: Str) -> List<Warning> {
+pub fn warnings(book: RuleBook, folder: Str, now: Moment, local: Zone) -> List<Warning> {
   var found = List<Warning>(), circles = Set<List<Size>>()
   for position, rule in book.rules {
     text = match beaten.judge(book, position) {
@@ -25,7 +26,9 @@ pub fn warnings(book: RuleBook, folder: Str) -> List<Warning> {
       }
       :matches_nothing => "{title(rule)} never wins: no file that can be filed passes its tests"
       :undecided => "{title(rule)} may never win: its name patterns are too intricate to tell"
-      :wins(example) => {
+      :wins(won) => {
+        var example = beaten.newest_example(book, position, won)
+        example.date = local.to_local(now - Duration.from_seconds(example.age)).date
         route = follow(book, example, wish => respelled(book, wish))
         if route.end is not (:back_and_forth | :endless) or circles.has(movers(route)) { continue }
         circles.add(movers(route))
