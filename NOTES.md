@@ -65,7 +65,8 @@ None.
 - Each `*` takes as little as it can. `{ext}` has no dot, and includes the tar of tar.gz. For a file with
   no extension, `.{ext}` gives nothing.
 - If a destination would have an empty name, `.`, `..` or more than 255 bytes, the file is reported and
-  stays. From a folder's first `{field}` on, a link isn't followed out of the folder before it.
+  stays. From a folder's first `{field}` on, a link isn't followed out of the folder before it. That's
+  reported as "access is denied", with advice about package.stet that doesn't apply.
 - A file goes back and forth if the rules would return it to a folder that it had left, or to a name
   that it had had, or would never stop renaming it.
 - A route of 1,000 steps, or one on which a rule keeps lengthening a name until it's too long, is

@@ -135,8 +135,9 @@ a number if that's taken or waited for. A file stays, and is reported, if its si
 has changed, or if it has a companion or a writer. You can try it again later.
 
 **A hold** lasts while the file's name, size and modification time stay the same, whatever the rules
-say. `run` and `explain` print `stays: move 1 was undone`, and `watch` says nothing. Undoing an earlier
-move can still take the file further back.
+say. It goes by the file's path, so renaming its folder ends it. `run` and `explain` print
+`stays: move 1 was undone`, and `watch` says nothing. Undoing an earlier move can still take the file
+further back.
 
 ## What's proved
 The proofs are about the calls that the program makes, and trust Linux and Stet's library to carry them
@@ -219,12 +220,14 @@ doesn't stop the move. Nor does a write or a replacement, within one disk, which
 instant is no longer for a large or a new file.
 
 A move to another disk is a copy and then a removal. A crash between them leaves both, and the next run
-files the original again under a number. A crash during the copy leaves a hidden file that ends in
-`.saving~` at the destination, until that name is next copied there. A copy that has to be taken back gets
-a very large number first, which a crash can leave it with. It stays as a duplicate if it matches neither
-what the original held nor what it holds now. A copy has its name before the look that may take it back.
-If you remove or replace the original during the copy, and a download begins to wait for that name too, the
-copy stays under a number, and isn't on record.
+files the original again under a number. So does a failure to look at the copy, which then isn't on record.
+A crash during the copy leaves a hidden file that ends in `.saving~` at the destination, until that name is
+next copied there.
+
+A copy has its name before the look that may take it back. It then gets a very large number first, which a
+crash can leave it with. It stays as a duplicate if it matches neither what the original held nor what it
+holds now. If you remove or replace the original during the copy, and a download begins to wait for the new
+name too, the copy stays under a number, and isn't on record.
 
 The original is read twice more for its checksum, and is hidden during the second reading, which takes a
 while for a large file. After a signal, filer gives that five seconds, and then leaves both the original
@@ -251,6 +254,20 @@ If undoing 2 finds its name in E taken, the file gets a number, and undoing 1 th
 Undo knows a file by its place, size and modification time, so it takes a file that matches in all three
 for the one that was filed. A disk that rounds times, such as FAT, is allowed for. But if a crash comes just
 after a copy there, or the file is then taken further back, undo says that it has changed.
+
+Undo numbers a file that its rule renamed to its own companion, so `a.zip.partial` goes back as `a (2).zip`.
+It refuses both of `demo` and `demo.st` if they've been filed side by side, until you move one. It can't
+bring a file back from another disk if its folder there can't be listed, or if that disk ignored its time.
+
+A namesake in a watched folder on a file's route gives the file a number, even if the namesake is about to
+leave. Later rules judge it by that name, and it keeps the number.
+
+Names are compared by their characters, so `*résumé*` misses a name whose accents are separate ones, as
+from a Mac. A shell's `$HOME`, `~ann`, quotes, `[ab]` and `*.{jpg,png}` are taken literally, and so are
+commas, and a `#` that ends a line or begins a word in a value. `check` doesn't warn of those.
+
+A rule that keeps renaming is slow to report, at up to 15 ms a file. `check` takes some seconds for a hundred
+rules that have only `except *word*`, and the other commands that read the rules do too.
 
 Some disks, such as NFS, have no rename that refuses to replace. A move within one is a link and then a
 removal, and a file that takes the old name between the two is lost. That instant's risk is accepted,
