@@ -174,15 +174,17 @@ to the file, and it shows none for another user's file or on a network disk.
   it had during that wait. Each wait is the whole settle time, and starts again if any of those is seen to
   change. That each look at a folder takes note of every file is only tested.
 - **There's a last look.** A file is only filed after a look that found no change in it, no writer, and no
-  companion at its old name or its new one. Filer doesn't sync, copy, take a checksum or wait for a lock
-  between a look and a rename. After a copy it looks again, before it hides the original, and once more
-  after it has read that, before it removes it. That a look finds every companion, and tells the copy from
-  a file that has replaced it, is only tested.
+  companion at its old name or its new one. Within a disk, the file is synced, its folder made and its move
+  recorded before that look, and the rename after it doesn't sync. After a copy it looks again, before it
+  hides the original. Once it has read that, it only removes it after one more look, which found the copy in
+  place and no companion at its name. That a look finds every companion, and tells the copy from a file that
+  has replaced it, is only tested. So is which companions bring back a hidden original.
 - **A move is recorded first.** A file is only filed once an entry with its old and new names, its size and
   its time has been written and synced. Filer only withdraws that entry if the move was called off, or
   failed and found the new name taken, the file still in place or nothing at the new name. That entries
   then stay in the record is only tested: no proof says how much is cut when one is withdrawn, or when a
-  half-written one is cleared away. So are reading the record back, and the folders that an entry names.
+  half-written one is cleared away. So are finding the record behind a link, reading it back, and the
+  folders that an entry names.
 - **Undo only moves a file that matches the record.** That's a regular file at the place where a move put
   one, with the size and time that are on record. Another file that matches in all three would pass. It
   goes to the folder that the move took it from, and all that's proved above of overwriting, removing and
@@ -199,7 +201,8 @@ to the file, and it shows none for another user's file or on a network disk.
   a real disk. One has renames, namesakes, sizes, ages and companions, and checks `explain` too.
 - That no file is lost is tested with kills, power cuts, failing disks, two runs at once, and with
   namesakes and downloads that arrive at the destination between any two file operations.
-- While a move reads or syncs, within a disk or between two, each of its names is taken or waited for.
+- While a move reads or syncs, within a disk or between two, other programs take or wait for either of
+  its names, or both. That has to be heeded until the original has gone.
 - In a move to another disk, the original and its copy are replaced, appended to, rewritten and held open
   before each file operation. The run is also killed, signaled and cut off from power before each, and the
   next one has to leave no original hidden.
