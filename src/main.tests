@@ -28,7 +28,7 @@ fn lines(texts: [Str]) -> Text { texts.map(text => "{text}\n").join("") }
 
 test "check points out the rules that never win" with scenarios {
   rules = """
-    watch in
+    watch D
     rule small
       size < 1MB
       keep
@@ -70,7 +70,7 @@ test "check points out rules that go back and forth, once for each circle" with 
 
 test "check knows which names a rule leaves out" with scenarios {
   rules = """
-    watch in
+    watch D
     rule papers
       name *.pdf
       except *statement*
@@ -98,13 +98,13 @@ test "check knows which names a rule leaves out" with scenarios {
 }
 
 test "check passes good rules" with scenarios {
-  with_rules("watch ~/in\nrule all\nkeep", () => {
+  with_rules("watch ~/D\nrule all\nkeep", () => {
     expect run_command("check rules") == CommandResult { stdout: "1 rule, and no problems found\n" }
   })
 }
 
 test "a rules file that's wrong or missing stops the program" with scenarios {
-  with_rules("watch in\nrule all\nmove", () => {
+  with_rules("watch D\nrule all\nmove", () => {
     expect run_command("check rules")
       == CommandResult { exit_code: 2, stderr: "rules:3: `move` needs a value\n" }
     expect run_command("check x")
@@ -120,7 +120,7 @@ fn all_files() -> List<(Text, Text)> {
 }
 
 const household = """
-  watch in
+  watch D
   rule bills
     name bill-*-*.pdf
     move docs/\{1}
@@ -134,14 +134,14 @@ const household = """
   """
 
 const downloads: List<(Text, Text)> = [
-  ("in/.hidden", "GIF8"),
-  ("in/album/a.gif", "GIF8"),
-  ("in/bill-gas-7.pdf", "seven"),
-  ("in/bill-gas-8.pdf", ""),
-  ("in/bill-gas-8.pdf.part", "eig"),
-  ("in/cat", "GIF89a"),
-  ("in/linux.iso", "boot"),
-  ("in/new\nline", "?"),
+  ("D/.hidden", "GIF8"),
+  ("D/album/a.gif", "GIF8"),
+  ("D/bill-gas-7.pdf", "seven"),
+  ("D/bill-gas-8.pdf", ""),
+  ("D/bill-gas-8.pdf.part", "eig"),
+  ("D/cat", "GIF89a"),
+  ("D/linux.iso", "boot"),
+  ("D/new\nline", "?"),
   ("home/Pictures/cat", "an older cat"),
 ]
 
@@ -153,14 +153,14 @@ test "explain says which rule wins each file, and changes nothing" with scenario
   with_downloads(() => {
     expect run_command("explain rules") == CommandResult {
       stdout: lines([
-        `in/.hidden stays: it's hidden`,
-        `in/album stays: it isn't a regular file`,
-        `in/bill-gas-7.pdf -> docs/gas/2027-03 7.pdf (rule "bills")`,
-        `in/bill-gas-8.pdf stays: bill-gas-8.pdf.part is still downloading`,
-        `in/bill-gas-8.pdf.part stays: it's an unfinished download`,
-        `in/cat -> /here/home/Pictures/cat (2) (rule "pictures")`,
-        `in/linux.iso stays: rule "installers" keeps it`,
-        `in/new\x0aline stays: no rule matches`,
+        `D/.hidden stays: it's hidden`,
+        `D/album stays: it isn't a regular file`,
+        `D/bill-gas-7.pdf -> docs/gas/2027-03 7.pdf (rule "bills")`,
+        `D/bill-gas-8.pdf stays: bill-gas-8.pdf.part is still downloading`,
+        `D/bill-gas-8.pdf.part stays: it's an unfinished download`,
+        `D/cat -> /here/home/Pictures/cat (2) (rule "pictures")`,
+        `D/linux.iso stays: rule "installers" keeps it`,
+        `D/new\x0aline stays: no rule matches`,
       ]),
     }
 
@@ -169,9 +169,9 @@ test "explain says which rule wins each file, and changes nothing" with scenario
 }
 
 test "explain --why names the test that each earlier rule failed" with scenarios {
-  with_rules(household, [("in/linux.iso", "boot")], () => {
+  with_rules(household, [("D/linux.iso", "boot")], () => {
     expect run_command("explain rules --why").stdout == lines([
-      `in/linux.iso stays: rule "installers" keeps it`,
+      `D/linux.iso stays: rule "installers" keeps it`,
       "  not rule \"bills\": it fails `name`",
       "  not rule \"pictures\": it fails `begins`",
     ])
@@ -179,12 +179,12 @@ test "explain --why names the test that each earlier rule failed" with scenarios
 }
 
 test "explain warns of beaten rules, and goes on past a missing folder" with scenarios {
-  with_rules("watch gone\nwatch in\nrule a\nmove in\nrule b\nkeep", [("in/x", "")], () => {
+  with_rules("watch gone\nwatch D\nrule a\nmove D\nrule b\nkeep", [("D/x", "")], () => {
     expect run_command("explain rules") == CommandResult {
       exit_code: 1,
       stdout: lines([
         `gone failed: "gone": no such file or folder`,
-        `in/x stays: it's already where rule "a" puts it`,
+        `D/x stays: it's already where rule "a" puts it`,
       ]),
       stderr: lines([`rules:5: rule "b" never wins: it's always beaten by rule "a"`]),
     }
@@ -193,16 +193,16 @@ test "explain warns of beaten rules, and goes on past a missing folder" with sce
 
 test "run files what it can, and a second run has nothing left to move" with scenarios {
   with_downloads(() => {
-    waiting = `in/bill-gas-8.pdf stays: bill-gas-8.pdf.part is still downloading`
+    waiting = `D/bill-gas-8.pdf stays: bill-gas-8.pdf.part is still downloading`
     expect run_command("run rules") == CommandResult {
       stdout: lines([
-        `in/bill-gas-7.pdf -> docs/gas/2027-03 7.pdf (rule "bills")`,
+        `D/bill-gas-7.pdf -> docs/gas/2027-03 7.pdf (rule "bills")`,
         waiting,
-        `in/cat -> /here/home/Pictures/cat (2) (rule "pictures")`,
+        `D/cat -> /here/home/Pictures/cat (2) (rule "pictures")`,
       ]),
     }
 
-    var expected = downloads.filter(((path, _)) => path is not ("in/bill-gas-7.pdf" | "in/cat"))
+    var expected = downloads.filter(((path, _)) => path is not ("D/bill-gas-7.pdf" | "D/cat"))
     expected.append([("docs/gas/2027-03 7.pdf", "seven"), ("home/Pictures/cat (2)", "GIF89a")])
     expect all_files() == expected.sorted()
     expect run_command("run rules") == CommandResult { stdout: lines([waiting]) }
@@ -210,7 +210,7 @@ test "run files what it can, and a second run has nothing left to move" with sce
   })
 }
 
-const file_everything = "watch in\nrule all\nmove out"
+const file_everything = "watch D\nrule all\nmove O"
 
 // Plays a scene in which these rules watch D, and these files are there.
 fn with_rules_for_d(rules: Str, paths: [Str], scene: fn()) {
@@ -438,14 +438,14 @@ test "a field that only `except` could fill is a mistake, and so is a / in it" w
 }
 
 test "run leaves a file that changes or arrives while it waits" with scenarios {
-  with_rules(file_everything, [("in/growing", "1"), ("in/still", "1")], () => {
+  with_rules(file_everything, [("D/growing", "1"), ("D/still", "1")], () => {
     filer = start_command("run rules")
     wait(4s)
-    write_file("in/growing", "12")
-    write_file("in/late", "1")
+    write_file("D/growing", "12")
+    write_file("D/late", "1")
     expect filer.wait_for_exit(1m) == 0
-    expect all_files() == [("in/growing", "12"), ("in/late", "1"), ("out/still", "1")]
-    expect filer.stdout().contains("in/growing stays: it's still changing")
+    expect all_files() == [("D/growing", "12"), ("D/late", "1"), ("O/still", "1")]
+    expect filer.stdout().contains("D/growing stays: it's still changing")
   })
 }
 
@@ -470,62 +470,62 @@ test "run reports rules that go back and forth, and leaves only that file" with 
 }
 
 test "a namesake gets a number that an earlier move has freed" with scenarios {
-  rules = "watch in\nrule away\nbegins old\nmove out\nrule same\nname a | z\nrename m.txt"
-  with_rules(rules, [("in/a", ""), ("in/m.txt", ""), ("in/m (2).txt", "old"), ("in/z", "")], () => {
+  rules = "watch D\nrule away\nbegins old\nmove O\nrule same\nname a | z\nrename m.txt"
+  with_rules(rules, [("D/a", ""), ("D/m.txt", ""), ("D/m (2).txt", "old"), ("D/z", "")], () => {
     printed = run_command(each("explain rules", "run rules")).stdout.lines()
     expect printed.filter(line => line.contains(" -> ")) == [
-      `in/a -> in/m (3).txt (rule "same")`,
-      `in/m (2).txt -> out/m (2).txt (rule "away")`,
-      `in/z -> in/m (2).txt (rule "same")`,
+      `D/a -> D/m (3).txt (rule "same")`,
+      `D/m (2).txt -> O/m (2).txt (rule "away")`,
+      `D/z -> D/m (2).txt (rule "same")`,
     ]
   })
 }
 
 test "a file is filed by its age, and one from the future is new" with scenarios {
-  with_rules("watch in\nrule old\nage >= 7d\nmove old\nrule new\nkeep", () => {
-    main_host().edit_disk(disk => disk.write_file("in/a", ""))  // This gives it today's date.
+  with_rules("watch D\nrule old\nage >= 7d\nmove old\nrule new\nkeep", () => {
+    main_host().edit_disk(disk => disk.write_file("D/a", ""))  // This gives it today's date.
     move_clock(-24h)
-    expect run_command("explain rules").stdout == lines([`in/a stays: rule "new" keeps it`])
+    expect run_command("explain rules").stdout == lines([`D/a stays: rule "new" keeps it`])
     move_clock(24h * 8 - 1m)
     expect run_command("run rules") == CommandResult {}
     move_clock(1m)
-    expect run_command("run rules").stdout == lines([`in/a -> old/a (rule "old")`])
+    expect run_command("run rules").stdout == lines([`D/a -> old/a (rule "old")`])
   })
 }
 
 test "a file that can't be moved is reported, and the rest are still filed" with scenarios {
-  rules = "watch in\nrule all\nname *-*\nmove out/\{1}"
-  with_rules(rules, [("in/a-1", "a"), ("in/b-1", "b"), ("out/a", "in the way")], () => {
+  rules = "watch D\nrule all\nname *-*\nmove O/\{1}"
+  with_rules(rules, [("D/a-1", "a"), ("D/b-1", "b"), ("O/a", "in the way")], () => {
     result = run_command("run rules")
-    expect result.exit_code == 1 and result.stdout.starts_with("in/a-1 failed: ")
-    expect all_files() == [("in/a-1", "a"), ("out/a", "in the way"), ("out/b/b-1", "b")]
+    expect result.exit_code == 1 and result.stdout.starts_with("D/a-1 failed: ")
+    expect all_files() == [("D/a-1", "a"), ("O/a", "in the way"), ("O/b/b-1", "b")]
   })
 }
 
 test "a destination that's missing is a failure, and isn't taken for a file that's gone"
     with scenarios {
-  with_rules("watch in\nrule all\nmove nowhere/../out", [("in/a", "a")], () => {
+  with_rules("watch D\nrule all\nmove nowhere/../O", [("D/a", "a")], () => {
     result = run_command("run rules")
-    expect result.exit_code == 1 and result.stdout.starts_with("in/a failed: ")
-    expect all_files() == [("in/a", "a")]
+    expect result.exit_code == 1 and result.stdout.starts_with("D/a failed: ")
+    expect all_files() == [("D/a", "a")]
   })
 }
 
 test "paths start at the rules file's folder, which may be watched too" with scenarios {
-  rules = "watch .\nrule text\nname *.txt\nmove out"
+  rules = "watch .\nrule text\nname *.txt\nmove O"
   with_rules(rules, [("a.txt", ""), ("conf/b.txt", ""), ("conf/rules", rules.bytes)], () => {
     expect run_command("run conf/rules").stdout
-      == lines([`conf/b.txt -> conf/out/b.txt (rule "text")`])
-    expect run_command("run rules").stdout == lines([`a.txt -> out/a.txt (rule "text")`])
+      == lines([`conf/b.txt -> conf/O/b.txt (rule "text")`])
+    expect run_command("run rules").stdout == lines([`a.txt -> O/a.txt (rule "text")`])
   })
 }
 
-// Plays a scene in which in/a and in/b have to go to out/new, where there's already an a. With
-// `is_far`, out is on another disk.
+// Plays a scene in which D/a and D/b have to go to O/new, where there's already an a. With
+// `is_far`, O is on another disk.
 fn with_namesake(is_far: Bool, scene: fn()) {
-  files: List<(Str, [u8])> = [("in/a", "first"), ("in/b", "second"), ("out/new/a", "older")]
-  with_rules("watch in\nsettle 0s\nrule a\nname a\nmove out/new\nrule b\nmove out/b", files, () => {
-    if is_far { main_host().edit_disk(disk => disk.mount("out")) }
+  files: List<(Str, [u8])> = [("D/a", "first"), ("D/b", "second"), ("O/new/a", "older")]
+  with_rules("watch D\nsettle 0s\nrule a\nname a\nmove O/new\nrule b\nmove O/b", files, () => {
+    if is_far { main_host().edit_disk(disk => disk.mount("O")) }
     scene()
   })
 }
@@ -535,7 +535,7 @@ fn copies_of(contents: Str) -> List<Text> {
 }
 
 fn expect_nothing_lost() {
-  expect copies_of("older") == ["out/new/a"]
+  expect copies_of("older") == ["O/new/a"]
   expect not copies_of("first").is_empty() and not copies_of("second").is_empty()
 }
 
@@ -555,8 +555,8 @@ test "whatever fails, no file is lost or overwritten, and the next run finishes"
     power_loss()
     expect_nothing_lost()
     expect_all_on_record()
-    expect read_file("out/new/a (2)") == "first" and read_file("out/b/b") == "second"
-    expect not all_files().any(((path, _)) => path.starts_with("in/"))
+    expect read_file("O/new/a (2)") == "first" and read_file("O/b/b") == "second"
+    expect not all_files().any(((path, _)) => path.starts_with("D/"))
   })
 }
 
@@ -586,35 +586,34 @@ test "two runs at once file each file once" with scenarios {
   with_namesake(each(false, true), () => {
     (first, second) = run_with_pause(() => run_command("run rules"))
     expect first.exit_code == 0 and (second is none or second?.exit_code == 0)
-    expect all_files()
-      == [("out/b/b", "second"), ("out/new/a", "older"), ("out/new/a (2)", "first")]
-    expect history_lines() == [`1 in/a -> out/new/a (2) (rule "a")`, `2 in/b -> out/b/b (rule "b")`]
+    expect all_files() == [("O/b/b", "second"), ("O/new/a", "older"), ("O/new/a (2)", "first")]
+    expect history_lines() == [`1 D/a -> O/new/a (2) (rule "a")`, `2 D/b -> O/b/b (rule "b")`]
   })
 }
 
 test "a namesake that arrives at any moment isn't overwritten" with scenarios {
   with_namesake(each(false, true), () => {
     (result, arrived) = run_with_pause(() => {
-      is_free = read_file("out/new/a (2)") is none
-      if is_free { write_file("out/new/a (2)", "newcomer") }
+      is_free = read_file("O/new/a (2)") is none
+      if is_free { write_file("O/new/a (2)", "newcomer") }
       is_free
     })
 
     expect result.exit_code == 0
-    expect copies_of("first") == [if arrived == true { "out/new/a (3)" } else { "out/new/a (2)" }]
-    if arrived == true { expect copies_of("newcomer") == ["out/new/a (2)"] }
+    expect copies_of("first") == [if arrived == true { "O/new/a (3)" } else { "O/new/a (2)" }]
+    if arrived == true { expect copies_of("newcomer") == ["O/new/a (2)"] }
   })
 }
 
 test "a file that's been copied isn't lost, whenever its original is replaced" with scenarios {
   with_namesake(true, () => {
     (_, was_copied) = run_with_pause(() => {
-      if read_file("in/a") is not none { remove_file("in/a") }
-      write_file("in/a", "newcomer")
-      read_file("out/new/a (2)") == "first"
+      if read_file("D/a") is not none { remove_file("D/a") }
+      write_file("D/a", "newcomer")
+      read_file("O/new/a (2)") == "first"
     })
 
-    if was_copied == true { expect copies_of("first") == ["out/new/a (2)"] }
+    if was_copied == true { expect copies_of("first") == ["O/new/a (2)"] }
   })
 }
 
@@ -668,15 +667,15 @@ fn run_with_deed(deed: Deed, folder: Str) -> Bool {
   other is some(started) and started.wait_for_exit(2m) == 0
 }
 
-// Plays a scene in which a file has to go from in to out, which is on another disk.
+// Plays a scene in which a file has to go from D to O, which is on another disk.
 fn with_far_move(name: Str = "a.txt", scene: fn()) {
-  rules = "watch in\nsettle 0s\nrule all\nmove out"
-  path = "in/{name}"
+  rules = "watch D\nsettle 0s\nrule all\nmove O"
+  path = "D/{name}"
   files: List<(Str, [u8])> = [("rules", rules), (path, "first")]
   scenarios.run(main, autostart: false, files: files, other_programs: meddler, () => {
     main_host().edit_disk(disk => {
-      disk.folders["out"] = true
-      disk.mount("out")
+      disk.folders["O"] = true
+      disk.mount("O")
     })
 
     scene()
@@ -686,7 +685,7 @@ fn with_far_move(name: Str = "a.txt", scene: fn()) {
 // Files what's left, and returns the contents of the files, none of which may be hidden.
 fn contents_once_filed() -> List<Text> {
   expect run_command("run rules").exit_code == 0
-  expect all_files().all(((path, _)) => path.starts_with("out/a"))
+  expect all_files().all(((path, _)) => path.starts_with("O/a"))
   all_files().map(((_, text)) => text).sorted()
 }
 
@@ -694,7 +693,7 @@ test "a file that takes the original's name at any moment is filed in its turn" 
   with_far_move(() => {
     is_like_nfs = each(false, true)
     main_host().edit_disk(disk => { disk.supports_new_renames = not is_like_nfs })
-    if run_with_deed(:replace, "in") {
+    if run_with_deed(:replace, "D") {
       expect contents_once_filed() is ["second"] | ["first", "second"]
     }
   })
@@ -702,7 +701,7 @@ test "a file that takes the original's name at any moment is filed in its turn" 
 
 test "a line that's appended to the original's name at any moment is kept" with scenarios {
   with_far_move(() => {
-    if run_with_deed(each(Deed.append, :append_late), "in") {
+    if run_with_deed(each(Deed.append, :append_late), "D") {
       expect contents_once_filed() is ["first+line"] | ["+line", "first"]
     }
   })
@@ -710,13 +709,13 @@ test "a line that's appended to the original's name at any moment is kept" with 
 
 test "so is a write that keeps the original's size and time" with scenarios {
   with_far_move(() => {
-    if run_with_deed(:retouch, "in") { expect contents_once_filed() == ["First"] }
+    if run_with_deed(:retouch, "D") { expect contents_once_filed() == ["First"] }
   })
 }
 
 test "a folder that takes the original's name at any moment stays there" with scenarios {
   with_far_move(() => {
-    if run_with_deed(:put_folder, "in") { expect copies_of("second") == ["in/a.txt/inner"] }
+    if run_with_deed(:put_folder, "D") { expect copies_of("second") == ["D/a.txt/inner"] }
   })
 }
 
@@ -725,19 +724,19 @@ test "taking a copy back loses nothing, whatever is done with its name, and when
   deed = each(Deed.all)
   with_far_move(() => {
     main_host().edit_disk(disk => {
-      with Fs, Disk, FileInfo, FileControl = edit disk { file_details.chmod("in", 0o555) }
+      with Fs, Disk, FileInfo, FileControl = edit disk { file_details.chmod("D", 0o555) }
     })
 
-    if not run_with_deed(deed, "out") { return }
+    if not run_with_deed(deed, "O") { return }
     written = match deed {
       :replace | :put_folder => "second"
       :append | :append_late => "+line"
       :retouch => "First"
     }
 
-    expect read_file("in/a.txt") == "first"
+    expect read_file("D/a.txt") == "first"
     expect all_files()
-      .any(((path, text)) => path.starts_with("out/a.txt") and text.ends_with(written))
+      .any(((path, text)) => path.starts_with("O/a.txt") and text.ends_with(written))
   })
 }
 
@@ -750,21 +749,21 @@ fn has_hidden_a_changed_original() -> Bool {
     5s,
     () => wait(1s),
     _ => {
-      expect main_host().run_command("", program: "append in").exit_code == 0
+      expect main_host().run_command("", program: "append D").exit_code == 0
       set_disk_fault(:slow(3s), optional: true)
     },
   )
 
   wait(1s)
   set_disk_fault(:ok)
-  copies_of("first+line").any(path => path.starts_with("in/."))
+  copies_of("first+line").any(path => path.starts_with("D/."))
 }
 
 test "an original that has to stay gets a number if its name has been taken" with scenarios {
   with_far_move(() => if has_hidden_a_changed_original() {
-    write_file("in/a.txt", "second")
+    write_file("D/a.txt", "second")
     wait(1m)
-    expect all_files() == [("in/a (2).txt", "first+line"), ("in/a.txt", "second")]
+    expect all_files() == [("D/a (2).txt", "first+line"), ("D/a.txt", "second")]
   })
 }
 
@@ -788,12 +787,12 @@ test "however a move is cut off, the next run leaves nothing hidden" with scenar
     }
 
     expect run_command("run rules").exit_code == 0
-    expect read_file("out/{name}") == "first"
+    expect read_file("O/{name}") == "first"
     expect all_files().all(((path, text)) => {
-      path.ends_with(".saving~") or (text == "first" and path.starts_with("out/{name[..1]}"))
+      path.ends_with(".saving~") or (text == "first" and path.starts_with("O/{name[..1]}"))
     })
 
-    expect not main_host().edit_disk(disk => disk.folders.any((path, _) => path.starts_with("in/")))
+    expect not main_host().edit_disk(disk => disk.folders.any((path, _) => path.starts_with("D/")))
   })
 }
 
@@ -801,11 +800,11 @@ const mark = ".filer-moving-0123456789abcdef-"
 
 test "run and watch bring back what a crash left hidden, and file it" with scenarios {
   long = "x".repeat(255)
-  own = [("in/.filer-moving-notes", "own"), ("in/.filer-moving/a", "own"), ("in/.own", "own")]
+  own = [("D/.filer-moving-notes", "own"), ("D/.filer-moving/a", "own"), ("D/.own", "own")]
   with_rules(file_everything, own.map(((path, text)) => (path, text.bytes[..])), () => {
-    var expected = all_files() + [("out/a.txt", "short"), ("out/{long}", "long")]
-    write_file("in/{mark}a.txt", "short")
-    write_file("in/{mark}/{long}", "long")
+    var expected = all_files() + [("O/a.txt", "short"), ("O/{long}", "long")]
+    write_file("D/{mark}a.txt", "short")
+    write_file("D/{mark}/{long}", "long")
     before = all_files()
     for command in ["check rules", "explain rules"] { expect run_command(command).exit_code == 0 }
     expect all_files() == before
@@ -813,128 +812,128 @@ test "run and watch bring back what a crash left hidden, and file it" with scena
     filer = start_command(each("run rules", "watch rules"))
     wait(10s)
     expect filer.stdout()
-      == lines([`in/a.txt -> out/a.txt (rule "all")`, "in/{long} -> out/{long} (rule \"all\")"])
+      == lines([`D/a.txt -> O/a.txt (rule "all")`, "D/{long} -> O/{long} (rule \"all\")"])
     expect all_files() == expected.sorted()
-    expect not main_host().edit_disk(disk => disk.is_folder("in/{mark}"))
+    expect not main_host().edit_disk(disk => disk.is_folder("D/{mark}"))
   })
 }
 
 test "a file that's brought back gets a number if its name is taken or awaited" with scenarios {
-  rival = each("in/a.txt", "in/a.txt.part")
-  with_rules("watch in\nrule all\nkeep", [(rival, "second"), ("in/a (2).txt.part", "")], () => {
-    write_file("in/{mark}a.txt", "first")
+  rival = each("D/a.txt", "D/a.txt.part")
+  with_rules("watch D\nrule all\nkeep", [(rival, "second"), ("D/a (2).txt.part", "")], () => {
+    write_file("D/{mark}a.txt", "first")
     expect run_command("run rules") == CommandResult {}
-    expect copies_of("first") == ["in/a (3).txt"] and copies_of("second") == [rival]
+    expect copies_of("first") == ["D/a (3).txt"] and copies_of("second") == [rival]
   })
 }
 
 test "a copy gives way to a download that begins at any moment before it lands" with scenarios {
   with_namesake(true, () => {
     (result, was_early) = run_with_pause(() => {
-      write_file("out/new/a (2).PART", "download")
-      read_file("out/new/a (2)") is none
+      write_file("O/new/a (2).PART", "download")
+      read_file("O/new/a (2)") is none
     })
 
     expect result.exit_code == 0
-    if was_early == true { expect copies_of("first") == ["out/new/a (3)"] }
+    if was_early == true { expect copies_of("first") == ["O/new/a (3)"] }
   })
 }
 
 test "so does one that has landed, while its original is still being read" with scenarios {
   with_far_move(() => {
     (result, was_hidden) = run_with_pause(() => {
-      is_hidden = copies_of("first").any(path => path.starts_with("in/."))
-      if is_hidden { write_file("out/a.txt.part", "download") }
+      is_hidden = copies_of("first").any(path => path.starts_with("D/."))
+      if is_hidden { write_file("O/a.txt.part", "download") }
       is_hidden
     })
 
     // It keeps its name if the last look was over by then.
-    if was_hidden != true or copies_of("first") == ["out/a.txt"] { return }
-    expect result == CommandResult { stdout: lines([`in/a.txt -> out/a (2).txt (rule "all")`]) }
-    expect copies_of("first") == ["out/a (2).txt"]
-    expect run_command("undo rules").stdout == "out/a (2).txt -> in/a.txt (undo 1)\n"
+    if was_hidden != true or copies_of("first") == ["O/a.txt"] { return }
+    expect result == CommandResult { stdout: lines([`D/a.txt -> O/a (2).txt (rule "all")`]) }
+    expect copies_of("first") == ["O/a (2).txt"]
+    expect run_command("undo rules").stdout == "O/a (2).txt -> D/a.txt (undo 1)\n"
   })
 }
 
 test "a companion that appears while earlier files are moved still holds its file" with scenarios {
   companion = each("z.zip.part", "z.Tag.zip.part", "z.zip.PART", "z.zip.sT")
-  files: List<(Str, [u8])> = [("in/a", ""), ("in/z.zip", "")]
+  files: List<(Str, [u8])> = [("D/a", ""), ("D/z.zip", "")]
   with_rules(file_everything, files, () => {
     (result, was_early) = run_with_pause(() => {
-      write_file("in/{companion}", "")
-      read_file("in/a") is not none
+      write_file("D/{companion}", "")
+      read_file("D/a") is not none
     })
 
     if was_early == true {
-      expect read_file("in/z.zip") == "" and read_file("out/z.zip") is none
-      expect result.stdout.contains("in/z.zip stays: {companion} is still downloading")
+      expect read_file("D/z.zip") == "" and read_file("O/z.zip") is none
+      expect result.stdout.contains("D/z.zip stays: {companion} is still downloading")
     }
   })
 }
 
 test "so does a file that appears beside its .st file" with scenarios {
-  with_rules(file_everything, [("in/a", ""), ("in/z.st", "")], () => {
+  with_rules(file_everything, [("D/a", ""), ("D/z.st", "")], () => {
     (_, was_early) = run_with_pause(() => {
-      write_file("in/z", "")
-      read_file("in/a") is not none
+      write_file("D/z", "")
+      read_file("D/a") is not none
     })
 
     if was_early == true {
-      expect all_files() == [("in/z", ""), ("in/z.st", ""), ("out/a", "")]
+      expect all_files() == [("D/z", ""), ("D/z.st", ""), ("O/a", "")]
     }
   })
 }
 
 test "a file doesn't go back and forth through a folder that's made at any moment" with scenarios {
-  rules = "watch in\nwatch /here/desk\nsettle 0s\nrule there\nin in\nmove desk\nrule back\nmove in"
-  with_rules(rules, [("in/a", "a")], () => {
+  rules = "watch D\nwatch /here/desk\nsettle 0s\nrule there\nin D\nmove desk\nrule back\nmove D"
+  with_rules(rules, [("D/a", "a")], () => {
     _ = run_with_pause(() => write_file("desk/.keep", ""))
-    expect copies_of("a") == ["in/a"]
+    expect copies_of("a") == ["D/a"]
   })
 }
 
 test "watch files a download once it's finished and has settled" with scenarios {
-  with_rules(file_everything, [("in/a.zip", ""), ("in/a.zip.part", "ha")], () => {
+  with_rules(file_everything, [("D/a.zip", ""), ("D/a.zip.part", "ha")], () => {
     filer = start_command("watch rules")
     wait(10m)
-    expect all_files() == [("in/a.zip", ""), ("in/a.zip.part", "ha")]
+    expect all_files() == [("D/a.zip", ""), ("D/a.zip.part", "ha")]
 
-    remove_file("in/a.zip.part")
+    remove_file("D/a.zip.part")
     for size in 1..=10 {
-      write_file("in/a.zip", "z".repeat(size))
+      write_file("D/a.zip", "z".repeat(size))
       wait(4s)
-      expect read_file("out/a.zip") is none
+      expect read_file("O/a.zip") is none
     }
 
     wait(3s)
-    expect all_files() == [("out/a.zip", "z".repeat(10))]
+    expect all_files() == [("O/a.zip", "z".repeat(10))]
     filer.signal(:term)
     expect filer.wait_for_exit(1s) == 143
-    expect filer.stdout() == lines([`in/a.zip -> out/a.zip (rule "all")`])
+    expect filer.stdout() == lines([`D/a.zip -> O/a.zip (rule "all")`])
   })
 }
 
 test "watch waits for a download that's written into a file of fixed size" with scenarios {
-  with_rules(file_everything, [("in/a", "0")], () => {
+  with_rules(file_everything, [("D/a", "0")], () => {
     _ = start_command("watch rules")
     for digit in 1..=9 {
       wait(4s)
-      expect read_file("out/a") is none
-      write_file("in/a", "{digit}")
+      expect read_file("O/a") is none
+      write_file("D/a", "{digit}")
     }
 
     wait(7s)
-    expect all_files() == [("out/a", "9")]
+    expect all_files() == [("O/a", "9")]
   })
 }
 
 test "watch files a file that grows old enough, with nothing else happening" with scenarios {
-  with_rules("watch in\nrule old\nage >= 1h\nmove out", [("in/a", "")], () => {
+  with_rules("watch D\nrule old\nage >= 1h\nmove O", [("D/a", "")], () => {
     _ = start_command("watch rules")
     wait(59m)
-    expect all_files() == [("in/a", "")]
+    expect all_files() == [("D/a", "")]
     wait(3m)
-    expect all_files() == [("out/a", "")]
+    expect all_files() == [("O/a", "")]
   })
 }
 
@@ -951,25 +950,25 @@ test "watch reports a file that would go back and forth just once" with scenario
 }
 
 test "watch reports a failed move once, and tries it again later" with scenarios {
-  with_rules(file_everything, [("in/a", "a"), ("out", "in the way")], () => {
+  with_rules(file_everything, [("D/a", "a"), ("O", "in the way")], () => {
     filer = start_command("watch rules")
     wait(20m)
-    expect filer.stdout().lines().size == 1 and filer.stdout().starts_with("in/a failed: ")
-    remove_file("out")
+    expect filer.stdout().lines().size == 1 and filer.stdout().starts_with("D/a failed: ")
+    remove_file("O")
     wait(6m)
-    expect all_files() == [("out/a", "a")]
+    expect all_files() == [("O/a", "a")]
   })
 }
 
 test "watch waits five minutes before it tries a failed move again" with scenarios {
-  with_rules(file_everything, [("in/a", "a"), ("out", "in the way")], () => {
+  with_rules(file_everything, [("D/a", "a"), ("O", "in the way")], () => {
     _ = start_command("watch rules")
     wait(10s)
-    remove_file("out")
+    remove_file("O")
     wait(4m + 50s)
-    expect all_files() == [("in/a", "a")]
+    expect all_files() == [("D/a", "a")]
     wait(10s)
-    expect all_files() == [("out/a", "a")]
+    expect all_files() == [("O/a", "a")]
   })
 }
 
@@ -977,14 +976,14 @@ test "watch takes up a folder that appears later" with scenarios {
   with_rules(file_everything, () => {
     filer = start_command("watch rules")
     wait(5m)
-    write_file("in/a", "a")
+    write_file("D/a", "a")
     wait(70s)
-    write_file("in/b", "b")
+    write_file("D/b", "b")
     wait(7s)
     expect filer.stdout() == lines([
-      `in failed: "in": no such file or folder`,
-      `in/a -> out/a (rule "all")`,
-      `in/b -> out/b (rule "all")`,
+      `D failed: "D": no such file or folder`,
+      `D/a -> O/a (rule "all")`,
+      `D/b -> O/b (rule "all")`,
     ])
   })
 }
@@ -1119,7 +1118,7 @@ fn history_lines() -> List<Text> {
 }
 
 test "moves are numbered across runs, and a route of several steps is one move" with scenarios {
-  rules = "watch a\nwatch b\nrule on\nin a\nmove b\nrule off\nmove out\nrename x"
+  rules = "watch a\nwatch b\nrule on\nin a\nmove b\nrule off\nmove O\nrename x"
   with_rules(rules, [("a/1", ""), ("b/2", "")], () => {
     expect history_lines().is_empty() and read_file(".rules.moves") is none
     _ = run_command("run rules")
@@ -1128,9 +1127,9 @@ test "moves are numbered across runs, and a route of several steps is one move" 
     wait(10s)
     before = read_file(".rules.moves")
     expect history_lines() == [
-      `1 a/1 -> out/x (rule "on", then rule "off")`,
-      `2 b/2 -> out/x (2) (rule "off")`,
-      `3 b/new\x0aline -> out/x (3) (rule "off")`,
+      `1 a/1 -> O/x (rule "on", then rule "off")`,
+      `2 b/2 -> O/x (2) (rule "off")`,
+      `3 b/new\x0aline -> O/x (3) (rule "off")`,
     ]
     expect read_file(".rules.moves") == before
   })
@@ -1147,12 +1146,12 @@ test "history --when gives the local time of each move" with scenarios {
 }
 
 test "history shows paths as run would from here, whatever the rules file says" with scenarios {
-  with_rules("", [("conf/rules", "watch in\nrule all\nmove ~/out"), ("conf/in/a", "")], () => {
+  with_rules("", [("conf/rules", "watch D\nrule all\nmove ~/O"), ("conf/D/a", "")], () => {
     _ = run_command("run {each("conf/rules", "/here/conf/rules")}")
     if each(false, true) { remove_file("conf/rules") } else { write_file("conf/rules", "half") }
     for folder in ["conf", "/here/conf", "home/../conf"] {
       expect run_command("history {folder}/rules").stdout
-        == lines(["1 {folder}/in/a -> /here/home/out/a (rule \"all\")"])
+        == lines(["1 {folder}/D/a -> /here/home/O/a (rule \"all\")"])
     }
 
     expect run_command("history x")
@@ -1208,10 +1207,10 @@ test "a file whose move can't be recorded is reported, and stays" with scenarios
 }
 
 test "a move that fails takes no number" with scenarios {
-  rules = "watch in\nrule all\nname *-*\nmove out/\{1}"
-  with_rules(rules, [("in/a-1", "a"), ("in/b-1", "b"), ("out/a", "in the way")], () => {
+  rules = "watch D\nrule all\nname *-*\nmove O/\{1}"
+  with_rules(rules, [("D/a-1", "a"), ("D/b-1", "b"), ("O/a", "in the way")], () => {
     _ = run_command("run rules")
-    expect history_lines() == [`1 in/b-1 -> out/b/b-1 (rule "all")`]
+    expect history_lines() == [`1 D/b-1 -> O/b/b-1 (rule "all")`]
   })
 }
 
@@ -1226,7 +1225,7 @@ fn numbered_moves(printed: Str) -> List<Text> {
 }
 
 test "nor does one that's called off at any moment" with scenarios {
-  rival = each("in/a.txt.part", "out/a.txt.part")
+  rival = each("D/a.txt.part", "O/a.txt.part")
   with_far_move(() => {
     (result, _) = run_with_pause(() => write_file(rival, ""))
     expect history_lines() == numbered_moves(result.stdout)
@@ -1236,10 +1235,10 @@ test "nor does one that's called off at any moment" with scenarios {
 // Each file that has left its folder has to be on record as going to where it is.
 fn expect_all_on_record() {
   listed = history_lines()
-  for (from, contents) in [("in/a", "first"), ("in/b", "second")] {
+  for (from, contents) in [("D/a", "first"), ("D/b", "second")] {
     copies = copies_of(contents)
     expect copies.any(path => {
-      path.starts_with("in/") or listed.any(line => line.contains(" {from} -> {path} (rule"))
+      path.starts_with("D/") or listed.any(line => line.contains(" {from} -> {path} (rule"))
     })
   }
 }
@@ -1270,9 +1269,9 @@ test "however a run is cut off, each move is on record, and at most one more" wi
   ending = each(Ending.all)
   with_namesake(each(false, true), () => {
     cut_off("run rules", ending)
-    made = ["out/new/a (2)", "out/b/b"].count(path => read_file(path) is not none)
+    made = ["O/new/a (2)", "O/b/b"].count(path => read_file(path) is not none)
     listed = history_lines()
-    both: List<Text> = [`1 in/a -> out/new/a (2) (rule "a")`, `2 in/b -> out/b/b (rule "b")`]
+    both: List<Text> = [`1 D/a -> O/new/a (2) (rule "a")`, `2 D/b -> O/b/b (rule "b")`]
     expect listed == both.first_items(listed.size)
     expect made <= listed.size <= made + if ending is :signaled { 0 } else { 1 }
   })
@@ -1314,12 +1313,12 @@ test "a wrong number is named before anything changes" with scenarios {
 
 test "a file goes straight back, to a folder that's made again, without the rules" with scenarios {
   rules =
-    "watch a\nwatch b\nrule on\nin a\nmove b\nrule off\nmove out/\{ext}\nrename {each("x", ".x")}"
+    "watch a\nwatch b\nrule on\nin a\nmove b\nrule off\nmove O/\{ext}\nrename {each("x", ".x")}"
   with_rules("", [("conf/rules", rules), ("conf/a/1.txt", "one")], () => {
     if each(false, true) {
       main_host().edit_disk(disk => {
-        disk.folders["conf/out"] = true
-        disk.mount("conf/out")
+        disk.folders["conf/O"] = true
+        disk.mount("conf/O")
       })
     }
 
@@ -1329,7 +1328,7 @@ test "a file goes straight back, to a folder that's made again, without the rule
     expect not main_host().edit_disk(disk => disk.is_folder("conf/a"))
     expect run_command("undo conf/rules").stdout.ends_with("x -> conf/a/1.txt (undo 1)\n")
     expect copies_of("one") == ["conf/a/1.txt"]
-    expect main_host().edit_disk(disk => disk.is_folder("conf/out/txt"))
+    expect main_host().edit_disk(disk => disk.is_folder("conf/O/txt"))
   })
 }
 
@@ -1375,20 +1374,20 @@ test "so does one that has a writer, or that can't be moved" with scenarios {
   with_far_move(() => {
     _ = run_command("run rules")
     before = read_file(".rules.moves")
-    folder: Path = if each(false, true) { "in" } else { "out" }
+    folder: Path = if each(false, true) { "D" } else { "O" }
     set_mode(folder, 0o555)
     result = run_command("undo rules")
-    expect result.exit_code == 1 and result.stdout.starts_with("out/a.txt failed: ")
-    expect read_file(".rules.moves") == before and all_files() == [("out/a.txt", "first")]
+    expect result.exit_code == 1 and result.stdout.starts_with("O/a.txt failed: ")
+    expect read_file(".rules.moves") == before and all_files() == [("O/a.txt", "first")]
     set_mode(folder, 0o755)
-    _ = start_command("", program: "append_late out")
+    _ = start_command("", program: "append_late O")
     wait(1s)
     expect run_command("undo rules") == CommandResult {
       exit_code: 1,
-      stdout: "out/a.txt stays: a program has it open for writing\n",
+      stdout: "O/a.txt stays: a program has it open for writing\n",
     }
 
-    expect history_lines() == [`1 in/a.txt -> out/a.txt (rule "all")`]
+    expect history_lines() == [`1 D/a.txt -> O/a.txt (rule "all")`]
   })
 }
 
@@ -1474,10 +1473,10 @@ test "watch leaves an undone file, and says nothing, whenever the undo comes" wi
 
     wait(10s)
     printed = (undone?.stdout else "") + run_command("undo rules").stdout
-    expect printed.count("out/a.txt -> in/a.txt (undo 1)") == 1
+    expect printed.count("O/a.txt -> D/a.txt (undo 1)") == 1
     wait(2m)
-    expect all_files() == [("in/a.txt", "first")]
-    expect filer.stdout() == lines([`in/a.txt -> out/a.txt (rule "all")`])
+    expect all_files() == [("D/a.txt", "first")]
+    expect filer.stdout() == lines([`D/a.txt -> O/a.txt (rule "all")`])
   })
 }
 
@@ -1497,7 +1496,7 @@ test "nor does a run or a second undo take it, at any moment of the undo" with s
     (first, second) = undo_with_pause(() => run_command(other))
     expect first.exit_code == 0 and (second is none or second?.exit_code == 0)
     expect (first.stdout + (second?.stdout else "")).count(" -> ") == 1
-    expect all_files() == [("in/a.txt", "first")]
+    expect all_files() == [("D/a.txt", "first")]
   })
 }
 
@@ -1605,22 +1604,21 @@ test "however an undo is cut off, nothing stays hidden, and no rule takes the fi
   (name, filed_name) = each(("a", "a"), ("a", ".a"), ("x".repeat(250)[..], "x".repeat(250)[..]))
   ending = each(Ending.all)
   with_far_move(name, () => {
-    write_file("rules", "watch in\nsettle 0s\nrule all\nmove out\nrename {filed_name}")
+    write_file("rules", "watch D\nsettle 0s\nrule all\nmove O\nrename {filed_name}")
     expect run_command("run rules").exit_code == 0
     cut_off("undo rules", ending, max_undo_operations)
-    is_back = read_file("in/{name}") is not none
+    is_back = read_file("D/{name}") is not none
     expect history_lines().map(line => line.ends_with(", undone")) == [is_back]
 
-    held = "in/{name} stays: move 1 was undone\n"
+    held = "D/{name} stays: move 1 was undone\n"
     expect run_command("run rules") == CommandResult { stdout: if is_back { held } else { "" } }
     expect not all_files().any(((path, _)) => path.contains(".filer-moving"))
-    expect not main_host()
-      .edit_disk(disk => disk.folders.any((path, _) => path.starts_with("out/")))
+    expect not main_host().edit_disk(disk => disk.folders.any((path, _) => path.starts_with("O/")))
 
     expect run_command("undo rules").exit_code == 0
     expect run_command("run rules") == CommandResult { stdout: held }
     expect all_files().all(((path, text)) => {
-      text == "first" and (path == "in/{name}" or (is_back and path == "out/{filed_name}"))
+      text == "first" and (path == "D/{name}" or (is_back and path == "O/{filed_name}"))
     })
   })
 }
@@ -1633,7 +1631,7 @@ fn with_hidden_by_undo(scene: fn()) {
   with_far_move(() => {
     _ = run_command("run rules")
     cut_off("undo rules", :killed, max_undo_operations)
-    if copies_of("first").any(path => path.starts_with("out/.")) { scene() }
+    if copies_of("first").any(path => path.starts_with("O/.")) { scene() }
   })
 }
 
@@ -1642,14 +1640,14 @@ test "undo and watch bring it back too, even if its disk was away at first" with
   with_hidden_by_undo(() => {
     hidden = copies_of("first")[1]
     if each(false, true) {
-      rename(hidden, "out/away")
+      rename(hidden, "O/away")
       _ = run_command("run rules")
-      rename("out/away", hidden)
+      rename("O/away", hidden)
     }
 
     _ = start_command(each("undo rules", "watch rules"))
     wait(10s)
-    expect all_files() == [("in/a.txt", "first"), ("out/a.txt", "first")]
+    expect all_files() == [("D/a.txt", "first"), ("O/a.txt", "first")]
   })
 }
 
@@ -1673,12 +1671,12 @@ test "whatever fails in an undo, nothing is lost or filed again, and the next on
     with scenarios {
   with_namesake(each(false, true), () => {
     expect run_command("run rules").exit_code == 0
-    write_file("in/a.part", "")
+    write_file("D/a.part", "")
     simulate(() => { _ = run_command("undo rules") })
     expect_nothing_lost()
     expect run_command("run rules").stdout.count(" -> ") == 0
     expect run_command("undo rules").exit_code == 0
-    expect read_file("in/a (2)") == "first" and read_file("in/b") == "second"
+    expect read_file("D/a (2)") == "first" and read_file("D/b") == "second"
     power_loss()
     expect_nothing_lost()
     expect run_command("run rules").stdout.count(" -> ") == 0
@@ -1690,14 +1688,14 @@ test "a file that takes the old name at any moment of an undo isn't overwritten"
   set_time_limit(120s)
   with_namesake(each(false, true), () => {
     (result, arrived) = undo_with_pause(() => {
-      is_free = read_file("in/a") is none
-      if is_free { write_file("in/a", "newcomer") }
+      is_free = read_file("D/a") is none
+      if is_free { write_file("D/a", "newcomer") }
       is_free
     }, "undo rules 1")
 
     expect result.exit_code == 0
-    expect copies_of("first") == [if arrived == true { "in/a (2)" } else { "in/a" }]
-    if arrived == true { expect copies_of("newcomer") == ["in/a"] }
+    expect copies_of("first") == [if arrived == true { "D/a (2)" } else { "D/a" }]
+    if arrived == true { expect copies_of("newcomer") == ["D/a"] }
   })
 }
 
@@ -1711,19 +1709,19 @@ test "a file goes back from a disk that has rounded its time, but not if it's ch
     with scenarios {
   (seconds, is_rounded) = each((1000, true), (999, false), (1002, false))
   with_far_move(() => {
-    set_modified("in/a.txt", FileTime.from_seconds(1001, 500))
+    set_modified("D/a.txt", FileTime.from_seconds(1001, 500))
 
     // The fake disk keeps nanoseconds, so this rounds the copy while the original is hidden.
     (_, was_hidden) = run_with_pause(() => {
-      is_hidden = copies_of("first").any(path => path.starts_with("in/."))
-      if is_hidden { set_modified("out/a.txt", FileTime.from_seconds(seconds)) }
+      is_hidden = copies_of("first").any(path => path.starts_with("D/."))
+      if is_hidden { set_modified("O/a.txt", FileTime.from_seconds(seconds)) }
       is_hidden
     })
 
     if was_hidden != true { return }
     expect run_command("undo rules").exit_code == if is_rounded { 0 } else { 1 }
     expect run_command("run rules").stdout
-      == if is_rounded { "in/a.txt stays: move 1 was undone\n" } else { "" }
+      == if is_rounded { "D/a.txt stays: move 1 was undone\n" } else { "" }
   })
 }
 
