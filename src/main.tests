@@ -1,14 +1,16 @@
 // These tests run the real main on a simulated machine.
-import file_details
-import io
 import sim
 import system { FileTime }
-import tasks
 import server/scenarios {
-  CommandResult, kill, power_loss, main_host, move_clock, read_file, remove_file, run_command,
+  CommandResult, kill, main_host, move_clock, power_loss, read_file, remove_file, run_command,
   set_disk_fault, start_command, wait, write_file,
 }
 import ./model
+import ./scenes/machine {
+  all_files, copies_of, history_lines, lines, make_link, numbered_moves, real_path, set_mode,
+  set_modified,
+}
+import ./scenes/meddling { Deed, meddler, rename }
 import ./undo_model
 
 // Plays a scene on a machine that has these files, and the rules in a file called rules.
@@ -19,12 +21,10 @@ fn with_rules(rules: Str, files: [(Str, [u8])] = [], scene: fn()) {
     autostart: false,
     settings: ["HOME=/here/home"],
     files: all_files,
-    other_programs: mover,
+    other_programs: meddler,
     scene,
   )
 }
-
-fn lines(texts: [Str]) -> Text { texts.map(text => "{text}\n").join("") }
 
 test "check points out the rules that never win" with scenarios {
   rules = """
@@ -111,12 +111,6 @@ test "a rules file that's wrong or missing stops the program" with scenarios {
       == CommandResult { exit_code: 2, stderr: "filer: \"x\": no such file or folder\n" }
     expect run_command("").exit_code == 2
   })
-}
-
-// Returns the path and contents of every file on the machine, but for the rules and their record.
-fn all_files() -> List<(Text, Text)> {
-  files = main_host().edit_disk(disk => disk.files.map((path, bytes) => (path, bytes.utf8_lossy())))
-  files.filter(((path, _)) => path is not ("rules" | ".rules.moves")).sorted()
 }
 
 const household = """
@@ -530,10 +524,6 @@ fn with_namesake(is_far: Bool, scene: fn()) {
   })
 }
 
-fn copies_of(contents: Str) -> List<Text> {
-  all_files().filter(((_, text)) => text == contents).map(((path, _)) => path)
-}
-
 fn expect_nothing_lost() {
   expect copies_of("older") == ["O/new/a"]
   expect not copies_of("first").is_empty() and not copies_of("second").is_empty()
@@ -617,45 +607,6 @@ test "a file that's been copied isn't lost, whenever its original is replaced" w
   })
 }
 
-// What another program might do with a name.
-type Deed =
-  | replace
-  | append
-  | retouch      // write in place, and keep the size and the time
-  | append_late  // open it at once, and write once filer has ended
-  | put_folder
-
-// This is the program called "DEED FOLDER". It exits with 0 if it did that to the folder's a.txt.
-fn meddler(program: Str) -> u8 {
-  (word, some(folder)) = program.cut(' ') else panic("it names a folder")
-  deed = Deed.from_name(word) else return mover(program)
-  meddle(deed, "./{folder}/a.txt") catch _ { return 1 }
-
-  0
-}
-
-fn meddle(deed: Deed, path: Path) {
-  match deed {
-    :replace => io.save(path, "second")
-    :append => file_details.append(path, "+line", 0o644)
-    :retouch => {
-      before = io.stat(path) else fail io.error(path, :missing)
-      io.open_to_write(path).write_at(0, "F")
-      file_details.set_times(path, before.modified, before.modified)
-    }
-    :append_late => {
-      file = io.open_to_write(path)
-      _ = tasks.sleep(1m)
-      file.add("+line")
-    }
-    :put_folder => {
-      io.remove(path)
-      io.make_folders(path)
-      io.save("{path}/inner", "second")
-    }
-  }
-}
-
 // Has a deed done before each of a run's file operations in turn. Returns whether it was done.
 fn run_with_deed(deed: Deed, folder: Str) -> Bool {
   (_, other) = run_with_pause(() => {
@@ -669,10 +620,8 @@ fn run_with_deed(deed: Deed, folder: Str) -> Bool {
 
 // Plays a scene in which a file has to go from D to O, which is on another disk.
 fn with_far_move(name: Str = "a.txt", scene: fn()) {
-  rules = "watch D\nsettle 0s\nrule all\nmove O"
   path = "D/{name}"
-  files: List<(Str, [u8])> = [("rules", rules), (path, "first")]
-  scenarios.run(main, autostart: false, files: files, other_programs: meddler, () => {
+  with_rules("watch D\nsettle 0s\nrule all\nmove O", [(path, "first")], () => {
     main_host().edit_disk(disk => {
       disk.folders["O"] = true
       disk.mount("O")
@@ -723,10 +672,7 @@ test "taking a copy back loses nothing, whatever is done with its name, and when
   set_time_limit(120s)
   deed = each(Deed.all)
   with_far_move(() => {
-    main_host().edit_disk(disk => {
-      with Fs, Disk, FileInfo, FileControl = edit disk { file_details.chmod("D", 0o555) }
-    })
-
+    set_mode("D", 0o555)
     if not run_with_deed(deed, "O") { return }
     written = match deed {
       :replace | :put_folder => "second"
@@ -1111,12 +1057,6 @@ test "and so does one in which any file leaves, and any two ask for one name" wi
   )
 }
 
-fn history_lines() -> List<Text> {
-  result = run_command("history rules")
-  expect result.exit_code == 0 and result.stderr.is_empty()
-  result.stdout.lines().map(line => copy line)
-}
-
 test "moves are numbered across runs, and a route of several steps is one move" with scenarios {
   rules = "watch a\nwatch b\nrule on\nin a\nmove b\nrule off\nmove O\nrename x"
   with_rules(rules, [("a/1", ""), ("b/2", "")], () => {
@@ -1183,12 +1123,6 @@ test "it stops watch if it comes later" with scenarios {
   })
 }
 
-fn set_mode(path: Path, mode: Int) {
-  main_host().edit_disk(disk => {
-    with Fs, Disk, FileInfo, FileControl = edit disk { file_details.chmod(path, mode) }
-  })
-}
-
 test "a file whose move can't be recorded is reported, and stays" with scenarios {
   with_paths(["D/a"], () => {
     _ = run_command("run rules")
@@ -1212,16 +1146,6 @@ test "a move that fails takes no number" with scenarios {
     _ = run_command("run rules")
     expect history_lines() == [`1 D/b-1 -> O/b/b-1 (rule "all")`]
   })
-}
-
-// Returns the moves that a run printed, as the history should list them.
-fn numbered_moves(printed: Str) -> List<Text> {
-  var moves = List<Text>()
-  for line in printed.lines() {
-    if line.contains(" -> ") { moves.push("{moves.size + 1} {line}") }
-  }
-
-  moves
 }
 
 test "nor does one that's called off at any moment" with scenarios {
@@ -1435,19 +1359,6 @@ test "an earlier move's undoing takes a held file further back, and ends that ho
     rename("D/a", "O/a")
     expect run_command("run rules").stdout == lines([`O/a -> P/a (rule "all")`])
   })
-}
-
-// This is the program called "FROM TO", with which the owner moves a file.
-fn mover(program: Str) -> u8 {
-  here: Path = "."
-  [from, to] = program.split(' ').filter_map(word => here.inside(word)) else panic("it names two")
-  io.rename_new(from, to) catch _ { return 1 }
-
-  0
-}
-
-fn rename(from: Str, to: Str) {
-  expect run_command("", program: "{from} {to}").exit_code == 0
 }
 
 test "a file that its owner has renamed isn't held when a rule gives it that name" with scenarios {
@@ -1699,12 +1610,6 @@ test "a file that takes the old name at any moment of an undo isn't overwritten"
   })
 }
 
-fn set_modified(path: Path, time: FileTime) {
-  main_host().edit_disk(disk => {
-    with Fs, Disk, FileInfo, FileControl = edit disk { file_details.set_times(path, time, time) }
-  })
-}
-
 test "a file goes back from a disk that has rounded its time, but not if it's changed"
     with scenarios {
   (seconds, is_rounded) = each((1000, true), (999, false), (1002, false))
@@ -1782,12 +1687,6 @@ test "what happens while a slow disk syncs a file is heeded" with scenarios {
   )
 }
 
-fn make_link(target: Path, at: Path) {
-  main_host().edit_disk(disk => {
-    with Fs, Disk, FileInfo, FileControl = edit disk { file_details.make_symlink(target, at) }
-  })
-}
-
 // Plays a scene in which link leads to dotfiles/rules, which moves everything from D to O.
 fn with_linked_rules(scene: fn()) {
   files: List<(Str, [u8])> = [
@@ -1831,13 +1730,6 @@ fn make_ways() {
   make_link("../shortcut/up", "side/chain")
   make_link("/here/conf/deep/rules", "side/full")
   make_link("conf/deep/sub", "shortcut")
-}
-
-// Returns the file that a printed path leads to.
-fn real_path(printed: Str) -> Text {
-  main_host().edit_disk(disk => {
-    with Fs, Disk, FileInfo, FileControl = edit disk { io.real_path(system.any_path(printed)) }
-  })
 }
 
 test "by whichever paths the rules are reached, undo finds the file, and it stays held"
