@@ -1,11 +1,14 @@
 // These tests run the real main on a simulated machine.
-import sim
 import system { FileTime }
 import server/scenarios {
   CommandResult, kill, main_host, move_clock, power_loss, read_file, remove_file, run_command,
   set_disk_fault, start_command, wait, write_file,
 }
 import ./model
+import ./scenes/interrupting {
+  Interruption, cut_off, max_undo_operations, pause_at_each_operation, run_with_deed,
+  run_with_pause, undo_with_pause,
+}
 import ./scenes/machine {
   all_files, copies_of, history_lines, lines, make_link, numbered_moves, real_path, set_mode,
   set_modified,
@@ -550,27 +553,6 @@ test "whatever fails, no file is lost or overwritten, and the next run finishes"
   })
 }
 
-// More file operations than a run in any of these scenes makes.
-const max_operations = 520
-
-// Pauses a run before each of its file operations in turn, and calls `meanwhile`. Its result is
-// none if the run had ended by then.
-fn run_with_pause<R: Copy>(
-  meanwhile: concurrent fn() -> R,
-  command: Str = "run rules",
-) -> (CommandResult, R?) {
-  operation = each(1..=max_operations)
-  (result, other) = sim.pause_at_file_operation(
-    operation,
-    5s,  // A second run may wait for the first's lock. A far longer pause times out a copy.
-    () => run_command(command),
-    _ => meanwhile(),
-  )
-
-  if operation == max_operations { expect other is none }  // So no operation was left out.
-  (result, other)
-}
-
 test "two runs at once file each file once" with scenarios {
   set_time_limit(120s)
   with_namesake(each(false, true), () => {
@@ -605,17 +587,6 @@ test "a file that's been copied isn't lost, whenever its original is replaced" w
 
     if was_copied == true { expect copies_of("first") == ["O/new/a (2)"] }
   })
-}
-
-// Has a deed done before each of a run's file operations in turn. Returns whether it was done.
-fn run_with_deed(deed: Deed, folder: Str) -> Bool {
-  (_, other) = run_with_pause(() => {
-    started = start_command("", program: "{deed.name} {folder}")
-    wait(1s)
-    started
-  })
-
-  other is some(started) and started.wait_for_exit(2m) == 0
 }
 
 // Plays a scene in which a file has to go from D to O, which is on another disk.
@@ -690,9 +661,7 @@ test "taking a copy back loses nothing, whatever is done with its name, and when
 // went on to hide it, in which case a slow disk is holding the run up there.
 fn has_hidden_a_changed_original() -> Bool {
   _ = start_command("run rules")
-  _ = sim.pause_at_file_operation(
-    each(1..=max_operations),
-    5s,
+  _ = pause_at_each_operation(
     () => wait(1s),
     _ => {
       expect main_host().run_command("", program: "append D").exit_code == 0
@@ -720,15 +689,13 @@ test "a write isn't lost if filer is killed while it has the file hidden" with s
   })
 }
 
-type Ending = killed | power_cut | signaled
-
 test "however a move is cut off, the next run leaves nothing hidden" with scenarios {
   set_time_limit(120s)
   name = each("a.txt", "x".repeat(250)[..])
-  ending = each(Ending.all)
+  interruption = each(Interruption.all)
   with_far_move(name, () => {
-    cut_off("run rules", ending)
-    if ending is :signaled {
+    cut_off("run rules", interruption)
+    if interruption is :signaled {
       expect all_files() is [_] and not all_files()[0].0.contains("/.")
     }
 
@@ -1167,37 +1134,16 @@ fn expect_all_on_record() {
   }
 }
 
-// Cuts a command off before each of its file operations in turn.
-fn cut_off(command: Str, ending: Ending, most: Int = max_operations) {
-  filer = start_command(command)
-  operation = each(1..=most)
-  (_, other) = sim.pause_at_file_operation(
-    operation,
-    5s,
-    () => wait(1s),
-    caller => {
-      match ending {
-        :killed => sim.kill(caller)
-        :power_cut => power_loss()
-        :signaled => filer.signal(:term)
-      }
-    },
-  )
-
-  if operation == most { expect other is none }
-  wait(1m)
-}
-
 test "however a run is cut off, each move is on record, and at most one more" with scenarios {
   set_time_limit(120s)
-  ending = each(Ending.all)
+  interruption = each(Interruption.all)
   with_namesake(each(false, true), () => {
-    cut_off("run rules", ending)
+    cut_off("run rules", interruption)
     made = ["O/new/a (2)", "O/b/b"].count(path => read_file(path) is not none)
     listed = history_lines()
     both: List<Text> = [`1 D/a -> O/new/a (2) (rule "a")`, `2 D/b -> O/b/b (rule "b")`]
     expect listed == both.first_items(listed.size)
-    expect made <= listed.size <= made + if ending is :signaled { 0 } else { 1 }
+    expect made <= listed.size <= made + if interruption is :signaled { 0 } else { 1 }
   })
 }
 
@@ -1375,13 +1321,7 @@ test "watch leaves an undone file, and says nothing, whenever the undo comes" wi
   set_time_limit(120s)
   with_far_move(() => {
     filer = start_command("watch rules")
-    (_, undone) = sim.pause_at_file_operation(
-      each(1..=max_operations),
-      5s,
-      () => wait(3s),
-      _ => run_command("undo rules"),
-    )
-
+    (_, undone) = pause_at_each_operation(() => wait(3s), _ => run_command("undo rules"))
     wait(10s)
     printed = (undone?.stdout else "") + run_command("undo rules").stdout
     expect printed.count("O/a.txt -> D/a.txt (undo 1)") == 1
@@ -1389,15 +1329,6 @@ test "watch leaves an undone file, and says nothing, whenever the undo comes" wi
     expect all_files() == [("D/a.txt", "first")]
     expect filer.stdout() == lines([`D/a.txt -> O/a.txt (rule "all")`])
   })
-}
-
-// Pauses an undo before each of its file operations in turn, and calls `meanwhile`.
-fn undo_with_pause<R: Copy>(
-  meanwhile: concurrent fn() -> R,
-  command: Str = "undo rules",
-) -> (CommandResult, R?) {
-  expect run_command("run rules").exit_code == 0
-  run_with_pause(meanwhile, command)
 }
 
 test "nor does a run or a second undo take it, at any moment of the undo" with scenarios {
@@ -1513,11 +1444,11 @@ test "a bad rule is undone, mended and run again" with scenarios {
 test "however an undo is cut off, nothing stays hidden, and no rule takes the file" with scenarios {
   set_time_limit(120s)
   (name, filed_name) = each(("a", "a"), ("a", ".a"), ("x".repeat(250)[..], "x".repeat(250)[..]))
-  ending = each(Ending.all)
+  interruption = each(Interruption.all)
   with_far_move(name, () => {
     write_file("rules", "watch D\nsettle 0s\nrule all\nmove O\nrename {filed_name}")
     expect run_command("run rules").exit_code == 0
-    cut_off("undo rules", ending, max_undo_operations)
+    cut_off("undo rules", interruption, max_undo_operations)
     is_back = read_file("D/{name}") is not none
     expect history_lines().map(line => line.ends_with(", undone")) == [is_back]
 
@@ -1533,8 +1464,6 @@ test "however an undo is cut off, nothing stays hidden, and no rule takes the fi
     })
   })
 }
-
-const max_undo_operations = 320
 
 // Kills an undo before each of its file operations in turn, and plays the scene if that has left
 // the file hidden.
