@@ -58,7 +58,7 @@ test "a rule may win just the names that earlier ones leave out" {
   expect last_verdict(["except a*", "except *b", "except ???", ""]) is :wins(_)
 }
 
-test "but not if it can't have those names, or another rule takes them" {
+test "a rule is beaten if it can't have the names that are left out, or another takes them" {
   papers = "name *.pdf; except *statement*"
   expect last_verdict([papers, each(papers, "name ????.pdf")]) == :beaten_by([0])
   expect last_verdict([papers, "name *STATE*", "name *.pdf"]) == :beaten_by([0, 1])
@@ -143,7 +143,9 @@ test "a rule is called beaten only if it wins no file, and otherwise its example
   expect_right_verdicts(sketches.map(sketch => sketch.rule()))
 }
 
-test "the same goes for rules that have exceptions too" (sketches: [(Sketch, Symbols?); 4]) {
+test "a rule with exceptions is called beaten only if it wins no file, or has a real example" (
+  sketches: [(Sketch, Symbols?); 4],
+) {
   expect_right_verdicts(sketches.map(((sketch, exception)) => {
     Rule { ..sketch.rule(), exceptions: patterns_of([exception]) }
   }))

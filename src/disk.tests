@@ -116,7 +116,7 @@ test "a copy is taken back if the original has changed, or can't be removed" {
   expect io.list_names("usb") == ["old"] and io.read_text("in/a") == "newer"
 }
 
-test "so is it if the original can be hidden, but not removed" {
+test "a copy is taken back if the original can be hidden, but not removed" {
   expect end_copy(() => Fs.remove.answer_next(:failed(:denied))) fails io.Error {
     reason: :denied,
     ..,
@@ -143,7 +143,7 @@ test "a file that has replaced the copy isn't taken back" {
   expect io.read_text("usb/old") == "own"
 }
 
-test "nor is one that got there before the copy was stamped" {
+test "a file that replaced the copy before it was stamped isn't taken back" {
   expect end_copy(() => {
     io.save("usb/a", "own")
     file_details.append("in/a", "er", 0o644)

@@ -90,7 +90,7 @@ test "a watched folder is told from others however it's spelled, and whenever it
   expect io.list_names("in") == ["b"]
 }
 
-test "so is one that a field names" {
+test "a watched folder that a field names is recognized however it's spelled" {
   make_links()
   io.make_folders(each("in", "desk", "desk/tray"))
   Fs.files["in/tray"] = []
@@ -257,7 +257,7 @@ test "no folder is made for a file that's still being written" {
   expect not io.exists("scraps")
 }
 
-test "nor are the rules blamed for where it would go at its present size" {
+test "the rules aren't blamed for where a file that's still being written would go" {
   io.make_folders("in")
   writer = io.open_to_write("in/film")
   expect run_lines("watch in\nrule small\nsize < 1kB\nmove scraps/\{ext}")
@@ -311,7 +311,7 @@ test "on a disk that ignores case, the case of a name has no say in where a file
     == path_after_run("ab.x", text.lower_ascii())
 }
 
-test "on any other disk, a name in another case is another name, even for a hard link" {
+test "on a disk that heeds case, a name in another case is another name, even for a hard link" {
   io.make_folders("in")
   io.save("in/A", "")
   is_linked = each(false, true)
@@ -326,7 +326,7 @@ test "`explain` numbers namesakes that reach one folder by two spellings" {
     == [`in/a -> out/a (rule "a")`, `in/b -> /here/out/a (2) (rule "b")`]
 }
 
-test "and a file whose name an earlier move has given to a folder" {
+test "`explain` numbers a file whose name an earlier move has given to a folder" {
   for name in ["a.pdf", "pdf"] { Fs.files["in/{name}"] = [] }
   expect run_lines("watch in\nrule kinds\nname *.*\nmove out/\{ext}\nrule rest\nmove out")
     == [`in/a.pdf -> out/pdf/a.pdf (rule "kinds")`, `in/pdf -> out/pdf (2) (rule "rest")`]

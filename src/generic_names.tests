@@ -32,7 +32,7 @@ test "a long needed pattern gives few names, even if it's a rival too" {
   expect 1 <= names_for("*.pdf", [hashed], needed: [hashed]).size < 100
 }
 
-test "so do needed patterns with stars side by side" {
+test "needed patterns with stars side by side give few names" {
   needed = ["a", "b", "c", "d"].map(letter => "{"*".repeat(20)}{letter}{"*".repeat(20)}")
   expect 1 <= names_for("*", [], needed.map(source => source[..])).size < 100
 }

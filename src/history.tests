@@ -27,7 +27,7 @@ test "damage before the last entry is noticed" {
   expect history.read(first + lines_of([sample_move("b"), sample_move("c")])) fails Unrecognized {}
 }
 
-test "so is a whole entry that this version doesn't know" {
+test "a whole entry that this version doesn't know is refused" {
   text = `{"shredding":1}`
   var history = History.new()
   expect history.read("{xxh.xxh64(text).hex(16)} {text}\n") fails Unrecognized {}
@@ -49,7 +49,7 @@ test "a word that isn't a number or a range is named" {
   expect history_of([0; 3]).chosen(["1", word]) fails BadChoice.malformed(word)
 }
 
-test "so is a number that isn't on record" {
+test "a number that isn't on record is named" {
   (word, number) = each(("0", "0"), ("4", "4"), ("0-2", "0"), ("2-999999999999", "999999999999"))
   expect history_of([0; 3]).chosen(["1", word]) fails BadChoice.unrecorded(number)
 }

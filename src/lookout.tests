@@ -82,7 +82,7 @@ test "a companion of which no notice comes is seen within a second" {
   expect lookout.companion("a", "x") == "x.part"
 }
 
-test "it's seen at once in a small folder, or if Linux says that notices were lost" {
+test "a new companion is seen at once in a small folder, or if Linux says that notices were lost" {
   sim.set_max_delay(0ms)
   io.make_folders("small")
   var lookout = Lookout.new()

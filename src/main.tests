@@ -228,7 +228,7 @@ test "a paused download of lftp's stays, and so does its record" with scenarios 
   })
 }
 
-test "so does one of Chrome's, in either case, with its file or without" with scenarios {
+test "a swap file of Chrome's stays, in either case, with its file or without" with scenarios {
   with_paths(["D/c.txt", "D/c.txt.crswap", "D/lone.txt.CRSWAP"], () => {
     expect run_command("explain rules") == CommandResult {
       stdout: lines([
@@ -240,7 +240,7 @@ test "so does one of Chrome's, in either case, with its file or without" with sc
   })
 }
 
-test "and one whose swap file has a number" with scenarios {
+test "a file stays with a swap file that has a number" with scenarios {
   with_paths(["D/c.txt", "D/c.txt.1", "D/c.txt.1.crswap", "D/d", "D/d.12.CRSWAP"], () => {
     expect run_command("explain rules") == CommandResult {
       stdout: lines([
@@ -273,7 +273,7 @@ test "only digits before .crswap are a number, and they take a name too" with sc
   })
 }
 
-test "so does one of axel's, while a .st file that's alone is filed" with scenarios {
+test "a paused download of axel's stays, while a .st file that's alone is filed" with scenarios {
   with_paths(["D/a.iso", "D/a.iso.st", "D/b.iso", "D/b.iso.ST", "D/game.st"], () => {
     a = "D/a.iso stays: a.iso.st is still downloading"
     b = "D/b.iso stays: b.iso.ST is still downloading"
@@ -385,7 +385,7 @@ test "a rule that leaves out the names that it gives renames each file once" wit
   })
 }
 
-test "so does one that dates screenshots" with scenarios {
+test "a rule that dates screenshots, and leaves out dated names, renames each once" with scenarios {
   rules = """
     rule date the screenshots
       name *.png
@@ -627,7 +627,7 @@ test "a line that's appended to the original's name at any moment is kept" with 
   })
 }
 
-test "so is a write that keeps the original's size and time" with scenarios {
+test "a write at any moment is kept, even if it keeps the original's size and time" with scenarios {
   with_far_move(() => {
     if run_with_deed(:retouch, "D") { expect contents_once_filed() == ["First"] }
   })
@@ -752,7 +752,8 @@ test "a copy gives way to a download that begins at any moment before it lands" 
   })
 }
 
-test "so does one that has landed, while its original is still being read" with scenarios {
+test "a copy that has landed gives way to a download while its original is being read"
+    with scenarios {
   with_far_move(() => {
     (result, was_hidden) = run_with_pause(() => {
       is_hidden = copies_of("first").any(path => path.starts_with("D/."))
@@ -784,7 +785,7 @@ test "a companion that appears while earlier files are moved still holds its fil
   })
 }
 
-test "so does a file that appears beside its .st file" with scenarios {
+test "a .st file stays if its download appears while earlier files are moved" with scenarios {
   with_rules(file_everything, [("D/a", ""), ("D/z.st", "")], () => {
     (_, was_early) = run_with_pause(() => {
       write_file("D/z", "")
@@ -991,7 +992,7 @@ fn expect_model_run(model_rules: [model.Rule], take world: model.World) {
   })
 }
 
-test "so does a run with renames, namesakes, sizes, ages and every kind of companion" (
+test "a run with renames, namesakes, sizes, ages and every kind of companion matches a model" (
   model_rules: [model.Rule; 4],
   sketches: [model.Sketch; 10],
   downloads_begun: [(model.Folder, model.Name, model.Companion); 2],
@@ -1003,7 +1004,8 @@ test "so does a run with renames, namesakes, sizes, ages and every kind of compa
 }
 
 // Generated worlds seldom have the right files in one folder for a number to be freed and reused.
-test "and so does one in which any file leaves, and any two ask for one name" with scenarios {
+test "a run in which any file leaves, and any two ask for one name, matches a model"
+    with scenarios {
   var world = model.World {}
   for name in model.Name.all {
     world.add_file(model.Sketch { folder: :a, name, begins: :pdf, is_large: false, is_old: false })
@@ -1079,7 +1081,7 @@ test "a record that isn't filer's stops every command but check" with scenarios 
   })
 }
 
-test "it stops watch if it comes later" with scenarios {
+test "watch stops if its record is replaced by someone else's file" with scenarios {
   with_paths(["D/a"], () => {
     filer = start_command("watch rules")
     wait(10s)
@@ -1115,7 +1117,7 @@ test "a move that fails takes no number" with scenarios {
   })
 }
 
-test "nor does one that's called off at any moment" with scenarios {
+test "a move that's called off at any moment takes no number" with scenarios {
   rival = each("D/a.txt.part", "O/a.txt.part")
   with_far_move(() => {
     (result, _) = run_with_pause(() => write_file(rival, ""))
@@ -1202,7 +1204,7 @@ test "a file goes straight back, to a folder that's made again, without the rule
   })
 }
 
-test "it gets a number if its old name is taken or waited for" with scenarios {
+test "undo numbers a file whose old name is taken or waited for" with scenarios {
   with_filed(["D/a.txt"], () => {
     write_file(each("D/a.txt", "D/a.txt.part", "D/a.Tag.txt.part", "D/a.txt/inner"), "rival")
     write_file("D/a (2).txt.crdownload", "")
@@ -1211,7 +1213,7 @@ test "it gets a number if its old name is taken or waited for" with scenarios {
   })
 }
 
-test "a file that has changed, gone or got a companion stays, and can be tried again"
+test "undo reports a file that has changed, gone or got a companion, and can be tried again"
     with scenarios {
   with_filed(["D/a", "D/b", "D/c", "D/d", "D/e", "D/f"], () => {
     wait(1s)
@@ -1240,7 +1242,7 @@ test "a file that has changed, gone or got a companion stays, and can be tried a
   })
 }
 
-test "so does one that has a writer, or that can't be moved" with scenarios {
+test "undo leaves a file that has a writer, or that can't be moved" with scenarios {
   with_far_move(() => {
     _ = run_command("run rules")
     before = read_file(".rules.moves")
@@ -1275,7 +1277,8 @@ test "an undone file is held, however the rules change or spell its folder" with
   })
 }
 
-test "it's filed again once it changes, and so is another file of that name" with scenarios {
+test "a held file is filed again once it changes, and so is another file of that name"
+    with scenarios {
   with_filed(["D/a"], () => {
     _ = run_command("undo rules")
     wait(1s)
@@ -1331,7 +1334,7 @@ test "watch leaves an undone file, and says nothing, whenever the undo comes" wi
   })
 }
 
-test "nor does a run or a second undo take it, at any moment of the undo" with scenarios {
+test "neither a run nor a second undo takes a file, at any moment of its undo" with scenarios {
   set_time_limit(120s)
   other = each("run rules", "undo rules")
   with_far_move(() => {
@@ -1475,7 +1478,8 @@ fn with_hidden_by_undo(scene: fn()) {
   })
 }
 
-test "undo and watch bring it back too, even if its disk was away at first" with scenarios {
+test "undo and watch bring back what a killed undo hid, even if its disk was away at first"
+    with scenarios {
   set_time_limit(120s)
   with_hidden_by_undo(() => {
     hidden = copies_of("first")[1]
@@ -1491,7 +1495,7 @@ test "undo and watch bring it back too, even if its disk was away at first" with
   })
 }
 
-test "its hold lasts even if its own disk was away, and it stays undone once released"
+test "a killed undo's hold lasts even if the disk was away, and it stays undone once released"
     with scenarios {
   set_time_limit(120s)
   with_filed(["D/a"], () => {
@@ -1736,7 +1740,7 @@ test "a relative path and one from ~ name the same watched folder" with scenario
   )
 }
 
-test "so check sees a file go back and forth between them" with scenarios {
+test "check sees a file go back and forth between a relative path and one from ~" with scenarios {
   rules = "watch ~/Downloads\nwatch ~/Desktop\nrule there\nin ~/Downloads\nmove Desktop\n"
     + "rule back\nmove Downloads"
   with_rules(rules, () => {
@@ -1818,7 +1822,7 @@ test "check passes a rule that leaves out the dates that it gives" with scenario
   )
 }
 
-test "but not one that only leaves out the last century's" with scenarios {
+test "check warns of a dating rule that only leaves out the last century's dates" with scenarios {
   with_rules_for_d(dating_rule("except 19??-??-?? *"), [], () => {
     expect run_command("check rules") == CommandResult {
       exit_code: 1,

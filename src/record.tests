@@ -75,7 +75,7 @@ test "a power cut at any moment leaves a record with all that was written" {
   expect names_on_record().first_items(written.size) == written
 }
 
-test "someone else's file is left alone, even if it comes later" {
+test "someone else's file at the record's name is left alone, even if it comes later" {
   var record = opened()
   if each(false, true) { record.file("a") }
   text = each("my own notes on chess\n", "x", "\u{0}".repeat(100)[..])
@@ -85,7 +85,7 @@ test "someone else's file is left alone, even if it comes later" {
   expect io.read_text(".rules.moves") == text
 }
 
-test "so is a folder, and a link isn't followed" {
+test "a folder at the record's name is left alone, and a link there isn't followed" {
   var record = opened()
   if each(false, true) {
     io.make_folders(".rules.moves")

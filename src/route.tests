@@ -28,7 +28,7 @@ test "a file that would go back and forth has no destination" {
   expect route.end is :back_and_forth and route.destination() is none
 }
 
-test "nor does one that's led into a circle, swaps names, or comes back under another name" {
+test "a file goes back and forth if it's led into a circle, swaps names, or comes back renamed" {
   expect route_of("x", ["in b; move c", "move b"]).end is :back_and_forth
   expect route_of("x", ["name x; rename y", "name y; rename x"]).end is :back_and_forth
   expect route_of("x", ["in a; name x; move b", "in b; move a; rename y"]).end is :back_and_forth
