@@ -4,7 +4,6 @@ import server/scenarios {
   CommandResult, kill, main_host, move_clock, power_loss, read_file, remove_file, run_command,
   set_disk_fault, start_command, wait, write_file,
 }
-import ./model
 import ./scenes/interrupting {
   Interruption, cut_off, max_undo_operations, pause_at_each_operation, run_with_deed,
   run_with_pause, undo_with_pause,
@@ -14,10 +13,9 @@ import ./scenes/machine {
   set_modified,
 }
 import ./scenes/meddling { Deed, meddler, rename }
-import ./undo_model
 
 // Plays a scene on a machine that has these files, and the rules in a file called rules.
-fn with_rules(rules: Str, files: [(Str, [u8])] = [], scene: fn()) {
+pub fn with_rules(rules: Str, files: [(Str, [u8])] = [], scene: fn()) {
   all_files = [("rules", rules.bytes[..])] + files
   scenarios.run(
     main,
@@ -902,130 +900,6 @@ test "watch takes up a folder that appears later" with scenarios {
   })
 }
 
-// A small world for the model below, in which the folders a and b are watched.
-type Watched = a | b
-type Target = a | b | out | nowhere
-type Kind = pdf | gif
-data SmallRule { only_in: Watched?, named: Kind?, begins: Kind?, target: Target }
-data SmallFile { folder: Watched, named: Kind, begins: Kind, has_companion: Bool }
-
-fn SmallRule.text(self, title: Int) -> Text {
-  var text = "rule {title}\n"
-  if @only_in is some(folder) { text.add("in {folder.name}\n") }
-  if @named is some(kind) { text.add("name *.{kind.name}\n") }
-  if @begins is some(kind) { text.add("begins {kind.name}\n") }
-  text + if @target is :nowhere { "keep\n" } else { "move {@target.name}\n" }
-}
-
-// Moves the file a step at a time, as the spec says. Returns the folder that it ends up in, or none
-// if it would go back and forth.
-fn final_folder(small_rules: [SmallRule], file: SmallFile) -> Text? {
-  var folder = copy file.folder.name
-  if file.has_companion { return folder }
-  for _ in 0..10 {
-    first = small_rules.first_where(rule => {
-      (rule.only_in is none or rule.only_in?.name == folder)
-        and (rule.named is none or rule.named == file.named)
-        and (rule.begins is none or rule.begins == file.begins)
-    }) else return folder
-
-    if first.target is :nowhere or first.target.name == folder { return folder }
-    if first.target is :out { return "out" }
-    folder = first.target.name
-  }
-
-  none
-}
-
-test "a run leaves each file where a simple model does" (
-  small_rules: [SmallRule; 4],
-  small_files: [SmallFile; 4],
-) with scenarios {
-  var text = "watch a\nwatch b\n"
-  for at, rule in small_rules { text.add(rule.text(at)) }
-  with_rules(text, [("a/.keep", ""), ("b/.keep", "")], () => {
-    var expected = all_files(), circles = 0
-    for at, file in small_files {
-      name = "{at}.{file.named.name}"
-      write_file("{file.folder.name}/{name}", file.begins.name)
-      end = final_folder(small_rules, file)
-      if end is none { circles += 1 }
-      expected.push(("{end else file.folder.name}/{name}", file.begins.name))
-      if file.has_companion {
-        write_file("{file.folder.name}/{name}.part", "")
-        expected.push(("{file.folder.name}/{name}.part", ""))
-      }
-    }
-
-    result = run_command("run rules")
-    expect all_files() == expected.sorted()
-    expect result.stdout.count("back and forth") == circles
-    expect result.exit_code == if circles == 0 { 0 } else { 1 }
-  })
-}
-
-// Checks what `explain` says, what `run` says, and where each file ends up.
-fn expect_model_run(model_rules: [model.Rule], take world: model.World) {
-  with_rules(model.rules_text(model_rules), [("a/.keep", ""), ("b/.keep", "")], () => {
-    for (_, companion) in world.awaited { write_file(companion, "") }
-    var expected = all_files()
-    for is_old in [true, false] {
-      for file in world.files.filter(file => file.is_old == is_old) {
-        main_host().edit_disk(disk => disk.write_file(file.place.text(), file.contents))
-      }
-
-      if is_old { move_clock(24h * 10 + 1s) }
-    }
-
-    (moves, circles) = world.run(model_rules)
-    for command in ["explain rules", "run rules"] {
-      result = run_command(command)
-      expect result.stdout.lines().filter(line => not line.contains(" stays: ")).join("\n")
-        == moves.join("\n")
-      expect result.stdout.count("back and forth") == circles
-      expect result.exit_code == if circles == 0 { 0 } else { 1 }
-    }
-
-    expect history_lines() == numbered_moves(moves.join("\n"))
-    expected.append(world.files.map(file => (file.place.text(), file.contents)))
-    expect all_files() == expected.sorted()
-  })
-}
-
-test "a run with renames, namesakes, sizes, ages and every kind of companion matches a model" (
-  model_rules: [model.Rule; 4],
-  sketches: [model.Sketch; 10],
-  downloads_begun: [(model.Folder, model.Name, model.Companion); 2],
-) with scenarios {
-  var world = model.World {}
-  for sketch in sketches { world.add_file(sketch) }
-  for (folder, name, companion) in downloads_begun { world.add_download(folder, name, companion) }
-  expect_model_run(model_rules, world)
-}
-
-// Generated worlds seldom have the right files in one folder for a number to be freed and reused.
-test "a run in which any file leaves, and any two ask for one name, matches a model"
-    with scenarios {
-  var world = model.World {}
-  for name in model.Name.all {
-    world.add_file(model.Sketch { folder: :a, name, begins: :pdf, is_large: false, is_old: false })
-  }
-
-  named = [each(model.Name.all), each(model.Name.all), each(model.Name.all)]
-  expect_model_run(
-    [
-      model.Rule { condition: :named(named[0]), also: none, move: :out, rename: none },
-      model.Rule {
-        condition: :named(named[1]),
-        also: :named(named[2]),
-        move: none,
-        rename: :plain,
-      },
-    ],
-    world,
-  )
-}
-
 test "moves are numbered across runs, and a route of several steps is one move" with scenarios {
   rules = "watch a\nwatch b\nrule on\nin a\nmove b\nrule off\nmove O\nrename x"
   with_rules(rules, [("a/1", ""), ("b/2", "")], () => {
@@ -1560,40 +1434,6 @@ test "a file goes back from a disk that has rounded its time, but not if it's ch
     expect run_command("undo rules").exit_code == if is_rounded { 0 } else { 1 }
     expect run_command("run rules").stdout
       == if is_rounded { "D/a.txt stays: move 1 was undone\n" } else { "" }
-  })
-}
-
-// Returns none for a step that isn't a command.
-fn result_of_step(step: undo_model.Step, size: Int) -> CommandResult? {
-  match step {
-    :write(folder, name) => write_file("{folder.name}/{name.name}", "x".repeat(size))
-    :remove(folder, name) => remove_file("{folder.name}/{name.name}")
-    :run(folder) => {
-      write_file("rules", "watch {folder.name}\nrule all\nmove {folder.other().name}")
-      return run_command("run rules")
-    }
-    :undo(number) => return run_command("undo rules {number.map(it => "{it}") else ""}")
-    :release(number) => return run_command("release rules {number.map(it => "{it}") else ""}")
-  }
-
-  none
-}
-
-test "any runs, undos, releases and edits end as in a simple model" (steps: [undo_model.Step; 14])
-    with scenarios {
-  with_rules("", [("d/.keep", ""), ("e/.keep", "")], () => {
-    var world = undo_model.World {}, expected = all_files()
-    opening: List<undo_model.Step> = [:write(:d, :a), :write(:d, :b), :run(:d)]
-    for step in opening + steps[..] {
-      (exit_code, printed) = world.play(step)
-      if result_of_step(step, world.steps) is some(result) {
-        expect result.exit_code == exit_code
-        expect result.stdout == printed.map(line => "{line}\n").join("")
-      }
-    }
-
-    expected.append(world.files.map(file => (file.path(), "x".repeat(file.size))))
-    expect all_files() == expected.sorted() and history_lines() == world.history()
   })
 }
 
