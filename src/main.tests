@@ -27,94 +27,7 @@ pub fn with_rules(rules: Str, files: [(Str, [u8])] = [], scene: fn()) {
   )
 }
 
-test "check points out the rules that never win" with scenarios {
-  rules = """
-    watch D
-    rule small
-      size < 1MB
-      keep
-    rule large
-      size >= 1MB
-      move big
-    rule bills
-      name bill*
-      move bills
-    rule halves
-      name *.part
-      move trash
-    """
-  with_rules(rules, () => {
-    expect run_command("check rules") == CommandResult {
-      exit_code: 1,
-      stdout: lines([
-        `rules:8: rule "bills" never wins: it's always beaten by rules "small" and "large"`,
-        `rules:11: rule "halves" never wins: no file that can be filed passes its tests`,
-      ]),
-    }
-  })
-}
-
-test "check points out rules that go back and forth, once for each circle" with scenarios {
-  with_rules(
-    "watch a\nwatch b\nrule there\nin a\nname *.txt\nmove b\nrule back\nin b\nname *.txt\nmove a",
-    () => {
-      expect run_command("check rules") == CommandResult {
-        exit_code: 1,
-        stdout: lines([
-          `rules:3: a file such as a/z.txt would stay: rules "there" and "back" would move it `
-            + "back and forth: a/z.txt -> b/z.txt -> a/z.txt",
-        ]),
-      }
-    },
-  )
-}
-
-test "check knows which names a rule leaves out" with scenarios {
-  rules = """
-    watch D
-    rule papers
-      name *.pdf
-      except *statement*
-      move Papers
-    rule statements
-      name *.pdf
-      move Bank
-    rule late
-      name bank*.pdf
-      keep
-    rule none
-      name *.iso
-      except *o
-      keep
-    """
-  with_rules(rules, () => {
-    expect run_command("check rules") == CommandResult {
-      exit_code: 1,
-      stdout: lines([
-        `rules:9: rule "late" never wins: it's always beaten by rules "papers" and "statements"`,
-        `rules:12: rule "none" never wins: no file that can be filed passes its tests`,
-      ]),
-    }
-  })
-}
-
-test "check passes good rules" with scenarios {
-  with_rules("watch ~/D\nrule all\nkeep", () => {
-    expect run_command("check rules") == CommandResult { stdout: "1 rule, and no problems found\n" }
-  })
-}
-
-test "a rules file that's wrong or missing stops the program" with scenarios {
-  with_rules("watch D\nrule all\nmove", () => {
-    expect run_command("check rules")
-      == CommandResult { exit_code: 2, stderr: "rules:3: `move` needs a value\n" }
-    expect run_command("check x")
-      == CommandResult { exit_code: 2, stderr: "filer: \"x\": no such file or folder\n" }
-    expect run_command("").exit_code == 2
-  })
-}
-
-const household = """
+pub const household = """
   watch D
   rule bills
     name bill-*-*.pdf
@@ -128,7 +41,7 @@ const household = """
     keep
   """
 
-const downloads: List<(Text, Text)> = [
+pub const downloads: List<(Text, Text)> = [
   ("D/.hidden", "GIF8"),
   ("D/album/a.gif", "GIF8"),
   ("D/bill-gas-7.pdf", "seven"),
@@ -140,50 +53,8 @@ const downloads: List<(Text, Text)> = [
   ("home/Pictures/cat", "an older cat"),
 ]
 
-fn with_downloads(scene: fn()) {
+pub fn with_downloads(scene: fn()) {
   with_rules(household, downloads.map(((path, text)) => (path[..], text.bytes[..])), scene)
-}
-
-test "explain says which rule wins each file, and changes nothing" with scenarios {
-  with_downloads(() => {
-    expect run_command("explain rules") == CommandResult {
-      stdout: lines([
-        `D/.hidden stays: it's hidden`,
-        `D/album stays: it isn't a regular file`,
-        `D/bill-gas-7.pdf -> docs/gas/2027-03 7.pdf (rule "bills")`,
-        `D/bill-gas-8.pdf stays: bill-gas-8.pdf.part is still downloading`,
-        `D/bill-gas-8.pdf.part stays: it's an unfinished download`,
-        `D/cat -> /here/home/Pictures/cat (2) (rule "pictures")`,
-        `D/linux.iso stays: rule "installers" keeps it`,
-        `D/new\x0aline stays: no rule matches`,
-      ]),
-    }
-
-    expect all_files() == downloads.sorted()
-  })
-}
-
-test "explain --why names the test that each earlier rule failed" with scenarios {
-  with_rules(household, [("D/linux.iso", "boot")], () => {
-    expect run_command("explain rules --why").stdout == lines([
-      `D/linux.iso stays: rule "installers" keeps it`,
-      "  not rule \"bills\": it fails `name`",
-      "  not rule \"pictures\": it fails `begins`",
-    ])
-  })
-}
-
-test "explain warns of beaten rules, and goes on past a missing folder" with scenarios {
-  with_rules("watch gone\nwatch D\nrule a\nmove D\nrule b\nkeep", [("D/x", "")], () => {
-    expect run_command("explain rules") == CommandResult {
-      exit_code: 1,
-      stdout: lines([
-        `gone failed: "gone": no such file or folder`,
-        `D/x stays: it's already where rule "a" puts it`,
-      ]),
-      stderr: lines([`rules:5: rule "b" never wins: it's always beaten by rule "a"`]),
-    }
-  })
 }
 
 test "run files what it can, and a second run has nothing left to move" with scenarios {
@@ -208,7 +79,7 @@ test "run files what it can, and a second run has nothing left to move" with sce
 const file_everything = "watch D\nrule all\nmove O"
 
 // Plays a scene in which these rules watch D, and these files are there.
-fn with_rules_for_d(rules: Str, paths: [Str], scene: fn()) {
+pub fn with_rules_for_d(rules: Str, paths: [Str], scene: fn()) {
   with_rules("watch D\nsettle 0s\n{rules}", paths.map(path => (path, path.bytes[..])), scene)
 }
 
@@ -307,18 +178,6 @@ test "a .crswap file takes its file's name, and a .st file doesn't" with scenari
     if each(false, true) { main_host().edit_disk(disk => disk.mount("O")) }
     expect run_command("run rules") == CommandResult {
       stdout: lines([`D/game -> O/game (rule "all")`, `D/n.txt -> O/n (2).txt (rule "all")`]),
-    }
-  })
-}
-
-test "a rule can win a .st file, but never a .crswap file" with scenarios {
-  rules = "watch D\nsettle 0s\nrule swap\nname *.crswap\nmove O\nrule disks\nname *.st\nmove O"
-  with_rules(rules, () => {
-    expect run_command("check rules") == CommandResult {
-      exit_code: 1,
-      stdout: lines([
-        `rules:3: rule "swap" never wins: no file that can be filed passes its tests`,
-      ]),
     }
   })
 }
@@ -1644,68 +1503,5 @@ test "how the rules file's path is typed changes only how paths are printed" (
         expect results[0].0 == 1 and results[0].1.contains("would move it back and forth")
       }
     }
-  })
-}
-
-fn dating_rule(tests: Str) -> Text {
-  "rule shots\nname *.png\n{tests}\nrename \{year}-\{month}-\{day} \{name}"
-}
-
-test "check passes a rule that leaves out the dates that it gives" with scenarios {
-  with_rules_for_d(
-    dating_rule("except 20??-??-?? *\n{each("", "age < 1w", "age > 30d")}"),
-    [],
-    () => {
-      expect run_command("check rules")
-        == CommandResult { stdout: "1 rule, and no problems found\n" }
-    },
-  )
-}
-
-test "check warns of a dating rule that only leaves out the last century's dates" with scenarios {
-  with_rules_for_d(dating_rule("except 19??-??-?? *"), [], () => {
-    expect run_command("check rules") == CommandResult {
-      exit_code: 1,
-      stdout: lines([
-        `rules:3: a file such as D/x.png would stay: rule "shots" would keep renaming it`,
-      ]),
-    }
-  })
-}
-
-test "a real file that would keep being renamed is reported, and stays" with scenarios {
-  with_rules_for_d(dating_rule("except 20??-??-?? *"), ["D/new.png", "D/old.png"], () => {
-    set_modified("D/old.png", FileTime.from_seconds(0))
-    expect run_command("run rules") == CommandResult {
-      exit_code: 1,
-      stdout: lines([
-        `D/new.png -> D/2027-03-01 new.png (rule "shots")`,
-        `D/old.png stays: rule "shots" would keep renaming it`,
-      ]),
-    }
-  })
-}
-
-test "check warns of endless renaming just if the newest file that the rule can win would stay"
-    with scenarios {
-  left_out = each("19??-*", "20??-*", "2027-03-01 *", "2027-02-*", "2027-01-30 *")
-  (tests, days) = each(("", 0), ("age < 1w", 0), ("age >= 30d", 30), ("age >= 10000d", 10_000))
-
-  // An earlier rule may take all of the newer files, or just the empty ones.
-  (earlier, least_days) = each(("size < 0", 0), ("age < 20d", 20), ("age < 20d\nsize = 0", 0))
-  zone = each("UTC", "UTC+11")  // It's still February there.
-  rules = "rule earlier\nname *.png\n{earlier}\nkeep\n{dating_rule("except {left_out}\n{tests}")}"
-  with_rules_for_d(rules, ["D/x.png"], () => {
-    modified = Clock.now() - 24h * max(days, least_days)
-    set_modified("D/x.png", FileTime.of(modified))
-    is_stuck = run_command("TZ={zone} explain rules").stdout.contains("keep renaming")
-    expect run_command("TZ={zone} check rules").stdout.contains("keep renaming") == is_stuck
-  })
-}
-
-test "check needs no time zone, and takes any age" with scenarios {
-  with_rules_for_d(dating_rule("except *-* *\n{each("", "age >= {Int.max_value()}s")}"), [], () => {
-    expect run_command("TZ={each("UTC", "Nowhere/Land")} check rules")
-      == CommandResult { stdout: "1 rule, and no problems found\n" }
   })
 }
