@@ -65,212 +65,7 @@ pub fn with_rules_for_d(rules: Str, paths: [Str], scene: fn()) {
 }
 
 // Plays a scene in which one rule moves everything from D to O, and these files are there.
-fn with_paths(paths: [Str], scene: fn()) { with_rules_for_d("rule all\nmove O", paths, scene) }
-
-test "a paused download of lftp's stays, and so does its record" with scenarios {
-  with_paths(["D/b.zip", "D/b.zip.lftp-pget-status", "D/done.txt"], () => {
-    expect run_command("run rules") == CommandResult {
-      stdout: lines([
-        "D/b.zip stays: b.zip.lftp-pget-status is still downloading",
-        `D/done.txt -> O/done.txt (rule "all")`,
-      ]),
-    }
-  })
-}
-
-test "a swap file of Chrome's stays, in either case, with its file or without" with scenarios {
-  with_paths(["D/c.txt", "D/c.txt.crswap", "D/lone.txt.CRSWAP"], () => {
-    expect run_command("explain rules") == CommandResult {
-      stdout: lines([
-        "D/c.txt stays: c.txt.crswap is still downloading",
-        "D/c.txt.crswap stays: it's an unfinished download",
-        "D/lone.txt.CRSWAP stays: it's an unfinished download",
-      ]),
-    }
-  })
-}
-
-test "a file stays with a swap file that has a number" with scenarios {
-  with_paths(["D/c.txt", "D/c.txt.1", "D/c.txt.1.crswap", "D/d", "D/d.12.CRSWAP"], () => {
-    expect run_command("explain rules") == CommandResult {
-      stdout: lines([
-        "D/c.txt stays: c.txt.1.crswap is still downloading",
-        "D/c.txt.1 stays: c.txt.1.crswap is still downloading",
-        "D/c.txt.1.crswap stays: it's an unfinished download",
-        "D/d stays: d.12.CRSWAP is still downloading",
-        "D/d.12.CRSWAP stays: it's an unfinished download",
-      ]),
-    }
-  })
-}
-
-test "only digits before .crswap are a number, and they take a name too" with scenarios {
-  files: List<Str> = ["D/e.txt", "D/f.txt", "D/g.txt", "D/h.txt"]
-  beside: List<Str> = ["D/e.txt.1x.crswap", "D/f.txt..crswap", "D/g.txt.1.part", "O/h.txt.2.crswap"]
-  with_paths(files + beside, () => {
-    expect run_command("run rules") == CommandResult {
-      stdout: lines([
-        `D/e.txt -> O/e.txt (rule "all")`,
-        `D/f.txt -> O/f.txt (rule "all")`,
-        `D/g.txt -> O/g.txt (rule "all")`,
-        `D/h.txt -> O/h (2).txt (rule "all")`,
-      ]),
-    }
-
-    write_file("D/h.txt.3.crswap", "half")
-    expect run_command("undo rules 4")
-      == CommandResult { stdout: "O/h (2).txt -> D/h (2).txt (undo 4)\n" }
-  })
-}
-
-test "a paused download of axel's stays, while a .st file that's alone is filed" with scenarios {
-  with_paths(["D/a.iso", "D/a.iso.st", "D/b.iso", "D/b.iso.ST", "D/game.st"], () => {
-    a = "D/a.iso stays: a.iso.st is still downloading"
-    b = "D/b.iso stays: b.iso.ST is still downloading"
-    game = `D/game.st -> O/game.st (rule "all")`
-    expect run_command("explain rules") == CommandResult {
-      stdout: lines([
-        a,
-        "D/a.iso.st stays: it's an unfinished download",
-        b,
-        "D/b.iso.ST stays: it's an unfinished download",
-        game,
-      ]),
-    }
-
-    expect run_command("run rules") == CommandResult { stdout: lines([a, b, game]) }
-  })
-}
-
-test "a .st file takes no tag, and isn't a folder's companion" with scenarios {
-  with_paths(["D/a.iso", "D/a.v2.iso.st", "D/demo/readme.txt", "D/demo.st"], () => {
-    expect run_command("run rules") == CommandResult {
-      stdout: lines([
-        `D/a.iso -> O/a.iso (rule "all")`,
-        `D/a.v2.iso.st -> O/a.v2.iso.st (rule "all")`,
-        `D/demo.st -> O/demo.st (rule "all")`,
-      ]),
-    }
-  })
-}
-
-test "a .crswap file takes its file's name, and a .st file doesn't" with scenarios {
-  with_paths(["D/game", "D/n.txt", "O/game.st", "O/n.txt.crswap"], () => {
-    if each(false, true) { main_host().edit_disk(disk => disk.mount("O")) }
-    expect run_command("run rules") == CommandResult {
-      stdout: lines([`D/game -> O/game (rule "all")`, `D/n.txt -> O/n (2).txt (rule "all")`]),
-    }
-  })
-}
-
-test "a file that a rule leaves out goes on to the later rules" with scenarios {
-  rules =
-    "rule papers\nname *.pdf\nexcept *statement* | draft-?.pdf\nmove Papers\n" + "rule rest\nmove O"
-  names = ["Bank-STATEMENT.pdf", "a.pdf", "draft-1.pdf", "draft-12.pdf", "statement.txt"]
-  paths = names.map(name => "D/{name}")
-  with_rules_for_d(rules, paths.map(path => path[..]), () => {
-    explained: List<Str> = [
-      `D/Bank-STATEMENT.pdf -> O/Bank-STATEMENT.pdf (rule "rest")`,
-      "  not rule \"papers\": it fails `except`",
-      `D/a.pdf -> Papers/a.pdf (rule "papers")`,
-      `D/draft-1.pdf -> O/draft-1.pdf (rule "rest")`,
-      "  not rule \"papers\": it fails `except`",
-      `D/draft-12.pdf -> Papers/draft-12.pdf (rule "papers")`,
-      `D/statement.txt -> O/statement.txt (rule "rest")`,
-      "  not rule \"papers\": it fails `name`",
-    ]
-    expect run_command("explain rules --why") == CommandResult { stdout: lines(explained) }
-    expect run_command("run rules")
-      == CommandResult { stdout: lines(explained.filter(line => line.starts_with("D/"))) }
-  })
-}
-
-test "`except` needs no `name`, may be repeated anywhere, and comes before `size`" with scenarios {
-  rules = "watch D\nsettle 0s\nrule large\nsize > 3\nexcept *.iso\nmove O\nexcept *.img"
-  files: List<(Str, [u8])> = [
-    ("D/a.iso", "x"),
-    ("D/b.img", "large"),
-    ("D/c.txt", "large"),
-    ("D/d.txt", "x"),
-  ]
-
-  with_rules(rules, files, () => {
-    expect run_command("explain rules --why") == CommandResult {
-      stdout: lines([
-        "D/a.iso stays: no rule matches",
-        "  not rule \"large\": it fails `except`",
-        "D/b.img stays: no rule matches",
-        "  not rule \"large\": it fails `except`",
-        `D/c.txt -> O/c.txt (rule "large")`,
-        "D/d.txt stays: no rule matches",
-        "  not rule \"large\": it fails `size`",
-      ]),
-    }
-  })
-}
-
-test "a rule that leaves out the names that it gives renames each file once" with scenarios {
-  rules = "rule mark\nname *.png\nexcept seen-*\nrename seen-\{name}"
-  with_rules_for_d(rules, ["D/a.png", "D/b.png", "D/seen-a.png"], () => {
-    expect run_command("run rules") == CommandResult {
-      stdout: lines([
-        `D/a.png -> D/seen-a (2).png (rule "mark")`,
-        `D/b.png -> D/seen-b.png (rule "mark")`,
-      ]),
-    }
-
-    expect run_command("run rules") == CommandResult {}
-  })
-}
-
-test "a rule that dates screenshots, and leaves out dated names, renames each once" with scenarios {
-  rules = """
-    rule date the screenshots
-      name *.png
-      except ????-??-?? * | logo*
-      rename \{year}-\{month}-\{day} \{name}
-    """
-  with_rules_for_d(rules, ["D/2020-01-02 old.png", "D/Logo.png", "D/shot.png"], () => {
-    expect run_command("run rules") == CommandResult {
-      stdout: lines([`D/shot.png -> D/2027-03-01 shot.png (rule "date the screenshots")`]),
-    }
-
-    expect run_command("run rules") == CommandResult {}
-  })
-}
-
-test "a file that's judged again is left out by the number that it would have" with scenarios {
-  rules = "watch E\nrule first\nin D\nmove E\nrule second\nexcept * (?)\nmove O"
-  with_rules_for_d(rules, ["D/a", "D/c", "E/a/in the way"], () => {
-    expect run_command("run rules") == CommandResult {
-      stdout: lines([
-        `D/a -> E/a (2) (rule "first")`,
-        `D/c -> O/c (rule "first", then rule "second")`,
-      ]),
-    }
-  })
-}
-
-test "wildcards in `except` don't count toward a field's number, or limit it" with scenarios {
-  rules = "rule invoices\nexcept *-test-* | invoice-acme-0.pdf\nname invoice-*-*.pdf\n"
-    + "move Bills/\{1}\nrename \{2}.pdf"
-  paths = ["D/invoice-acme-0.pdf", "D/invoice-acme-7.pdf", "D/invoice-test-8.pdf"]
-  with_rules_for_d(rules, paths, () => {
-    expect run_command("run rules") == CommandResult {
-      stdout: lines([`D/invoice-acme-7.pdf -> Bills/acme/7.pdf (rule "invoices")`]),
-    }
-  })
-}
-
-test "a field that only `except` could fill is a mistake, and so is a / in it" with scenarios {
-  (rules, message) = each(
-    ("except draft-*\nmove O/\{1}", "rules:5: \{1} needs a wildcard 1 in each `name` pattern"),
-    ("except Old/*\nmove O", "rules:4: a name can't have a / in it"),
-  )
-  with_rules_for_d("rule rest\n{rules}", ["D/a.txt"], () => {
-    expect run_command("run rules") == CommandResult { exit_code: 2, stderr: lines([message]) }
-  })
-}
+pub fn with_paths(paths: [Str], scene: fn()) { with_rules_for_d("rule all\nmove O", paths, scene) }
 
 test "paths start at the rules file's folder, which may be watched too" with scenarios {
   rules = "watch .\nrule text\nname *.txt\nmove O"
@@ -530,35 +325,6 @@ test "a copy that has landed gives way to a download while its original is being
     expect result == CommandResult { stdout: lines([`D/a.txt -> O/a (2).txt (rule "all")`]) }
     expect copies_of("first") == ["O/a (2).txt"]
     expect run_command("undo rules").stdout == "O/a (2).txt -> D/a.txt (undo 1)\n"
-  })
-}
-
-test "a companion that appears while earlier files are moved still holds its file" with scenarios {
-  companion = each("z.zip.part", "z.Tag.zip.part", "z.zip.PART", "z.zip.sT")
-  files: List<(Str, [u8])> = [("D/a", ""), ("D/z.zip", "")]
-  with_rules(file_everything, files, () => {
-    (result, was_early) = run_with_pause(() => {
-      write_file("D/{companion}", "")
-      read_file("D/a") is not none
-    })
-
-    if was_early == true {
-      expect read_file("D/z.zip") == "" and read_file("O/z.zip") is none
-      expect result.stdout.contains("D/z.zip stays: {companion} is still downloading")
-    }
-  })
-}
-
-test "a .st file stays if its download appears while earlier files are moved" with scenarios {
-  with_rules(file_everything, [("D/a", ""), ("D/z.st", "")], () => {
-    (_, was_early) = run_with_pause(() => {
-      write_file("D/z", "")
-      read_file("D/a") is not none
-    })
-
-    if was_early == true {
-      expect all_files() == [("D/z", ""), ("D/z.st", ""), ("O/a", "")]
-    }
   })
 }
 
