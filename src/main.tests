@@ -1,16 +1,15 @@
 // These tests run the real main on a simulated machine.
 import system { FileTime }
 import server/scenarios {
-  CommandResult, kill, main_host, move_clock, power_loss, read_file, remove_file, run_command,
-  start_command, wait, write_file,
+  CommandResult, kill, main_host, power_loss, read_file, remove_file, run_command, start_command,
+  wait, write_file,
 }
 import ./scenes/interrupting {
   Interruption, cut_off, max_undo_operations, pause_at_each_operation, run_with_pause,
   undo_with_pause,
 }
 import ./scenes/machine {
-  all_files, copies_of, history_lines, lines, make_link, numbered_moves, real_path, set_mode,
-  set_modified,
+  all_files, copies_of, history_lines, lines, make_link, set_mode, set_modified,
 }
 import ./scenes/meddling { meddler, rename }
 
@@ -67,15 +66,6 @@ pub fn with_rules_for_d(rules: Str, paths: [Str], scene: fn()) {
 // Plays a scene in which one rule moves everything from D to O, and these files are there.
 pub fn with_paths(paths: [Str], scene: fn()) { with_rules_for_d("rule all\nmove O", paths, scene) }
 
-test "paths start at the rules file's folder, which may be watched too" with scenarios {
-  rules = "watch .\nrule text\nname *.txt\nmove O"
-  with_rules(rules, [("a.txt", ""), ("conf/b.txt", ""), ("conf/rules", rules.bytes)], () => {
-    expect run_command("run conf/rules").stdout
-      == lines([`conf/b.txt -> conf/O/b.txt (rule "text")`])
-    expect run_command("run rules").stdout == lines([`a.txt -> O/a.txt (rule "text")`])
-  })
-}
-
 // Plays a scene in which D/a and D/b have to go to O/new, where there's already an a. With
 // `is_far`, O is on another disk.
 pub fn with_namesake(is_far: Bool, scene: fn()) {
@@ -104,104 +94,7 @@ pub fn with_far_move(name: Str = "a.txt", scene: fn()) {
   })
 }
 
-test "moves are numbered across runs, and a route of several steps is one move" with scenarios {
-  rules = "watch a\nwatch b\nrule on\nin a\nmove b\nrule off\nmove O\nrename x"
-  with_rules(rules, [("a/1", ""), ("b/2", "")], () => {
-    expect history_lines().is_empty() and read_file(".rules.moves") is none
-    _ = run_command("run rules")
-    write_file("b/new\nline", "")
-    _ = start_command("watch rules")
-    wait(10s)
-    before = read_file(".rules.moves")
-    expect history_lines() == [
-      `1 a/1 -> O/x (rule "on", then rule "off")`,
-      `2 b/2 -> O/x (2) (rule "off")`,
-      `3 b/new\x0aline -> O/x (3) (rule "off")`,
-    ]
-    expect read_file(".rules.moves") == before
-  })
-}
-
-test "history --when gives the local time of each move" with scenarios {
-  with_paths(["D/a"], () => {
-    move_clock(5m)
-    _ = run_command("run rules")
-    move_clock(24h)
-    expect run_command("TZ=UTC-2 history rules --when").stdout
-      == lines([`1 2027-03-01 11:05 D/a -> O/a (rule "all")`])
-  })
-}
-
-test "history shows paths as run would from here, whatever the rules file says" with scenarios {
-  with_rules("", [("conf/rules", "watch D\nrule all\nmove ~/O"), ("conf/D/a", "")], () => {
-    _ = run_command("run {each("conf/rules", "/here/conf/rules")}")
-    if each(false, true) { remove_file("conf/rules") } else { write_file("conf/rules", "half") }
-    for folder in ["conf", "/here/conf", "home/../conf"] {
-      expect run_command("history {folder}/rules").stdout
-        == lines(["1 {folder}/D/a -> /here/home/O/a (rule \"all\")"])
-    }
-
-    expect run_command("history x")
-      == CommandResult { exit_code: 2, stderr: "filer: \"x\": no such file or folder\n" }
-  })
-}
-
-const not_a_record = "filer: .rules.moves isn't filer's record of moves, or is damaged\n"
-
-test "a record that isn't filer's stops every command but check" with scenarios {
-  with_paths(["D/a.txt"], () => {
-    write_file(".rules.moves", "my own notes on chess\n")
-    command = each("run", "watch", "explain", "history", "undo", "release")
-    expect run_command("{command} rules") == CommandResult { exit_code: 2, stderr: not_a_record }
-    expect run_command("check rules").exit_code == 0
-    expect read_file(".rules.moves") == "my own notes on chess\n"
-    expect all_files() == [("D/a.txt", "D/a.txt")]
-  })
-}
-
-test "watch stops if its record is replaced by someone else's file" with scenarios {
-  with_paths(["D/a"], () => {
-    filer = start_command("watch rules")
-    wait(10s)
-    write_file(".rules.moves", "my own notes on chess\n")
-    write_file("D/b", "")
-    expect filer.wait_for_exit(2m) == 2
-    expect read_file(".rules.moves") == "my own notes on chess\n" and read_file("D/b") == ""
-  })
-}
-
-test "a file whose move can't be recorded is reported, and stays" with scenarios {
-  with_paths(["D/a"], () => {
-    _ = run_command("run rules")
-    write_file("D/b", "b")
-    if each(false, true) {
-      set_mode(".rules.moves", 0o444)
-    } else {
-      main_host().edit_disk(disk => { disk.free_bytes = 20 })
-    }
-
-    result = run_command("run rules")
-    expect result.exit_code == 1 and result.stdout.starts_with("D/b failed: ")
-    expect result.stdout.contains(".rules.moves")
-    expect copies_of("b") == ["D/b"] and history_lines().size == 1
-  })
-}
-
-test "a move that fails takes no number" with scenarios {
-  rules = "watch D\nrule all\nname *-*\nmove O/\{1}"
-  with_rules(rules, [("D/a-1", "a"), ("D/b-1", "b"), ("O/a", "in the way")], () => {
-    _ = run_command("run rules")
-    expect history_lines() == [`1 D/b-1 -> O/b/b-1 (rule "all")`]
-  })
-}
-
-test "a move that's called off at any moment takes no number" with scenarios {
-  rival = each("D/a.txt.part", "O/a.txt.part")
-  with_far_move(() => {
-    (result, _) = run_with_pause(() => write_file(rival, ""))
-    expect history_lines() == numbered_moves(result.stdout)
-  })
-}
+pub const not_a_record = "filer: .rules.moves isn't filer's record of moves, or is damaged\n"
 
 // Each file that has left its folder has to be on record as going to where it is.
 pub fn expect_all_on_record() {
@@ -212,19 +105,6 @@ pub fn expect_all_on_record() {
       path.starts_with("D/") or listed.any(line => line.contains(" {from} -> {path} (rule"))
     })
   }
-}
-
-test "however a run is cut off, each move is on record, and at most one more" with scenarios {
-  set_time_limit(120s)
-  interruption = each(Interruption.all)
-  with_namesake(each(false, true), () => {
-    cut_off("run rules", interruption)
-    made = ["O/new/a (2)", "O/b/b"].count(path => read_file(path) is not none)
-    listed = history_lines()
-    both: List<Text> = [`1 D/a -> O/new/a (2) (rule "a")`, `2 D/b -> O/b/b (rule "b")`]
-    expect listed == both.first_items(listed.size)
-    expect made <= listed.size <= made + if interruption is :signaled { 0 } else { 1 }
-  })
 }
 
 // Plays a scene in which these files have been filed from D to O.
@@ -341,7 +221,7 @@ test "undo leaves a file that has a writer, or that can't be moved" with scenari
   })
 }
 
-const a_is_held = "D/a stays: move 1 was undone\n"
+pub const a_is_held = "D/a stays: move 1 was undone\n"
 
 test "an undone file is held, however the rules change or spell its folder" with scenarios {
   with_filed(["D/a"], () => {
@@ -642,7 +522,7 @@ test "a file goes back from a disk that has rounded its time, but not if it's ch
 }
 
 // Plays a scene in which link leads to dotfiles/rules, which moves everything from D to O.
-fn with_linked_rules(scene: fn()) {
+pub fn with_linked_rules(scene: fn()) {
   files: List<(Str, [u8])> = [
     ("dotfiles/rules", "watch ~/D\nsettle 0s\nrule all\nmove ~/O"),
     ("home/D/a", "a"),
@@ -651,179 +531,5 @@ fn with_linked_rules(scene: fn()) {
   with_rules("", files, () => {
     make_link("dotfiles/rules", "link")
     scene()
-  })
-}
-
-test "a link to the rules file shares its history and its holds" with scenarios {
-  with_linked_rules(() => {
-    moved = `/here/home/D/a -> /here/home/O/a (rule "all")`
-    expect run_command("run dotfiles/rules").stdout == lines([moved])
-    expect run_command("history link").stdout == "1 {moved}\n"
-    expect run_command("undo {each("link", "dotfiles/rules")}").stdout
-      == "/here/home/O/a -> /here/home/D/a (undo 1)\n"
-    expect run_command("run link").stdout == "/here/home/{a_is_held}"
-  })
-}
-
-// Ways to reach conf/deep/rules, and the real folder in which its relative paths then start.
-table Way     | typed: Str         | start: Str {
-  direct      | "conf/deep/rules"  | "conf/deep"
-  beside      | "conf/deep/same"   | "conf/deep"
-  above       | "link"             | "."
-  below       | "conf/deep/sub/up" | "conf/deep/sub"
-  chained     | "/here/side/chain" | "side"
-  full        | "side/full"        | "side"
-  by_a_folder | "shortcut/up"      | "conf/deep/sub"
-}
-
-fn make_ways() {
-  for way in Way.all { write_file(rules_file.path_from(way.start, "D/.keep"), "") }
-  make_link("rules", "conf/deep/same")
-  make_link("conf/deep/rules", "link")
-  make_link("../rules", "conf/deep/sub/up")
-  make_link("../shortcut/up", "side/chain")
-  make_link("/here/conf/deep/rules", "side/full")
-  make_link("conf/deep/sub", "shortcut")
-}
-
-test "by whichever paths the rules are reached, undo finds the file, and it stays held"
-    with scenarios {
-  (first, second) = (each(Way.all), each(Way.all))
-  rules = "watch D\nsettle 0s\nrule all\nmove O/\{name}"
-  with_rules("", [("conf/deep/rules", rules)], () => {
-    make_ways()
-    (from, to) = (rules_file.path_from(first.start, "D"), rules_file.path_from(first.start, "O/a"))
-    write_file("{from}/a", "a")
-    printed = run_command("run {first.typed}").stdout
-    expect copies_of("a") == ["{to}/a"]
-      and run_command("history {first.typed}").stdout == "1 {printed}"
-    if each(false, true) { remove_file("conf/deep/rules") }
-    listed = run_command("history {second.typed}").stdout
-    [_, source, _, target, ..] = listed.split(' ').list() else panic("no move is listed")
-    expect real_path(source.trim_suffix("/a")) == real_path(from)
-    expect real_path(target) == real_path("{to}/a")
-
-    expect run_command("undo {second.typed}").exit_code == 0 and copies_of("a") == ["{from}/a"]
-    write_file("conf/deep/rules", rules.replace("watch D", "watch {each("D", "/here/{from}")}"))
-    for way in Way.all {
-      expect not run_command("run {way.typed}").stdout.contains(" -> ")
-    }
-
-    expect run_command("release {second.typed}").stdout.ends_with("D/a is released\n")
-    expect run_command("run {first.typed}").stdout.count(" -> ") == 1
-    expect all_files().filter(((path, _)) => path.ends_with(".moves")).map(((path, _)) => path)
-      == ["conf/deep/.rules.moves"]
-  })
-}
-
-test "a link that has a record keeps using it, even an empty one, but no other link does"
-    with scenarios {
-  with_linked_rules(() => {
-    write_file(".link.moves", "")
-    make_link("link", "outer")
-    expect run_command("run link").exit_code == 0 and read_file("dotfiles/.rules.moves") is none
-    expect run_command("history link").stdout.starts_with("1 ")
-    for other in ["dotfiles/rules", "outer"] {
-      expect run_command("history {other}") == CommandResult {}
-    }
-  })
-}
-
-test "whichever record a link would use, it has to be filer's" with scenarios {
-  with_linked_rules(() => {
-    record = each(".link.moves", "dotfiles/.rules.moves")
-    write_file(record, "my own notes on chess\n")
-    expect run_command("run link")
-      == CommandResult { exit_code: 2, stderr: not_a_record.replace(".rules.moves", record) }
-  })
-}
-
-test "a link that leads to no rules and no record stops the program" with scenarios {
-  with_linked_rules(() => {
-    target: Path = each("dotfiles/gone", "gone/rules", "other")
-    make_link(target, "other")
-    expect run_command("{each("history", "undo", "release", "run")} other").exit_code == 2
-  })
-}
-
-// Runs a command on the file called rules, from the home folder.
-fn run_at_home(command: Str) -> CommandResult { run_command("HOME=/here {command} rules") }
-
-test "a relative path and one from ~ name the same watched folder" with scenarios {
-  (watched, tested) = each(("~/Downloads", "Downloads"), ("Downloads", "~/Downloads"))
-  with_rules(
-    "watch {watched}\nrule papers\nin {tested}\nmove Papers",
-    [("Downloads/a", "a")],
-    () => {
-      expect run_at_home("check") == CommandResult { stdout: "1 rule, and no problems found\n" }
-      expect run_at_home("run").exit_code == 0 and copies_of("a") == ["Papers/a"]
-    },
-  )
-}
-
-test "check sees a file go back and forth between a relative path and one from ~" with scenarios {
-  rules = "watch ~/Downloads\nwatch ~/Desktop\nrule there\nin ~/Downloads\nmove Desktop\n"
-    + "rule back\nmove Downloads"
-  with_rules(rules, () => {
-    expect run_at_home("check") == CommandResult {
-      exit_code: 1,
-      stdout: lines([
-        `rules:3: a file such as /here/Downloads/x would stay: rules "there" and "back" would move `
-          + "it back and forth: /here/Downloads/x -> /here/Desktop/x -> /here/Downloads/x",
-      ]),
-    }
-  })
-}
-
-// Ways to write a folder that's beside the rules, in /here/home. alias is a link to that.
-table Start | prefix: Str {
-  relative  | ""
-  home      | "~/"
-  full      | "/here/home/"
-  aliased   | "/here/alias/"
-}
-
-const typed_folders: List<Text> = [
-  "/here/alias/",
-  "/here/home/",
-  "../here/home/",
-  "home/a/../",
-  "alias/",
-  "home/",
-]
-
-fn without_folders(result: CommandResult) -> (Int, Text) {
-  var printed = result.stdout + result.stderr
-  for folder in ["../here/home/"] + typed_folders.map(folder => folder[..]) {
-    printed = printed.replace(folder, "")
-  }
-
-  (result.exit_code, printed)
-}
-
-test "how the rules file's path is typed changes only how paths are printed" (
-  starts: [Start; 6],
-  is_watched_again: Bool,
-  is_home_aliased: Bool,
-) with scenarios {
-  [a, b, again, tested, there, back] = starts.map(start => start.prefix) else panic("there are six")
-  rules = "watch {a}a\nwatch {b}b\n{if is_watched_again { "watch {again}a\n" } else { "" }}"
-    + "rule there\nin {tested}a\nname *.b\nmove {there}\{ext}\nrule back\nmove {back}a"
-  home = if is_home_aliased { "/here/alias" } else { "/here/home" }
-  with_rules("", [("home/rules", rules), ("home/a/x.b", ""), ("home/b/y", "")], () => {
-    make_link("home", "alias")
-    for command in ["check", "explain"] {
-      results = typed_folders.map(folder => {
-        without_folders(run_command("HOME={home} {command} {folder}rules"))
-      })
-
-      expect results.all(result => result == results[0])
-
-      // With just one way to write it in full, the rules are as good as if they had none.
-      is_plain = starts.all(start => start is :relative | :home)
-      if is_plain {
-        expect results[0].0 == 1 and results[0].1.contains("would move it back and forth")
-      }
-    }
   })
 }
