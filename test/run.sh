@@ -1,18 +1,7 @@
 #!/bin/sh
 # Tries the built program, $PROGRAM, on a real disk, with real writers, links and signals.
 set -eu
-
-fail() { echo "$*"; exit 1; }
-expect_words() { [ "$(echo $1)" = "$2" ] || fail "expected '$2', but got '$1'"; }
-
-# Waits up to 30 seconds for a command to succeed.
-eventually() {
-  for _ in $(seq 300); do
-    if "$@"; then return; fi
-    sleep 0.1
-  done
-  fail "never happened: $*"
-}
+. "$(dirname "$0")/helpers.sh"
 
 watcher=
 far=$(mktemp -d -p /dev/shm 2> /dev/null || mktemp -d)  # This is usually another file system.
