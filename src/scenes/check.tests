@@ -1,6 +1,6 @@
 // What `check` says of a rules file.
 import system { FileTime }
-import server/scenarios { CommandResult, run_command }
+import server/scenarios { CommandResult, run_command, write_file }
 import ../main { with_rules, with_rules_for_d }
 import ./machine { lines, set_modified }
 
@@ -163,5 +163,45 @@ test "check needs no time zone, and takes any age" with scenarios {
   with_rules_for_d(dating_rule("except *-* *\n{each("", "age >= {Int.max_value()}s")}"), [], () => {
     expect run_command("TZ={each("UTC", "Nowhere/Land")} check rules")
       == CommandResult { stdout: "1 rule, and no problems found\n" }
+  })
+}
+
+test "check and run warn of a circle and a beaten rule, with the rules in another folder"
+    with scenarios {
+  rules = """
+    watch A
+    watch B
+    settle 0s
+    rule there
+      in A
+      size < 1MB
+      move B
+    rule back
+      size < 1MB
+      move A
+    rule large
+      size >= 1MB
+      keep
+    rule late
+      name *.pdf
+      move O
+    """
+  with_rules("", [("conf/rules", rules)], () => {
+    circle = `rules "there" and "back" would move it back and forth`
+    warnings = lines([
+      "conf/rules:4: a file such as conf/A/x would stay: {circle}: conf/A/x -> conf/B/x -> conf/A/x",
+      `conf/rules:14: rule "late" never wins: it's always beaten by rules "there", "back" and "large"`,
+    ])
+    expect run_command("check conf/rules") == CommandResult { exit_code: 1, stdout: warnings }
+
+    write_file("conf/A/a.pdf", "small")
+    expect run_command("run conf/rules") == CommandResult {
+      exit_code: 1,
+      stdout: lines([
+        `conf/B failed: "conf/B": no such file or folder`,
+        "conf/A/a.pdf stays: {circle}: conf/A/a.pdf -> conf/B/a.pdf -> conf/A/a.pdf",
+      ]),
+      stderr: warnings,
+    }
   })
 }

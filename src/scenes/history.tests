@@ -1,11 +1,14 @@
 // The record of moves, and what `history` shows of it.
+import system { FileTime }
 import server/scenarios {
   CommandResult, main_host, move_clock, read_file, remove_file, run_command, start_command, wait,
   write_file,
 }
-import ../main { not_a_record, with_far_move, with_namesake, with_paths, with_rules }
+import ../main { a_is_held, not_a_record, with_far_move, with_namesake, with_paths, with_rules }
 import ./interrupting { Interruption, cut_off, run_with_pause }
-import ./machine { all_files, copies_of, history_lines, lines, numbered_moves, set_mode }
+import ./machine {
+  all_files, copies_of, history_lines, lines, numbered_moves, set_mode, set_modified,
+}
 
 test "moves are numbered across runs, and a route of several steps is one move" with scenarios {
   rules = "watch a\nwatch b\nrule on\nin a\nmove b\nrule off\nmove O\nrename x"
@@ -114,5 +117,36 @@ test "however a run is cut off, each move is on record, and at most one more" wi
     both: List<Text> = [`1 D/a -> O/new/a (2) (rule "a")`, `2 D/b -> O/b/b (rule "b")`]
     expect listed == both.first_items(listed.size)
     expect made <= listed.size <= made + if interruption is :signaled { 0 } else { 1 }
+  })
+}
+
+test "a wrong record is reported before a mistake in the rules" with scenarios {
+  with_rules("half an edit", [(".rules.moves", "my own notes on chess\n")], () => {
+    expect run_command("{each("run", "watch", "explain")} rules")
+      == CommandResult { exit_code: 2, stderr: not_a_record }
+  })
+}
+
+// An earlier filer wrote this. It filed a and b, undid both, released b and filed it again.
+const earlier_record: [u8] = embed "version_1.moves"
+
+test "a record that an earlier filer wrote is listed, heeded and undone" with scenarios {
+  files: List<(Str, [u8])> = [
+    ("conf/rules", "watch D\nrule all\nmove ../O/\{name}"),
+    ("conf/.rules.moves", earlier_record),
+    ("conf/D/a", "a"),
+    ("O/b/b", "b"),
+  ]
+
+  with_rules("", files, () => {
+    set_modified("conf/D/a", FileTime.from_seconds(1000))
+    set_modified("O/b/b", FileTime.from_seconds(1000))
+    expect run_command("history conf/rules").stdout == lines([
+      `1 conf/D/a -> conf/../O/a/a (rule "all"), undone`,
+      `2 conf/D/b -> conf/../O/b/b (rule "all"), undone`,
+      `3 conf/D/b -> conf/../O/b/b (rule "all")`,
+    ])
+    expect run_command("run conf/rules") == CommandResult { stdout: "conf/{a_is_held}" }
+    expect run_command("undo conf/rules").stdout == "conf/../O/b/b -> conf/D/b (undo 3)\n"
   })
 }

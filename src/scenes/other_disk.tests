@@ -3,7 +3,7 @@ import server/scenarios {
   CommandResult, kill, main_host, read_file, remove_file, run_command, set_disk_fault,
   start_command, wait, write_file,
 }
-import ../main { file_everything, with_far_move, with_namesake, with_rules }
+import ../main { file_everything, with_far_move, with_namesake, with_paths, with_rules }
 import ./interrupting {
   Interruption, cut_off, pause_at_each_operation, run_with_deed, run_with_pause,
 }
@@ -186,5 +186,25 @@ test "a file that's brought back gets a number if its name is taken or awaited" 
     write_file("D/{mark}a.txt", "first")
     expect run_command("run rules") == CommandResult {}
     expect copies_of("first") == ["D/a (3).txt"] and copies_of("second") == [rival]
+  })
+}
+
+test "a file that's brought back under a number is filed before its namesake" with scenarios {
+  hidden = "D/{mark}a.txt"
+  paths: List<Str> = [
+    hidden,
+    "D/.filer-moving-notes",
+    "D/a.txt",
+    "D/b.zip",
+    "D/b.Xk3_9fQz.zip.part",
+  ]
+  with_paths(paths, () => {
+    expect run_command("run rules") == CommandResult {
+      stdout: lines([
+        `D/a (2).txt -> O/a (2).txt (rule "all")`,
+        `D/a.txt -> O/a.txt (rule "all")`,
+        "D/b.zip stays: b.Xk3_9fQz.zip.part is still downloading",
+      ]),
+    }
   })
 }

@@ -186,3 +186,76 @@ test "a link that leads to no rules and no record stops the program" with scenar
     expect run_command("{each("history", "undo", "release", "run")} other").exit_code == 2
   })
 }
+
+test "each command prints a folder above or beside the rules as their path is typed"
+    with scenarios {
+  rules = """
+    watch D
+    watch E
+    settle 0s
+    rule pictures
+      begins-hex 47 49 46 ?? | 89 50
+      move ../Pictures
+    rule images
+      name *.iso
+      keep
+    rule onward
+      in D
+      move E
+    rule by kind
+      name *.*
+      move O/\{ext}
+      rename \{stem}-x.\{ext}
+    """
+  files: List<(Str, [u8])> = [
+    ("conf/rules", rules),
+    ("conf/D/cat", "GIF89a"),
+    ("conf/D/linux.iso", "boot"),
+    ("conf/D/notes", "text"),
+    ("conf/D/src.tar.gz", "newer"),
+    ("conf/E/.own", "own"),
+    ("conf/O/tar.gz/src-x.tar.gz", "older"),
+  ]
+
+  with_rules("", files, () => {
+    both_rules = `(rule "onward", then rule "by kind")`
+    expect run_command("run conf/rules") == CommandResult {
+      stdout: lines([
+        `conf/D/cat -> conf/../Pictures/cat (rule "pictures")`,
+        `conf/D/notes -> conf/E/notes (rule "onward")`,
+        "conf/D/src.tar.gz -> conf/O/tar.gz/src-x (2).tar.gz {both_rules}",
+      ]),
+    }
+
+    expect run_command("history conf/D/../rules") == CommandResult {
+      stdout: lines([
+        `1 conf/D/../D/cat -> conf/D/../../Pictures/cat (rule "pictures")`,
+        `2 conf/D/../D/notes -> conf/D/../E/notes (rule "onward")`,
+        "3 conf/D/../D/src.tar.gz -> conf/D/../O/tar.gz/src-x (2).tar.gz {both_rules}",
+      ]),
+    }
+
+    write_file("Pictures/cat.aria2", "state")
+    expect run_command("undo ./conf/rules 1 3") == CommandResult {
+      exit_code: 1,
+      stdout: lines([
+        "conf/O/tar.gz/src-x (2).tar.gz -> conf/D/src.tar.gz (undo 3)",
+        "conf/../Pictures/cat stays: cat.aria2 is still downloading",
+      ]),
+    }
+
+    expect run_command("explain conf/rules --why") == CommandResult {
+      stdout: lines([
+        `conf/D/linux.iso stays: rule "images" keeps it`,
+        "  not rule \"pictures\": it fails `begins`",
+        "conf/D/src.tar.gz stays: move 3 was undone",
+        "conf/E/.own stays: it's hidden",
+        "conf/E/notes stays: no rule matches",
+        "  not rule \"pictures\": it fails `begins`",
+        "  not rule \"images\": it fails `name`",
+        "  not rule \"onward\": it fails `in`",
+        "  not rule \"by kind\": it fails `name`",
+      ]),
+    }
+  })
+}

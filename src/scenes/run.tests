@@ -2,7 +2,7 @@
 import server/scenarios {
   CommandResult, main_host, move_clock, run_command, start_command, wait, write_file,
 }
-import ../main { downloads, file_everything, with_downloads, with_rules }
+import ../main { downloads, file_everything, with_downloads, with_rules, with_rules_for_d }
 import ./machine { all_files, lines }
 
 test "run files what it can, and a second run has nothing left to move" with scenarios {
@@ -95,5 +95,18 @@ test "a destination that's missing is a failure, and isn't taken for a file that
     result = run_command("run rules")
     expect result.exit_code == 1 and result.stdout.starts_with("D/a failed: ")
     expect all_files() == [("D/a", "a")]
+  })
+}
+
+test "a file whose name would lead out of its rule's folder is reported, and stays" with scenarios {
+  rules = "rule by sender\nname from-*-*\nmove O/\{1}"
+  with_rules_for_d(rules, ["D/from-..-1", "D/from-ann-2-3"], () => {
+    expect run_command("run rules") == CommandResult {
+      exit_code: 1,
+      stdout: lines([
+        `D/from-..-1 stays: rule "by sender" gives "..", which can't be a name`,
+        `D/from-ann-2-3 -> O/ann/from-ann-2-3 (rule "by sender")`,
+      ]),
+    }
   })
 }
