@@ -10,8 +10,7 @@ import ./hiding
 import ./lookout { Lookout }
 import ./names
 import ./partial
-import ./rules { Folder, Place }
-import ./rules_file { path_from }
+import ./paths { Folder, Place, path_from }
 
 // What's compared to tell whether a file has changed. `changed` notices a writer that puts the
 // modification time back.
@@ -92,7 +91,7 @@ pub fn identity(folder: Folder) -> Identity {
   if folder.below.is_empty() and io.stat_no_follow(folder_path(folder))?.kind is some(:link) {
     // This ends, since `stat` fails for links that go round in a circle.
     target = system.decode_file_name(file_details.link_target(folder_path(folder)))
-    base = if target.starts_with("/") { target } else { rules.joined(above.base, target) }
+    base = if target.starts_with("/") { target } else { paths.joined(above.base, target) }
     return identity(Folder { base })
   }
 

@@ -1,9 +1,10 @@
 // Says what would happen to each file once it has settled, and changes nothing.
 import zone { Zone }
 import ./disk { Stamp }
+import ./paths { Place }
 import ./planner { Planner }
 import ./record { Record }
-import ./rules { Place }
+import ./rules
 import ./rules_file { RuleBook }
 import ./survey { Outcome }
 

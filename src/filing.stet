@@ -5,10 +5,11 @@ import zone { Zone }
 import ./disk { Readiness, Stamp }
 import ./hiding
 import ./history { Likeness, Move }
+import ./paths { Place }
 import ./planner { Planner, max_attempts }
 import ./record { Record, Turn }
 import ./route { Route, never_goes_back }
-import ./rules { Place }
+import ./rules
 import ./rules_file { RuleBook }
 import ./settling { Settling }
 import ./survey { Outcome, Sighting }

@@ -2,7 +2,7 @@
 // own name, so that a later run can bring it back with no other record.
 import system
 import ./names
-import ./rules { Place }
+import ./paths { Place }
 
 // A mark is this, a tag of hex digits, and a dash.
 const prefix = ".filer-moving-"

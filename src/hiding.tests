@@ -1,5 +1,5 @@
 import ./names { Name }
-import ./rules { Folder }
+import ./paths { Folder }
 
 test "a hiding place is out of sight, fits, and gives back the file's name" (
   start: Name,

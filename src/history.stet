@@ -5,7 +5,7 @@ import json { Json }
 import system { FileTime }
 import xxh
 import ./disk { Stamp }
-import ./rules { Place }
+import ./paths { Place }
 
 // What a file is known by once it's been moved. An inode wouldn't survive a copy or a remount.
 pub data Likeness { size: Int, modified: FileTime }

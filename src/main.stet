@@ -12,6 +12,7 @@ import ./disk { NoWatchesLeft }
 import ./explaining
 import ./filing { Filer }
 import ./history { BadChoice }
+import ./paths
 import ./planner { WatchedTwice }
 import ./record { NotARecord, Record }
 import ./rules_file { Mistake, Origin, RuleBook }
@@ -119,13 +120,8 @@ fn Command.rules_file(self) -> cli.File {
   }
 }
 
-fn folder_and_name(file: cli.File) -> (Text, Text) {
-  (before, some(name)) = file.text().cut_last('/') else return (".", file.text())
-  ("{before}/", name)
-}
-
 fn load(file: cli.File) -> (RuleBook, List<Warning>) {
-  folder = folder_and_name(file).0
+  folder = paths.split_last(file.text()).0
   home = settings.text("HOME").map(setting => "{setting}")
   text = io.read_text(file.path())
   aliases = rules_file.full_folders(text, home).filter(full => disk.is_same_folder(full, folder))
@@ -146,7 +142,7 @@ fn load_and_warn(file: cli.File) -> RuleBook {
 // The rules file needn't be there, since a bad rule may have filed it. But if there's no record
 // either, its name is probably mistyped.
 fn open_record(file: cli.File) -> Record {
-  (folder, name) = folder_and_name(file)
+  (folder, name) = paths.split_last(file.text())
   opened = Record.open(folder, name)
   if not opened.exists() and io.stat(file.path()) is none { fail io.error(file.path(), :missing) }
   opened

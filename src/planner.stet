@@ -4,9 +4,10 @@ import ./disk { Identity, Stamp }
 import ./lookout { Lookout }
 import ./names
 import ./partial
+import ./paths { Folder, Place }
 import ./pattern { Spelling }
 import ./route { Route }
-import ./rules { File, Folder, Place }
+import ./rules { File }
 import ./rules_file { RuleBook }
 import ./survey { Hold }
 

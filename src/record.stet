@@ -5,8 +5,7 @@ import tasks
 import ./disk { Stamp }
 import ./history { Ending, Entry, History, Likeness, Undo, Unrecognized }
 import ./names
-import ./rules { Folder, Place }
-import ./rules_file
+import ./paths { Folder, Place }
 
 // A move holds the record's lock for as long as its copy takes, and a reader needn't wait for that.
 const reader_wait = 1s
@@ -27,7 +26,7 @@ pub data NotARecord { path: Text }
 // Reads the record of the rules file that's called `name` in `folder`, and changes nothing. A link
 // shares the record of the file that it leads to, unless it has one already.
 pub fn Record.open(folder: Str, name: Str) -> Record {
-  start = rules_file.path_from(".", folder)
+  start = paths.path_from(".", folder)
   var place = place_beside(start, name)
   if names.is_too_long(place.name) or not disk.exists(place) {
     (real_folder, real_name) = disk.follow_links(start, name)
@@ -48,14 +47,14 @@ fn place_beside(folder: Str, name: Str) -> Place {
 pub fn Record.spelled(self, place: Place) -> Place {
   claim result.name == place.name
 
-  rules_file.located(@way_to_start, place)
+  paths.located(@way_to_start, place)
 }
 
 // Spells a place in the history as a run would from the current folder.
 pub fn Record.located(self, place: Place) -> Place {
-  base = rules_file.path_below(@way_to_start, place.folder.base)
-    else return rules_file.located(@place.folder.base, place)
-  rules_file.located(@start, Place { ..place, folder: Folder { ..place.folder, base } })
+  base = paths.path_below(@way_to_start, place.folder.base)
+    else return paths.located(@place.folder.base, place)
+  paths.located(@start, Place { ..place, folder: Folder { ..place.folder, base } })
 }
 
 // Returns the number of the move whose undoing holds the file that's at `place`.

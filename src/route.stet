@@ -2,8 +2,9 @@
 // judged again there, so the whole route has to be known before it's safe to make the first move.
 import ./names
 import ./partial
+import ./paths { Place }
 import ./pattern { Spelling }
-import ./rules { File, Place, Rule }
+import ./rules { File, Rule }
 import ./rules_file { RuleBook }
 import ./template { BadName }
 

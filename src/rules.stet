@@ -1,6 +1,7 @@
 // The owner's rules, and which of them wins a file. Nothing here touches the disk.
 import time
 import ./names { Name }
+import ./paths { Folder, Place }
 import ./pattern { Pattern, Spelling }
 import ./template { Template }
 
@@ -40,10 +41,6 @@ pub data Destination { folder: FolderTemplate? = none, name: Template? = none }
 
 // `portable` is `base` as it's spelled from the rules file's own folder.
 pub data FolderTemplate { base: Text, portable: Text, below: List<Template> }
-
-// The owner wrote `base`, while the names below it may come from a download.
-pub data Folder { base: Text, below: List<Name> = [] }
-pub data Place { folder: Folder, name: Name }
 
 pub table Test | keyword: Str {
   folder       | "in"
@@ -178,31 +175,4 @@ pub fn opening_size(rules: [Rule]) -> Int {
   }
 
   rules.flat_map(rule => rule.signatures.map(signature => signature.bytes.size)).max() else 0
-}
-
-pub fn Folder.text(self) -> Text {
-  var path = copy @base
-  for name in @below { path = joined(path, name) }
-  path
-}
-
-// Splits off the last name as it's spelled. Returns none if there's no more to split.
-pub fn Folder.parent_and_name(self) -> (Folder, Text)? {
-  var parent = copy self
-  if parent.below.pop() is some(name) { return (parent, name) }
-  if @base is "." | "/" { return none }
-  (before, some(name)) = @base.cut_last('/') else return (Folder { base: "." }, @base)
-  (Folder { base: if before.is_empty() { "/" } else { before } }, name)
-}
-
-pub fn Folder.subfolder(self, name: Name) -> Folder { Folder { ..self, below: @below + [name] } }
-
-pub fn Place.text(self) -> Text { joined(@folder.text(), @name) }
-
-pub fn joined(folder: Str, name: Str) -> Text {
-  match folder {
-    "." => name
-    "/" => "/{name}"
-    else => "{folder}/{name}"
-  }
 }

@@ -64,9 +64,3 @@ test "a destination is filled from the first pattern that matches" {
   expect rule.place_for(sample_file("memo.pdf"))?.text() == "docs/2026/memo.pdf"
   expect any_file.place_for(sample_file("memo.pdf")) is none
 }
-
-test joined {
-  ".", "a"   => "a"
-  "/", "a"   => "/a"
-  "/in", "a" => "/in/a"
-}

@@ -2,8 +2,9 @@
 import codec
 import settings
 import ./names
+import ./paths { Folder, Place, path_from }
 import ./pattern { Pattern }
-import ./rules { Destination, Folder, FolderTemplate, Place, Range, Rule, Signature }
+import ./rules { Destination, FolderTemplate, Range, Rule, Signature }
 import ./template { InvalidTemplate, Template }
 
 pub data RuleBook {
@@ -53,13 +54,13 @@ pub fn parse(text: Str, origin: Origin) -> RuleBook {
 // no relative path to compare them with, so that no folder is looked at needlessly.
 pub fn full_folders(text: Str, home: Text?) -> List<Text> {
   origin = Origin { folder: ".", home }
-  paths = significant_lines(text)
+  written = significant_lines(text)
     .filter(line => line.keyword is "watch" | "in" | "move")
     .filter_map(line => some(origin.resolve(line.value)) catch _ { none })
-  if paths.all(path => path.starts_with("/")) { return [] }
+  if written.all(path => path.starts_with("/")) { return [] }
 
   var folders = Set<Text>()
-  for path in paths.filter(path => path.starts_with("/")) {
+  for path in written.filter(path => path.starts_with("/")) {
     var above: Folder? = Folder { base: path }
     while above is some(folder) {
       folders.add(folder.base)
@@ -93,13 +94,6 @@ pub fn RuleBook.portable(self, place: Place, rule: Size) -> Place {
   :move(Destination { folder: some(folder), .. }) =
     @rules[rule].action else panic("only a `move` leads out of the watched folders")
   Place { ..place, folder: Folder { ..place.folder, base: folder.portable } }
-}
-
-// Spells a portable place as `parse` would, for a rules file that's in `folder`.
-pub fn located(folder: Str, place: Place) -> Place {
-  claim result.name == place.name and result.folder.below == place.folder.below
-
-  Place { ..place, folder: Folder { ..place.folder, base: path_from(folder, place.folder.base) } }
 }
 
 // A comment is a line that begins with #, or the rest of a line after a # that stands alone.
@@ -257,20 +251,6 @@ fn Origin.resolve(self, path: Str) -> Text {
 }
 
 fn Origin.portable(self, path: Str) -> Text { Origin { ..self, folder: "." }.resolve(path) }
-
-// Returns a path that starts at `folder`, unless it's absolute, in its one spelling.
-pub fn path_from(folder: Str, path: Str) -> Text {
-  whole: Text = if path.starts_with("/") { path } else { "{folder}/{path}" }
-  inner = whole.split('/').filter(part => part != "" and part != ".").join("/")
-  if whole.starts_with("/") { "/{inner}" } else if inner.is_empty() { "." } else { inner }
-}
-
-// Returns what `path_from` would have added to `folder` to give `path`.
-pub fn path_below(folder: Str, path: Str) -> Text? {
-  if path == folder { return "." }
-  if folder == "." { return path }
-  copy (try path.strip_prefix(rules.joined(folder, "")))
-}
 
 // Applies a comparison such as `>= 10MB`.
 fn narrow(edit range: Range, comparison: Str, parse_amount: fn(Str) -> Int fails Invalid) {

@@ -143,5 +143,5 @@ test "a portable place is spelled as the rules would spell it from any other fol
 
   // A run spells a watched folder as its `watch` line does.
   if ends[1].folder == ends[0].folder { expected[1].folder = expected[0].folder }
-  expect ends.map(place => located(folder, then.portable(place, 0))) == expected
+  expect ends.map(place => paths.located(folder, then.portable(place, 0))) == expected
 }

@@ -2,8 +2,9 @@
 import system { FileTime }
 import time
 import ./history { Likeness, Move }
+import ./paths { Folder, Place }
 import ./pattern { Spelling }
-import ./rules { File, Folder, Place }
+import ./rules { File }
 
 // Returns a file that was last changed on 9 March 2026.
 pub fn sample_file(name: Str, folder: Str = "in", contents: [u8] = [], age: Int = 0) -> File {

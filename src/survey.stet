@@ -3,8 +3,9 @@ import io
 import ./disk { Stamp }
 import ./names
 import ./partial
+import ./paths { Folder, Place }
 import ./route { Route }
-import ./rules { File, Folder, Place }
+import ./rules { File }
 
 // Why something stays where it is, whatever the rules say.
 pub type Hold =

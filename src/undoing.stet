@@ -3,9 +3,9 @@ import io
 import tasks
 import ./disk { Readiness }
 import ./history { Likeness, Move, Undo }
+import ./paths { Place }
 import ./planner { Planner, max_attempts }
 import ./record { Record, Turn }
-import ./rules { Place }
 import ./survey { Hold, Outcome }
 
 // What became of the file of a move that was to be undone.

@@ -5,7 +5,7 @@ import tasks
 import unix { Watch, Watcher }
 import ./disk
 import ./filing { Filer }
-import ./rules { Folder }
+import ./paths { Folder }
 import ./survey { Outcome }
 import ./wording
 

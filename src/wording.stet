@@ -2,9 +2,10 @@
 import zone { Zone }
 import ./beaten
 import ./history { Move }
+import ./paths { Folder, Place }
 import ./record { Record }
 import ./route { Route, Step, follow }
-import ./rules { File, Folder, Place, Rule }
+import ./rules { File, Rule }
 import ./rules_file { RuleBook }
 import ./survey { Hold, Outcome }
 import ./undoing { Verdict }
@@ -32,8 +33,8 @@ pub fn warnings(book: RuleBook, folder: Str, now: Moment, local: Zone) -> List<W
         route = follow(book, example, wish => respelled(book, wish))
         if route.end is not (:back_and_forth | :endless) or circles.has(movers(route)) { continue }
         circles.add(movers(route))
-        path = rules.joined(rules_file.path_from(folder, example.folder), example.name.text)
-        steps = route.steps.map(step => Step { ..step, to: rules_file.located(folder, step.to) })
+        path = paths.joined(paths.path_from(folder, example.folder), example.name.text)
+        steps = route.steps.map(step => Step { ..step, to: paths.located(folder, step.to) })
         "a file such as {path} would stay: {stay_reason(book.rules, path, Route { ..route, steps })}"
       }
     }

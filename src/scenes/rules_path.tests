@@ -1,7 +1,7 @@
 // Ways to reach the rules file: from another folder, by a link, or by a full path.
 import server/scenarios { CommandResult, read_file, remove_file, run_command, write_file }
 import ../main { a_is_held, not_a_record, with_linked_rules, with_rules }
-import ../rules_file
+import ../paths
 import ./machine { all_files, copies_of, lines, make_link, real_path }
 
 test "paths start at the rules file's folder, which may be watched too" with scenarios {
@@ -118,7 +118,7 @@ table Way     | typed: Str         | start: Str {
 }
 
 fn make_ways() {
-  for way in Way.all { write_file(rules_file.path_from(way.start, "D/.keep"), "") }
+  for way in Way.all { write_file(paths.path_from(way.start, "D/.keep"), "") }
   make_link("rules", "conf/deep/same")
   make_link("conf/deep/rules", "link")
   make_link("../rules", "conf/deep/sub/up")
@@ -133,7 +133,7 @@ test "by whichever paths the rules are reached, undo finds the file, and it stay
   rules = "watch D\nsettle 0s\nrule all\nmove O/\{name}"
   with_rules("", [("conf/deep/rules", rules)], () => {
     make_ways()
-    (from, to) = (rules_file.path_from(first.start, "D"), rules_file.path_from(first.start, "O/a"))
+    (from, to) = (paths.path_from(first.start, "D"), paths.path_from(first.start, "O/a"))
     write_file("{from}/a", "a")
     printed = run_command("run {first.typed}").stdout
     expect copies_of("a") == ["{to}/a"]
