@@ -242,8 +242,8 @@ fn Filer.move_on_record(
   move = Move {
     batch: @batch,
     time: Clock.now(),
-    from: @record.spelled(@book.portable(from, last_rule)),
-    to: @record.spelled(@book.portable(to, last_rule)),
+    from: @record.to_recorded(@book.portable(from, last_rule)),
+    to: @record.to_recorded(@book.portable(to, last_rule)),
     titles: route.steps.map(step => @book.rules[step.rule].title),
     likeness: Likeness.of(stamp),
   }

@@ -1,11 +1,15 @@
 // What the record of moves holds, and what it adds up to. Nothing here touches the disk.
-//
-// A relative place here starts at the record's folder (see `Record.spelled`).
 import json { Json }
 import system { FileTime }
 import xxh
 import ./disk { Stamp }
-import ./paths { Place }
+import ./names { Name }
+
+// A place as the record keeps it. A relative `base` starts at the record's own folder, so that it
+// means the same from any current folder, and by any link to the rules. `Record.to_recorded` makes
+// one, and `Record.to_place` says where it is now.
+pub data RecordedPlace { folder: RecordedFolder, name: Name }
+pub data RecordedFolder { base: Text, below: List<Name> = [] }
 
 // What a file is known by once it's been moved. An inode wouldn't survive a copy or a remount.
 pub data Likeness { size: Int, modified: FileTime }
@@ -18,15 +22,15 @@ pub fn Likeness.of(stamp: Stamp) -> Likeness {
 pub data Move {
   batch: Int,
   time: Moment,
-  from: Place,
-  to: Place,
+  from: RecordedPlace,
+  to: RecordedPlace,
   titles: List<Text>,
   likeness: Likeness,
 }
 
 // The file of this move goes to `back`, and is held there. If that's on another disk, the file
 // hides under `tag` once it's been copied.
-pub data Undo { number: Int, back: Place, tag: Size }
+pub data Undo { number: Int, back: RecordedPlace, tag: Size }
 
 // `filing` and `undoing` are written before the file is moved.
 pub type Entry =

@@ -3,7 +3,9 @@ import io
 import system { FsError }
 import tasks
 import ./disk { Stamp }
-import ./history { Ending, Entry, History, Likeness, Undo, Unrecognized }
+import ./history {
+  Ending, Entry, History, Likeness, RecordedFolder, RecordedPlace, Undo, Unrecognized,
+}
 import ./names
 import ./paths { Folder, Place }
 
@@ -43,18 +45,23 @@ fn place_beside(folder: Str, name: Str) -> Place {
   Place { folder: Folder { base: folder }, name: ".{name}.moves" }
 }
 
-// Spells a portable place for the history, where it has to mean the same by any link.
-pub fn Record.spelled(self, place: Place) -> Place {
+// Takes a portable place.
+pub fn Record.to_recorded(self, place: Place) -> RecordedPlace {
   claim result.name == place.name
 
-  paths.located(@way_to_start, place)
+  base = paths.path_from(@way_to_start, place.folder.base)
+  RecordedPlace { folder: RecordedFolder { base, below: place.folder.below }, name: place.name }
 }
 
-// Spells a place in the history as a run would from the current folder.
-pub fn Record.located(self, place: Place) -> Place {
-  base = paths.path_below(@way_to_start, place.folder.base)
-    else return paths.located(@place.folder.base, place)
-  paths.located(@start, Place { ..place, folder: Folder { ..place.folder, base } })
+// Spells a recorded place as a run would from the current folder.
+pub fn Record.to_place(self, recorded: RecordedPlace) -> Place {
+  RecordedFolder { base, below } = recorded.folder
+  path = match paths.path_below(@way_to_start, base) {
+    some(from_start) => paths.path_from(@start, from_start)
+    none => paths.path_from(@place.folder.base, base)
+  }
+
+  Place { folder: Folder { base: path, below }, name: recorded.name }
 }
 
 // Returns the number of the move whose undoing holds the file that's at `place`.
@@ -65,8 +72,8 @@ pub fn Record.hold_on(self, place: Place, stamp: Stamp) -> Int? {
 // Returns whether the file that an undo was for is at the place that it was to go back to.
 pub fn Record.is_back(self, undo: Undo) -> Bool { @is_at(undo.number, undo.back) }
 
-fn Record.is_at(self, number: Int, place: Place) -> Bool {
-  stamp = disk.stamp_at(@located(place)) else return false
+fn Record.is_at(self, number: Int, recorded: RecordedPlace) -> Bool {
+  stamp = disk.stamp_at(@to_place(recorded)) else return false
   Likeness.of(stamp) == @history.moves[number - 1].likeness
 }
 
@@ -90,7 +97,7 @@ pub fn Record.is_undone(self, number: Int) -> Bool {
 fn Record.holds_at(self, place: Place, likeness: Likeness) -> List<Undo> {
   var found = List<Undo>()
   for undo in @history.holds_on(place.name, likeness) {
-    folder = @located(undo.back).folder
+    folder = @to_place(undo.back).folder
     if folder == place.folder or disk.identity(folder) == disk.identity(place.folder) {
       found.push(undo)
     }

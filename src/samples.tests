@@ -1,8 +1,7 @@
 // Values that the tests of several modules use.
 import system { FileTime }
 import time
-import ./history { Likeness, Move }
-import ./paths { Folder, Place }
+import ./history { Likeness, Move, RecordedFolder, RecordedPlace }
 import ./pattern { Spelling }
 import ./rules { File }
 
@@ -16,8 +15,8 @@ pub fn sample_move(name: Str, batch: Int = 0) -> Move {
   Move {
     batch,
     time: Moment.epoch(),
-    from: Place { folder: Folder { base: "in" }, name },
-    to: Place { folder: Folder { base: "out", below: [name] }, name },
+    from: RecordedPlace { folder: RecordedFolder { base: "in" }, name },
+    to: RecordedPlace { folder: RecordedFolder { base: "out", below: [name] }, name },
     titles: ["all"],
     likeness: Likeness { size: 1, modified: FileTime.from_seconds(-1, 5) },
   }

@@ -2,7 +2,7 @@
 import io
 import tasks
 import ./disk { Readiness }
-import ./history { Likeness, Move, Undo }
+import ./history { Likeness, Move, RecordedPlace, Undo }
 import ./paths { Place }
 import ./planner { Planner, max_attempts }
 import ./record { Record, Turn }
@@ -24,7 +24,9 @@ pub fn undo(edit record: Record, numbers: [Int], report: fn(Int, Str, Verdict)) 
       some(Verdict.failed(e))
     }
 
-    if result is some(verdict) { report(number, record.located(moves[at].to).text(), verdict) }
+    if result is some(verdict) {
+      report(number, record.to_place(moves[at].to).text(), verdict)
+    }
   }
 }
 
@@ -47,8 +49,8 @@ fn move_back(edit record: Record, edit plans: Planner, number: Int, move: Move) 
     any Record.is_undone(read, asked) returned false {
       asked == number
         and read.history.moves.get(number - 1) == move
-        and from == read.located(move.to)
-        and to.folder == read.located(move.from).folder
+        and from == read.to_place(move.to)
+        and to.folder == read.to_place(move.from).folder
     }
       and disk.stamp_at(from) returned stamp
       and (stamp.size, stamp.modified) == (move.likeness.size, move.likeness.modified)
@@ -59,7 +61,7 @@ fn move_back(edit record: Record, edit plans: Planner, number: Int, move: Move) 
     Turn.withdraw never called
       and last Record.write(_, _, written) returned _
       and written is :undoing(undo)
-      and undo == Undo { number, back: Place { ..move.from, name: to.name }, tag }
+      and undo == Undo { number, back: RecordedPlace { ..move.from, name: to.name }, tag }
   }
 
   claim before Turn.withdraw(_) { disk.move never returned :ready }
@@ -70,14 +72,14 @@ fn move_back(edit record: Record, edit plans: Planner, number: Int, move: Move) 
   var turn = record.take_turn()
   if record.history.moves.get(number - 1) != move { fail record.error(:changed) }
   if record.is_undone(number) { return none }
-  from = record.located(move.to)
+  from = record.to_place(move.to)
   stamp = disk.stamp_at(from) else return if disk.exists(from) { :changed } else { :gone }
   if Likeness.of(stamp) != move.likeness { return :changed }
 
   // `disk.move` looks again, but by then it has made the folder.
   if refusal(disk.readiness(edit plans.lookout, from, stamp)) is some(verdict) { return verdict }
-  to = plans.free_place(record.located(move.from))
-  back = Place { ..move.from, name: to.name }
+  to = plans.free_place(record.to_place(move.from))
+  back = RecordedPlace { ..move.from, name: to.name }
   tag = disk.random_tag()
   record.end_lapsed_holds(edit turn, to, move.likeness)
   record.write(edit turn, :undoing(Undo { number, back, tag }))
@@ -113,7 +115,7 @@ pub fn recover(edit record: Record, report: fn(Str, Outcome)) {
 
   for undo in record.history.cut_off + record.history.begun.values() {
     move = record.history.moves.get(undo.number - 1) else return  // The record has been replaced.
-    home = record.located(move.to)
+    home = record.to_place(move.to)
     {
       disk.bring_back_to(home, undo.tag)
       record_ending(edit record, undo)
@@ -130,8 +132,8 @@ fn record_ending(edit record: Record, undo: Undo) {
   var turn = record.take_turn()
   if record.history.begun.has(undo.tag) and record.found_ending(undo) is some(ending) {
     // Its rename may not have reached the disk, and a power cut mustn't make this untrue.
-    disk.sync_name(record.located(undo.back))
-    disk.sync_name(record.located(record.history.moves[undo.number - 1].to))
+    disk.sync_name(record.to_place(undo.back))
+    disk.sync_name(record.to_place(record.history.moves[undo.number - 1].to))
     record.write(edit turn, :ended(undo.tag, ending))
   }
 }
@@ -147,7 +149,9 @@ pub fn release(edit record: Record, numbers: Set<Int>?) -> List<Place> {
   record.write(edit turn, :released(holds))
 
   // A file that can't be examined may well be there.
-  holds.filter(undo => record.is_back(undo) catch _ { true }).map(undo => record.located(undo.back))
+  holds
+    .filter(undo => record.is_back(undo) catch _ { true })
+    .map(undo => record.to_place(undo.back))
 }
 
 fn chosen_holds(record: Record, numbers: Set<Int>?) -> List<Undo> {

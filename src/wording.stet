@@ -74,7 +74,7 @@ pub fn undo_line(number: Int, path: Str, verdict: Verdict) -> Text {
 }
 
 pub fn recorded_line(record: Record, move: Move) -> Text {
-  move_line(record.located(move.from).text(), record.located(move.to).text(), move.titles)
+  move_line(record.to_place(move.from).text(), record.to_place(move.to).text(), move.titles)
 }
 
 fn move_line(from: Str, to: Str, rule_titles: [Text]) -> Text {
