@@ -12,6 +12,7 @@
 import time
 import ./generic_names { TooManyNames, generic_names, max_names }
 import ./partial
+import ./paths { Base }
 import ./pattern { Pattern, Spelling }
 import ./rules { File, Range, Rule, Signature }
 import ./rules_file { RuleBook }
@@ -117,7 +118,7 @@ fn heed(edit heeded: List<Pattern>, patterns: [Pattern], name: Spelling) {
 }
 
 // No rule tests a file's date, so any will do here.
-fn blank_file(folder: Str, name: Spelling) -> File {
+fn blank_file(folder: Base, name: Spelling) -> File {
   date = time.date(Moment.epoch())
   File { folder, name, size: 0, age: 0, date, opening: [] }
 }

@@ -97,6 +97,9 @@ type Bound = u8 where it <= 2
 type Symbols = List<Symbol> where 1 <= it.size <= 3
 type Bytes = List<Byte> where 1 <= it.size <= 2
 
+const folder_a = Base { path: "a" }
+const folder_b = Base { path: "b" }
+
 data Sketch {
   only_in_a: Bool,
   name: Symbols?,
@@ -115,7 +118,7 @@ fn patterns_of(choices: [Symbols?]) -> List<Pattern> {
 
 fn Sketch.rule(self) -> Rule {
   var rule = Rule { title: "r", line: 1, patterns: patterns_of([@name, @other_name]) }
-  if @only_in_a { rule.folders.push("a") }
+  if @only_in_a { rule.folders.push(folder_a) }
   if @opening is some(bytes) {
     rule.signatures.push(Signature {
       bytes: bytes.map(b => if b is :wild { none } else { u8(Int(b)) }),
@@ -152,7 +155,7 @@ test "a rule with exceptions is called beaten only if it wins no file, or has a 
 }
 
 fn expect_right_verdicts(all: [Rule]) {
-  book = RuleBook { watched: ["a", "b"], rules: all }
+  book = RuleBook { watched: [folder_a, folder_b], rules: all }
   verdicts = List.filled_by(all.size, position => judge(book, position))
   for position, verdict in verdicts {
     expect verdict is not :undecided
@@ -168,7 +171,7 @@ fn expect_right_verdicts(all: [Rule]) {
   for name in words("abc", 4)[1..] {
     var file = sample_file(name.utf8_lossy())
     for contents in all_contents {
-      for (folder, age) in [("a", 0), ("a", 1), ("b", 0), ("b", 1)] {
+      for (folder, age) in [(folder_a, 0), (folder_a, 1), (folder_b, 0), (folder_b, 1)] {
         file = File { ..file, folder, age, size: contents.size, opening: contents }
         for position, verdict in verdicts {
           if not book.rules[position].matches(file) { continue }
@@ -208,7 +211,7 @@ test "rules with exceptions are judged exactly" (sketches: [(Symbols?, Symbols, 
     exceptions: patterns_of([exception, other]),
   })
 
-  book = RuleBook { watched: ["a"], rules: all }
+  book = RuleBook { watched: [folder_a], rules: all }
   files = words("abc", 6)[1..].map(name => sample_file(name.utf8_lossy()))
   for position, rule in all {
     matched = files.filter(file => rule.matches(file))

@@ -22,13 +22,15 @@ pub data Entry { place: Place, kind: Kind }
 
 // The owner's part of a path may follow any link. The rest can't leave that folder, even by a link.
 fn folder_path(folder: Folder) -> Path {
-  base = system.any_path(folder.base)
+  base = system.any_path(folder.base.text())
   if folder.below.is_empty() { return base }
   base.inside(folder.below.join("/")) else panic("names stay inside their folder")
 }
 
-pub fn path(place: Place) -> Path {
-  folder_path(place.folder).inside(place.name) else panic("a name stays inside its folder")
+pub fn path(place: Place) -> Path { path_in(folder_path(place.folder), place.name) }
+
+fn path_in(folder: Path, name: Str) -> Path {
+  folder.inside(name) else panic("a name stays inside its folder")
 }
 
 fn stamp_of(found: unix.Metadata) -> Stamp? {
@@ -48,16 +50,17 @@ pub fn stamp_at(place: Place) -> Stamp? {
 }
 
 // Returns none if nothing is there.
-fn kind_at(place: Place) -> Kind? {
-  found = file_details.metadata(path(place), follow: false) catch e { return :unknown(e) }
+fn kind_at(at: Path) -> Kind? {
+  found = file_details.metadata(at, follow: false) catch e { return :unknown(e) }
   if stamp_of(try found) is some(stamp) { :file(stamp) } else { :not_a_file }
 }
 
 pub fn list(folder: Folder) -> List<Entry> {
   var entries = List<Entry>()
-  for name in io.list_names(folder_path(folder)) {
-    place = Place { folder, name }
-    if kind_at(place) is some(kind) { entries.push(Entry { place, kind }) }
+  listed = folder_path(folder)
+  for name in io.list_names(listed) {
+    kind = kind_at(path_in(listed, name)) else continue
+    entries.push(Entry { place: Place { folder, name }, kind })
   }
 
   entries
@@ -91,8 +94,9 @@ pub fn identity(folder: Folder) -> Identity {
   if folder.below.is_empty() and io.stat_no_follow(folder_path(folder))?.kind is some(:link) {
     // This ends, since `stat` fails for links that go round in a circle.
     target = system.decode_file_name(file_details.link_target(folder_path(folder)))
-    base = if target.starts_with("/") { target } else { paths.joined(above.base, target) }
-    return identity(Folder { base })
+    return identity(
+      Folder.at(if target.starts_with("/") { target } else { paths.joined(above.text(), target) })
+    )
   }
 
   var nearest = identity(above)
@@ -114,8 +118,8 @@ pub fn follow_links(folder: Str, name: Str) -> (Text, Text) {
   // This ends, since `stat` fails for links that go round in a circle.
   if io.stat(link) is some(found) and found.kind is not :file { return (folder, name) }
   target = path_from(folder, system.decode_file_name(file_details.link_target(link)))
-  (above, last) = Folder { base: target }.parent_and_name() else fail io.error(link, :is_folder)
-  follow_links(above.base, last)
+  (above, last) = Folder.at(target).parent_and_name() else fail io.error(link, :is_folder)
+  follow_links(above.text(), last)
 }
 
 // Returns a relative path from one folder to another. It has no links in it, so each `..` is true.
@@ -153,15 +157,16 @@ pub fn has_gone(place: Place) -> Bool {
 // folder may be unreadable, or on a disk that ignores case.
 pub fn find_companion(edit lookout: Lookout, place: Place) -> Text? {
   claim if succeeds and result is none {
-    any Lookout.companion(_, folder, name) returned none {
-      identical(folder, folder_path(place.folder)) and name == place.name
+    any Lookout.companion(_, listed, name) returned none {
+      identical(listed, folder_path(place.folder)) and name == place.name
     }
   }
 
-  if lookout.companion(folder_path(place.folder), place.name) is some(name) { return name }
+  folder = folder_path(place.folder)
+  if lookout.companion(folder, place.name) is some(name) { return name }
   for ending in partial.endings {
     name = place.name + ending
-    if not names.is_too_long(name) and exists(Place { ..place, name }) { return name }
+    if not names.is_too_long(name) and io.exists(path_in(folder, name)) { return name }
   }
 
   none

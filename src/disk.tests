@@ -4,7 +4,7 @@ import tasks
 import unix { FakeWatch }
 import ./names { Name }
 
-const source = Place { folder: Folder { base: "in" }, name: "a" }
+const source = Place { folder: Folder.at("in"), name: "a" }
 
 // The folder usb is on another disk.
 fn two_disks() -> FakeDisk {
@@ -25,7 +25,7 @@ fn try_move(from: Place, stamp: Stamp, to: Place) -> Readiness {
 }
 
 fn place(base: Str, name: Name, below: List<Name> = []) -> Place {
-  Place { folder: Folder { base, below }, name }
+  Place { folder: Folder { ..Folder.at(base), below }, name }
 }
 
 test "a move makes its folders and keeps the file's time, on either disk" {

@@ -13,7 +13,7 @@ pub fn explain(book: RuleBook, local: Zone, record: Record, report: fn(Str, Outc
   var plans = Planner.new(book)
   for folder in book.watched {
     sightings = survey.look_in(folder) catch e {
-      report(folder, :failed(e))
+      report(folder.text(), :failed(e))
       continue
     }
 

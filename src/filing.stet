@@ -5,7 +5,7 @@ import zone { Zone }
 import ./disk { Readiness, Stamp }
 import ./hiding
 import ./history { Likeness, Move }
-import ./paths { Place }
+import ./paths { Base, Place }
 import ./planner { Planner, max_attempts }
 import ./record { Record, Turn }
 import ./route { Route, never_goes_back }
@@ -81,7 +81,9 @@ fn Filer.look(edit self, report: fn(Str, Outcome)) -> List<Sighting> {
 
   var sightings = List<Sighting>(), stamps = Map<Text, Stamp>()
   for folder in @book.watched {
-    sightings.append(recover_and_look_in(folder, report)) catch e { report(folder, :failed(e)) }
+    sightings.append(recover_and_look_in(folder, report)) catch e {
+      report(folder.text(), :failed(e))
+    }
   }
 
   // An undo is recorded before its file arrives, so this knows of any that were just listed.
@@ -100,7 +102,7 @@ fn Filer.look(edit self, report: fn(Str, Outcome)) -> List<Sighting> {
 }
 
 // Lists a folder, once it has brought back any file that a crash left hidden there.
-fn recover_and_look_in(folder: Str, report: fn(Str, Outcome)) -> List<Sighting> {
+fn recover_and_look_in(folder: Base, report: fn(Str, Outcome)) -> List<Sighting> {
   sightings = survey.look_in(folder)
   left = sightings.filter(sighting => hiding.unmarked(sighting.place.name) is not none)
   if left.is_empty() { return sightings }
@@ -154,7 +156,7 @@ fn Filer.file(edit self, edit plans: Planner, place: Place, stamp: Stamp) -> Out
   // That route was planned for this file, by the owner's rules.
   claim before Planner.plan(_, book, file) {
     book == (old @book)
-      and file.folder == place.folder.text()
+      and file.folder == place.folder.as_base()
       and file.name.text == place.name
       and file.size == stamp.size
       and last disk.read_opening(place, rules.opening_size(book.rules)) returned file.opening
@@ -238,12 +240,11 @@ fn Filer.move_on_record(
 
   entry = route.steps.first_where(step => step.to.folder == to.folder)
     else panic("some step leads to the destination")
-  last_rule = route.steps[route.steps.size - 1].rule
   move = Move {
     batch: @batch,
     time: Clock.now(),
-    from: @record.to_recorded(@book.portable(from, last_rule)),
-    to: @record.to_recorded(@book.portable(to, last_rule)),
+    from: @record.to_recorded(from),
+    to: @record.to_recorded(to),
     titles: route.steps.map(step => @book.rules[step.rule].title),
     likeness: Likeness.of(stamp),
   }

@@ -6,10 +6,10 @@ test "a hiding place is out of sight, fits, and gives back the file's name" (
   padding: u8,
   tag: Size,
 ) {
-  home = Place { folder: Folder { base: "in" }, name: start + "x".repeat(padding) }
+  home = Place { folder: Folder.at("in"), name: start + "x".repeat(padding) }
   if names.is_hidden(home.name) or names.is_too_long(home.name) { return }  // It's never moved.
   place = place_for(home, tag)
-  expect place.folder.base == "in" and not names.is_too_long(place.name)
+  expect place.folder.base == home.folder.base and not names.is_too_long(place.name)
   match place.folder.below {
     [] => expect names.is_hidden(place.name) and unmarked(place.name) == home.name
     [folder] =>

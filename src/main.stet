@@ -124,13 +124,14 @@ fn load(file: cli.File) -> (RuleBook, List<Warning>) {
   folder = paths.split_last(file.text()).0
   home = settings.text("HOME").map(setting => "{setting}")
   text = io.read_text(file.path())
+
+  // The parser can't ask the disk which of the rules' full paths lead to their own folder.
   aliases = rules_file.full_folders(text, home).filter(full => disk.is_same_folder(full, folder))
   book = rules_file.parse(text, Origin { folder, home, aliases })
-  portable = rules_file.parse(text, Origin { folder: ".", home, aliases })
 
   // `check` works without a time zone, and the commands that need one report it.
   local = zone.local(system.time_zone()) catch UnknownZone(_) { Zone.new_utc() }
-  (book, wording.warnings(portable, folder, Clock.now(), local))
+  (book, wording.warnings(book, Clock.now(), local))
 }
 
 fn load_and_warn(file: cli.File) -> RuleBook {

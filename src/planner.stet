@@ -4,7 +4,7 @@ import ./disk { Identity, Stamp }
 import ./lookout { Lookout }
 import ./names
 import ./partial
-import ./paths { Folder, Place }
+import ./paths { Base, Folder, Place }
 import ./pattern { Spelling }
 import ./route { Route }
 import ./rules { File }
@@ -17,7 +17,7 @@ pub const max_attempts = 5
 // What's remembered during one pass over the folders.
 pub type Planner {
   pub lookout: Lookout = Lookout.new(),
-  watched: List<Text>,
+  watched: List<Base>,
   // For each place that was asked for, the first number that isn't known to be taken.
   next_number: Map<Text, Int> = Map(),
   // For each numbered place that was found taken, the places that were asked for, and its number.
@@ -34,8 +34,8 @@ pub fn Planner.new(book: RuleBook) -> Planner {
   var seen = Map<Identity, Text>()
   for base in book.watched {
     identity = watched_identity(base) else continue
-    if seen.get(identity) is some(first) { fail WatchedTwice { first, second: base } }
-    seen[identity] = base
+    if seen.get(identity) is some(first) { fail WatchedTwice { first, second: base.text() } }
+    seen[identity] = base.text()
   }
 
   Planner { watched: book.watched }
@@ -45,18 +45,18 @@ pub fn Planner.new(book: RuleBook) -> Planner {
 pub fn Planner.without_rules() -> Planner { Planner { watched: [] } }
 
 // A folder that can't be reached is reported when it's listed.
-fn watched_identity(base: Str) -> Identity? {
+fn watched_identity(base: Base) -> Identity? {
   some(disk.identity(Folder { base })) catch _ { none }
 }
 
 // Gathers what the rules can ask about. A file that's dated in the future has an age of 0.
 pub fn describe(place: Place, stamp: Stamp, opening: List<u8>?, now: Moment, local: Zone) -> File {
-  claim result.folder == place.folder.text() and result.name == Spelling.of(place.name)
+  claim result.folder == place.folder.as_base() and result.name == Spelling.of(place.name)
   claim result.size == stamp.size and result.opening == opening
 
   modified = stamp.modified.moment()
   File {
-    folder: place.folder.text(),
+    folder: place.folder.as_base(),
     name: Spelling.of(place.name),
     size: stamp.size,
     age: max((now - modified).seconds(), 0),
@@ -188,10 +188,11 @@ spec fn is_made_from(name: Str, wished: Str) -> Bool {
 
 // Spells a watched folder as its `watch` line does.
 fn Planner.respelled(self, folder: Folder) -> Folder {
+  path = folder.text()
   loop {
     identity = disk.identity(folder)
     for base in @watched {
-      if watched_identity(base) == identity { return Folder { base } }
+      if base.text() == path or watched_identity(base) == identity { return Folder { base } }
     }
 
     // Making a folder changes its identity, and that may have happened between those looks.

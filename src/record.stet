@@ -7,7 +7,7 @@ import ./history {
   Ending, Entry, History, Likeness, RecordedFolder, RecordedPlace, Undo, Unrecognized,
 }
 import ./names
-import ./paths { Folder, Place }
+import ./paths { Base, Folder, Place }
 
 // A move holds the record's lock for as long as its copy takes, and a reader needn't wait for that.
 const reader_wait = 1s
@@ -35,33 +35,34 @@ pub fn Record.open(folder: Str, name: Str) -> Record {
     place = place_beside(real_folder, real_name)
   }
 
-  way_to_start = disk.way_between(place.folder.base, start)
+  way_to_start = disk.way_between(place.folder.text(), start)
   var record = Record { place, start, way_to_start }
   record.catch_up()
   record
 }
 
 fn place_beside(folder: Str, name: Str) -> Place {
-  Place { folder: Folder { base: folder }, name: ".{name}.moves" }
+  Place { folder: Folder.at(folder), name: ".{name}.moves" }
 }
 
-// Takes a portable place.
+// Takes a place that the rules name, so that its `start` is their folder if it has one.
 pub fn Record.to_recorded(self, place: Place) -> RecordedPlace {
-  claim result.name == place.name
+  claim result.name == place.name and result.folder.below == place.folder.below
 
-  base = paths.path_from(@way_to_start, place.folder.base)
+  base = paths.path_from(@way_to_start, place.folder.base.path)
   RecordedPlace { folder: RecordedFolder { base, below: place.folder.below }, name: place.name }
 }
 
 // Spells a recorded place as a run would from the current folder.
 pub fn Record.to_place(self, recorded: RecordedPlace) -> Place {
-  RecordedFolder { base, below } = recorded.folder
-  path = match paths.path_below(@way_to_start, base) {
-    some(from_start) => paths.path_from(@start, from_start)
-    none => paths.path_from(@place.folder.base, base)
+  claim result.name == recorded.name and result.folder.below == recorded.folder.below
+
+  base = match paths.path_below(@way_to_start, recorded.folder.base) {
+    some(path) => Base.of(@start, path)
+    none => Base.of(@place.folder.text(), recorded.folder.base)
   }
 
-  Place { folder: Folder { base: path, below }, name: recorded.name }
+  Place { folder: Folder { base, below: recorded.folder.below }, name: recorded.name }
 }
 
 // Returns the number of the move whose undoing holds the file that's at `place`.
@@ -98,7 +99,8 @@ fn Record.holds_at(self, place: Place, likeness: Likeness) -> List<Undo> {
   var found = List<Undo>()
   for undo in @history.holds_on(place.name, likeness) {
     folder = @to_place(undo.back).folder
-    if folder == place.folder or disk.identity(folder) == disk.identity(place.folder) {
+    if folder.text() == place.folder.text()
+        or disk.identity(folder) == disk.identity(place.folder) {
       found.push(undo)
     }
   }

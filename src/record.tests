@@ -1,6 +1,8 @@
 import file_details
 import system { Disks, FakeDisk }
-import ./samples { sample_move }
+import ./rules
+import ./rules_file
+import ./samples { sample_file, sample_move }
 
 with Fs, Disk, Disks, FileInfo, FileControl = FakeDisk.new()
 
@@ -96,4 +98,23 @@ test "a folder at the record's name is left alone, and a link there isn't follow
   expect opened() fails NotARecord { .. }
   expect record.file("a") fails NotARecord { .. }
   expect not io.exists("elsewhere")
+}
+
+// Returns where the one rule takes a file from the one watched folder, if the rules are in
+// `folder`.
+fn ends_of_move(text: Str, folder: Str) -> List<Place> {
+  book = rules_file.parse(text, rules_file.Origin { folder, home: "/home/ann" })
+  file = rules.File { ..sample_file("a.txt"), folder: book.watched[0] }
+  to = book.rules[0].place_for(file) else panic("it moves")
+  [Place { folder: Folder { base: file.folder }, name: "a.txt" }, to]
+}
+
+test "a recorded place is spelled as the rules would spell it from any other folder" {
+  watched = each("in", ".", "./~", "../in/", "~/in", "/home/ann/in")
+  action = each("move out", `move in/{ext}`, `move {ext}`, "move ~", "move /", "rename b")
+  text = "watch {watched}\nrule all\n{action}"
+  (then, now) = (each(".", "conf/", "/home/ann/"), each(".", "../", "/", "/home/ann/"))
+  (writer, reader) = (Record.open(then, "rules"), Record.open(now, "rules"))
+  expect ends_of_move(text, then).map(place => reader.to_place(writer.to_recorded(place)))
+    == ends_of_move(text, now)
 }

@@ -95,10 +95,13 @@ pub fn follow<E>(book: RuleBook, file: File, land: fn(Place) -> Place fails E) -
 
     wish = asked else return Route { steps, end: :kept(rule) }
     to = land(wish)
-    next = File { ..here, folder: to.folder.text(), name: Spelling.of(to.name) }
-    if is_same_place(here, next) { return Route { steps, end: :in_place(rule) } }
+    next = File { ..here, folder: to.folder.as_base(), name: Spelling.of(to.name) }
+    changes_folder = not is_same_folder(here, next)
+    if not changes_folder and here.name.text == next.name.text {
+      return Route { steps, end: :in_place(rule) }
+    }
 
-    goes_back = steps.any(step => is_return(step.file, here, next))
+    goes_back = steps.any(step => is_return(step.file, next, changes_folder))
     steps.push(Step { file: here, rule, wish, to })
     if goes_back { return Route { steps, end: :back_and_forth } }
     if not is_in_sight(book, next) { return Route { steps, end: :out_of_sight } }
@@ -109,12 +112,12 @@ pub fn follow<E>(book: RuleBook, file: File, land: fn(Place) -> Place fails E) -
 }
 
 pub spec fn is_at(file: File, place: Place) -> Bool {
-  file.folder == place.folder.text() and file.name.text == place.name
+  file.folder.text() == place.folder.as_base().text() and file.name.text == place.name
 }
 
 // A step changes a file's folder and name, and nothing else that a rule can test.
 spec fn arrived(step: Step) -> File {
-  File { ..step.file, folder: step.to.folder.text(), name: Spelling.of(step.to.name) }
+  File { ..step.file, folder: step.to.folder.as_base(), name: Spelling.of(step.to.name) }
 }
 
 pub spec fn last_seen(file: File, steps: [Step]) -> File {
@@ -133,7 +136,7 @@ spec fn ends_rightly(book: RuleBook, file: File, route: Route) -> Bool {
     :kept(rule) => winner == rule and book.rules[rule].action is :keep
     :in_place(rule) | :bad_name(rule, _) => winner == rule and book.rules[rule].action is :move(_)
     :unreadable(rule) => winner == rule and book.rules[rule].is_blind_to(file)
-    :out_of_sight => not book.watched.has(file.folder)
+    :out_of_sight => (every base in book.watched { base.text() != file.folder.text() })
       or names.is_hidden(file.name.text)
       or partial.is_unfinished(file.name.text)
     :back_and_forth => not never_goes_back(route.steps)
@@ -148,19 +151,21 @@ pub spec fn never_goes_back(steps: [Step]) -> Bool {
 }
 
 spec fn comes_back(earlier: File, step: Step) -> Bool {
+  folder = earlier.folder.text()
   is_at(earlier, step.to)
-    or (step.to.folder.text() == earlier.folder and step.file.folder != earlier.folder)
+    or (arrived(step).folder.text() == folder and step.file.folder.text() != folder)
 }
 
-fn is_same_place(a: File, b: File) -> Bool { a.folder == b.folder and a.name.text == b.name.text }
+fn is_same_folder(a: File, b: File) -> Bool { a.folder.text() == b.folder.text() }
 
-// Returns whether going from `here` to `next` brings a file back to the folder or the name that it
-// had `earlier`.
-fn is_return(earlier: File, here: File, next: File) -> Bool {
-  is_same_place(earlier, next) or (earlier.folder == next.folder and here.folder != next.folder)
+// Returns whether the step to `next` brings a file back to the folder or the name that it had
+// `earlier`.
+fn is_return(earlier: File, next: File, changes_folder: Bool) -> Bool {
+  (changes_folder or earlier.name.text == next.name.text) and is_same_folder(earlier, next)
 }
 
 fn is_in_sight(book: RuleBook, file: File) -> Bool {
   name = file.name.text
-  book.watched.has(file.folder) and not names.is_hidden(name) and not partial.is_unfinished(name)
+  is_watched = book.watched.any(base => base.text() == file.folder.text())
+  is_watched and not names.is_hidden(name) and not partial.is_unfinished(name)
 }

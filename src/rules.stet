@@ -1,13 +1,13 @@
 // The owner's rules, and which of them wins a file. Nothing here touches the disk.
 import time
 import ./names { Name }
-import ./paths { Folder, Place }
+import ./paths { Base, Folder, Place }
 import ./pattern { Pattern, Spelling }
 import ./template { Template }
 
 // All that a rule can know about a file.
 pub data File {
-  folder: Text,  // one of the watched folders
+  folder: Base,  // one of the watched folders
   name: Spelling,
   size: Int,
   age: Int,  // in seconds
@@ -19,7 +19,7 @@ pub data File {
 pub data Rule {
   title: Text,
   line: Int,
-  folders: List<Text> = [],
+  folders: List<Base> = [],
   patterns: List<Pattern> = [],
   exceptions: List<Pattern> = [],  // the names that it leaves out
   size: Range = Range {},
@@ -39,8 +39,7 @@ pub type Action = keep | move(Destination)
 // A file keeps its folder or its name if that's left out.
 pub data Destination { folder: FolderTemplate? = none, name: Template? = none }
 
-// `portable` is `base` as it's spelled from the rules file's own folder.
-pub data FolderTemplate { base: Text, portable: Text, below: List<Template> }
+pub data FolderTemplate { base: Base, below: List<Template> }
 
 pub table Test | keyword: Str {
   folder       | "in"
@@ -157,7 +156,7 @@ pub fn Rule.place_for(self, file: File) -> Place? {
   captures = @patterns.filter_map(pattern => pattern.captures(file.name)).first() else []
   values = template.Values { name: file.name.text, captures, date: file.date }
   folder = match destination.folder {
-    some(FolderTemplate { base, below, .. }) => Folder {
+    some(FolderTemplate { base, below }) => Folder {
       base,
       below: below.map(part => part.fill(values)),
     }

@@ -15,7 +15,7 @@ test "the first rule that matches wins, even if a later one is more exact" {
 test "a file has to pass every test" {
   rule = Rule {
     ..any_file,
-    folders: ["in"],
+    folders: [Base { path: "in" }],
     patterns: [Pattern.of("a*")],
     size: Range { low: 2, high: 4 },
     age: Range { high: 60 },
@@ -33,7 +33,7 @@ test "a file has to pass every test" {
 test "exceptions are tried straight after the name, and a later rule gets what they leave out" {
   rule = Rule {
     ..any_file,
-    folders: ["in"],
+    folders: [Base { path: "in" }],
     patterns: [Pattern.of("a*")],
     exceptions: [Pattern.of("*.iso"), Pattern.of("?é")],
     size: Range { high: 0 },
@@ -54,7 +54,7 @@ test "a file that can't be read is still left out by its name" {
 
 test "a destination is filled from the first pattern that matches" {
   destination = Destination {
-    folder: FolderTemplate { base: "docs", portable: "docs", below: [Template.parse(`{year}`, 1)] },
+    folder: FolderTemplate { base: Base { path: "docs" }, below: [Template.parse(`{year}`, 1)] },
     name: Template.parse(`{1}.{ext}`, 1),
   }
 

@@ -2,15 +2,13 @@
 import codec
 import settings
 import ./names
-import ./paths { Folder, Place, path_from }
+import ./paths { Base, path_from }
 import ./pattern { Pattern }
 import ./rules { Destination, FolderTemplate, Range, Rule, Signature }
 import ./template { InvalidTemplate, Template }
 
 pub data RuleBook {
-  watched: List<Text> = [],
-  // Each watched folder as it's spelled from the rules file's own folder.
-  portable_watched: Map<Text, Text> = Map(),
+  watched: List<Base> = [],
   aliases: List<Text> = [],  // as in Origin
   settle_time: Duration = 5s,
   rules: List<Rule> = [],
@@ -56,44 +54,33 @@ pub fn full_folders(text: Str, home: Text?) -> List<Text> {
   origin = Origin { folder: ".", home }
   written = significant_lines(text)
     .filter(line => line.keyword is "watch" | "in" | "move")
-    .filter_map(line => some(origin.resolve(line.value)) catch _ { none })
+    .filter_map(line => some(origin.resolve(line.value).path) catch _ { none })
   if written.all(path => path.starts_with("/")) { return [] }
 
   var folders = Set<Text>()
   for path in written.filter(path => path.starts_with("/")) {
-    var above: Folder? = Folder { base: path }
-    while above is some(folder) {
-      folders.add(folder.base)
-      above = folder.parent_and_name()?.0
+    var folder = copy path
+    folders.add(folder)
+    while folder != "/" {
+      folder = paths.split_last(folder).0
+      folders.add(folder)
     }
   }
 
   folders.keys()
 }
 
-// Returns the watched folder that a portable path names. A relative path and a full one name the
-// same folder if some way to type the rules file's own path would spell them alike.
-pub fn RuleBook.watched_as(self, path: Str) -> Text? {
-  for folder, portable in @portable_watched {
-    is_alike = @aliases.any(alias => path_from(alias, portable) == path_from(alias, path))
-    if portable == path or is_alike { return folder }
+// Returns the watched folder that this one names, without looking at the disk. A relative path and
+// a full one name the same folder if some way to type the rules file's own path would spell them
+// alike.
+pub fn RuleBook.watched_as(self, written: Base) -> Base? {
+  for folder in @watched {
+    is_alike =
+      @aliases.any(alias => path_from(alias, folder.path) == path_from(alias, written.path))
+    if folder.path == written.path or is_alike { return folder }
   }
 
   none
-}
-
-// Spells a place so that it means the same whatever the current folder is. It's in a watched
-// folder, or else where the rule at position `rule` has sent a file.
-pub fn RuleBook.portable(self, place: Place, rule: Size) -> Place {
-  claim result.name == place.name and result.folder.below == place.folder.below
-
-  if place.folder.below.is_empty() and @portable_watched.get(place.folder.base) is some(base) {
-    return Place { ..place, folder: Folder { base } }
-  }
-
-  :move(Destination { folder: some(folder), .. }) =
-    @rules[rule].action else panic("only a `move` leads out of the watched folders")
-  Place { ..place, folder: Folder { ..place.folder, base: folder.portable } }
 }
 
 // A comment is a line that begins with #, or the rest of a line after a # that stands alone.
@@ -132,10 +119,7 @@ fn RuleBook.set(edit self, line: Line, origin: Origin) {
   match line.keyword {
     "watch" => {
       folder = origin.resolve(line.needed_value())
-      portable = origin.portable(line.value)
-      if @watched_as(portable) is not none { return }
-      @watched.push(folder)
-      @portable_watched[folder] = portable
+      if @watched_as(folder) is none { @watched.push(folder) }
     }
     "settle" => @settle_time = Duration.from_seconds(parse_seconds(line.needed_value()))
     else => fail Invalid { reason: "expected watch, settle or rule, but found {line.keyword}" }
@@ -179,8 +163,8 @@ fn add_test(edit rule: Rule, line: Line, book: RuleBook, origin: Origin) {
   match line.keyword {
     "in" => {
       folder = origin.resolve(line.needed_value())
-      watched = book.watched_as(origin.portable(line.value))
-        else fail Invalid { reason: "no `watch` line names {folder}" }
+      watched = book.watched_as(folder)
+        else fail Invalid { reason: "no `watch` line names {folder.text()}" }
       rule.folders.push(watched)
     }
     "name" => rule.patterns.append(line.patterns())
@@ -232,7 +216,6 @@ fn parse_folder(source: Str, wildcards: Int, origin: Origin) -> FolderTemplate {
   parts = source[base_size..].split('/').filter(part => not part.is_empty())
   FolderTemplate {
     base: origin.resolve(source[..base_size]),
-    portable: origin.portable(source[..base_size]),
     below: parts.map(part => parse_name(part, wildcards)),
   }
 }
@@ -243,14 +226,15 @@ fn parse_name(source: Str, wildcards: Int) -> Template {
 }
 
 // Spells a folder in one way, so that `in ~/Desktop/` refers to `watch ~/Desktop`.
-fn Origin.resolve(self, path: Str) -> Text {
+fn Origin.resolve(self, path: Str) -> Base {
   (first, rest) = path.cut('/')
-  if first != "~" { return path_from(@folder, path) }
-  home = @home else fail Invalid { reason: "~ can't be used, since HOME isn't set" }
-  path_from(".", "{home}/{rest else ""}")
-}
+  if first != "~" {
+    return Base.of(path_from(".", @folder), path_from(".", path))
+  }
 
-fn Origin.portable(self, path: Str) -> Text { Origin { ..self, folder: "." }.resolve(path) }
+  home = @home else fail Invalid { reason: "~ can't be used, since HOME isn't set" }
+  Base { path: path_from(".", "{home}/{rest else ""}") }
+}
 
 // Applies a comparison such as `>= 10MB`.
 fn narrow(edit range: Range, comparison: Str, parse_amount: fn(Str) -> Int fails Invalid) {

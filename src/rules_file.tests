@@ -27,9 +27,10 @@ const every_keyword = """
 
 test "every keyword is read" {
   book = parse(every_keyword, origin)
-  expect book.watched == ["/home/ann/Downloads", "/mnt/scans"] and book.settle_time == 2m
+  expect book.watched.map(base => base.text()) == ["/home/ann/Downloads", "/mnt/scans"]
+    and book.settle_time == 2m
   [bills, empty] = book.rules else panic("there are two rules")
-  expect bills.title == "old bills" and bills.line == 6 and bills.folders == ["/home/ann/Downloads"]
+  expect bills.title == "old bills" and bills.line == 6 and bills.folders == [book.watched[0]]
   expect bills.patterns.map(pattern => pattern.source) == ["bill-*-*.pdf", "Bill #* *"]
   expect bills.exceptions.map(pattern => pattern.source) == ["*-draft.*", "old", "bill-?-*"]
   expect bills.signatures.map(signature => signature.bytes)
@@ -124,24 +125,4 @@ test "any other # is part of its value" {
   value = each("a#b", "a #b", "a\t#b", "a# b", "a #", "#")
   book = parse("watch in\nrule r\nname {value}\nkeep", origin)
   expect book.rules[0].patterns[0].source == value
-}
-
-// Returns where the one rule takes a file from the one watched folder.
-fn ends_of_move(book: RuleBook) -> List<Place> {
-  to = book.rules[0].place_for(sample_file("a.txt", book.watched[0])) else panic("it moves")
-  [Place { folder: Folder { base: book.watched[0] }, name: "a.txt" }, to]
-}
-
-test "a portable place is spelled as the rules would spell it from any other folder" {
-  watched = each("in", ".", "./~", "../in/", "~/in", "/home/ann/in")
-  action = each("move out", `move in/{ext}`, `move {ext}`, "move ~", "move /", "rename b")
-  text = "watch {watched}\nrule all\n{action}"
-  then = parse(text, Origin { ..origin, folder: each(".", "conf/", "/home/ann/") })
-  folder = each(".", "../", "/", "/home/ann/")
-  ends = ends_of_move(then)
-  var expected = ends_of_move(parse(text, Origin { ..origin, folder }))
-
-  // A run spells a watched folder as its `watch` line does.
-  if ends[1].folder == ends[0].folder { expected[1].folder = expected[0].folder }
-  expect ends.map(place => paths.located(folder, then.portable(place, 0))) == expected
 }

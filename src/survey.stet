@@ -3,7 +3,7 @@ import io
 import ./disk { Stamp }
 import ./names
 import ./partial
-import ./paths { Folder, Place }
+import ./paths { Base, Folder, Place }
 import ./route { Route }
 import ./rules { File }
 
@@ -35,7 +35,7 @@ pub fn Outcome.is_problem(self) -> Bool {
 
 pub fn Outcome.is_at_rest(self) -> Bool { self is :routed(_, route) and route.is_at_rest() }
 
-pub fn look_in(folder: Str) -> List<Sighting> {
+pub fn look_in(folder: Base) -> List<Sighting> {
   // No unfinished download is a candidate, and nor is a file that one beside it is waiting for.
   claim if succeeds {
     every sighting in result {

@@ -4,7 +4,7 @@ import ./beaten
 import ./history { Move }
 import ./paths { Folder, Place }
 import ./record { Record }
-import ./route { Route, Step, follow }
+import ./route { Route, follow }
 import ./rules { File, Rule }
 import ./rules_file { RuleBook }
 import ./survey { Hold, Outcome }
@@ -16,9 +16,7 @@ pub data Warning { line: Int, text: Text }
 // Points out each rule that never wins, and each set of rules that's seen to go round in circles.
 // Only one made-up file is followed for each rule, and it's as new as that rule allows. So a real
 // file may find a circle that this misses.
-//
-// `book` is read as from the rules file's own folder, so `folder` only affects what's printed.
-pub fn warnings(book: RuleBook, folder: Str, now: Moment, local: Zone) -> List<Warning> {
+pub fn warnings(book: RuleBook, now: Moment, local: Zone) -> List<Warning> {
   var found = List<Warning>(), circles = Set<List<Size>>()
   for position, rule in book.rules {
     text = match beaten.judge(book, position) {
@@ -33,9 +31,8 @@ pub fn warnings(book: RuleBook, folder: Str, now: Moment, local: Zone) -> List<W
         route = follow(book, example, wish => respelled(book, wish))
         if route.end is not (:back_and_forth | :endless) or circles.has(movers(route)) { continue }
         circles.add(movers(route))
-        path = paths.joined(paths.path_from(folder, example.folder), example.name.text)
-        steps = route.steps.map(step => Step { ..step, to: paths.located(folder, step.to) })
-        "a file such as {path} would stay: {stay_reason(book.rules, path, Route { ..route, steps })}"
+        path = paths.joined(example.folder.text(), example.name.text)
+        "a file such as {path} would stay: {stay_reason(book.rules, path, route)}"
       }
     }
 
@@ -47,7 +44,7 @@ pub fn warnings(book: RuleBook, folder: Str, now: Moment, local: Zone) -> List<W
 
 // Spells a watched folder as its `watch` line does.
 fn respelled(book: RuleBook, wish: Place) -> Place {
-  base = book.watched_as(wish.folder.text()) else return wish
+  base = book.watched_as(wish.folder.as_base()) else return wish
   Place { ..wish, folder: Folder { base } }
 }
 
