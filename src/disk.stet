@@ -18,7 +18,8 @@ pub data Stamp { device: Int, inode: Int, size: Int, modified: FileTime, changed
 
 pub type Kind = file(Stamp) | not_a_file | unknown(io.Error)
 
-pub data Entry { place: Place, kind: Kind }
+// Something that a folder lists.
+pub data Item { place: Place, kind: Kind }
 
 // The owner's part of a path may follow any link. The rest can't leave that folder, even by a link.
 fn folder_path(folder: Folder) -> Path {
@@ -55,15 +56,15 @@ fn kind_at(at: Path) -> Kind? {
   if stamp_of(try found) is some(stamp) { :file(stamp) } else { :not_a_file }
 }
 
-pub fn list(folder: Folder) -> List<Entry> {
-  var entries = List<Entry>()
+pub fn list(folder: Folder) -> List<Item> {
+  var items = List<Item>()
   listed = folder_path(folder)
   for name in io.list_names(listed) {
     kind = kind_at(path_in(listed, name)) else continue
-    entries.push(Entry { place: Place { folder, name }, kind })
+    items.push(Item { place: Place { folder, name }, kind })
   }
 
-  entries
+  items
 }
 
 pub data NoWatchesLeft {}
@@ -172,9 +173,9 @@ pub fn find_companion(edit lookout: Lookout, place: Place) -> Text? {
   none
 }
 
-// Returns axel's record of the file at `place`. This holds a file, but doesn't take a name.
-fn find_record(place: Place) -> Text? {
-  for ending in partial.record_endings {
+// Returns axel's .st file for the file at `place`. That makes a file stay, but doesn't take a name.
+fn find_st_file(place: Place) -> Text? {
+  for ending in partial.st_endings {
     name = place.name + ending
     if not names.is_too_long(name) and is_listed(Place { ..place, name }) { return name }
   }
@@ -182,12 +183,12 @@ fn find_record(place: Place) -> Text? {
   none
 }
 
-// Returns whether this is axel's record of a regular file beside it.
-fn is_record(place: Place) -> Bool {
-  name = partial.recorded_name(place.name) else return false
+// Returns whether this is axel's .st file for a regular file beside it.
+fn is_st_file(place: Place) -> Bool {
+  name = partial.st_subject(place.name) else return false
   if not names.is_name(name) { return false }
-  recorded = Place { ..place, name }
-  stamp_at(recorded) is not none and is_listed(recorded)
+  subject = Place { ..place, name }
+  stamp_at(subject) is not none and is_listed(subject)
 }
 
 // Returns whether there's exactly this name, even on a disk that ignores case.
@@ -225,18 +226,18 @@ pub type Readiness = ready | gone | changed | being_written | unfinished | compa
 
 pub fn readiness(edit lookout: Lookout, place: Place, stamp: Stamp) -> Readiness {
   claim if succeeds and result is :ready {
-    is_record(place) returned false
+    is_st_file(place) returned false
       and find_companion(_, place) returned none
-      and find_record(place) returned none
+      and find_st_file(place) returned none
       and is_being_written(place) returned false
       and last file_details.metadata(asked, false) returned some(found)
       and identical(asked, path(place))
       and stamp_of(found) == stamp
   }
 
-  if is_record(place) { return :unfinished }
+  if is_st_file(place) { return :unfinished }
   if find_companion(edit lookout, place) is some(name) { return :companion(name) }
-  if find_record(place) is some(name) { return :companion(name) }
+  if find_st_file(place) is some(name) { return :companion(name) }
   if is_being_written(place) { return :being_written }
   found = file_details.metadata(path(place), follow: false) else return :gone
   if stamp_of(found) == stamp { :ready } else { :changed }
@@ -371,7 +372,7 @@ spec fn was_read_as(place: Place, sum: u64) -> Bool {
 // set aside.
 spec fn is_staying(from: Place, to: Place) -> Bool {
   last is_still_at(_, home) returned true
-    and (home == from or undo_set_aside(from) returned home)
+    and (home == from or restore(from) returned home)
     and after set_aside(place, _, _) returned _ { place != to or is_still_at returned true }
 }
 
@@ -426,14 +427,14 @@ fn remove_one_of_two(
   hidden = hiding.place_for(from, tag)
   state = hide_if_spare(edit lookout, original, from, stamp, hidden, to, own_copy) catch e {
     // If the copy stayed after a failure, each retry would add another.
-    _ = take_back(to, duplicate, original, undo_set_aside(from, hidden))
+    _ = take_back(to, duplicate, original, restore(from, hidden))
     fail e
   }
 
   if state is some(:ready) {
     _ = take original  // NFS would keep an open file under a hidden name of its own.
     io.remove(path(hidden)) catch e {
-      home = undo_set_aside(from, hidden)
+      home = restore(from, hidden)
       if stamp_at(home) is not none { _ = take_back(to, duplicate, open_original(home), home) }
       fail e
     }
@@ -443,7 +444,7 @@ fn remove_one_of_two(
   }
 
   // If the original has been taken away or replaced, the copy may be all that's left of it.
-  home = undo_set_aside(from, hidden)
+  home = restore(from, hidden)
   if not take_back(to, duplicate, original, home) and not is_still_at(original.file, home) {
     if find_companion(edit lookout, to) is none { return :ready }
     if is_in_place(to, own_copy) { _ = put_back(to, to) }
@@ -503,7 +504,7 @@ fn is_in_place(place: Place, own_copy: Stamp?) -> Bool {
 // found the name free, and would replace the file if it were put back.
 fn companion_of_hidden(edit lookout: Lookout, home: Place) -> Text? {
   if exists(home) { return none }
-  name = find_companion(edit lookout, home) else return find_record(home)
+  name = find_companion(edit lookout, home) else return find_st_file(home)
   if partial.is_for_file_in_place(name) { name } else { none }
 }
 
@@ -535,15 +536,15 @@ fn remove_copy(place: Place, stamp: Stamp, copied: u64, source: io.File, home: P
     if is_spare { io.remove(path(aside)) }
     is_spare
   } catch e {
-    _ = undo_set_aside(place, aside)
+    _ = restore(place, aside)
     fail e
   }
 
-  if not is_removed { _ = undo_set_aside(place, aside) }
+  if not is_removed { _ = restore(place, aside) }
   is_removed
 }
 
-// No other program will use a name that has this in it.
+// Returns a number for a temporary name, which no other program or move will use.
 pub fn random_tag() -> Size { Random.below(1 << 52) }
 
 // Linux can't remove a file only if it's unchanged. So this moves whatever is at `place` to where
@@ -588,9 +589,9 @@ fn intact_checksum(place: Place, stamp: Stamp) -> u64? {
   if stamp_at(place) == now { sum } else { none }
 }
 
-// Returns where the file is now, if there was one. Reading a large file can use up a cleanup's
-// time, so this has its own.
-fn undo_set_aside(place: Place, aside: Place) -> Place {
+// Puts back whatever `set_aside` took from `place`, and returns where that is now. Reading a large
+// file can use up a cleanup's time, so this has its own.
+fn restore(place: Place, aside: Place) -> Place {
   tasks.uncanceled(forever, () => {
     home = if exists(aside) { put_back(aside, place, is_resumable: true) } else { place }
     remove_hiding_folder(place, aside)
@@ -614,11 +615,11 @@ fn is_still_at(file: io.File, place: Place) -> Bool {
   io.stat_no_follow(path(place)) is some(found) and found.is_same_file(file.stat())
 }
 
-// Brings back into sight whatever a move that was cut off has left at this entry of a watched
+// Brings back into sight whatever a move that was cut off has left at this place in a watched
 // folder.
-pub fn bring_back(entry: Place) {
+pub fn bring_back(item: Place) {
   // It leaves the owner's own hidden files alone, and can't replace or remove a file.
-  claim if hiding.unmarked(entry.name) is none {
+  claim if hiding.unmarked(item.name) is none {
     io.rename_new never called and io.remove_folder_if_empty never called
   }
 
@@ -631,24 +632,24 @@ pub fn bring_back(entry: Place) {
     io.remove_folder_if_empty,
   ]
 
-  name = hiding.unmarked(entry.name) else return
+  name = hiding.unmarked(item.name) else return
 
   // A move that's still under way holds this lock.
-  _lock = io.lock("{folder_path(entry.folder)}/")
-  found = io.stat_no_follow(path(entry)) else return
+  _lock = io.lock("{folder_path(item.folder)}/")
+  found = io.stat_no_follow(path(item)) else return
   if not name.is_empty() {
-    _ = put_back(entry, Place { ..entry, name })
+    _ = put_back(item, Place { ..item, name })
     return
   }
 
   if found.kind is not :folder { return }
-  for inner in list(entry.folder.subfolder(entry.name)) {
+  for inner in list(item.folder.subfolder(item.name)) {
     if not names.is_hidden(inner.place.name) {
-      _ = put_back(inner.place, Place { ..entry, name: inner.place.name })
+      _ = put_back(inner.place, Place { ..item, name: inner.place.name })
     }
   }
 
-  _ = io.remove_folder_if_empty(path(entry))
+  _ = io.remove_folder_if_empty(path(item))
 }
 
 // Brings back the file of `home`, if a move that was cut off has left it hidden under this tag.
@@ -665,8 +666,8 @@ pub fn bring_back_to(home: Place, tag: Size) {
   ]
 
   hidden = hiding.place_for(home, tag)
-  entry = if hidden.folder == home.folder { path(hidden) } else { folder_path(hidden.folder) }
-  if not io.exists(entry) { return }
+  item = if hidden.folder == home.folder { path(hidden) } else { folder_path(hidden.folder) }
+  if not io.exists(item) { return }
   _lock = io.lock("{folder_path(home.folder)}/")
   if exists(hidden) { _ = put_back(hidden, home) }
   remove_hiding_folder(home, hidden)

@@ -159,7 +159,7 @@ test "a file with the longest name moves to another disk, or comes back if it ha
   hidden = hiding.place_for(long, 7)
   io.make_folders(folder_path(hidden.folder))
   expect set_aside(long, hidden, stamp) is not none and not exists(long)
-  expect undo_set_aside(long, hidden) == long and io.list_names("in") == [long.name]
+  expect restore(long, hidden) == long and io.list_names("in") == [long.name]
   expect try_move(long, stamp_at(long) else panic("it's back"), place("usb", "a")) == :ready
   expect io.list_names("in").is_empty() and io.read_text("usb/a") == "new"
 }

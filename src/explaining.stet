@@ -8,7 +8,8 @@ import ./rules
 import ./rules_file { RuleBook }
 import ./survey { Outcome }
 
-// Calls `report` with the path and outcome of each entry, and of each folder that can't be listed.
+// Calls `report` with the path and outcome of each item in the folders, and of each folder that
+// can't be listed.
 pub fn explain(book: RuleBook, local: Zone, record: Record, report: fn(Str, Outcome)) {
   var plans = Planner.new(book)
   for folder in book.watched {

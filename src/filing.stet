@@ -18,6 +18,9 @@ import ./undoing
 // A failed move may have been a long copy, so it isn't tried again at once.
 const retry_delay = 5m
 
+// Each pass draws its batch from this many, so that commands needn't agree on one.
+const batch_numbers = 1 << 52
+
 pub type Filer {
   pub readonly book: RuleBook,
   local: Zone,
@@ -50,10 +53,11 @@ fn Filer.wait_to_settle(edit self) -> Bool {
     or tasks.sleep(@book.settle_time) is :woke
 }
 
-// Calls `report` with the path and outcome of each entry, and of each folder that can't be listed.
+// Calls `report` with the path and outcome of each item in the folders, and of each folder that
+// can't be listed.
 pub fn Filer.pass(edit self, report: fn(Str, Outcome)) {
   var plans = Planner.new(@book)
-  @batch = disk.random_tag()
+  @batch = Random.below(batch_numbers)
   sightings = @look(report)
   @handle_all(edit plans, sightings, report)
 }
@@ -238,7 +242,7 @@ fn Filer.move_on_record(
         or disk.has_gone(to) returned true)
   }
 
-  entry = route.steps.first_where(step => step.to.folder == to.folder)
+  arrival = route.steps.first_where(step => step.to.folder == to.folder)
     else panic("some step leads to the destination")
   move = Move {
     batch: @batch,
@@ -252,7 +256,7 @@ fn Filer.move_on_record(
   @record.end_lapsed_holds(edit turn, to, move.likeness)
   @record.write(edit turn, :filing(move))
   tag = disk.random_tag()
-  state = disk.move(edit plans.lookout, from, stamp, to, entry.wish.folder, tag) catch e {
+  state = disk.move(edit plans.lookout, from, stamp, to, arrival.wish.folder, tag) catch e {
     if e.reason is :exists or disk.is_unmoved(from, stamp) or disk.has_gone(to) { turn.withdraw() }
     fail e
   }

@@ -14,7 +14,7 @@ fn book_of(text: Str) -> RuleBook {
 
 fn file_paths() -> List<Text> { Fs.files.keys().filter(path => path != ".rules.moves") }
 
-// Runs these rules, and returns the line for each entry of the folder `in`. `explain` has to have
+// Runs these rules, and returns the line for each item of the folder `in`. `explain` has to have
 // said the same.
 fn run_lines(text: Str) -> List<Text> {
   book = book_of(text)
@@ -219,14 +219,14 @@ test "a .st file pairs with just its exact name, even on a disk that ignores cas
   expect io.list_names("in").is_empty()
 }
 
-test "an entry that can't be examined is reported, and the rest are still filed" {
+test "an item that can't be examined is reported, and the rest are still filed" {
   for name in ["a", "mount"] { Fs.files["in/{name}"] = [] }
   Fs.denied = ["in/mount"]
   expect run_lines("watch in\nrule all\nmove out")
     == [`in/a -> out/a (rule "all")`, `in/mount failed: "in/mount": access is denied`]
 }
 
-test "whichever entries can't be examined, each other one fares the same" (is_denied: [Bool; 6]) {
+test "whichever items can't be examined, each other one fares the same" (is_denied: [Bool; 6]) {
   names = [".hidden", "a", "b", "b.part", "c.part", "z"]
   for name in names { Fs.files["in/{name}"] = [] }
   var expected = List<Text>()

@@ -225,10 +225,10 @@ fn undo(take moves: Record, words: [Text]) -> u8 {
       print(wording.outcome_line([], path, outcome))
     })
 
-    undoing.undo(edit moves, numbers, (number, path, verdict) => {
+    undoing.undo(edit moves, numbers, (number, path, ended) => {
       has_any = true
-      if verdict is not :went_to(_) { exit_code = 1 }
-      print(wording.undo_line(number, path, verdict))
+      if ended is not :went_to(_) { exit_code = 1 }
+      print(wording.undo_line(number, path, ended))
     })
   })
 

@@ -1,7 +1,7 @@
 // Recognizes downloads that haven't finished, by their names.
 
 // What browsers and download tools add to the name of a file that they're still fetching, or of
-// the record that they keep beside it.
+// the note of progress that they keep beside it.
 pub const endings: List<Text> = [
   ".part",
   ".partial",
@@ -67,26 +67,27 @@ pub fn companions(listing: [Text]) -> Map<Text, Text> {
   found
 }
 
-// axel keeps its record of a download under the file's name and .st, but finished files can end so
+// axel notes a download's progress under the file's name and .st, but finished files can end so
 // too. So such a name only counts beside a regular file with exactly the rest of it, and it never
 // keeps a name free. These are all of the ending's cases, so that they can be asked for by name.
-pub const record_endings: List<Text> = [".st", ".ST", ".St", ".sT"]
+pub const st_endings: List<Text> = [".st", ".ST", ".St", ".sT"]
 
-// Returns the name of the file that this would be axel's record of.
-pub fn recorded_name(name: Str) -> Str? {
+// Returns the name of the download that this would be axel's .st file for.
+pub fn st_subject(name: Str) -> Str? {
   dot = try name.find_last('.')
-  if record_endings.has(name[dot..]) { name[..dot] } else { none }
+  if st_endings.has(name[dot..]) { name[..dot] } else { none }
 }
 
-// Given all the names in a folder, returns the record that a regular file of each name would have.
-pub fn records(listing: [Text]) -> Map<Text, Text> {
+// Given all the names in a folder, returns the .st file that a regular file of each name would
+// have.
+pub fn st_files(listing: [Text]) -> Map<Text, Text> {
   claim every name in listing {
-    if recorded_name(name) is some(recorded) { result.has(recorded) }
+    if st_subject(name) is some(subject) { result.has(subject) }
   }
 
   var found = Map<Text, Text>()
   for name in listing {
-    if recorded_name(name) is some(recorded) { found[recorded] = name }
+    if st_subject(name) is some(subject) { found[subject] = name }
   }
 
   found

@@ -108,16 +108,15 @@ pub fn Planner.pretend(edit self, from: Place, to: Place) {
   }
 }
 
-// Returns why a file would be held, if a pretended move has made it one of a file and axel's
-// record.
+// Returns why a file would be held, if a pretended move has made it one of a file and its .st file.
 pub fn Planner.pretended_hold(self, place: Place) -> Hold? {
   if @arrivals.is_empty() { return none }
   folder = disk.identity(place.folder)
-  if partial.recorded_name(place.name) is some(name) and @arrivals.has(below(folder, name)) {
+  if partial.st_subject(place.name) is some(name) and @arrivals.has(below(folder, name)) {
     return :unfinished
   }
 
-  for ending in partial.record_endings {
+  for ending in partial.st_endings {
     name = place.name + ending
     if @pretended.get(below(folder, name)) == true { return :companion(name) }
   }

@@ -47,65 +47,64 @@ pub fn look_in(folder: Base) -> List<Sighting> {
     }
   }
 
-  // Nor is either one of a regular file and axel's record of it.
+  // Nor is either one of a regular file and its .st file.
   claim if succeeds {
     every sighting in result {
       if sighting.standing is :candidate(_) {
         every other in result {
-          partial.recorded_name(other.place.name) != sighting.place.name
-            and (partial.recorded_name(sighting.place.name) != other.place.name
+          partial.st_subject(other.place.name) != sighting.place.name
+            and (partial.st_subject(sighting.place.name) != other.place.name
               or other.standing is :held(:not_a_file))
         }
       }
     }
   }
 
-  entries = disk.list(Folder { base: folder })
-  listing = entries.map(entry => entry.place.name)
+  items = disk.list(Folder { base: folder })
+  listing = items.map(item => item.place.name)
   beside = Neighbors {
     companions: partial.companions(listing),
-    records: partial.records(listing),
-    files: file_names(entries),
+    st_files: partial.st_files(listing),
+    files: file_names(items),
   }
 
-  entries.map(entry => Sighting { place: entry.place, standing: standing(entry, beside) })
+  items.map(item => Sighting { place: item.place, standing: standing(item, beside) })
 }
 
 // What the rest of a folder says about each of its names.
-type Neighbors { companions: Map<Text, Text>, records: Map<Text, Text>, files: Set<Text> }
+type Neighbors { companions: Map<Text, Text>, st_files: Map<Text, Text>, files: Set<Text> }
 
-// An entry that can't be examined may be a regular file, so it counts as one.
-fn file_names(entries: [disk.Entry]) -> Set<Text> {
-  claim every entry in entries { entry.kind is :not_a_file or result.has(entry.place.name) }
+// An item that can't be examined may be a regular file, so it counts as one.
+fn file_names(items: [disk.Item]) -> Set<Text> {
+  claim every item in items { item.kind is :not_a_file or result.has(item.place.name) }
 
   var files = Set<Text>()
-  for entry in entries {
-    if entry.kind is not :not_a_file { files.add(entry.place.name) }
+  for item in items {
+    if item.kind is not :not_a_file { files.add(item.place.name) }
   }
 
   files
 }
 
 fn Neighbors.is_unfinished(self, name: Str) -> Bool {
-  partial.is_unfinished(name)
-    or (partial.recorded_name(name) is some(recorded) and @files.has(recorded))
+  partial.is_unfinished(name) or (partial.st_subject(name) is some(subject) and @files.has(subject))
 }
 
-fn standing(entry: disk.Entry, beside: Neighbors) -> Standing {
-  claim if beside.is_unfinished(entry.place.name)
-      or beside.companions.has(entry.place.name)
-      or beside.records.has(entry.place.name) {
+fn standing(item: disk.Item, beside: Neighbors) -> Standing {
+  claim if beside.is_unfinished(item.place.name)
+      or beside.companions.has(item.place.name)
+      or beside.st_files.has(item.place.name) {
     result is :held(_)
   }
 
-  claim if entry.kind is :not_a_file { result is :held(:not_a_file) }
+  claim if item.kind is :not_a_file { result is :held(:not_a_file) }
 
-  name = entry.place.name
-  match entry.kind {
+  name = item.place.name
+  match item.kind {
     :not_a_file => :held(:not_a_file)
     _ if beside.is_unfinished(name) => :held(:unfinished)
     _ if beside.companions.get(name) is some(companion) => :held(:companion(companion))
-    _ if beside.records.get(name) is some(record) => :held(:companion(record))
+    _ if beside.st_files.get(name) is some(st_file) => :held(:companion(st_file))
     _ if names.is_hidden(name) => :held(:hidden)
     :unknown(error) => :failed(error)
     :file(stamp) => :candidate(stamp)

@@ -9,29 +9,27 @@ import ./record { Record, Turn }
 import ./survey { Hold, Outcome }
 
 // What became of the file of a move that was to be undone.
-pub type Verdict = went_to(Place) | changed | gone | held(Hold) | failed(io.Error)
+pub type UndoResult = went_to(Place) | changed | gone | held(Hold) | failed(io.Error)
 
 // Undoes these moves from the last to the first, but for those that are undone already. Calls
 // `report` with each one's number, the path that it had taken its file to, and what happened.
-pub fn undo(edit record: Record, numbers: [Int], report: fn(Int, Str, Verdict)) {
+pub fn undo(edit record: Record, numbers: [Int], report: fn(Int, Str, UndoResult)) {
   var plans = Planner.without_rules()
   left = numbers.filter(number => not record.is_undone(number))
   moves = left.map(number => record.history.moves.get(number - 1) else fail record.error(:changed))
   for at, number in reverse left {
     if not tasks.yield_now() { return }
-    result = undo_move(edit record, edit plans, number, moves[at]) catch io.Error(e) {
+    outcome = undo_move(edit record, edit plans, number, moves[at]) catch io.Error(e) {
       if e.reason is :canceled { return }
-      some(Verdict.failed(e))
+      some(UndoResult.failed(e))
     }
 
-    if result is some(verdict) {
-      report(number, record.to_place(moves[at].to).text(), verdict)
-    }
+    if outcome is some(ended) { report(number, record.to_place(moves[at].to).text(), ended) }
   }
 }
 
 // Returns none if another command has undone it meanwhile.
-fn undo_move(edit record: Record, edit plans: Planner, number: Int, move: Move) -> Verdict? {
+fn undo_move(edit record: Record, edit plans: Planner, number: Int, move: Move) -> UndoResult? {
   var attempts = 0
   loop {
     attempts += 1
@@ -42,7 +40,7 @@ fn undo_move(edit record: Record, edit plans: Planner, number: Int, move: Move) 
   }
 }
 
-fn move_back(edit record: Record, edit plans: Planner, number: Int, move: Move) -> Verdict? {
+fn move_back(edit record: Record, edit plans: Planner, number: Int, move: Move) -> UndoResult? {
   // The file that's moved is a regular one at the place where a recorded move put a file, with that
   // file's size and modification time. It goes to the folder that the move took it from.
   claim before disk.move(_, from, stamp, to, _) {
@@ -77,7 +75,7 @@ fn move_back(edit record: Record, edit plans: Planner, number: Int, move: Move) 
   if Likeness.of(stamp) != move.likeness { return :changed }
 
   // `disk.move` looks again, but by then it has made the folder.
-  if refusal(disk.readiness(edit plans.lookout, from, stamp)) is some(verdict) { return verdict }
+  if refusal(disk.readiness(edit plans.lookout, from, stamp)) is some(ended) { return ended }
   to = plans.free_place(record.to_place(move.from))
   back = RecordedPlace { ..move.from, name: to.name }
   tag = disk.random_tag()
@@ -92,9 +90,9 @@ fn move_back(edit record: Record, edit plans: Planner, number: Int, move: Move) 
     fail e
   }
 
-  if refusal(state) is some(verdict) {
+  if refusal(state) is some(ended) {
     turn.withdraw()
-    return verdict
+    return ended
   }
 
   plans.vacate(from)
@@ -158,7 +156,7 @@ fn chosen_holds(record: Record, numbers: Set<Int>?) -> List<Undo> {
   record.history.all_holds().filter(undo => numbers?.has(undo.number) != false)
 }
 
-fn refusal(state: Readiness) -> Verdict? {
+fn refusal(state: Readiness) -> UndoResult? {
   match state {
     :ready => none
     :gone => :gone

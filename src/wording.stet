@@ -8,7 +8,7 @@ import ./route { Route, follow }
 import ./rules { File, Rule }
 import ./rules_file { RuleBook }
 import ./survey { Hold, Outcome }
-import ./undoing { Verdict }
+import ./undoing { UndoResult }
 
 // Something that's wrong with the rule that starts at `line`.
 pub data Warning { line: Int, text: Text }
@@ -60,8 +60,8 @@ pub fn outcome_line(all: [Rule], path: Str, outcome: Outcome) -> Text {
   }
 }
 
-pub fn undo_line(number: Int, path: Str, verdict: Verdict) -> Text {
-  match verdict {
+pub fn undo_line(number: Int, path: Str, ended: UndoResult) -> Text {
+  match ended {
     :went_to(back) => "{path} -> {back.text()} (undo {number})"
     :changed => "move {number} isn't undone: {path} has changed"
     :gone => "move {number} isn't undone: {path} has gone"

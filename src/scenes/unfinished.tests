@@ -4,7 +4,7 @@ import ../main { file_everything, with_paths, with_rules }
 import ./interrupting { run_with_pause }
 import ./machine { all_files, lines }
 
-test "a paused download of lftp's stays, and so does its record" with scenarios {
+test "a paused download of lftp's stays, and so does its status file" with scenarios {
   with_paths(["D/b.zip", "D/b.zip.lftp-pget-status", "D/done.txt"], () => {
     expect run_command("run rules") == CommandResult {
       stdout: lines([
