@@ -297,7 +297,7 @@ pub fn move(
   }
 
   // The original only goes if, since it was last read, its copy has been seen in place, and nothing
-  // has been found to hold the one or to wait for the other's name.
+  // has been found to make the one stay or to wait for the other's name.
   claim before io.remove(_, _) {
     last set_aside(place, _, _) returned _
       and (place == to or after checksum returned _ {
@@ -500,8 +500,8 @@ fn is_in_place(place: Place, own_copy: Stamp?) -> Bool {
   (found.device, found.inode, found.size) == (expected.device, expected.inode, expected.size)
 }
 
-// Returns the companion that holds a hidden original. Any other belongs to a new download that has
-// found the name free, and would replace the file if it were put back.
+// Returns the companion that brings back a hidden original. Any other belongs to a new download
+// that has found the name free, and would replace the file if it were put back.
 fn companion_of_hidden(edit lookout: Lookout, home: Place) -> Text? {
   if exists(home) { return none }
   name = find_companion(edit lookout, home) else return find_st_file(home)

@@ -20,7 +20,7 @@ pub fn explain(book: RuleBook, local: Zone, record: Record, report: fn(Str, Outc
 
     for sighting in sightings {
       outcome: Outcome = match sighting.standing {
-        :held(hold) => :held(hold)
+        :stays(stay) => :stays(stay)
         :failed(error) => :failed(error)
         :candidate(stamp) => {
           predict(book, local, record, edit plans, sighting.place, stamp) catch e { :failed(e) }
@@ -40,13 +40,13 @@ fn predict(
   place: Place,
   stamp: Stamp,
 ) -> Outcome {
-  if record.hold_on(place, stamp) is some(number) { return :held(:undone(number)) }
-  if disk.is_being_written(place) { return :held(:being_written) }
+  if record.hold_on(place, stamp) is some(number) { return :stays(:undone(number)) }
+  if disk.is_being_written(place) { return :stays(:being_written) }
   opening = disk.read_opening(place, rules.opening_size(book.rules))
   file = planner.describe(place, stamp, opening, Clock.now(), local)
   route = plans.plan(book, file)
   if route.destination() is some(destination) {
-    if plans.pretended_hold(place) is some(hold) { return :held(hold) }
+    if plans.pretended_stay(place) is some(stay) { return :stays(stay) }
     plans.pretend(place, destination)
   }
 

@@ -38,7 +38,7 @@ pub fn Filer.run(edit self, report: fn(Str, Outcome)) {
   if not @wait_to_settle() { return }
   var put_back = Set<Text>()
   @pass((path, outcome) => {
-    if outcome is :held(:put_back) { put_back.add(path) } else { report(path, outcome) }
+    if outcome is :stays(:put_back) { put_back.add(path) } else { report(path, outcome) }
   })
 
   if put_back.is_empty() or not @wait_to_settle() { return }
@@ -95,7 +95,7 @@ fn Filer.look(edit self, report: fn(Str, Outcome)) -> List<Sighting> {
     if e.reason is not :canceled { report(@record.text(), :failed(e)) }
   }
 
-  undoing.recover(edit @record, report)
+  undoing.recover(edit @record, (path, error) => report(path, :failed(error)))
 
   for sighting in sightings {
     if sighting.standing is :candidate(stamp) { stamps[sighting.place.text()] = stamp }
@@ -119,7 +119,7 @@ fn recover_and_look_in(folder: Base, report: fn(Str, Outcome)) -> List<Sighting>
 
 // Returns none if there's nothing to tell, because the file has gone or the program is stopping.
 fn Filer.handle(edit self, edit plans: Planner, sighting: Sighting) -> Outcome? {
-  claim if sighting.standing is :held(_) { disk.move never called }
+  claim if sighting.standing is :stays(_) { disk.move never called }
 
   // The file that's moved is the one that was sighted, and it has settled with that very stamp.
   claim before disk.move(_, from, stamp, _, _) {
@@ -132,14 +132,14 @@ fn Filer.handle(edit self, edit plans: Planner, sighting: Sighting) -> Outcome? 
 
   place = sighting.place
   stamp = match sighting.standing {
-    :held(hold) => return :held(hold)
+    :stays(stay) => return :stays(stay)
     :failed(error) => return :failed(error)
     :candidate(stamp) => stamp
   }
 
   undone = @record.hold_on(place, stamp) catch e { return :failed(e) }
-  if undone is some(number) { return :held(:undone(number)) }
-  if not @settling.is_due(place.text(), stamp, Clock.monotonic()) { return :held(:settling) }
+  if undone is some(number) { return :stays(:undone(number)) }
+  if not @settling.is_due(place.text(), stamp, Clock.monotonic()) { return :stays(:settling) }
   @file(edit plans, place, stamp) catch io.Error(e) {
     has_gone = e.reason is :missing and disk.has_gone(place)
     if has_gone or e.reason is :canceled { return none }
@@ -191,12 +191,12 @@ fn Filer.file(edit self, edit plans: Planner, place: Place, stamp: Stamp) -> Out
     attempts += 1
     route = plans.plan(@book, file)
     if route.is_at_rest() { return :routed(file, route) }
-    if disk.is_being_written(place) { return :held(:being_written) }
+    if disk.is_being_written(place) { return :stays(:being_written) }
     destination = route.destination() else return :routed(file, route)
 
     // No undo can come between this look at the holds and the move.
     var turn = @record.take_turn()
-    if @record.hold_on(place, stamp) is some(number) { return :held(:undone(number)) }
+    if @record.hold_on(place, stamp) is some(number) { return :stays(:undone(number)) }
     state = @move_on_record(edit turn, edit plans, place, stamp, destination, route) catch e {
       if e.reason is :exists and attempts < max_attempts { continue }
       fail e
@@ -206,11 +206,11 @@ fn Filer.file(edit self, edit plans: Planner, place: Place, stamp: Stamp) -> Out
     return match state {
       :ready => :routed(file, route)
       :gone => none
-      :changed if attempts > 1 and disk.is_unmoved(place, stamp) => :held(:put_back)
-      :changed => :held(:settling)
-      :being_written => :held(:being_written)
-      :unfinished => :held(:unfinished)
-      :companion(name) => :held(:companion(name))
+      :changed if attempts > 1 and disk.is_unmoved(place, stamp) => :stays(:put_back)
+      :changed => :stays(:settling)
+      :being_written => :stays(:being_written)
+      :unfinished => :stays(:unfinished)
+      :companion(name) => :stays(:companion(name))
     }
   }
 }

@@ -206,7 +206,7 @@ test "a file stays if an earlier move has made it one of a .st pair" {
   expect io.exists("in/{name}") and io.exists("in/{new_name}")
 }
 
-test "a folder that an earlier move makes doesn't hold a .st file" {
+test "a .st file doesn't stay for a folder that an earlier move makes" {
   for name in ["a", "z.st"] { Fs.files["in/{name}"] = [] }
   _ = run_lines("watch in\nrule first\nname a\nmove in/z\nrule rest\nmove out")
   expect io.exists("out/z.st")

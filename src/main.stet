@@ -184,7 +184,7 @@ fn run(book: RuleBook, take moves: Record) -> u8 {
   var filer = Filer.new(book, zone.local(system.time_zone()), moves), exit_code: u8 = 0
   until_stopped(() => filer.run((path, outcome) => {
     if outcome.is_problem() { exit_code = 1 }
-    if outcome.is_at_rest() or outcome is :held(:not_a_file | :hidden | :unfinished) { return }
+    if outcome.is_at_rest() or outcome is :stays(:not_a_file | :hidden | :unfinished) { return }
     print(wording.outcome_line(book.rules, path, outcome))
   }))
 
@@ -220,15 +220,15 @@ fn undo(take moves: Record, words: [Text]) -> u8 {
 
   var exit_code: u8 = 0, has_any = false
   until_stopped(() => {
-    undoing.recover(edit moves, (path, outcome) => {
+    undoing.recover(edit moves, (path, error) => {
       exit_code = 1
-      print(wording.outcome_line([], path, outcome))
+      print(wording.failure_line(path, error))
     })
 
-    undoing.undo(edit moves, numbers, (number, path, ended) => {
+    undoing.undo(edit moves, numbers, (number, path, undo_result) => {
       has_any = true
-      if ended is not :went_to(_) { exit_code = 1 }
-      print(wording.undo_line(number, path, ended))
+      if undo_result is not :went_to(_) { exit_code = 1 }
+      print(wording.undo_line(number, path, undo_result))
     })
   })
 

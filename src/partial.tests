@@ -15,14 +15,14 @@ test "a companion may have a tag in the middle of its name" {
 }
 
 // Firefox puts eight characters of URL-safe base64 after a name's first part.
-test "a tagged download holds its file, whatever that's called" (name: Text, drawn: [u8; 8]) {
+test "a tagged download makes its file stay, whatever that's called" (name: Text, drawn: [u8; 8]) {
   digits = "ABCDEFGHIJKLMNOPQRSTUVWXYZabcdefghijklmnopqrstuvwxyz0123456789-_"
   tag = drawn.map(byte => digits[byte % 64]).utf8_lossy()
   dot = name.find_or_end('.')
   expect companions(["{name[..dot]}.{tag}{name[dot..]}.part"]).has(name)
 }
 
-test "a numbered swap file holds its file, whatever that's called" (name: Text, number: u64) {
+test "a numbered swap file makes its file stay, whatever that's called" (name: Text, number: u64) {
   digits = "{number}".repeat(each(1, 3))
   swap = "{name}.{digits}.{each("crswap", "CRSWAP")}"
   expect companions([swap]).has(name) and companions([swap]).has("{name}.{digits}")

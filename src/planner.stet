@@ -9,7 +9,7 @@ import ./pattern { Spelling }
 import ./route { Route }
 import ./rules { File }
 import ./rules_file { RuleBook }
-import ./survey { Hold }
+import ./stay { Stay }
 
 // How many times to pick a name, if another program keeps taking it first.
 pub const max_attempts = 5
@@ -108,8 +108,8 @@ pub fn Planner.pretend(edit self, from: Place, to: Place) {
   }
 }
 
-// Returns why a file would be held, if a pretended move has made it one of a file and its .st file.
-pub fn Planner.pretended_hold(self, place: Place) -> Hold? {
+// Returns why a file would stay, if a pretended move has made it one of a file and its .st file.
+pub fn Planner.pretended_stay(self, place: Place) -> Stay? {
   if @arrivals.is_empty() { return none }
   folder = disk.identity(place.folder)
   if partial.st_subject(place.name) is some(name) and @arrivals.has(below(folder, name)) {

@@ -21,7 +21,7 @@ test "a namesake gets the first number that no file, folder or download has" {
   expect route_in(book, "a.pdf").destination()?.text() == "out/a (4).pdf"
 }
 
-test "a name is taken by any companion that would hold a file there" {
+test "a name is taken by any companion that would make a file stay there" {
   companion = each("out/a.Xk3.zip.part", "out/a.zip.PART")
   book = book_with(["in/a.zip", companion, "out/a (2).f137.zip.ytdl"], "watch in\nrule r\nmove out")
   expect route_in(book, "a.zip").destination()?.text() == "out/a (3).zip"

@@ -6,28 +6,18 @@ import ./partial
 import ./paths { Base, Folder, Place }
 import ./route { Route }
 import ./rules { File }
+import ./stay { Stay }
 
-// Why something stays where it is, whatever the rules say.
-pub type Hold =
-  | not_a_file
-  | hidden
-  | unfinished
-  | companion(Text)
-  | being_written
-  | settling
-  | put_back     // its new name was taken while it was hidden, and it has to settle again
-  | undone(Int)  // the move with this number was undone
-
-pub type Standing = candidate(Stamp) | held(Hold) | failed(io.Error)
+pub type Standing = candidate(Stamp) | stays(Stay) | failed(io.Error)
 
 pub data Sighting { place: Place, standing: Standing }
 
 // What became of a file, or would.
-pub type Outcome = held(Hold) | routed(File, Route) | failed(io.Error)
+pub type Outcome = stays(Stay) | routed(File, Route) | failed(io.Error)
 
 pub fn Outcome.is_problem(self) -> Bool {
   match self {
-    :held(_) => false
+    :stays(_) => false
     :routed(_, route) => route.end.is_problem()
     :failed(_) => true
   }
@@ -54,7 +44,7 @@ pub fn look_in(folder: Base) -> List<Sighting> {
         every other in result {
           partial.st_subject(other.place.name) != sighting.place.name
             and (partial.st_subject(sighting.place.name) != other.place.name
-              or other.standing is :held(:not_a_file))
+              or other.standing is :stays(:not_a_file))
         }
       }
     }
@@ -94,18 +84,18 @@ fn standing(item: disk.Item, beside: Neighbors) -> Standing {
   claim if beside.is_unfinished(item.place.name)
       or beside.companions.has(item.place.name)
       or beside.st_files.has(item.place.name) {
-    result is :held(_)
+    result is :stays(_)
   }
 
-  claim if item.kind is :not_a_file { result is :held(:not_a_file) }
+  claim if item.kind is :not_a_file { result is :stays(:not_a_file) }
 
   name = item.place.name
   match item.kind {
-    :not_a_file => :held(:not_a_file)
-    _ if beside.is_unfinished(name) => :held(:unfinished)
-    _ if beside.companions.get(name) is some(companion) => :held(:companion(companion))
-    _ if beside.st_files.get(name) is some(st_file) => :held(:companion(st_file))
-    _ if names.is_hidden(name) => :held(:hidden)
+    :not_a_file => :stays(:not_a_file)
+    _ if beside.is_unfinished(name) => :stays(:unfinished)
+    _ if beside.companions.get(name) is some(companion) => :stays(:companion(companion))
+    _ if beside.st_files.get(name) is some(st_file) => :stays(:companion(st_file))
+    _ if names.is_hidden(name) => :stays(:hidden)
     :unknown(error) => :failed(error)
     :file(stamp) => :candidate(stamp)
   }

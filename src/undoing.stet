@@ -6,10 +6,10 @@ import ./history { Likeness, Move, RecordedPlace, Undo }
 import ./paths { Place }
 import ./planner { Planner, max_attempts }
 import ./record { Record, Turn }
-import ./survey { Hold, Outcome }
+import ./stay { Stay }
 
 // What became of the file of a move that was to be undone.
-pub type UndoResult = went_to(Place) | changed | gone | held(Hold) | failed(io.Error)
+pub type UndoResult = went_to(Place) | changed | gone | stays(Stay) | failed(io.Error)
 
 // Undoes these moves from the last to the first, but for those that are undone already. Calls
 // `report` with each one's number, the path that it had taken its file to, and what happened.
@@ -108,7 +108,7 @@ fn move_back(edit record: Record, edit plans: Planner, number: Int, move: Move) 
 
 // Brings back whatever an undo that was cut off has left hidden, and records how far it got. Calls
 // `report` with each failure.
-pub fn recover(edit record: Record, report: fn(Str, Outcome)) {
+pub fn recover(edit record: Record, report: fn(Str, io.Error)) {
   claim never uses disk.move
 
   for undo in record.history.cut_off + record.history.begun.values() {
@@ -118,7 +118,7 @@ pub fn recover(edit record: Record, report: fn(Str, Outcome)) {
       disk.bring_back_to(home, undo.tag)
       record_ending(edit record, undo)
     } catch io.Error(e) {
-      if e.reason is not :canceled { report(home.text(), :failed(e)) }
+      if e.reason is not :canceled { report(home.text(), e) }
     }
   }
 }
@@ -161,8 +161,8 @@ fn refusal(state: Readiness) -> UndoResult? {
     :ready => none
     :gone => :gone
     :changed => :changed
-    :being_written => :held(:being_written)
-    :unfinished => :held(:unfinished)
-    :companion(name) => :held(:companion(name))
+    :being_written => :stays(:being_written)
+    :unfinished => :stays(:unfinished)
+    :companion(name) => :stays(:companion(name))
   }
 }

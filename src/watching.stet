@@ -44,7 +44,7 @@ fn pass(edit filer: Filer, told: Map<Text, Text>, print: fn(Str)) -> Map<Text, T
   all_rules = copy filer.book.rules
   var problems = Map<Text, Text>()
   filer.pass((path, outcome) => {
-    if outcome is :held(_) {
+    if outcome is :stays(_) {
       if told.get(path) is some(line) { problems[path] = line }
     } else if not outcome.is_at_rest() {
       line = wording.outcome_line(all_rules, path, outcome)

@@ -1,4 +1,5 @@
 // The sentences that the program prints.
+import io
 import zone { Zone }
 import ./beaten
 import ./history { Move }
@@ -7,7 +8,8 @@ import ./record { Record }
 import ./route { Route, follow }
 import ./rules { File, Rule }
 import ./rules_file { RuleBook }
-import ./survey { Hold, Outcome }
+import ./stay { Stay }
+import ./survey { Outcome }
 import ./undoing { UndoResult }
 
 // Something that's wrong with the rule that starts at `line`.
@@ -32,7 +34,7 @@ pub fn warnings(book: RuleBook, now: Moment, local: Zone) -> List<Warning> {
         if route.end is not (:back_and_forth | :endless) or circles.has(movers(route)) { continue }
         circles.add(movers(route))
         path = paths.joined(example.folder.text(), example.name.text)
-        "a file such as {path} would stay: {stay_reason(book.rules, path, route)}"
+        "a file such as {path} would stay: {route_reason(book.rules, path, route)}"
       }
     }
 
@@ -50,25 +52,29 @@ fn respelled(book: RuleBook, wish: Place) -> Place {
 
 pub fn outcome_line(all: [Rule], path: Str, outcome: Outcome) -> Text {
   match outcome {
-    :held(hold) => "{path} stays: {hold_reason(hold)}"
-    :failed(error) => "{path} failed: {error}"
+    :stays(stay) => stay_line(path, stay)
+    :failed(error) => failure_line(path, error)
     :routed(_, route) => if route.destination() is some(destination) {
       move_line(path, destination.text(), route.steps.map(step => all[step.rule].title))
     } else {
-      "{path} stays: {stay_reason(all, path, route)}"
+      "{path} stays: {route_reason(all, path, route)}"
     }
   }
 }
 
-pub fn undo_line(number: Int, path: Str, ended: UndoResult) -> Text {
-  match ended {
+pub fn undo_line(number: Int, path: Str, undo_result: UndoResult) -> Text {
+  match undo_result {
     :went_to(back) => "{path} -> {back.text()} (undo {number})"
     :changed => "move {number} isn't undone: {path} has changed"
     :gone => "move {number} isn't undone: {path} has gone"
-    :held(hold) => outcome_line([], path, :held(hold))
-    :failed(error) => outcome_line([], path, :failed(error))
+    :stays(stay) => stay_line(path, stay)
+    :failed(error) => failure_line(path, error)
   }
 }
+
+fn stay_line(path: Str, stay: Stay) -> Text { "{path} stays: {stay_reason(stay)}" }
+
+pub fn failure_line(path: Str, error: io.Error) -> Text { "{path} failed: {error}" }
 
 pub fn recorded_line(record: Record, move: Move) -> Text {
   move_line(record.to_place(move.from).text(), record.to_place(move.to).text(), move.titles)
@@ -78,8 +84,8 @@ fn move_line(from: Str, to: Str, rule_titles: [Text]) -> Text {
   "{from} -> {to} ({rule_titles.map(text => "rule \"{text}\"").join(", then ")})"
 }
 
-fn hold_reason(hold: Hold) -> Text {
-  match hold {
+fn stay_reason(stay: Stay) -> Text {
+  match stay {
     :not_a_file => "it isn't a regular file"
     :hidden => "it's hidden"
     :unfinished => "it's an unfinished download"
@@ -91,7 +97,7 @@ fn hold_reason(hold: Hold) -> Text {
   }
 }
 
-fn stay_reason(all: [Rule], path: Str, route: Route) -> Text {
+fn route_reason(all: [Rule], path: Str, route: Route) -> Text {
   match route.end {
     :no_rule => "no rule matches"
     :kept(rule) => "{title(all[rule])} keeps it"

@@ -63,7 +63,7 @@ timeout 8 "$PROGRAM" check rules > warnings
 [ "$(ls papers | wc -l) $(ls statements | wc -l)" = '1000 1000' ]
 [ -e statements/statement-1000-.pdf ]
 
-# Companions that appear in the middle of a long run hold their files, and keep their names free.
+# Companions that appear in the middle of a long run make their files stay, and keep their names free.
 # The rule's long title fills the pipe, so the run can't end before it's been stopped.
 printf 'watch in\nsettle 0s\nrule %0500d\nmove out\n' 0 > rules
 (cd in && seq -f '%g.zip' 1000 2999 | xargs touch)

@@ -100,7 +100,8 @@ test "a .crswap file takes its file's name, and a .st file doesn't" with scenari
   })
 }
 
-test "a companion that appears while earlier files are moved still holds its file" with scenarios {
+test "a companion that appears while earlier files are moved still makes its file stay"
+    with scenarios {
   companion = each("z.zip.part", "z.Tag.zip.part", "z.zip.PART", "z.zip.sT")
   files: List<(Str, [u8])> = [("D/a", ""), ("D/z.zip", "")]
   with_rules(file_everything, files, () => {
