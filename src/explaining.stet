@@ -46,8 +46,8 @@ fn predict(
   file = planner.describe(place, stamp, opening, Clock.now(), local)
   route = plans.plan(book, file)
   if route.destination() is some(destination) {
-    if plans.pretended_stay(place) is some(stay) { return :stays(stay) }
-    plans.pretend(place, destination)
+    if plans.vacancies.pretended_stay(place) is some(stay) { return :stays(stay) }
+    plans.vacancies.pretend(place, destination)
   }
 
   :routed(file, route)

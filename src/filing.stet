@@ -6,7 +6,7 @@ import ./disk { Readiness, Stamp }
 import ./hiding
 import ./history { Likeness, Move }
 import ./paths { Base, Place }
-import ./planner { Planner, max_attempts }
+import ./planner { Planner }
 import ./record { Record, Turn }
 import ./route { Route, never_goes_back }
 import ./rules
@@ -14,6 +14,7 @@ import ./rules_file { RuleBook }
 import ./settling { Settling }
 import ./survey { Outcome, Sighting }
 import ./undoing
+import ./vacancies { max_attempts }
 
 // A failed move may have been a long copy, so it isn't tried again at once.
 const retry_delay = 5m
@@ -202,7 +203,7 @@ fn Filer.file(edit self, edit plans: Planner, place: Place, stamp: Stamp) -> Out
       fail e
     }
 
-    plans.vacate(place)
+    plans.vacancies.vacate(place)
     return match state {
       :ready => :routed(file, route)
       :gone => none
@@ -256,7 +257,14 @@ fn Filer.move_on_record(
   @record.end_lapsed_holds(edit turn, to, move.likeness)
   @record.write(edit turn, :filing(move))
   tag = disk.random_tag()
-  state = disk.move(edit plans.lookout, from, stamp, to, arrival.wish.folder, tag) catch e {
+  state = disk.move(
+    edit plans.vacancies.lookout,
+    from,
+    stamp,
+    to,
+    arrival.wish.folder,
+    tag,
+  ) catch e {
     if e.reason is :exists or disk.is_unmoved(from, stamp) or disk.has_gone(to) { turn.withdraw() }
     fail e
   }

@@ -36,9 +36,9 @@ test "a pretended move takes one name and frees another" {
   book = book_with(["in/a", "in/b", "in/c"], "watch in\nrule r\nname b | c\nrename a")
   var planner = Planner.new(book)
   folder = Folder.at("in")
-  planner.pretend(Place { folder, name: "a" }, Place { folder, name: "a (2)" })
+  planner.vacancies.pretend(Place { folder, name: "a" }, Place { folder, name: "a (2)" })
   expect planner.plan(book, sample_file("b")).destination()?.name == "a"
-  planner.pretend(Place { folder, name: "b" }, Place { folder, name: "a" })
+  planner.vacancies.pretend(Place { folder, name: "b" }, Place { folder, name: "a" })
   expect planner.plan(book, sample_file("c")).destination()?.name == "a (3)"
 }
 

@@ -4,9 +4,9 @@ import tasks
 import ./disk { Readiness }
 import ./history { Likeness, Move, RecordedPlace, Undo }
 import ./paths { Place }
-import ./planner { Planner, max_attempts }
 import ./record { Record, Turn }
 import ./stay { Stay }
+import ./vacancies { Vacancies, max_attempts }
 
 // What became of the file of a move that was to be undone.
 pub type UndoResult = went_to(Place) | changed | gone | stays(Stay) | failed(io.Error)
@@ -14,12 +14,12 @@ pub type UndoResult = went_to(Place) | changed | gone | stays(Stay) | failed(io.
 // Undoes these moves from the last to the first, but for those that are undone already. Calls
 // `report` with each one's number, the path that it had taken its file to, and what happened.
 pub fn undo(edit record: Record, numbers: [Int], report: fn(Int, Str, UndoResult)) {
-  var plans = Planner.without_rules()
+  var free_names = Vacancies.new()
   left = numbers.filter(number => not record.is_undone(number))
   moves = left.map(number => record.history.moves.get(number - 1) else fail record.error(:changed))
   for at, number in reverse left {
     if not tasks.yield_now() { return }
-    outcome = undo_move(edit record, edit plans, number, moves[at]) catch io.Error(e) {
+    outcome = undo_move(edit record, edit free_names, number, moves[at]) catch io.Error(e) {
       if e.reason is :canceled { return }
       some(UndoResult.failed(e))
     }
@@ -29,18 +29,28 @@ pub fn undo(edit record: Record, numbers: [Int], report: fn(Int, Str, UndoResult
 }
 
 // Returns none if another command has undone it meanwhile.
-fn undo_move(edit record: Record, edit plans: Planner, number: Int, move: Move) -> UndoResult? {
+fn undo_move(
+  edit record: Record,
+  edit free_names: Vacancies,
+  number: Int,
+  move: Move,
+) -> UndoResult? {
   var attempts = 0
   loop {
     attempts += 1
-    return move_back(edit record, edit plans, number, move) catch io.Error(e) {
+    return move_back(edit record, edit free_names, number, move) catch io.Error(e) {
       if e.reason is :exists and attempts < max_attempts { continue }
       fail e
     }
   }
 }
 
-fn move_back(edit record: Record, edit plans: Planner, number: Int, move: Move) -> UndoResult? {
+fn move_back(
+  edit record: Record,
+  edit free_names: Vacancies,
+  number: Int,
+  move: Move,
+) -> UndoResult? {
   // The file that's moved is a regular one at the place where a recorded move put a file, with that
   // file's size and modification time. It goes to the folder that the move took it from.
   claim before disk.move(_, from, stamp, to, _) {
@@ -75,13 +85,13 @@ fn move_back(edit record: Record, edit plans: Planner, number: Int, move: Move) 
   if Likeness.of(stamp) != move.likeness { return :changed }
 
   // `disk.move` looks again, but by then it has made the folder.
-  if refusal(disk.readiness(edit plans.lookout, from, stamp)) is some(ended) { return ended }
-  to = plans.free_place(record.to_place(move.from))
+  if refusal(disk.readiness(edit free_names.lookout, from, stamp)) is some(ended) { return ended }
+  to = free_names.free_place(record.to_place(move.from))
   back = RecordedPlace { ..move.from, name: to.name }
   tag = disk.random_tag()
   record.end_lapsed_holds(edit turn, to, move.likeness)
   record.write(edit turn, :undoing(Undo { number, back, tag }))
-  state = disk.move(edit plans.lookout, from, stamp, to, to.folder, tag) catch e {
+  state = disk.move(edit free_names.lookout, from, stamp, to, to.folder, tag) catch e {
     // A failure that may have left a copy or a hidden file is treated as a crash.
     if e.reason is :exists or (disk.is_unmoved(from, stamp) and disk.has_gone(to)) {
       turn.withdraw()
@@ -95,7 +105,7 @@ fn move_back(edit record: Record, edit plans: Planner, number: Int, move: Move) 
     return ended
   }
 
-  plans.vacate(from)
+  free_names.vacate(from)
 
   // The file is back and held even if this fails, and `recover` will find that out.
   {
