@@ -11,6 +11,7 @@ import ./lookout { Lookout }
 import ./names
 import ./partial
 import ./paths { Folder, Place, path_from }
+import ./stay { Stay }
 
 // What's compared to tell whether a file has changed. `changed` notices a writer that puts the
 // modification time back.
@@ -222,7 +223,8 @@ pub fn read_opening(place: Place, size: Int) -> List<u8>? {
 }
 
 // How a file stands now, compared with when it was stamped.
-pub type Readiness = ready | gone | changed | being_written | unfinished | companion(Text)
+pub type Readiness = ready | blocked(Obstacle)
+pub type Obstacle = gone | changed | stays(Stay)
 
 pub fn readiness(edit lookout: Lookout, place: Place, stamp: Stamp) -> Readiness {
   claim if succeeds and result is :ready {
@@ -235,12 +237,12 @@ pub fn readiness(edit lookout: Lookout, place: Place, stamp: Stamp) -> Readiness
       and stamp_of(found) == stamp
   }
 
-  if is_st_file(place) { return :unfinished }
-  if find_companion(edit lookout, place) is some(name) { return :companion(name) }
-  if find_st_file(place) is some(name) { return :companion(name) }
-  if is_being_written(place) { return :being_written }
-  found = file_details.metadata(path(place), follow: false) else return :gone
-  if stamp_of(found) == stamp { :ready } else { :changed }
+  if is_st_file(place) { return :blocked(:stays(:unfinished)) }
+  if find_companion(edit lookout, place) is some(name) { return :blocked(:stays(:companion(name))) }
+  if find_st_file(place) is some(name) { return :blocked(:stays(:companion(name))) }
+  if is_being_written(place) { return :blocked(:stays(:being_written)) }
+  found = file_details.metadata(path(place), follow: false) else return :blocked(:gone)
+  if stamp_of(found) == stamp { :ready } else { :blocked(:changed) }
 }
 
 // Moves a file if it's still ready, and returns what was found. Fails with :exists if the new name
@@ -469,10 +471,13 @@ fn hide_if_spare(
   state = readiness(edit lookout, from, stamp)
   if state is not :ready { return state }
   if is_awaited or own_copy is none { return none }
-  if set_aside(from, hidden, stamp) != original.checksum { return :changed }
+  if set_aside(from, hidden, stamp) != original.checksum { return :blocked(:changed) }
 
   // That reading takes a while for a large file.
-  if companion_of_hidden(edit lookout, from) is some(name) { return :companion(name) }
+  if companion_of_hidden(edit lookout, from) is some(name) {
+    return :blocked(:stays(:companion(name)))
+  }
+
   if find_companion(edit lookout, to) is none and is_in_place(to, own_copy) { :ready } else { none }
 }
 

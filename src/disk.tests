@@ -53,15 +53,15 @@ test "a file that's no longer ready isn't moved" {
   stamp = source_stamp()
   to = place("out", "a")
   io.save("in/a.aria2", "")
-  expect try_move(source, stamp, to) == :companion("a.aria2")
+  expect try_move(source, stamp, to) == :blocked(:stays(:companion("a.aria2")))
   io.remove("in/a.aria2")
   writer = io.open_to_write("in/a")
-  expect try_move(source, stamp, to) == :being_written
+  expect try_move(source, stamp, to) == :blocked(:stays(:being_written))
   writer.add("er")
   writer.close()
-  expect try_move(source, stamp, to) == :changed
+  expect try_move(source, stamp, to) == :blocked(:changed)
   io.remove("in/a")
-  expect try_move(source, stamp, to) == :gone and not exists(to)
+  expect try_move(source, stamp, to) == :blocked(:gone) and not exists(to)
 }
 
 test "a write is seen even if it keeps the size and puts the time back" {
@@ -70,7 +70,7 @@ test "a write is seen even if it keeps the size and puts the time back" {
   io.open_to_write("in/a").write_at(0, "N")
   file_details.set_times("in/a", stamp.modified, stamp.modified)
   expect source_stamp().size == stamp.size and source_stamp().modified == stamp.modified
-  expect try_move(source, stamp, place(each("out", "usb"), "a")) == :changed
+  expect try_move(source, stamp, place(each("out", "usb"), "a")) == :blocked(:changed)
 }
 
 test "the last look knows every companion that the listing does" {
@@ -80,14 +80,16 @@ test "the last look knows every companion that the listing does" {
   ending = each(partial.endings)
   companion = each("a.zip", "a.Xk3.zip") + each(ending[..], ending.upper_ascii()[..])
   io.save("in/{companion}", "")
-  expect try_move(zip, stamp, place(each("out", "usb"), "a.zip")) == :companion(companion)
+  expect try_move(zip, stamp, place(each("out", "usb"), "a.zip"))
+    == :blocked(:stays(:companion(companion)))
   expect exists(zip)
 }
 
 test "a companion is found on a disk that ignores case" {
   Fs.ignores_case = true
   io.save("in/A.part", "")
-  expect try_move(source, source_stamp(), place("out", "a")) == :companion("a.part")
+  expect try_move(source, source_stamp(), place("out", "a"))
+    == :blocked(:stays(:companion("a.part")))
 }
 
 test "a folder that can be written but not listed still takes files" {
@@ -110,7 +112,7 @@ fn end_copy(meanwhile: fn() fails io.Error) -> Readiness {
 }
 
 test "a copy is taken back if the original has changed, or can't be removed" {
-  expect end_copy(() => file_details.append("in/a", "er", 0o644)) == :changed
+  expect end_copy(() => file_details.append("in/a", "er", 0o644)) == :blocked(:changed)
   file_details.chmod("in", 0o555)
   expect try_move(source, source_stamp(), place("usb", "a")) fails io.Error { reason: :denied, .. }
   expect io.list_names("usb") == ["old"] and io.read_text("in/a") == "newer"
@@ -126,7 +128,7 @@ test "a copy is taken back if the original can be hidden, but not removed" {
 }
 
 test "a copy is taken back if the original has got a companion" {
-  expect end_copy(() => io.save("in/a.PART", "")) == :companion("a.PART")
+  expect end_copy(() => io.save("in/a.PART", "")) == :blocked(:stays(:companion("a.PART")))
   expect io.list_names("usb") == ["old"] and io.read_text("in/a") == "new"
 }
 
@@ -147,7 +149,7 @@ test "a file that replaced the copy before it was stamped isn't taken back" {
   expect end_copy(() => {
     io.save("usb/a", "own")
     file_details.append("in/a", "er", 0o644)
-  }) == :changed
+  }) == :blocked(:changed)
 
   expect io.read_text("usb/a") == "own" and io.read_text("in/a") == "newer"
 }
@@ -178,7 +180,7 @@ test "a file that took the original's place during the wait for the lock isn't c
   stamp = source_stamp()
   io.save("in/a", "unsettled")
   var lookout = Lookout.new()
-  expect move_to_other_disk(edit lookout, source, stamp, place("usb", "a"), 7) == :changed
+  expect move_to_other_disk(edit lookout, source, stamp, place("usb", "a"), 7) == :blocked(:changed)
   expect io.list_names("usb") == ["old"] and io.read_text("in/a") == "unsettled"
 }
 

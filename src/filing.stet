@@ -9,12 +9,13 @@ import ./paths { Base, Place }
 import ./planner { Planner }
 import ./record { Record, Turn }
 import ./route { Route, never_goes_back }
-import ./rules
+import ./rules { File }
 import ./rules_file { RuleBook }
 import ./settling { Settling }
+import ./stay { Stay }
 import ./survey { Outcome, Sighting }
 import ./undoing
-import ./vacancies { max_attempts }
+import ./vacancies { retry_if_taken }
 
 // A failed move may have been a long copy, so it isn't tried again at once.
 const retry_delay = 5m
@@ -42,7 +43,13 @@ pub fn Filer.run(edit self, report: fn(Str, Outcome)) {
     if outcome is :stays(:put_back) { put_back.add(path) } else { report(path, outcome) }
   })
 
-  if put_back.is_empty() or not @wait_to_settle() { return }
+  if not put_back.is_empty() { @file_again(put_back, report) }
+}
+
+// Gives the files that filer itself has unsettled (see `why_changed`) one more wait and one more
+// try, in the same batch. Anything else that has changed or arrived is left for the next run.
+fn Filer.file_again(edit self, put_back: Set<Text>, report: fn(Str, Outcome)) {
+  if not @wait_to_settle() { return }
   sightings = @look((_, _) => {}).filter(sighting => put_back.has(sighting.place.text()))
   var plans = Planner.new(@book)
   @handle_all(edit plans, sightings, report)
@@ -187,33 +194,42 @@ fn Filer.file(edit self, edit plans: Planner, place: Place, stamp: Stamp) -> Out
 
   opening = disk.read_opening(place, rules.opening_size(@book.rules))
   file = planner.describe(place, stamp, opening, Clock.now(), @local)
-  var attempts = 0
-  loop {
-    attempts += 1
-    route = plans.plan(@book, file)
-    if route.is_at_rest() { return :routed(file, route) }
-    if disk.is_being_written(place) { return :stays(:being_written) }
-    destination = route.destination() else return :routed(file, route)
+  retry_if_taken(is_retry => @try_to_file(edit plans, place, stamp, file, is_retry))
+}
 
-    // No undo can come between this look at the holds and the move.
-    var turn = @record.take_turn()
-    if @record.hold_on(place, stamp) is some(number) { return :stays(:undone(number)) }
-    state = @move_on_record(edit turn, edit plans, place, stamp, destination, route) catch e {
-      if e.reason is :exists and attempts < max_attempts { continue }
-      fail e
-    }
+// Plans the file's route, and moves it to the end of that. Fails with :exists if another program
+// takes that name first.
+fn Filer.try_to_file(
+  edit self,
+  edit plans: Planner,
+  place: Place,
+  stamp: Stamp,
+  file: File,
+  is_retry: Bool,
+) -> Outcome? {
+  route = plans.plan(@book, file)
+  if route.is_at_rest() { return :routed(file, route) }
+  if disk.is_being_written(place) { return :stays(:being_written) }
+  destination = route.destination() else return :routed(file, route)
 
-    plans.vacancies.vacate(place)
-    return match state {
-      :ready => :routed(file, route)
-      :gone => none
-      :changed if attempts > 1 and disk.is_unmoved(place, stamp) => :stays(:put_back)
-      :changed => :stays(:settling)
-      :being_written => :stays(:being_written)
-      :unfinished => :stays(:unfinished)
-      :companion(name) => :stays(:companion(name))
-    }
+  // No undo can come between this look at the holds and the move.
+  var turn = @record.take_turn()
+  if @record.hold_on(place, stamp) is some(number) { return :stays(:undone(number)) }
+  state = @move_on_record(edit turn, edit plans, place, stamp, destination, route)
+  plans.vacancies.vacate(place)
+  match state {
+    :ready => :routed(file, route)
+    :blocked(:gone) => none
+    :blocked(:changed) => :stays(why_changed(place, stamp, is_retry))
+    :blocked(:stays(stay)) => :stays(stay)
   }
+}
+
+// An attempt that hid the file, and then lost its new name, has put it back. Those two renames
+// change its stamp, so the retry finds it changed though nobody wrote to it. It has to settle
+// again, but `run` needn't leave it for next time.
+fn why_changed(place: Place, stamp: Stamp, is_retry: Bool) -> Stay {
+  if is_retry and disk.is_unmoved(place, stamp) { :put_back } else { :settling }
 }
 
 // The move is written down first, so that no crash can keep it off the record.
@@ -265,6 +281,8 @@ fn Filer.move_on_record(
     arrival.wish.folder,
     tag,
   ) catch e {
+    // Either sign that the file wasn't filed is enough, since the next run finds a hidden original
+    // without this entry. An undo needs both.
     if e.reason is :exists or disk.is_unmoved(from, stamp) or disk.has_gone(to) { turn.withdraw() }
     fail e
   }

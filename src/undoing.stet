@@ -1,56 +1,36 @@
 // Takes recorded moves back. The rules have no say in this.
 import io
 import tasks
-import ./disk { Readiness }
+import ./disk { Obstacle }
 import ./history { Likeness, Move, RecordedPlace, Undo }
 import ./paths { Place }
 import ./record { Record, Turn }
-import ./stay { Stay }
-import ./vacancies { Vacancies, max_attempts }
+import ./vacancies { Vacancies, retry_if_taken }
 
 // What became of the file of a move that was to be undone.
-pub type UndoResult = went_to(Place) | changed | gone | stays(Stay) | failed(io.Error)
+pub type UndoResult = went_to(Place) | blocked(Obstacle) | failed(io.Error)
 
 // Undoes these moves from the last to the first, but for those that are undone already. Calls
 // `report` with each one's number, the path that it had taken its file to, and what happened.
 pub fn undo(edit record: Record, numbers: [Int], report: fn(Int, Str, UndoResult)) {
-  var free_names = Vacancies.new()
+  var vacant = Vacancies.new()
   left = numbers.filter(number => not record.is_undone(number))
   moves = left.map(number => record.history.moves.get(number - 1) else fail record.error(:changed))
   for at, number in reverse left {
     if not tasks.yield_now() { return }
-    outcome = undo_move(edit record, edit free_names, number, moves[at]) catch io.Error(e) {
+    undo_result = retry_if_taken(_ => {
+      move_back(edit record, edit vacant, number, moves[at])
+    }) catch io.Error(e) {
       if e.reason is :canceled { return }
       some(UndoResult.failed(e))
     }
 
-    if outcome is some(ended) { report(number, record.to_place(moves[at].to).text(), ended) }
+    if undo_result is some(told) { report(number, record.to_place(moves[at].to).text(), told) }
   }
 }
 
 // Returns none if another command has undone it meanwhile.
-fn undo_move(
-  edit record: Record,
-  edit free_names: Vacancies,
-  number: Int,
-  move: Move,
-) -> UndoResult? {
-  var attempts = 0
-  loop {
-    attempts += 1
-    return move_back(edit record, edit free_names, number, move) catch io.Error(e) {
-      if e.reason is :exists and attempts < max_attempts { continue }
-      fail e
-    }
-  }
-}
-
-fn move_back(
-  edit record: Record,
-  edit free_names: Vacancies,
-  number: Int,
-  move: Move,
-) -> UndoResult? {
+fn move_back(edit record: Record, edit vacant: Vacancies, number: Int, move: Move) -> UndoResult? {
   // The file that's moved is a regular one at the place where a recorded move put a file, with that
   // file's size and modification time. It goes to the folder that the move took it from.
   claim before disk.move(_, from, stamp, to, _) {
@@ -81,18 +61,23 @@ fn move_back(
   if record.history.moves.get(number - 1) != move { fail record.error(:changed) }
   if record.is_undone(number) { return none }
   from = record.to_place(move.to)
-  stamp = disk.stamp_at(from) else return if disk.exists(from) { :changed } else { :gone }
-  if Likeness.of(stamp) != move.likeness { return :changed }
+  stamp = disk.stamp_at(from) else return :blocked(if disk.exists(from) { :changed } else { :gone })
+  if Likeness.of(stamp) != move.likeness { return :blocked(:changed) }
 
   // `disk.move` looks again, but by then it has made the folder.
-  if refusal(disk.readiness(edit free_names.lookout, from, stamp)) is some(ended) { return ended }
-  to = free_names.free_place(record.to_place(move.from))
+  if disk.readiness(edit vacant.lookout, from, stamp) is :blocked(obstacle) {
+    return :blocked(obstacle)
+  }
+
+  to = vacant.free_place(record.to_place(move.from))
   back = RecordedPlace { ..move.from, name: to.name }
   tag = disk.random_tag()
   record.end_lapsed_holds(edit turn, to, move.likeness)
   record.write(edit turn, :undoing(Undo { number, back, tag }))
-  state = disk.move(edit free_names.lookout, from, stamp, to, to.folder, tag) catch e {
-    // A failure that may have left a copy or a hidden file is treated as a crash.
+  state = disk.move(edit vacant.lookout, from, stamp, to, to.folder, tag) catch e {
+    // This asks more than filing does before it withdraws. Only this entry holds a copy that has
+    // arrived, and leads `recover` to a hidden file. So a failure that may have left either is
+    // treated as a crash.
     if e.reason is :exists or (disk.is_unmoved(from, stamp) and disk.has_gone(to)) {
       turn.withdraw()
     }
@@ -100,12 +85,12 @@ fn move_back(
     fail e
   }
 
-  if refusal(state) is some(ended) {
+  if state is :blocked(obstacle) {
     turn.withdraw()
-    return ended
+    return :blocked(obstacle)
   }
 
-  free_names.vacate(from)
+  vacant.vacate(from)
 
   // The file is back and held even if this fails, and `recover` will find that out.
   {
@@ -164,15 +149,4 @@ pub fn release(edit record: Record, numbers: Set<Int>?) -> List<Place> {
 
 fn chosen_holds(record: Record, numbers: Set<Int>?) -> List<Undo> {
   record.history.all_holds().filter(undo => numbers?.has(undo.number) != false)
-}
-
-fn refusal(state: Readiness) -> UndoResult? {
-  match state {
-    :ready => none
-    :gone => :gone
-    :changed => :changed
-    :being_written => :stays(:being_written)
-    :unfinished => :stays(:unfinished)
-    :companion(name) => :stays(:companion(name))
-  }
 }

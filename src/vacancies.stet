@@ -1,5 +1,6 @@
 // Finds free names, during one pass over the folders or one `undo`. `explain` moves nothing, so it
 // has this pretend that its moves were made.
+import io
 import ./disk { Identity }
 import ./lookout { Lookout }
 import ./names
@@ -8,7 +9,20 @@ import ./paths { Place }
 import ./stay { Stay }
 
 // How many times to pick a name, if another program keeps taking it first.
-pub const max_attempts = 5
+const max_attempts = 5
+
+// Calls `attempt`, which picks a free name and moves a file there, until that name hasn't been
+// taken meanwhile. `attempt` is told whether it has been called before.
+pub fn retry_if_taken<T, E>(attempt: fn(Bool) -> T fails io.Error | E) -> T {
+  var attempts = 0
+  loop {
+    attempts += 1
+    return attempt(attempts > 1) catch io.Error(e) {
+      if e.reason is :exists and attempts < max_attempts { continue }
+      fail e
+    }
+  }
+}
 
 pub type Vacancies {
   pub lookout: Lookout = Lookout.new(),

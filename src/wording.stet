@@ -65,9 +65,9 @@ pub fn outcome_line(all: [Rule], path: Str, outcome: Outcome) -> Text {
 pub fn undo_line(number: Int, path: Str, undo_result: UndoResult) -> Text {
   match undo_result {
     :went_to(back) => "{path} -> {back.text()} (undo {number})"
-    :changed => "move {number} isn't undone: {path} has changed"
-    :gone => "move {number} isn't undone: {path} has gone"
-    :stays(stay) => stay_line(path, stay)
+    :blocked(:changed) => "move {number} isn't undone: {path} has changed"
+    :blocked(:gone) => "move {number} isn't undone: {path} has gone"
+    :blocked(:stays(stay)) => stay_line(path, stay)
     :failed(error) => failure_line(path, error)
   }
 }
