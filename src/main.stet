@@ -8,6 +8,7 @@ import settings
 import sockets
 import system
 import zone { UnknownZone, Zone }
+import ./checking
 import ./disk { NoWatchesLeft }
 import ./explaining
 import ./filing { Filer }
@@ -19,7 +20,7 @@ import ./rules_file { Mistake, Origin, RuleBook }
 import ./settling { Settling }
 import ./undoing
 import ./watching
-import ./wording { Warning }
+import ./wording
 
 // Nothing that could rewrite a file is ever called, but for the record's own calls, and only
 // `io.rename` could replace one.
@@ -120,24 +121,31 @@ fn Command.rules_file(self) -> cli.File {
   }
 }
 
-fn load(file: cli.File) -> (RuleBook, List<Warning>) {
+fn load(file: cli.File) -> RuleBook {
   folder = paths.split_last(file.text()).0
   home = settings.text("HOME").map(setting => "{setting}")
   text = io.read_text(file.path())
 
   // The parser can't ask the disk which of the rules' full paths lead to their own folder.
   aliases = rules_file.full_folders(text, home).filter(full => disk.is_same_folder(full, folder))
-  book = rules_file.parse(text, Origin { folder, home, aliases })
-
-  // `check` works without a time zone, and the commands that need one report it.
-  local = zone.local(system.time_zone()) catch UnknownZone(_) { Zone.new_utc() }
-  (book, wording.warnings(book, Clock.now(), local))
+  rules_file.parse(text, Origin { folder, home, aliases })
 }
 
 fn load_and_warn(file: cli.File) -> RuleBook {
-  (book, warnings) = load(file)
-  for warning in warnings { Log.line(at_line(file, warning.line, warning.text)) }
+  book = load(file)
+  for line in warning_lines(file, book, zone_or_utc()) { Log.line(line) }
   book
+}
+
+fn warning_lines(file: cli.File, book: RuleBook, local: Zone) -> List<LogLine> {
+  checking.warnings(book, Clock.now(), local).map(warning => {
+    at_line(file, book.rules[warning.rule].line, wording.warning_text(book.rules, warning))
+  })
+}
+
+// The rules can be checked without a time zone, and the commands that need one report it.
+fn zone_or_utc() -> Zone {
+  zone.local(system.time_zone()) catch UnknownZone(_) { Zone.new_utc() }
 }
 
 // The rules file needn't be there, since a bad rule may have filed it. But if there's no record
@@ -156,16 +164,17 @@ fn at_line(file: cli.File, line: Int, text: Str) -> LogLine {
   system.unquoted_line("{file.text()}:{line}: {text}")
 }
 
-fn check(file: cli.File, book: RuleBook, warnings: [Warning]) -> u8 {
+fn check(file: cli.File, book: RuleBook, local: Zone) -> u8 {
   claim never uses files
 
-  for warning in warnings { Console.line(at_line(file, warning.line, warning.text)) }
+  warnings = warning_lines(file, book, local)
+  for line in warnings { Console.line(line) }
   if not warnings.is_empty() { return 1 }
   print("{book.rules.size.with_noun("rule", "rules")}, and no problems found")
   0
 }
 
-fn explain(book: RuleBook, moves: Record, options: Explain) -> u8 {
+fn explain(moves: Record, book: RuleBook, options: Explain) -> u8 {
   claim never uses files except [files.read]
 
   var exit_code: u8 = 0
@@ -180,7 +189,7 @@ fn explain(book: RuleBook, moves: Record, options: Explain) -> u8 {
   exit_code
 }
 
-fn run(book: RuleBook, take moves: Record) -> u8 {
+fn run(take moves: Record, book: RuleBook) -> u8 {
   var filer = Filer.new(book, zone.local(system.time_zone()), moves), exit_code: u8 = 0
   until_stopped(() => filer.run((path, outcome) => {
     if outcome.is_problem() { exit_code = 1 }
@@ -191,7 +200,7 @@ fn run(book: RuleBook, take moves: Record) -> u8 {
   exit_code
 }
 
-fn watch(book: RuleBook, take moves: Record) -> u8 {
+fn watch(take moves: Record, book: RuleBook) -> u8 {
   var filer = Filer.new(book, zone.local(system.time_zone()), moves)
   until_stopped(() => watching.watch(edit filer, print))
   0
@@ -261,21 +270,15 @@ fn perform(command: Command) -> u8 {
     Record.take_turn never called and disk.sync_name never called
   }
 
-  file = command.rules_file()
-  if command is :check(_) {
-    (book, warnings) = load(file)
-    return check(file, book, warnings)
-  }
-
-  moves = open_record(file)
+  // The record is opened first, so a wrong one is reported before anything in the rules is.
   match command {
-    :check(_) => panic("it's been done")
-    :explain(_, options) => explain(load_and_warn(file), moves, options)
-    :run(_) => run(load_and_warn(file), moves)
-    :watch(_) => watch(load_and_warn(file), moves)
-    :history(_, options) => list_moves(moves, options)
-    :undo(_, words) => undo(moves, words)
-    :release(_, words) => release(moves, words)
+    :check(file) => check(file, load(file), zone_or_utc())
+    :explain(file, options) => explain(open_record(file), load_and_warn(file), options)
+    :run(file) => run(open_record(file), load_and_warn(file))
+    :watch(file) => watch(open_record(file), load_and_warn(file))
+    :history(file, options) => list_moves(open_record(file), options)
+    :undo(file, words) => undo(open_record(file), words)
+    :release(file, words) => release(open_record(file), words)
   }
 }
 

@@ -43,6 +43,9 @@ pub fn Route.destination(self) -> Place? {
   if @end.is_problem() { none } else { @steps.last()?.to }
 }
 
+// Returns the positions of the rules that take its steps, in order and once each.
+pub fn Route.movers(self) -> List<Size> { Set.of(@steps.map(step => step.rule)).keys().sorted() }
+
 // `land` turns the place that a rule asks for into the one that the file would get: it numbers a
 // namesake, and spells a watched folder as its `watch` line does.
 pub fn follow<E>(book: RuleBook, file: File, land: fn(Place) -> Place fails E) -> Route {

@@ -1,53 +1,26 @@
 // The sentences that the program prints.
 import io
-import zone { Zone }
-import ./beaten
+import ./checking { Warning }
 import ./history { Move }
-import ./paths { Folder, Place }
+import ./paths
 import ./record { Record }
-import ./route { Route, follow }
+import ./route { Route }
 import ./rules { File, Rule }
-import ./rules_file { RuleBook }
 import ./stay { Stay }
 import ./survey { Outcome }
 import ./undoing { UndoResult }
 
-// Something that's wrong with the rule that starts at `line`.
-pub data Warning { line: Int, text: Text }
-
-// Points out each rule that never wins, and each set of rules that's seen to go round in circles.
-// Only one made-up file is followed for each rule, and it's as new as that rule allows. So a real
-// file may find a circle that this misses.
-pub fn warnings(book: RuleBook, now: Moment, local: Zone) -> List<Warning> {
-  var found = List<Warning>(), circles = Set<List<Size>>()
-  for position, rule in book.rules {
-    text = match beaten.judge(book, position) {
-      :beaten_by(winners) => {
-        "{title(rule)} never wins: it's always beaten by {titles(book.rules, winners)}"
-      }
-      :matches_nothing => "{title(rule)} never wins: no file that can be filed passes its tests"
-      :undecided => "{title(rule)} may never win: its name patterns are too intricate to tell"
-      :wins(won) => {
-        var example = beaten.newest_example(book, position, won)
-        example.date = local.to_local(now - Duration.from_seconds(example.age)).date
-        route = follow(book, example, wish => respelled(book, wish))
-        if route.end is not (:back_and_forth | :endless) or circles.has(movers(route)) { continue }
-        circles.add(movers(route))
-        path = paths.joined(example.folder.text(), example.name.text)
-        "a file such as {path} would stay: {route_reason(book.rules, path, route)}"
-      }
+pub fn warning_text(all: [Rule], warning: Warning) -> Text {
+  rule = title(all[warning.rule])
+  match warning.fault {
+    :beaten_by(winners) => "{rule} never wins: it's always beaten by {titles(all, winners)}"
+    :matches_nothing => "{rule} never wins: no file that can be filed passes its tests"
+    :undecided => "{rule} may never win: its name patterns are too intricate to tell"
+    :circle(example, route) => {
+      path = paths.joined(example.folder.text(), example.name.text)
+      "a file such as {path} would stay: {route_reason(all, path, route)}"
     }
-
-    found.push(Warning { line: rule.line, text })
   }
-
-  found
-}
-
-// Spells a watched folder as its `watch` line does.
-fn respelled(book: RuleBook, wish: Place) -> Place {
-  base = book.watched_as(wish.folder.as_base()) else return wish
-  Place { ..wish, folder: Folder { base } }
 }
 
 pub fn outcome_line(all: [Rule], path: Str, outcome: Outcome) -> Text {
@@ -104,16 +77,14 @@ fn route_reason(all: [Rule], path: Str, route: Route) -> Text {
     :in_place(rule) => "it's already where {title(all[rule])} puts it"
     :back_and_forth => {
       stops = route.steps.map(step => step.to.text()).join(" -> ")
-      "{titles(all, movers(route))} would move it back and forth: {path} -> {stops}"
+      "{titles(all, route.movers())} would move it back and forth: {path} -> {stops}"
     }
-    :endless => "{titles(all, movers(route))} would keep renaming it"
+    :endless => "{titles(all, route.movers())} would keep renaming it"
     :bad_name(rule, text) => "{title(all[rule])} gives \"{text}\", which can't be a name"
     :unreadable(rule) => "it can't be read, and {title(all[rule])} tests its opening bytes"
     :out_of_sight => panic("a file that goes out of sight has a destination")
   }
 }
-
-fn movers(route: Route) -> List<Size> { Set.of(route.steps.map(step => step.rule)).keys().sorted() }
 
 // Says which test the file failed in each rule before the one that won it.
 pub fn losers(all: [Rule], file: File) -> List<Text> {
