@@ -1,4 +1,6 @@
 // All that the program does with the owner's files.
+part disk/identity, disk/links, disk/last_look, disk/recovery
+
 import file_details
 import io
 import system { FileTime }
@@ -83,129 +85,11 @@ pub fn watch(watcher: Watcher, folder: Folder) {
   }
 }
 
-// What tells one folder from another, however they're spelled. For a folder that isn't there yet,
-// it's the nearest one that is, and the names that are `missing` below that.
-pub data Identity { device: Int, inode: Int, missing: List<Text> = [] }
-
-pub fn identity(folder: Folder) -> Identity {
-  if io.stat(folder_path(folder)) is some(found) {
-    return Identity { device: found.device, inode: found.inode }
-  }
-
-  (above, name) = folder.parent_and_name() else fail io.error(folder_path(folder), :missing)
-  if folder.below.is_empty() and io.stat_no_follow(folder_path(folder))?.kind is some(:link) {
-    // This ends, since `stat` fails for links that go round in a circle.
-    target = system.decode_file_name(file_details.link_target(folder_path(folder)))
-    return identity(
-      Folder.at(if target.starts_with("/") { target } else { paths.joined(above.text(), target) })
-    )
-  }
-
-  var nearest = identity(above)
-  if name is not ("" | ".") { nearest.missing.push(name) }
-  nearest
-}
-
-// A folder that can't be reached isn't taken for any other.
-pub fn is_same_folder(a: Str, b: Str) -> Bool {
-  io.is_same_file(system.any_path(a), system.any_path(b)) catch _ { false }
-}
-
-// Returns the folder and the name of the file that this one finally leads to, which may have gone.
-// A link to anything but a file, such as /dev/stdin to a pipe, isn't followed.
-pub fn follow_links(folder: Str, name: Str) -> (Text, Text) {
-  link = system.any_path(path_from(folder, name))
-  if io.stat_no_follow(link)?.kind is not some(:link) { return (folder, name) }
-
-  // This ends, since `stat` fails for links that go round in a circle.
-  if io.stat(link) is some(found) and found.kind is not :file { return (folder, name) }
-  target = path_from(folder, system.decode_file_name(file_details.link_target(link)))
-  (above, last) = Folder.at(target).parent_and_name() else fail io.error(link, :is_folder)
-  follow_links(above.text(), last)
-}
-
-// Returns a relative path from one folder to another. It has no links in it, so each `..` is true.
-pub fn way_between(from: Str, to: Str) -> Text {
-  if from == to { return "." }
-  (start, end) = (real_names(from), real_names(to))
-  var shared_size = 0
-  while start.get(shared_size) is some(name) and end.get(shared_size) == name { shared_size += 1 }
-  path_from(".", "../".repeat(start.size - shared_size) + end[shared_size..].join("/"))
-}
-
-fn real_names(folder: Str) -> List<Text> {
-  io.real_path(system.any_path(folder)).split('/').filter(name => name != "").map(name => copy name)
-}
-
 pub fn exists(place: Place) -> Bool { io.exists(path(place)) }
-
-// Returns whether these are one name in two cases, on a disk that ignores case.
-pub fn is_same_name(a: Place, b: Place) -> Bool {
-  if a.folder != b.folder or unicode.fold_simple(a.name) != unicode.fold_simple(b.name) {
-    return false
-  }
-
-  first = file_details.metadata(path(a), follow: false) else return false
-  second = file_details.metadata(path(b), follow: false) else return false
-  first.is_same_file(second) and first.links == 1
-}
 
 // A failure to look doesn't show that it has.
 pub fn has_gone(place: Place) -> Bool {
   not (exists(place) catch _ { true })
-}
-
-// Finds every companion that a listing shows, and then asks for the plainest ones by name, since a
-// folder may be unreadable, or on a disk that ignores case.
-pub fn find_companion(edit lookout: Lookout, place: Place) -> Text? {
-  claim if succeeds and result is none {
-    any Lookout.companion(_, listed, name) returned none {
-      identical(listed, folder_path(place.folder)) and name == place.name
-    }
-  }
-
-  folder = folder_path(place.folder)
-  if lookout.companion(folder, place.name) is some(name) { return name }
-  for ending in partial.endings {
-    name = place.name + ending
-    if not names.is_too_long(name) and io.exists(path_in(folder, name)) { return name }
-  }
-
-  none
-}
-
-// Returns axel's .st file for the file at `place`. That makes a file stay, but doesn't take a name.
-fn find_st_file(place: Place) -> Text? {
-  for ending in partial.st_endings {
-    name = place.name + ending
-    if not names.is_too_long(name) and is_listed(Place { ..place, name }) { return name }
-  }
-
-  none
-}
-
-// Returns whether this is axel's .st file for a regular file beside it.
-fn is_st_file(place: Place) -> Bool {
-  name = partial.st_subject(place.name) else return false
-  if not names.is_name(name) { return false }
-  subject = Place { ..place, name }
-  stamp_at(subject) is not none and is_listed(subject)
-}
-
-// Returns whether there's exactly this name, even on a disk that ignores case.
-fn is_listed(place: Place) -> Bool {
-  exists(place) and io.list_names(folder_path(place.folder)).has(place.name)
-}
-
-// Linux can only tell for the user's own files on a local disk. Any other is left to settle.
-pub fn is_being_written(place: Place) -> Bool {
-  claim if succeeds {
-    last io.is_open_for_writing(asked) returned answer
-      and identical(asked, path(place))
-      and result == (answer == true)
-  }
-
-  io.is_open_for_writing(path(place)) == true
 }
 
 // Returns none if the user may not read the file.
@@ -220,29 +104,6 @@ pub fn read_opening(place: Place, size: Int) -> List<u8>? {
   }
 
   opening
-}
-
-// How a file stands now, compared with when it was stamped.
-pub type Readiness = ready | blocked(Obstacle)
-pub type Obstacle = gone | changed | stays(Stay)
-
-pub fn readiness(edit lookout: Lookout, place: Place, stamp: Stamp) -> Readiness {
-  claim if succeeds and result is :ready {
-    is_st_file(place) returned false
-      and find_companion(_, place) returned none
-      and find_st_file(place) returned none
-      and is_being_written(place) returned false
-      and last file_details.metadata(asked, false) returned some(found)
-      and identical(asked, path(place))
-      and stamp_of(found) == stamp
-  }
-
-  if is_st_file(place) { return :blocked(:stays(:unfinished)) }
-  if find_companion(edit lookout, place) is some(name) { return :blocked(:stays(:companion(name))) }
-  if find_st_file(place) is some(name) { return :blocked(:stays(:companion(name))) }
-  if is_being_written(place) { return :blocked(:stays(:being_written)) }
-  found = file_details.metadata(path(place), follow: false) else return :blocked(:gone)
-  if stamp_of(found) == stamp { :ready } else { :blocked(:changed) }
 }
 
 // Moves a file if it's still ready, and returns what was found. Fails with :exists if the new name
@@ -618,64 +479,6 @@ fn is_still_at(file: io.File, place: Place) -> Bool {
   }
 
   io.stat_no_follow(path(place)) is some(found) and found.is_same_file(file.stat())
-}
-
-// Brings back into sight whatever a move that was cut off has left at this place in a watched
-// folder.
-pub fn bring_back(item: Place) {
-  // It leaves the owner's own hidden files alone, and can't replace or remove a file.
-  claim if hiding.unmarked(item.name) is none {
-    io.rename_new never called and io.remove_folder_if_empty never called
-  }
-
-  claim never uses files except [
-    files.read,
-    io.lock,
-    io.sync,
-    io.sync_parent,
-    io.rename_new,
-    io.remove_folder_if_empty,
-  ]
-
-  name = hiding.unmarked(item.name) else return
-
-  // A move that's still under way holds this lock.
-  _lock = io.lock("{folder_path(item.folder)}/")
-  found = io.stat_no_follow(path(item)) else return
-  if not name.is_empty() {
-    _ = put_back(item, Place { ..item, name })
-    return
-  }
-
-  if found.kind is not :folder { return }
-  for inner in list(item.folder.subfolder(item.name)) {
-    if not names.is_hidden(inner.place.name) {
-      _ = put_back(inner.place, Place { ..item, name: inner.place.name })
-    }
-  }
-
-  _ = io.remove_folder_if_empty(path(item))
-}
-
-// Brings back the file of `home`, if a move that was cut off has left it hidden under this tag.
-// That needs no listing, and works for a file whose own name is hidden.
-pub fn bring_back_to(home: Place, tag: Size) {
-  claim before io.rename_new(source, _, _) { identical(source, path(hiding.place_for(home, tag))) }
-  claim never uses files except [
-    files.read,
-    io.lock,
-    io.sync,
-    io.sync_parent,
-    io.rename_new,
-    io.remove_folder_if_empty,
-  ]
-
-  hidden = hiding.place_for(home, tag)
-  item = if hidden.folder == home.folder { path(hidden) } else { folder_path(hidden.folder) }
-  if not io.exists(item) { return }
-  _lock = io.lock("{folder_path(home.folder)}/")
-  if exists(hidden) { _ = put_back(hidden, home) }
-  remove_hiding_folder(home, hidden)
 }
 
 // Makes it durable that this name has come or gone, unless its folder is missing.
