@@ -4,10 +4,10 @@
 part disk/identity
 part disk/links
 part disk/last_look
-part disk/recovery
 part disk/moving
 part disk/other_disk
 part disk/aside
+part disk/recovery
 
 import file_details
 import io
@@ -92,6 +92,10 @@ pub fn watch(watcher: Watcher, folder: Folder) {
     fail NoWatchesLeft {}
   }
 }
+
+// Waits for the lock that a move to another disk has on its original's folder. Without the slash,
+// `io.lock` would make a file in the place of a folder that has gone.
+fn lock_folder(folder: Folder) -> io.Lock { io.lock("{folder_path(folder)}/") }
 
 pub fn exists(place: Place) -> Bool { io.exists(path(place)) }
 

@@ -101,6 +101,10 @@ test "a folder that can be written but not listed still takes files" {
   expect Fs.files.has("out/a") and not exists(source)
 }
 
+fn crossing_to_usb(stamp: Stamp) -> Crossing {
+  Crossing { from: source, stamp, hidden: hiding.place_for(source, 7), to: place("usb", "a") }
+}
+
 // Ends a move of the source to usb/a, once `meanwhile` has happened during its copy.
 fn end_copy(meanwhile: fn() fails io.Error) -> Readiness {
   stamp = source_stamp()
@@ -108,7 +112,7 @@ fn end_copy(meanwhile: fn() fails io.Error) -> Readiness {
   file_details.copy_new("in/a", "usb/a")
   meanwhile()
   var lookout = Lookout.new()
-  remove_one_of_two(edit lookout, original, source, stamp, place("usb", "a"), 7)
+  remove_one_of_two(edit lookout, crossing_to_usb(stamp), original)
 }
 
 test "a copy is taken back if the original has changed, or can't be removed" {
@@ -180,7 +184,7 @@ test "a file that took the original's place during the wait for the lock isn't c
   stamp = source_stamp()
   io.save("in/a", "unsettled")
   var lookout = Lookout.new()
-  expect move_to_other_disk(edit lookout, source, stamp, place("usb", "a"), 7) == :blocked(:changed)
+  expect move_to_other_disk(edit lookout, crossing_to_usb(stamp)) == :blocked(:changed)
   expect io.list_names("usb") == ["old"] and io.read_text("in/a") == "unsettled"
 }
 

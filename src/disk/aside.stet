@@ -56,7 +56,7 @@ fn checksum(file: io.File) -> u64 {
 // file can use up a cleanup's time, so this has its own.
 fn restore(place: Place, aside: Place) -> Place {
   tasks.uncanceled(forever, () => {
-    home = if exists(aside) { put_back(aside, place, is_resumable: true) } else { place }
+    home = if exists(aside) { rename_to_free_name(aside, place, is_resumable: true) } else { place }
     remove_hiding_folder(place, aside)
     home
   })

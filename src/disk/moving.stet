@@ -79,7 +79,8 @@ pub fn move(
   state = readiness(edit lookout, from, stamp)
   if state is not :ready { return state }
   rename_at_once(from, to) catch io.Error { reason: :cross_device, .. } {
-    return move_to_other_disk(edit lookout, from, stamp, to, tag)
+    hidden = hiding.place_for(from, tag)
+    return move_to_other_disk(edit lookout, Crossing { from, stamp, hidden, to })
   }
 
   :ready
@@ -132,20 +133,20 @@ pub fn sync_name(place: Place) {
   io.sync_parent(path(place)) catch io.Error { reason: :missing | :not_folder, .. } {}
 }
 
-// Gives a file the name of `home`, and returns where it is now. It gets the first free number if
+// Gives a file the name of `wish`, and returns where it is now. It gets the first free number if
 // that name is taken, or a download has begun to wait for it and would replace the file. A download
 // that's written in place may have it back if it `is_resumable`.
-fn put_back(aside: Place, home: Place, is_resumable: Bool = false) -> Place {
-  sync_contents(aside)
+fn rename_to_free_name(from: Place, wish: Place, is_resumable: Bool = false) -> Place {
+  sync_contents(from)
   var lookout = Lookout.new(), number = 0
   loop {
     number += 1
-    place = Place { ..home, name: names.numbered(home.name, number) }
+    place = Place { ..wish, name: names.numbered(wish.name, number) }
     if find_companion(edit lookout, place) is some(name) {
       if not (is_resumable and number == 1 and partial.is_for_file_in_place(name)) { continue }
     }
 
-    rename_at_once(aside, place) catch io.Error { reason: :exists, .. } { continue }
+    rename_at_once(from, place) catch io.Error { reason: :exists, .. } { continue }
     return place
   }
 }

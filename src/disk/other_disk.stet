@@ -1,19 +1,29 @@
-// A move to another disk: a copy, and then the removal of either the original or the copy.
+// A move to another disk. It goes in these steps:
+//
+// 1. The original is read for its checksum, and copied to its new name.
+// 2. If it's still ready, it's hidden, so that no other program can reach it, and read again.
+// 3. If it's intact and its copy is still in place, it's removed. Otherwise it's restored, and the
+//    copy is taken back.
 part of disk
+
+// The file that has this stamp goes from `from` to `to`, and its original hides at `hidden`.
+type Crossing { from: Place, stamp: Stamp, hidden: Place, to: Place }
 
 // A file that's being moved to another disk, and the checksum of what it held before the copy.
 type Original { file: io.File, checksum: u64 }
 
+// Whether an original that has been copied can be removed.
+type Spareness =
+  | spare  // it's hidden and intact, and its copy is in place
+  | blocked(Obstacle)
+  | name_taken  // another program has taken its copy's name, or is waiting for it
+
 // The copy is whole and durable before the original goes, so a crash can only leave both.
-fn move_to_other_disk(
-  edit lookout: Lookout,
-  from: Place,
-  stamp: Stamp,
-  to: Place,
-  tag: Size,
-) -> Readiness {
+fn move_to_other_disk(edit lookout: Lookout, crossing: Crossing) -> Readiness {
+  Crossing { from, stamp, to, .. } = crossing
+
   // Two runs take turns, or each would make a copy. Anything may have happened during that wait.
-  _lock = io.lock("{folder_path(from.folder)}/")
+  _lock = lock_folder(from.folder)
   var opened: Original? = open_original(from)
   state = readiness(edit lookout, from, stamp)
   if state is not :ready { return state }
@@ -22,7 +32,7 @@ fn move_to_other_disk(
   // A signal mustn't stop this halfway.
   as_cleanup(() => {
     original = opened.take() else panic("a cleanup runs once")
-    remove_one_of_two(edit lookout, original, from, stamp, to, tag)
+    remove_one_of_two(edit lookout, crossing, original)
   })
 }
 
@@ -31,34 +41,25 @@ fn open_original(place: Place) -> Original {
   Original { checksum: checksum(file), file }
 }
 
-// Removes the original if it's still ready, and its copy has a name that no download is waiting
-// for. Otherwise this takes back the copy.
+// Removes the original if it's spare, and otherwise takes back the copy. Fails with :exists if the
+// copy has lost its name.
 fn remove_one_of_two(
   edit lookout: Lookout,
+  crossing: Crossing,
   take original: Original,
-  from: Place,
-  stamp: Stamp,
-  to: Place,
-  tag: Size,
 ) -> Readiness {
+  Crossing { from, stamp, hidden, to } = crossing
   duplicate = stamp_at(to)
   own_copy = if is_copy(to, duplicate, stamp, original.checksum) { duplicate } else { none }
-  hidden = hiding.place_for(from, tag)
-  state = hide_if_spare(edit lookout, original, from, stamp, hidden, to, own_copy) catch e {
+  spareness = hide_if_spare(edit lookout, crossing, original, own_copy) catch e {
     // If the copy stayed after a failure, each retry would add another.
     _ = take_back(to, duplicate, original, restore(from, hidden))
     fail e
   }
 
-  if state is some(:ready) {
+  if spareness is :spare {
     _ = take original  // NFS would keep an open file under a hidden name of its own.
-    io.remove(path(hidden)) catch e {
-      home = restore(from, hidden)
-      if stamp_at(home) is not none { _ = take_back(to, duplicate, open_original(home), home) }
-      fail e
-    }
-
-    remove_hiding_folder(from, hidden)
+    remove_original(crossing, duplicate)
     return :ready
   }
 
@@ -66,37 +67,51 @@ fn remove_one_of_two(
   home = restore(from, hidden)
   if not take_back(to, duplicate, original, home) and not is_still_at(original.file, home) {
     if find_companion(edit lookout, to) is none { return :ready }
-    if is_in_place(to, own_copy) { _ = put_back(to, to) }
+    if is_in_place(to, own_copy) { give_way(to) }
   }
 
-  state else fail io.error(path(to), :exists)
+  :blocked(obstacle) = spareness else fail io.error(path(to), :exists)
+  :blocked(obstacle)
 }
 
-// Returns :ready if the original is now at `hidden`, and can be removed. Returns none if another
-// program has taken its copy's name, or is waiting for it.
+// `own_copy` is none if something else has replaced the copy already. Whatever this returns, the
+// original may be hidden by then.
 fn hide_if_spare(
   edit lookout: Lookout,
+  crossing: Crossing,
   original: Original,
-  from: Place,
-  stamp: Stamp,
-  hidden: Place,
-  to: Place,
   own_copy: Stamp?,
-) -> Readiness? {
+) -> Spareness {
+  Crossing { from, stamp, hidden, to } = crossing
   if hidden.folder != from.folder { io.make_folders(folder_path(hidden.folder)) }
   is_awaited = find_companion(edit lookout, to) is not none
-  state = readiness(edit lookout, from, stamp)
-  if state is not :ready { return state }
-  if is_awaited or own_copy is none { return none }
+  if readiness(edit lookout, from, stamp) is :blocked(obstacle) { return :blocked(obstacle) }
+  if is_awaited or own_copy is none { return :name_taken }
   if set_aside(from, hidden, stamp) != original.checksum { return :blocked(:changed) }
 
-  // That reading takes a while for a large file.
+  // That reading takes a while for a large file, so both names get another look.
   if companion_of_hidden(edit lookout, from) is some(name) {
     return :blocked(:stays(:companion(name)))
   }
 
-  if find_companion(edit lookout, to) is none and is_in_place(to, own_copy) { :ready } else { none }
+  if find_companion(edit lookout, to) is not none { return :name_taken }
+  if is_in_place(to, own_copy) { :spare } else { :name_taken }
 }
+
+// If the hidden original can't be removed, this restores it and takes back its copy.
+fn remove_original(crossing: Crossing, duplicate: Stamp?) {
+  Crossing { from, hidden, to, .. } = crossing
+  io.remove(path(hidden)) catch e {
+    home = restore(from, hidden)
+    if stamp_at(home) is not none { _ = take_back(to, duplicate, open_original(home), home) }
+    fail e
+  }
+
+  remove_hiding_folder(from, hidden)
+}
+
+// Numbers a copy that has to stay, since the download that's waiting for its name would replace it.
+fn give_way(place: Place) { _ = rename_to_free_name(place, wish: place) }
 
 // Returns the companion that brings back a hidden original. Any other belongs to a new download
 // that has found the name free, and would replace the file if it were put back.

@@ -20,18 +20,18 @@ pub fn bring_back(item: Place) {
 
   name = hiding.unmarked(item.name) else return
 
-  // A move that's still under way holds this lock.
-  _lock = io.lock("{folder_path(item.folder)}/")
+  // A move that's still under way has this lock.
+  _lock = lock_folder(item.folder)
   found = io.stat_no_follow(path(item)) else return
   if not name.is_empty() {
-    _ = put_back(item, Place { ..item, name })
+    _ = rename_to_free_name(item, Place { ..item, name })
     return
   }
 
   if found.kind is not :folder { return }
   for inner in list(item.folder.subfolder(item.name)) {
     if not names.is_hidden(inner.place.name) {
-      _ = put_back(inner.place, Place { ..item, name: inner.place.name })
+      _ = rename_to_free_name(inner.place, Place { ..item, name: inner.place.name })
     }
   }
 
@@ -54,7 +54,7 @@ pub fn bring_back_to(home: Place, tag: Size) {
   hidden = hiding.place_for(home, tag)
   item = if hidden.folder == home.folder { path(hidden) } else { folder_path(hidden.folder) }
   if not io.exists(item) { return }
-  _lock = io.lock("{folder_path(home.folder)}/")
-  if exists(hidden) { _ = put_back(hidden, home) }
+  _lock = lock_folder(home.folder)
+  if exists(hidden) { _ = rename_to_free_name(hidden, home) }
   remove_hiding_folder(home, hidden)
 }
