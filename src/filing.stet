@@ -157,6 +157,9 @@ fn Filer.handle(edit self, edit plans: Planner, sighting: Sighting) -> Outcome? 
 }
 
 fn Filer.file(edit self, edit plans: Planner, place: Place, stamp: Stamp) -> Outcome? {
+  // However many attempts it takes, only this file is moved.
+  claim before disk.move(_, from, moved, _, _) { from == place and moved == stamp }
+
   // A file only goes to the end of a route that has no problem.
   claim before disk.move(_, _, _, to, _) {
     last Planner.plan returned route

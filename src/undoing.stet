@@ -54,6 +54,13 @@ fn move_back(edit record: Record, edit vacant: Vacancies, number: Int, move: Mov
 
   claim before Turn.withdraw(_) { disk.move never returned :ready }
 
+  // Nor is it withdrawn after a failure that may have left a copy or a hidden file.
+  claim before Turn.withdraw(_) {
+    disk.move returned _
+      or disk.move failed io.Error { reason: :exists, .. }
+      or (disk.is_unmoved returned true and disk.has_gone returned true)
+  }
+
   // It's said to have gone back exactly when it has.
   claim if succeeds { (result is some(:went_to(_))) == disk.move returned :ready }
 
