@@ -39,16 +39,21 @@
 
 ### Unfinished downloads
 - A companion makes its file stay for as long as it's there, however old it is.
+- A companion may have a tag in its name. `a.zip` waits for `a.TAG.zip.part`, and `a` waits for `a.TAG.part`
+  if the tag is eight letters, digits, `-` or `_`. `a.txt` also waits for `a.txt.1.crswap`, with any digits
+  from 0 to 9 for its number.
 - The list of endings is fixed. Finished pieces of a larger download, such as `a.mp4.part-Frag3` or
   `a.f137.mp4`, are ordinary files.
-- A .st name takes no tag, and never makes another name count as taken. So a move may put `demo` and
-  `demo.st` side by side, and in a watched folder both then stay. A file that only passes through that
-  folder on its route doesn't stop there. A folder or a link named `demo.st` makes `demo` stay too, and a
-  `demo` that can't be examined makes `demo.st` stay.
+- The ending .st may be in either case, but the rest of the name has to match exactly. It takes no tag, and
+  never makes another name count as taken. So a move may put `demo` and `demo.st` side by side, and in a
+  watched folder both then stay. A file that only passes through that folder on its route doesn't stop there.
+- A folder or a link named `demo.st` makes `demo` stay too, and a `demo` that can't be examined makes
+  `demo.st` stay.
 
 ### Patterns and fields
 - Each `*` takes as little as it can. `{ext}` has no dot, and includes the tar of tar.gz. For a file with
   no extension, `.{ext}` gives nothing.
+- A rule needs no `name` to have an `except`, whose wildcards have no bearing on `{1}` and `{2}`.
 - Ages are compared in seconds, so `age = 1d` is true for one second. Dates are local, and a file that's
   dated in the future has an age of 0.
 - If a destination would have an empty name, `.`, `..` or more than 255 bytes, the file is reported and
@@ -81,8 +86,8 @@
 ### `check` and `explain`
 - `check` doesn't look in the folders. The other commands that read the rules print its warnings too, and
   carry on.
-- If earlier rules take all of a rule's newest files, its made-up file is the newest that they leave. Its
-  date is local, or in UTC if the time zone is unknown.
+- A rule's made-up file is as new as its `age` allows, so it's today's if there's no `age`. If earlier rules
+  take all of those, it's the newest that they leave. Its date is local, or in UTC if the time zone is unknown.
 - `check` heeds `except`. A rule isn't beaten if it can win a name that the earlier ones leave out, and it
   never wins if its own `except` leaves out all of its names.
 - If it would take more than 50,000 made-up names to tell whether a rule can win, `check` warns that
@@ -99,8 +104,12 @@
 - `watch` looks again at least every minute or so, reports each problem once, and retries a failed move
   after five minutes. A file that was hidden and put back only settles again.
 - `watch` stops if it can't use inotify. `run` goes on without it, but is slower in a large folder.
+- If filer's output can't be written, it goes on filing and exits with 101. A closed pipe ends it.
 
 ### Moves to another disk
+- A copied original gets a hidden name, such as `.filer-moving-000f9ea893099dd8-a.txt`, or goes in a hidden
+  folder if its name is long. If it was written to, or another file took its name, that file is put back and
+  filed in its turn, with a number if the name has been taken again.
 - A file that's being copied takes the next number if a download begins to wait for its name meanwhile.
   If the original is removed or replaced meanwhile, the copy stays and counts as filed. If it's written to
   or can't be removed, it stays, and its copy is taken back. If the copy is removed or replaced before the
@@ -115,11 +124,10 @@
   filed with that time.
 
 ### The record of moves
-- The record is made by the first move. An empty `.NAME.moves` counts as filer's. A link or a folder of
-  that name doesn't, and nor does a record that has whole entries after some damage. One that can't be read
-  stops a command too, and `watch` stops if its record is replaced by something else.
-- In a chain of links, only the one that's typed can keep a record of its own. Anything that has that record's
-  name beside it counts, and stops the command if it isn't filer's. A link to a pipe isn't followed.
+- The record is made by the first move. A file whose move can't be recorded is reported as failed, and stays.
+- If something else has the record's name, every command but `check` leaves it alone and exits with 2, as
+  `watch` does if that happens later. An empty `.NAME.moves` counts as filer's. A link or a folder doesn't, and
+  nor does a record that has whole entries after some damage. One that can't be read stops a command too.
 - The record has relative paths from its own folder. So they survive moving it together with the folders
   that they name, but not moving it alone.
 - `history`, `undo` and `release` work without the rules file, even by a link that leads nowhere, but exit
@@ -128,11 +136,23 @@
 - Moves on one record take turns, so `undo` and `release` wait for a copy that's under way. `history` and
   `explain` wait a second at most, and `history` may then list that move.
 
+### Links to the rules file
+- A symbolic link's record is the one beside the file that the links finally lead to, and is named after that
+  file, even if it has gone. A link to a pipe isn't followed.
+- A link that already has a record beside it, even an empty one, keeps using that. In a chain of links, only the
+  one that's typed can. Anything with that record's name counts, and stops the command if it isn't filer's.
+- Relative paths in the rules start at the folder of the path that I type, which is the link's. By either path,
+  `history` and `undo` go by where the files really went.
+- A copy or a hard link is another rules file, with a record of its own.
+
 ### `undo`, holds and `release`
 - A range that runs backward is malformed, and a number that's given twice counts once.
+- A file goes straight back to its old folder, whatever its route was. It also gets a number if a download is
+  waiting for its old name.
 - `undo` doesn't wait for a file to settle. A folder or a link at the file's name counts as a change. A file
   goes back even if its rule gave it a hidden name, or the ending of an unfinished download.
 - An undo that a crash cut off counts as made if the file, or a whole copy, has reached its old folder.
 - Each rules file has its own record, so a hold doesn't bind the rules in another file.
+- `watch` says nothing of a held file. Undoing an earlier move can still take that file further back.
 - A hold applies again if its file is put back as it was, unless filer has moved that file meanwhile.
   `release` ends such a hold too, but only prints those whose files are there.
