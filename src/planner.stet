@@ -100,7 +100,8 @@ spec fn is_made_from(name: Str, wished: Str) -> Bool {
   name == wished or any names.numbered(plain, _) returned made { plain == wished and made == name }
 }
 
-// Spells a watched folder as its `watch` line does.
+// Spells a watched folder as its `watch` line does. One with the same path needs no look, which
+// could fail.
 fn Planner.respelled(self, folder: Folder) -> Folder {
   path = folder.text()
   loop {
