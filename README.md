@@ -252,6 +252,8 @@ disks that ignore case and power cuts have only been simulated.**
 - The record only grows, by about 300 bytes a move. If you remove it, filer forgets every move and every hold.
 - Damage to the record's last entry looks like a crash, so that entry is dropped.
 - A hold goes by the file's path, so renaming its folder ends it.
+- If the rules use `~`, HOME has to be a full path. Otherwise the record can name the wrong folder, and undo
+  then says that the file has gone.
 
 ### Names and rules
 - A shell's `$HOME`, `~ann`, quotes, `[ab]` and `*.{jpg,png}` are taken literally. So are commas, and a `#` that
